@@ -1,0 +1,18 @@
+# Notes
+
+## Open questions
+SPEC.md is a short brief, so these were decided here. Each may need the owner's word.
+
+- **Who is an opponent?** Every party on another side than the filer's, unless the clerk names the parties that a filing is against. With three sides, that may give a party a deadline too many, but never one too few.
+- **May any team follow any case?** Yes, once it has signed in. There are no ethical walls between teams.
+- **Do new rules and calendars reach old notices?** Yes. That's how a missing rule or an emergency closure gets to the teams. But rules have no effective date, and the broker doesn't know which deadlines have been met, so it revises past ones too. For an amendment that only governs new filings, a clerk has to use a new kind.
+- **Does a party that's added to a case owe the deadlines of earlier notices?** Yes, since the broker can't tell a party that joined late from one that was left out by mistake.
+
+## Rules that must always hold
+1. My date is the one that the clerk's rule and the court's calendar give, and it comes with that rule and every day that was counted or skipped.
+2. I'm never given a guess. If a rule, a calendar or a hearing's date is missing, I see a flag and no date.
+3. I get every deadline of the party that I represent, and no other party's as mine.
+4. When a hearing moves, I'm told each of my dates that changed, all the way down a chain, and none that didn't.
+5. I'm sent nothing about a case that I don't follow.
+6. Once a clerk is told that a notice is published, it reaches my inbox once and stays there, even if I'm offline or the broker crashes.
+7. Only a clerk can change a rule, a calendar, a case, a notice or a hearing.
