@@ -1,0 +1,35 @@
+// A court's calendar, which says on which days it's closed. It knows nothing outside its range.
+import json { Json }
+import time
+import ./names { Name }
+
+const max_holidays = 500
+
+// Days are numbered, so that counting is plain arithmetic.
+pub type Day = time.DayNumber
+
+pub type Weekday = monday | tuesday | wednesday | thursday | friday | saturday | sunday
+
+pub data Calendar is Json {
+  from: time.Date,
+  through: time.Date,
+  weekend: List<Weekday>,
+  holidays: Map<time.Date, Name>,
+}
+  where from <= through, "`through` can't be before `from`",
+    weekend.size < 7, "the court has to open on some day of the week",
+    holidays.size <= max_holidays, "a calendar can have 500 holidays at most"
+
+pub fn Calendar.covers(self, day: Int) -> Bool {
+  @from.day_number() <= day <= @through.day_number()
+}
+
+// Returns why the court is closed that day, or none if it's open.
+pub fn Calendar.closure(self, day: Day) -> Text? {
+  proved require @covers(day)
+
+  date = time.Date.from_day_number(day)
+  if @holidays.get(date) is some(holiday) { return holiday }
+  weekday = Weekday.all[date.weekday() - 1]
+  if @weekend.has(weekday) { weekday.name } else { none }
+}

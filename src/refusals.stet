@@ -1,0 +1,7 @@
+// Why a request wasn't carried out.
+pub type Code =
+  | bad_request  // It's malformed, or a value is out of range.
+  | unavailable  // The store failed and nothing was changed.
+  | unconfirmed  // The store failed, and the change may have been saved. It's safe to repeat.
+
+pub data Refusal { code: Code, message: Text }

@@ -1,0 +1,19 @@
+// The stored data, and the rules that every change to it has to follow.
+import server/saved_state
+import server/store
+import ./calendars { Calendar }
+import ./names { Name }
+
+pub type State {
+  pub calendars: store.Table<Name, Calendar> = store.Table(),  // by court
+}
+
+pub State is store.Tables
+
+pub const database = saved_state.Database<State>.new()
+
+pub fn State.new() -> State { State {} }
+
+pub State is saved_state.Stored {
+  fn rules(_before: State, _after: State, edit _tx: saved_state.Tx) {}
+}

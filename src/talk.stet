@@ -1,0 +1,59 @@
+// Handles one connection. A write gets its reply only once it's safely on disk.
+import error
+import json
+import net
+import server/listener
+import server/rules
+import ./clerks
+import ./refusals { Refusal }
+import ./replies { Reply }
+import ./requests { ClerkRequest }
+import ./state { database, State }
+
+const max_line_size = 128 << 10
+
+pub const options: listener.Options = listener.Options {
+  idle_timeout: 5m,
+  request_read_timeout: 30s,
+  shutdown_timeout: 4s,
+}
+
+pub fn handle_connection(edit connection: listener.Connection) {
+  loop {
+    connection.mark_idle()
+    line = connection.read_line(max_line_size)
+    reply = answer_clerk(line) catch e { Reply.error(e) }
+    connection.send("{json.encode(reply)}\n")
+  }
+}
+
+fn answer_clerk(line: [u8]) -> Reply {
+  // allow(mass-assignment): A clerk supplies every field of what's stored from a request.
+  match requests.parse<ClerkRequest>(line) {
+    :calendar(it) => change(state => clerks.set_calendar(edit state, it.court, it.calendar))
+  }
+
+  :ok
+}
+
+// Runs `apply` on a draft of the State, and waits until its edits are on disk.
+fn change<T: Copy + Owned>(apply: pure fn(edit State) -> T fails Refusal uses nothing) -> T {
+  database.change(rules.no_caller(), (state, _) => apply(edit state)) catch error.Error(failure) {
+    Log.line("can't save a change: {failure}")
+    if failure.had_no_effect() {
+      fail Refusal { code: :unavailable, message: "nothing was saved" }
+    }
+
+    fail Refusal { code: :unconfirmed, message: "it may have been saved, so send it again" }
+  }
+}
+
+pub fn send_goodbye(socket: net.Conn, reason: listener.EndReason) {
+  refusal = match reason {
+    :full => Refusal { code: :unavailable, message: "the broker is full" }
+    :too_long => Refusal { code: :bad_request, message: "the line is too long" }
+    :draining | :idle | :stopped(_) | :closed | :aborted => return
+  }
+
+  _ = Net.write(socket, "{json.encode(Reply.error(refusal))}\n")
+}
