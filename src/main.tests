@@ -1,4 +1,5 @@
 // These tests run the real main on a simulated network, disk and clock.
+import json
 import server/scenarios { set_disk_fault, write_bytes }
 import ./samples
 
@@ -7,8 +8,18 @@ with scenarios
 const ok = `{"type":"ok"}`
 const set_calendar = `{"op":"calendar","court":"district","calendar":` + samples.calendar_json + "}"
 
+fn token_of(name: Str) -> Text { "the-secret-token-of-{name}" }
+
+fn tokens_of(names: [Str]) -> Text { names.map(name => "{name}:{token_of(name)}").join(",") }
+
+// Starts the broker, with a clerk signed in on the connection "clerk".
 fn with_server(scenario: fn()) {
-  scenarios.run(main, settings: ["--listen", "127.0.0.1:8090"], scenario)
+  clerks = "CLERK_TOKENS={tokens_of(["clerk", "deputy"])}"
+  teams = "TEAM_TOKENS={tokens_of(["red", "blue", "green"])}"
+  scenarios.run(main, settings: ["--listen", "127.0.0.1:8090", clerks, teams], () => {
+    sign_in("clerk", "clerk")
+    scenario()
+  })
 }
 
 // Sends a line on the named connection, which stays open, and returns what comes back.
@@ -16,8 +27,31 @@ fn send(connection: Str, request: Str) -> Text {
   write_bytes(connection, "{request}\n", 10s).bytes().utf8_lossy().trim_end()
 }
 
+fn greeting(role: Str, name: Str) -> Text {
+  json.object().put("op", "sign_in").put("role", role).put("token", token_of(name)).finish()
+}
+
+// Opens a new connection, which is named after its caller.
+fn sign_in(role: Str, name: Str) {
+  expect send(name, greeting(role, name)) == `{"type":"welcome","name":"` + name + `"}`
+}
+
 fn is_error(reply: Str, code: Str) -> Bool {
   reply.starts_with(`{"type":"error","code":"` + code + `"`)
+}
+
+test "nothing runs for a caller who hasn't signed in with a token for that role" {
+  (first_line, code) = each(
+    (set_calendar, "bad_request"),
+    (greeting("clerk", "stranger"), "unauthorized"),
+    (greeting("clerk", "red"), "unauthorized"),
+    (greeting("team", "clerk"), "unauthorized"),
+  )
+  with_server(() => {
+    reply = write_bytes("stranger", "{first_line}\n{set_calendar}\n", 1s)
+    lines = reply.bytes().utf8_lossy()
+    expect is_error(lines, code) and lines.lines().size == 1 and reply.is_closed()
+  })
 }
 
 test "a malformed request is refused with its reason, and the connection stays open" {

@@ -1,7 +1,8 @@
 // Why a request wasn't carried out.
 pub type Code =
-  | bad_request  // It's malformed, or a value is out of range.
-  | unavailable  // The store failed and nothing was changed.
-  | unconfirmed  // The store failed, and the change may have been saved. It's safe to repeat.
+  | bad_request   // It's malformed, or a value is out of range.
+  | unauthorized  // The token is wrong.
+  | unavailable   // Nothing was changed, and it may work later.
+  | unconfirmed   // The store failed, and the change may have been saved. It's safe to repeat.
 
 pub data Refusal { code: Code, message: Text }

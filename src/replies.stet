@@ -2,5 +2,7 @@
 import json { Json }
 import ./refusals { Code, Refusal }
 
-pub type Reply = ok | error(Refusal)
+pub type Reply = ok | welcome(Welcome) | error(Refusal)
 pub Reply is Json { tag = :member("type") }
+
+pub data Welcome { name: Text }

@@ -1,8 +1,15 @@
 // What clients send. Each request is a line of JSON, whose "op" says which kind it is.
 import json { Json }
+import ./access { Role }
 import ./calendars { Calendar }
 import ./names { Name }
 import ./refusals { Refusal }
+
+// A connection's first line. The role decides which requests it can send after that.
+pub type Greeting = sign_in(SignIn)
+pub Greeting is Json { tag = :member("op") }
+
+pub data SignIn { role: Role, token: Text }
 
 pub type ClerkRequest = calendar(SetCalendar)
 pub ClerkRequest is Json { tag = :member("op") }

@@ -4,12 +4,14 @@ import json
 import net
 import server/listener
 import server/rules
+import ./access { Keyring, Role }
 import ./clerks
 import ./refusals { Refusal }
-import ./replies { Reply }
-import ./requests { ClerkRequest }
+import ./replies { Reply, Welcome }
+import ./requests { ClerkRequest, Greeting }
 import ./state { database, State }
 
+const max_greeting_size = 1 << 10
 const max_line_size = 128 << 10
 
 pub const options: listener.Options = listener.Options {
@@ -18,12 +20,38 @@ pub const options: listener.Options = listener.Options {
   shutdown_timeout: 4s,
 }
 
-pub fn handle_connection(edit connection: listener.Connection) {
+pub fn handle_connection(edit connection: listener.Connection, keyring: Keyring) {
+  connection.mark_idle()
+  line = connection.read_line(max_greeting_size)
+
+  // A refusal closes the connection, since the client may be speaking some other protocol.
+  (role, name) = sign_in(connection.socket, line, keyring) catch refusal {
+    return send_reply(edit connection, :error(refusal))
+  }
+
+  send_reply(edit connection, :welcome(Welcome { name }))
+  match role {
+    :clerk => serve_clerk(edit connection)
+    :team => {}
+  }
+}
+
+fn sign_in(socket: net.Conn, line: [u8], keyring: Keyring) -> (Role, Text) {
+  match requests.parse<Greeting>(line) {
+    :sign_in(it) => (it.role, keyring.identify(socket, it.role, it.token))
+  }
+}
+
+fn send_reply(edit connection: listener.Connection, reply: Reply) {
+  connection.send("{json.encode(reply)}\n")
+}
+
+fn serve_clerk(edit connection: listener.Connection) {
   loop {
     connection.mark_idle()
     line = connection.read_line(max_line_size)
-    reply = answer_clerk(line) catch e { Reply.error(e) }
-    connection.send("{json.encode(reply)}\n")
+    reply = answer_clerk(line) catch refusal { Reply.error(refusal) }
+    send_reply(edit connection, reply)
   }
 }
 
