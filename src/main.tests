@@ -1,12 +1,18 @@
 // These tests run the real main on a simulated network, disk and clock.
 import json
-import server/scenarios { set_disk_fault, write_bytes }
+import server/scenarios { power_loss, set_disk_fault, start, write_bytes }
 import ./samples
 
 with scenarios
 
 const ok = `{"type":"ok"}`
 const set_calendar = `{"op":"calendar","court":"district","calendar":` + samples.calendar_json + "}"
+
+const set_rules =
+  `{"op":"rules","court":"district","kind":"motion","rules":` + samples.motion_rules_json + "}"
+
+const open_case =
+  `{"op":"case","case":"cv-1","court":"district","parties":` + samples.parties_json + "}"
 
 fn token_of(name: Str) -> Text { "the-secret-token-of-{name}" }
 
@@ -75,5 +81,19 @@ test "a clerk is told when a change can't be saved" {
     expect is_error(send("clerk", set_calendar), "unavailable")
     set_disk_fault(:ok)
     expect send("clerk", set_calendar) == ok
+  })
+}
+
+fn supply_everything() {
+  for request in [set_calendar, set_rules, open_case] { expect send("clerk", request) == ok }
+}
+
+test "a case is still there after a power failure" {
+  with_server(() => {
+    supply_everything()
+    power_loss()
+    start([])
+    sign_in("clerk", "deputy")
+    expect is_error(send("deputy", open_case.replace("district", "appeals")), "conflict")
   })
 }

@@ -2,6 +2,8 @@
 pub type Code =
   | bad_request   // It's malformed, or a value is out of range.
   | unauthorized  // The token is wrong.
+  | not_found     // There's no such case, party or notice.
+  | conflict      // It contradicts what was supplied before.
   | unavailable   // Nothing was changed, and it may work later.
   | unconfirmed   // The store failed, and the change may have been saved. It's safe to repeat.
 

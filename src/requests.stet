@@ -2,8 +2,10 @@
 import json { Json }
 import ./access { Role }
 import ./calendars { Calendar }
+import ./cases { Parties }
 import ./names { Name }
 import ./refusals { Refusal }
+import ./rulebook { RuleSet }
 
 // A connection's first line. The role decides which requests it can send after that.
 pub type Greeting = sign_in(SignIn)
@@ -11,10 +13,13 @@ pub Greeting is Json { tag = :member("op") }
 
 pub data SignIn { role: Role, token: Text }
 
-pub type ClerkRequest = calendar(SetCalendar)
+pub type ClerkRequest = calendar(SetCalendar) | rules(SetRules) | case(SetCase)
+
 pub ClerkRequest is Json { tag = :member("op") }
 
 pub data SetCalendar { court: Name, calendar: Calendar }
+pub data SetRules { court: Name, kind: Name, rules: RuleSet }
+pub data SetCase { case: Name, court: Name, parties: Parties }
 
 // An unknown field is refused, since ignoring a misspelled one could lose a deadline.
 pub fn parse<T: Json + Owned>(line: [u8]) -> T {

@@ -2,6 +2,8 @@
 import json
 import time
 import ./calendars { Calendar, Day }
+import ./cases { Case }
+import ./rulebook { RuleSet }
 
 pub fn date(text: Str) -> time.Date { time.Date.parse(text) else panic("not a date") }
 
@@ -14,4 +16,26 @@ pub const calendar_json = `{"from":"2027-01-01","through":"2027-12-31",`
 
 pub fn calendar() -> Calendar {
   json.try_decode<Calendar>(calendar_json) else panic("no calendar")
+}
+
+pub const parties_json = `{"acme":"plaintiff","bolt":"defendant","cole":"third_party"}`
+
+pub fn case() -> Case {
+  json.try_decode<Case>(`{"court":"district","parties":` + parties_json + "}") else panic("no case")
+}
+
+// One chain runs forward from the notice, and another runs backward from the hearing.
+pub const motion_rules_json = "["
+  + `{"name":"response","cite":"Local Rule 7(b)","owed_by":"opponents","from":"notice",`
+  + `"period":{"days":14,"unit":"calendar_days","direction":"after","if_closed":"later"}},`
+  + `{"name":"reply","cite":"Local Rule 7(c)","owed_by":"filer","from":{"deadline":"response"},`
+  + `"period":{"days":5,"unit":"court_days","direction":"after","if_closed":"later"}},`
+  + `{"name":"exhibits","cite":"Local Rule 9(a)","owed_by":"filer","from":"hearing",`
+  + `"period":{"days":3,"unit":"calendar_days","direction":"before","if_closed":"earlier"}},`
+  + `{"name":"confer","cite":"Local Rule 9(b)","owed_by":"filer","from":{"deadline":"exhibits"},`
+  + `"period":{"days":2,"unit":"court_days","direction":"before","if_closed":"earlier"}}`
+  + "]"
+
+pub fn motion_rules() -> RuleSet {
+  json.try_decode<RuleSet>(motion_rules_json) else panic("no rules")
 }

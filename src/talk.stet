@@ -5,6 +5,7 @@ import net
 import server/listener
 import server/rules
 import ./access { Keyring, Role }
+import ./cases { Case }
 import ./clerks
 import ./refusals { Refusal }
 import ./replies { Reply, Welcome }
@@ -59,6 +60,11 @@ fn answer_clerk(line: [u8]) -> Reply {
   // allow(mass-assignment): A clerk supplies every field of what's stored from a request.
   match requests.parse<ClerkRequest>(line) {
     :calendar(it) => change(state => clerks.set_calendar(edit state, it.court, it.calendar))
+    :rules(it) => change(state => clerks.set_rules(edit state, it.court, it.kind, it.rules))
+    :case(it) => {
+      case = Case { court: it.court, parties: it.parties }
+      change(state => clerks.set_case(edit state, it.case, case))
+    }
   }
 
   :ok

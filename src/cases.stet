@@ -1,0 +1,12 @@
+// A case, with the parties to it.
+import json { Json }
+import ./names { Name }
+
+const max_parties = 500
+
+pub type Side = plaintiff | defendant | third_party
+
+pub type Parties = Map<Name, Side>
+  where 1 <= it.size <= max_parties, "a case has to have 1 to 500 parties"
+
+pub data Case is Json { court: Name, parties: Parties }
