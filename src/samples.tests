@@ -3,6 +3,7 @@ import json
 import time
 import ./calendars { Calendar, Day }
 import ./cases { Case }
+import ./notices { Notice }
 import ./rulebook { RuleSet }
 
 pub fn date(text: Str) -> time.Date { time.Date.parse(text) else panic("not a date") }
@@ -38,4 +39,16 @@ pub const motion_rules_json = "["
 
 pub fn motion_rules() -> RuleSet {
   json.try_decode<RuleSet>(motion_rules_json) else panic("no rules")
+}
+
+pub fn motion() -> Notice {
+  Notice {
+    case: "cv-1",
+    id: "12",
+    kind: "motion",
+    date: date("2027-01-08"),
+    by: "acme",
+    against: none,
+    hearing: "dismissal",
+  }
 }

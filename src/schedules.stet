@@ -1,0 +1,148 @@
+// Works out the deadlines that a notice starts, and which parties owe each one.
+import time
+import ./calendars { Calendar, Day }
+import ./cases { Parties }
+import ./counting { Count }
+import ./names { Name }
+import ./notices { Notice }
+import ./rulebook { Anchor, OwedBy, Rule, RuleSet }
+
+// Why a deadline has no date.
+pub type Flag =
+  | no_calendar         // The court has no calendar.
+  | outside_calendar    // The count needs a day that the calendar doesn't cover.
+  | no_hearing_date     // The notice names no hearing, or one that hasn't been set.
+  | no_filer            // The rule is for the filer or its opponents, and the notice names none.
+  | rolls_past_start    // Rolling off a closed day would put it on the wrong side of its start.
+  | depends_on_flagged  // It counts from a deadline that has no date.
+
+pub type Outcome = due(Count) | flagged(Flag)
+pub data Deadline { rule: Rule, parties: List<Name>, outcome: Outcome }
+
+pub type Status = active | missing_rule
+pub data Schedule { status: Status, deadlines: List<Deadline> }
+
+// All that a schedule depends on. Clerks may not have supplied the optional parts yet.
+pub data Facts {
+  notice: Notice,
+  parties: Parties,
+  rules: RuleSet?,
+  calendar: Calendar?,
+  hearing_date: time.Date?,
+}
+
+pub fn work_out(facts: Facts) -> Schedule {
+  // Each supplied rule gives one deadline, and without rules there's only a flag.
+  claim match facts.rules {
+    none => result.status is :missing_rule and result.deadlines.size == 0
+    some(rules) => result.status is :active
+      and result.deadlines.size == rules.size
+      and every i in 0..rules.size {
+        applies_rule(facts, rules[i], result.deadlines[..i], result.deadlines[i])
+      }
+  }
+
+  rules = facts.rules else return Schedule { status: :missing_rule, deadlines: [] }
+  var deadlines = List<Deadline>()
+  for at, rule in rules {
+    invariant deadlines.size == at
+    invariant every i in 0..at { applies_rule(facts, rules[i], deadlines[..i], deadlines[i]) }
+
+    deadlines.push(apply_rule(facts, rule, deadlines))
+  }
+
+  Schedule { status: :active, deadlines }
+}
+
+fn apply_rule(facts: Facts, rule: Rule, earlier: [Deadline]) -> Deadline {
+  claim applies_rule(facts, rule, earlier, result)
+
+  // If there's no telling who owes it, everyone gets the flag.
+  parties = parties_owing(facts, rule.owed_by)
+    else return Deadline { rule, parties: facts.parties.keys(), outcome: :flagged(:no_filer) }
+  outcome = Outcome.due(count_rule(facts, rule, earlier)) catch flag { Outcome.flagged(flag) }
+  Deadline { rule, parties, outcome }
+}
+
+fn count_rule(facts: Facts, rule: Rule, earlier: [Deadline]) -> Count fails Flag {
+  start = start_day(facts, rule.from, earlier)
+  calendar = facts.calendar else fail Flag.no_calendar
+  counting.count(calendar, start, rule.period) catch reason {
+    fail match reason {
+      :outside_calendar => Flag.outside_calendar
+      :rolls_past_start => Flag.rolls_past_start
+    }
+  }
+}
+
+fn start_day(facts: Facts, anchor: Anchor, earlier: [Deadline]) -> Day fails Flag {
+  match anchor {
+    :notice => facts.notice.date.day_number()
+    :hearing => (facts.hearing_date else fail Flag.no_hearing_date).day_number()
+    :deadline(name) => {
+      link = earlier.first_where(it => it.rule.name == name)
+        else panic("a rule set's chains only lead to earlier rules")
+      :due(count) = link.outcome else fail Flag.depends_on_flagged
+      count.due
+    }
+  }
+}
+
+// Returns none if the notice doesn't say enough to tell.
+fn parties_owing(facts: Facts, owed_by: OwedBy) -> List<Name>? {
+  everyone = facts.parties.keys()
+  match owed_by {
+    :filer => [try facts.notice.by]
+    :opponents => {
+      if facts.notice.against is some(named) { return named }
+      filer_side = facts.parties.get(try facts.notice.by)
+      everyone.filter(party => facts.parties.get(party) != filer_side)
+    }
+    :plaintiffs => everyone.filter(party => facts.parties.get(party) == :plaintiff)
+    :defendants => everyone.filter(party => facts.parties.get(party) == :defendant)
+    :third_parties => everyone.filter(party => facts.parties.get(party) == :third_party)
+    :everyone => everyone
+  }
+}
+
+// ## What a right deadline is
+
+// It carries its rule and goes to the right parties. If it has a date, that was counted by the
+// rule, on the supplied calendar, from the day that the rule names.
+spec fn applies_rule(facts: Facts, rule: Rule, earlier: [Deadline], it: Deadline) -> Bool {
+  it.rule == rule
+    and (every party, _ in facts.parties {
+      it.parties.has(party) == (owes(facts, rule.owed_by, party) else true)
+    })
+    and match it.outcome {
+      :due(count) => facts.calendar is some(calendar)
+        and counting.follows_period(calendar, rule.period, count)
+        and starts_at_anchor(facts, rule.from, earlier, count.start)
+      :flagged(_) => true
+    }
+}
+
+// This is none if there's no telling.
+spec fn owes(facts: Facts, owed_by: OwedBy, party: Name) -> Bool? {
+  side = facts.parties.get(party)
+  match (owed_by, facts.notice.by, facts.notice.against) {
+    (:filer, some(filer), _) => party == filer
+    (:opponents, _, some(named)) => named.has(party)
+    (:opponents, some(filer), none) => side != facts.parties.get(filer)
+    (:filer, none, _) | (:opponents, none, none) => none
+    (:plaintiffs, _, _) => side == :plaintiff
+    (:defendants, _, _) => side == :defendant
+    (:third_parties, _, _) => side == :third_party
+    (:everyone, _, _) => true
+  }
+}
+
+spec fn starts_at_anchor(facts: Facts, anchor: Anchor, earlier: [Deadline], start: Int) -> Bool {
+  match anchor {
+    :notice => start == facts.notice.date.day_number()
+    :hearing => facts.hearing_date is some(date) and start == date.day_number()
+    :deadline(name) => any link in earlier {
+      link.rule.name == name and link.outcome is :due(count) and start == count.due
+    }
+  }
+}
