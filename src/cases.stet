@@ -1,6 +1,7 @@
 // A case, with the parties to it.
 import json { Json }
 import ./names { Name }
+import ./refusals { Refusal }
 
 const max_parties = 500
 
@@ -10,3 +11,9 @@ pub type Parties = Map<Name, Side>
   where 1 <= it.size <= max_parties, "a case has to have 1 to 500 parties"
 
 pub data Case is Json { court: Name, parties: Parties }
+
+pub fn Case.check_has(self, party: Name) {
+  if not @parties.has(party) {
+    fail Refusal { code: :not_found, message: "that case has no party {party}" }
+  }
+}

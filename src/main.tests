@@ -97,3 +97,32 @@ test "a case is still there after a power failure" {
     expect is_error(send("deputy", open_case.replace("district", "appeals")), "conflict")
   })
 }
+
+const publish_motion = `{"op":"publish","case":"cv-1","id":"12","kind":"motion",`
+  + `"date":"2027-01-08","by":"acme","hearing":"dismissal"}`
+
+test "a published notice's dates come with their rules and their days" {
+  with_server(() => {
+    supply_everything()
+    reply = send("clerk", publish_motion)
+    expect reply.starts_with(`{"type":"schedule","status":"active","deadlines":[`)
+    expect reply.contains(
+      `{"name":"reply","due":"2027-01-29","parties":["acme"],"rule":{"name":"reply",`
+        + `"cite":"Local Rule 7(c)","owed_by":"filer","from":{"deadline":"response"},`
+        + `"period":{"days":5,"unit":"court_days","direction":"after","if_closed":"later"}},`
+        + `"days":{"start":"2027-01-22",`
+        + `"counted":["2027-01-25","2027-01-26","2027-01-27","2027-01-28","2027-01-29"],`
+        + `"skipped":[{"date":"2027-01-23","reason":"saturday"},`
+        + `{"date":"2027-01-24","reason":"sunday"}],"rolled_past":[]}}`
+    )
+    expect reply.contains(`{"name":"exhibits","flag":"no_hearing_date","parties":["acme"],"rule":`)
+  })
+}
+
+test "a kind that has no rules is published with a flag" {
+  with_server(() => {
+    supply_everything()
+    expect send("clerk", publish_motion.replace("motion", "appeal"))
+      == `{"type":"schedule","status":"missing_rule","deadlines":[]}`
+  })
+}

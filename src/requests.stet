@@ -4,6 +4,7 @@ import ./access { Role }
 import ./calendars { Calendar }
 import ./cases { Parties }
 import ./names { Name }
+import ./notices { Notice }
 import ./refusals { Refusal }
 import ./rulebook { RuleSet }
 
@@ -13,7 +14,7 @@ pub Greeting is Json { tag = :member("op") }
 
 pub data SignIn { role: Role, token: Text }
 
-pub type ClerkRequest = calendar(SetCalendar) | rules(SetRules) | case(SetCase)
+pub type ClerkRequest = calendar(SetCalendar) | rules(SetRules) | case(SetCase) | publish(Notice)
 
 pub ClerkRequest is Json { tag = :member("op") }
 

@@ -5,6 +5,7 @@ import ./calendars { Calendar, Day }
 import ./cases { Case }
 import ./notices { Notice }
 import ./rulebook { RuleSet }
+import ./state { State }
 
 pub fn date(text: Str) -> time.Date { time.Date.parse(text) else panic("not a date") }
 
@@ -51,4 +52,13 @@ pub fn motion() -> Notice {
     against: none,
     hearing: "dismissal",
   }
+}
+
+// Has the calendar, the rules for a motion and the case cv-1.
+pub fn supplied_state() -> State {
+  var state = State.new()
+  state.calendars.put("district", calendar())
+  state.rule_sets.put(("district", "motion"), motion_rules())
+  state.cases.put("cv-1", case())
+  state
 }

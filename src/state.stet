@@ -4,13 +4,26 @@ import server/store
 import ./calendars { Calendar }
 import ./cases { Case }
 import ./names { Name }
+import ./notices { Notice }
 import ./refusals { Refusal }
 import ./rulebook { RuleSet }
+import ./schedules { Schedule }
+
+// A case, and the id of one of its notices.
+pub type NoticeKey = (Name, Name)
+
+// A notice's line on the docket. `version` is that of its current schedule, and counts from 1.
+pub data Entry { version: Int }
 
 pub type State {
   pub calendars: store.Table<Name, Calendar> = store.Table(),         // by court
   pub rule_sets: store.Table<(Name, Name), RuleSet> = store.Table(),  // by court and kind
   pub cases: store.Table<Name, Case> = store.Table(),
+  pub docket: store.Table<NoticeKey, Entry> = store.Table(),
+
+  // These only grow, so they're kept on disk. A schedule's key is its notice's, and its version.
+  pub notices: store.Table<NoticeKey, Notice, store.OnDisk> = store.Table(),
+  pub schedules: store.Table<(Name, Name, Int), Schedule, store.OnDisk> = store.Table(),
 }
 
 pub State is store.Tables
@@ -20,9 +33,27 @@ pub const database = saved_state.Database<State>.new()
 pub fn State.new() -> State { State {} }
 
 pub State is saved_state.Stored {
-  fn rules(_before: State, _after: State, edit _tx: saved_state.Tx) {}
+  // This runs after every change, and nothing is saved if a rule is broken.
+  fn rules(before: State, after: State, edit tx: saved_state.Tx) {
+    history_is_fixed = after.notices.all_old_rows(before.notices, _ => false)
+      and after.schedules.all_old_rows(before.schedules, _ => false)
+    tx.guard_rule("what was published is never changed or removed", history_is_fixed)
+  }
 }
 
 pub fn State.case(self, name: Name) -> Case {
   @cases.get(name) else fail Refusal { code: :not_found, message: "there's no case {name}" }
+}
+
+pub fn State.schedule(self, case: Name, id: Name, version: Int) -> Schedule {
+  @schedules.get((case, id, version)) else panic("every version of a schedule is kept")
+}
+
+pub fn State.current_schedule(self, case: Name, id: Name) -> Schedule {
+  @schedule(case, id, @entry(case, id).version)
+}
+
+pub fn State.entry(self, case: Name, id: Name) -> Entry {
+  @docket.get((case, id))
+    else fail Refusal { code: :not_found, message: "there's no notice {id} in the case {case}" }
 }

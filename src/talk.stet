@@ -3,10 +3,12 @@ import error
 import json
 import net
 import server/listener
+import server/marks
 import server/rules
 import ./access { Keyring, Role }
 import ./cases { Case }
 import ./clerks
+import ./docket
 import ./refusals { Refusal }
 import ./replies { Reply, Welcome }
 import ./requests { ClerkRequest, Greeting }
@@ -65,13 +67,15 @@ fn answer_clerk(line: [u8]) -> Reply {
       case = Case { court: it.court, parties: it.parties }
       change(state => clerks.set_case(edit state, it.case, case))
     }
+    :publish(notice) =>
+      return Reply.of_schedule(change(state => docket.publish(edit state, notice)))
   }
 
   :ok
 }
 
 // Runs `apply` on a draft of the State, and waits until its edits are on disk.
-fn change<T: Copy + Owned>(apply: pure fn(edit State) -> T fails Refusal uses nothing) -> T {
+fn change<T: Copy + Owned>(apply: pure fn(edit State) -> T fails Refusal allowing marks.Rows) -> T {
   database.change(rules.no_caller(), (state, _) => apply(edit state)) catch error.Error(failure) {
     Log.line("can't save a change: {failure}")
     if failure.had_no_effect() {

@@ -1,0 +1,52 @@
+// Keeps each notice with the schedule that it has under the rules and dates supplied so far.
+import ./notices { Notice }
+import ./refusals { Refusal }
+import ./schedules { Facts, Schedule }
+import ./state { Entry, State }
+
+const max_notices_per_case = 10_000
+
+// Returns the notice's schedule. Publishing the same notice again changes nothing, so a clerk who
+// got no reply can safely repeat it.
+pub fn publish(edit state: State, notice: Notice) -> Schedule {
+  key = (notice.case, notice.id)
+  if state.notices.get(key) is some(earlier) {
+    if earlier == notice { return state.current_schedule(notice.case, notice.id) }
+    fail Refusal { code: :conflict, message: "a different notice already has that id" }
+  }
+
+  check_parties(state, notice)
+  if state.docket.count_under(notice.case) >= max_notices_per_case {
+    fail Refusal { code: :over_quota, message: "a case can have 10,000 notices at most" }
+  }
+
+  schedule = schedules.work_out(facts_about(state, notice))
+  state.notices.insert(key, notice)
+  state.docket.insert(key, Entry { version: 1 })
+  state.schedules.insert((notice.case, notice.id, 1), schedule)
+  schedule
+}
+
+fn check_parties(state: State, notice: Notice) {
+  case = state.case(notice.case)
+  if notice.by is some(filer) { case.check_has(filer) }
+
+  opponents = notice.against else return
+  for party in opponents { case.check_has(party) }
+
+  // An empty list is more likely a client's default than a filing that nobody has to answer.
+  if opponents.is_empty() or opponents.any(party => party == notice.by) {
+    fail Refusal { code: :bad_request, message: "`against` has to name parties, but not the filer" }
+  }
+}
+
+fn facts_about(state: State, notice: Notice) -> Facts {
+  case = state.cases.get(notice.case) else panic("a notice's case is never removed")
+  Facts {
+    notice,
+    parties: case.parties,
+    rules: state.rule_sets.get((case.court, notice.kind)),
+    calendar: state.calendars.get(case.court),
+    hearing_date: none,
+  }
+}
