@@ -3,6 +3,7 @@ import ./notices { Notice }
 import ./refusals { Refusal }
 import ./schedules { Facts, Schedule }
 import ./state { Entry, State }
+import ./teams
 
 const max_notices_per_case = 10_000
 
@@ -16,14 +17,16 @@ pub fn publish(edit state: State, notice: Notice) -> Schedule {
   }
 
   check_parties(state, notice)
-  if state.docket.count_under(notice.case) >= max_notices_per_case {
+  position = state.docket.count_under(notice.case)
+  if position >= max_notices_per_case {
     fail Refusal { code: :over_quota, message: "a case can have 10,000 notices at most" }
   }
 
   schedule = schedules.work_out(facts_about(state, notice))
   state.notices.insert(key, notice)
-  state.docket.insert(key, Entry { version: 1 })
+  state.docket.insert(key, Entry { position, version: 1 })
   state.schedules.insert((notice.case, notice.id, 1), schedule)
+  teams.tell_followers(edit state, notice.case, :notice(notice.id, 1))
   schedule
 }
 

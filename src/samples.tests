@@ -5,7 +5,7 @@ import ./calendars { Calendar, Day }
 import ./cases { Case }
 import ./notices { Notice }
 import ./rulebook { RuleSet }
-import ./state { State }
+import ./state { News, State }
 
 pub fn date(text: Str) -> time.Date { time.Date.parse(text) else panic("not a date") }
 
@@ -61,4 +61,8 @@ pub fn supplied_state() -> State {
   state.rule_sets.put(("district", "motion"), motion_rules())
   state.cases.put("cv-1", case())
   state
+}
+
+pub fn news_for(state: State, team: Str) -> List<News> {
+  state.inboxes.all().under(team).values().map(delivery => delivery.news)
 }

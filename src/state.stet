@@ -12,18 +12,33 @@ import ./schedules { Schedule }
 // A case, and the id of one of its notices.
 pub type NoticeKey = (Name, Name)
 
-// A notice's line on the docket. `version` is that of its current schedule, and counts from 1.
-pub data Entry { version: Int }
+// A notice's line on the docket.
+pub data Entry {
+  position: Int,  // The number of notices that its case had before it.
+  version: Int,   // That of its current schedule, counting from 1.
+}
+
+// A team, and a party that it represents.
+pub data Follower { team: Text, party: Name }
+pub Follower is Ordered
+
+// An item in a team's inbox. It refers to a schedule, so many followers don't mean many copies.
+pub data Delivery { case: Name, party: Name, news: News }
+
+pub type News = notice(id: Name, version: Int)
 
 pub type State {
   pub calendars: store.Table<Name, Calendar> = store.Table(),         // by court
   pub rule_sets: store.Table<(Name, Name), RuleSet> = store.Table(),  // by court and kind
   pub cases: store.Table<Name, Case> = store.Table(),
   pub docket: store.Table<NoticeKey, Entry> = store.Table(),
+  pub follows: store.Table<(Name, Follower), Bool> = store.Table(),  // a set, by case
+  pub latest_seqs: store.Table<Text, Int> = store.Table(),           // by team
 
   // These only grow, so they're kept on disk. A schedule's key is its notice's, and its version.
   pub notices: store.Table<NoticeKey, Notice, store.OnDisk> = store.Table(),
   pub schedules: store.Table<(Name, Name, Int), Schedule, store.OnDisk> = store.Table(),
+  pub inboxes: store.Table<(Text, Int), Delivery, store.OnDisk> = store.Table(),  // by team and seq
 }
 
 pub State is store.Tables
@@ -38,6 +53,17 @@ pub State is saved_state.Stored {
     history_is_fixed = after.notices.all_old_rows(before.notices, _ => false)
       and after.schedules.all_old_rows(before.schedules, _ => false)
     tx.guard_rule("what was published is never changed or removed", history_is_fixed)
+
+    only_followers_hear = after.inboxes.all_changes(before.inboxes, (key, earlier, delivery) => {
+      earlier is none
+        and delivery is some(it)
+        and after.follows.has((it.case, Follower { team: key.0, party: it.party }))
+    })
+
+    tx.guard_rule(
+      "an inbox only grows, and only by cases that its team follows",
+      only_followers_hear,
+    )
   }
 }
 
@@ -57,3 +83,6 @@ pub fn State.entry(self, case: Name, id: Name) -> Entry {
   @docket.get((case, id))
     else fail Refusal { code: :not_found, message: "there's no notice {id} in the case {case}" }
 }
+
+// A team's messages are numbered from 1, so this is 0 if it has none.
+pub fn State.latest_seq(self, team: Str) -> Int { @latest_seqs.get(team) else 0 }
