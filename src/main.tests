@@ -1,6 +1,10 @@
 // These tests run the real main on a simulated network, disk and clock.
 import json
-import server/scenarios { power_loss, set_disk_fault, start, write_bytes }
+import server/scenarios {
+  checkpoint, close, power_loss, set_disk_fault, send_sigterm, start, wait, write_bytes,
+}
+import ./explanations { Explanation }
+import ./messages { Message }
 import ./samples
 
 with scenarios
@@ -124,5 +128,97 @@ test "a kind that has no rules is published with a flag" {
     supply_everything()
     expect send("clerk", publish_motion.replace("motion", "appeal"))
       == `{"type":"schedule","status":"missing_rule","deadlines":[]}`
+  })
+}
+
+// ## Teams
+
+fn follow_request(case: Str, party: Str) -> Text {
+  json.object().put("op", "follow").put("case", case).put("party", party).finish()
+}
+
+// Returns the messages that were waiting.
+fn listen(team: Str, after: Int) -> List<Text> {
+  lines = send(team, json.object().put("op", "listen").put("after", after).finish()).lines()
+  expect lines[0].starts_with(`{"type":"listening"`)
+  lines[1..].map(line => summary(line))
+}
+
+fn join(team: Str, case: Str, party: Str) {
+  sign_in("team", team)
+  expect send(team, follow_request(case, party)) == ok
+  _ = listen(team, 0)
+}
+
+fn receive(team: Str) -> List<Text> {
+  write_bytes(team, "", 1s).bytes().utf8_lossy().lines().map(line => summary(line))
+}
+
+fn summary(line: Str) -> Text {
+  match json.decode_strict<Message>(line) {
+    :notice(it) => {
+      deadlines = it.deadlines.map(deadline => "{deadline.name} {due_or_flag(deadline)}")
+      "{it.seq}. notice {it.notice.id}, {it.status.name}: {deadlines.join(", ")}"
+    }
+  }
+}
+
+fn due_or_flag(deadline: Explanation) -> Text {
+  if deadline.due is some(date) { "{date}" } else { deadline.flag?.name else "?" }
+}
+
+test "one filing gives each side its own deadlines, and one party none" {
+  with_server(() => {
+    supply_everything()
+    join("red", "cv-1", "acme")
+    join("blue", "cv-1", "bolt")
+    join("green", "cv-1", "cole")
+    _ = send("clerk", publish_motion.replace(`"by"`, `"against":["bolt"],"by"`))
+
+    expect receive("red") == [
+      "1. notice 12, active: reply 2027-01-29, exhibits no_hearing_date, confer depends_on_flagged",
+    ]
+    expect receive("blue") == ["1. notice 12, active: response 2027-01-22"]
+    expect receive("green") == ["1. notice 12, active: "]
+  })
+}
+
+test "a team that was offline resumes where it left off, even after a power failure" {
+  with_server(() => {
+    supply_everything()
+    join("blue", "cv-1", "bolt")
+    _ = send("clerk", publish_motion)
+    expect receive("blue").size == 1
+    close("blue")
+    _ = send("clerk", publish_motion.replace("12", "13").replace("motion", "appeal"))
+
+    power_loss()
+    start([])
+    sign_in("team", "blue")
+    expect is_error(send("blue", `{"op":"listen","after":3}`), "conflict")
+    expect listen("blue", 1) == ["2. notice 13, missing_rule: "]
+  })
+}
+
+test "a team can't do a clerk's work" {
+  request = each(set_calendar, set_rules, open_case, publish_motion)
+  with_server(() => {
+    sign_in("team", "red")
+    expect is_error(send("red", request), "bad_request")
+  })
+}
+
+test "a team that only listens stays connected, and doesn't hold up a shutdown" {
+  with_server(() => {
+    supply_everything()
+    join("blue", "cv-1", "bolt")
+    wait(20m, jumps: 10)
+    sign_in("clerk", "deputy")
+    _ = send("deputy", publish_motion)
+    expect receive("blue").size == 1
+
+    since = checkpoint()
+    send_sigterm()
+    expect since.exit_codes() == [0] and checkpoint().at - since.at < 1000
   })
 }

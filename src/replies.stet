@@ -1,16 +1,28 @@
 // The line of JSON that answers each request.
 import json { Json }
+import server/listener
 import ./explanations { Explanation }
 import ./refusals { Refusal }
 import ./schedules { Schedule, Status }
 
-pub type Reply = ok | welcome(Welcome) | schedule(ExplainedSchedule) | error(Refusal)
+pub type Reply =
+  | ok
+  | welcome(Welcome)
+  | schedule(ExplainedSchedule)
+  | listening(Listening)
+  | error(Refusal)
+
 pub Reply is Json { tag = :member("type") }
 
 pub data Welcome { name: Text }
+pub data Listening { latest: Int }
 pub data ExplainedSchedule { status: Status, deadlines: List<Explanation> }
 
 pub fn Reply.of_schedule(schedule: Schedule) -> Reply {
   deadlines = schedule.deadlines.map(deadline => explanations.explain(deadline))
   :schedule(ExplainedSchedule { status: schedule.status, deadlines })
+}
+
+pub fn send(edit connection: listener.Connection, reply: Reply) {
+  connection.send("{json.encode(reply)}\n")
 }

@@ -22,6 +22,12 @@ pub data SetCalendar { court: Name, calendar: Calendar }
 pub data SetRules { court: Name, kind: Name, rules: RuleSet }
 pub data SetCase { case: Name, court: Name, parties: Parties }
 
+pub type TeamRequest = follow(Interest) | unfollow(Interest) | listen(Listen)
+pub TeamRequest is Json { tag = :member("op") }
+
+pub data Interest { case: Name, party: Name }
+pub data Listen { after: Size }
+
 // An unknown field is refused, since ignoring a misspelled one could lose a deadline.
 pub fn parse<T: Json + Owned>(line: [u8]) -> T {
   json.decode_strict<T>(line) catch e { fail Refusal { code: :bad_request, message: "{e}" } }

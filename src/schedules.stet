@@ -22,6 +22,13 @@ pub data Deadline { rule: Rule, parties: List<Name>, outcome: Outcome }
 pub type Status = active | missing_rule
 pub data Schedule { status: Status, deadlines: List<Deadline> }
 
+pub fn Schedule.owed_by(self, party: Name) -> List<Deadline> {
+  claim every deadline in @deadlines { result.has(deadline) == deadline.parties.has(party) }
+  claim every deadline in result { @deadlines.has(deadline) }
+
+  @deadlines.filter(deadline => deadline.parties.has(party))
+}
+
 // All that a schedule depends on. Clerks may not have supplied the optional parts yet.
 pub data Facts {
   notice: Notice,

@@ -71,6 +71,10 @@ pub fn State.case(self, name: Name) -> Case {
   @cases.get(name) else fail Refusal { code: :not_found, message: "there's no case {name}" }
 }
 
+pub fn State.notice(self, case: Name, id: Name) -> Notice {
+  @notices.get((case, id)) else panic("every notice on the docket is kept")
+}
+
 pub fn State.schedule(self, case: Name, id: Name, version: Int) -> Schedule {
   @schedules.get((case, id, version)) else panic("every version of a schedule is kept")
 }

@@ -1,0 +1,35 @@
+// Serves a clerk who has signed in. A write gets its reply only once it's safely on disk.
+import server/listener
+import ./cases { Case }
+import ./clerks
+import ./docket
+import ./replies { Reply }
+import ./requests { ClerkRequest }
+import ./saving { change }
+
+const max_line_size = 128 << 10
+
+pub fn serve(edit connection: listener.Connection) {
+  loop {
+    connection.mark_idle()
+    line = connection.read_line(max_line_size)
+    reply = answer(line) catch refusal { Reply.error(refusal) }
+    replies.send(edit connection, reply)
+  }
+}
+
+fn answer(line: [u8]) -> Reply {
+  // allow(mass-assignment): A clerk supplies every field of what's stored from a request.
+  match requests.parse<ClerkRequest>(line) {
+    :calendar(it) => change(state => clerks.set_calendar(edit state, it.court, it.calendar))
+    :rules(it) => change(state => clerks.set_rules(edit state, it.court, it.kind, it.rules))
+    :case(it) => {
+      case = Case { court: it.court, parties: it.parties }
+      change(state => clerks.set_case(edit state, it.case, case))
+    }
+    :publish(notice) =>
+      return Reply.of_schedule(change(state => docket.publish(edit state, notice)))
+  }
+
+  :ok
+}
