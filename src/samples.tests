@@ -5,6 +5,7 @@ import ./calendars { Calendar, Day }
 import ./cases { Case }
 import ./notices { Notice }
 import ./rulebook { RuleSet }
+import ./schedules { Facts }
 import ./state { News, State }
 
 pub fn date(text: Str) -> time.Date { time.Date.parse(text) else panic("not a date") }
@@ -65,4 +66,14 @@ pub fn supplied_state() -> State {
 
 pub fn news_for(state: State, team: Str) -> List<News> {
   state.inboxes.all().under(team).values().map(delivery => delivery.news)
+}
+
+pub fn motion_facts() -> Facts {
+  Facts {
+    notice: motion(),
+    parties: case().parties,
+    rules: motion_rules(),
+    calendar: calendar(),
+    hearing_date: date("2027-02-18"),
+  }
 }

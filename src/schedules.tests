@@ -1,14 +1,4 @@
-import ./samples { date }
-
-fn motion_facts() -> Facts {
-  Facts {
-    notice: samples.motion(),
-    parties: samples.case().parties,
-    rules: samples.motion_rules(),
-    calendar: samples.calendar(),
-    hearing_date: date("2027-02-18"),
-  }
-}
+import ./samples { date, motion_facts }
 
 // Returns each deadline's date or flag.
 fn outcomes(facts: Facts) -> List<Text> {

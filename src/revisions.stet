@@ -1,0 +1,44 @@
+// Compares two versions of a notice's schedule, as one party sees them.
+import ./calendars { Day }
+import ./names { Name }
+import ./schedules { Deadline, Flag, Schedule }
+
+// A deadline without its working. One that's counted anew to the same day hasn't changed.
+pub type Verdict = due(Day) | flagged(Flag)
+
+// Returns the party's deadlines that have a new date or flag, or that it gained or lost.
+pub fn changed_deadlines(before: Schedule, after: Schedule, party: Name) -> List<Name> {
+  claim every name: Name {
+    result.has(name) == (verdict(before, party, name) != verdict(after, party, name))
+  }
+
+  current = rule_names(after)
+  names = current + rule_names(before).filter(name => not current.has(name))
+  names.filter(name => verdict(before, party, name) != verdict(after, party, name))
+}
+
+fn rule_names(schedule: Schedule) -> List<Name> {
+  claim every deadline in schedule.deadlines { result.has(deadline.rule.name) }
+
+  schedule.deadlines.map(deadline => deadline.rule.name)
+}
+
+// A new status is news even to a party with no deadlines, since it clears a flag.
+pub fn concerns(before: Schedule, after: Schedule, party: Name) -> Bool {
+  before.status != after.status or not changed_deadlines(before, after, party).is_empty()
+}
+
+// This is none if the party has no such deadline.
+pub fn verdict(schedule: Schedule, party: Name, name: Name) -> Verdict? {
+  claim (result is not none)
+    == schedule.deadlines.any(it => it.rule.name == name and it.parties.has(party))
+
+  match (try find_deadline(schedule, party, name)).outcome {
+    :due(count) => :due(count.due)
+    :flagged(flag) => :flagged(flag)
+  }
+}
+
+pub fn find_deadline(schedule: Schedule, party: Name, name: Name) -> read Deadline? {
+  schedule.deadlines.first_where(it => it.rule.name == name and it.parties.has(party))
+}
