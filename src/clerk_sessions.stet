@@ -27,6 +27,7 @@ fn answer(line: [u8]) -> Reply {
       case = Case { court: it.court, parties: it.parties }
       change(state => clerks.set_case(edit state, it.case, case))
     }
+    :hearing(it) => change(state => clerks.set_hearing(edit state, it.case, it.hearing, it.date))
     :publish(notice) =>
       return Reply.of_schedule(change(state => docket.publish(edit state, notice)))
   }

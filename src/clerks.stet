@@ -1,10 +1,15 @@
 // What a clerk can do. Each function edits a draft of the State, which is discarded if it fails.
+import time
 import ./calendars { Calendar }
 import ./cases { Case }
+import ./docket
 import ./names { Name }
 import ./refusals { Refusal }
 import ./rulebook { RuleSet }
-import ./state { State }
+import ./state { Input, State }
+import ./teams
+
+const max_hearings_per_case = 1_000
 
 pub fn set_calendar(edit state: State, court: Name, calendar: Calendar) {
   state.calendars.put(court, calendar)
@@ -30,4 +35,20 @@ pub fn set_case(edit state: State, name: Name, case: Case) {
   }
 
   state.cases.put(name, case)
+}
+
+// Sets a hearing's date, or moves it.
+pub fn set_hearing(edit state: State, case: Name, name: Name, date: time.Date) {
+  _ = state.case(case)
+  was = state.hearings.get((case, name))
+  if was == date { return }
+  if was is none and state.hearings.count_under(case) >= max_hearings_per_case {
+    fail Refusal { code: :over_quota, message: "a case can have 1,000 hearings at most" }
+  }
+
+  state.hearings.put((case, name), date)
+  teams.tell_followers(edit state, case, :hearing(name, was, date))
+  for (_, id) in state.docket.all_with_key(it => it.input, Input.hearing(case, name).key()).keys() {
+    docket.recount(edit state, case, id, :hearing)
+  }
 }

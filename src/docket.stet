@@ -1,8 +1,10 @@
 // Keeps each notice with the schedule that it has under the rules and dates supplied so far.
+import ./names { Name }
 import ./notices { Notice }
 import ./refusals { Refusal }
+import ./revisions
 import ./schedules { Facts, Schedule }
-import ./state { Entry, State }
+import ./state { Cause, Entry, Input, State }
 import ./teams
 
 const max_notices_per_case = 10_000
@@ -24,7 +26,7 @@ pub fn publish(edit state: State, notice: Notice) -> Schedule {
 
   schedule = schedules.work_out(facts_about(state, notice))
   state.notices.insert(key, notice)
-  state.docket.insert(key, Entry { position, version: 1 })
+  state.docket.insert(key, Entry { position, version: 1, inputs: inputs_of(notice) })
   state.schedules.insert((notice.case, notice.id, 1), schedule)
   teams.tell_followers(edit state, notice.case, :notice(notice.id, 1))
   schedule
@@ -43,6 +45,28 @@ fn check_parties(state: State, notice: Notice) {
   }
 }
 
+// Works a notice's schedule out again, and tells the followers whose dates that changes.
+pub fn recount(edit state: State, case: Name, id: Name, cause: Cause) {
+  var entry = state.docket.get((case, id)) else panic("only a notice on the docket is recounted")
+  before = state.schedule(case, id, entry.version)
+  after = schedules.work_out(facts_about(state, state.notice(case, id)))
+  if after == before { return }
+
+  entry.version += 1
+  for follower in teams.followers(state, case) {
+    if revisions.concerns(before, after, follower.party) {
+      teams.deliver(edit state, case, follower, :revision(id, entry.version, cause))
+    }
+  }
+
+  state.schedules.insert((case, id, entry.version), after)
+  state.docket.put((case, id), entry)
+}
+
+fn inputs_of(notice: Notice) -> List<Input> {
+  if notice.hearing is some(name) { [:hearing(notice.case, name)] } else { [] }
+}
+
 fn facts_about(state: State, notice: Notice) -> Facts {
   case = state.cases.get(notice.case) else panic("a notice's case is never removed")
   Facts {
@@ -50,6 +74,10 @@ fn facts_about(state: State, notice: Notice) -> Facts {
     parties: case.parties,
     rules: state.rule_sets.get((case.court, notice.kind)),
     calendar: state.calendars.get(case.court),
-    hearing_date: none,
+    hearing_date: if notice.hearing is some(name) {
+      state.hearings.get((notice.case, name))
+    } else {
+      none
+    },
   }
 }

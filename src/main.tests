@@ -1,11 +1,12 @@
 // These tests run the real main on a simulated network, disk and clock.
 import json
+import time
 import server/scenarios {
   checkpoint, close, power_loss, set_disk_fault, send_sigterm, start, wait, write_bytes,
 }
-import ./explanations { Explanation }
-import ./messages { Message }
+import ./messages { Change, Message }
 import ./samples
+import ./schedules { Flag }
 
 with scenarios
 
@@ -157,14 +158,24 @@ fn receive(team: Str) -> List<Text> {
 fn summary(line: Str) -> Text {
   match json.decode_strict<Message>(line) {
     :notice(it) => {
-      deadlines = it.deadlines.map(deadline => "{deadline.name} {due_or_flag(deadline)}")
+      deadlines =
+        it.deadlines.map(deadline => "{deadline.name} {due_or_flag(deadline.due, deadline.flag)}")
       "{it.seq}. notice {it.notice.id}, {it.status.name}: {deadlines.join(", ")}"
     }
+    :revision(it) => {
+      changes = it.changes.map(change => change_summary(change))
+      "{it.seq}. {it.cause.name} revised {it.id}, {it.status.name}: {changes.join(", ")}"
+    }
+    :hearing(it) => "{it.seq}. {it.hearing} {due_or_flag(it.was, none)} -> {it.date}"
   }
 }
 
-fn due_or_flag(deadline: Explanation) -> Text {
-  if deadline.due is some(date) { "{date}" } else { deadline.flag?.name else "?" }
+fn change_summary(it: Change) -> Text {
+  "{it.name} {due_or_flag(it.was?.due, it.was?.flag)} -> {due_or_flag(it.now?.due, it.now?.flag)}"
+}
+
+fn due_or_flag(due: time.Date?, flag: Flag?) -> Text {
+  if due is some(date) { "{date}" } else { flag?.name else "none" }
 }
 
 test "one filing gives each side its own deadlines, and one party none" {
@@ -201,7 +212,7 @@ test "a team that was offline resumes where it left off, even after a power fail
 }
 
 test "a team can't do a clerk's work" {
-  request = each(set_calendar, set_rules, open_case, publish_motion)
+  request = each(set_calendar, set_rules, open_case, publish_motion, set_hearing("2027-03-04"))
   with_server(() => {
     sign_in("team", "red")
     expect is_error(send("red", request), "bad_request")
@@ -220,5 +231,59 @@ test "a team that only listens stays connected, and doesn't hold up a shutdown" 
     since = checkpoint()
     send_sigterm()
     expect since.exit_codes() == [0] and checkpoint().at - since.at < 1000
+  })
+}
+
+// ## Revisions
+
+fn set_hearing(date: Str) -> Text {
+  `{"op":"hearing","case":"cv-1","hearing":"dismissal","date":"` + date + `"}`
+}
+
+// Leaves the motion published and its hearing on February 18, with the red team following the
+// filer and the blue team an opponent. Each has read its two messages.
+fn brief_the_motion() {
+  supply_everything()
+  expect send("clerk", set_hearing("2027-02-18")) == ok
+  _ = send("clerk", publish_motion)
+  join("red", "cv-1", "acme")
+  join("blue", "cv-1", "bolt")
+}
+
+test "a moved hearing goes only to the case's followers, with just the dates that changed" {
+  with_server(() => {
+    brief_the_motion()
+    expect send("clerk", open_case.replace("cv-1", "cv-2")) == ok
+    join("green", "cv-2", "acme")
+
+    for _ in 0..2 { expect send("clerk", set_hearing("2027-03-04")) == ok }
+    expect receive("red") == [
+      "3. dismissal 2027-02-18 -> 2027-03-04",
+      "4. hearing revised 12, active: exhibits 2027-02-12 -> 2027-03-01, "
+        + "confer 2027-02-10 -> 2027-02-25",
+    ]
+    expect receive("blue") == ["3. dismissal 2027-02-18 -> 2027-03-04"]
+    expect receive("green").is_empty()
+  })
+}
+
+test "setting a hearing turns its flags into dates, and a late follower gets those" {
+  with_server(() => {
+    supply_everything()
+    _ = send("clerk", publish_motion)
+    join("red", "cv-1", "acme")
+    expect send("clerk", set_hearing("2027-02-18")) == ok
+    expect receive("red") == [
+      "2. dismissal none -> 2027-02-18",
+      "3. hearing revised 12, active: exhibits no_hearing_date -> 2027-02-12, "
+        + "confer depends_on_flagged -> 2027-02-10",
+    ]
+
+    sign_in("team", "green")
+    expect send("green", follow_request("cv-1", "acme")) == ok
+    expect listen("green", 0) == [
+      "1. dismissal none -> 2027-02-18",
+      "2. notice 12, active: reply 2027-01-29, exhibits 2027-02-12, confer 2027-02-10",
+    ]
   })
 }

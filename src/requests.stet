@@ -1,5 +1,6 @@
 // What clients send. Each request is a line of JSON, whose "op" says which kind it is.
 import json { Json }
+import time
 import ./access { Role }
 import ./calendars { Calendar }
 import ./cases { Parties }
@@ -14,13 +15,19 @@ pub Greeting is Json { tag = :member("op") }
 
 pub data SignIn { role: Role, token: Text }
 
-pub type ClerkRequest = calendar(SetCalendar) | rules(SetRules) | case(SetCase) | publish(Notice)
+pub type ClerkRequest =
+  | calendar(SetCalendar)
+  | rules(SetRules)
+  | case(SetCase)
+  | publish(Notice)
+  | hearing(SetHearing)
 
 pub ClerkRequest is Json { tag = :member("op") }
 
 pub data SetCalendar { court: Name, calendar: Calendar }
 pub data SetRules { court: Name, kind: Name, rules: RuleSet }
 pub data SetCase { case: Name, court: Name, parties: Parties }
+pub data SetHearing { case: Name, hearing: Name, date: time.Date }
 
 pub type TeamRequest = follow(Interest) | unfollow(Interest) | listen(Listen)
 pub TeamRequest is Json { tag = :member("op") }

@@ -1,4 +1,5 @@
 // The stored data, and the rules that every change to it has to follow.
+import time
 import server/saved_state
 import server/store
 import ./calendars { Calendar }
@@ -16,6 +17,29 @@ pub type NoticeKey = (Name, Name)
 pub data Entry {
   position: Int,  // The number of notices that its case had before it.
   version: Int,   // That of its current schedule, counting from 1.
+  inputs: List<Input>,
+}
+
+// Something that schedules are worked out from, and that a clerk can change later.
+pub type Input = hearing(case: Name, name: Name)
+
+pub type InputKey = (Text, Text, Text)
+
+pub fn Input.key(self) -> InputKey {
+  match self {
+    :hearing(case, name) => ("hearing", case, name)
+  }
+}
+
+// What prompted a revision.
+pub type Cause = hearing
+
+pub data DocketIndexes { input: store.Index<InputKey> }
+
+pub DocketIndexes is store.Indexes<NoticeKey, Entry> {
+  fn add_keys(edit self, _key: NoticeKey, entry: Entry) {
+    for input in entry.inputs { @input.add(input.key()) }
+  }
 }
 
 // A team, and a party that it represents.
@@ -25,13 +49,17 @@ pub Follower is Ordered
 // An item in a team's inbox. It refers to a schedule, so many followers don't mean many copies.
 pub data Delivery { case: Name, party: Name, news: News }
 
-pub type News = notice(id: Name, version: Int)
+pub type News =
+  | notice(id: Name, version: Int)
+  | revision(id: Name, version: Int, cause: Cause)  // since the version before
+  | hearing(name: Name, was: time.Date?, date: time.Date)
 
 pub type State {
   pub calendars: store.Table<Name, Calendar> = store.Table(),         // by court
   pub rule_sets: store.Table<(Name, Name), RuleSet> = store.Table(),  // by court and kind
   pub cases: store.Table<Name, Case> = store.Table(),
-  pub docket: store.Table<NoticeKey, Entry> = store.Table(),
+  pub hearings: store.Table<(Name, Name), time.Date> = store.Table(),  // by case and name
+  pub docket: store.Table<NoticeKey, Entry, store.InMemory, DocketIndexes> = store.Table(),
   pub follows: store.Table<(Name, Follower), Bool> = store.Table(),  // a set, by case
   pub latest_seqs: store.Table<Text, Int> = store.Table(),           // by team
 

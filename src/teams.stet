@@ -14,6 +14,10 @@ pub fn follow(edit state: State, case: Name, follower: Follower) {
   }
 
   state.follows.insert((case, follower), true)
+  for (key, date) in state.hearings.all().under(case).to_list() {
+    deliver(edit state, case, follower, :hearing(key.1, none, date))
+  }
+
   for (key, entry) in state.docket.all().under(case).to_list().sorted_by(row => row.1.position) {
     deliver(edit state, case, follower, :notice(key.1, entry.version))
   }
