@@ -2,27 +2,32 @@
 import time
 import ./calendars { Calendar }
 import ./cases { Case }
-import ./docket
 import ./names { Name }
+import ./recounts
 import ./refusals { Refusal }
 import ./rulebook { RuleSet }
-import ./state { Input, State }
+import ./state { State }
 import ./teams
 
 const max_hearings_per_case = 1_000
 
 pub fn set_calendar(edit state: State, court: Name, calendar: Calendar) {
+  if state.calendars.get(court) == calendar { return }
   state.calendars.put(court, calendar)
+  recounts.begin(edit state, :calendar(court))
 }
 
 pub fn set_rules(edit state: State, court: Name, kind: Name, rules: RuleSet) {
+  if state.rule_sets.get((court, kind)) == rules { return }
   state.rule_sets.put((court, kind), rules)
+  recounts.begin(edit state, :rules(court, kind))
 }
 
 // Opens a case, adds parties to it or corrects their sides. Notices and teams refer to its parties,
 // so none can be removed.
 pub fn set_case(edit state: State, name: Name, case: Case) {
   if state.cases.get(name) is some(earlier) {
+    if earlier == case { return }
     if earlier.court != case.court {
       fail Refusal { code: :conflict, message: "that case is in the court {earlier.court}" }
     }
@@ -35,6 +40,7 @@ pub fn set_case(edit state: State, name: Name, case: Case) {
   }
 
   state.cases.put(name, case)
+  recounts.begin(edit state, :parties(name))
 }
 
 // Sets a hearing's date, or moves it.
@@ -48,7 +54,5 @@ pub fn set_hearing(edit state: State, case: Name, name: Name, date: time.Date) {
 
   state.hearings.put((case, name), date)
   teams.tell_followers(edit state, case, :hearing(name, was, date))
-  for (_, id) in state.docket.all_with_key(it => it.input, Input.hearing(case, name).key()).keys() {
-    docket.recount(edit state, case, id, :hearing)
-  }
+  recounts.begin(edit state, :hearing(case, name))
 }

@@ -1,10 +1,11 @@
 // Keeps each notice with the schedule that it has under the rules and dates supplied so far.
+import ./inputs { Cause }
 import ./names { Name }
 import ./notices { Notice }
 import ./refusals { Refusal }
 import ./revisions
 import ./schedules { Facts, Schedule }
-import ./state { Cause, Entry, Input, State }
+import ./state { Entry, State }
 import ./teams
 
 const max_notices_per_case = 10_000
@@ -26,7 +27,8 @@ pub fn publish(edit state: State, notice: Notice) -> Schedule {
 
   schedule = schedules.work_out(facts_about(state, notice))
   state.notices.insert(key, notice)
-  state.docket.insert(key, Entry { position, version: 1, inputs: inputs_of(notice) })
+  court = state.case(notice.case).court
+  state.docket.insert(key, Entry { position, version: 1, inputs: inputs.of_notice(notice, court) })
   state.schedules.insert((notice.case, notice.id, 1), schedule)
   teams.tell_followers(edit state, notice.case, :notice(notice.id, 1))
   schedule
@@ -45,15 +47,18 @@ fn check_parties(state: State, notice: Notice) {
   }
 }
 
-// Works a notice's schedule out again, and tells the followers whose dates that changes.
-pub fn recount(edit state: State, case: Name, id: Name, cause: Cause) {
+// Works a notice's schedule out again, and tells the followers whose dates that changes. Returns
+// a rough measure of the work that it took.
+pub fn recount(edit state: State, case: Name, id: Name, cause: Cause) -> Int {
   var entry = state.docket.get((case, id)) else panic("only a notice on the docket is recounted")
   before = state.schedule(case, id, entry.version)
   after = schedules.work_out(facts_about(state, state.notice(case, id)))
-  if after == before { return }
+  work = before.size() + after.size()
+  if after == before { return work }
 
   entry.version += 1
-  for follower in teams.followers(state, case) {
+  followers = teams.followers(state, case)
+  for follower in followers {
     if revisions.concerns(before, after, follower.party) {
       teams.deliver(edit state, case, follower, :revision(id, entry.version, cause))
     }
@@ -61,10 +66,7 @@ pub fn recount(edit state: State, case: Name, id: Name, cause: Cause) {
 
   state.schedules.insert((case, id, entry.version), after)
   state.docket.put((case, id), entry)
-}
-
-fn inputs_of(notice: Notice) -> List<Input> {
-  if notice.hearing is some(name) { [:hearing(notice.case, name)] } else { [] }
+  work + followers.size
 }
 
 fn facts_about(state: State, notice: Notice) -> Facts {

@@ -10,6 +10,7 @@ import server/listener
 import server/saved_state
 import server/saved_state_disk
 import ./access { Keyring }
+import ./recounts
 import ./state { database }
 import ./talk
 
@@ -25,6 +26,7 @@ fn serve(address: net.Address, keyring: Keyring) {
     port => Console.line("listening on {address.line_with_port(port)}"),
     connection => talk.handle_connection(edit connection, keyring),
     talk.send_goodbye,
+    background: recounts.run_in_background,
   )
   if not has_listened { tasks.quit(1) }
 }

@@ -287,3 +287,56 @@ test "setting a hearing turns its flags into dates, and a late follower gets tho
     ]
   })
 }
+
+const close_for_snow = set_calendar.replace(`"2027-01-18"`, `"2027-01-22":"snow","2027-01-18"`)
+
+test "a rule that's supplied late reaches the teams that saw its flag" {
+  with_server(() => {
+    supply_everything()
+    _ = send("clerk", publish_motion.replace("motion", "appeal"))
+    join("blue", "cv-1", "bolt")
+    expect send("clerk", set_rules.replace("motion", "appeal")) == ok
+    expect receive("blue") == ["2. rules revised 12, active: response none -> 2027-01-22"]
+  })
+}
+
+test "an emergency closure moves a deadline, and the other side's that follows from it" {
+  with_server(() => {
+    brief_the_motion()
+    expect send("clerk", close_for_snow) == ok
+    expect receive("blue") == ["3. calendar revised 12, active: response 2027-01-22 -> 2027-01-25"]
+    expect receive("red") == ["3. calendar revised 12, active: reply 2027-01-29 -> 2027-02-01"]
+  })
+}
+
+test "a party that turns out to be on the filer's side is let off its response" {
+  with_server(() => {
+    brief_the_motion()
+    expect send("clerk", open_case.replace("defendant", "plaintiff")) == ok
+    expect receive("blue") == ["3. parties revised 12, active: response 2027-01-22 -> none"]
+    expect receive("red").is_empty()
+  })
+}
+
+test "a long recount is finished in the background, even if the power fails partway" {
+  with_server(() => {
+    supply_everything()
+    motions = List.filled_by(210, i => publish_motion.replace("12", "{i}"))
+    for motion in motions { _ = send("clerk", motion) }
+    sign_in("team", "blue")
+    expect send("blue", follow_request("cv-1", "bolt")) == ok
+    close("blue")
+
+    set_disk_fault(:slow(1s))
+    expect send("clerk", close_for_snow) == ok
+    power_loss()
+    set_disk_fault(:ok)
+    start([])
+    wait(1s)
+
+    sign_in("team", "blue")
+    revisions = listen("blue", motions.size)
+    expect revisions.size == motions.size
+    expect revisions.all(it => it.ends_with("response 2027-01-22 -> 2027-01-25"))
+  })
+}

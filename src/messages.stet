@@ -2,11 +2,12 @@
 import json { Json }
 import time
 import ./explanations { Explanation }
+import ./inputs { Cause }
 import ./names { Name }
 import ./notices { Notice }
 import ./revisions
 import ./schedules { Flag, Schedule, Status }
-import ./state { Cause, Delivery, State }
+import ./state { Delivery, State }
 
 // A batch ends once it's this large, so that a long backlog is sent a little at a time.
 const batch_size = 64 << 10

@@ -29,6 +29,16 @@ pub fn Schedule.owed_by(self, party: Name) -> List<Deadline> {
   @deadlines.filter(deadline => deadline.parties.has(party))
 }
 
+// The number of parties and days that it lists.
+pub fn Schedule.size(self) -> Int {
+  @deadlines.sum(
+    deadline => deadline.parties.size + match deadline.outcome {
+      :due(count) => count.counted.size + count.skipped.size + count.rolled_past.size
+      :flagged(_) => 0
+    }
+  )
+}
+
 // All that a schedule depends on. Clerks may not have supplied the optional parts yet.
 pub data Facts {
   notice: Notice,

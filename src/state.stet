@@ -4,6 +4,7 @@ import server/saved_state
 import server/store
 import ./calendars { Calendar }
 import ./cases { Case }
+import ./inputs { Cause, Input, InputKey }
 import ./names { Name }
 import ./notices { Notice }
 import ./refusals { Refusal }
@@ -20,19 +21,8 @@ pub data Entry {
   inputs: List<Input>,
 }
 
-// Something that schedules are worked out from, and that a clerk can change later.
-pub type Input = hearing(case: Name, name: Name)
-
-pub type InputKey = (Text, Text, Text)
-
-pub fn Input.key(self) -> InputKey {
-  match self {
-    :hearing(case, name) => ("hearing", case, name)
-  }
-}
-
-// What prompted a revision.
-pub type Cause = hearing
+// Work that's left after an input changed. Its notices are recounted in the order of their keys.
+pub data Recount { input: Input, done_through: NoticeKey? }
 
 pub data DocketIndexes { input: store.Index<InputKey> }
 
@@ -60,6 +50,7 @@ pub type State {
   pub cases: store.Table<Name, Case> = store.Table(),
   pub hearings: store.Table<(Name, Name), time.Date> = store.Table(),  // by case and name
   pub docket: store.Table<NoticeKey, Entry, store.InMemory, DocketIndexes> = store.Table(),
+  pub recounts: store.Table<InputKey, Recount> = store.Table(),
   pub follows: store.Table<(Name, Follower), Bool> = store.Table(),  // a set, by case
   pub latest_seqs: store.Table<Text, Int> = store.Table(),           // by team
 

@@ -1,0 +1,67 @@
+import ./clerks
+import ./notices { Notice }
+import ./samples { date, motion, news_for, supplied_state }
+import ./state { Follower }
+import ./teams
+
+// The blue team follows an opponent of this many motions.
+fn state_with_motions(count: Int) -> State {
+  var state = supplied_state()
+  teams.follow(edit state, "cv-1", Follower { team: "blue", party: "bolt" })
+  for i in 0..count {
+    _ = docket.publish(edit state, Notice { ..motion(), id: i.zero_pad(3) })
+  }
+
+  state
+}
+
+fn close_court(edit state: State, days: [Str]) {
+  var calendar = samples.calendar()
+  for day in days { calendar.holidays[date(day)] = "snow" }
+  clerks.set_calendar(edit state, "district", calendar)
+}
+
+fn finish(edit state: State) {
+  while state.recounts.all().keys().first() is some(key) { run_batch(edit state, key) }
+}
+
+fn revised_ids(state: State) -> List<Text> {
+  news_for(state, "blue").filter_map(news => if news is :revision(id, _, _) { id } else { none })
+}
+
+test "every notice is revised once, wherever the batches end" {
+  count = each(0, 1, 100, 101, 201)
+  var state = state_with_motions(count)
+  close_court(edit state, ["2027-01-22"])
+  expect (state.recounts.size() > 0) == (count > max_batch_notices)
+
+  finish(edit state)
+  expect revised_ids(state) == List.filled_by(count, i => i.zero_pad(3))
+}
+
+test "a second change during a recount starts it again" {
+  var state = state_with_motions(150)
+  close_court(edit state, ["2027-01-22"])
+  close_court(edit state, [])
+  finish(edit state)
+
+  // Only the first batch heard of the closure, so only it has to be put back.
+  first_batch = List.filled_by(max_batch_notices, i => i.zero_pad(3))
+  expect revised_ids(state) == first_batch + first_batch
+}
+
+test "long counts make for short batches" {
+  var state = state_with_motions(100), rules = samples.motion_rules()
+  rules[0].period.days = 300
+  clerks.set_rules(edit state, "district", "motion", rules)
+  expect 0 < revised_ids(state).size < 100
+
+  finish(edit state)
+  expect revised_ids(state).size == 100
+}
+
+test "a closure that moves no date is sent to nobody" {
+  var state = state_with_motions(1)
+  close_court(edit state, ["2027-01-21"])
+  expect revised_ids(state).is_empty()
+}
