@@ -4,8 +4,9 @@ import ./cases { Case }
 import ./clerks
 import ./docket
 import ./replies { Reply }
+import ./reports
 import ./requests { ClerkRequest }
-import ./saving { change }
+import ./saving { change, read }
 
 const max_line_size = 128 << 10
 
@@ -30,6 +31,8 @@ fn answer(line: [u8]) -> Reply {
     :hearing(it) => change(state => clerks.set_hearing(edit state, it.case, it.hearing, it.date))
     :publish(notice) =>
       return Reply.of_schedule(change(state => docket.publish(edit state, notice)))
+    :show(it) => return Reply.of_schedule(read(state => state.current_schedule(it.case, it.id)))
+    :flagged(it) => return :flagged(read(state => reports.flagged(state, it.after)))
   }
 
   :ok

@@ -28,7 +28,13 @@ pub fn publish(edit state: State, notice: Notice) -> Schedule {
   schedule = schedules.work_out(facts_about(state, notice))
   state.notices.insert(key, notice)
   court = state.case(notice.case).court
-  state.docket.insert(key, Entry { position, version: 1, inputs: inputs.of_notice(notice, court) })
+  state.docket.insert(key, Entry {
+    position,
+    version: 1,
+    inputs: inputs.of_notice(notice, court),
+    is_flagged: schedule.is_flagged(),
+  })
+
   state.schedules.insert((notice.case, notice.id, 1), schedule)
   teams.tell_followers(edit state, notice.case, :notice(notice.id, 1))
   schedule
@@ -57,6 +63,7 @@ pub fn recount(edit state: State, case: Name, id: Name, cause: Cause) -> Int {
   if after == before { return work }
 
   entry.version += 1
+  entry.is_flagged = after.is_flagged()
   followers = teams.followers(state, case)
   for follower in followers {
     if revisions.concerns(before, after, follower.party) {

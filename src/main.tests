@@ -340,3 +340,27 @@ test "a long recount is finished in the background, even if the power fails part
     expect revisions.all(it => it.ends_with("response 2027-01-22 -> 2027-01-25"))
   })
 }
+
+// ## Looking things up
+
+test "a notice's whole schedule is shown to clerks and to its case's followers only" {
+  with_server(() => {
+    brief_the_motion()
+    show = `{"op":"show","case":"cv-1","id":"12"}`
+    schedule = send("clerk", publish_motion)
+    expect send(each("clerk", "blue"), show) == schedule
+    expect is_error(send("clerk", show.replace("12", "13")), "not_found")
+
+    expect send("blue", `{"op":"unfollow","case":"cv-1","party":"bolt"}`) == ok
+    expect is_error(send("blue", show), "not_found")
+  })
+}
+
+test "a clerk can list the notices that are flagged" {
+  with_server(() => {
+    supply_everything()
+    for id in ["12", "13"] { _ = send("clerk", publish_motion.replace("12", id)) }
+    expect send("clerk", `{"op":"flagged","after":["cv-1","12"]}`)
+      == `{"type":"flagged","notices":[["cv-1","13"]],"has_more":false,"is_recounting":false}`
+  })
+}

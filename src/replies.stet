@@ -3,6 +3,7 @@ import json { Json }
 import server/listener
 import ./explanations { Explanation }
 import ./refusals { Refusal }
+import ./reports { FlaggedPage }
 import ./schedules { Schedule, Status }
 
 pub type Reply =
@@ -10,6 +11,7 @@ pub type Reply =
   | welcome(Welcome)
   | schedule(ExplainedSchedule)
   | listening(Listening)
+  | flagged(FlaggedPage)
   | error(Refusal)
 
 pub Reply is Json { tag = :member("type") }

@@ -21,6 +21,8 @@ pub type ClerkRequest =
   | case(SetCase)
   | publish(Notice)
   | hearing(SetHearing)
+  | show(NoticeId)
+  | flagged(ListFlagged)
 
 pub ClerkRequest is Json { tag = :member("op") }
 
@@ -28,8 +30,10 @@ pub data SetCalendar { court: Name, calendar: Calendar }
 pub data SetRules { court: Name, kind: Name, rules: RuleSet }
 pub data SetCase { case: Name, court: Name, parties: Parties }
 pub data SetHearing { case: Name, hearing: Name, date: time.Date }
+pub data NoticeId { case: Name, id: Name }
+pub data ListFlagged { after: (Name, Name)? }
 
-pub type TeamRequest = follow(Interest) | unfollow(Interest) | listen(Listen)
+pub type TeamRequest = follow(Interest) | unfollow(Interest) | listen(Listen) | show(NoticeId)
 pub TeamRequest is Json { tag = :member("op") }
 
 pub data Interest { case: Name, party: Name }

@@ -29,6 +29,10 @@ pub fn Schedule.owed_by(self, party: Name) -> List<Deadline> {
   @deadlines.filter(deadline => deadline.parties.has(party))
 }
 
+pub fn Schedule.is_flagged(self) -> Bool {
+  @status is :missing_rule or @deadlines.any(deadline => deadline.outcome is :flagged(_))
+}
+
 // The number of parties and days that it lists.
 pub fn Schedule.size(self) -> Int {
   @deadlines.sum(

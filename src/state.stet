@@ -19,16 +19,18 @@ pub data Entry {
   position: Int,  // The number of notices that its case had before it.
   version: Int,   // That of its current schedule, counting from 1.
   inputs: List<Input>,
+  is_flagged: Bool,
 }
 
 // Work that's left after an input changed. Its notices are recounted in the order of their keys.
 pub data Recount { input: Input, done_through: NoticeKey? }
 
-pub data DocketIndexes { input: store.Index<InputKey> }
+pub data DocketIndexes { input: store.Index<InputKey>, standing: store.Index<Text> }
 
 pub DocketIndexes is store.Indexes<NoticeKey, Entry> {
   fn add_keys(edit self, _key: NoticeKey, entry: Entry) {
     for input in entry.inputs { @input.add(input.key()) }
+    if entry.is_flagged { @standing.add("flagged") }
   }
 }
 

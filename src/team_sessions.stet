@@ -3,6 +3,7 @@ import server/listener
 import ./messages
 import ./refusals { Refusal }
 import ./replies { Listening, Reply }
+import ./reports
 import ./requests { TeamRequest }
 import ./saving
 import ./state { database, Follower }
@@ -58,6 +59,10 @@ fn Session.answer(edit self, line: [u8]) -> Reply {
       party: it.party,
     }))
     :listen(it) => return @listen(it.after)
+    :show(it) => {
+      schedule = saving.read(state => reports.schedule_for_team(state, team, it.case, it.id))
+      return Reply.of_schedule(schedule)
+    }
   }
 
   :ok
