@@ -31,6 +31,7 @@ fn answer(line: [u8]) -> Reply {
     :hearing(it) => change(state => clerks.set_hearing(edit state, it.case, it.hearing, it.date))
     :publish(notice) =>
       return Reply.of_schedule(change(state => docket.publish(edit state, notice)))
+    :withdraw(it) => change(state => docket.withdraw(edit state, it.case, it.id))
     :show(it) => return Reply.of_schedule(read(state => state.current_schedule(it.case, it.id)))
     :flagged(it) => return :flagged(read(state => reports.flagged(state, it.after)))
   }

@@ -53,12 +53,23 @@ fn check_parties(state: State, notice: Notice) {
   }
 }
 
-// Works a notice's schedule out again, and tells the followers whose dates that changes. Returns
-// a rough measure of the work that it took.
+// Cancels a notice's deadlines for good. To correct one, withdraw it and publish under a new id.
+pub fn withdraw(edit state: State, case: Name, id: Name) {
+  // With no inputs, it's never recounted.
+  state.docket.put((case, id), Entry { ..state.entry(case, id), inputs: [] })
+  _ = revise(edit state, case, id, Schedule { status: :withdrawn, deadlines: [] }, :withdrawal)
+}
+
+// Works a notice's schedule out again. Returns a rough measure of the work that it took.
 pub fn recount(edit state: State, case: Name, id: Name, cause: Cause) -> Int {
-  var entry = state.docket.get((case, id)) else panic("only a notice on the docket is recounted")
+  schedule = schedules.work_out(facts_about(state, state.notice(case, id)))
+  revise(edit state, case, id, schedule, cause)
+}
+
+// Replaces a notice's schedule, and tells the followers that this concerns.
+fn revise(edit state: State, case: Name, id: Name, after: Schedule, cause: Cause) -> Int {
+  var entry = state.docket.get((case, id)) else panic("only a notice on the docket is revised")
   before = state.schedule(case, id, entry.version)
-  after = schedules.work_out(facts_about(state, state.notice(case, id)))
   work = before.size() + after.size()
   if after == before { return work }
 

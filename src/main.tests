@@ -106,6 +106,8 @@ test "a case is still there after a power failure" {
 const publish_motion = `{"op":"publish","case":"cv-1","id":"12","kind":"motion",`
   + `"date":"2027-01-08","by":"acme","hearing":"dismissal"}`
 
+const withdraw_motion = `{"op":"withdraw","case":"cv-1","id":"12"}`
+
 test "a published notice's dates come with their rules and their days" {
   with_server(() => {
     supply_everything()
@@ -212,7 +214,14 @@ test "a team that was offline resumes where it left off, even after a power fail
 }
 
 test "a team can't do a clerk's work" {
-  request = each(set_calendar, set_rules, open_case, publish_motion, set_hearing("2027-03-04"))
+  request = each(
+    set_calendar,
+    set_rules,
+    open_case,
+    publish_motion,
+    withdraw_motion,
+    set_hearing("2027-03-04"),
+  )
   with_server(() => {
     sign_in("team", "red")
     expect is_error(send("red", request), "bad_request")
@@ -285,6 +294,17 @@ test "setting a hearing turns its flags into dates, and a late follower gets tho
       "1. dismissal none -> 2027-02-18",
       "2. notice 12, active: reply 2027-01-29, exhibits 2027-02-12, confer 2027-02-10",
     ]
+  })
+}
+
+test "a withdrawn notice's deadlines are canceled once, and nothing brings them back" {
+  with_server(() => {
+    brief_the_motion()
+    for _ in 0..2 { expect send("clerk", withdraw_motion) == ok }
+    expect send("clerk", close_for_snow) == ok
+    expect send("clerk", publish_motion).contains("withdrawn")
+    expect receive("blue") == ["3. withdrawal revised 12, withdrawn: response 2027-01-22 -> none"]
+    expect is_error(send("clerk", withdraw_motion.replace("12", "13")), "not_found")
   })
 }
 

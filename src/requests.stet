@@ -20,6 +20,7 @@ pub type ClerkRequest =
   | rules(SetRules)
   | case(SetCase)
   | publish(Notice)
+  | withdraw(NoticeId)
   | hearing(SetHearing)
   | show(NoticeId)
   | flagged(ListFlagged)

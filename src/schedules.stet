@@ -19,7 +19,7 @@ pub type Flag =
 pub type Outcome = due(Count) | flagged(Flag)
 pub data Deadline { rule: Rule, parties: List<Name>, outcome: Outcome }
 
-pub type Status = active | missing_rule
+pub type Status = active | missing_rule | withdrawn
 pub data Schedule { status: Status, deadlines: List<Deadline> }
 
 pub fn Schedule.owed_by(self, party: Name) -> List<Deadline> {
