@@ -1,5 +1,6 @@
 // These tests run the real main on a simulated network, disk and clock.
 import json
+import tasks
 import time
 import server/scenarios {
   checkpoint, close, power_loss, set_disk_fault, send_sigterm, start, wait, write_bytes,
@@ -259,6 +260,12 @@ fn brief_the_motion() {
   join("blue", "cv-1", "bolt")
 }
 
+const red_hears_of_the_move: List<Text> = [
+  "3. dismissal 2027-02-18 -> 2027-03-04",
+  "4. hearing revised 12, active: exhibits 2027-02-12 -> 2027-03-01, "
+    + "confer 2027-02-10 -> 2027-02-25",
+]
+
 test "a moved hearing goes only to the case's followers, with just the dates that changed" {
   with_server(() => {
     brief_the_motion()
@@ -266,11 +273,7 @@ test "a moved hearing goes only to the case's followers, with just the dates tha
     join("green", "cv-2", "acme")
 
     for _ in 0..2 { expect send("clerk", set_hearing("2027-03-04")) == ok }
-    expect receive("red") == [
-      "3. dismissal 2027-02-18 -> 2027-03-04",
-      "4. hearing revised 12, active: exhibits 2027-02-12 -> 2027-03-01, "
-        + "confer 2027-02-10 -> 2027-02-25",
-    ]
+    expect receive("red") == red_hears_of_the_move
     expect receive("blue") == ["3. dismissal 2027-02-18 -> 2027-03-04"]
     expect receive("green").is_empty()
   })
@@ -382,5 +385,76 @@ test "a clerk can list the notices that are flagged" {
     for id in ["12", "13"] { _ = send("clerk", publish_motion.replace("12", id)) }
     expect send("clerk", `{"op":"flagged","after":["cv-1","12"]}`)
       == `{"type":"flagged","notices":[["cv-1","13"]],"has_more":false,"is_recounting":false}`
+  })
+}
+
+// ## Races and faults
+
+test "when two clerks publish the same notice as a team joins, the team gets it once" {
+  with_server(() => {
+    supply_everything()
+    sign_in("clerk", "deputy")
+    sign_in("team", "blue")
+    simulate(only: [], () => {
+      _ = tasks.all(
+        () => send("clerk", publish_motion),
+        () => send("deputy", publish_motion),
+        () => send("blue", follow_request("cv-1", "bolt")),
+      )
+    })
+
+    expect listen("blue", 0) == ["1. notice 12, active: response 2027-01-22"]
+  })
+}
+
+test "when two clerks move a hearing at once, each revision starts from the one before" {
+  with_server(() => {
+    brief_the_motion()
+    sign_in("clerk", "deputy")
+    simulate(only: [], () => {
+      _ = tasks.all(
+        () => send("clerk", set_hearing("2027-03-04")),
+        () => send("deputy", set_hearing("2027-03-11")),
+      )
+    })
+
+    [_, _, move, revision] = receive("red") else panic("there weren't two moves")
+    if move == "5. dismissal 2027-03-04 -> 2027-03-11" {
+      expect revision.contains("exhibits 2027-03-01 -> 2027-03-08")
+    } else {
+      expect move == "5. dismissal 2027-03-11 -> 2027-03-04"
+      expect revision.contains("exhibits 2027-03-08 -> 2027-03-01")
+    }
+  })
+}
+
+// These run many times, with a crash, a power loss, a full disk or a failed sync at each step.
+test "whatever fails, a confirmed notice is delivered, and a repeated one only once" {
+  with_server(() => {
+    supply_everything()
+    join("blue", "cv-1", "bolt")
+    reply = simulate(() => send("clerk", publish_motion))
+
+    close("blue")
+    sign_in("team", "blue")
+    delivered = listen("blue", 0)
+    once: List<Text> = ["1. notice 12, active: response 2027-01-22"]
+    expect delivered == once or (delivered.is_empty() and not reply.contains("schedule"))
+
+    sign_in("clerk", "deputy")
+    expect send("deputy", publish_motion).contains("active")
+    expect delivered + receive("blue") == once
+  })
+}
+
+test "whatever fails, a hearing never moves without its deadlines" {
+  with_server(() => {
+    brief_the_motion()
+    reply = simulate(() => send("clerk", set_hearing("2027-03-04")))
+
+    close("red")
+    sign_in("team", "red")
+    news = listen("red", 2)
+    expect news == red_hears_of_the_move or (news.is_empty() and reply != ok)
   })
 }
