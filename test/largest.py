@@ -1,0 +1,162 @@
+#!/usr/bin/env python3
+"""Runs the built broker on real sockets, at the largest sizes that its limits allow.
+
+The test runner sets PROGRAM and PORT, and starts this in an empty folder.
+"""
+import contextlib
+import datetime
+import json
+import os
+import socket
+import subprocess
+import time
+
+PORT = int(os.environ["PORT"])
+TEAMS = [f"team{i}" for i in range(200)]
+WEEK = ["monday", "tuesday", "wednesday", "thursday", "friday", "saturday", "sunday"]
+
+
+def token(name):
+    return f"the-secret-token-of-{name}"
+
+
+@contextlib.contextmanager
+def broker():
+    settings = {
+        "DATA": "data",
+        "CLERK_TOKENS": f"clerk:{token('clerk')}",
+        "TEAM_TOKENS": ",".join(f"{team}:{token(team)}" for team in TEAMS),
+    }
+    command = [os.environ["PROGRAM"], "--listen", f"127.0.0.1:{PORT}"]
+    process = subprocess.Popen(command, env=os.environ | settings, stdout=subprocess.PIPE)
+    try:
+        assert process.stdout.readline().startswith(b"listening")
+        yield process
+    finally:
+        process.kill()
+        process.wait()
+
+
+@contextlib.contextmanager
+def timed(label):
+    began = time.monotonic()
+    yield
+    print(f"{label}: {time.monotonic() - began:.2f} s", flush=True)
+
+
+class Client:
+    def __init__(self, role, name):
+        self.stream = socket.create_connection(("127.0.0.1", PORT), timeout=120).makefile("rwb")
+        self.ask("sign_in", role=role, token=token(name))
+
+    def read(self):
+        return json.loads(self.stream.readline())
+
+    def try_ask(self, op, **fields):
+        self.stream.write(json.dumps({"op": op, **fields}).encode() + b"\n")
+        self.stream.flush()
+        return self.read()
+
+    def ask(self, op, **fields):
+        reply = self.try_ask(op, **fields)
+        assert reply["type"] != "error", reply
+        return reply
+
+    def is_over_quota(self, op, **fields):
+        return self.try_ask(op, **fields).get("code") == "over_quota"
+
+
+def rule(name, anchor, days, unit, direction, cite="Rule 6"):
+    period = {"days": days, "unit": unit, "direction": direction, "if_closed": "stay"}
+    return {"name": name, "cite": cite, "owed_by": "everyone", "from": anchor, "period": period}
+
+
+def long_name(number):
+    return str(number).rjust(100, "x")
+
+
+def largest_notice(clerk):
+    """Counts 32 rules of 1,000 court days for 500 parties, where the court sits once a week."""
+    first = datetime.date(2027, 1, 4)
+    holidays = {str(first + datetime.timedelta(weeks=i)): long_name(i) for i in range(500)}
+    calendar = {"from": "0000-01-01", "through": "9999-12-31", "weekend": WEEK[1:], "holidays": holidays}
+    rules = [rule(long_name(i), "hearing", 1000, "court_days", "after", "c" * 1000) for i in range(32)]
+    parties = {long_name(i): "defendant" for i in range(500)}
+    clerk.ask("calendar", court="slow", calendar=calendar)
+    clerk.ask("rules", court="slow", kind="order", rules=rules)
+    clerk.ask("case", case="wide", court="slow", parties=parties)
+    clerk.ask("hearing", case="wide", hearing="trial", date="2027-01-01")
+
+    # Two teams follow every party, which is all the followers that a case can have.
+    teams = [Client("team", name) for name in TEAMS[:3]]
+    for team in teams[:2]:
+        for party in parties:
+            team.ask("follow", case="wide", party=party)
+    assert teams[2].is_over_quota("follow", case="wide", party=long_name(0))
+
+    with timed("publishing the largest notice"):
+        reply = clerk.ask("publish", case="wide", id="1", kind="order", date="2027-01-01",
+                          against=list(parties), hearing="trial", text="t" * 16384)
+    assert {it["due"] for it in reply["deadlines"]} == {str(first + datetime.timedelta(weeks=1499))}
+
+    with timed("moving its hearing"):
+        clerk.ask("hearing", case="wide", hearing="trial", date="2040-01-01")
+    with timed("reading a revision of it"):
+        assert teams[0].ask("listen", after=1999)["latest"] == 2000
+        assert len(teams[0].read()["changes"]) == 32
+
+
+def longest_docket(clerk):
+    """Fills a case with notices and hearings."""
+    calendar = {"from": "2027-01-01", "through": "2028-12-31", "weekend": WEEK[5:], "holidays": {}}
+    clerk.ask("calendar", court="district", calendar=calendar)
+    clerk.ask("rules", court="district", kind="motion",
+              rules=[rule("brief", "hearing", 14, "calendar_days", "before")])
+    clerk.ask("case", case="long", court="district", parties={"acme": "plaintiff"})
+    for i in range(1000):
+        clerk.ask("hearing", case="long", hearing=str(i), date="2027-06-15")
+    assert clerk.is_over_quota("hearing", case="long", hearing="extra", date="2027-06-15")
+
+    motion = {"case": "long", "kind": "motion", "date": "2027-01-08", "hearing": "0"}
+    with timed("publishing 10,000 notices"):
+        for i in range(10_000):
+            clerk.ask("publish", id=str(i), **motion)
+    assert clerk.is_over_quota("publish", id="extra", **motion)
+
+    with timed("following them"):
+        Client("team", TEAMS[2]).ask("follow", case="long", party="acme")
+
+
+def many_listeners(clerk):
+    clerk.ask("case", case="busy", court="district", parties={"acme": "plaintiff"})
+    teams = [Client("team", name) for name in TEAMS[3:]]
+    for team in teams:
+        team.ask("follow", case="busy", party="acme")
+        team.ask("listen", after=0)
+
+    with timed("sending 50 notices to 197 listeners"):
+        for i in range(50):
+            clerk.ask("publish", case="busy", id=str(i), kind="motion", date="2027-01-08")
+        for team in teams:
+            assert [team.read()["notice"]["id"] for _ in range(50)] == [str(i) for i in range(50)]
+
+
+with broker():
+    clerk = Client("clerk", "clerk")
+    largest_notice(clerk)
+    longest_docket(clerk)
+    many_listeners(clerk)
+
+    # The broker is killed as soon as it confirms this, with most of the recount still to do.
+    clerk.ask("hearing", case="long", hearing="0", date="2027-07-15")
+
+with broker() as process, timed("finishing 10,000 revisions after a kill, and reading it all"):
+    team = Client("team", TEAMS[2])
+    team.ask("listen", after=0)
+    messages = [team.read() for _ in range(21_001)]
+    assert [it["seq"] for it in messages] == list(range(1, 21_002))
+    revised = {it["id"]: it["changes"][0]["now"]["due"] for it in messages[11_001:]}
+    assert revised == {str(i): "2027-07-01" for i in range(10_000)}
+
+    process.terminate()
+    assert process.wait(30) == 0
