@@ -32,6 +32,14 @@ pub fn concerns(before: Schedule, after: Schedule, party: Name) -> Bool {
 pub fn verdict(schedule: Schedule, party: Name, name: Name) -> Verdict? {
   claim (result is not none)
     == schedule.deadlines.any(it => it.rule.name == name and it.parties.has(party))
+  claim if result is some(found) {
+    any it in schedule.deadlines {
+      it.rule.name == name and it.parties.has(party) and match it.outcome {
+        :due(count) => found is :due(day) and day == count.due
+        :flagged(flag) => found == :flagged(flag)
+      }
+    }
+  }
 
   match (try find_deadline(schedule, party, name)).outcome {
     :due(count) => :due(count.due)

@@ -133,7 +133,10 @@ fn parties_owing(facts: Facts, owed_by: OwedBy) -> List<Name>? {
 spec fn applies_rule(facts: Facts, rule: Rule, earlier: [Deadline], it: Deadline) -> Bool {
   it.rule == rule
     and (every party, _ in facts.parties {
-      it.parties.has(party) == (owes(facts, rule.owed_by, party) else true)
+      match owes(facts, rule.owed_by, party) {
+        some(is_owed) => it.parties.has(party) == is_owed
+        none => it.parties.has(party) and it.outcome is :flagged(_)
+      }
     })
     and match it.outcome {
       :due(count) => facts.calendar is some(calendar)
