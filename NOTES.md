@@ -16,3 +16,20 @@ SPEC.md is a short brief, so these were decided here. Each may need the owner's 
 5. I'm sent nothing about a case that I don't follow.
 6. Once a clerk is told that a notice is published, it reaches my inbox once and stays there, even if I'm offline or the broker crashes.
 7. Only a clerk can change a rule, a calendar, a case, a notice or a hearing.
+
+## Other rules that a user would notice
+- Names are compared exactly, so "Acme" isn't "acme". An unknown case or party is refused, and an unknown kind or hearing is flagged.
+- A request with an unknown field is refused. A bad first line or a line that's too long also closes the connection.
+- The calendar has to cover every day of a count, even of calendar days, or the deadline is flagged.
+- A chain continues from the earlier deadline's final date, after any roll. It stays inside one notice.
+- A period of 0 days gives its starting day, which can still roll.
+- If it can't be told who owes a deadline, every party gets its flag.
+- A case can't change its court or lose a party. A notice's id can't be used for a different notice, even after a withdrawal.
+- `against` can't be empty or name the filer.
+- A hearing can be set on any day, even a closed one. Setting it to the date that it has tells nobody.
+- A deadline that's counted anew to the same date isn't sent again, even if its cite or its skipped days differ. `show` has the current working.
+- A change that affects many notices is confirmed after its first batch of revisions, and the rest follow, even after a crash. Until then `show` gives the dates that teams were last told, and `flagged` says `is_recounting`.
+- A team that follows two parties of a case gets a message for each.
+- A team that stops following keeps what's in its inbox. If it follows again, it's sent the case afresh, including withdrawn notices.
+- Listening after a `seq` that the inbox hasn't reached is refused.
+- A connection that's silent for five minutes is closed, unless it's listening.

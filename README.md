@@ -1,6 +1,101 @@
 # Court notices with deadlines
 
-A broker that copies each court notice to the legal teams that follow its case, with the deadlines that it starts for their side.
+A broker that copies each court notice to the legal teams that follow its case, with the deadlines that it starts for their side. Docket clerks supply the calendars and counting rules. Every date comes with its rule and the days that were counted or skipped, and when a hearing moves, teams are sent just the dates that changed. What hasn't been supplied is flagged, and never guessed.
+
+## Try it
 
     stet build
-    tmp/main --listen 127.0.0.1:7400
+    CLERK_TOKENS=dana:example-clerk-token TEAM_TOKENS=red:example-team-token \
+      DATA=data tmp/main --listen 127.0.0.1:7400
+
+Paste this into bash in another terminal. A clerk publishes a motion, a team follows its case, and the hearing moves.
+
+    exec 3<>/dev/tcp/127.0.0.1/7400
+    cat >&3 <<'END'
+    {"op":"sign_in","role":"clerk","token":"example-clerk-token"}
+    {"op":"calendar","court":"district","calendar":{"from":"2027-01-01","through":"2027-12-31","weekend":["saturday","sunday"],"holidays":{"2027-02-15":"Presidents Day"}}}
+    {"op":"rules","court":"district","kind":"motion","rules":[{"name":"response","cite":"Local Rule 7(b)","owed_by":"opponents","from":"hearing","period":{"days":3,"unit":"court_days","direction":"before","if_closed":"earlier"}}]}
+    {"op":"case","case":"cv-1","court":"district","parties":{"acme":"plaintiff","bolt":"defendant"}}
+    {"op":"hearing","case":"cv-1","hearing":"dismissal","date":"2027-02-11"}
+    {"op":"publish","case":"cv-1","id":"12","kind":"motion","date":"2027-01-08","by":"acme","hearing":"dismissal"}
+    END
+    timeout 1 cat <&3
+
+    exec 4<>/dev/tcp/127.0.0.1/7400
+    cat >&4 <<'END'
+    {"op":"sign_in","role":"team","token":"example-team-token"}
+    {"op":"follow","case":"cv-1","party":"bolt"}
+    {"op":"listen","after":0}
+    END
+    timeout 1 cat <&4
+
+    echo '{"op":"hearing","case":"cv-1","hearing":"dismissal","date":"2027-02-18"}' >&3
+    timeout 1 cat <&4
+
+The team that follows bolt is told of the move, and then gets this, on one line:
+
+    {"type":"revision","seq":4,"case":"cv-1","party":"bolt","id":"12","cause":"hearing","status":"active",
+     "changes":[{"name":"response","was":{"due":"2027-02-08"},"now":{"name":"response","due":"2027-02-12","parties":["bolt"],
+       "rule":{"name":"response","cite":"Local Rule 7(b)","owed_by":"opponents","from":"hearing",
+         "period":{"days":3,"unit":"court_days","direction":"before","if_closed":"earlier"}},
+       "days":{"start":"2027-02-18","counted":["2027-02-17","2027-02-16","2027-02-12"],
+         "skipped":[{"date":"2027-02-15","reason":"Presidents Day"},{"date":"2027-02-14","reason":"sunday"},{"date":"2027-02-13","reason":"saturday"}],
+         "rolled_past":[]}}}]}
+
+Each of the two token settings lists `name:token` pairs, with commas between them. Make real tokens from 16 random bytes. The broker speaks plain TCP, so put a TLS tunnel in front of it if it listens beyond its own machine. It keeps everything in the folder that DATA names, and never deletes its history.
+
+## The protocol
+
+Each request is a line of JSON with an `op`, and gets one line with a `type` in reply. The first has to be `sign_in`, with a `role` and a `token`. A change is answered once it's on disk, and is safe to repeat. An `error` has a `message`, and one of the `code`s in src/refusals.stet. A `?` marks an optional field.
+
+| A clerk's `op` | Fields | What it does |
+|-|-|-|
+| `calendar` | `court`, `calendar` | Replaces a court's whole calendar, so keep the earlier years in it |
+| `rules` | `court`, `kind`, `rules` | Replaces the rules for a kind of notice. `[]` says that it starts no deadlines |
+| `case` | `case`, `court`, `parties` | Opens a case, adds parties or corrects their sides: `plaintiff`, `defendant` or `third_party` |
+| `hearing` | `case`, `hearing`, `date` | Sets a hearing, or moves it |
+| `publish` | `case`, `id`, `kind`, `date`, `by`?, `against`?, `hearing`?, `text`? | Sends a notice to the case's followers, and returns its whole `schedule` |
+| `withdraw` | `case`, `id` | Cancels a notice's deadlines for good |
+| `show` | `case`, `id` | Returns a notice's current `schedule` |
+| `flagged` | `after`? | Lists up to 1,000 flagged notices, each as `[case, id]`. Pass the last one to get more |
+
+| A team's `op` | Fields | What it does |
+|-|-|-|
+| `follow`, `unfollow` | `case`, `party` | Starts or ends a subscription. A new follower is sent the case's hearings and notices so far |
+| `listen` | `after` | Sends the team's messages whose `seq` is above that, and then each new one as it comes |
+| `show` | `case`, `id` | Returns every party's deadlines for a notice in a case that the team follows |
+
+A team's messages wait for it while it's offline. To resume, it listens after the last `seq` that it handled.
+
+| Message | What it holds |
+|-|-|
+| `notice` | The notice, its `status`, and the party's `deadlines`, of which there may be none |
+| `hearing` | A hearing's new `date`, and what it `was`. Every follower of the case gets this |
+| `revision` | A notice's `status`, and the party's `changes` since it last heard, with their `cause`. A new deadline has no `was`, and a canceled one has no `now` |
+
+### Rules
+
+A rule has no defaults. It needs a `name`, a `cite` and all of these:
+
+- `owed_by` is `filer`, `opponents`, `plaintiffs`, `defendants`, `third_parties` or `everyone`. The opponents are the notice's `against`, or else the parties on another side than `by`.
+- `from` is `"notice"`, `"hearing"`, or `{"deadline":"response"}` to continue from a rule that's listed earlier.
+- `period` has `days`, a `unit` of `calendar_days` or `court_days`, a `direction` of `after` or `before`, and `if_closed`. That's `later`, `earlier` or `stay`, for a deadline that lands on a day when the court is closed. The starting day is never counted.
+
+### Flags
+
+If a court has no rules for a notice's kind, its `status` is `missing_rule`. A deadline that can't be counted has a `flag` in place of `due`: `no_calendar`, `outside_calendar`, `no_hearing_date`, `no_filer`, `rolls_past_start` or `depends_on_flagged`. src/schedules.stet explains each. Once a clerk supplies what was missing, the teams get a revision.
+
+### Limits
+
+A name has up to 100 bytes, a cite 1,000, a notice's text 16 KB and a clerk's line 128 KB. A calendar has up to 500 holidays, a kind 32 rules and a period 1,000 days. A case has up to 500 parties, 1,000 followers, 1,000 hearings and 10,000 notices.
+
+## What's proved
+
+- **A date is counted as its rule says.** It has exactly the rule's number of days, each day on the way is listed as counted or skipped, and it rolls to the nearest open day on the side that the rule names. It's never on a closed day unless the rule says `stay`, and never on the wrong side of its start. Looking up whether the calendar closes a given day is only tested.
+- **No date is guessed.** A deadline has a date only if it was counted on the supplied calendar, from the notice's date, the hearing's date or the earlier deadline that its rule names. With no rules, there's a flag and no deadlines. That nothing is flagged needlessly is only tested.
+- **Each rule gives one deadline,** which a party of the case owes exactly when the rule names it. Picking one party's deadlines out of a schedule loses none and adds none.
+- **Comparing two schedules finds exactly the deadlines that changed** for a party: those with a new date or flag, and those that it gained or lost.
+
+These are checked on every change, and nothing is saved if one is broken: a team's inbox gains messages only for a case and party that it follows, and no notice, schedule or message is ever altered or removed.
+
+The rest is only tested. That includes finding the right rules, calendar and hearing for a notice, recounting every notice that a change affects, writing the messages, signing in, and delivery through crashes and disk faults. One test has teams keep diaries from their messages alone, and compares those with a separate, plain model. test/largest.py runs the built broker at its limits.
