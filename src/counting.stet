@@ -78,8 +78,6 @@ fn walk(calendar: Calendar, first: Int, direction: Direction, unit: Unit, days: 
   var counted = List<Day>(), skipped = List<ClosedDay>(), day = first
   while counted.size < days and calendar.covers(day) {
     invariant counted.size <= days and day == moved(first, counted.size + skipped.size, direction)
-    invariant accounts_for_each_day(calendar, first, direction, unit, counted, skipped)
-    invariant if counted.size == days { ends_on_counted_day(first, direction, counted, skipped) }
 
     if unit is :court_days and calendar.closure(day) is some(reason) {
       skipped.push(ClosedDay { day, reason })

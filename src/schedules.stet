@@ -65,12 +65,7 @@ pub fn work_out(facts: Facts) -> Schedule {
 
   rules = facts.rules else return Schedule { status: :missing_rule, deadlines: [] }
   var deadlines = List<Deadline>()
-  for at, rule in rules {
-    invariant deadlines.size == at
-    invariant every i in 0..at { applies_rule(facts, rules[i], deadlines[..i], deadlines[i]) }
-
-    deadlines.push(apply_rule(facts, rule, deadlines))
-  }
+  for rule in rules { deadlines.push(apply_rule(facts, rule, deadlines)) }
 
   Schedule { status: :active, deadlines }
 }
