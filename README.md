@@ -93,7 +93,7 @@ A name has up to 100 bytes, a cite 1,000, a notice's text 16 KB and a clerk's li
 
 - **A date is counted as its rule says.** It has exactly the rule's number of days, each day on the way is listed as counted or skipped, and it rolls to the nearest open day on the side that the rule names. It's never on a closed day unless the rule says `stay`, and never on the wrong side of its start. Looking up whether the calendar closes a given day is only tested.
 - **No date is guessed.** A deadline has a date only if it was counted on the supplied calendar, from the notice's date, the hearing's date or the earlier deadline that its rule names. With no rules, there's a flag and no deadlines. That nothing is flagged needlessly is only tested.
-- **Each rule gives one deadline,** which a party of the case owes exactly when the rule names it. Picking one party's deadlines out of a schedule loses none and adds none.
+- **Each rule gives one deadline,** which a party of the case owes exactly when the rule names it. If that depends on a filer and there is none, every party gets a flag. Picking one party's deadlines out of a schedule loses none and adds none.
 - **Comparing two schedules finds exactly the deadlines that changed** for a party: those with a new date or flag, and those that it gained or lost.
 
 These are checked on every change, and nothing is saved if one is broken: a team's inbox gains messages only for a case and party that it follows, and no notice, schedule or message is ever altered or removed.
