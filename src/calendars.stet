@@ -21,6 +21,10 @@ pub data Calendar is Json {
     holidays.size <= max_holidays, "a calendar can have 500 holidays at most"
 
 pub fn Calendar.covers(self, day: Int) -> Bool {
+  claim every date: time.Date {
+    if date.day_number() == day { result == (@from <= date and date <= @through) }
+  }
+
   @from.day_number() <= day <= @through.day_number()
 }
 
@@ -28,8 +32,34 @@ pub fn Calendar.covers(self, day: Int) -> Bool {
 pub fn Calendar.closure(self, day: Day) -> Text? {
   proved require @covers(day)
 
+  // The counting and its claims both ask this, so only this claim would notice a mistake in it.
+  claim every date: time.Date {
+    if date.day_number() == day {
+      if @holidays.get(date) is some(holiday) {
+        result == holiday
+      } else if @weekend.has(weekday_of(day)) {
+        result == weekday_of(day).name
+      } else {
+        result is none
+      }
+    }
+  }
+
   date = time.Date.from_day_number(day)
   if @holidays.get(date) is some(holiday) { return holiday }
   weekday = Weekday.all[date.weekday() - 1]
   if @weekend.has(weekday) { weekday.name } else { none }
+}
+
+// Day 0 is January 1, 1970, which was a Thursday.
+spec fn weekday_of(day: Int) -> Weekday {
+  match day.floor_mod(7) {
+    0 => :thursday
+    1 => :friday
+    2 => :saturday
+    3 => :sunday
+    4 => :monday
+    5 => :tuesday
+    else => :wednesday
+  }
 }
