@@ -30,6 +30,16 @@ pub fn count(calendar: Calendar, start: Day, period: Period) -> Count fails Unco
     result.start == start and follows_period(calendar, period, result)
   }
 
+  // It gives a date whenever there is one, and otherwise the true reason why not.
+  claim match due_day(calendar, start, period) {
+    none => fails :outside_calendar
+    some(due) => if distance(start, due, period.direction) < 0 {
+      fails :rolls_past_start
+    } else {
+      succeeds and result.due == due
+    }
+  }
+
   // Nobody is sent to a closed courthouse, unless the rule says so.
   claim if succeeds and period.if_closed is not :stay { is_open(calendar, result.due) }
 
@@ -75,9 +85,19 @@ fn walk(calendar: Calendar, first: Int, direction: Direction, unit: Unit, days: 
     not calendar.covers(moved(first, result.counted.size + result.skipped.size, direction))
   }
 
+  spec start = moved(first, -1, direction)
+  claim landing_day(calendar, start, direction, unit, days)
+    == if result.counted.size == days {
+      some(moved(start, result.counted.size + result.skipped.size, direction))
+    } else {
+      none
+    }
+
   var counted = List<Day>(), skipped = List<ClosedDay>(), day = first
   while counted.size < days and calendar.covers(day) {
     invariant counted.size <= days and day == moved(first, counted.size + skipped.size, direction)
+    invariant landing_day(calendar, start, direction, unit, days)
+      == landing_day(calendar, moved(day, -1, direction), direction, unit, days - counted.size)
 
     if unit is :court_days and calendar.closure(day) is some(reason) {
       skipped.push(ClosedDay { day, reason })
@@ -99,6 +119,40 @@ fn Direction.next(self, day: Day) -> Int {
 }
 
 // ## What a right count is
+
+// The day that a period ends on, after any roll. It's none if the calendar runs out on the way.
+pub spec fn due_day(calendar: Calendar, start: Int, period: Period) -> Int? {
+  landing = try landing_day(calendar, start, period.direction, period.unit, period.days)
+  match period.if_closed {
+    :later => landing_day(calendar, landing - 1, :after, :court_days, 1)
+    :earlier => landing_day(calendar, landing + 1, :before, :court_days, 1)
+    :stay => if is_covered(calendar, landing) { landing } else { none }
+  }
+}
+
+spec fn landing_day(
+  calendar: Calendar,
+  start: Int,
+  direction: Direction,
+  unit: Unit,
+  days: Int,
+) -> Int? {
+  decreases max(0, distance(start, last_day(calendar, direction), direction))
+
+  if days <= 0 { return start }
+  day = moved(start, 1, direction)
+  if not is_covered(calendar, day) { return none }
+  counts = unit is :calendar_days or is_open(calendar, day)
+  landing_day(calendar, day, direction, unit, if counts { days - 1 } else { days })
+}
+
+spec fn last_day(calendar: Calendar, direction: Direction) -> Int {
+  if direction is :after { calendar.through.day_number() } else { calendar.from.day_number() }
+}
+
+spec fn is_covered(calendar: Calendar, day: Int) -> Bool {
+  calendar.from.day_number() <= day <= calendar.through.day_number()
+}
 
 // The count has just as many days as the period, leaves out no day on its way, and then rolls to
 // the nearest open day on the side that the period names.
@@ -171,6 +225,6 @@ spec fn moved(day: Int, by: Int, direction: Direction) -> Int {
   if direction is :after { day + by } else { day - by }
 }
 
-spec fn distance(from: Int, to: Int, direction: Direction) -> Int {
+pub spec fn distance(from: Int, to: Int, direction: Direction) -> Int {
   if direction is :after { to - from } else { from - to }
 }

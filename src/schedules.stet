@@ -124,21 +124,42 @@ fn parties_owing(facts: Facts, owed_by: OwedBy) -> List<Name>? {
 // ## What a right deadline is
 
 // It carries its rule and goes to the right parties. If it has a date, that was counted by the
-// rule, on the supplied calendar, from the day that the rule names.
+// rule, on the supplied calendar, from the day that the rule names. If it has a flag, what the flag
+// says is true.
 spec fn applies_rule(facts: Facts, rule: Rule, earlier: [Deadline], it: Deadline) -> Bool {
   it.rule == rule
     and (every party, _ in facts.parties {
       match owes(facts, rule.owed_by, party) {
         some(is_owed) => it.parties.has(party) == is_owed
-        none => it.parties.has(party) and it.outcome is :flagged(_)
+        none => it.parties.has(party) and it.outcome == :flagged(:no_filer)
       }
     })
     and match it.outcome {
       :due(count) => facts.calendar is some(calendar)
+        and anchor_day(facts, rule.from, earlier) == count.start
         and counting.follows_period(calendar, rule.period, count)
-        and starts_at_anchor(facts, rule.from, earlier, count.start)
-      :flagged(_) => true
+        and counting.due_day(calendar, count.start, rule.period) == count.due
+        and counting.distance(count.start, count.due, rule.period.direction) >= 0
+      :flagged(flag) => is_true_flag(facts, rule, earlier, flag)
     }
+}
+
+// Each of these rules out a date, so no flag can stand in for one.
+spec fn is_true_flag(facts: Facts, rule: Rule, earlier: [Deadline], flag: Flag) -> Bool {
+  start = anchor_day(facts, rule.from, earlier)
+  match flag {
+    :no_filer => every party, _ in facts.parties { owes(facts, rule.owed_by, party) is none }
+    :no_calendar => facts.calendar is none
+    :no_hearing_date => rule.from is :hearing and start is none
+    :depends_on_flagged => rule.from is :deadline(_) and start is none
+    :outside_calendar => facts.calendar is some(calendar)
+      and start is some(day)
+      and counting.due_day(calendar, day, rule.period) is none
+    :rolls_past_start => facts.calendar is some(calendar)
+      and start is some(day)
+      and counting.due_day(calendar, day, rule.period) is some(due)
+      and counting.distance(day, due, rule.period.direction) < 0
+  }
 }
 
 // This is none if there's no telling.
@@ -156,12 +177,14 @@ spec fn owes(facts: Facts, owed_by: OwedBy, party: Name) -> Bool? {
   }
 }
 
-spec fn starts_at_anchor(facts: Facts, anchor: Anchor, earlier: [Deadline], start: Int) -> Bool {
+// This is none if the hearing or the earlier deadline has no date.
+spec fn anchor_day(facts: Facts, anchor: Anchor, earlier: [Deadline]) -> Int? {
   match anchor {
-    :notice => start == facts.notice.date.day_number()
-    :hearing => facts.hearing_date is some(date) and start == date.day_number()
-    :deadline(name) => any link in earlier {
-      link.rule.name == name and link.outcome is :due(count) and start == count.due
+    :notice => facts.notice.date.day_number()
+    :hearing => (try facts.hearing_date).day_number()
+    :deadline(name) => {
+      link = earlier[try earlier.find_where(it => it.rule.name == name)]
+      if link.outcome is :due(count) { count.due } else { none }
     }
   }
 }

@@ -50,6 +50,13 @@ test "a missing calendar or hearing date flags only the deadlines that need it" 
     == ["no_calendar", "depends_on_flagged", "no_calendar", "depends_on_flagged"]
 }
 
+test "a deadline that would roll past its start says so, and so does its chain" {
+  var rules = samples.motion_rules()
+  rules[2].period = counting.Period { ..rules[2].period, days: 1, if_closed: :later }
+  expect outcomes(Facts { ..motion_facts(), rules, hearing_date: date("2027-02-14") })
+    == ["2027-01-22", "2027-01-29", "rolls_past_start", "depends_on_flagged"]
+}
+
 test "if nobody filed it, a rule for the filer or its opponents is flagged for everyone" {
   var facts = motion_facts()
   facts.notice.by = none
