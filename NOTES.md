@@ -25,7 +25,7 @@ SPEC.md is a short brief, so these were decided here. Each may need the owner's 
 - A period of 0 days gives its starting day, which can still roll.
 - If it can't be told who owes a deadline, every party gets its flag.
 - A case can't change its court or lose a party. A notice's id can't be used for a different notice, even after a withdrawal.
-- `against` can't be empty or name the filer.
+- `against` can't be empty or name the filer. A party that it names twice owes each deadline once.
 - A hearing can be set on any day, even a closed one. Setting it to the date that it has tells nobody.
 - A deadline that's counted anew to the same date isn't sent again, even if its cite or its skipped days differ. `show` has the current working.
 - A change that affects many notices is confirmed after its first batch of revisions, and the rest follow, even after a crash. Until then `show` gives the dates that teams were last told, and `flagged` says `is_recounting`.

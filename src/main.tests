@@ -127,6 +127,14 @@ test "a published notice's dates come with their rules and their days" {
   })
 }
 
+test "a party that a notice names twice owes its deadline once" {
+  with_server(() => {
+    supply_everything()
+    reply = send("clerk", publish_motion.replace(`"by"`, `"against":["cole","bolt","cole"],"by"`))
+    expect reply.contains(`{"name":"response","due":"2027-01-22","parties":["cole","bolt"],`)
+  })
+}
+
 test "a kind that has no rules is published with a flag" {
   with_server(() => {
     supply_everything()

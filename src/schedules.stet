@@ -108,9 +108,15 @@ fn start_day(facts: Facts, anchor: Anchor, earlier: [Deadline]) -> Day fails Fla
 fn parties_owing(facts: Facts, owed_by: OwedBy) -> List<Name>? {
   everyone = facts.parties.keys()
   match owed_by {
-    :filer => [try facts.notice.by]
+    :filer => {
+      filer = try facts.notice.by
+      everyone.filter(party => party == filer)
+    }
     :opponents => {
-      if facts.notice.against is some(named) { return named }
+      if facts.notice.against is some(named) {
+        return Set.of(named).keys().filter(party => facts.parties.has(party))
+      }
+
       filer_side = facts.parties.get(try facts.notice.by)
       everyone.filter(party => facts.parties.get(party) != filer_side)
     }
@@ -123,11 +129,13 @@ fn parties_owing(facts: Facts, owed_by: OwedBy) -> List<Name>? {
 
 // ## What a right deadline is
 
-// It carries its rule and goes to the right parties. If it has a date, that was counted by the
-// rule, on the supplied calendar, from the day that the rule names. If it has a flag, what the flag
-// says is true.
+// It carries its rule and lists the right parties of the case, once each. If it has a date, that
+// was counted by the rule, on the supplied calendar, from the day that the rule names. If it has a
+// flag, what the flag says is true.
 spec fn applies_rule(facts: Facts, rule: Rule, earlier: [Deadline], it: Deadline) -> Bool {
   it.rule == rule
+    and it.parties.all_distinct(party => party)
+    and (every party in it.parties { facts.parties.has(party) })
     and (every party, _ in facts.parties {
       match owes(facts, rule.owed_by, party) {
         some(is_owed) => it.parties.has(party) == is_owed

@@ -29,6 +29,13 @@ test "a filing against one party leaves the others with nothing to do" {
   expect owing(facts, :opponents) == "bolt"
 }
 
+test "a stranger to the case owes nothing" {
+  var facts = motion_facts()
+  facts.notice.by = "dale"
+  facts.notice.against = ["erin", "bolt"]
+  expect owing(facts, :filer) == "" and owing(facts, :opponents) == "bolt"
+}
+
 test "a party on the filer's side isn't an opponent" {
   var facts = motion_facts()
   facts.parties["cole"] = :plaintiff
