@@ -26,6 +26,8 @@ pub data Days {
 pub data ClosedDate { date: time.Date, reason: Text }
 
 pub fn explain(deadline: Deadline) -> Explanation {
+  claim explains(result, deadline)
+
   Deadline { rule, parties, outcome } = deadline
   match outcome {
     :due(count) => Explanation {
@@ -52,4 +54,43 @@ fn closed_dates(days: [ClosedDay]) -> List<ClosedDate> {
   days.map(closed => ClosedDate { date: date_of(closed.day), reason: closed.reason })
 }
 
-fn date_of(day: Day) -> time.Date { time.Date.from_day_number(day) }
+fn date_of(day: Day) -> time.Date {
+  claim result.day_number() == day
+
+  time.Date.from_day_number(day)
+}
+
+// ## What a right explanation is
+
+// It has the deadline's rule and parties, and either its flag or its date and all of its days.
+pub spec fn explains(it: Explanation, deadline: Deadline) -> Bool {
+  it.name == deadline.rule.name
+    and it.rule == deadline.rule
+    and it.parties == deadline.parties
+    and match deadline.outcome {
+      :due(count) => it.flag is none
+        and it.due is some(due)
+        and due.day_number() == count.due
+        and it.days is some(days)
+        and lists_each_day(days, count)
+      :flagged(flag) => it.flag == flag and it.due is none and it.days is none
+    }
+}
+
+pub spec fn explains_each(explained: [Explanation], deadlines: [Deadline]) -> Bool {
+  explained.size == deadlines.size and every i, it in explained { explains(it, deadlines[i]) }
+}
+
+spec fn lists_each_day(days: Days, count: Count) -> Bool {
+  days.start.day_number() == count.start
+    and days.counted.size == count.counted.size
+    and (every i, date in days.counted { date.day_number() == count.counted[i] })
+    and lists_each_closure(days.skipped, count.skipped)
+    and lists_each_closure(days.rolled_past, count.rolled_past)
+}
+
+spec fn lists_each_closure(dates: [ClosedDate], days: [ClosedDay]) -> Bool {
+  dates.size == days.size and every i, it in dates {
+    it.date.day_number() == days[i].day and it.reason == days[i].reason
+  }
+}

@@ -21,6 +21,10 @@ pub data Listening { latest: Int }
 pub data ExplainedSchedule { status: Status, deadlines: List<Explanation> }
 
 pub fn Reply.of_schedule(schedule: Schedule) -> Reply {
+  claim result is :schedule(it)
+    and it.status == schedule.status
+    and explanations.explains_each(it.deadlines, schedule.deadlines)
+
   deadlines = schedule.deadlines.map(deadline => explanations.explain(deadline))
   :schedule(ExplainedSchedule { status: schedule.status, deadlines })
 }
