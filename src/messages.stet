@@ -48,6 +48,8 @@ pub data HearingMessage {
 }
 
 pub fn message(state: State, team: Str, seq: Int) -> Message {
+  claim state.inboxes.row((team, seq)) is some(delivery) and tells(result, state, seq, delivery)
+
   Delivery { case, party, news } = state.inboxes.get((team, seq)) else panic("an inbox has no gaps")
   match news {
     :notice(id, version) => {
@@ -67,6 +69,8 @@ pub fn message(state: State, team: Str, seq: Int) -> Message {
 }
 
 fn changes_between(before: Schedule, after: Schedule, party: Name) -> List<Change> {
+  claim lists_the_changes(result, before, after, party)
+
   revisions.changed_deadlines(before, after, party).map(name => Change {
     name,
     was: revisions.verdict(before, party, name).map(verdict => match verdict {
@@ -80,6 +84,15 @@ fn changes_between(before: Schedule, after: Schedule, party: Name) -> List<Chang
 pub data Batch { lines: Text, last_seq: Int }
 
 pub fn batch_after(state: State, team: Str, seq: Int) -> Batch {
+  // It takes the team's own messages in order, skips none, and is only empty once it has caught up.
+  claim before message(_, whose, next) { whose == team and next == seq + message.calls.size + 1 }
+  claim result.last_seq == seq + message.calls.size
+  claim if seq < state.latest_seq(team) {
+    seq < result.last_seq <= state.latest_seq(team)
+  } else {
+    result.last_seq == seq
+  }
+
   var batch = Batch { lines: "", last_seq: seq }
   while batch.last_seq < state.latest_seq(team) and batch.lines.size < batch_size {
     batch.last_seq += 1
@@ -87,4 +100,66 @@ pub fn batch_after(state: State, team: Str, seq: Int) -> Batch {
   }
 
   batch
+}
+
+// ## What a right message is
+
+spec fn tells(message: Message, state: State, seq: Int, delivery: Delivery) -> Bool {
+  Delivery { case, party, news } = delivery
+  match (news, message) {
+    (:notice(id, version), :notice(it)) => (it.seq, it.case, it.party) == (seq, case, party)
+      and state.notices.row((case, id)) == it.notice
+      and state.schedules.row((case, id, version)) is some(schedule)
+      and it.status == schedule.status
+      and explanations.explains_each(
+        it.deadlines,
+        schedule.deadlines.filter(deadline => deadline.parties.has(party)),
+      )
+    (:revision(id, version, cause), :revision(it)) => (it.seq, it.case, it.party, it.id, it.cause)
+        == (seq, case, party, id, cause)
+      and state.schedules.row((case, id, version - 1)) is some(before)
+      and state.schedules.row((case, id, version)) is some(after)
+      and it.status == after.status
+      and lists_the_changes(it.changes, before, after, party)
+    (:hearing(name, was, date), :hearing(it)) => (
+      it.seq,
+      it.case,
+      it.party,
+      it.hearing,
+      it.was,
+      it.date,
+    ) == (seq, case, party, name, was, date)
+    else => false
+  }
+}
+
+// Each of the party's deadlines that changed is listed once, and no other is.
+spec fn lists_the_changes(
+  changes: [Change],
+  before: Schedule,
+  after: Schedule,
+  party: Name,
+) -> Bool {
+  changes.all_distinct(change => change.name)
+    and (every name: Name {
+      changes.any(change => change.name == name)
+        == (revisions.verdict(before, party, name) != revisions.verdict(after, party, name))
+    })
+    and every change in changes { describes_change(change, before, after, party) }
+}
+
+spec fn describes_change(change: Change, before: Schedule, after: Schedule, party: Name) -> Bool {
+  has_old_verdict = match revisions.verdict(before, party, change.name) {
+    none => change.was is none
+    some(:due(day)) => change.was is some(was) and was.due?.day_number() == day and was.flag is none
+    some(:flagged(flag)) => change.was is some(was) and was.flag == flag and was.due is none
+  }
+
+  has_old_verdict
+    and match after.deadlines.find_where(
+      it => it.rule.name == change.name and it.parties.has(party)
+    ) {
+      none => change.now is none
+      some(at) => change.now is some(now) and explanations.explains(now, after.deadlines[at])
+    }
 }

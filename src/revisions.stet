@@ -12,8 +12,9 @@ pub fn changed_deadlines(before: Schedule, after: Schedule, party: Name) -> List
     result.has(name) == (verdict(before, party, name) != verdict(after, party, name))
   }
 
-  current = rule_names(after)
-  names = current + rule_names(before).filter(name => not current.has(name))
+  claim result.all_distinct(name => name)
+
+  names = Set.of(rule_names(after) + rule_names(before)).keys()
   names.filter(name => verdict(before, party, name) != verdict(after, party, name))
 }
 
@@ -25,7 +26,14 @@ fn rule_names(schedule: Schedule) -> List<Name> {
 
 // A new status is news even to a party with no deadlines, since it clears a flag.
 pub fn concerns(before: Schedule, after: Schedule, party: Name) -> Bool {
+  claim result == is_news(before, after, party)
+
   before.status != after.status or not changed_deadlines(before, after, party).is_empty()
+}
+
+pub spec fn is_news(before: Schedule, after: Schedule, party: Name) -> Bool {
+  before.status != after.status
+    or any name: Name { verdict(before, party, name) != verdict(after, party, name) }
 }
 
 // This is none if the party has no such deadline.
