@@ -2,6 +2,7 @@
 import time
 import ./calendars { Calendar }
 import ./cases { Case }
+import ./deliveries { sends_what_is_owed }
 import ./names { Name }
 import ./recounts
 import ./refusals { Refusal }
@@ -12,12 +13,16 @@ import ./teams
 const max_hearings_per_case = 1_000
 
 pub fn set_calendar(edit state: State, court: Name, calendar: Calendar) {
+  claim sends_what_is_owed(old state, state, :calendar)
+
   if state.calendars.get(court) == calendar { return }
   state.calendars.put(court, calendar)
   recounts.begin(edit state, :calendar(court))
 }
 
 pub fn set_rules(edit state: State, court: Name, kind: Name, rules: RuleSet) {
+  claim sends_what_is_owed(old state, state, :rules)
+
   if state.rule_sets.get((court, kind)) == rules { return }
   state.rule_sets.put((court, kind), rules)
   recounts.begin(edit state, :rules(court, kind))
@@ -26,6 +31,8 @@ pub fn set_rules(edit state: State, court: Name, kind: Name, rules: RuleSet) {
 // Opens a case, adds parties to it or corrects their sides. Notices and teams refer to its parties,
 // so none can be removed.
 pub fn set_case(edit state: State, name: Name, case: Case) {
+  claim if succeeds { sends_what_is_owed(old state, state, :parties) }
+
   if state.cases.get(name) is some(earlier) {
     if earlier == case { return }
     if earlier.court != case.court {
@@ -45,6 +52,8 @@ pub fn set_case(edit state: State, name: Name, case: Case) {
 
 // Sets a hearing's date, or moves it.
 pub fn set_hearing(edit state: State, case: Name, name: Name, date: time.Date) {
+  claim if succeeds { sends_what_is_owed(old state, state, :hearing) }
+
   _ = state.case(case)
   was = state.hearings.get((case, name))
   if was == date { return }

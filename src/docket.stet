@@ -1,11 +1,12 @@
 // Keeps each notice with the schedule that it has under the rules and dates supplied so far.
+import ./deliveries { copies, one_if }
 import ./inputs { Cause }
 import ./names { Name }
 import ./notices { Notice }
 import ./refusals { Refusal }
 import ./revisions
 import ./schedules { Facts, Schedule }
-import ./state { Entry, State }
+import ./state { Delivery, Entry, Follower, State }
 import ./teams
 
 const max_notices_per_case = 10_000
@@ -13,6 +14,10 @@ const max_notices_per_case = 10_000
 // Returns the notice's schedule. Publishing the same notice again changes nothing, so a clerk who
 // got no reply can safely repeat it.
 pub fn publish(edit state: State, notice: Notice) -> Schedule {
+  claim if succeeds {
+    every cause: Cause { deliveries.sends_what_is_owed(old state, state, cause) }
+  }
+
   key = (notice.case, notice.id)
   if state.notices.get(key) is some(earlier) {
     if earlier == notice { return state.current_schedule(notice.case, notice.id) }
@@ -55,6 +60,8 @@ fn check_parties(state: State, notice: Notice) {
 
 // Cancels a notice's deadlines for good. To correct one, withdraw it and publish under a new id.
 pub fn withdraw(edit state: State, case: Name, id: Name) {
+  claim if succeeds { deliveries.sends_what_is_owed(old state, state, :withdrawal) }
+
   // With no inputs, it's never recounted.
   state.docket.put((case, id), Entry { ..state.entry(case, id), inputs: [] })
   _ = revise(edit state, case, id, Schedule { status: :withdrawn, deadlines: [] }, :withdrawal)
@@ -62,12 +69,16 @@ pub fn withdraw(edit state: State, case: Name, id: Name) {
 
 // Works a notice's schedule out again. Returns a rough measure of the work that it took.
 pub fn recount(edit state: State, case: Name, id: Name, cause: Cause) -> Int {
+  claim deliveries.revises(old state, state, cause)
+
   schedule = schedules.work_out(facts_about(state, state.notice(case, id)))
   revise(edit state, case, id, schedule, cause)
 }
 
 // Replaces a notice's schedule, and tells the followers that this concerns.
 fn revise(edit state: State, case: Name, id: Name, after: Schedule, cause: Cause) -> Int {
+  claim deliveries.revises(old state, state, cause)
+
   var entry = state.docket.get((case, id)) else panic("only a notice on the docket is revised")
   before = state.schedule(case, id, entry.version)
   work = before.size() + after.size()
@@ -76,7 +87,16 @@ fn revise(edit state: State, case: Name, id: Name, after: Schedule, cause: Cause
   entry.version += 1
   entry.is_flagged = after.is_flagged()
   followers = teams.followers(state, case)
-  for follower in followers {
+  for done, follower in followers {
+    invariant every team: Text {
+      every it: Delivery {
+        is_told = followers[..done].has(Follower { team, party: it.party })
+          and revisions.is_news(before, after, it.party)
+        is_it = it.case == case and it.news == :revision(id, entry.version, cause)
+        copies(state, team, it) == copies(old state, team, it) + one_if(is_it and is_told)
+      }
+    }
+
     if revisions.concerns(before, after, follower.party) {
       teams.deliver(edit state, case, follower, :revision(id, entry.version, cause))
     }

@@ -87,11 +87,8 @@ pub fn batch_after(state: State, team: Str, seq: Int) -> Batch {
   // It takes the team's own messages in order, skips none, and is only empty once it has caught up.
   claim before message(_, whose, next) { whose == team and next == seq + message.calls.size + 1 }
   claim result.last_seq == seq + message.calls.size
-  claim if seq < state.latest_seq(team) {
-    seq < result.last_seq <= state.latest_seq(team)
-  } else {
-    result.last_seq == seq
-  }
+  spec latest = state.latest_seqs.row(team) else 0
+  claim if seq < latest { seq < result.last_seq <= latest } else { result.last_seq == seq }
 
   var batch = Batch { lines: "", last_seq: seq }
   while batch.last_seq < state.latest_seq(team) and batch.lines.size < batch_size {

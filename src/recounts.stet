@@ -1,6 +1,7 @@
 // Recounts the notices that depend on something a clerk changed. A new calendar can affect a whole
 // court, so that's done in batches, and the place to resume from is saved with each one.
 import tasks
+import ./deliveries
 import ./docket
 import ./inputs { Input, InputKey }
 import ./saving
@@ -14,11 +15,19 @@ const retry_delay = 5s
 
 // Call this in the change that edits the input. It does the first batch, which is usually all.
 pub fn begin(edit state: State, input: Input) {
+  claim deliveries.revises(old state, state, input.cause())
+
   state.recounts.put(input.key(), Recount { input, done_through: none })
   run_batch(edit state, input.key())
 }
 
 pub fn run_batch(edit state: State, key: InputKey) {
+  claim if (old state).recounts.row(key) is some(pending) {
+    deliveries.revises(old state, state, pending.input.cause())
+  } else {
+    identical(state, old state)
+  }
+
   // A clerk's change may have finished it in the meantime.
   var recount = state.recounts.get(key) else return
   var affected = state.docket.all_with_key(it => it.input, key)
@@ -26,11 +35,15 @@ pub fn run_batch(edit state: State, key: InputKey) {
 
   var work = 0
   for done, (case, id) in affected.limit(max_batch_notices + 1).keys() {
+    invariant deliveries.revises(old state, state, recount.input.cause())
+
     if done == max_batch_notices or work >= max_batch_work {
       return state.recounts.put(key, recount)
     }
 
+    spec earlier = state
     work += docket.recount(edit state, case, id, recount.input.cause())
+    proof deliveries.revisions_add_up(old state, earlier, state, recount.input.cause())
     recount.done_through = (case, id)
   }
 

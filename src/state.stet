@@ -4,6 +4,7 @@ import server/saved_state
 import server/store
 import ./calendars { Calendar }
 import ./cases { Case }
+import ./deliveries
 import ./inputs { Cause, Input, InputKey }
 import ./names { Name }
 import ./notices { Notice }
@@ -85,6 +86,11 @@ pub State is saved_state.Stored {
       "an inbox only grows, and only by cases that its team follows",
       only_followers_hear,
     )
+
+    // This never runs. It's proved of every change, including any that's added later.
+    if not tx.skips_proof {
+      proved require any cause: Cause { deliveries.sends_what_is_owed(before, after, cause) }
+    }
   }
 }
 
@@ -110,4 +116,4 @@ pub fn State.entry(self, case: Name, id: Name) -> Entry {
 }
 
 // A team's messages are numbered from 1, so this is 0 if it has none.
-pub fn State.latest_seq(self, team: Str) -> Int { @latest_seqs.get(team) else 0 }
+pub fn State.latest_seq(self, team: Str) -> Size { @latest_seqs.get(team) else 0 }

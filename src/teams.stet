@@ -1,4 +1,6 @@
 // Which teams follow a case, and what goes into their inboxes.
+import ./deliveries { copies, one_if }
+import ./inputs { Cause }
 import ./names { Name }
 import ./refusals { Refusal }
 import ./state { Delivery, Follower, News, State }
@@ -7,6 +9,11 @@ const max_followers_per_case = 1_000
 
 // A new follower is sent the case so far, so that no deadline is missed by joining late.
 pub fn follow(edit state: State, case: Name, follower: Follower) {
+  claim if succeeds { state.follows.row((case, follower)) is not none }
+  claim if succeeds {
+    every cause: Cause { deliveries.sends_what_is_owed(old state, state, cause) }
+  }
+
   state.case(case).check_has(follower.party)
   if state.follows.has((case, follower)) { return }
   if state.follows.count_under(case) >= max_followers_per_case {
@@ -14,30 +21,104 @@ pub fn follow(edit state: State, case: Name, follower: Follower) {
   }
 
   state.follows.insert((case, follower), true)
-  for (key, date) in state.hearings.all().under(case).to_list() {
-    deliver(edit state, case, follower, :hearing(key.1, none, date))
+  deliver_each(edit state, case, follower, hearings_so_far(state, case))
+  deliver_each(edit state, case, follower, notices_so_far(state, case))
+}
+
+fn hearings_so_far(state: State, case: Name) -> List<News> {
+  claim result.all_distinct(news => news)
+  claim every news: News {
+    result.has(news)
+      == (news is :hearing(name, none, date) and state.hearings.row((case, name)) == date)
   }
 
-  for (key, entry) in state.docket.all().under(case).to_list().sorted_by(row => row.1.position) {
-    deliver(edit state, case, follower, :notice(key.1, entry.version))
+  state.hearings.all().under(case).to_list().map(((key, date)) => :hearing(key.1, none, date))
+}
+
+fn notices_so_far(state: State, case: Name) -> List<News> {
+  claim result.all_distinct(news => news)
+  claim every news: News {
+    result.has(news)
+      == (news is :notice(id, version) and state.docket.row((case, id))?.version == version)
+  }
+
+  rows = state.docket.all().under(case).to_list().sorted_by(row => row.1.position)
+  rows.map(((key, entry)) => :notice(key.1, entry.version))
+}
+
+fn deliver_each(edit state: State, case: Name, follower: Follower, items: [News]) {
+  proved require items.all_distinct(news => news)
+  claim every team: Text {
+    every it: Delivery {
+      is_theirs = team == follower.team and it.case == case and it.party == follower.party
+      copies(state, team, it)
+        == copies(old state, team, it) + one_if(is_theirs and items.has(it.news))
+    }
+  }
+
+  for done, news in items {
+    invariant every team: Text {
+      every it: Delivery {
+        is_theirs = team == follower.team and it.case == case and it.party == follower.party
+        copies(state, team, it)
+          == copies(old state, team, it) + one_if(is_theirs and items[..done].has(it.news))
+      }
+    }
+
+    deliver(edit state, case, follower, news)
   }
 }
 
 // What's already in the team's inbox stays there.
 pub fn unfollow(edit state: State, case: Name, follower: Follower) {
+  claim if succeeds { state.follows.row((case, follower)) is none }
+
   state.case(case).check_has(follower.party)
   state.follows.remove((case, follower))
 }
 
 pub fn followers(state: State, case: Name) -> List<Follower> {
+  claim every it: Follower {
+    result.has(it) == (state.follows.row((case, it)) is not none)
+  }
+
+  claim result.all_distinct(it => it)
+
   state.follows.all().under(case).keys().map(key => key.1)
 }
 
 pub fn tell_followers(edit state: State, case: Name, news: News) {
-  for follower in followers(state, case) { deliver(edit state, case, follower, news) }
+  claim every team: Text {
+    every it: Delivery {
+      is_follower = state.follows.row((case, Follower { team, party: it.party })) is not none
+      copies(state, team, it)
+        == copies(old state, team, it) + one_if(it.case == case and it.news == news and is_follower)
+    }
+  }
+
+  everyone = followers(state, case)
+  for done, follower in everyone {
+    invariant every team: Text {
+      every it: Delivery {
+        is_told = everyone[..done].has(Follower { team, party: it.party })
+        copies(state, team, it)
+          == copies(old state, team, it) + one_if(it.case == case and it.news == news and is_told)
+      }
+    }
+
+    deliver(edit state, case, follower, news)
+  }
 }
 
 pub fn deliver(edit state: State, case: Name, follower: Follower, news: News) {
+  claim every team: Text {
+    every it: Delivery {
+      copies(state, team, it)
+        == copies(old state, team, it)
+          + one_if(team == follower.team and it == Delivery { case, party: follower.party, news })
+    }
+  }
+
   seq = state.latest_seq(follower.team) + 1
   state.latest_seqs.put(follower.team, seq)
   state.inboxes.insert((follower.team, seq), Delivery { case, party: follower.party, news })
