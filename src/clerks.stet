@@ -3,6 +3,7 @@ import time
 import ./calendars { Calendar }
 import ./cases { Case }
 import ./deliveries { sends_what_is_owed }
+import ./freshness { is_in_order }
 import ./names { Name }
 import ./recounts
 import ./refusals { Refusal }
@@ -13,7 +14,9 @@ import ./teams
 const max_hearings_per_case = 1_000
 
 pub fn set_calendar(edit state: State, court: Name, calendar: Calendar) {
+  claim state.calendars.row(court) == calendar
   claim sends_what_is_owed(old state, state, :calendar)
+  claim if is_in_order(old state) { is_in_order(state) }
 
   if state.calendars.get(court) == calendar { return }
   state.calendars.put(court, calendar)
@@ -21,7 +24,9 @@ pub fn set_calendar(edit state: State, court: Name, calendar: Calendar) {
 }
 
 pub fn set_rules(edit state: State, court: Name, kind: Name, rules: RuleSet) {
+  claim state.rule_sets.row((court, kind)) == rules
   claim sends_what_is_owed(old state, state, :rules)
+  claim if is_in_order(old state) { is_in_order(state) }
 
   if state.rule_sets.get((court, kind)) == rules { return }
   state.rule_sets.put((court, kind), rules)
@@ -31,7 +36,9 @@ pub fn set_rules(edit state: State, court: Name, kind: Name, rules: RuleSet) {
 // Opens a case, adds parties to it or corrects their sides. Notices and teams refer to its parties,
 // so none can be removed.
 pub fn set_case(edit state: State, name: Name, case: Case) {
+  claim if succeeds { state.cases.row(name) == case }
   claim if succeeds { sends_what_is_owed(old state, state, :parties) }
+  claim if succeeds and is_in_order(old state) { is_in_order(state) }
 
   if state.cases.get(name) is some(earlier) {
     if earlier == case { return }
@@ -52,7 +59,9 @@ pub fn set_case(edit state: State, name: Name, case: Case) {
 
 // Sets a hearing's date, or moves it.
 pub fn set_hearing(edit state: State, case: Name, name: Name, date: time.Date) {
+  claim if succeeds { state.hearings.row((case, name)) == date }
   claim if succeeds { sends_what_is_owed(old state, state, :hearing) }
+  claim if succeeds and is_in_order(old state) { is_in_order(state) }
 
   _ = state.case(case)
   was = state.hearings.get((case, name))

@@ -1,12 +1,13 @@
 // Keeps each notice with the schedule that it has under the rules and dates supplied so far.
 import ./deliveries { copies, one_if }
+import ./freshness { is_in_order }
 import ./inputs { Cause }
 import ./names { Name }
 import ./notices { Notice }
 import ./refusals { Refusal }
 import ./revisions
 import ./schedules { Facts, Schedule }
-import ./state { Delivery, Entry, Follower, State }
+import ./state { Delivery, Entry, Follower, NoticeKey, State }
 import ./teams
 
 const max_notices_per_case = 10_000
@@ -16,6 +17,13 @@ const max_notices_per_case = 10_000
 pub fn publish(edit state: State, notice: Notice) -> Schedule {
   claim if succeeds {
     every cause: Cause { deliveries.sends_what_is_owed(old state, state, cause) }
+  }
+
+  claim if succeeds and is_in_order(old state) { is_in_order(state) }
+  claim if succeeds {
+    state.notices.row((notice.case, notice.id)) == notice
+      and state.docket.row((notice.case, notice.id)) is some(entry)
+      and state.schedules.row((notice.case, notice.id, entry.version)) == result
   }
 
   key = (notice.case, notice.id)
@@ -61,6 +69,11 @@ fn check_parties(state: State, notice: Notice) {
 // Cancels a notice's deadlines for good. To correct one, withdraw it and publish under a new id.
 pub fn withdraw(edit state: State, case: Name, id: Name) {
   claim if succeeds { deliveries.sends_what_is_owed(old state, state, :withdrawal) }
+  claim if succeeds and is_in_order(old state) { is_in_order(state) }
+  claim if succeeds {
+    state.docket.row((case, id)) is some(entry)
+      and state.schedules.row((case, id, entry.version))?.status == :withdrawn
+  }
 
   // With no inputs, it's never recounted.
   state.docket.put((case, id), Entry { ..state.entry(case, id), inputs: [] })
@@ -69,6 +82,15 @@ pub fn withdraw(edit state: State, case: Name, id: Name) {
 
 // Works a notice's schedule out again. Returns a rough measure of the work that it took.
 pub fn recount(edit state: State, case: Name, id: Name, cause: Cause) -> Int {
+  claim changes_only(old state, state, (case, id))
+  claim if (old state).docket.row((case, id)) is some(earlier)
+      and earlier.inputs.size > 0
+      and freshness.is_filed(old state, (case, id), earlier) {
+    state.docket.row((case, id)) is some(entry)
+      and freshness.is_filed(state, (case, id), entry)
+      and freshness.is_fresh(state, (case, id), entry)
+  }
+
   claim deliveries.revises(old state, state, cause)
 
   schedule = schedules.work_out(facts_about(state, state.notice(case, id)))
@@ -77,6 +99,15 @@ pub fn recount(edit state: State, case: Name, id: Name, cause: Cause) -> Int {
 
 // Replaces a notice's schedule, and tells the followers that this concerns.
 fn revise(edit state: State, case: Name, id: Name, after: Schedule, cause: Cause) -> Int {
+  claim changes_only(old state, state, (case, id))
+  claim state.docket.row((case, id)) is some(entry)
+    and state.schedules.row((case, id, entry.version)) == after
+  claim if (old state).docket.row((case, id)) is some(earlier)
+      and (old state).schedules.row((case, id, earlier.version)) is some(was)
+      and earlier.is_flagged == was.is_flagged() {
+    state.docket.row((case, id))?.is_flagged == after.is_flagged()
+  }
+
   claim deliveries.revises(old state, state, cause)
 
   var entry = state.docket.get((case, id)) else panic("only a notice on the docket is revised")
@@ -108,6 +139,9 @@ fn revise(edit state: State, case: Name, id: Name, after: Schedule, cause: Cause
 }
 
 fn facts_about(state: State, notice: Notice) -> Facts {
+  claim state.cases.row(notice.case) is some(its_case)
+    and identical(result, freshness.supplied(state, notice, its_case))
+
   case = state.cases.get(notice.case) else panic("a notice's case is never removed")
   Facts {
     notice,
@@ -120,4 +154,17 @@ fn facts_about(state: State, notice: Notice) -> Facts {
       none
     },
   }
+}
+
+// No other notice's entry or schedules change, and this one keeps its inputs.
+spec fn changes_only(before: State, after: State, key: NoticeKey) -> Bool {
+  after.docket.row(key)?.inputs == before.docket.row(key)?.inputs
+    and (every other: NoticeKey {
+      other == key or after.docket.row(other) == before.docket.row(other)
+    })
+    and every version: (Name, Name, Int) {
+      if before.schedules.row(version) is some(schedule) {
+        after.schedules.row(version) == schedule
+      }
+    }
 }

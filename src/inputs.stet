@@ -13,11 +13,22 @@ pub type Cause = calendar | rules | parties | hearing | withdrawal
 
 pub type InputKey = (Text, Text, Text)
 
-// These have to match what `docket.facts_about` reads, whether or not it has been supplied yet.
+// Lists a notice's inputs, whether or not they've been supplied yet.
 pub fn of_notice(notice: Notice, court: Name) -> List<Input> {
+  claim every input: Input { result.has(input) == bears_on(input, notice, court) }
+
   var inputs: List<Input> = [:calendar(court), :rules(court, notice.kind), :parties(notice.case)]
   if notice.hearing is some(name) { inputs.push(:hearing(notice.case, name)) }
   inputs
+}
+
+pub spec fn bears_on(input: Input, notice: Notice, its_court: Name) -> Bool {
+  match input {
+    :calendar(court) => court == its_court
+    :rules(court, kind) => court == its_court and kind == notice.kind
+    :parties(case) => case == notice.case
+    :hearing(case, name) => case == notice.case and name == notice.hearing
+  }
 }
 
 pub fn Input.cause(self) -> Cause {

@@ -30,6 +30,9 @@ pub fn Schedule.owed_by(self, party: Name) -> List<Deadline> {
 }
 
 pub fn Schedule.is_flagged(self) -> Bool {
+  spec has_every_date = every deadline in @deadlines { deadline.outcome is :due(_) }
+  claim result == (@status is :missing_rule or not has_every_date)
+
   @status is :missing_rule or @deadlines.any(deadline => deadline.outcome is :flagged(_))
 }
 
@@ -53,15 +56,8 @@ pub data Facts {
 }
 
 pub fn work_out(facts: Facts) -> Schedule {
-  // Each supplied rule gives one deadline, and without rules there's only a flag.
-  claim match facts.rules {
-    none => result.status is :missing_rule and result.deadlines.size == 0
-    some(rules) => result.status is :active
-      and result.deadlines.size == rules.size
-      and every i in 0..rules.size {
-        applies_rule(facts, rules[i], result.deadlines[..i], result.deadlines[i])
-      }
-  }
+  claim is_right(facts, result)
+  claim result.status is not :withdrawn
 
   rules = facts.rules else return Schedule { status: :missing_rule, deadlines: [] }
   var deadlines = List<Deadline>()
@@ -127,7 +123,20 @@ fn parties_owing(facts: Facts, owed_by: OwedBy) -> List<Name>? {
   }
 }
 
-// ## What a right deadline is
+// ## What a right schedule is
+
+// Each supplied rule gives one deadline, and without rules there's only a flag.
+pub spec fn is_right(facts: Facts, it: Schedule) -> Bool {
+  opaque
+  match facts.rules {
+    none => it.status is :missing_rule and it.deadlines.size == 0
+    some(rules) => it.status is :active
+      and it.deadlines.size == rules.size
+      and every i in 0..rules.size {
+        applies_rule(facts, rules[i], it.deadlines[..i], it.deadlines[i])
+      }
+  }
+}
 
 // It carries its rule and lists the right parties of the case, once each. If it has a date, that
 // was counted by the rule, on the supplied calendar, from the day that the rule names. If it has a

@@ -5,9 +5,11 @@ import server/store
 import ./calendars { Calendar }
 import ./cases { Case }
 import ./deliveries
+import ./freshness { is_in_order }
 import ./inputs { Cause, Input, InputKey }
 import ./names { Name }
 import ./notices { Notice }
+import ./recounts
 import ./refusals { Refusal }
 import ./rulebook { RuleSet }
 import ./schedules { Schedule }
@@ -30,6 +32,14 @@ pub data DocketIndexes { input: store.Index<InputKey>, standing: store.Index<Tex
 
 pub DocketIndexes is store.Indexes<NoticeKey, Entry> {
   fn add_keys(edit self, _key: NoticeKey, entry: Entry) {
+    claim every key: InputKey {
+      @input.has(key) == ((old @input).has(key) or entry.inputs.any(input => input.key() == key))
+    }
+
+    claim every key: Text {
+      @standing.has(key) == ((old @standing).has(key) or (entry.is_flagged and key == "flagged"))
+    }
+
     for input in entry.inputs { @input.add(input.key()) }
     if entry.is_flagged { @standing.add("flagged") }
   }
@@ -87,9 +97,13 @@ pub State is saved_state.Stored {
       only_followers_hear,
     )
 
-    // This never runs. It's proved of every change, including any that's added later.
+    // These never run. They're proved of every change, including any that's added later.
     if not tx.skips_proof {
       proved require any cause: Cause { deliveries.sends_what_is_owed(before, after, cause) }
+      proved require if is_in_order(before)
+          and every input: InputKey { recounts.resumes_in_place(before, input) } {
+        is_in_order(after)
+      }
     }
   }
 }
