@@ -20,6 +20,14 @@ pub fn Keyring.from_env() -> Keyring {
 
 // Returns the name of the clerk or the team that has this token.
 pub fn Keyring.identify(self, socket: net.Conn, role: Role, token: Str) -> Text {
+  claim if succeeds {
+    any auth_throttle.verify_token_text(_, given, accepted) returned answer {
+      answer == :valid(result)
+        and given == token
+        and identical(accepted, if role is :clerk { @clerks } else { @teams })
+    }
+  }
+
   tokens = match role {
     :clerk => @clerks
     :team => @teams

@@ -10,9 +10,21 @@ import server/listener
 import server/saved_state
 import server/saved_state_disk
 import ./access { Keyring }
+import ./clerk_sessions
 import ./recounts
 import ./state { database }
 import ./talk
+import ./team_sessions
+
+// Nothing is saved but by a clerk's session, a team's following or a recount.
+claim never uses saved_state.Database.change except [
+  clerk_sessions.serve,
+  team_sessions.follow,
+  team_sessions.unfollow,
+  recounts.run_in_background,
+]
+
+claim never uses clerk_sessions.serve except [talk.handle_connection]
 
 data Options is cli.Cli {
   listen: net.Address,  // where clerks and teams connect

@@ -2,13 +2,19 @@
 import ./names { Name }
 import ./refusals { Refusal }
 import ./schedules { Schedule }
-import ./state { NoticeKey, State }
+import ./state { Follower, NoticeKey, State }
 import ./teams
 
 const page_size = 1_000
 
 // A team may see the other sides' deadlines too, since its own can be counted from them.
 pub fn schedule_for_team(state: State, team: Str, case: Name, id: Name) -> Schedule {
+  claim if succeeds {
+    any party: Name {
+      state.follows.row((case, Follower { team, party })) is not none
+    }
+  }
+
   if not teams.followers(state, case).any(follower => follower.team == team) {
     fail Refusal { code: :not_found, message: "you don't follow a case {case}" }
   }

@@ -18,6 +18,9 @@ pub const options: listener.Options = listener.Options {
 }
 
 pub fn handle_connection(edit connection: listener.Connection, keyring: Keyring) {
+  claim before clerk_sessions.serve(_) { Keyring.identify(role: :clerk) returned _ }
+  claim before team_sessions.serve(_, team) { Keyring.identify(role: :team) returned team }
+
   connection.mark_idle()
   line = connection.read_line(max_greeting_size)
 

@@ -1,6 +1,7 @@
 // Serves a team that has signed in. Once it listens, its inbox is sent to it between replies.
 import server/listener
 import ./messages
+import ./names { Name }
 import ./refusals { Refusal }
 import ./replies { Listening, Reply }
 import ./reports
@@ -52,12 +53,8 @@ fn Session.next_request(edit self, edit connection: listener.Connection) -> List
 fn Session.answer(edit self, line: [u8]) -> Reply {
   team = @team
   match requests.parse<TeamRequest>(line) {
-    :follow(it) =>
-      saving.change(state => teams.follow(edit state, it.case, Follower { team, party: it.party }))
-    :unfollow(it) => saving.change(state => teams.unfollow(edit state, it.case, Follower {
-      team,
-      party: it.party,
-    }))
+    :follow(it) => follow(it.case, Follower { team, party: it.party })
+    :unfollow(it) => unfollow(it.case, Follower { team, party: it.party })
     :listen(it) => return @listen(it.after)
     :show(it) => {
       schedule = saving.read(state => reports.schedule_for_team(state, team, it.case, it.id))
@@ -66,6 +63,15 @@ fn Session.answer(edit self, line: [u8]) -> Reply {
   }
 
   :ok
+}
+
+// These two are the only changes that a team can make.
+fn follow(case: Name, follower: Follower) {
+  saving.change(state => teams.follow(edit state, case, follower))
+}
+
+fn unfollow(case: Name, follower: Follower) {
+  saving.change(state => teams.unfollow(edit state, case, follower))
 }
 
 fn Session.listen(edit self, after: Size) -> Reply {

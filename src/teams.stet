@@ -10,6 +10,7 @@ const max_followers_per_case = 1_000
 // A new follower is sent the case so far, so that no deadline is missed by joining late.
 pub fn follow(edit state: State, case: Name, follower: Follower) {
   claim if succeeds { state.follows.row((case, follower)) is not none }
+  claim changes_only_subscription(old state, state, (case, follower))
   claim if succeeds {
     every cause: Cause { deliveries.sends_what_is_owed(old state, state, cause) }
   }
@@ -72,6 +73,7 @@ fn deliver_each(edit state: State, case: Name, follower: Follower, items: [News]
 // What's already in the team's inbox stays there.
 pub fn unfollow(edit state: State, case: Name, follower: Follower) {
   claim if succeeds { state.follows.row((case, follower)) is none }
+  claim changes_only_subscription(old state, state, (case, follower))
 
   state.case(case).check_has(follower.party)
   state.follows.remove((case, follower))
@@ -122,4 +124,13 @@ pub fn deliver(edit state: State, case: Name, follower: Follower, news: News) {
   seq = state.latest_seq(follower.team) + 1
   state.latest_seqs.put(follower.team, seq)
   state.inboxes.insert((follower.team, seq), Delivery { case, party: follower.party, news })
+}
+
+// Nothing that a clerk supplied changes, and nor does anyone else's subscription.
+spec fn changes_only_subscription(before: State, after: State, own: (Name, Follower)) -> Bool {
+  State { follows, latest_seqs, inboxes, .. } = after
+  identical(after, State { ..before, follows, latest_seqs, inboxes })
+    and every other: (Name, Follower) {
+      other == own or follows.row(other) == before.follows.row(other)
+    }
 }
