@@ -97,6 +97,19 @@ pub State is saved_state.Stored {
       only_followers_hear,
     )
 
+    // A team resumes by `seq`, so a gap would stop it, and one that's reused would hide a message.
+    has_no_gaps = after.latest_seqs.all_changes(before.latest_seqs, (team, was, latest) => {
+      first = (was else 0) + 1
+      latest is some(last)
+        and first <= last
+        and every seq in first..=last { after.inboxes.has((team, seq)) }
+    })
+      and after.inboxes.all_changes(before.inboxes, (key, _, _) => {
+        before.latest_seq(key.0) < key.1 <= after.latest_seq(key.0)
+      })
+
+    tx.guard_rule("a team's messages are numbered in order, with no gaps", has_no_gaps)
+
     // These never run. They're proved of every change, including any that's added later.
     if not tx.skips_proof {
       proved require any cause: Cause { deliveries.sends_what_is_owed(before, after, cause) }

@@ -32,3 +32,34 @@ test "what was published or sent can't be taken back" {
   expect not is_allowed(state => state.notices.remove(("cv-1", "12")))
   expect not is_allowed(state => state.schedules.remove(("cv-1", "12", 1)))
 }
+
+test "what was published or sent can't be altered" {
+  expect not is_allowed(state => state.inboxes.put(("red", 1), delivery(:notice("13", 1))))
+  altered = Notice { ..samples.motion(), text: "amended" }
+  expect not is_allowed(state => state.notices.put(("cv-1", "12"), altered))
+  withdrawn = Schedule { status: :withdrawn, deadlines: [] }
+  expect not is_allowed(state => state.schedules.put(("cv-1", "12", 1), withdrawn))
+}
+
+fn delivery(news: News) -> Delivery { Delivery { case: "cv-1", party: "acme", news } }
+
+// Adds messages to the red team's inbox under these numbers, and sets its latest.
+fn can_number(seqs: [Int], latest: Int) -> Bool {
+  is_allowed(state => {
+    for seq in seqs {
+      state.inboxes.insert(("red", seq), delivery(:notice("12", 1)))
+    }
+
+    state.latest_seqs.put("red", latest)
+  })
+}
+
+test "a team's messages are numbered with no gaps, and its numbers never go back" {
+  expect can_number([2, 3], latest: 3)
+  expect not can_number([3], latest: 3)
+  expect not can_number([2], latest: 3)
+  expect not can_number([2], latest: 1)
+  expect not can_number([0], latest: 1)
+  expect not can_number([], latest: 0)
+  expect not is_allowed(state => state.latest_seqs.remove("red"))
+}
