@@ -1,12 +1,13 @@
 // Runs random work on the real State and on a plain model, which is written from the spec and calls
 // none of the broker's code. Each team keeps a diary from its messages alone, and after every step
-// the diary has to say what the model does.
+// the diary has to say what the model does. So does each deadline's rule and working as it arrives.
 import random
 import ./calendars { Calendar, Weekday }
 import ./cases { Case, Side }
 import ./clerks
-import ./counting { Days, Direction, Period, Roll, Unit }
+import ./counting { Direction, Period, Roll, Unit }
 import ./docket
+import ./explanations { ClosedDate }
 import ./rulebook { Anchor, OwedBy, Rule, RuleSet }
 import ./samples
 import ./state { Follower }
@@ -23,27 +24,47 @@ type Model {
   withdrawn: Set<Name> = Set(),
 }
 
-// By a notice's id and a deadline's name, a date or "flagged". Under the name "" is its status.
+// By a notice's id and a deadline's name, its date or flag. Under the name "" is its status.
 type Diary = Map<(Text, Text), Text>
 
 fn Model.diary(self, case: Name, party: Name) -> Diary {
   var diary: Diary = Map()
   for notice in @notices.filter(notice => notice.case == case) {
-    key: (Text, Text) = (notice.id, "")
-    if @withdrawn.has(notice.id) {
-      diary[key] = "withdrawn"
-      continue
-    }
-
-    diary[key] = if @rules.has(notice.kind) { "active" } else { "missing_rule" }
-    for rule in @rules.get(notice.kind) else [] {
-      if @owes(notice, rule, party) != false {
-        diary[(notice.id, rule.name)] = @due(notice, rule)?.text() else "flagged"
-      }
+    diary[(notice.id, "")] = @status(notice).name
+    for deadline in @deadlines_of(notice, party) {
+      diary[(notice.id, deadline.name)] = shown(deadline.due, deadline.flag)
     }
   }
 
   diary
+}
+
+fn Model.notice(self, case: Name, id: Name) -> Notice {
+  @notices.first_where(it => it.case == case and it.id == id) else panic("it wasn't published")
+}
+
+fn Model.status(self, notice: Notice) -> Status {
+  if @withdrawn.has(notice.id) { return :withdrawn }
+  if @rules_for(notice) is none { :missing_rule } else { :active }
+}
+
+fn Model.rules_for(self, notice: Notice) -> RuleSet? { @rules.get(notice.kind) }
+
+fn Model.deadlines_of(self, notice: Notice, party: Name) -> List<Explanation> {
+  @deadlines(notice).filter(deadline => deadline.parties.has(party))
+}
+
+fn Model.deadlines(self, notice: Notice) -> List<Explanation> {
+  var deadlines = List<Explanation>()
+  if @status(notice) is not :active { return deadlines }
+  for rule in @rules_for(notice) else [] {
+    parties = party_names.filter(party => @owes(notice, rule, party) != false)
+    var deadline = Explanation { name: rule.name, parties, rule }
+    @fill_in(edit deadline, notice, deadlines) catch flag { deadline.flag = flag }
+    deadlines.push(deadline)
+  }
+
+  deadlines
 }
 
 fn Model.owes(self, notice: Notice, rule: Rule, party: Name) -> Bool? {
@@ -59,36 +80,50 @@ fn Model.owes(self, notice: Notice, rule: Rule, party: Name) -> Bool? {
   }
 }
 
-fn Model.due(self, notice: Notice, rule: Rule) -> time.Date? {
-  _ = try @owes(notice, rule, "acme")
-  start = try match rule.from {
+fn Model.fill_in(self, edit deadline: Explanation, notice: Notice, earlier: [Explanation]) {
+  if @owes(notice, deadline.rule, "acme") is none { fail Flag.no_filer }
+  start = match deadline.rule.from {
     :notice => notice.date
-    :hearing => @hearings.get((notice.case, try notice.hearing))
+    :hearing => @hearings.get((notice.case, notice.hearing else fail Flag.no_hearing_date))
+      else fail Flag.no_hearing_date
     :deadline(name) =>
-      @due(notice, try (try @rules.get(notice.kind)).first_where(it => it.name == name))
+      earlier.first_where(it => it.name == name)?.due else fail Flag.depends_on_flagged
   }
 
-  Period { days, unit, direction, if_closed } = rule.period
+  calendar = @calendar else fail Flag.no_calendar
+  Period { days, unit, direction, if_closed } = deadline.rule.period
   step = if direction is :after { 1 } else { -1 }
-  var date = start, left = days
-  while left > 0 {
-    date = try date.plus_days(step)
-    if try @is_open(date) or unit is :calendar_days { left -= 1 }
+  var date = start
+  var working = explanations.Days { start, counted: [], skipped: [], rolled_past: [] }
+  while working.counted.size < days {
+    date = days_later(date, step)
+    if why_closed(calendar, date) is some(reason) and unit is :court_days {
+      working.skipped.push(ClosedDate { date, reason })
+    } else {
+      working.counted.push(date)
+    }
   }
 
-  while not (try @is_open(date)) and if_closed is not :stay {
-    date = try date.plus_days(if if_closed is :later { 1 } else { -1 })
+  while why_closed(calendar, date) is some(reason) and if_closed is not :stay {
+    working.rolled_past.push(ClosedDate { date, reason })
+    date = days_later(date, if if_closed is :later { 1 } else { -1 })
   }
 
-  if time.days_between(start, date) * step < 0 { none } else { date }
+  if time.days_between(start, date) * step < 0 { fail Flag.rolls_past_start }
+  deadline.due = date
+  deadline.days = working
 }
 
-fn Model.is_open(self, date: time.Date) -> Bool? {
-  calendar = try @calendar
-  if date < calendar.from or date > calendar.through { return none }
-  week = ["monday", "tuesday", "wednesday", "thursday", "friday", "saturday", "sunday"]
+fn why_closed(calendar: Calendar, date: time.Date) -> Text? {
+  if date < calendar.from or date > calendar.through { fail Flag.outside_calendar }
+  if calendar.holidays.get(date) is some(holiday) { return holiday }
+  week: [Str] = ["monday", "tuesday", "wednesday", "thursday", "friday", "saturday", "sunday"]
   weekday = week[time.days_between(samples.date("2024-01-01"), date) % 7]
-  not calendar.holidays.has(date) and not calendar.weekend.any(day => day.name == weekday)
+  if calendar.weekend.any(day => day.name == weekday) { weekday } else { none }
+}
+
+fn days_later(date: time.Date, days: Int) -> time.Date {
+  date.plus_days(days) else panic("it's in range")
 }
 
 // ## Random work
@@ -108,12 +143,12 @@ fn pick_or_none(edit rng: random.Rng, names: [Name]) -> Name? {
 
 // These span a new year and a leap day.
 fn some_date(edit rng: random.Rng) -> time.Date {
-  samples.date("2027-12-15").plus_days(rng.below(90)) else panic("it's in range")
+  days_later(samples.date("2027-12-15"), rng.below(90))
 }
 
 fn some_calendar(edit rng: random.Rng) -> Calendar {
   var holidays = Map<time.Date, Name>(), weekend = List<Weekday>()
-  for _ in 0..rng.below(20) { holidays[some_date(edit rng)] = "holiday" }
+  for _ in 0..rng.below(20) { holidays[some_date(edit rng)] = "holiday {rng.below(3)}" }
   for _ in 0..rng.below(4) { weekend.push(pick(edit rng, Weekday.all)) }
   Calendar {
     from: samples.date("2027-12-18"),
@@ -136,7 +171,14 @@ fn some_rules(edit rng: random.Rng) -> RuleSet {
     }
 
     owed_by = pick(edit rng, OwedBy.all)
-    rules.push(Rule { name, cite: "Rule 6", owed_by, from: pick(edit rng, anchors), period })
+    rules.push(Rule {
+      name,
+      cite: "Rule {rng.below(3)}",
+      owed_by,
+      from: pick(edit rng, anchors),
+      period,
+    })
+
     anchors.push(:deadline(name))
   }
 
@@ -195,34 +237,42 @@ fn do_some_work(edit rng: random.Rng, edit state: State, edit model: Model) {
 
 type Reader { team: Text, case: Name, party: Name, seq: Int = 0, diary: Diary = Map() }
 
-fn Reader.catch_up(edit self, state: State) {
+fn Reader.catch_up(edit self, state: State, model: Model) {
   while @seq < state.latest_seq(@team) {
     @seq += 1
     match message(state, @team, @seq) {
-      :notice(it) => {
-        expect it.case == @case and not @diary.has((it.notice.id, ""))
-        @diary[(it.notice.id, "")] = it.status.name
-        for deadline in it.deadlines { @diary[(it.notice.id, deadline.name)] = shown(deadline.due) }
-      }
-      :revision(it) => @revise(it)
+      :notice(it) => @note(it, model)
+      :revision(it) => @revise(it, model)
       :hearing(it) => expect it.case == @case and it.was != it.date
     }
   }
 }
 
-fn Reader.revise(edit self, revision: RevisionMessage) {
-  RevisionMessage { case, id, status, changes, .. } = revision
+fn Reader.note(edit self, news: NoticeMessage, model: Model) {
+  NoticeMessage { case, party, notice, status, deadlines, .. } = news
+  expect case == @case and notice == model.notice(case, notice.id)
+  expect deadlines == model.deadlines_of(notice, party)
+  expect not @diary.has((notice.id, ""))
+  @diary[(notice.id, "")] = status.name
+  for it in deadlines { @diary[(notice.id, it.name)] = shown(it.due, it.flag) }
+}
+
+fn Reader.revise(edit self, revision: RevisionMessage, model: Model) {
+  RevisionMessage { case, party, id, status, changes, .. } = revision
   expect case == @case and (not changes.is_empty() or @diary.get((id, "")) != status.name)
   @diary[(id, "")] = status.name
+
+  deadlines = model.deadlines_of(model.notice(case, id), party)
   for change in changes {
-    expect change.was.map(was => shown(was.due)) == @diary.get((id, change.name))
+    expect change.was.map(was => shown(was.due, was.flag)) == @diary.get((id, change.name))
+    expect change.now == deadlines.first_where(it => it.name == change.name)
     expect (change.was?.due, change.was?.flag) != (change.now?.due, change.now?.flag)
     _ = @diary.swap_remove((id, change.name))
-    if change.now is some(now) { @diary[(id, change.name)] = shown(now.due) }
+    if change.now is some(now) { @diary[(id, change.name)] = shown(now.due, now.flag) }
   }
 }
 
-fn shown(due: time.Date?) -> Text { due?.text() else "flagged" }
+fn shown(due: time.Date?, flag: Flag?) -> Text { "{due?.text() else ""}{flag?.name else ""}" }
 
 test "each team's diary agrees with the model after every step" (seed: u64) {
   var rng = random.new(seed), state = State.new(), model = Model {}, readers = List<Reader>()
@@ -237,7 +287,7 @@ test "each team's diary agrees with the model after every step" (seed: u64) {
     }
 
     for edit reader in readers {
-      reader.catch_up(state)
+      reader.catch_up(state, model)
       expect reader.diary == model.diary(reader.case, reader.party)
     }
   }
