@@ -8,27 +8,34 @@ import ./clerks
 import ./counting { Direction, Period, Roll, Unit }
 import ./docket
 import ./explanations { ClosedDate }
+import ./replies { ExplainedSchedule, Reply }
+import ./reports
 import ./rulebook { Anchor, OwedBy, Rule, RuleSet }
 import ./samples
-import ./state { Follower }
+import ./state { Follower, NoticeKey }
 import ./teams
 
 // ## The model
 
 type Model {
-  calendar: Calendar? = none,
-  rules: Map<Name, RuleSet> = Map(),
+  calendars: Map<Name, Calendar> = Map(),
+  rules: Map<(Name, Name), RuleSet> = Map(),
   sides: Map<(Name, Name), Side> = Map(),
   hearings: Map<(Name, Name), time.Date> = Map(),
   notices: List<Notice> = [],
-  withdrawn: Set<Name> = Set(),
+  withdrawn: Set<(Name, Name)> = Set(),
 }
 
 // By a notice's id and a deadline's name, its date or flag. Under the name "" is its status.
+// Under the id "" are the hearings.
 type Diary = Map<(Text, Text), Text>
 
 fn Model.diary(self, case: Name, party: Name) -> Diary {
   var diary: Diary = Map()
+  for (its_case, hearing), date in @hearings {
+    if its_case == case { diary[("", hearing)] = date.text() }
+  }
+
   for notice in @notices.filter(notice => notice.case == case) {
     diary[(notice.id, "")] = @status(notice).name
     for deadline in @deadlines_of(notice, party) {
@@ -44,11 +51,17 @@ fn Model.notice(self, case: Name, id: Name) -> Notice {
 }
 
 fn Model.status(self, notice: Notice) -> Status {
-  if @withdrawn.has(notice.id) { return :withdrawn }
+  if @withdrawn.has((notice.case, notice.id)) { return :withdrawn }
   if @rules_for(notice) is none { :missing_rule } else { :active }
 }
 
-fn Model.rules_for(self, notice: Notice) -> RuleSet? { @rules.get(notice.kind) }
+fn Model.rules_for(self, notice: Notice) -> RuleSet? {
+  @rules.get((court_of(notice.case), notice.kind))
+}
+
+fn Model.parties(self, case: Name) -> List<Name> {
+  party_names.filter(party => @sides.has((case, party)))
+}
 
 fn Model.deadlines_of(self, notice: Notice, party: Name) -> List<Explanation> {
   @deadlines(notice).filter(deadline => deadline.parties.has(party))
@@ -58,7 +71,7 @@ fn Model.deadlines(self, notice: Notice) -> List<Explanation> {
   var deadlines = List<Explanation>()
   if @status(notice) is not :active { return deadlines }
   for rule in @rules_for(notice) else [] {
-    parties = party_names.filter(party => @owes(notice, rule, party) != false)
+    parties = @parties(notice.case).filter(party => @owes(notice, rule, party) != false)
     var deadline = Explanation { name: rule.name, parties, rule }
     @fill_in(edit deadline, notice, deadlines) catch flag { deadline.flag = flag }
     deadlines.push(deadline)
@@ -90,7 +103,7 @@ fn Model.fill_in(self, edit deadline: Explanation, notice: Notice, earlier: [Exp
       earlier.first_where(it => it.name == name)?.due else fail Flag.depends_on_flagged
   }
 
-  calendar = @calendar else fail Flag.no_calendar
+  calendar = @calendars.get(court_of(notice.case)) else fail Flag.no_calendar
   Period { days, unit, direction, if_closed } = deadline.rule.period
   step = if direction is :after { 1 } else { -1 }
   var date = start
@@ -128,10 +141,17 @@ fn days_later(date: time.Date, days: Int) -> time.Date {
 
 // ## Random work
 
-const case_names: List<Name> = ["cv-1", "cv-10"]
-const party_names: List<Name> = ["acme", "bolt", "cole"]
+// Some names begin with others, so that a lookup by a prefix would go wrong.
+const courts: List<Name> = ["district", "district 2"]
+const case_names: List<Name> = ["cv-1", "cv-10", "cv-2"]
+const party_names: List<Name> = ["acme", "acme 2", "bolt", "cole"]
+const team_names: List<Text> = ["red", "reds"]
 const kinds: List<Name> = ["motion", "order"]
 const hearing_names: List<Name> = ["trial", "dismissal"]
+
+fn court_of(case: Name) -> Name {
+  if case == "cv-2" { courts[1] } else { courts[0] }
+}
 
 fn pick<T: Copy + Owned>(edit rng: random.Rng, choices: [T]) -> T {
   choices[rng.below(choices.size)]
@@ -151,8 +171,8 @@ fn some_calendar(edit rng: random.Rng) -> Calendar {
   for _ in 0..rng.below(20) { holidays[some_date(edit rng)] = "holiday {rng.below(3)}" }
   for _ in 0..rng.below(4) { weekend.push(pick(edit rng, Weekday.all)) }
   Calendar {
-    from: samples.date("2027-12-18"),
-    through: samples.date("2028-03-10"),
+    from: days_later(samples.date("2027-12-01"), rng.below(45)),
+    through: days_later(samples.date("2028-02-10"), rng.below(45)),
     weekend,
     holidays,
   }
@@ -185,110 +205,189 @@ fn some_rules(edit rng: random.Rng) -> RuleSet {
   rules
 }
 
-fn some_notice(edit rng: random.Rng, case: Name, id: Name) -> Notice {
-  by = pick_or_none(edit rng, party_names)
-  target = pick(edit rng, party_names)
-  against: List<Name>? = if target != by and rng.below(2) == 0 { [target] } else { none }
+// It may name an opponent twice.
+fn some_notice(edit rng: random.Rng, case: Name, id: Name, parties: [Name]) -> Notice {
+  by = pick_or_none(edit rng, parties)
+  var named = List<Name>()
+  for party in parties.filter(party => party != by) {
+    for _ in 0..rng.below(3) { named.push(party) }
+  }
+
+  against: List<Name>? = if named.is_empty() or rng.below(2) == 0 { none } else { named }
   hearing = pick_or_none(edit rng, hearing_names)
   Notice { case, id, kind: pick(edit rng, kinds), date: some_date(edit rng), by, against, hearing }
 }
 
-fn set_parties(edit rng: random.Rng, edit state: State, edit model: Model, case: Name) {
-  var parties = Map<Name, Side>()
-  for party in party_names { parties[party] = pick(edit rng, Side.all) }
-  for party, side in parties { model.sides[(case, party)] = side }
-  clerks.set_case(edit state, case, Case { court: "district", parties })
+type World {
+  rng: random.Rng,
+  state: State = State.new(),
+  model: Model = Model {},
+  readers: List<Reader>,
 }
 
-type Work = calendar | rules | parties | hearing | publish | withdraw
+fn World.new(seed: u64) -> World {
+  var world = World { rng: random.new(seed), readers: team_names.map(team => Reader { team }) }
+  for case in case_names { world.set_parties(case) }
+  world
+}
 
-fn do_some_work(edit rng: random.Rng, edit state: State, edit model: Model) {
-  case = pick(edit rng, case_names)
-  match pick(edit rng, Work.all) {
+type Work = calendar | rules | parties | hearing | publish | repeat | withdraw | follow | unfollow
+
+// Makes one change, after which the teams read what it sent them.
+fn World.work(edit self, work: Work) {
+  case = pick(edit @rng, case_names)
+  court = court_of(case)
+  notices = @model.notices.filter(notice => notice.case == case)
+  match work {
     :calendar => {
-      calendar = some_calendar(edit rng)
-      model.calendar = calendar
-      clerks.set_calendar(edit state, "district", calendar)
+      calendar = some_calendar(edit @rng)
+      @model.calendars[court] = calendar
+      clerks.set_calendar(edit @state, court, calendar)
     }
     :rules => {
-      (kind, rules) = (pick(edit rng, kinds), some_rules(edit rng))
-      model.rules[kind] = rules
-      clerks.set_rules(edit state, "district", kind, rules)
+      (kind, rules) = (pick(edit @rng, kinds), some_rules(edit @rng))
+      @model.rules[(court, kind)] = rules
+      clerks.set_rules(edit @state, court, kind, rules)
     }
-    :parties => set_parties(edit rng, edit state, edit model, case)
+    :parties => @set_parties(case)
     :hearing => {
-      (name, date) = (pick(edit rng, hearing_names), some_date(edit rng))
-      model.hearings[(case, name)] = date
-      clerks.set_hearing(edit state, case, name, date)
+      (name, date) = (pick(edit @rng, hearing_names), some_date(edit @rng))
+      @model.hearings[(case, name)] = date
+      clerks.set_hearing(edit @state, case, name, date)
     }
     :publish => {
-      notice = some_notice(edit rng, case, "{model.notices.size}")
-      model.notices.push(notice)
-      _ = docket.publish(edit state, notice)
+      notice = some_notice(edit @rng, case, "{notices.size}", @model.parties(case))
+      @model.notices.push(notice)
+      _ = docket.publish(edit @state, notice)
     }
-    :withdraw => if model.notices.get(rng.below(20)) is some(notice) {
-      model.withdrawn.add(notice.id)
-      docket.withdraw(edit state, notice.case, notice.id)
+    :repeat => if notices.last() is some(notice) { _ = docket.publish(edit @state, notice) }
+    :withdraw => if notices.get(@rng.below(6)) is some(notice) {
+      @model.withdrawn.add((case, notice.id))
+      docket.withdraw(edit @state, case, notice.id)
+    }
+    :follow => {
+      party = pick(edit @rng, @model.parties(case))
+      edit reader = @readers[@rng.below(team_names.size)]
+      _ = reader.diaries.get_or_insert((case, party), Map())
+      teams.follow(edit @state, case, Follower { team: reader.team, party })
+    }
+    :unfollow => {
+      party = pick(edit @rng, @model.parties(case))
+      edit reader = @readers[@rng.below(team_names.size)]
+      _ = reader.diaries.swap_remove((case, party))
+      teams.unfollow(edit @state, case, Follower { team: reader.team, party })
     }
   }
+
+  for edit reader in @readers { reader.catch_up(@state, @model) }
+}
+
+// Gives the case's parties new sides, and may add one.
+fn World.set_parties(edit self, case: Name) {
+  count = max(@model.parties(case).size + @rng.below(2), 2)
+  var parties = Map<Name, Side>()
+  for party in party_names.first_items(count) { parties[party] = pick(edit @rng, Side.all) }
+  for party, side in parties { @model.sides[(case, party)] = side }
+  clerks.set_case(edit @state, case, Case { court: court_of(case), parties })
+}
+
+// Compares the teams' diaries, and all that a clerk can look up, with the model.
+fn World.check(self) {
+  for reader in @readers {
+    for (case, party), diary in reader.diaries { expect diary == @model.diary(case, party) }
+  }
+
+  var flagged = List<NoticeKey>()
+  for notice in @model.notices {
+    (status, deadlines) = (@model.status(notice), @model.deadlines(notice))
+    expect Reply.of_schedule(@state.current_schedule(notice.case, notice.id))
+      == :schedule(ExplainedSchedule { status, deadlines })
+    if status is :missing_rule or deadlines.any(it => it.due is none) {
+      flagged.push((notice.case, notice.id))
+    }
+  }
+
+  expect reports.flagged(@state, none).notices == flagged.sorted()
 }
 
 // ## A team's side
 
-type Reader { team: Text, case: Name, party: Name, seq: Int = 0, diary: Diary = Map() }
+// It has a diary for each case and party that it follows.
+type Reader { team: Text, seq: Int = 0, diaries: Map<(Name, Name), Diary> = Map() }
 
 fn Reader.catch_up(edit self, state: State, model: Model) {
   while @seq < state.latest_seq(@team) {
     @seq += 1
-    match message(state, @team, @seq) {
-      :notice(it) => @note(it, model)
-      :revision(it) => @revise(it, model)
-      :hearing(it) => expect it.case == @case and it.was != it.date
+    news = message(state, @team, @seq)
+    (seq, case, party) = match news {
+      :notice(it) => (it.seq, it.case, it.party)
+      :revision(it) => (it.seq, it.case, it.party)
+      :hearing(it) => (it.seq, it.case, it.party)
+    }
+
+    expect seq == @seq
+    edit diary = @diaries.get((case, party)) else panic("the team doesn't follow that")
+    match news {
+      :notice(it) => enter_notice(edit diary, it, model)
+      :revision(it) => enter_revision(edit diary, it, model)
+      :hearing(it) => {
+        expect it.was != it.date and it.was?.text() == diary.get(("", it.hearing))
+        diary[("", it.hearing)] = it.date.text()
+      }
     }
   }
 }
 
-fn Reader.note(edit self, news: NoticeMessage, model: Model) {
+fn enter_notice(edit diary: Diary, news: NoticeMessage, model: Model) {
   NoticeMessage { case, party, notice, status, deadlines, .. } = news
-  expect case == @case and notice == model.notice(case, notice.id)
+  expect notice == model.notice(case, notice.id) and not diary.has((notice.id, ""))
   expect deadlines == model.deadlines_of(notice, party)
-  expect not @diary.has((notice.id, ""))
-  @diary[(notice.id, "")] = status.name
-  for it in deadlines { @diary[(notice.id, it.name)] = shown(it.due, it.flag) }
+  diary[(notice.id, "")] = status.name
+  for it in deadlines { diary[(notice.id, it.name)] = shown(it.due, it.flag) }
 }
 
-fn Reader.revise(edit self, revision: RevisionMessage, model: Model) {
+fn enter_revision(edit diary: Diary, revision: RevisionMessage, model: Model) {
   RevisionMessage { case, party, id, status, changes, .. } = revision
-  expect case == @case and (not changes.is_empty() or @diary.get((id, "")) != status.name)
-  @diary[(id, "")] = status.name
+  expect diary.has((id, "")) and (not changes.is_empty() or diary.get((id, "")) != status.name)
+  diary[(id, "")] = status.name
 
   deadlines = model.deadlines_of(model.notice(case, id), party)
   for change in changes {
-    expect change.was.map(was => shown(was.due, was.flag)) == @diary.get((id, change.name))
+    expect change.was.map(was => shown(was.due, was.flag)) == diary.get((id, change.name))
     expect change.now == deadlines.first_where(it => it.name == change.name)
     expect (change.was?.due, change.was?.flag) != (change.now?.due, change.now?.flag)
-    _ = @diary.swap_remove((id, change.name))
-    if change.now is some(now) { @diary[(id, change.name)] = shown(now.due, now.flag) }
+    _ = diary.swap_remove((id, change.name))
+    if change.now is some(now) { diary[(id, change.name)] = shown(now.due, now.flag) }
   }
 }
 
 fn shown(due: time.Date?, flag: Flag?) -> Text { "{due?.text() else ""}{flag?.name else ""}" }
 
 test "each team's diary agrees with the model after every step" (seed: u64) {
-  var rng = random.new(seed), state = State.new(), model = Model {}, readers = List<Reader>()
-  for case in case_names { set_parties(edit rng, edit state, edit model, case) }
+  var world = World.new(seed)
+  for _ in 0..80 {
+    world.work(pick(edit world.rng, Work.all))
+    world.check()
+  }
+}
 
-  for step in 0..40 {
-    do_some_work(edit rng, edit state, edit model)
-    if step % 8 == 0 {
-      (case, party) = (pick(edit rng, case_names), pick(edit rng, party_names))
-      teams.follow(edit state, case, Follower { team: "team {step}", party })
-      readers.push(Reader { team: "team {step}", case, party })
+// Without this, the test above could stop reaching a case and still pass.
+test "the random work sends the teams every flag and every cause of a revision" {
+  var flags = Set<Text>(), causes = Set<Text>()
+  for seed in 0..12 {
+    var world = World.new(u64(seed))
+    for _ in 0..80 {
+      world.work(pick(edit world.rng, Work.all))
+      for reader in world.readers {
+        for _, diary in reader.diaries { flags.extend(diary.values()) }
+      }
     }
 
-    for edit reader in readers {
-      reader.catch_up(state, model)
-      expect reader.diary == model.diary(reader.case, reader.party)
+    for delivery in world.state.inboxes.all().values() {
+      if delivery.news is :revision(_, _, cause) { causes.add(cause.name) }
     }
   }
+
+  expect Flag.all.filter(flag => not flags.has(flag.name)) == []
+  expect Cause.all.filter(cause => not causes.has(cause.name)) == []
 }
