@@ -349,26 +349,50 @@ test "a party that turns out to be on the filer's side is let off its response" 
   })
 }
 
+// Publishes three batches' worth, which the blue team follows, and returns how many that is.
+fn publish_many_motions() -> Int {
+  supply_everything()
+  motions = List.filled_by(210, i => publish_motion.replace("12", "{i}"))
+  for motion in motions { _ = send("clerk", motion) }
+  sign_in("team", "blue")
+  expect send("blue", follow_request("cv-1", "bolt")) == ok
+  close("blue")
+  motions.size
+}
+
+fn expect_each_to_be_snowed_out(motions: Int) {
+  sign_in("team", "blue")
+  revisions = listen("blue", motions)
+  expect revisions.size == motions
+  expect revisions.all(it => it.ends_with("response 2027-01-22 -> 2027-01-25"))
+}
+
 test "a long recount is finished in the background, even if the power fails partway" {
   with_server(() => {
-    supply_everything()
-    motions = List.filled_by(210, i => publish_motion.replace("12", "{i}"))
-    for motion in motions { _ = send("clerk", motion) }
-    sign_in("team", "blue")
-    expect send("blue", follow_request("cv-1", "bolt")) == ok
-    close("blue")
-
+    motions = publish_many_motions()
     set_disk_fault(:slow(1s))
     expect send("clerk", close_for_snow) == ok
     power_loss()
     set_disk_fault(:ok)
     start([])
     wait(1s)
+    expect_each_to_be_snowed_out(motions)
+  })
+}
 
-    sign_in("team", "blue")
-    revisions = listen("blue", motions.size)
-    expect revisions.size == motions.size
-    expect revisions.all(it => it.ends_with("response 2027-01-22 -> 2027-01-25"))
+test "a recount that meets a full disk carries on once there's room" {
+  with_server(() => {
+    motions = publish_many_motions()
+    set_disk_fault(:slow(1s))
+    expect send("clerk", close_for_snow) == ok
+    set_disk_fault(:full)
+    wait(12s)
+    expect send("clerk", `{"op":"flagged"}`).ends_with(`"is_recounting":true}`)
+
+    set_disk_fault(:ok)
+    wait(12s)
+    expect send("clerk", `{"op":"flagged"}`).ends_with(`"is_recounting":false}`)
+    expect_each_to_be_snowed_out(motions)
   })
 }
 

@@ -8,6 +8,7 @@ import ./clerks
 import ./counting { Direction, Period, Roll, Unit }
 import ./docket
 import ./explanations { ClosedDate }
+import ./recounts
 import ./replies { ExplainedSchedule, Reply }
 import ./reports
 import ./rulebook { Anchor, OwedBy, Rule, RuleSet }
@@ -279,7 +280,21 @@ fn World.work(edit self, work: Work) {
     }
   }
 
+  @let_teams_read()
+}
+
+fn World.let_teams_read(edit self) {
   for edit reader in @readers { reader.catch_up(@state, @model) }
+}
+
+// Runs a batch of one of the recounts, as the background task does. Returns false if there are
+// none.
+fn World.run_a_batch(edit self) -> Bool {
+  pending = @state.recounts.all().keys()
+  if pending.is_empty() { return false }
+  recounts.run_batch(edit @state, pick(edit @rng, pending))
+  @let_teams_read()
+  true
 }
 
 // Gives the case's parties new sides, and may add one.
@@ -328,7 +343,14 @@ fn Reader.catch_up(edit self, state: State, model: Model) {
     expect seq == @seq
     edit diary = @diaries.get((case, party)) else panic("the team doesn't follow that")
     match news {
-      :notice(it) => enter_notice(edit diary, it, model)
+      :notice(it) => {
+        // While a recount is under way, a new follower gets the dates that the others last heard.
+        if state.recounts.size() == 0 {
+          expect it.deadlines == model.deadlines_of(it.notice, party)
+        }
+
+        enter_notice(edit diary, it, model)
+      }
       :revision(it) => enter_revision(edit diary, it, model)
       :hearing(it) => {
         expect it.was != it.date and it.was?.text() == diary.get(("", it.hearing))
@@ -339,9 +361,8 @@ fn Reader.catch_up(edit self, state: State, model: Model) {
 }
 
 fn enter_notice(edit diary: Diary, news: NoticeMessage, model: Model) {
-  NoticeMessage { case, party, notice, status, deadlines, .. } = news
+  NoticeMessage { case, notice, status, deadlines, .. } = news
   expect notice == model.notice(case, notice.id) and not diary.has((notice.id, ""))
-  expect deadlines == model.deadlines_of(notice, party)
   diary[(notice.id, "")] = status.name
   for it in deadlines { diary[(notice.id, it.name)] = shown(it.due, it.flag) }
 }
@@ -371,7 +392,24 @@ test "each team's diary agrees with the model after every step" (seed: u64) {
   }
 }
 
-// Without this, the test above could stop reaching a case and still pass.
+test "the diaries agree once the recounts are done, whatever happens between batches" (seed: u64) {
+  set_time_limit(120s)
+  var world = World.new(seed)
+  for _ in 0..4 { world.work(:rules) }
+  for _ in 0..330 { world.work(:publish) }
+  for _ in 0..3 { world.work(:follow) }
+  while world.state.recounts.size() == 0 { world.work(:calendar) }
+
+  for _ in 0..12 {
+    world.work(pick(edit world.rng, Work.all))
+    if world.rng.below(4) == 0 { _ = world.run_a_batch() }
+  }
+
+  while world.run_a_batch() {}
+  world.check()
+}
+
+// Without this, the tests above could stop reaching a case and still pass.
 test "the random work sends the teams every flag and every cause of a revision" {
   var flags = Set<Text>(), causes = Set<Text>()
   for seed in 0..12 {

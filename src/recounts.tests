@@ -65,3 +65,28 @@ test "a closure that moves no date is sent to nobody" {
   close_court(edit state, ["2027-01-21"])
   expect revised_ids(state).is_empty()
 }
+
+// The proof that no schedule stays stale assumes this. See `resumes_in_place`.
+test "a batch starts just after the last one, wherever that ended" {
+  var state = supplied_state(), motions = List<NoticeKey>()
+  for case in ["cv-10", "cv-1 b", "cv-1", "é"] {
+    state.cases.put(case, samples.case())
+    for i in 0..50 {
+      notice = Notice {
+        ..motion(),
+        case,
+        id: "{i}",
+        kind: if i % 5 == 0 { "order" } else { "motion" },
+      }
+
+      _ = docket.publish(edit state, notice)
+      if notice.kind == "motion" { motions.push((notice.case, notice.id)) }
+    }
+  }
+
+  // A batch may have ended at a notice that has since left the index, as a withdrawn one does.
+  for last in state.docket.all().keys() {
+    rest = motions.sorted().filter(key => key > last)
+    expect next_batch(state, Input.rules("district", "motion").key(), last) == rest.first_items(101)
+  }
+}
