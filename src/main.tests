@@ -66,6 +66,15 @@ test "nothing runs for a caller who hasn't signed in with a token for that role"
   })
 }
 
+test "the broker won't start if a team's token is also a clerk's" {
+  with_server(() => {
+    send_sigterm()
+    since = checkpoint()
+    start(["TEAM_TOKENS=red:{token_of("clerk")}"])
+    expect since.exit_codes() == [2]
+  })
+}
+
 test "a malformed request is refused with its reason, and the connection stays open" {
   with_server(() => {
     reply = send("clerk", set_calendar.replace("weekend", "weekends"))
@@ -230,6 +239,7 @@ test "a team can't do a clerk's work" {
     publish_motion,
     withdraw_motion,
     set_hearing("2027-03-04"),
+    `{"op":"flagged"}`,
   )
   with_server(() => {
     sign_in("team", "red")
@@ -284,6 +294,55 @@ test "a moved hearing goes only to the case's followers, with just the dates tha
     expect receive("red") == red_hears_of_the_move
     expect receive("blue") == ["3. dismissal 2027-02-18 -> 2027-03-04"]
     expect receive("green").is_empty()
+  })
+}
+
+// The other tests read messages with the broker's own types, so they'd miss a renamed field.
+test "each kind of message is written with the very fields that clients expect" {
+  with_server(() => {
+    rule = `{"name":"response","cite":"Local Rule 7(b)","owed_by":"opponents","from":"hearing",`
+      + `"period":{"days":1,"unit":"calendar_days","direction":"before","if_closed":"earlier"}}`
+    supply_everything()
+    expect send("clerk", set_rules.replace(samples.motion_rules_json, "[{rule}]")) == ok
+    _ = send("clerk", publish_motion)
+    expect send("clerk", set_hearing("2027-02-18")) == ok
+    sign_in("team", "blue")
+    expect send("blue", follow_request("cv-1", "bolt")) == ok
+    expect send("clerk", set_hearing("2027-02-15")) == ok
+
+    to_bolt = `"case":"cv-1","party":"bolt",`
+    expect send("blue", `{"op":"listen","after":1}`).lines() == [
+      `{"type":"listening","latest":4}`,
+      `{"type":"notice","seq":2,`
+        + to_bolt
+        + `"notice":{"case":"cv-1","id":"12","kind":"motion","date":"2027-01-08","by":"acme",`
+        + `"hearing":"dismissal","text":""},"status":"active","deadlines":[{"name":"response",`
+        + `"due":"2027-02-17","parties":["bolt","cole"],"rule":`
+        + rule
+        + `,"days":{"start":"2027-02-18","counted":["2027-02-17"],"skipped":[],"rolled_past":[]}}]}`,
+      `{"type":"hearing","seq":3,`
+        + to_bolt
+        + `"hearing":"dismissal","was":"2027-02-18","date":"2027-02-15"}`,
+      `{"type":"revision","seq":4,`
+        + to_bolt
+        + `"id":"12","cause":"hearing","status":"active","changes":[{"name":"response",`
+        + `"was":{"due":"2027-02-17"},"now":{"name":"response","due":"2027-02-12",`
+        + `"parties":["bolt","cole"],"rule":`
+        + rule
+        + `,"days":{"start":"2027-02-15","counted":["2027-02-14"],"skipped":[],"rolled_past":[`
+        + `{"date":"2027-02-14","reason":"sunday"},{"date":"2027-02-13","reason":"saturday"}]}}}]}`,
+    ]
+  })
+}
+
+test "a listening team that makes a request is sent nothing twice, unless it asks" {
+  with_server(() => {
+    brief_the_motion()
+    expect send("clerk", set_hearing("2027-03-04")) == ok
+    expect receive("red") == red_hears_of_the_move
+    expect send("red", follow_request("cv-1", "acme")) == ok
+    expect receive("red").is_empty()
+    expect listen("red", 2) == red_hears_of_the_move
   })
 }
 
