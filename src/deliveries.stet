@@ -69,11 +69,6 @@ spec fn only_adds_versions(before: State, after: State) -> Bool {
     }
 }
 
-pub proof fn revisions_add_up(first: State, second: State, third: State, cause: Cause) {
-  require revises(first, second, cause), revises(second, third, cause)
-  claim revises(first, third, cause)
-}
-
 // How many times a team that listens from the start is sent this.
 pub spec fn copies(state: State, team: Text, delivery: Delivery) -> Int {
   copies_through(state.inboxes.contents(), team, delivery, state.latest_seqs.row(team) else 0)

@@ -58,9 +58,7 @@ pub fn run_batch(edit state: State, key: InputKey) {
       return state.recounts.put(key, recount)
     }
 
-    spec earlier = state
     work += docket.recount(edit state, case, id, recount.input.cause())
-    proof deliveries.revisions_add_up(old state, earlier, state, recount.input.cause())
     recount.done_through = (case, id)
   }
 

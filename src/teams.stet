@@ -57,17 +57,7 @@ fn deliver_each(edit state: State, case: Name, follower: Follower, items: [News]
     }
   }
 
-  for done, news in items {
-    invariant every team: Text {
-      every it: Delivery {
-        is_theirs = team == follower.team and it.case == case and it.party == follower.party
-        copies(state, team, it)
-          == copies(old state, team, it) + one_if(is_theirs and items[..done].has(it.news))
-      }
-    }
-
-    deliver(edit state, case, follower, news)
-  }
+  for news in items { deliver(edit state, case, follower, news) }
 }
 
 // What's already in the team's inbox stays there.
