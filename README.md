@@ -91,11 +91,16 @@ A name has up to 100 bytes, a cite 1,000, a notice's text 16 KB and a clerk's li
 
 ## What's proved
 
-- **A date is counted as its rule says.** It has exactly the rule's number of days, each day on the way is listed as counted or skipped, and it rolls to the nearest open day on the side that the rule names. It's never on a closed day unless the rule says `stay`, and never on the wrong side of its start. Looking up whether the calendar closes a given day is only tested.
-- **No date is guessed.** A deadline has a date only if it was counted on the supplied calendar, from the notice's date, the hearing's date or the earlier deadline that its rule names. With no rules, there's a flag and no deadlines. That nothing is flagged needlessly is only tested.
-- **Each rule gives one deadline,** which a party of the case owes exactly when the rule names it. If that depends on a filer and there is none, every party gets a flag. Picking one party's deadlines out of a schedule loses none and adds none.
-- **Comparing two schedules finds exactly the deadlines that changed** for a party: those with a new date or flag, and those that it gained or lost.
+- **A date is counted as its rule says.** It has exactly the rule's number of days, each day on the way is listed as counted or skipped, and it rolls to the nearest open day on the side that the rule names. It's never on a closed day unless the rule says `stay`, and never on the wrong side of its start. A day is closed exactly when the calendar has it as a holiday or a weekend day.
+- **No date is guessed, and none is withheld.** A deadline has a date only if it was counted on the supplied calendar, from the notice's date, the hearing's date or the earlier deadline that its rule names. It has a flag only if what the flag says is true. With no rules, there's a flag and no deadlines.
+- **Each rule gives one deadline,** which lists the parties of the case that the rule names, once each, and nobody else. If that depends on a filer and there is none, every party gets a flag.
+- **No schedule is left stale.** After every change, a notice that isn't withdrawn has the schedule that today's rules, calendar, parties and hearing give, or else a recount has yet to reach it. This assumes that a recount's later batches start just where the one before ended, which is only tested. So is that the recounts finish.
+- **Every change puts just what's owed in each inbox, once.** A case's followers get each new notice and each hearing that's set or moved. They get a revision exactly when the notice's status changes, or their party gains or loses a deadline, or one has a new date or flag. A new follower gets the notices and hearings as they stand. Nobody else gets anything.
+- **A message says what its schedule does.** A notice has all of the party's deadlines and no others, each with its rule, and its flag or its date and every day. A revision has each one that changed, once, with what it was and what it is. A batch of messages is read from one team's inbox, in order, and skips none. Writing them as JSON and sending them is only tested.
+- **Only a clerk's token leads to a clerk's changes.** A team's session can save nothing but a `follow` or an `unfollow`, which changes one subscription and nothing that a clerk supplied. A team is shown a schedule only in a case that it follows. Reading the tokens from the settings is only tested, and so is that a session passes on its own team's name.
 
-These are checked on every change, and nothing is saved if one is broken: a team's inbox gains messages only for a case and party that it follows, and no notice, schedule or message is ever altered or removed.
+The proofs take the word of Stet's libraries for the store, dates and checking a token. They're about calls that return, so they don't rule out a panic or a needless refusal. The one about stale schedules starts from an empty store: a schedule that an earlier build saved may list a party twice, until it's next recounted.
 
-The rest is only tested. That includes finding the right rules, calendar and hearing for a notice, recounting every notice that a change affects, writing the messages, signing in, and delivery through crashes and disk faults. One test has teams keep diaries from their messages alone, and compares those with a separate, plain model. test/largest.py runs the built broker at its limits.
+These are checked on every change, and nothing is saved if one is broken: no notice, schedule or message is ever altered or removed, a team's messages are numbered with no gaps, and its inbox gains them only for a case and party that it follows.
+
+The rest is only tested. That includes reading requests, accepting the valid ones and refusing the others, the order of the messages that one change sends, listing the flagged notices, and delivery through races, crashes and disk faults. Two tests do random work in two courts, while teams keep diaries from their messages alone, and compare every date, flag, rule and day with a separate, plain model. test/largest.py runs the built broker at its limits.
