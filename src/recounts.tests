@@ -1,3 +1,8 @@
+import system { FakeDisk }
+import server/saved_state
+import server/saved_state_disk
+import ./calendars { Calendar }
+import ./cases { Case }
 import ./clerks
 import ./notices { Notice }
 import ./samples { date, motion, news_for, supplied_state }
@@ -89,4 +94,41 @@ test "a batch starts just after the last one, wherever that ended" {
     rest = motions.sorted().filter(key => key > last)
     expect next_batch(state, Input.rules("district", "motion").key(), last) == rest.first_items(101)
   }
+}
+
+// ## The background task
+
+with Fs, Disk, FileInfo, FileControl = FakeDisk.new()
+
+// Opens a case in a court of its own, with more motions than a batch can take.
+fn open_busy_case(edit state: State, case: Text) {
+  clerks.set_calendar(edit state, case, samples.calendar())
+  clerks.set_rules(edit state, case, "motion", samples.motion_rules())
+  clerks.set_case(edit state, case, Case { ..samples.case(), court: case })
+  for i in 0..=2 * max_batch_notices {
+    _ = docket.publish(edit state, Notice { ..motion(), case, id: "{i}" })
+  }
+}
+
+// Runs the background task for a minute, in which the rows of this case can't be read. Returns the
+// recounts that it leaves.
+fn left_undone(edit opened: saved_state_disk.OpenStore<State>, unreadable: Str) -> List<InputKey> {
+  opened.fail_reads(unreadable)
+  with saved_state.Store = edit opened {
+    _ = tasks.within(1m, () => run_in_background())
+    database.state().recounts.all().keys()
+  }
+}
+
+test "a moved hearing's revisions go out while another court's recount keeps failing" {
+  var opened = saved_state_disk.open_in(database, "data")
+  with saved_state.Store = edit opened {
+    saving.change(state => {
+      for case in ["damaged", "healthy"] { open_busy_case(edit state, case) }
+      clerks.set_calendar(edit state, "damaged", Calendar { ..samples.calendar(), weekend: [] })
+      clerks.set_hearing(edit state, "healthy", "dismissal", date("2027-02-18"))
+    })
+  }
+
+  expect left_undone(edit opened, unreadable: "damaged") == [Input.calendar("damaged").key()]
 }
