@@ -4,6 +4,7 @@ import server/saved_state_disk
 import ./calendars { Calendar }
 import ./cases { Case }
 import ./clerks
+import ./inputs { Cause }
 import ./notices { Notice }
 import ./samples { date, motion, news_for, supplied_state }
 import ./state { Follower }
@@ -131,4 +132,47 @@ test "a moved hearing's revisions go out while another court's recount keeps fai
   }
 
   expect left_undone(edit opened, unreadable: "damaged") == [Input.calendar("damaged").key()]
+}
+
+// Changes one of a busy case's inputs, and returns the key of the recount that this starts.
+fn start_recount(edit state: State, case: Text, cause: Cause) -> InputKey {
+  match cause {
+    :calendar => {
+      clerks.set_calendar(edit state, case, Calendar { ..samples.calendar(), weekend: [] })
+      Input.calendar(case).key()
+    }
+    :rules => {
+      clerks.set_rules(edit state, case, "motion", [])
+      Input.rules(case, "motion").key()
+    }
+    :parties => {
+      var larger = state.case(case)
+      larger.parties["dale"] = :defendant
+      clerks.set_case(edit state, case, larger)
+      Input.parties(case).key()
+    }
+    :hearing => {
+      clerks.set_hearing(edit state, case, "dismissal", date("2027-02-18"))
+      Input.hearing(case, "dismissal").key()
+    }
+    :withdrawal => panic("a withdrawal starts no recount")
+  }
+}
+
+test "every recount that can finish does, whichever other one can't" {
+  set_time_limit(120s)
+  causes = Cause.all.filter(cause => cause is not :withdrawal)
+  (damaged, healthy) = each(("east", "west"), ("west", "east"))
+  stuck_on = each(causes)
+
+  var opened = saved_state_disk.open_in(database, "data")
+  stuck = with saved_state.Store = edit opened {
+    saving.change(state => {
+      for case in [damaged, healthy] { open_busy_case(edit state, case) }
+      for cause in causes { _ = start_recount(edit state, healthy, cause) }
+      start_recount(edit state, damaged, stuck_on)
+    })
+  }
+
+  expect left_undone(edit opened, unreadable: damaged) == [stuck]
 }
