@@ -29,6 +29,7 @@ SPEC.md is a short brief, so these were decided here. Each may need the owner's 
 - A hearing can be set on any day, even a closed one. Setting it to the date that it has tells nobody.
 - A deadline that's counted anew to the same date isn't sent again, even if its cite or its skipped days differ. `show` has the current working.
 - A change that affects many notices is confirmed after its first batch of revisions, and the rest follow, even after a crash. Until then `show` gives the dates that teams were last told, and `flagged` says `is_recounting`.
+- A recount that fails, as on a damaged row, is logged and tried again. It stops at that notice meanwhile, and other recounts carry on.
 - If recounts overlap, a notice is brought wholly up to date by the first to reach it, and its revision has that one's `cause`.
 - A team that follows two parties of a case gets a message for each.
 - A team that stops following keeps what's in its inbox. If it follows again, it's sent the case afresh, including withdrawn notices.

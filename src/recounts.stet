@@ -95,22 +95,33 @@ pub spec fn resumes_in_place(state: State, input: InputKey) -> Bool {
 }
 
 // Finishes the recounts that need more batches, including any that a crash interrupted. They take
-// turns, so that a hearing doesn't wait for a whole court.
+// turns, so that a hearing doesn't wait for a whole court, or for a recount that keeps failing.
 pub fn run_in_background() {
   while not tasks.is_canceled() {
-    tasks.isolated(() => run_round()) catch failure {
+    is_stuck = tasks.isolated(() => run_round()) catch failure {
       if tasks.is_canceled() { return }
-      Log.line("a recount failed, and will be tried again: {failure}")
-      _ = tasks.sleep(retry_delay)
+      Log.line("can't look for recounts, and will try again: {failure}")
+      true
     }
+
+    if is_stuck { _ = tasks.sleep(retry_delay) }
   }
 }
 
-fn run_round() {
+// Waits for recounts, and runs a batch of each. Returns true if there were some, and all failed.
+fn run_round() -> Bool {
   news = database.watch(state => state.recounts.size() > 0)
-  if not news.key.wait_until(() => news.is_due()) { return }
+  if not news.key.wait_until(() => news.is_due()) { return false }
 
-  for key in database.state().recounts.all().keys() {
-    saving.change(state => run_batch(edit state, key))
+  pending = database.state().recounts.all().keys()
+  var failures = 0
+  for key in pending {
+    tasks.isolated(() => saving.change(state => run_batch(edit state, key))) catch failure {
+      if tasks.is_canceled() { return false }
+      Log.line("a recount failed, and will be tried again: {failure}")
+      failures += 1
+    }
   }
+
+  failures > 0 and failures == pending.size
 }
