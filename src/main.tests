@@ -479,6 +479,26 @@ test "a clerk can list the notices that are flagged" {
   })
 }
 
+// ## What one team can cost
+
+fn unfollow_request(case: Str, party: Str) -> Text {
+  follow_request(case, party).replace("follow", "unfollow")
+}
+
+test "a team that keeps leaving a case and joining it again is sent it only ten times a day" {
+  with_server(() => {
+    supply_everything()
+    _ = send("clerk", publish_motion)
+    sign_in("team", "blue")
+    for _ in 0..30 {
+      _ = send("blue", follow_request("cv-1", "bolt"))
+      expect send("blue", unfollow_request("cv-1", "bolt")) == ok
+    }
+
+    expect listen("blue", 0).size == 10
+  })
+}
+
 // ## Races and faults
 
 test "when two clerks publish the same notice as a team joins, the team gets it once" {
