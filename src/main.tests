@@ -3,7 +3,7 @@ import json
 import tasks
 import time
 import server/scenarios {
-  checkpoint, close, power_loss, set_disk_fault, send_sigterm, start, wait, write_bytes,
+  checkpoint, close, move_clock, power_loss, set_disk_fault, send_sigterm, start, wait, write_bytes,
 }
 import ./messages { Change, Message }
 import ./samples
@@ -496,6 +496,65 @@ test "a team that keeps leaving a case and joining it again is sent it only ten 
     }
 
     expect listen("blue", 0).size == 10
+  })
+}
+
+type Repeats = Int where 1 <= it <= 12
+type Move = follow | unfollow | rejoin(Repeats) | next_day | restart
+type Subscription = red_for_acme | red_for_bolt | blue_for_bolt
+
+// The case has one notice, so that's what a follow adds to an inbox.
+test "whatever teams ask for, each subscription is caught up ten times a day and no more" (
+  moves: List<(Subscription, Move)>,
+) {
+  set_time_limit(120s)
+  with_server(() => {
+    supply_everything()
+    _ = send("clerk", publish_motion)
+    for team in ["red", "blue"] { sign_in("team", team) }
+
+    var following = Set<Text>(), joins_today = Map<Text, Int>(), sent = Map<Text, Int>()
+    for (subscription, move) in moves.first_items(8) {
+      (team, party) = match subscription {
+        :red_for_acme => ("red", "acme")
+        :red_for_bolt => ("red", "bolt")
+        :blue_for_bolt => ("blue", "bolt")
+      }
+
+      var ops = List<Text>()
+      match move {
+        :follow | :unfollow => ops.push(if move is :follow { "follow" } else { "unfollow" })
+        :rejoin(times) => for _ in 0..times { ops += ["unfollow", "follow"] }
+        :next_day => {
+          move_clock(24h)
+          joins_today.clear()
+        }
+        :restart => {
+          power_loss()
+          start([])
+          for name in ["red", "blue"] { sign_in("team", name) }
+        }
+      }
+
+      for op in ops {
+        reply = send(team, follow_request("cv-1", party).replace("follow", op))
+        if op == "unfollow" {
+          expect reply == ok
+          _ = following.swap_remove(subscription.name)
+        } else if following.has(subscription.name) {
+          expect reply == ok
+        } else if joins_today.get(subscription.name) == 10 {
+          expect is_error(reply, "over_quota")
+        } else {
+          expect reply == ok
+          following.add(subscription.name)
+          joins_today.increment(subscription.name)
+          sent.increment(team)
+        }
+      }
+    }
+
+    for team in ["red", "blue"] { expect listen(team, 0).size == (sent.get(team) else 0) }
   })
 }
 
