@@ -532,7 +532,10 @@ test "whatever teams ask for, each subscription is caught up ten times a day and
         :restart => {
           power_loss()
           start([])
-          for name in ["red", "blue"] { sign_in("team", name) }
+          for name in ["red", "blue"] {
+            close(name)
+            sign_in("team", name)
+          }
         }
       }
 

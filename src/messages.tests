@@ -270,7 +270,7 @@ fn World.work(edit self, work: Work) {
       party = pick(edit @rng, @model.parties(case))
       edit reader = @readers[@rng.below(team_names.size)]
       _ = reader.diaries.get_or_insert((case, party), Map())
-      teams.follow(edit @state, case, Follower { team: reader.team, party })
+      teams.follow(edit @state, case, Follower { team: reader.team, party }, Moment.epoch())
     }
     :unfollow => {
       party = pick(edit @rng, @model.parties(case))

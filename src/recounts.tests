@@ -13,7 +13,7 @@ import ./teams
 // The blue team follows an opponent of this many motions.
 fn state_with_motions(count: Int) -> State {
   var state = supplied_state()
-  teams.follow(edit state, "cv-1", Follower { team: "blue", party: "bolt" })
+  teams.follow(edit state, "cv-1", Follower { team: "blue", party: "bolt" }, Moment.epoch())
   for i in 0..count {
     _ = docket.publish(edit state, Notice { ..motion(), id: i.zero_pad(3) })
   }

@@ -4,7 +4,7 @@ pub type Code =
   | unauthorized  // The token is wrong.
   | not_found     // There's no such case, party or notice.
   | conflict      // It contradicts what was supplied before.
-  | over_quota    // The case has as many notices, hearings or followers as it can.
+  | over_quota    // It would pass a limit on a case or a team.
   | unavailable   // Nothing was changed, and it may work later.
   | unconfirmed   // The store failed, and the change may have been saved. It's safe to repeat.
 

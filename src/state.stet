@@ -49,6 +49,9 @@ pub DocketIndexes is store.Indexes<NoticeKey, Entry> {
 pub data Follower { team: Text, party: Name }
 pub Follower is Ordered
 
+// How many times a subscription was begun on a day, which is counted in UTC from 1970.
+pub data Joins { day: Int, count: Int }
+
 // An item in a team's inbox. It refers to a schedule, so many followers don't mean many copies.
 pub data Delivery { case: Name, party: Name, news: News }
 
@@ -65,7 +68,8 @@ pub type State {
   pub docket: store.Table<NoticeKey, Entry, store.InMemory, DocketIndexes> = store.Table(),
   pub recounts: store.Table<InputKey, Recount> = store.Table(),
   pub follows: store.Table<(Name, Follower), Bool> = store.Table(),  // a set, by case
-  pub latest_seqs: store.Table<Text, Int> = store.Table(),           // by team
+  pub joins: store.Table<(Name, Follower), Joins> = store.Table(),
+  pub latest_seqs: store.Table<Text, Int> = store.Table(),  // by team
 
   // These only grow, so they're kept on disk. A schedule's key is its notice's, and its version.
   pub notices: store.Table<NoticeKey, Notice, store.OnDisk> = store.Table(),

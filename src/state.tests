@@ -8,7 +8,7 @@ const red = Follower { team: "red", party: "acme" }
 // Returns whether the rules allow this edit, after the red team has been sent one notice.
 fn is_allowed(make_edit: fn(edit State)) -> Bool {
   var before = samples.supplied_state()
-  teams.follow(edit before, "cv-1", red)
+  teams.follow(edit before, "cv-1", red, Moment.epoch())
   _ = docket.publish(edit before, samples.motion())
 
   var after = copy before, tx = saved_state.fake_tx("", Moment.epoch())

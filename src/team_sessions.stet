@@ -67,7 +67,8 @@ fn Session.answer(edit self, line: [u8]) -> Reply {
 
 // These two are the only changes that a team can make.
 fn follow(case: Name, follower: Follower) {
-  saving.change(state => teams.follow(edit state, case, follower))
+  now = Clock.now()
+  saving.change(state => teams.follow(edit state, case, follower, now))
 }
 
 fn unfollow(case: Name, follower: Follower) {

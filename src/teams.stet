@@ -3,12 +3,13 @@ import ./deliveries { copies, one_if }
 import ./inputs { Cause }
 import ./names { Name }
 import ./refusals { Refusal }
-import ./state { Delivery, Follower, News, State }
+import ./state { Delivery, Follower, Joins, News, State }
 
 const max_followers_per_case = 1_000
+const max_joins_per_day = 10
 
 // A new follower is sent the case so far, so that no deadline is missed by joining late.
-pub fn follow(edit state: State, case: Name, follower: Follower) {
+pub fn follow(edit state: State, case: Name, follower: Follower, now: Moment) {
   claim if succeeds { state.follows.row((case, follower)) is not none }
   claim changes_only_subscription(old state, state, (case, follower))
   claim if succeeds {
@@ -21,9 +22,22 @@ pub fn follow(edit state: State, case: Name, follower: Follower) {
     fail Refusal { code: :over_quota, message: "a case can have 1,000 followers at most" }
   }
 
+  count_join(edit state, (case, follower), now)
   state.follows.insert((case, follower), true)
   deliver_each(edit state, case, follower, hearings_so_far(state, case))
   deliver_each(edit state, case, follower, notices_so_far(state, case))
+}
+
+// Each join adds a whole docket to an inbox for good, so a team that kept leaving and coming back
+// could fill the disk.
+fn count_join(edit state: State, subscription: (Name, Follower), now: Moment) {
+  day = now.seconds().floor_div(24h.seconds())
+  earlier = if state.joins.get(subscription) is some(it) and it.day == day { it.count } else { 0 }
+  if earlier >= max_joins_per_day {
+    fail Refusal { code: :over_quota, message: "you can follow that party 10 times a day at most" }
+  }
+
+  state.joins.put(subscription, Joins { day, count: earlier + 1 })
 }
 
 fn hearings_so_far(state: State, case: Name) -> List<News> {
@@ -118,9 +132,11 @@ pub fn deliver(edit state: State, case: Name, follower: Follower, news: News) {
 
 // Nothing that a clerk supplied changes, and nor does anyone else's subscription.
 spec fn changes_only_subscription(before: State, after: State, own: (Name, Follower)) -> Bool {
-  State { follows, latest_seqs, inboxes, .. } = after
-  identical(after, State { ..before, follows, latest_seqs, inboxes })
+  State { follows, joins, latest_seqs, inboxes, .. } = after
+  identical(after, State { ..before, follows, joins, latest_seqs, inboxes })
     and every other: (Name, Follower) {
-      other == own or follows.row(other) == before.follows.row(other)
+      other == own
+        or (follows.row(other) == before.follows.row(other)
+          and joins.row(other) == before.joins.row(other))
     }
 }
