@@ -561,6 +561,18 @@ test "whatever teams ask for, each subscription is caught up ten times a day and
   })
 }
 
+test "a team that keeps opening connections is refused after a hundred" {
+  with_server(() => {
+    for i in 0..100 {
+      expect send("blue {i}", greeting("team", "blue")).contains("welcome")
+    }
+
+    expect is_error(send("one too many", greeting("team", "blue")), "over_quota")
+    sign_in("team", "red")
+    sign_in("clerk", "deputy")
+  })
+}
+
 // ## Races and faults
 
 test "when two clerks publish the same notice as a team joins, the team gets it once" {
