@@ -573,6 +573,46 @@ test "a team that keeps opening connections is refused after a hundred" {
   })
 }
 
+type Crowd = Int where 1 <= it <= 110
+type Ending = hanging_up | hanging_up_while_listening | a_long_line | silence
+
+test "a team has a hundred connections to itself, however its earlier ones ended" (
+  earlier: Crowd,
+  ended: Crowd,
+  ending: Ending,
+) {
+  set_time_limit(120s)
+  with_server(() => {
+    for i in 0..earlier {
+      reply = send("old {i}", greeting("team", "blue"))
+      expect if i < 100 { reply.contains("welcome") } else { is_error(reply, "over_quota") }
+    }
+
+    open = min(earlier, 100)
+    gone = min(ended, open)
+    for i in gone..open { _ = listen("old {i}", 0) }
+    for i in 0..gone {
+      match ending {
+        :hanging_up => close("old {i}")
+        :hanging_up_while_listening => {
+          _ = listen("old {i}", 0)
+          close("old {i}")
+        }
+        :a_long_line => _ = send("old {i}", "x".repeat(5_000))
+        :silence => {}
+      }
+    }
+
+    wait(if ending is :silence { 6m } else { 1s }, jumps: 2)
+    for i in open - gone..100 {
+      expect send("new {i}", greeting("team", "blue")).contains("welcome")
+    }
+
+    expect is_error(send("one too many", greeting("team", "blue")), "over_quota")
+    sign_in("team", "red")
+  })
+}
+
 // ## Races and faults
 
 test "when two clerks publish the same notice as a team joins, the team gets it once" {
