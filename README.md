@@ -87,7 +87,7 @@ If a court has no rules for a notice's kind, its `status` is `missing_rule`. A d
 
 ### Limits
 
-A name has up to 100 bytes, a cite 1,000, a notice's text 16 KB and a clerk's line 128 KB. A calendar has up to 500 holidays, a kind 32 rules and a period 1,000 days. A case has up to 500 parties, 1,000 followers, 1,000 hearings and 10,000 notices. A team can start following one party of a case 10 times a day, by UTC.
+A name has up to 100 bytes, a cite 1,000, a notice's text 16 KB and a clerk's line 128 KB. A calendar has up to 500 holidays, a kind 32 rules and a period 1,000 days. A case has up to 500 parties, 1,000 followers, 1,000 hearings and 10,000 notices. A team can have 100 connections open, and can start following one party of a case 10 times a day, by UTC.
 
 ## What's proved
 

@@ -12,6 +12,7 @@ import server/saved_state_disk
 import ./access { Keyring }
 import ./clerk_sessions
 import ./recounts
+import ./seats { Seating, Seats }
 import ./state { database }
 import ./talk
 import ./team_sessions
@@ -49,7 +50,7 @@ fn main() {
   system.private_file_modes()  // so that this machine's other users can't read what it saves
   options = cli.read<Options>("broker")
   keyring = Keyring.from_env()
-  with saved_state.Store = saved_state_disk.open(database) {
+  with saved_state.Store = saved_state_disk.open(database), Seats = Seating.new() {
     database.upkeep().run(() => serve(options.listen, keyring))
   }
 }

@@ -7,6 +7,7 @@ import ./clerk_sessions
 import ./refusals { Refusal }
 import ./replies { Reply, Welcome }
 import ./requests { Greeting }
+import ./seats
 import ./team_sessions
 
 const max_greeting_size = 1 << 10
@@ -29,10 +30,20 @@ pub fn handle_connection(edit connection: listener.Connection, keyring: Keyring)
     return replies.send(edit connection, :error(refusal))
   }
 
-  replies.send(edit connection, :welcome(Welcome { name }))
+  welcome = Reply.welcome(Welcome { name })
   match role {
-    :clerk => clerk_sessions.serve(edit connection)
-    :team => team_sessions.serve(edit connection, name)
+    :clerk => {
+      replies.send(edit connection, welcome)
+      clerk_sessions.serve(edit connection)
+    }
+    :team => {
+      _seat = seats.take_seat(name) catch refusal {
+        return replies.send(edit connection, :error(refusal))
+      }
+
+      replies.send(edit connection, welcome)
+      team_sessions.serve(edit connection, name)
+    }
   }
 }
 
