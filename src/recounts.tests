@@ -66,6 +66,16 @@ test "long counts make for short batches" {
   expect revised_ids(state).size == 100
 }
 
+test "long counts that run off the calendar make for short batches too" {
+  var state = state_with_motions(100), rules = samples.motion_rules()
+  rules[0].period.days = 1_000
+  clerks.set_rules(edit state, "district", "motion", rules)
+  expect 0 < revised_ids(state).size < 100
+
+  finish(edit state)
+  expect revised_ids(state).size == 100
+}
+
 test "a closure that moves no date is sent to nobody" {
   var state = state_with_motions(1)
   close_court(edit state, ["2027-01-21"])
