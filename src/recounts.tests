@@ -1,9 +1,11 @@
 import system { FakeDisk }
+import time
 import server/saved_state
 import server/saved_state_disk
-import ./calendars { Calendar }
+import ./calendars { Calendar, Weekday }
 import ./cases { Case }
 import ./clerks
+import ./counting
 import ./inputs { Cause }
 import ./notices { Notice }
 import ./samples { date, motion, news_for, supplied_state }
@@ -74,6 +76,52 @@ test "long counts that run off the calendar make for short batches too" {
 
   finish(edit state)
   expect revised_ids(state).size == 100
+}
+
+type Span = Int where 0 <= it <= 2_000
+type Weekend = Int where 0 <= it <= 6
+type Holidays = Int where 0 <= it <= 500
+
+test "a batch goes through a bounded number of days, however its counts end" (
+  days: counting.Days,
+  unit: counting.Unit,
+  span: Span,
+  weekend: Weekend,
+  holidays: Holidays,
+) {
+  set_time_limit(120s)
+  start = motion().date
+  var calendar = Calendar {
+    from: start,
+    through: time.Date.from_day_number(start.day_number() + span),
+    weekend: copy Weekday.all[..weekend],
+    holidays: Map(),
+  }
+
+  for i in 0..holidays {
+    calendar.holidays[time.Date.from_day_number(start.day_number() + i)] = "strike"
+  }
+
+  var rule = samples.motion_rules()[0]
+  rule.period = counting.Period { days, unit, direction: :after, if_closed: :later }
+
+  var state = State.new()
+  clerks.set_case(edit state, "cv-1", samples.case())
+  clerks.set_calendar(edit state, "district", calendar)
+  for i in 0..max_batch_notices {
+    _ = docket.publish(edit state, Notice { ..motion(), id: "{i}" })
+  }
+
+  clerks.set_rules(edit state, "district", "motion", [rule])
+
+  // The first notice is in the batch. With no date, its count went to the end of the calendar.
+  days_each = match state.current_schedule("cv-1", "0").deadlines[0].outcome {
+    :due(count) => count.due - count.start
+    :flagged(_) => span
+  }
+
+  recounted = state.docket.all().values().count(entry => entry.version == 2)
+  expect (recounted - 1) * days_each <= max_batch_work
 }
 
 test "a closure that moves no date is sent to nobody" {
