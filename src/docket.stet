@@ -93,8 +93,15 @@ pub fn recount(edit state: State, case: Name, id: Name, cause: Cause) -> Int {
 
   claim deliveries.revises(old state, state, cause)
 
-  schedule = schedules.work_out(facts_about(state, state.notice(case, id)))
-  revise(edit state, case, id, schedule, cause)
+  facts = facts_about(state, state.notice(case, id))
+  schedule = schedules.work_out(facts)
+  unlisted_days = if facts.calendar is some(calendar) {
+    schedule.unlisted_days(calendar)
+  } else {
+    0
+  }
+
+  revise(edit state, case, id, schedule, cause) + unlisted_days
 }
 
 // Replaces a notice's schedule, and tells the followers that this concerns.

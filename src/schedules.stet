@@ -46,6 +46,17 @@ pub fn Schedule.size(self) -> Int {
   )
 }
 
+// A count that ends in a flag lists none of its days. This is the most that those went through.
+pub fn Schedule.unlisted_days(self, calendar: Calendar) -> Int {
+  span = calendar.through.day_number() - calendar.from.day_number() + 1
+  @deadlines.sum(deadline => match deadline.outcome {
+    // Each week has an open day, unless it's a holiday.
+    :flagged(:outside_calendar | :rolls_past_start) =>
+      min(span, 7 * (deadline.rule.period.days + calendar.holidays.size + 1))
+    else => 0
+  })
+}
+
 // All that a schedule depends on. Clerks may not have supplied the optional parts yet.
 pub data Facts {
   notice: Notice,
