@@ -297,6 +297,15 @@ test "a moved hearing goes only to the case's followers, with just the dates tha
   })
 }
 
+test "a move is refused if the hearing's name ends in a no-break space, as with a plain one" {
+  with_server(() => {
+    brief_the_motion()
+    pasted = set_hearing("2027-03-04").replace("dismissal", each("dismissal ", "dismissal\u{a0}"))
+    expect is_error(send("clerk", pasted), "bad_request")
+    expect receive("red").is_empty()
+  })
+}
+
 // The other tests read messages with the broker's own types, so they'd miss a renamed field.
 test "each kind of message is written with the very fields that clients expect" {
   with_server(() => {
