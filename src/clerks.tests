@@ -1,3 +1,5 @@
+import ./docket
+import ./notices { Notice }
 import ./samples
 
 test "a case can gain a party, but can't lose one or change its court" {
@@ -9,4 +11,53 @@ test "a case can gain a party, but can't lose one or change its court" {
 
   changed = each(samples.case(), Case { ..larger, court: "appeals" })
   expect set_case(edit state, "cv-1", changed) fails Refusal { code: :conflict, .. }
+}
+
+type Place =
+  | calendar_court
+  | rules_court
+  | rules_kind
+  | case
+  | case_court
+  | party
+  | added_party
+  | hearing
+  | notice_id
+  | notice_kind
+  | notice_hearing
+
+// Makes a change that's valid, if the name is.
+fn use_name(edit state: State, place: Place, name: Name) {
+  var case = samples.case()
+  match place {
+    :calendar_court => set_calendar(edit state, name, samples.calendar())
+    :rules_court => set_rules(edit state, name, "motion", [])
+    :rules_kind => set_rules(edit state, "district", name, [])
+    :case => set_case(edit state, name, case)
+    :case_court => set_case(edit state, "cv-2", Case { ..case, court: name })
+    :party | :added_party => {
+      case.parties[name] = :defendant
+      set_case(edit state, if place is :party { "cv-2" } else { "cv-1" }, case)
+    }
+    :hearing => set_hearing(edit state, "cv-1", name, samples.date("2027-02-18"))
+    :notice_id => _ = docket.publish(edit state, Notice { ..samples.motion(), id: name })
+    :notice_kind => _ = docket.publish(edit state, Notice { ..samples.motion(), kind: name })
+    :notice_hearing => _ = docket.publish(edit state, Notice { ..samples.motion(), hearing: name })
+  }
+}
+
+// These are all of Unicode's, beyond ASCII and the control characters.
+const spaces = "\u{a0}\u{1680}\u{2000}\u{2001}\u{2002}\u{2003}\u{2004}\u{2005}\u{2006}\u{2007}"
+  + "\u{2008}\u{2009}\u{200a}\u{2028}\u{2029}\u{202f}\u{205f}\u{3000}"
+
+test "no new name has a space at either end or a control character, in any script" {
+  place = each(Place.all)
+  var state = samples.supplied_state(), mistakes = List<Name>()
+  for space in spaces.chars { mistakes += ["{space}x", "x{space}"] }
+  for code in 0x80..=0x9f { mistakes.push("x{Char(u8(code))}y") }
+  for name in mistakes {
+    expect use_name(edit state, place, name) fails Refusal { code: :bad_request, .. }
+  }
+
+  use_name(edit state, place, each("Müller\u{a0}GmbH", "東京\u{3000}地裁", "§ 7 à"))
 }
