@@ -19,6 +19,7 @@ SPEC.md is a short brief, so these were decided here. Each may need the owner's 
 
 ## Other rules that a user would notice
 - Names are compared exactly, so "Acme" isn't "acme". An unknown case or party is refused, and an unknown kind or hearing is flagged.
+- A name can't have a control character, or a space at either end. Beyond ASCII, that's only checked of a court, kind, case, party, hearing or notice that's new.
 - A request with an unknown field is refused. A bad first line or a line that's too long also closes the connection.
 - The calendar has to cover every day of a count, even of calendar days, or the deadline is flagged.
 - A chain continues from the earlier deadline's final date, after any roll. It stays inside one notice.

@@ -14,23 +14,33 @@ import ./teams
 const max_hearings_per_case = 1_000
 
 pub fn set_calendar(edit state: State, court: Name, calendar: Calendar) {
-  claim state.calendars.row(court) == calendar
-  claim sends_what_is_owed(old state, state, :calendar)
-  claim if is_in_order(old state) { is_in_order(state) }
+  claim if succeeds { state.calendars.row(court) == calendar }
+  claim if succeeds { sends_what_is_owed(old state, state, :calendar) }
+  claim if succeeds and is_in_order(old state) { is_in_order(state) }
 
   if state.calendars.get(court) == calendar { return }
+  check_court(state, court)
   state.calendars.put(court, calendar)
   recounts.begin(edit state, :calendar(court))
 }
 
 pub fn set_rules(edit state: State, court: Name, kind: Name, rules: RuleSet) {
-  claim state.rule_sets.row((court, kind)) == rules
-  claim sends_what_is_owed(old state, state, :rules)
-  claim if is_in_order(old state) { is_in_order(state) }
+  claim if succeeds { state.rule_sets.row((court, kind)) == rules }
+  claim if succeeds { sends_what_is_owed(old state, state, :rules) }
+  claim if succeeds and is_in_order(old state) { is_in_order(state) }
 
   if state.rule_sets.get((court, kind)) == rules { return }
+  if not state.rule_sets.has((court, kind)) {
+    check_court(state, court)
+    names.check_new(kind)
+  }
+
   state.rule_sets.put((court, kind), rules)
   recounts.begin(edit state, :rules(court, kind))
+}
+
+fn check_court(state: State, court: Name) {
+  if not state.calendars.has(court) { names.check_new(court) }
 }
 
 // Opens a case, adds parties to it or corrects their sides. Notices and teams refer to its parties,
@@ -51,6 +61,14 @@ pub fn set_case(edit state: State, name: Name, case: Case) {
         fail Refusal { code: :conflict, message: "the party {party} can't be removed" }
       }
     }
+
+    for party, _ in case.parties {
+      if not earlier.parties.has(party) { names.check_new(party) }
+    }
+  } else {
+    names.check_new(name)
+    check_court(state, case.court)
+    for party, _ in case.parties { names.check_new(party) }
   }
 
   state.cases.put(name, case)
@@ -66,6 +84,7 @@ pub fn set_hearing(edit state: State, case: Name, name: Name, date: time.Date) {
   _ = state.case(case)
   was = state.hearings.get((case, name))
   if was == date { return }
+  if was is none { names.check_new(name) }
   if was is none and state.hearings.count_under(case) >= max_hearings_per_case {
     fail Refusal { code: :over_quota, message: "a case can have 1,000 hearings at most" }
   }

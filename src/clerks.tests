@@ -1,3 +1,4 @@
+import ./cases { Side }
 import ./docket
 import ./notices { Notice }
 import ./samples
@@ -60,4 +61,22 @@ test "no new name has a space at either end or a control character, in any scrip
   }
 
   use_name(edit state, place, each("Müller\u{a0}GmbH", "東京\u{3000}地裁", "§ 7 à"))
+}
+
+test "what's already saved under such a name can still be used and changed" {
+  name: Name = "x\u{a0}"
+  var state = State.new()
+  var case = Case { court: name, parties: Map.of_pairs([(name, Side.plaintiff)]) }
+  state.calendars.put(name, samples.calendar())
+  state.rule_sets.put((name, name), [])
+  state.cases.put(name, case)
+  state.hearings.put((name, name), samples.date("2027-02-18"))
+
+  case.parties["bolt"] = :defendant
+  set_case(edit state, name, case)
+  set_calendar(edit state, name, Calendar { ..samples.calendar(), weekend: [] })
+  set_rules(edit state, name, name, samples.motion_rules())
+  set_hearing(edit state, name, name, samples.date("2027-03-04"))
+  notice = Notice { ..samples.motion(), case: name, kind: name, by: name, hearing: name }
+  expect not docket.publish(edit state, notice).is_flagged()
 }

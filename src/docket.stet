@@ -33,6 +33,7 @@ pub fn publish(edit state: State, notice: Notice) -> Schedule {
   }
 
   check_parties(state, notice)
+  check_new_names(state, notice)
   position = state.docket.count_under(notice.case)
   if position >= max_notices_per_case {
     fail Refusal { code: :over_quota, message: "a case can have 10,000 notices at most" }
@@ -63,6 +64,15 @@ fn check_parties(state: State, notice: Notice) {
   // An empty list is more likely a client's default than a filing that nobody has to answer.
   if opponents.is_empty() or opponents.any(party => party == notice.by) {
     fail Refusal { code: :bad_request, message: "`against` has to name parties, but not the filer" }
+  }
+}
+
+fn check_new_names(state: State, notice: Notice) {
+  names.check_new(notice.id)
+  court = state.case(notice.case).court
+  if not state.rule_sets.has((court, notice.kind)) { names.check_new(notice.kind) }
+  if notice.hearing is some(name) and not state.hearings.has((notice.case, name)) {
+    names.check_new(name)
   }
 }
 
