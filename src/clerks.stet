@@ -17,6 +17,7 @@ pub fn set_calendar(edit state: State, court: Name, calendar: Calendar) {
   claim if succeeds { state.calendars.row(court) == calendar }
   claim if succeeds { sends_what_is_owed(old state, state, :calendar) }
   claim if succeeds and is_in_order(old state) { is_in_order(state) }
+  claim identical(state.follows, (old state).follows)
 
   if state.calendars.get(court) == calendar { return }
   check_court(state, court)
@@ -28,6 +29,7 @@ pub fn set_rules(edit state: State, court: Name, kind: Name, rules: RuleSet) {
   claim if succeeds { state.rule_sets.row((court, kind)) == rules }
   claim if succeeds { sends_what_is_owed(old state, state, :rules) }
   claim if succeeds and is_in_order(old state) { is_in_order(state) }
+  claim identical(state.follows, (old state).follows)
 
   if state.rule_sets.get((court, kind)) == rules { return }
   if not state.rule_sets.has((court, kind)) {
@@ -49,6 +51,7 @@ pub fn set_case(edit state: State, name: Name, case: Case) {
   claim if succeeds { state.cases.row(name) == case }
   claim if succeeds { sends_what_is_owed(old state, state, :parties) }
   claim if succeeds and is_in_order(old state) { is_in_order(state) }
+  claim identical(state.follows, (old state).follows)
 
   if state.cases.get(name) is some(earlier) {
     if earlier == case { return }
@@ -80,6 +83,7 @@ pub fn set_hearing(edit state: State, case: Name, name: Name, date: time.Date) {
   claim if succeeds { state.hearings.row((case, name)) == date }
   claim if succeeds { sends_what_is_owed(old state, state, :hearing) }
   claim if succeeds and is_in_order(old state) { is_in_order(state) }
+  claim identical(state.follows, (old state).follows)
 
   _ = state.case(case)
   was = state.hearings.get((case, name))

@@ -15,6 +15,11 @@ pub fn schedule_for_team(state: State, team: Str, case: Name, id: Name) -> Sched
     }
   }
 
+  claim if succeeds {
+    state.docket.row((case, id)) is some(entry)
+      and state.schedules.row((case, id, entry.version)) == result
+  }
+
   if not teams.followers(state, case).any(follower => follower.team == team) {
     fail Refusal { code: :not_found, message: "you don't follow a case {case}" }
   }

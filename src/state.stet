@@ -13,6 +13,7 @@ import ./recounts
 import ./refusals { Refusal }
 import ./rulebook { RuleSet }
 import ./schedules { Schedule }
+import ./teams
 
 // A case, and the id of one of its notices.
 pub type NoticeKey = (Name, Name)
@@ -88,6 +89,7 @@ pub State is saved_state.Stored {
   fn rules(before: State, after: State, edit tx: saved_state.Tx) {
     history_is_fixed = after.notices.all_old_rows(before.notices, _ => false)
       and after.schedules.all_old_rows(before.schedules, _ => false)
+      and after.docket.all_changes(before.docket, (_, _, entry) => entry is not none)
     tx.guard_rule("what was published is never changed or removed", history_is_fixed)
 
     only_followers_hear = after.inboxes.all_changes(before.inboxes, (key, earlier, delivery) => {
@@ -117,6 +119,8 @@ pub State is saved_state.Stored {
     // These never run. They're proved of every change, including any that's added later.
     if not tx.skips_proof {
       proved require any cause: Cause { deliveries.sends_what_is_owed(before, after, cause) }
+      proved require identical(after.follows, before.follows)
+        or any own: (Name, Follower) { teams.changes_only_subscription(before, after, own) }
       proved require if is_in_order(before)
           and every input: InputKey { recounts.resumes_in_place(before, input) } {
         is_in_order(after)

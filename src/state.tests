@@ -30,6 +30,7 @@ test "only a follower can be sent anything" {
 test "what was published or sent can't be taken back" {
   expect not is_allowed(state => state.inboxes.remove(("red", 1)))
   expect not is_allowed(state => state.notices.remove(("cv-1", "12")))
+  expect not is_allowed(state => state.docket.remove(("cv-1", "12")))
   expect not is_allowed(state => state.schedules.remove(("cv-1", "12", 1)))
 }
 

@@ -7,7 +7,7 @@ import ./replies { Listening, Reply }
 import ./reports
 import ./requests { TeamRequest }
 import ./saving
-import ./state { database, Follower }
+import ./state { database, Follower, State }
 import ./teams
 
 const max_line_size = 2 << 10
@@ -16,6 +16,16 @@ const max_line_size = 2 << 10
 type Session { team: Text, sent: Int? = none }
 
 pub fn serve(edit connection: listener.Connection, team: Str) {
+  // It only ever acts and reads as the team that signed in.
+  claim before follow(_, follower) { follower.team == team }
+  claim before unfollow(_, follower) { follower.team == team }
+  claim before messages.batch_after(_, whose, _) { whose == team }
+  claim before reports.schedule_for_team(_, whose, _, _) { whose == team }
+
+  // It reaches a schedule or a notice only by those last two.
+  claim never uses State.schedule except [messages.batch_after, reports.schedule_for_team]
+  claim never uses State.notice except [messages.batch_after]
+
   var session = Session { team }
   loop {
     // If the inbox can't be read, hang up, so that the team doesn't take silence for no news.
@@ -67,12 +77,24 @@ fn Session.answer(edit self, line: [u8]) -> Reply {
 
 // These two are the only changes that a team can make.
 fn follow(case: Name, follower: Follower) {
+  claim saving.change.calls.size <= 1
+
   now = Clock.now()
-  saving.change(state => teams.follow(edit state, case, follower, now))
+  saving.change(state => {
+    claim teams.changes_only_subscription(old state, state, (case, follower))
+
+    teams.follow(edit state, case, follower, now)
+  })
 }
 
 fn unfollow(case: Name, follower: Follower) {
-  saving.change(state => teams.unfollow(edit state, case, follower))
+  claim saving.change.calls.size <= 1
+
+  saving.change(state => {
+    claim teams.changes_only_subscription(old state, state, (case, follower))
+
+    teams.unfollow(edit state, case, follower)
+  })
 }
 
 fn Session.listen(edit self, after: Size) -> Reply {

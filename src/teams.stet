@@ -131,7 +131,7 @@ pub fn deliver(edit state: State, case: Name, follower: Follower, news: News) {
 }
 
 // Nothing that a clerk supplied changes, and nor does anyone else's subscription.
-spec fn changes_only_subscription(before: State, after: State, own: (Name, Follower)) -> Bool {
+pub spec fn changes_only_subscription(before: State, after: State, own: (Name, Follower)) -> Bool {
   State { follows, joins, latest_seqs, inboxes, .. } = after
   identical(after, State { ..before, follows, joins, latest_seqs, inboxes })
     and every other: (Name, Follower) {
