@@ -7,6 +7,13 @@ SPEC.md is a short brief, so these were decided here. Each may need the owner's 
 - **May any team follow any case?** Yes, once it has signed in. There are no ethical walls between teams.
 - **Do new rules and calendars reach old notices?** Yes. That's how a missing rule or an emergency closure gets to the teams. But rules have no effective date, and the broker doesn't know which deadlines have been met, so it revises past ones too. For an amendment that only governs new filings, a clerk has to use a new kind.
 - **Does a party that's added to a case owe the deadlines of earlier notices?** Yes, since the broker can't tell a party that joined late from one that was left out by mistake.
+- **Should moving a hearing be a different request from setting one?** Today they're the same. So a move with a misspelled name is answered `ok`, sets a second hearing and revises nothing. A misspelled court or kind does likewise. The alternative is for the clerk to say which is meant, or to give the date that it's moving from.
+- **Should a holiday outside its calendar's range be refused?** Today it's accepted and has no effect, so a closure that's typed with last year's number leaves the court open that day. Refusing it would stop a clerk from using one list of holidays for several ranges.
+- **Can a hearing be taken off the calendar?** No, it can only move. Its deadlines keep their dates unless their notices are withdrawn. The alternative is to turn them back into `no_hearing_date` flags.
+- **Should a team be told of a new cite or new skipped days when its date stays the same?** It isn't, so the working that it last got may be out of date. `show` has the current one.
+- **Does a revision's `cause` have to be exact?** If recounts overlap, the first to reach a notice brings it wholly up to date, and gives its own `cause`. So a hearing's revision can include a date that a new calendar moved. The alternative is to list every cause that's pending.
+- **Should a recount skip a notice that it can't work out,** as when its row is damaged? Today it logs the failure and keeps trying that batch, so its later notices keep their old dates until that's mended. Other recounts carry on. Skipping would need a new flag.
+- **Are 100 connections a team, and 10 starts of a subscription a day, enough?** They're there so that one team can't shut others out or fill the disk. A client that unfollows whenever it disconnects could reach the second.
 
 ## Rules that must always hold
 1. My date is the one that the clerk's rule and the court's calendar give, and it comes with that rule and every day that was counted or skipped.
@@ -28,11 +35,10 @@ SPEC.md is a short brief, so these were decided here. Each may need the owner's 
 - A case can't change its court or lose a party. A notice's id can't be used for a different notice, even after a withdrawal.
 - `against` can't be empty or name the filer. A party that it names twice owes each deadline once.
 - A hearing can be set on any day, even a closed one. Setting it to the date that it has tells nobody.
-- A deadline that's counted anew to the same date isn't sent again, even if its cite or its skipped days differ. `show` has the current working.
 - A change that affects many notices is confirmed after its first batch of revisions, and the rest follow, even after a crash. Until then `show` gives the dates that teams were last told, and `flagged` says `is_recounting`.
-- A recount that fails, as on a damaged row, is logged and tried again. It stops at that notice meanwhile, and other recounts carry on.
-- If recounts overlap, a notice is brought wholly up to date by the first to reach it, and its revision has that one's `cause`.
 - A team that follows two parties of a case gets a message for each.
 - A team that stops following keeps what's in its inbox. If it follows again, it's sent the case afresh, including withdrawn notices.
 - Listening after a `seq` that the inbox hasn't reached is refused.
+- A listener that closes its sending side has hung up, even if some of its backlog hasn't been sent.
+- A team that already has 100 connections is told `over_quota` at its next sign-in, and that connection is closed.
 - A connection that's silent for five minutes is closed, unless it's listening.

@@ -89,18 +89,20 @@ If a court has no rules for a notice's kind, its `status` is `missing_rule`. A d
 
 A name has up to 100 bytes, a cite 1,000, a notice's text 16 KB and a clerk's line 128 KB. A calendar has up to 500 holidays, a kind 32 rules and a period 1,000 days. A case has up to 500 parties, 1,000 followers, 1,000 hearings and 10,000 notices. A team can have 100 connections open, and can start following one party of a case 10 times a day, by UTC.
 
+A notice at all of those limits makes a message of 16 MB, and each connection that's being sent one takes about 25 MB. If memory runs short, such a connection is dropped, and its team has to listen again.
+
 ## What's proved
 
 - **A date is counted as its rule says.** It has exactly the rule's number of days, each day on the way is listed as counted or skipped, and it rolls to the nearest open day on the side that the rule names. It's never on a closed day unless the rule says `stay`, and never on the wrong side of its start. A day is closed exactly when the calendar has it as a holiday or a weekend day.
 - **No date is guessed, and none is withheld.** A deadline has a date only if it was counted on the supplied calendar, from the notice's date, the hearing's date or the earlier deadline that its rule names. It has a flag only if what the flag says is true. With no rules, there's a flag and no deadlines.
 - **Each rule gives one deadline,** which lists the parties of the case that the rule names, once each, and nobody else. If that depends on a filer and there is none, every party gets a flag.
-- **No schedule is left stale.** After every change, a notice that isn't withdrawn has the schedule that today's rules, calendar, parties and hearing give, or else a recount has yet to reach it. This assumes that a recount's later batches start just where the one before ended, which is only tested. So is that the recounts finish.
+- **No schedule is left stale.** After every change, a notice that isn't withdrawn has the schedule that today's rules, calendar, parties and hearing give, or else a recount has yet to reach it. This assumes that a recount's later batches start just where the one before ended, which is only tested. So is that the recounts finish, and that one which keeps failing holds up no other.
 - **Every change puts just what's owed in each inbox, once.** A case's followers get each new notice and each hearing that's set or moved. They get a revision exactly when the notice's status changes, or their party gains or loses a deadline, or one has a new date or flag. A new follower gets the notices and hearings as they stand. Nobody else gets anything.
 - **A message says what its schedule does.** A notice has all of the party's deadlines and no others, each with its rule, and its flag or its date and every day. A revision has each one that changed, once, with what it was and what it is. A batch of messages is read from one team's inbox, in order, and skips none. Writing them as JSON and sending them is only tested.
-- **Only a clerk's token leads to a clerk's changes.** A team's session can save nothing but a `follow` or an `unfollow`, which changes one subscription and nothing that a clerk supplied. A team is shown a schedule only in a case that it follows. Reading the tokens from the settings is only tested, and so is that a session passes on its own team's name.
+- **Only a clerk's token leads to a clerk's changes.** A team's session can save nothing but a `follow` or an `unfollow`, which changes one subscription and nothing that a clerk supplied. A session follows, unfollows and reads only as the team that signed in, and no clerk's change alters a subscription. A team's `show` gives a notice's current schedule only in a case that it follows. Reading the tokens from the settings is only tested.
 
 The proofs take the word of Stet's libraries for the store, dates and checking a token. They're about calls that return, so they don't rule out a panic or a needless refusal. The one about stale schedules starts from an empty store: a schedule that an earlier build saved may list a party twice, until it's next recounted.
 
 These are checked on every change, and nothing is saved if one is broken: no notice, schedule or message is ever altered or removed, a team's messages are numbered with no gaps, and its inbox gains them only for a case and party that it follows.
 
-The rest is only tested. That includes reading requests, accepting the valid ones and refusing the others, the order of the messages that one change sends, listing the flagged notices, and delivery through races, crashes and disk faults. Two tests do random work in two courts, while teams keep diaries from their messages alone, and compare every date, flag, rule and day with a separate, plain model. test/largest.py runs the built broker at its limits.
+The rest is only tested. That includes reading requests, accepting the valid ones and refusing the others, the limits, the order of the messages that one change sends, listing the flagged notices, and delivery through races, crashes and disk faults. Two tests do random work in two courts, while teams keep diaries from their messages alone, and compare every date, flag, rule and day with a separate, plain model. test/largest.py runs the built broker at its limits.
