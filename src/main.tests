@@ -268,6 +268,10 @@ fn set_hearing(date: Str) -> Text {
   `{"op":"hearing","case":"cv-1","hearing":"dismissal","date":"` + date + `"}`
 }
 
+fn move_hearing(was: Str, date: Str) -> Text {
+  set_hearing(date).replace(`"date"`, `"was":"` + was + `","date"`)
+}
+
 // Leaves the motion published and its hearing on February 18, with the red team following the
 // filer and the blue team an opponent. Each has read its two messages.
 fn brief_the_motion() {
@@ -461,6 +465,69 @@ test "a recount that meets a full disk carries on once there's room" {
     wait(12s)
     expect send("clerk", `{"op":"flagged"}`).ends_with(`"is_recounting":false}`)
     expect_each_to_be_snowed_out(motions)
+  })
+}
+
+// ## A clerk's mistakes
+
+const response_rules = "["
+  + `{"name":"response","cite":"Local Rule 7(b)","owed_by":"opponents","from":"hearing",`
+  + `"period":{"days":3,"unit":"court_days","direction":"before","if_closed":"earlier"}},`
+  + `{"name":"copies","cite":"Local Rule 7(d)","owed_by":"opponents",`
+  + `"from":{"deadline":"response"},`
+  + `"period":{"days":1,"unit":"court_days","direction":"after","if_closed":"later"}},`
+  + `{"name":"disclosure","cite":"Local Rule 7.1","owed_by":"opponents","from":"notice",`
+  + `"period":{"days":14,"unit":"calendar_days","direction":"after","if_closed":"later"}}`
+  + "]"
+
+const set_response_rules = set_rules.replace(samples.motion_rules_json, response_rules)
+
+fn calendar_with(holidays: [Str]) -> Text {
+  listed = holidays.map(date => "{json.quote(date)}:\"a holiday\"").join(",")
+  `{"op":"calendar","court":"district","calendar":{"from":"2027-01-01","through":"2027-12-31",`
+    + `"weekend":["saturday","sunday"],"holidays":{`
+    + listed
+    + "}}}"
+}
+
+// Leaves the red team with a response that's due three court days before a hearing on that date.
+// It has read its two messages.
+fn await_a_response(hearing_date: Str) {
+  for request in [
+    calendar_with(["2027-02-15"]),
+    set_response_rules,
+    open_case.replace(`,"cole":"third_party"`, ""),
+    set_hearing(hearing_date),
+  ] {
+    expect send("clerk", request) == ok
+  }
+
+  _ = send("clerk", publish_motion)
+  join("red", "cv-1", "bolt")
+}
+
+fn is_conflict(reply: Str, detail: Str) -> Bool {
+  is_error(reply, "conflict") and reply.contains(detail)
+}
+
+test "a move is refused unless it names the hearing and the date that it's on" {
+  with_server(() => {
+    await_a_response("2027-02-25")
+    move = move_hearing("2027-02-25", "2027-02-18")
+    expect is_conflict(send("clerk", set_hearing("2027-02-18")), "2027-02-25")
+    expect is_error(send("clerk", move.replace("dismissal", "dismisal")), "not_found")
+    expect is_conflict(send("clerk", move_hearing("2027-02-24", "2027-02-18")), "2027-02-25")
+    expect receive("red").is_empty()
+
+    expect send("clerk", move) == ok
+    expect receive("red") == [
+      "3. dismissal 2027-02-25 -> 2027-02-18",
+      "4. hearing revised 12, active: response 2027-02-22 -> 2027-02-12, "
+        + "copies 2027-02-23 -> 2027-02-16",
+    ]
+
+    expect send("clerk", move) == ok
+    expect receive("red").is_empty()
   })
 }
 
