@@ -531,6 +531,73 @@ test "a move is refused unless it names the hearing and the date that it's on" {
   })
 }
 
+type Docketed = dismissal | misspelled | in_another_case
+
+table Sitting | date: Str {
+  early       | "2027-02-18"
+  middle      | "2027-02-25"
+  late        | "2027-03-04"
+}
+
+type HearingRequest { hearing: Docketed, was: Sitting?, date: Sitting }
+
+fn Docketed.case(self) -> Text {
+  if self is :in_another_case { "cv-2" } else { "cv-1" }
+}
+
+fn Docketed.spelling(self) -> Text {
+  if self is :misspelled { "dismisal" } else { "dismissal" }
+}
+
+fn HearingRequest.line(self) -> Text {
+  var line = json.object()
+    .put("op", "hearing")
+    .put("case", @hearing.case())
+    .put("hearing", @hearing.spelling())
+  if @was is some(was) { line = line.put("was", was.date) }
+  line.put("date", @date.date).finish()
+}
+
+// Returns the next thing that the team should hear, if anything.
+fn expect_answer(request: HearingRequest, reply: Str, edit dates: Map<Docketed, Sitting>) -> Text? {
+  present = dates.get(request.hearing)
+  if present == request.date {
+    expect reply == ok
+  } else if present == request.was {
+    expect reply == ok
+    dates[request.hearing] = request.date
+    return "{request.hearing.spelling()} {present?.date else "none"} -> {request.date.date}"
+  } else if present is some(sitting) {
+    expect is_conflict(reply, sitting.date)
+  } else {
+    expect is_error(reply, "not_found")
+  }
+
+  none
+}
+
+test "whatever a clerk sends, a hearing only leaves a date that the clerk named" (
+  requests: List<HearingRequest>,
+) {
+  set_time_limit(120s)
+  with_server(() => {
+    supply_everything()
+    expect send("clerk", open_case.replace("cv-1", "cv-2")) == ok
+    join("red", "cv-1", "bolt")
+    expect send("red", follow_request("cv-2", "bolt")) == ok
+
+    var dates = Map<Docketed, Sitting>(), seq = 0
+    for request in requests.first_items(20) {
+      if expect_answer(request, send("clerk", request.line()), edit dates) is some(news) {
+        seq += 1
+        expect receive("red") == ["{seq}. {news}"]
+      } else {
+        expect receive("red").is_empty()
+      }
+    }
+  })
+}
+
 // ## Looking things up
 
 test "a notice's whole schedule is shown to clerks and to its case's followers only" {
