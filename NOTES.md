@@ -7,7 +7,6 @@ SPEC.md is a short brief, so these were decided here. Each may need the owner's 
 - **May any team follow any case?** Yes, once it has signed in. There are no ethical walls between teams.
 - **Do new rules and calendars reach old notices?** Yes. That's how a missing rule or an emergency closure gets to the teams. But rules have no effective date, and the broker doesn't know which deadlines have been met, so it revises past ones too. For an amendment that only governs new filings, a clerk has to use a new kind.
 - **Does a party that's added to a case owe the deadlines of earlier notices?** Yes, since the broker can't tell a party that joined late from one that was left out by mistake.
-- **Should moving a hearing be a different request from setting one?** Today they're the same. So a move with a misspelled name is answered `ok`, sets a second hearing and revises nothing. A misspelled court or kind does likewise. The alternative is for the clerk to say which is meant, or to give the date that it's moving from.
 - **Should a holiday outside its calendar's range be refused?** Today it's accepted and has no effect, so a closure that's typed with last year's number leaves the court open that day. Refusing it would stop a clerk from using one list of holidays for several ranges.
 - **Can a hearing be taken off the calendar?** No, it can only move. Its deadlines keep their dates unless their notices are withdrawn. The alternative is to turn them back into `no_hearing_date` flags.
 - **Should a team be told of a new cite or new skipped days when its date stays the same?** It isn't, so the working that it last got may be out of date. `show` has the current one.
@@ -23,9 +22,10 @@ SPEC.md is a short brief, so these were decided here. Each may need the owner's 
 5. I'm sent nothing about a case that I don't follow.
 6. Once a clerk is told that a notice is published, it reaches my inbox once and stays there, even if I'm offline or the broker crashes.
 7. Only a clerk can change a rule, a calendar, a case, a notice or a hearing.
+8. A hearing that has a date loses or changes it only when the clerk names that hearing and that date. A refused request changes nothing and tells nobody.
 
 ## Other rules that a user would notice
-- Names are compared exactly, so "Acme" isn't "acme". An unknown case or party is refused, and an unknown kind or hearing is flagged.
+- Names are compared exactly, so "Acme" isn't "acme". An unknown case or party is refused, and a notice's unknown kind or hearing is flagged.
 - A name can't have a control character, or a space at either end. Beyond ASCII, that's only checked of a court, kind, case, party, hearing or notice that's new.
 - A request with an unknown field is refused. A bad first line or a line that's too long also closes the connection.
 - The calendar has to cover every day of a count, even of calendar days, or the deadline is flagged.
@@ -34,7 +34,7 @@ SPEC.md is a short brief, so these were decided here. Each may need the owner's 
 - If it can't be told who owes a deadline, every party gets its flag.
 - A case can't change its court or lose a party. A notice's id can't be used for a different notice, even after a withdrawal.
 - `against` can't be empty or name the filer. A party that it names twice owes each deadline once.
-- A hearing can be set on any day, even a closed one. Setting it to the date that it has tells nobody.
+- A hearing can be set on any day, even a closed one.
 - A change that affects many notices is confirmed after its first batch of revisions, and the rest follow, even after a crash. Until then `show` gives the dates that teams were last told, and `flagged` says `is_recounting`.
 - A team that follows two parties of a case gets a message for each.
 - A team that stops following keeps what's in its inbox. If it follows again, it's sent the case afresh, including withdrawn notices.

@@ -29,7 +29,7 @@ Paste this into bash in another terminal. A clerk publishes a motion, a team fol
     END
     timeout 1 cat <&4
 
-    echo '{"op":"hearing","case":"cv-1","hearing":"dismissal","date":"2027-02-18"}' >&3
+    echo '{"op":"hearing","case":"cv-1","hearing":"dismissal","was":"2027-02-11","date":"2027-02-18"}' >&3
     timeout 1 cat <&4
 
 The team that follows bolt is told of the move, and then gets this, on one line:
@@ -53,7 +53,7 @@ Each request is a line of JSON with an `op`, and gets one line with a `type` in 
 | `calendar` | `court`, `calendar` | Replaces a court's whole calendar, so keep the earlier years in it |
 | `rules` | `court`, `kind`, `rules` | Replaces the rules for a kind of notice. `[]` says that it starts no deadlines |
 | `case` | `case`, `court`, `parties` | Opens a case, adds parties or corrects their sides: `plaintiff`, `defendant` or `third_party` |
-| `hearing` | `case`, `hearing`, `date` | Sets a hearing, or moves it |
+| `hearing` | `case`, `hearing`, `date`, `was`? | Sets a hearing, or moves it from the date that it `was` on |
 | `publish` | `case`, `id`, `kind`, `date`, `by`?, `against`?, `hearing`?, `text`? | Sends a notice to the case's followers, and returns its whole `schedule` |
 | `withdraw` | `case`, `id` | Cancels a notice's deadlines for good |
 | `show` | `case`, `id` | Returns a notice's current `schedule` |
@@ -72,6 +72,20 @@ A team's messages wait for it while it's offline. To resume, it listens after th
 | `notice` | The notice, its `status`, and the party's `deadlines`, of which there may be none |
 | `hearing` | A hearing's new `date`, and what it `was`. Every follower of the case gets this |
 | `revision` | A notice's `status`, and the party's `changes` since it last heard, with their `cause`. A new deadline has no `was`, and a canceled one has no `now` |
+
+### Hearings
+
+In a known case, the first of these that fits answers a `hearing` request:
+
+| If | The answer is |
+|-|-|
+| The hearing already has `date` | `ok`, and nobody is told, whatever `was` says |
+| There's no `was`, and the hearing has no date | `ok`, and it's set |
+| There's a `was`, and the hearing was never set | `not_found` |
+| The hearing is on `was` | `ok`, and it moves |
+| Anything else, such as a move with no `was` | `conflict`, with the hearing's present date |
+
+So always give `was` for a move. Without it, a misspelled name sets a new hearing.
 
 ### Rules
 

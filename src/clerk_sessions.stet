@@ -28,7 +28,8 @@ fn answer(line: [u8]) -> Reply {
       case = Case { court: it.court, parties: it.parties }
       change(state => clerks.set_case(edit state, it.case, case))
     }
-    :hearing(it) => change(state => clerks.set_hearing(edit state, it.case, it.hearing, it.date))
+    :hearing(it) =>
+      change(state => clerks.set_hearing(edit state, it.case, it.hearing, it.was, it.date))
     :publish(notice) =>
       return Reply.of_schedule(change(state => docket.publish(edit state, notice)))
     :withdraw(it) => change(state => docket.withdraw(edit state, it.case, it.id))

@@ -78,16 +78,17 @@ pub fn set_case(edit state: State, name: Name, case: Case) {
   recounts.begin(edit state, :parties(name))
 }
 
-// Sets a hearing's date, or moves it.
-pub fn set_hearing(edit state: State, case: Name, name: Name, date: time.Date) {
+// Sets a hearing's date, or moves it from the date that it `was` on. A move has to give that, so
+// that a misspelled name isn't taken for a new hearing.
+pub fn set_hearing(edit state: State, case: Name, name: Name, was: time.Date?, date: time.Date) {
   claim if succeeds { state.hearings.row((case, name)) == date }
   claim if succeeds { sends_what_is_owed(old state, state, :hearing) }
   claim if succeeds and is_in_order(old state) { is_in_order(state) }
   claim identical(state.follows, (old state).follows)
 
   _ = state.case(case)
-  was = state.hearings.get((case, name))
-  if was == date { return }
+  if state.hearings.get((case, name)) == date { return }
+  check_hearing(state, case, name, was)
   if was is none { names.check_new(name) }
   if was is none and state.hearings.count_under(case) >= max_hearings_per_case {
     fail Refusal { code: :over_quota, message: "a case can have 1,000 hearings at most" }
@@ -96,4 +97,13 @@ pub fn set_hearing(edit state: State, case: Name, name: Name, date: time.Date) {
   state.hearings.put((case, name), date)
   teams.tell_followers(edit state, case, :hearing(name, was, date))
   recounts.begin(edit state, :hearing(case, name))
+}
+
+// Refuses a clerk who's wrong about a hearing's present date.
+fn check_hearing(state: State, case: Name, name: Name, was: time.Date?) {
+  present = state.hearings.get((case, name))
+  if present == was { return }
+  date = present
+    else fail Refusal { code: :not_found, message: "there's no hearing {name} in the case {case}" }
+  fail Refusal { code: :conflict, message: "that hearing is on {date}" }
 }

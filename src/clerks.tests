@@ -40,7 +40,7 @@ fn use_name(edit state: State, place: Place, name: Name) {
       case.parties[name] = :defendant
       set_case(edit state, if place is :party { "cv-2" } else { "cv-1" }, case)
     }
-    :hearing => set_hearing(edit state, "cv-1", name, samples.date("2027-02-18"))
+    :hearing => set_hearing(edit state, "cv-1", name, none, samples.date("2027-02-18"))
     :notice_id => _ = docket.publish(edit state, Notice { ..samples.motion(), id: name })
     :notice_kind => _ = docket.publish(edit state, Notice { ..samples.motion(), kind: name })
     :notice_hearing => _ = docket.publish(edit state, Notice { ..samples.motion(), hearing: name })
@@ -76,7 +76,7 @@ test "what's already saved under such a name can still be used and changed" {
   set_case(edit state, name, case)
   set_calendar(edit state, name, Calendar { ..samples.calendar(), weekend: [] })
   set_rules(edit state, name, name, samples.motion_rules())
-  set_hearing(edit state, name, name, samples.date("2027-03-04"))
+  set_hearing(edit state, name, name, samples.date("2027-02-18"), samples.date("2027-03-04"))
   notice = Notice { ..samples.motion(), case: name, kind: name, by: name, hearing: name }
   expect not docket.publish(edit state, notice).is_flagged()
 }

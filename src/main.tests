@@ -282,6 +282,8 @@ fn brief_the_motion() {
   join("blue", "cv-1", "bolt")
 }
 
+const postpone = move_hearing("2027-02-18", "2027-03-04")
+
 const red_hears_of_the_move: List<Text> = [
   "3. dismissal 2027-02-18 -> 2027-03-04",
   "4. hearing revised 12, active: exhibits 2027-02-12 -> 2027-03-01, "
@@ -294,7 +296,7 @@ test "a moved hearing goes only to the case's followers, with just the dates tha
     expect send("clerk", open_case.replace("cv-1", "cv-2")) == ok
     join("green", "cv-2", "acme")
 
-    for _ in 0..2 { expect send("clerk", set_hearing("2027-03-04")) == ok }
+    for _ in 0..2 { expect send("clerk", postpone) == ok }
     expect receive("red") == red_hears_of_the_move
     expect receive("blue") == ["3. dismissal 2027-02-18 -> 2027-03-04"]
     expect receive("green").is_empty()
@@ -321,7 +323,7 @@ test "each kind of message is written with the very fields that clients expect" 
     expect send("clerk", set_hearing("2027-02-18")) == ok
     sign_in("team", "blue")
     expect send("blue", follow_request("cv-1", "bolt")) == ok
-    expect send("clerk", set_hearing("2027-02-15")) == ok
+    expect send("clerk", move_hearing("2027-02-18", "2027-02-15")) == ok
 
     to_bolt = `"case":"cv-1","party":"bolt",`
     expect send("blue", `{"op":"listen","after":1}`).lines() == [
@@ -351,7 +353,7 @@ test "each kind of message is written with the very fields that clients expect" 
 test "a listening team that makes a request is sent nothing twice, unless it asks" {
   with_server(() => {
     brief_the_motion()
-    expect send("clerk", set_hearing("2027-03-04")) == ok
+    expect send("clerk", postpone) == ok
     expect receive("red") == red_hears_of_the_move
     expect send("red", follow_request("cv-1", "acme")) == ok
     expect receive("red").is_empty()
@@ -775,19 +777,29 @@ test "when two clerks publish the same notice as a team joins, the team gets it 
   })
 }
 
-test "when two clerks move a hearing at once, each revision starts from the one before" {
+test "when two clerks move a hearing at once, one is refused, and can move it on from there" {
   with_server(() => {
     brief_the_motion()
     sign_in("clerk", "deputy")
-    simulate(only: [], () => {
-      _ = tasks.all(
-        () => send("clerk", set_hearing("2027-03-04")),
-        () => send("deputy", set_hearing("2027-03-11")),
-      )
-    })
+    (first, second) = simulate(
+      only: [],
+      () => tasks.all(
+        () => send("clerk", move_hearing("2027-02-18", "2027-03-04")),
+        () => send("deputy", move_hearing("2027-02-18", "2027-03-11")),
+      ),
+    )
+
+    if first == ok {
+      expect is_conflict(second, "2027-03-04")
+      expect send("deputy", move_hearing("2027-03-04", "2027-03-11")) == ok
+    } else {
+      expect is_conflict(first, "2027-03-11") and second == ok
+      expect send("clerk", move_hearing("2027-03-11", "2027-03-04")) == ok
+    }
 
     [_, _, move, revision] = receive("red") else panic("there weren't two moves")
-    if move == "5. dismissal 2027-03-04 -> 2027-03-11" {
+    if first == ok {
+      expect move == "5. dismissal 2027-03-04 -> 2027-03-11"
       expect revision.contains("exhibits 2027-03-01 -> 2027-03-08")
     } else {
       expect move == "5. dismissal 2027-03-11 -> 2027-03-04"
@@ -818,7 +830,7 @@ test "whatever fails, a confirmed notice is delivered, and a repeated one only o
 test "whatever fails, a hearing never moves without its deadlines" {
   with_server(() => {
     brief_the_motion()
-    reply = simulate(() => send("clerk", set_hearing("2027-03-04")))
+    reply = simulate(() => send("clerk", postpone))
 
     close("red")
     sign_in("team", "red")

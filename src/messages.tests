@@ -253,8 +253,8 @@ fn World.work(edit self, work: Work) {
     :parties => @set_parties(case)
     :hearing => {
       (name, date) = (pick(edit @rng, hearing_names), some_date(edit @rng))
+      clerks.set_hearing(edit @state, case, name, @model.hearings.get((case, name)), date)
       @model.hearings[(case, name)] = date
-      clerks.set_hearing(edit @state, case, name, date)
     }
     :publish => {
       notice = some_notice(edit @rng, case, "{notices.size}", @model.parties(case))

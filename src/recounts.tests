@@ -185,7 +185,7 @@ test "a moved hearing's revisions go out while another court's recount keeps fai
     saving.change(state => {
       for case in ["damaged", "healthy"] { open_busy_case(edit state, case) }
       clerks.set_calendar(edit state, "damaged", Calendar { ..samples.calendar(), weekend: [] })
-      clerks.set_hearing(edit state, "healthy", "dismissal", date("2027-02-18"))
+      clerks.set_hearing(edit state, "healthy", "dismissal", none, date("2027-02-18"))
     })
   }
 
@@ -210,7 +210,7 @@ fn start_recount(edit state: State, case: Text, cause: Cause) -> InputKey {
       Input.parties(case).key()
     }
     :hearing => {
-      clerks.set_hearing(edit state, case, "dismissal", date("2027-02-18"))
+      clerks.set_hearing(edit state, case, "dismissal", none, date("2027-02-18"))
       Input.hearing(case, "dismissal").key()
     }
     :withdrawal => panic("a withdrawal starts no recount")

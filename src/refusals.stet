@@ -2,7 +2,7 @@
 pub type Code =
   | bad_request   // It's malformed, or a value is out of range.
   | unauthorized  // The token is wrong.
-  | not_found     // There's no such case, party or notice.
+  | not_found     // There's no such case, party, notice or hearing.
   | conflict      // It contradicts what was supplied before.
   | over_quota    // It would pass a limit on a case or a team.
   | unavailable   // Nothing was changed, and it may work later.

@@ -11,7 +11,7 @@ test "a notice is listed as flagged until all that it lacks is supplied" {
   clerks.set_rules(edit state, "district", "appeal", samples.motion_rules())
   expect flagged(state, none).notices == [("cv-1", "12")]
 
-  clerks.set_hearing(edit state, "cv-1", "dismissal", date("2027-02-18"))
+  clerks.set_hearing(edit state, "cv-1", "dismissal", none, date("2027-02-18"))
   expect flagged(state, none).notices.is_empty()
 }
 

@@ -30,7 +30,7 @@ pub ClerkRequest is Json { tag = :member("op") }
 pub data SetCalendar { court: Name, calendar: Calendar }
 pub data SetRules { court: Name, kind: Name, rules: RuleSet }
 pub data SetCase { case: Name, court: Name, parties: Parties }
-pub data SetHearing { case: Name, hearing: Name, date: time.Date }
+pub data SetHearing { case: Name, hearing: Name, was: time.Date?, date: time.Date }
 pub data NoticeId { case: Name, id: Name }
 pub data ListFlagged { after: (Name, Name)? }
 

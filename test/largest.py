@@ -100,7 +100,7 @@ def largest_notice(clerk):
     assert {it["due"] for it in reply["deadlines"]} == {str(first + datetime.timedelta(weeks=1499))}
 
     with timed("moving its hearing"):
-        clerk.ask("hearing", case="wide", hearing="trial", date="2040-01-01")
+        clerk.ask("hearing", case="wide", hearing="trial", was="2027-01-01", date="2040-01-01")
     with timed("reading a revision of it"):
         assert teams[0].ask("listen", after=1999)["latest"] == 2000
         assert len(teams[0].read()["changes"]) == 32
@@ -148,7 +148,7 @@ with broker():
     many_listeners(clerk)
 
     # The broker is killed as soon as it confirms this, with most of the recount still to do.
-    clerk.ask("hearing", case="long", hearing="0", date="2027-07-15")
+    clerk.ask("hearing", case="long", hearing="0", was="2027-06-15", date="2027-07-15")
 
 with broker() as process, timed("finishing 10,000 revisions after a kill, and reading it all"):
     team = Client("team", TEAMS[2])
