@@ -533,6 +533,19 @@ test "a move is refused unless it names the hearing and the date that it's on" {
   })
 }
 
+test "a calendar is refused if a holiday has the wrong year, and the earliest is named" {
+  with_server(() => {
+    await_a_response("2027-02-18")
+    reply = send("clerk", calendar_with(["2028-01-01", "2026-02-15"]))
+    expect is_error(reply, "bad_request") and reply.contains("2026-02-15")
+    expect send("clerk", `{"op":"show","case":"cv-1","id":"12"}`)
+      .contains(`{"name":"response","due":"2027-02-12"`)
+
+    expect send("clerk", calendar_with(["2027-01-01", "2027-02-15", "2027-12-31"])) == ok
+    expect receive("red").is_empty()
+  })
+}
+
 type Docketed = dismissal | misspelled | in_another_case
 
 table Sitting | date: Str {
