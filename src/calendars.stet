@@ -51,6 +51,10 @@ pub fn Calendar.closure(self, day: Day) -> Text? {
   if @weekend.has(weekday) { weekday.name } else { none }
 }
 
+pub spec fn Calendar.covers_its_holidays(self) -> Bool {
+  every date, _ in @holidays { @from <= date and date <= @through }
+}
+
 // Day 0 is January 1, 1970, which was a Thursday.
 spec fn weekday_of(day: Int) -> Weekday {
   match day.floor_mod(7) {

@@ -15,6 +15,7 @@ const max_hearings_per_case = 1_000
 
 pub fn set_calendar(edit state: State, court: Name, calendar: Calendar) {
   claim if succeeds { state.calendars.row(court) == calendar }
+  claim if succeeds { calendar.covers_its_holidays() }
   claim if succeeds { sends_what_is_owed(old state, state, :calendar) }
   claim if succeeds and is_in_order(old state) { is_in_order(state) }
   claim identical(state.follows, (old state).follows)

@@ -14,6 +14,40 @@ test "a case can gain a party, but can't lose one or change its court" {
   expect set_case(edit state, "cv-1", changed) fails Refusal { code: :conflict, .. }
 }
 
+type Offset = Int where 0 <= it <= 12
+
+fn nth_day(offset: Int) -> time.Date {
+  time.Date.from_day_number(samples.day("2026-12-26") + offset)
+}
+
+// An earlier build may have saved the very same calendar.
+test "a calendar is accepted just if it covers its holidays, or else the earliest is named" (
+  ends: (Offset, Offset),
+  holidays: List<Offset>,
+  is_saved: Bool,
+) {
+  (first, last) = (min(ends.0, ends.1), max(ends.0, ends.1))
+  var calendar = Calendar {
+    from: nth_day(first),
+    through: nth_day(last),
+    weekend: [],
+    holidays: Map(),
+  }
+
+  for offset in holidays { calendar.holidays[nth_day(offset)] = "a holiday" }
+  var state = samples.supplied_state()
+  if is_saved { state.calendars.put("district", calendar) }
+
+  if holidays.sorted().first_where(offset => offset < first or offset > last) is some(earliest) {
+    expect set_calendar(edit state, "district", calendar) fails Refusal(refusal)
+      and refusal.code == :bad_request
+      and refusal.message.contains("{nth_day(earliest)}")
+  } else {
+    set_calendar(edit state, "district", calendar)
+    expect state.calendars.get("district") == calendar
+  }
+}
+
 type Place =
   | calendar_court
   | rules_court

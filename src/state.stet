@@ -121,6 +121,12 @@ pub State is saved_state.Stored {
       proved require any cause: Cause { deliveries.sends_what_is_owed(before, after, cause) }
       proved require identical(after.follows, before.follows)
         or any own: (Name, Follower) { teams.changes_only_subscription(before, after, own) }
+      proved require every court: Name {
+        if after.calendars.row(court) is some(calendar) {
+          calendar.covers_its_holidays() or identical(before.calendars.row(court), some(calendar))
+        }
+      }
+
       proved require if is_in_order(before)
           and every input: InputKey { recounts.resumes_in_place(before, input) } {
         is_in_order(after)
