@@ -7,7 +7,6 @@ SPEC.md is a short brief, so these were decided here. Each may need the owner's 
 - **May any team follow any case?** Yes, once it has signed in. There are no ethical walls between teams.
 - **Do new rules and calendars reach old notices?** Yes. That's how a missing rule or an emergency closure gets to the teams. But rules have no effective date, and the broker doesn't know which deadlines have been met, so it revises past ones too. For an amendment that only governs new filings, a clerk has to use a new kind.
 - **Does a party that's added to a case owe the deadlines of earlier notices?** Yes, since the broker can't tell a party that joined late from one that was left out by mistake.
-- **Should a holiday outside its calendar's range be refused?** Today it's accepted and has no effect, so a closure that's typed with last year's number leaves the court open that day. Refusing it would stop a clerk from using one list of holidays for several ranges.
 - **Can a hearing be taken off the calendar?** No, it can only move. Its deadlines keep their dates unless their notices are withdrawn. The alternative is to turn them back into `no_hearing_date` flags.
 - **Should a team be told of a new cite or new skipped days when its date stays the same?** It isn't, so the working that it last got may be out of date. `show` has the current one.
 - **Does a revision's `cause` have to be exact?** If recounts overlap, the first to reach a notice brings it wholly up to date, and gives its own `cause`. So a hearing's revision can include a date that a new calendar moved. The alternative is to list every cause that's pending.
@@ -23,12 +22,14 @@ SPEC.md is a short brief, so these were decided here. Each may need the owner's 
 6. Once a clerk is told that a notice is published, it reaches my inbox once and stays there, even if I'm offline or the broker crashes.
 7. Only a clerk can change a rule, a calendar, a case, a notice or a hearing.
 8. A hearing that has a date loses or changes it only when the clerk names that hearing and that date. A refused request changes nothing and tells nobody.
+9. A calendar is never accepted with a holiday that it doesn't cover.
 
 ## Other rules that a user would notice
 - Names are compared exactly, so "Acme" isn't "acme". An unknown case or party is refused, and a notice's unknown kind or hearing is flagged.
 - A name can't have a control character, or a space at either end. Beyond ASCII, that's only checked of a court, kind, case, party, hearing or notice that's new.
 - A request with an unknown field is refused. A bad first line or a line that's too long also closes the connection.
 - The calendar has to cover every day of a count, even of calendar days, or the deadline is flagged.
+- A calendar that an earlier build saved with a holiday outside its range stays in force, and that holiday closes nothing. Sending it again is refused.
 - A chain continues from the earlier deadline's final date, after any roll. It stays inside one notice.
 - A period of 0 days gives its starting day, which can still roll.
 - If it can't be told who owes a deadline, every party gets its flag.

@@ -50,7 +50,7 @@ Each request is a line of JSON with an `op`, and gets one line with a `type` in 
 
 | A clerk's `op` | Fields | What it does |
 |-|-|-|
-| `calendar` | `court`, `calendar` | Replaces a court's whole calendar, so keep the earlier years in it |
+| `calendar` | `court`, `calendar` | Replaces a court's whole calendar, so keep the earlier years in it. A holiday before `from` or after `through` is a `bad_request` that names the earliest |
 | `rules` | `court`, `kind`, `rules` | Replaces the rules for a kind of notice. `[]` says that it starts no deadlines |
 | `case` | `case`, `court`, `parties` | Opens a case, adds parties or corrects their sides: `plaintiff`, `defendant` or `third_party` |
 | `hearing` | `case`, `hearing`, `date`, `was`? | Sets a hearing, or moves it from the date that it `was` on |

@@ -2,6 +2,7 @@
 import json { Json }
 import time
 import ./names { Name }
+import ./refusals { Refusal }
 
 const max_holidays = 500
 
@@ -49,6 +50,19 @@ pub fn Calendar.closure(self, day: Day) -> Text? {
   if @holidays.get(date) is some(holiday) { return holiday }
   weekday = Weekday.all[date.weekday() - 1]
   if @weekend.has(weekday) { weekday.name } else { none }
+}
+
+// A holiday outside the range is likely mistyped, and would leave the court open on the day that
+// was meant. This isn't a `where`, since calendars that were saved with one still have to open.
+pub fn Calendar.check_holidays(self) {
+  claim succeeds == @covers_its_holidays()
+
+  if @holidays.keys().filter(date => date < @from or date > @through).min() is some(earliest) {
+    fail Refusal {
+      code: :bad_request,
+      message: "the calendar doesn't cover the holiday {earliest}",
+    }
+  }
 }
 
 pub spec fn Calendar.covers_its_holidays(self) -> Bool {

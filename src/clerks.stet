@@ -20,6 +20,7 @@ pub fn set_calendar(edit state: State, court: Name, calendar: Calendar) {
   claim if succeeds and is_in_order(old state) { is_in_order(state) }
   claim identical(state.follows, (old state).follows)
 
+  calendar.check_holidays()
   if state.calendars.get(court) == calendar { return }
   check_court(state, court)
   state.calendars.put(court, calendar)

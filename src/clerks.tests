@@ -48,6 +48,16 @@ test "a calendar is accepted just if it covers its holidays, or else the earlies
   }
 }
 
+test "a calendar that was saved with a holiday that it doesn't cover counts as before" {
+  var state = samples.supplied_state(), mistyped = samples.calendar()
+  mistyped.holidays[samples.date("2026-01-22")] = "snow"
+  state.calendars.put("district", mistyped)
+
+  var plain = samples.supplied_state()
+  expect docket.publish(edit state, samples.motion())
+    == docket.publish(edit plain, samples.motion())
+}
+
 type Place =
   | calendar_court
   | rules_court

@@ -9,6 +9,7 @@ import ./counting { Direction, Period, Roll, Unit }
 import ./docket
 import ./explanations { ClosedDate }
 import ./recounts
+import ./refusals { Refusal }
 import ./replies { ExplainedSchedule, Reply }
 import ./reports
 import ./rulebook { Anchor, OwedBy, Rule, RuleSet }
@@ -240,11 +241,7 @@ fn World.work(edit self, work: Work) {
   court = court_of(case)
   notices = @model.notices.filter(notice => notice.case == case)
   match work {
-    :calendar => {
-      calendar = some_calendar(edit @rng)
-      @model.calendars[court] = calendar
-      clerks.set_calendar(edit @state, court, calendar)
-    }
+    :calendar => @set_calendar(court)
     :rules => {
       (kind, rules) = (pick(edit @rng, kinds), some_rules(edit @rng))
       @model.rules[(court, kind)] = rules
@@ -295,6 +292,19 @@ fn World.run_a_batch(edit self) -> Bool {
   recounts.run_batch(edit @state, pick(edit @rng, pending))
   @let_teams_read()
   true
+}
+
+// If the calendar has holidays that it doesn't cover, the clerk is refused, and leaves them out.
+fn World.set_calendar(edit self, court: Name) {
+  drawn = some_calendar(edit @rng)
+  var calendar = copy drawn
+  calendar.holidays.retain((date, _) => drawn.from <= date and date <= drawn.through)
+  if calendar != drawn {
+    expect clerks.set_calendar(edit @state, court, drawn) fails Refusal { code: :bad_request, .. }
+  }
+
+  @model.calendars[court] = calendar
+  clerks.set_calendar(edit @state, court, calendar)
 }
 
 // Gives the case's parties new sides, and may add one.

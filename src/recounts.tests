@@ -107,7 +107,7 @@ test "a batch goes through a bounded number of days, however its counts end" (
 
   var state = State.new()
   clerks.set_case(edit state, "cv-1", samples.case())
-  clerks.set_calendar(edit state, "district", calendar)
+  state.calendars.put("district", calendar)  // An earlier build let holidays run past the end.
   for i in 0..max_batch_notices {
     _ = docket.publish(edit state, Notice { ..motion(), id: "{i}" })
   }
