@@ -59,6 +59,8 @@ Each request is a line of JSON with an `op`, and gets one line with a `type` in 
 | `show` | `case`, `id` | Returns a notice's current `schedule` |
 | `flagged` | `after`? | Lists up to 1,000 flagged notices, each as `[case, id]`. Pass the last one to get more |
 
+A misspelled court or kind can't be told from a new one, so it's accepted, and changes no date in the one that was meant. To show that, the `ok` to `calendar` and to `rules` has `is_new`, which is true just when there was nothing to replace. A repeat gives false, even if the first answer was lost.
+
 | A team's `op` | Fields | What it does |
 |-|-|-|
 | `follow`, `unfollow` | `case`, `party` | Starts or ends a subscription. A new follower is sent the case's hearings and notices so far |

@@ -3,7 +3,7 @@ import server/listener
 import ./cases { Case }
 import ./clerks
 import ./docket
-import ./replies { Reply }
+import ./replies { Done, Reply }
 import ./reports
 import ./requests { ClerkRequest }
 import ./saving { change, read }
@@ -22,8 +22,14 @@ pub fn serve(edit connection: listener.Connection) {
 fn answer(line: [u8]) -> Reply {
   // allow(mass-assignment): A clerk supplies every field of what's stored from a request.
   match requests.parse<ClerkRequest>(line) {
-    :calendar(it) => change(state => clerks.set_calendar(edit state, it.court, it.calendar))
-    :rules(it) => change(state => clerks.set_rules(edit state, it.court, it.kind, it.rules))
+    :calendar(it) => {
+      is_new = change(state => clerks.set_calendar(edit state, it.court, it.calendar))
+      return :ok(Done { is_new })
+    }
+    :rules(it) => {
+      is_new = change(state => clerks.set_rules(edit state, it.court, it.kind, it.rules))
+      return :ok(Done { is_new })
+    }
     :case(it) => {
       case = Case { court: it.court, parties: it.parties }
       change(state => clerks.set_case(edit state, it.case, case))
@@ -37,5 +43,5 @@ fn answer(line: [u8]) -> Reply {
     :flagged(it) => return :flagged(read(state => reports.flagged(state, it.after)))
   }
 
-  :ok
+  :ok(Done {})
 }

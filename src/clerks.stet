@@ -13,7 +13,9 @@ import ./teams
 
 const max_hearings_per_case = 1_000
 
-pub fn set_calendar(edit state: State, court: Name, calendar: Calendar) {
+// Returns true if the court had no calendar, which is the only sign of a misspelled name.
+pub fn set_calendar(edit state: State, court: Name, calendar: Calendar) -> Bool {
+  claim if succeeds { result == ((old state).calendars.row(court) is none) }
   claim if succeeds { state.calendars.row(court) == calendar }
   claim if succeeds { calendar.covers_its_holidays() }
   claim if succeeds { sends_what_is_owed(old state, state, :calendar) }
@@ -21,26 +23,32 @@ pub fn set_calendar(edit state: State, court: Name, calendar: Calendar) {
   claim identical(state.follows, (old state).follows)
 
   calendar.check_holidays()
-  if state.calendars.get(court) == calendar { return }
+  earlier = state.calendars.get(court)
+  if earlier == calendar { return false }
   check_court(state, court)
   state.calendars.put(court, calendar)
   recounts.begin(edit state, :calendar(court))
+  earlier is none
 }
 
-pub fn set_rules(edit state: State, court: Name, kind: Name, rules: RuleSet) {
+// Returns true if the court had no rules for that kind.
+pub fn set_rules(edit state: State, court: Name, kind: Name, rules: RuleSet) -> Bool {
+  claim if succeeds { result == ((old state).rule_sets.row((court, kind)) is none) }
   claim if succeeds { state.rule_sets.row((court, kind)) == rules }
   claim if succeeds { sends_what_is_owed(old state, state, :rules) }
   claim if succeeds and is_in_order(old state) { is_in_order(state) }
   claim identical(state.follows, (old state).follows)
 
-  if state.rule_sets.get((court, kind)) == rules { return }
-  if not state.rule_sets.has((court, kind)) {
+  earlier = state.rule_sets.get((court, kind))
+  if earlier == rules { return false }
+  if earlier is none {
     check_court(state, court)
     names.check_new(kind)
   }
 
   state.rule_sets.put((court, kind), rules)
   recounts.begin(edit state, :rules(court, kind))
+  earlier is none
 }
 
 fn check_court(state: State, court: Name) {

@@ -43,7 +43,7 @@ test "a calendar is accepted just if it covers its holidays, or else the earlies
       and refusal.code == :bad_request
       and refusal.message.contains("{nth_day(earliest)}")
   } else {
-    set_calendar(edit state, "district", calendar)
+    _ = set_calendar(edit state, "district", calendar)
     expect state.calendars.get("district") == calendar
   }
 }
@@ -75,9 +75,9 @@ type Place =
 fn use_name(edit state: State, place: Place, name: Name) {
   var case = samples.case()
   match place {
-    :calendar_court => set_calendar(edit state, name, samples.calendar())
-    :rules_court => set_rules(edit state, name, "motion", [])
-    :rules_kind => set_rules(edit state, "district", name, [])
+    :calendar_court => _ = set_calendar(edit state, name, samples.calendar())
+    :rules_court => _ = set_rules(edit state, name, "motion", [])
+    :rules_kind => _ = set_rules(edit state, "district", name, [])
     :case => set_case(edit state, name, case)
     :case_court => set_case(edit state, "cv-2", Case { ..case, court: name })
     :party | :added_party => {
@@ -118,8 +118,8 @@ test "what's already saved under such a name can still be used and changed" {
 
   case.parties["bolt"] = :defendant
   set_case(edit state, name, case)
-  set_calendar(edit state, name, Calendar { ..samples.calendar(), weekend: [] })
-  set_rules(edit state, name, name, samples.motion_rules())
+  _ = set_calendar(edit state, name, Calendar { ..samples.calendar(), weekend: [] })
+  _ = set_rules(edit state, name, name, samples.motion_rules())
   set_hearing(edit state, name, name, samples.date("2027-02-18"), samples.date("2027-03-04"))
   notice = Notice { ..samples.motion(), case: name, kind: name, by: name, hearing: name }
   expect not docket.publish(edit state, notice).is_flagged()

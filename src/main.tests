@@ -12,6 +12,8 @@ import ./schedules { Flag }
 with scenarios
 
 const ok = `{"type":"ok"}`
+const ok_new = `{"type":"ok","is_new":true}`
+const ok_replaced = `{"type":"ok","is_new":false}`
 const set_calendar = `{"op":"calendar","court":"district","calendar":` + samples.calendar_json + "}"
 
 const set_rules =
@@ -79,7 +81,7 @@ test "a malformed request is refused with its reason, and the connection stays o
   with_server(() => {
     reply = send("clerk", set_calendar.replace("weekend", "weekends"))
     expect is_error(reply, "bad_request") and reply.contains("weekends")
-    expect send("clerk", set_calendar) == ok
+    expect send("clerk", set_calendar) == ok_new
   })
 }
 
@@ -95,12 +97,13 @@ test "a clerk is told when a change can't be saved" {
     set_disk_fault(:full)
     expect is_error(send("clerk", set_calendar), "unavailable")
     set_disk_fault(:ok)
-    expect send("clerk", set_calendar) == ok
+    expect send("clerk", set_calendar) == ok_new
   })
 }
 
 fn supply_everything() {
-  for request in [set_calendar, set_rules, open_case] { expect send("clerk", request) == ok }
+  for request in [set_calendar, set_rules] { expect send("clerk", request) == ok_new }
+  expect send("clerk", open_case) == ok
 }
 
 test "a case is still there after a power failure" {
@@ -318,7 +321,7 @@ test "each kind of message is written with the very fields that clients expect" 
     rule = `{"name":"response","cite":"Local Rule 7(b)","owed_by":"opponents","from":"hearing",`
       + `"period":{"days":1,"unit":"calendar_days","direction":"before","if_closed":"earlier"}}`
     supply_everything()
-    expect send("clerk", set_rules.replace(samples.motion_rules_json, "[{rule}]")) == ok
+    expect send("clerk", set_rules.replace(samples.motion_rules_json, "[{rule}]")) == ok_replaced
     _ = send("clerk", publish_motion)
     expect send("clerk", set_hearing("2027-02-18")) == ok
     sign_in("team", "blue")
@@ -386,7 +389,7 @@ test "a withdrawn notice's deadlines are canceled once, and nothing brings them 
   with_server(() => {
     brief_the_motion()
     for _ in 0..2 { expect send("clerk", withdraw_motion) == ok }
-    expect send("clerk", close_for_snow) == ok
+    expect send("clerk", close_for_snow) == ok_replaced
     expect send("clerk", publish_motion).contains("withdrawn")
     expect receive("blue") == ["3. withdrawal revised 12, withdrawn: response 2027-01-22 -> none"]
     expect is_error(send("clerk", withdraw_motion.replace("12", "13")), "not_found")
@@ -400,7 +403,7 @@ test "a rule that's supplied late reaches the teams that saw its flag" {
     supply_everything()
     _ = send("clerk", publish_motion.replace("motion", "appeal"))
     join("blue", "cv-1", "bolt")
-    expect send("clerk", set_rules.replace("motion", "appeal")) == ok
+    expect send("clerk", set_rules.replace("motion", "appeal")) == ok_new
     expect receive("blue") == ["2. rules revised 12, active: response none -> 2027-01-22"]
   })
 }
@@ -408,7 +411,7 @@ test "a rule that's supplied late reaches the teams that saw its flag" {
 test "an emergency closure moves a deadline, and the other side's that follows from it" {
   with_server(() => {
     brief_the_motion()
-    expect send("clerk", close_for_snow) == ok
+    expect send("clerk", close_for_snow) == ok_replaced
     expect receive("blue") == ["3. calendar revised 12, active: response 2027-01-22 -> 2027-01-25"]
     expect receive("red") == ["3. calendar revised 12, active: reply 2027-01-29 -> 2027-02-01"]
   })
@@ -445,7 +448,7 @@ test "a long recount is finished in the background, even if the power fails part
   with_server(() => {
     motions = publish_many_motions()
     set_disk_fault(:slow(1s))
-    expect send("clerk", close_for_snow) == ok
+    expect send("clerk", close_for_snow) == ok_replaced
     power_loss()
     set_disk_fault(:ok)
     start([])
@@ -458,7 +461,7 @@ test "a recount that meets a full disk carries on once there's room" {
   with_server(() => {
     motions = publish_many_motions()
     set_disk_fault(:slow(1s))
-    expect send("clerk", close_for_snow) == ok
+    expect send("clerk", close_for_snow) == ok_replaced
     set_disk_fault(:full)
     wait(12s)
     expect send("clerk", `{"op":"flagged"}`).ends_with(`"is_recounting":true}`)
@@ -495,15 +498,10 @@ fn calendar_with(holidays: [Str]) -> Text {
 // Leaves the red team with a response that's due three court days before a hearing on that date.
 // It has read its two messages.
 fn await_a_response(hearing_date: Str) {
-  for request in [
-    calendar_with(["2027-02-15"]),
-    set_response_rules,
-    open_case.replace(`,"cole":"third_party"`, ""),
-    set_hearing(hearing_date),
-  ] {
-    expect send("clerk", request) == ok
-  }
-
+  expect send("clerk", calendar_with(["2027-02-15"])) == ok_new
+  expect send("clerk", set_response_rules) == ok_new
+  expect send("clerk", open_case.replace(`,"cole":"third_party"`, "")) == ok
+  expect send("clerk", set_hearing(hearing_date)) == ok
   _ = send("clerk", publish_motion)
   join("red", "cv-1", "bolt")
 }
@@ -541,7 +539,20 @@ test "a calendar is refused if a holiday has the wrong year, and the earliest is
     expect send("clerk", `{"op":"show","case":"cv-1","id":"12"}`)
       .contains(`{"name":"response","due":"2027-02-12"`)
 
-    expect send("clerk", calendar_with(["2027-01-01", "2027-02-15", "2027-12-31"])) == ok
+    expect send("clerk", calendar_with(["2027-01-01", "2027-02-15", "2027-12-31"])) == ok_replaced
+    expect receive("red").is_empty()
+  })
+}
+
+test "a misspelled court or kind is answered as new, and revises nothing" {
+  with_server(() => {
+    await_a_response("2027-02-18")
+    calendar = calendar_with(["2027-01-01", "2027-02-15", "2027-12-31"])
+    for _ in 0..2 { expect send("clerk", calendar) == ok_replaced }
+    expect send("clerk", calendar.replace("district", "distrct")) == ok_new
+    expect send("clerk", set_response_rules) == ok_replaced
+    expect send("clerk", set_response_rules.replace("motion", "moton")) == ok_new
+    expect send("clerk", set_response_rules.replace("district", "distrct")) == ok_new
     expect receive("red").is_empty()
   })
 }

@@ -244,8 +244,8 @@ fn World.work(edit self, work: Work) {
     :calendar => @set_calendar(court)
     :rules => {
       (kind, rules) = (pick(edit @rng, kinds), some_rules(edit @rng))
+      expect clerks.set_rules(edit @state, court, kind, rules) != @model.rules.has((court, kind))
       @model.rules[(court, kind)] = rules
-      clerks.set_rules(edit @state, court, kind, rules)
     }
     :parties => @set_parties(case)
     :hearing => {
@@ -303,8 +303,8 @@ fn World.set_calendar(edit self, court: Name) {
     expect clerks.set_calendar(edit @state, court, drawn) fails Refusal { code: :bad_request, .. }
   }
 
+  expect clerks.set_calendar(edit @state, court, calendar) != @model.calendars.has(court)
   @model.calendars[court] = calendar
-  clerks.set_calendar(edit @state, court, calendar)
 }
 
 // Gives the case's parties new sides, and may add one.

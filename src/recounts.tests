@@ -26,7 +26,7 @@ fn state_with_motions(count: Int) -> State {
 fn close_court(edit state: State, days: [Str]) {
   var calendar = samples.calendar()
   for day in days { calendar.holidays[date(day)] = "snow" }
-  clerks.set_calendar(edit state, "district", calendar)
+  _ = clerks.set_calendar(edit state, "district", calendar)
 }
 
 fn finish(edit state: State) {
@@ -61,7 +61,7 @@ test "a second change during a recount starts it again" {
 test "long counts make for short batches" {
   var state = state_with_motions(100), rules = samples.motion_rules()
   rules[0].period.days = 300
-  clerks.set_rules(edit state, "district", "motion", rules)
+  _ = clerks.set_rules(edit state, "district", "motion", rules)
   expect 0 < revised_ids(state).size < 100
 
   finish(edit state)
@@ -71,7 +71,7 @@ test "long counts make for short batches" {
 test "long counts that run off the calendar make for short batches too" {
   var state = state_with_motions(100), rules = samples.motion_rules()
   rules[0].period.days = 1_000
-  clerks.set_rules(edit state, "district", "motion", rules)
+  _ = clerks.set_rules(edit state, "district", "motion", rules)
   expect 0 < revised_ids(state).size < 100
 
   finish(edit state)
@@ -112,7 +112,7 @@ test "a batch goes through a bounded number of days, however its counts end" (
     _ = docket.publish(edit state, Notice { ..motion(), id: "{i}" })
   }
 
-  clerks.set_rules(edit state, "district", "motion", [rule])
+  _ = clerks.set_rules(edit state, "district", "motion", [rule])
 
   // The first notice is in the batch. With no date, its count went to the end of the calendar.
   days_each = match state.current_schedule("cv-1", "0").deadlines[0].outcome {
@@ -161,8 +161,8 @@ with Fs, Disk, FileInfo, FileControl = FakeDisk.new()
 
 // Opens a case in a court of its own, with more motions than a batch can take.
 fn open_busy_case(edit state: State, case: Text) {
-  clerks.set_calendar(edit state, case, samples.calendar())
-  clerks.set_rules(edit state, case, "motion", samples.motion_rules())
+  _ = clerks.set_calendar(edit state, case, samples.calendar())
+  _ = clerks.set_rules(edit state, case, "motion", samples.motion_rules())
   clerks.set_case(edit state, case, Case { ..samples.case(), court: case })
   for i in 0..=2 * max_batch_notices {
     _ = docket.publish(edit state, Notice { ..motion(), case, id: "{i}" })
@@ -184,7 +184,7 @@ test "a moved hearing's revisions go out while another court's recount keeps fai
   with saved_state.Store = edit opened {
     saving.change(state => {
       for case in ["damaged", "healthy"] { open_busy_case(edit state, case) }
-      clerks.set_calendar(edit state, "damaged", Calendar { ..samples.calendar(), weekend: [] })
+      _ = clerks.set_calendar(edit state, "damaged", Calendar { ..samples.calendar(), weekend: [] })
       clerks.set_hearing(edit state, "healthy", "dismissal", none, date("2027-02-18"))
     })
   }
@@ -196,11 +196,11 @@ test "a moved hearing's revisions go out while another court's recount keeps fai
 fn start_recount(edit state: State, case: Text, cause: Cause) -> InputKey {
   match cause {
     :calendar => {
-      clerks.set_calendar(edit state, case, Calendar { ..samples.calendar(), weekend: [] })
+      _ = clerks.set_calendar(edit state, case, Calendar { ..samples.calendar(), weekend: [] })
       Input.calendar(case).key()
     }
     :rules => {
-      clerks.set_rules(edit state, case, "motion", [])
+      _ = clerks.set_rules(edit state, case, "motion", [])
       Input.rules(case, "motion").key()
     }
     :parties => {

@@ -7,7 +7,7 @@ import ./reports { FlaggedPage }
 import ./schedules { Schedule, Status }
 
 pub type Reply =
-  | ok
+  | ok(Done)
   | welcome(Welcome)
   | schedule(ExplainedSchedule)
   | listening(Listening)
@@ -16,6 +16,8 @@ pub type Reply =
 
 pub Reply is Json { tag = :member("type") }
 
+// Only the answer to a calendar or to rules has `is_new`.
+pub data Done { is_new: Bool? = none }
 pub data Welcome { name: Text }
 pub data Listening { latest: Int }
 pub data ExplainedSchedule { status: Status, deadlines: List<Explanation> }

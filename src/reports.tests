@@ -8,7 +8,7 @@ test "a notice is listed as flagged until all that it lacks is supplied" {
   _ = docket.publish(edit state, Notice { ..motion(), kind: "appeal" })
   expect flagged(state, none).notices == [("cv-1", "12")]
 
-  clerks.set_rules(edit state, "district", "appeal", samples.motion_rules())
+  _ = clerks.set_rules(edit state, "district", "appeal", samples.motion_rules())
   expect flagged(state, none).notices == [("cv-1", "12")]
 
   clerks.set_hearing(edit state, "cv-1", "dismissal", none, date("2027-02-18"))

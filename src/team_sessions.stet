@@ -3,7 +3,7 @@ import server/listener
 import ./messages
 import ./names { Name }
 import ./refusals { Refusal }
-import ./replies { Listening, Reply }
+import ./replies { Done, Listening, Reply }
 import ./reports
 import ./requests { TeamRequest }
 import ./saving
@@ -72,7 +72,7 @@ fn Session.answer(edit self, line: [u8]) -> Reply {
     }
   }
 
-  :ok
+  :ok(Done {})
 }
 
 // These two are the only changes that a team can make.
