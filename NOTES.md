@@ -7,7 +7,6 @@ SPEC.md is a short brief, so these were decided here. Each may need the owner's 
 - **May any team follow any case?** Yes, once it has signed in. There are no ethical walls between teams.
 - **Do new rules and calendars reach old notices?** Yes. That's how a missing rule or an emergency closure gets to the teams. But rules have no effective date, and the broker doesn't know which deadlines have been met, so it revises past ones too. For an amendment that only governs new filings, a clerk has to use a new kind.
 - **Does a party that's added to a case owe the deadlines of earlier notices?** Yes, since the broker can't tell a party that joined late from one that was left out by mistake.
-- **Can a hearing be taken off the calendar?** No, it can only move. Its deadlines keep their dates unless their notices are withdrawn. The alternative is to turn them back into `no_hearing_date` flags.
 - **Should a team be told of a new cite or new skipped days when its date stays the same?** It isn't, so the working that it last got may be out of date. `show` has the current one.
 - **Does a revision's `cause` have to be exact?** If recounts overlap, the first to reach a notice brings it wholly up to date, and gives its own `cause`. So a hearing's revision can include a date that a new calendar moved. The alternative is to list every cause that's pending.
 - **Should a recount skip a notice that it can't work out,** as when its row is damaged? Today it logs the failure and keeps trying that batch, so its later notices keep their old dates until that's mended. Other recounts carry on. Skipping would need a new flag.
@@ -23,6 +22,7 @@ SPEC.md is a short brief, so these were decided here. Each may need the owner's 
 7. Only a clerk can change a rule, a calendar, a case, a notice or a hearing.
 8. A hearing that has a date loses or changes it only when the clerk names that hearing and that date. A refused request changes nothing and tells nobody.
 9. A calendar is never accepted with a holiday that it doesn't cover.
+10. Once a vacated hearing's revisions are sent, none of my dates is counted from it, even through a chain or after a crash.
 
 ## Other rules that a user would notice
 - Names are compared exactly, so "Acme" isn't "acme". An unknown case or party is refused, and a notice's unknown kind or hearing is flagged.

@@ -54,6 +54,7 @@ Each request is a line of JSON with an `op`, and gets one line with a `type` in 
 | `rules` | `court`, `kind`, `rules` | Replaces the rules for a kind of notice. `[]` says that it starts no deadlines |
 | `case` | `case`, `court`, `parties` | Opens a case, adds parties or corrects their sides: `plaintiff`, `defendant` or `third_party` |
 | `hearing` | `case`, `hearing`, `date`, `was`? | Sets a hearing, or moves it from the date that it `was` on |
+| `vacate` | `case`, `hearing`, `was` | Takes a hearing off the calendar |
 | `publish` | `case`, `id`, `kind`, `date`, `by`?, `against`?, `hearing`?, `text`? | Sends a notice to the case's followers, and returns its whole `schedule` |
 | `withdraw` | `case`, `id` | Cancels a notice's deadlines for good |
 | `show` | `case`, `id` | Returns a notice's current `schedule` |
@@ -72,7 +73,7 @@ A team's messages wait for it while it's offline. To resume, it listens after th
 | Message | What it holds |
 |-|-|
 | `notice` | The notice, its `status`, and the party's `deadlines`, of which there may be none |
-| `hearing` | A hearing's new `date`, and what it `was`. Every follower of the case gets this |
+| `hearing` | A hearing's new `date`, and what it `was`. It has no `was` if it had no date, and no `date` if it's vacated. Every follower of the case gets this |
 | `revision` | A notice's `status`, and the party's `changes` since it last heard, with their `cause`. A new deadline has no `was`, and a canceled one has no `now` |
 
 ### Hearings
@@ -85,9 +86,11 @@ In a known case, the first of these that fits answers a `hearing` request:
 | There's no `was`, and the hearing has no date | `ok`, and it's set |
 | There's a `was`, and the hearing was never set | `not_found` |
 | The hearing is on `was` | `ok`, and it moves |
-| Anything else, such as a move with no `was` | `conflict`, with the hearing's present date |
+| Anything else, such as a move with no `was` | `conflict`, which gives the hearing's present date or says that it's vacated |
 
 So always give `was` for a move. Without it, a misspelled name sets a new hearing.
+
+A `vacate` is `not_found` if the hearing was never set, `ok` with nobody told if it's already vacated, and a `conflict` if it's on another date than `was`. Otherwise its notices become as if it had never been set, and teams get revisions from their dates to flags. A new follower isn't sent a vacated hearing. It can be set again, with no `was`.
 
 ### Rules
 
@@ -103,7 +106,7 @@ If a court has no rules for a notice's kind, its `status` is `missing_rule`. A d
 
 ### Limits
 
-A name has up to 100 bytes, a cite 1,000, a notice's text 16 KB and a clerk's line 128 KB. A calendar has up to 500 holidays, a kind 32 rules and a period 1,000 days. A case has up to 500 parties, 1,000 followers, 1,000 hearings and 10,000 notices. A team can have 100 connections open, and can start following one party of a case 10 times a day, by UTC.
+A name has up to 100 bytes, a cite 1,000, a notice's text 16 KB and a clerk's line 128 KB. A calendar has up to 500 holidays, a kind 32 rules and a period 1,000 days. A case has up to 500 parties, 1,000 followers, 1,000 hearings, counting vacated ones, and 10,000 notices. A team can have 100 connections open, and can start following one party of a case 10 times a day, by UTC.
 
 A notice at all of those limits makes a message of 16 MB, and each connection that's being sent one takes about 25 MB. If memory runs short, such a connection is dropped, and its team has to listen again.
 

@@ -36,6 +36,8 @@ fn answer(line: [u8]) -> Reply {
     }
     :hearing(it) =>
       change(state => clerks.set_hearing(edit state, it.case, it.hearing, it.was, it.date))
+    :vacate(it) =>
+      change(state => clerks.set_hearing(edit state, it.case, it.hearing, it.was, none))
     :publish(notice) =>
       return Reply.of_schedule(change(state => docket.publish(edit state, notice)))
     :withdraw(it) => change(state => docket.withdraw(edit state, it.case, it.id))

@@ -8,7 +8,7 @@ import ./names { Name }
 import ./recounts
 import ./refusals { Refusal }
 import ./rulebook { RuleSet }
-import ./state { State }
+import ./state { Hearing, State }
 import ./teams
 
 const max_hearings_per_case = 1_000
@@ -88,32 +88,38 @@ pub fn set_case(edit state: State, name: Name, case: Case) {
   recounts.begin(edit state, :parties(name))
 }
 
-// Sets a hearing's date, or moves it from the date that it `was` on. A move has to give that, so
-// that a misspelled name isn't taken for a new hearing.
-pub fn set_hearing(edit state: State, case: Name, name: Name, was: time.Date?, date: time.Date) {
-  claim if succeeds { state.hearings.row((case, name)) == date }
+// Sets a hearing, moves it or, with no `date`, vacates it. The clerk has to give any date that it
+// `was` on, so that a misspelled name isn't taken for a new hearing.
+pub fn set_hearing(edit state: State, case: Name, name: Name, was: time.Date?, date: time.Date?) {
+  claim if succeeds { state.hearings.row((case, name)) == Hearing { date } }
   claim if succeeds { sends_what_is_owed(old state, state, :hearing) }
   claim if succeeds and is_in_order(old state) { is_in_order(state) }
   claim identical(state.follows, (old state).follows)
 
   _ = state.case(case)
-  if state.hearings.get((case, name)) == date { return }
-  check_hearing(state, case, name, was)
-  if was is none { names.check_new(name) }
-  if was is none and state.hearings.count_under(case) >= max_hearings_per_case {
-    fail Refusal { code: :over_quota, message: "a case can have 1,000 hearings at most" }
+  if state.hearings.get((case, name)) is some(hearing) {
+    if hearing.date == date { return }
+    if hearing.date != was {
+      message = if hearing.date is some(day) {
+        "that hearing is on {day}"
+      } else {
+        "that hearing is vacated"
+      }
+
+      fail Refusal { code: :conflict, message }
+    }
+  } else {
+    if was is not none {
+      fail Refusal { code: :not_found, message: "there's no hearing {name} in the case {case}" }
+    }
+
+    names.check_new(name)
+    if state.hearings.count_under(case) >= max_hearings_per_case {
+      fail Refusal { code: :over_quota, message: "a case can have 1,000 hearings at most" }
+    }
   }
 
-  state.hearings.put((case, name), date)
+  state.hearings.put((case, name), Hearing { date })
   teams.tell_followers(edit state, case, :hearing(name, was, date))
   recounts.begin(edit state, :hearing(case, name))
-}
-
-// Refuses a clerk who's wrong about a hearing's present date.
-fn check_hearing(state: State, case: Name, name: Name, was: time.Date?) {
-  present = state.hearings.get((case, name))
-  if present == was { return }
-  date = present
-    else fail Refusal { code: :not_found, message: "there's no hearing {name} in the case {case}" }
-  fail Refusal { code: :conflict, message: "that hearing is on {date}" }
 }

@@ -58,6 +58,23 @@ test "a calendar that was saved with a holiday that it doesn't cover counts as b
     == docket.publish(edit plain, samples.motion())
 }
 
+test "a vacated hearing still counts toward a case's limit, and can be set again at it" {
+  var state = samples.supplied_state()
+  date = samples.date("2027-02-18")
+  for i in 0..1_000 {
+    set_hearing(edit state, "cv-1", "{i}", was: none, date: date)
+  }
+
+  set_hearing(edit state, "cv-1", "0", was: date, date: none)
+  expect set_hearing(edit state, "cv-1", "extra", was: none, date: date) fails Refusal {
+    code: :over_quota,
+    ..,
+  }
+
+  set_hearing(edit state, "cv-1", "0", was: none, date: date)
+  expect state.hearings.get(("cv-1", "0")) == Hearing { date }
+}
+
 type Place =
   | calendar_court
   | rules_court
@@ -114,13 +131,15 @@ test "what's already saved under such a name can still be used and changed" {
   state.calendars.put(name, samples.calendar())
   state.rule_sets.put((name, name), [])
   state.cases.put(name, case)
-  state.hearings.put((name, name), samples.date("2027-02-18"))
+  state.hearings.put((name, name), Hearing { date: samples.date("2027-02-18") })
 
   case.parties["bolt"] = :defendant
   set_case(edit state, name, case)
   _ = set_calendar(edit state, name, Calendar { ..samples.calendar(), weekend: [] })
   _ = set_rules(edit state, name, name, samples.motion_rules())
   set_hearing(edit state, name, name, samples.date("2027-02-18"), samples.date("2027-03-04"))
+  set_hearing(edit state, name, name, samples.date("2027-03-04"), none)
+  set_hearing(edit state, name, name, none, samples.date("2027-03-11"))
   notice = Notice { ..samples.motion(), case: name, kind: name, by: name, hearing: name }
   expect not docket.publish(edit state, notice).is_flagged()
 }

@@ -168,7 +168,7 @@ fn facts_about(state: State, notice: Notice) -> Facts {
     rules: state.rule_sets.get((case.court, notice.kind)),
     calendar: state.calendars.get(case.court),
     hearing_date: if notice.hearing is some(name) {
-      state.hearings.get((notice.case, name))
+      state.hearings.get((notice.case, name))?.date
     } else {
       none
     },

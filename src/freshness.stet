@@ -61,7 +61,7 @@ pub spec fn supplied(state: State, notice: Notice, case: Case) -> Facts {
     rules: state.rule_sets.row((case.court, notice.kind)),
     calendar: state.calendars.row(case.court),
     hearing_date: match notice.hearing {
-      some(name) => state.hearings.row((notice.case, name))
+      some(name) => state.hearings.row((notice.case, name))?.date
       none => none
     },
   }

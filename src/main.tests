@@ -174,9 +174,11 @@ fn join(team: Str, case: Str, party: Str) {
   _ = listen(team, 0)
 }
 
-fn receive(team: Str) -> List<Text> {
-  write_bytes(team, "", 1s).bytes().utf8_lossy().lines().map(line => summary(line))
+fn receive_lines(team: Str) -> List<Text> {
+  write_bytes(team, "", 1s).bytes().utf8_lossy().lines().map(line => Text(line))
 }
+
+fn receive(team: Str) -> List<Text> { receive_lines(team).map(line => summary(line)) }
 
 fn summary(line: Str) -> Text {
   match json.decode_strict<Message>(line) {
@@ -189,7 +191,8 @@ fn summary(line: Str) -> Text {
       changes = it.changes.map(change => change_summary(change))
       "{it.seq}. {it.cause.name} revised {it.id}, {it.status.name}: {changes.join(", ")}"
     }
-    :hearing(it) => "{it.seq}. {it.hearing} {due_or_flag(it.was, none)} -> {it.date}"
+    :hearing(it) =>
+      "{it.seq}. {it.hearing} {due_or_flag(it.was, none)} -> {due_or_flag(it.date, none)}"
   }
 }
 
@@ -242,6 +245,7 @@ test "a team can't do a clerk's work" {
     publish_motion,
     withdraw_motion,
     set_hearing("2027-03-04"),
+    vacate("2027-02-18"),
     `{"op":"flagged"}`,
   )
   with_server(() => {
@@ -273,6 +277,10 @@ fn set_hearing(date: Str) -> Text {
 
 fn move_hearing(was: Str, date: Str) -> Text {
   set_hearing(date).replace(`"date"`, `"was":"` + was + `","date"`)
+}
+
+fn vacate(was: Str) -> Text {
+  `{"op":"vacate","case":"cv-1","hearing":"dismissal","was":"` + was + `"}`
 }
 
 // Leaves the motion published and its hearing on February 18, with the red team following the
@@ -620,6 +628,71 @@ test "whatever a clerk sends, a hearing only leaves a date that the clerk named"
       } else {
         expect receive("red").is_empty()
       }
+    }
+  })
+}
+
+// ## Vacating
+
+test "a hearing isn't vacated unless a clerk names it and the date that it's on" {
+  with_server(() => {
+    await_a_response("2027-02-18")
+    request = vacate("2027-02-18")
+    expect is_conflict(send("clerk", vacate("2027-02-25")), "2027-02-18")
+    expect is_error(send("clerk", request.replace("dismissal", "trial")), "not_found")
+    expect is_error(send("clerk", request.replace("cv-1", "cv-2")), "not_found")
+    expect is_error(send("clerk", request.replace(`,"was":"2027-02-18"`, "")), "bad_request")
+    expect is_error(send("clerk", request.replace(`"2027-02-18"`, "null")), "bad_request")
+    expect is_error(send("clerk", postpone.replace(`,"date":"2027-03-04"`, "")), "bad_request")
+    expect is_error(send("red", request), "bad_request")
+    expect receive("red").is_empty()
+  })
+}
+
+fn is_listed_as_flagged(notices: Str) -> Bool {
+  send("clerk", `{"op":"flagged"}`).contains(`"notices":` + notices + ",")
+}
+
+test "a vacated hearing's dates turn into flags, which last until it's set again" {
+  with_server(() => {
+    await_a_response("2027-02-18")
+    expect send("clerk", vacate("2027-02-18")) == ok
+    [hearing, revision] = receive_lines("red") else panic("there weren't two messages")
+    expect hearing
+      == `{"type":"hearing","seq":3,"case":"cv-1","party":"bolt","hearing":"dismissal",`
+        + `"was":"2027-02-18"}`
+    expect summary(revision)
+      == "4. hearing revised 12, active: response 2027-02-12 -> no_hearing_date, "
+        + "copies 2027-02-16 -> depends_on_flagged"
+    expect is_listed_as_flagged(`[["cv-1","12"]]`)
+
+    power_loss()
+    start([])
+    for name in ["clerk", "red"] { close(name) }
+    sign_in("clerk", "clerk")
+    sign_in("team", "red")
+    for was in ["2027-02-18", "2027-02-25"] { expect send("clerk", vacate(was)) == ok }
+    expect listen("red", 4).is_empty()
+    sign_in("team", "blue")
+    expect send("blue", follow_request("cv-1", "bolt")) == ok
+    expect listen("blue", 0) == [
+      "1. notice 12, active: response no_hearing_date, copies depends_on_flagged, "
+        + "disclosure 2027-01-22",
+    ]
+
+    expect is_conflict(send("clerk", move_hearing("2027-02-18", "2027-03-04")), "vacated")
+    expect send("clerk", set_hearing("2027-03-04")) == ok
+    for (team, seq) in [("red", 5), ("blue", 2)] {
+      expect receive(team) == [
+        "{seq}. dismissal none -> 2027-03-04",
+        "{seq + 1}. hearing revised 12, active: response no_hearing_date -> 2027-03-01, "
+          + "copies depends_on_flagged -> 2027-03-02",
+      ]
+    }
+
+    expect is_listed_as_flagged("[]")
+    for stale in [move_hearing("2027-02-25", "2027-02-18"), vacate("2027-02-18")] {
+      expect is_conflict(send("clerk", stale), "2027-03-04")
     }
   })
 }

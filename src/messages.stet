@@ -38,13 +38,14 @@ pub data RevisionMessage {
 pub data Change { name: Name, was: Superseded?, now: Explanation? }
 pub data Superseded { due: time.Date? = none, flag: Flag? = none }
 
+// A hearing that had no date has no `was`, and one that's vacated has no `date`.
 pub data HearingMessage {
   seq: Int,
   case: Name,
   party: Name,
   hearing: Name,
   was: time.Date?,
-  date: time.Date,
+  date: time.Date?,
 }
 
 pub fn message(state: State, team: Str, seq: Int) -> Message {

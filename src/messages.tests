@@ -364,7 +364,8 @@ fn Reader.catch_up(edit self, state: State, model: Model) {
       :revision(it) => enter_revision(edit diary, it, model)
       :hearing(it) => {
         expect it.was != it.date and it.was?.text() == diary.get(("", it.hearing))
-        diary[("", it.hearing)] = it.date.text()
+        _ = diary.swap_remove(("", it.hearing))
+        if it.date is some(date) { diary[("", it.hearing)] = date.text() }
       }
     }
   }

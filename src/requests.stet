@@ -22,6 +22,7 @@ pub type ClerkRequest =
   | publish(Notice)
   | withdraw(NoticeId)
   | hearing(SetHearing)
+  | vacate(VacateHearing)
   | show(NoticeId)
   | flagged(ListFlagged)
 
@@ -31,6 +32,7 @@ pub data SetCalendar { court: Name, calendar: Calendar }
 pub data SetRules { court: Name, kind: Name, rules: RuleSet }
 pub data SetCase { case: Name, court: Name, parties: Parties }
 pub data SetHearing { case: Name, hearing: Name, was: time.Date?, date: time.Date }
+pub data VacateHearing { case: Name, hearing: Name, was: time.Date }
 pub data NoticeId { case: Name, id: Name }
 pub data ListFlagged { after: (Name, Name)? }
 

@@ -11,7 +11,7 @@ import ./rulebook { Anchor, OwedBy, Rule, RuleSet }
 pub type Flag =
   | no_calendar         // The court has no calendar.
   | outside_calendar    // The count needs a day that the calendar doesn't cover.
-  | no_hearing_date     // The notice names no hearing, or one that hasn't been set.
+  | no_hearing_date     // The notice names no hearing, or one that isn't set or was vacated.
   | no_filer            // The rule is for the filer or its opponents, and the notice names none.
   | rolls_past_start    // Rolling off a closed day would put it on the wrong side of its start.
   | depends_on_flagged  // It counts from a deadline that has no date.

@@ -46,6 +46,14 @@ pub DocketIndexes is store.Indexes<NoticeKey, Entry> {
   }
 }
 
+// One that's been vacated has no date.
+pub data Hearing { date: time.Date? }
+
+pub Hearing is store.Row {
+  version = 2
+  fn upgrade(take date: time.Date) -> Hearing { Hearing { date } }
+}
+
 // A team, and a party that it represents.
 pub data Follower { team: Text, party: Name }
 pub Follower is Ordered
@@ -58,14 +66,14 @@ pub data Delivery { case: Name, party: Name, news: News }
 
 pub type News =
   | notice(id: Name, version: Int)
-  | revision(id: Name, version: Int, cause: Cause)  // since the version before
-  | hearing(name: Name, was: time.Date?, date: time.Date)
+  | revision(id: Name, version: Int, cause: Cause)          // since the version before
+  | hearing(name: Name, was: time.Date?, date: time.Date?)  // with no date, it was vacated
 
 pub type State {
   pub calendars: store.Table<Name, Calendar> = store.Table(),         // by court
   pub rule_sets: store.Table<(Name, Name), RuleSet> = store.Table(),  // by court and kind
   pub cases: store.Table<Name, Case> = store.Table(),
-  pub hearings: store.Table<(Name, Name), time.Date> = store.Table(),  // by case and name
+  pub hearings: store.Table<(Name, Name), Hearing> = store.Table(),  // by case and name
   pub docket: store.Table<NoticeKey, Entry, store.InMemory, DocketIndexes> = store.Table(),
   pub recounts: store.Table<InputKey, Recount> = store.Table(),
   pub follows: store.Table<(Name, Follower), Bool> = store.Table(),  // a set, by case

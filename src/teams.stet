@@ -44,10 +44,12 @@ fn hearings_so_far(state: State, case: Name) -> List<News> {
   claim result.all_distinct(news => news)
   claim every news: News {
     result.has(news)
-      == (news is :hearing(name, none, date) and state.hearings.row((case, name)) == date)
+      == (news is :hearing(name, none, some(date))
+        and state.hearings.row((case, name))?.date == date)
   }
 
-  state.hearings.all().under(case).to_list().map(((key, date)) => :hearing(key.1, none, date))
+  rows = state.hearings.all().under(case).to_list().filter(row => row.1.date is not none)
+  rows.map(((key, hearing)) => :hearing(key.1, none, hearing.date))
 }
 
 fn notices_so_far(state: State, case: Name) -> List<News> {
