@@ -573,7 +573,7 @@ table Sitting | date: Str {
   late        | "2027-03-04"
 }
 
-type HearingRequest { hearing: Docketed, was: Sitting?, date: Sitting }
+type HearingRequest = set(Sitting) | move(Sitting, Sitting) | vacate(Sitting)
 
 fn Docketed.case(self) -> Text {
   if self is :in_another_case { "cv-2" } else { "cv-1" }
@@ -583,35 +583,44 @@ fn Docketed.spelling(self) -> Text {
   if self is :misspelled { "dismisal" } else { "dismissal" }
 }
 
-fn HearingRequest.line(self) -> Text {
-  var line = json.object()
-    .put("op", "hearing")
-    .put("case", @hearing.case())
-    .put("hearing", @hearing.spelling())
-  if @was is some(was) { line = line.put("was", was.date) }
-  line.put("date", @date.date).finish()
-}
-
-// Returns the next thing that the team should hear, if anything.
-fn expect_answer(request: HearingRequest, reply: Str, edit dates: Map<Docketed, Sitting>) -> Text? {
-  present = dates.get(request.hearing)
-  if present == request.date {
-    expect reply == ok
-  } else if present == request.was {
-    expect reply == ok
-    dates[request.hearing] = request.date
-    return "{request.hearing.spelling()} {present?.date else "none"} -> {request.date.date}"
-  } else if present is some(sitting) {
-    expect is_conflict(reply, sitting.date)
-  } else {
-    expect is_error(reply, "not_found")
+fn HearingRequest.line(self, hearing: Docketed) -> Text {
+  line = match self {
+    :set(to) => set_hearing(to.date)
+    :move(from, to) => move_hearing(from.date, to.date)
+    :vacate(from) => vacate(from.date)
   }
 
-  none
+  line.replace("cv-1", hearing.case()).replace("dismissal", hearing.spelling())
+}
+
+type Standing = never_set | on(Sitting) | vacated
+
+// Returns what the team should hear, if anything.
+fn expect_answer(request: HearingRequest, reply: Str, edit standing: Standing) -> Text? {
+  (after, news): (Standing, Text?) = match (request, standing) {
+    (:set(to) | :move(_, to), :on(present)) if to == present => (standing, none)
+    (:vacate(_), :vacated) => (standing, none)
+    (:set(to), :never_set | :vacated) => (:on(to), "none -> {to.date}")
+    (:move(from, to), :on(present)) if from == present => (:on(to), "{from.date} -> {to.date}")
+    (:vacate(from), :on(present)) if from == present => (:vacated, "{from.date} -> none")
+    else => {
+      expect match standing {
+        :never_set => is_error(reply, "not_found")
+        :on(present) => is_conflict(reply, present.date)
+        :vacated => is_conflict(reply, "vacated")
+      }
+
+      return none
+    }
+  }
+
+  expect reply == ok
+  standing = after
+  news
 }
 
 test "whatever a clerk sends, a hearing only leaves a date that the clerk named" (
-  requests: List<HearingRequest>,
+  requests: List<(Docketed, HearingRequest)>,
 ) {
   set_time_limit(120s)
   with_server(() => {
@@ -620,11 +629,12 @@ test "whatever a clerk sends, a hearing only leaves a date that the clerk named"
     join("red", "cv-1", "bolt")
     expect send("red", follow_request("cv-2", "bolt")) == ok
 
-    var dates = Map<Docketed, Sitting>(), seq = 0
-    for request in requests.first_items(20) {
-      if expect_answer(request, send("clerk", request.line()), edit dates) is some(news) {
+    var standings = Map<Docketed, Standing>(), seq = 0
+    for (hearing, request) in requests.first_items(20) {
+      edit standing = standings.get_or_insert(hearing, :never_set)
+      if expect_answer(request, send("clerk", request.line(hearing)), edit standing) is some(news) {
         seq += 1
-        expect receive("red") == ["{seq}. {news}"]
+        expect receive("red") == ["{seq}. {hearing.spelling()} {news}"]
       } else {
         expect receive("red").is_empty()
       }
@@ -633,6 +643,12 @@ test "whatever a clerk sends, a hearing only leaves a date that the clerk named"
 }
 
 // ## Vacating
+
+const red_hears_that_it_is_vacated: List<Text> = [
+  "3. dismissal 2027-02-18 -> none",
+  "4. hearing revised 12, active: exhibits 2027-02-12 -> no_hearing_date, "
+    + "confer 2027-02-10 -> depends_on_flagged",
+]
 
 test "a hearing isn't vacated unless a clerk names it and the date that it's on" {
   with_server(() => {
@@ -694,6 +710,33 @@ test "a vacated hearing's dates turn into flags, which last until it's set again
     for stale in [move_hearing("2027-02-25", "2027-02-18"), vacate("2027-02-18")] {
       expect is_conflict(send("clerk", stale), "2027-03-04")
     }
+  })
+}
+
+test "every notice of a vacated hearing is flagged, even if the power fails partway" {
+  with_server(() => {
+    motions = publish_many_motions()
+    expect send("clerk", set_hearing("2027-02-18")) == ok
+    wait(1s)
+    sign_in("team", "red")
+    expect send("red", follow_request("cv-1", "acme")) == ok
+    close("red")
+
+    set_disk_fault(:slow(1s))
+    expect send("clerk", vacate("2027-02-18")) == ok
+    power_loss()
+    set_disk_fault(:ok)
+    start([])
+    wait(1s)
+
+    sign_in("team", "red")
+    revisions = listen("red", motions + 2)
+    expect revisions.size == motions
+    expect revisions.all(
+      it => it.ends_with(
+        "exhibits 2027-02-12 -> no_hearing_date, confer 2027-02-10 -> depends_on_flagged"
+      )
+    )
   })
 }
 
@@ -905,6 +948,24 @@ test "when two clerks move a hearing at once, one is refused, and can move it on
   })
 }
 
+test "when one clerk moves a hearing as another vacates it, only one of them does" {
+  with_server(() => {
+    brief_the_motion()
+    sign_in("clerk", "deputy")
+    (moved, vacated) = simulate(
+      only: [],
+      () => tasks.all(() => send("clerk", postpone), () => send("deputy", vacate("2027-02-18"))),
+    )
+
+    if moved == ok {
+      expect is_conflict(vacated, "2027-03-04") and receive("red") == red_hears_of_the_move
+    } else {
+      expect is_conflict(moved, "vacated") and vacated == ok
+      expect receive("red") == red_hears_that_it_is_vacated
+    }
+  })
+}
+
 // These run many times, with a crash, a power loss, a full disk or a failed sync at each step.
 test "whatever fails, a confirmed notice is delivered, and a repeated one only once" {
   with_server(() => {
@@ -933,5 +994,21 @@ test "whatever fails, a hearing never moves without its deadlines" {
     sign_in("team", "red")
     news = listen("red", 2)
     expect news == red_hears_of_the_move or (news.is_empty() and reply != ok)
+  })
+}
+
+test "whatever fails, a hearing is never vacated without its deadlines" {
+  with_server(() => {
+    brief_the_motion()
+    reply = simulate(() => send("clerk", vacate("2027-02-18")))
+
+    close("red")
+    sign_in("team", "red")
+    news = listen("red", 2)
+    expect news == red_hears_that_it_is_vacated or (news.is_empty() and reply != ok)
+
+    sign_in("clerk", "deputy")
+    expect send("deputy", vacate("2027-02-18")) == ok
+    expect news + receive("red") == red_hears_that_it_is_vacated
   })
 }

@@ -233,7 +233,17 @@ fn World.new(seed: u64) -> World {
   world
 }
 
-type Work = calendar | rules | parties | hearing | publish | repeat | withdraw | follow | unfollow
+type Work =
+  | calendar
+  | rules
+  | parties
+  | hearing
+  | vacate
+  | publish
+  | repeat
+  | withdraw
+  | follow
+  | unfollow
 
 // Makes one change, after which the teams read what it sent them.
 fn World.work(edit self, work: Work) {
@@ -253,11 +263,8 @@ fn World.work(edit self, work: Work) {
       clerks.set_hearing(edit @state, case, name, @model.hearings.get((case, name)), date)
       @model.hearings[(case, name)] = date
     }
-    :publish => {
-      notice = some_notice(edit @rng, case, "{notices.size}", @model.parties(case))
-      @model.notices.push(notice)
-      _ = docket.publish(edit @state, notice)
-    }
+    :vacate => @vacate(case, pick(edit @rng, hearing_names))
+    :publish => @publish(some_notice(edit @rng, case, "{notices.size}", @model.parties(case)))
     :repeat => if notices.last() is some(notice) { _ = docket.publish(edit @state, notice) }
     :withdraw => if notices.get(@rng.below(6)) is some(notice) {
       @model.withdrawn.add((case, notice.id))
@@ -292,6 +299,27 @@ fn World.run_a_batch(edit self) -> Bool {
   recounts.run_batch(edit @state, pick(edit @rng, pending))
   @let_teams_read()
   true
+}
+
+// Finishes the recounts, with other changes among their batches.
+fn World.work_between_batches(edit self) {
+  for _ in 0..12 {
+    @work(pick(edit @rng, Work.all))
+    if @rng.below(4) == 0 { _ = @run_a_batch() }
+  }
+
+  while @run_a_batch() {}
+}
+
+fn World.publish(edit self, notice: Notice) {
+  @model.notices.push(notice)
+  _ = docket.publish(edit @state, notice)
+}
+
+// To the model, it's as if the hearing had never been set.
+fn World.vacate(edit self, case: Name, name: Name) {
+  was = @model.hearings.swap_remove((case, name)) else return
+  clerks.set_hearing(edit @state, case, name, was, none)
 }
 
 // If the calendar has holidays that it doesn't cover, the clerk is refused, and leaves them out.
@@ -410,20 +438,38 @@ test "the diaries agree once the recounts are done, whatever happens between bat
   for _ in 0..330 { world.work(:publish) }
   for _ in 0..3 { world.work(:follow) }
   while world.state.recounts.size() == 0 { world.work(:calendar) }
+  world.work_between_batches()
+  world.check()
+}
 
-  for _ in 0..12 {
-    world.work(pick(edit world.rng, Work.all))
-    if world.rng.below(4) == 0 { _ = world.run_a_batch() }
+test "the diaries agree once a busy hearing is vacated, whatever happens between batches" (
+  seed: u64,
+) {
+  set_time_limit(120s)
+  var world = World.new(seed)
+  for _ in 0..4 { world.work(:rules) }
+  for _ in 0..4 { world.work(:calendar) }
+  for _ in 0..6 { world.work(:follow) }
+  date = some_date(edit world.rng)
+  clerks.set_hearing(edit world.state, "cv-1", "trial", none, date)
+  world.model.hearings[("cv-1", "trial")] = date
+  for i in 0..120 {
+    notice = some_notice(edit world.rng, "cv-1", "{i}", world.model.parties("cv-1"))
+    world.publish(Notice { ..notice, hearing: "trial" })
+    world.let_teams_read()
   }
 
-  while world.run_a_batch() {}
+  world.vacate("cv-1", "trial")
+  world.let_teams_read()
+  expect world.state.recounts.size() == 1
+  world.work_between_batches()
   world.check()
 }
 
 // Without this, the tests above could stop reaching a case and still pass.
 test "the random work sends the teams every flag and every cause of a revision" {
   var flags = Set<Text>(), causes = Set<Text>()
-  for seed in 0..12 {
+  for seed in 0..60 {
     var world = World.new(u64(seed))
     for _ in 0..80 {
       world.work(pick(edit world.rng, Work.all))

@@ -82,7 +82,9 @@ def largest_notice(clerk):
     calendar = {"from": "0000-01-01", "through": "9999-12-31", "weekend": WEEK[1:], "holidays": holidays}
     rules = [rule(long_name(i), "hearing", 1000, "court_days", "after", "c" * 1000) for i in range(32)]
     parties = {long_name(i): "defendant" for i in range(500)}
-    clerk.ask("calendar", court="slow", calendar=calendar)
+    refusal = clerk.try_ask("calendar", court="slow", calendar=calendar | {"from": "9999-01-01"})
+    assert refusal["code"] == "bad_request" and str(first) in refusal["message"]
+    assert clerk.ask("calendar", court="slow", calendar=calendar)["is_new"]
     clerk.ask("rules", court="slow", kind="order", rules=rules)
     clerk.ask("case", case="wide", court="slow", parties=parties)
     clerk.ask("hearing", case="wide", hearing="trial", date="2027-01-01")
@@ -104,6 +106,11 @@ def largest_notice(clerk):
     with timed("reading a revision of it"):
         assert teams[0].ask("listen", after=1999)["latest"] == 2000
         assert len(teams[0].read()["changes"]) == 32
+
+    with timed("vacating its hearing"):
+        clerk.ask("vacate", case="wide", hearing="trial", was="2040-01-01")
+    assert teams[1].ask("listen", after=2999)["latest"] == 3000
+    assert [it["now"]["flag"] for it in teams[1].read()["changes"]] == ["no_hearing_date"] * 32
 
 
 def longest_docket(clerk):
@@ -150,13 +157,24 @@ with broker():
     # The broker is killed as soon as it confirms this, with most of the recount still to do.
     clerk.ask("hearing", case="long", hearing="0", was="2027-06-15", date="2027-07-15")
 
-with broker() as process, timed("finishing 10,000 revisions after a kill, and reading it all"):
+with broker(), timed("finishing 10,000 revisions after a kill, and reading it all"):
     team = Client("team", TEAMS[2])
     team.ask("listen", after=0)
     messages = [team.read() for _ in range(21_001)]
     assert [it["seq"] for it in messages] == list(range(1, 21_002))
     revised = {it["id"]: it["changes"][0]["now"]["due"] for it in messages[11_001:]}
     assert revised == {str(i): "2027-07-01" for i in range(10_000)}
+
+    # It's killed partway through this one too.
+    Client("clerk", "clerk").ask("vacate", case="long", hearing="0", was="2027-07-15")
+
+with broker() as process, timed("flagging 10,000 notices after a kill"):
+    team = Client("team", TEAMS[2])
+    team.ask("listen", after=21_001)
+    assert "date" not in team.read()
+    messages = [team.read() for _ in range(10_000)]
+    flags = {it["id"]: it["changes"][0]["now"]["flag"] for it in messages}
+    assert flags == {str(i): "no_hearing_date" for i in range(10_000)}
 
     process.terminate()
     assert process.wait(30) == 0
