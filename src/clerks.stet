@@ -109,7 +109,7 @@ pub fn set_hearing(edit state: State, case: Name, name: Name, was: time.Date?, d
       fail Refusal { code: :conflict, message }
     }
   } else {
-    if was is not none {
+    if was is not none or date is none {
       fail Refusal { code: :not_found, message: "there's no hearing {name} in the case {case}" }
     }
 

@@ -48,8 +48,9 @@ fn hearings_so_far(state: State, case: Name) -> List<News> {
         and state.hearings.row((case, name))?.date == date)
   }
 
-  rows = state.hearings.all().under(case).to_list().filter(row => row.1.date is not none)
-  rows.map(((key, hearing)) => :hearing(key.1, none, hearing.date))
+  rows = state.hearings.all().under(case).to_list()
+  every_hearing = rows.map(((key, hearing)) => News.hearing(key.1, none, hearing.date))
+  every_hearing.filter(news => news is :hearing(_, _, some(_)))
 }
 
 fn notices_so_far(state: State, case: Name) -> List<News> {
