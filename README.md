@@ -42,7 +42,7 @@ The team that follows bolt is told of the move, and then gets this, on one line:
          "skipped":[{"date":"2027-02-15","reason":"Presidents Day"},{"date":"2027-02-14","reason":"sunday"},{"date":"2027-02-13","reason":"saturday"}],
          "rolled_past":[]}}}]}
 
-Each of the two token settings lists `name:token` pairs, with commas between them. Make real tokens from 16 random bytes. The broker speaks plain TCP, so put a TLS tunnel in front of it if it listens beyond its own machine. It keeps everything in the folder that DATA names, and never deletes its history.
+Each of the two token settings lists `name:token` pairs, with commas between them. Make real tokens from 16 random bytes. The broker speaks plain TCP, so put a TLS tunnel in front of it if it listens beyond its own machine. It keeps everything in the folder that DATA names, and never deletes its history. Data that an earlier build saved still opens, but that build can't open it afterward, so take a backup before you upgrade.
 
 ## The protocol
 
@@ -116,7 +116,10 @@ A notice at all of those limits makes a message of 16 MB, and each connection th
 - **No date is guessed, and none is withheld.** A deadline has a date only if it was counted on the supplied calendar, from the notice's date, the hearing's date or the earlier deadline that its rule names. It has a flag only if what the flag says is true. With no rules, there's a flag and no deadlines.
 - **Each rule gives one deadline,** which lists the parties of the case that the rule names, once each, and nobody else. If that depends on a filer and there is none, every party gets a flag.
 - **No schedule is left stale.** After every change, a notice that isn't withdrawn has the schedule that today's rules, calendar, parties and hearing give, or else a recount has yet to reach it. This assumes that a recount's later batches start just where the one before ended, which is only tested. So is that the recounts finish, and that one which keeps failing holds up no other.
-- **Every change puts just what's owed in each inbox, once.** A case's followers get each new notice and each hearing that's set or moved. They get a revision exactly when the notice's status changes, or their party gains or loses a deadline, or one has a new date or flag. A new follower gets the notices and hearings as they stand. Nobody else gets anything.
+- **A hearing only loses or changes its date if the clerk names that hearing and that date.** No other request or recount alters a hearing, a request with `was` never makes a new one, and one that's refused changes nothing. A clerk who gives a hearing's present date isn't refused, unless the store fails. Which `code` and message a refusal has is only tested.
+- **No date outlasts a vacated hearing.** Once the recounts are done, each deadline that counts from it, directly or through a chain, has a flag. This rests on the proof about stale schedules, and assumes the same.
+- **A calendar is never accepted with a holiday that it doesn't cover.** That the refusal names the earliest is only tested.
+- **Every change puts just what's owed in each inbox, once.** A case's followers get each new notice and each hearing that's set, moved or vacated. They get a revision exactly when the notice's status changes, or their party gains or loses a deadline, or one has a new date or flag. A new follower gets the notices as they stand, and the hearings that have a date. Nobody else gets anything.
 - **A message says what its schedule does.** A notice has all of the party's deadlines and no others, each with its rule, and its flag or its date and every day. A revision has each one that changed, once, with what it was and what it is. A batch of messages is read from one team's inbox, in order, and skips none. Writing them as JSON and sending them is only tested.
 - **Only a clerk's token leads to a clerk's changes.** A team's session can save nothing but a `follow` or an `unfollow`, which changes one subscription and nothing that a clerk supplied. A session follows, unfollows and reads only as the team that signed in, and no clerk's change alters a subscription. A team's `show` gives a notice's current schedule only in a case that it follows. Reading the tokens from the settings is only tested.
 
@@ -124,4 +127,4 @@ The proofs take the word of Stet's libraries for the store, dates and checking a
 
 These are checked on every change, and nothing is saved if one is broken: no notice, schedule or message is ever altered or removed, a team's messages are numbered with no gaps, and its inbox gains them only for a case and party that it follows.
 
-The rest is only tested. That includes reading requests, accepting the valid ones and refusing the others, the limits, the order of the messages that one change sends, listing the flagged notices, and delivery through races, crashes and disk faults. Two tests do random work in two courts, while teams keep diaries from their messages alone, and compare every date, flag, rule and day with a separate, plain model. test/largest.py runs the built broker at its limits.
+The rest is only tested. That includes reading requests, accepting the valid ones and refusing the others, the limits, the order of the messages that one change sends, listing the flagged notices, and delivery through races, crashes and disk faults. Three tests do random work in two courts, while teams keep diaries from their messages alone, and compare every date, flag, rule and day with a separate, plain model. test/largest.py runs the built broker at its limits.

@@ -34,10 +34,16 @@ fn answer(line: [u8]) -> Reply {
       case = Case { court: it.court, parties: it.parties }
       change(state => clerks.set_case(edit state, it.case, case))
     }
-    :hearing(it) =>
-      change(state => clerks.set_hearing(edit state, it.case, it.hearing, it.was, it.date))
-    :vacate(it) =>
-      change(state => clerks.set_hearing(edit state, it.case, it.hearing, it.was, none))
+    :hearing(it) => change(state => {
+      claim clerks.keeps_other_dates(old state, state, (it.case, it.hearing), it.was)
+
+      clerks.set_hearing(edit state, it.case, it.hearing, it.was, it.date)
+    })
+    :vacate(it) => change(state => {
+      claim clerks.keeps_other_dates(old state, state, (it.case, it.hearing), it.was)
+
+      clerks.set_hearing(edit state, it.case, it.hearing, it.was, none)
+    })
     :publish(notice) =>
       return Reply.of_schedule(change(state => docket.publish(edit state, notice)))
     :withdraw(it) => change(state => docket.withdraw(edit state, it.case, it.id))

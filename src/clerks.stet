@@ -18,9 +18,11 @@ pub fn set_calendar(edit state: State, court: Name, calendar: Calendar) -> Bool 
   claim if succeeds { result == ((old state).calendars.row(court) is none) }
   claim if succeeds { state.calendars.row(court) == calendar }
   claim if succeeds { calendar.covers_its_holidays() }
+  claim if fails { identical(state, old state) }
   claim if succeeds { sends_what_is_owed(old state, state, :calendar) }
   claim if succeeds and is_in_order(old state) { is_in_order(state) }
   claim identical(state.follows, (old state).follows)
+  claim identical(state.hearings, (old state).hearings)
 
   calendar.check_holidays()
   earlier = state.calendars.get(court)
@@ -38,6 +40,7 @@ pub fn set_rules(edit state: State, court: Name, kind: Name, rules: RuleSet) -> 
   claim if succeeds { sends_what_is_owed(old state, state, :rules) }
   claim if succeeds and is_in_order(old state) { is_in_order(state) }
   claim identical(state.follows, (old state).follows)
+  claim identical(state.hearings, (old state).hearings)
 
   earlier = state.rule_sets.get((court, kind))
   if earlier == rules { return false }
@@ -62,6 +65,7 @@ pub fn set_case(edit state: State, name: Name, case: Case) {
   claim if succeeds { sends_what_is_owed(old state, state, :parties) }
   claim if succeeds and is_in_order(old state) { is_in_order(state) }
   claim identical(state.follows, (old state).follows)
+  claim identical(state.hearings, (old state).hearings)
 
   if state.cases.get(name) is some(earlier) {
     if earlier == case { return }
@@ -92,6 +96,17 @@ pub fn set_case(edit state: State, name: Name, case: Case) {
 // `was` on, so that a misspelled name isn't taken for a new hearing.
 pub fn set_hearing(edit state: State, case: Name, name: Name, was: time.Date?, date: time.Date?) {
   claim if succeeds { state.hearings.row((case, name)) == Hearing { date } }
+  claim keeps_other_dates(old state, state, (case, name), was)
+  claim if fails { identical(state, old state) }
+
+  // A move never makes a hearing, and a clerk who's right about one is never refused.
+  claim if (old state).hearings.row((case, name)) is some(earlier) {
+    succeeds
+      == (state.cases.row(case) is not none and (earlier.date == was or earlier.date == date))
+  } else {
+    if succeeds { was is none and date is not none }
+  }
+
   claim if succeeds { sends_what_is_owed(old state, state, :hearing) }
   claim if succeeds and is_in_order(old state) { is_in_order(state) }
   claim identical(state.follows, (old state).follows)
@@ -122,4 +137,18 @@ pub fn set_hearing(edit state: State, case: Name, name: Name, was: time.Date?, d
   state.hearings.put((case, name), Hearing { date })
   teams.tell_followers(edit state, case, :hearing(name, was, date))
   recounts.begin(edit state, :hearing(case, name))
+}
+
+// A hearing only loses or changes its date if the clerk named that hearing and that date.
+pub spec fn keeps_other_dates(
+  before: State,
+  after: State,
+  named: (Name, Name),
+  was: time.Date?,
+) -> Bool {
+  every key: (Name, Name) {
+    if before.hearings.row(key)?.date is some(date) and after.hearings.row(key)?.date != date {
+      key == named and was == date
+    }
+  }
 }

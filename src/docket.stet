@@ -21,6 +21,7 @@ pub fn publish(edit state: State, notice: Notice) -> Schedule {
 
   claim if succeeds and is_in_order(old state) { is_in_order(state) }
   claim identical(state.follows, (old state).follows)
+  claim identical(state.hearings, (old state).hearings)
   claim if succeeds {
     state.notices.row((notice.case, notice.id)) == notice
       and state.docket.row((notice.case, notice.id)) is some(entry)
@@ -82,6 +83,7 @@ pub fn withdraw(edit state: State, case: Name, id: Name) {
   claim if succeeds { deliveries.sends_what_is_owed(old state, state, :withdrawal) }
   claim if succeeds and is_in_order(old state) { is_in_order(state) }
   claim identical(state.follows, (old state).follows)
+  claim identical(state.hearings, (old state).hearings)
   claim if succeeds {
     state.docket.row((case, id)) is some(entry)
       and state.schedules.row((case, id, entry.version))?.status == :withdrawn

@@ -149,6 +149,31 @@ pub spec fn is_right(facts: Facts, it: Schedule) -> Bool {
   }
 }
 
+// Without a hearing's date, nothing that counts from it has a date, however long the chain.
+pub proof fn nothing_counts_from_a_missing_hearing(facts: Facts, it: Schedule, at: Int) {
+  require is_right(facts, it), facts.hearing_date is none, 0 <= at < it.deadlines.size
+  decreases at
+  claim if rests_on_hearing(it.deadlines, at) { it.deadlines[at].outcome is :flagged(_) }
+
+  if it.deadlines[at].rule.from is :deadline(name)
+      and it.deadlines[..at].find_where(earlier => earlier.rule.name == name) is some(link) {
+    nothing_counts_from_a_missing_hearing(facts, it, link)
+  }
+}
+
+// Its rule counts from the hearing, or from a deadline that rests on the hearing.
+pub spec fn rests_on_hearing(deadlines: [Deadline], at: Int) -> Bool {
+  decreases at
+
+  0 <= at < deadlines.size and match deadlines[at].rule.from {
+    :notice => false
+    :hearing => true
+    :deadline(name) => deadlines[..at].find_where(earlier => earlier.rule.name == name)
+        is some(link)
+      and rests_on_hearing(deadlines, link)
+  }
+}
+
 // It carries its rule and lists the right parties of the case, once each. If it has a date, that
 // was counted by the rule, on the supplied calendar, from the day that the rule names. If it has a
 // flag, what the flag says is true.
