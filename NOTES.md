@@ -1,16 +1,7 @@
 # Notes
 
 ## Open questions
-SPEC.md is a short brief, so these were decided here. Each may need the owner's word.
-
-- **Who is an opponent?** Every party on another side than the filer's, unless the clerk names the parties that a filing is against. With three sides, that may give a party a deadline too many, but never one too few.
-- **May any team follow any case?** Yes, once it has signed in. There are no ethical walls between teams.
-- **Do new rules and calendars reach old notices?** Yes. That's how a missing rule or an emergency closure gets to the teams. But rules have no effective date, and the broker doesn't know which deadlines have been met, so it revises past ones too. For an amendment that only governs new filings, a clerk has to use a new kind.
-- **Does a party that's added to a case owe the deadlines of earlier notices?** Yes, since the broker can't tell a party that joined late from one that was left out by mistake.
-- **Should a team be told of a new cite or new skipped days when its date stays the same?** It isn't, so the working that it last got may be out of date. `show` has the current one.
-- **Does a revision's `cause` have to be exact?** If recounts overlap, the first to reach a notice brings it wholly up to date, and gives its own `cause`. So a hearing's revision can include a date that a new calendar moved. The alternative is to list every cause that's pending.
-- **Should a recount skip a notice that it can't work out,** as when its row is damaged? Today it logs the failure and keeps trying that batch, so its later notices keep their old dates until that's mended. Other recounts carry on. Skipping would need a new flag.
-- **Are 100 connections a team, and 10 starts of a subscription a day, enough?** They're there so that one team can't shut others out or fill the disk. A client that unfollows whenever it disconnects could reach the second.
+None. Those that the owner has settled are at the end.
 
 ## Rules that must always hold
 1. My date is the one that the clerk's rule and the court's calendar give, and it comes with that rule and every day that was counted or skipped.
@@ -36,6 +27,7 @@ SPEC.md is a short brief, so these were decided here. Each may need the owner's 
 - A case can't change its court or lose a party. A notice's id can't be used for a different notice, even after a withdrawal.
 - `against` can't be empty or name the filer. A party that it names twice owes each deadline once.
 - A hearing can be set on any day, even a closed one.
+- A `hearing` or `vacate` request is judged by the hearing as it is now. So one that's repeated after later changes can take effect again, as when a hearing that has since been vacated is set once more.
 - A change that affects many notices is confirmed after its first batch of revisions, and the rest follow, even after a crash. Until then `show` gives the dates that teams were last told, and `flagged` says `is_recounting`.
 - A team that follows two parties of a case gets a message for each.
 - A team that stops following keeps what's in its inbox. If it follows again, it's sent the case afresh, including withdrawn notices.
@@ -43,3 +35,13 @@ SPEC.md is a short brief, so these were decided here. Each may need the owner's 
 - A listener that closes its sending side has hung up, even if some of its backlog hasn't been sent.
 - A team that already has 100 connections is told `over_quota` at its next sign-in, and that connection is closed.
 - A connection that's silent for five minutes is closed, unless it's listening.
+
+### Settled by the owner
+- An opponent is every party on another side than the filer's, unless the clerk names the parties that a filing is against. With three sides, that may give a party a deadline too many, but never one too few.
+- Any team may follow any case, once it has signed in. There are no ethical walls between teams.
+- New rules and calendars reach old notices, even those whose deadlines have passed. For an amendment that only governs new filings, a clerk has to use a new kind.
+- A party that's added to a case owes the deadlines of earlier notices.
+- A team isn't told of a new cite or new skipped days when its date stays the same. `show` has the current working.
+- If recounts overlap, the first to reach a notice brings it wholly up to date, and gives its own `cause`. So a hearing's revision can include a date that a new calendar moved.
+- A recount that can't work a notice out, as when its row is damaged, logs the failure and keeps trying that batch. Its later notices keep their old dates until that's mended, and other recounts carry on.
+- The limits of 100 connections a team, and 10 starts of a subscription a day, stay.
