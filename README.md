@@ -116,7 +116,7 @@ A notice at all of those limits makes a message of 16 MB, and each connection th
 - **No date is guessed, and none is withheld.** A deadline has a date only if it was counted on the supplied calendar, from the notice's date, the hearing's date or the earlier deadline that its rule names. It has a flag only if what the flag says is true. With no rules, there's a flag and no deadlines.
 - **Each rule gives one deadline,** which lists the parties of the case that the rule names, once each, and nobody else. If that depends on a filer and there is none, every party gets a flag.
 - **No schedule is left stale.** After every change, a notice that isn't withdrawn has the schedule that today's rules, calendar, parties and hearing give, or else a recount has yet to reach it. This assumes that a recount's later batches start just where the one before ended, which is only tested. So is that the recounts finish, and that one which keeps failing holds up no other.
-- **A hearing only loses or changes its date if the clerk names that hearing and that date.** No other request or recount alters a hearing, a request with `was` never makes a new one, and one that's refused changes nothing. A clerk who gives a hearing's present date isn't refused, unless the store fails. Which `code` and message a refusal has is only tested.
+- **A hearing only loses or changes its date if the clerk names that hearing and that date.** Supplying a calendar, rules or a case, publishing, withdrawing, following and recounting leave every hearing alone. A request with `was` never makes a new hearing, and a `hearing` or `vacate` that's refused changes nothing. A clerk who gives a hearing's present date isn't refused, unless the store fails. Which `code` and message a refusal has is only tested.
 - **No date outlasts a vacated hearing.** Once the recounts are done, each deadline that counts from it, directly or through a chain, has a flag. This rests on the proof about stale schedules, and assumes the same.
 - **A calendar is never accepted with a holiday that it doesn't cover.** That the refusal names the earliest is only tested.
 - **Every change puts just what's owed in each inbox, once.** A case's followers get each new notice and each hearing that's set, moved or vacated. They get a revision exactly when the notice's status changes, or their party gains or loses a deadline, or one has a new date or flag. A new follower gets the notices as they stand, and the hearings that have a date. Nobody else gets anything.

@@ -29,6 +29,7 @@ pub proof fn nothing_is_stale_once_recounts_are_done(state: State, key: NoticeKe
   claim if state.docket.row(key) is some(entry) { is_fresh(state, key, entry) }
 }
 
+// It's the same for a hearing that was never set.
 pub proof fn no_date_outlasts_a_vacated_hearing(state: State, key: NoticeKey, at: Int) {
   require is_in_order(state), every input: InputKey { state.recounts.row(input) is none }
   claim if state.notices.row(key)?.hearing is some(name)
@@ -37,15 +38,6 @@ pub proof fn no_date_outlasts_a_vacated_hearing(state: State, key: NoticeKey, at
       and state.schedules.row((key.0, key.1, entry.version)) is some(schedule)
       and schedules.rests_on_hearing(schedule.deadlines, at) {
     schedule.deadlines[at].outcome is :flagged(_)
-  }
-
-  notice = state.notices.row(key) else return
-  case = state.cases.row(key.0) else return
-  version = state.docket.row(key)?.version else return
-  current = state.schedules.row((key.0, key.1, version)) else return
-  facts = supplied(state, notice, case)
-  if facts.hearing_date is none and 0 <= at < current.deadlines.size {
-    schedules.nothing_counts_from_a_missing_hearing(facts, current, at)
   }
 }
 

@@ -149,18 +149,6 @@ pub spec fn is_right(facts: Facts, it: Schedule) -> Bool {
   }
 }
 
-// Without a hearing's date, nothing that counts from it has a date, however long the chain.
-pub proof fn nothing_counts_from_a_missing_hearing(facts: Facts, it: Schedule, at: Int) {
-  require is_right(facts, it), facts.hearing_date is none, 0 <= at < it.deadlines.size
-  decreases at
-  claim if rests_on_hearing(it.deadlines, at) { it.deadlines[at].outcome is :flagged(_) }
-
-  if it.deadlines[at].rule.from is :deadline(name)
-      and it.deadlines[..at].find_where(earlier => earlier.rule.name == name) is some(link) {
-    nothing_counts_from_a_missing_hearing(facts, it, link)
-  }
-}
-
 // Its rule counts from the hearing, or from a deadline that rests on the hearing.
 pub spec fn rests_on_hearing(deadlines: [Deadline], at: Int) -> Bool {
   decreases at
