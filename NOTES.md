@@ -4,16 +4,18 @@
 None. Those that the owner has settled are at the end.
 
 ## Rules that must always hold
-1. My date is the one that the clerk's rule and the court's calendar give, and it comes with that rule and every day that was counted or skipped.
-2. I'm never given a guess. If a rule, a calendar or a hearing's date is missing, I see a flag and no date.
+1. My date is the one that the clerk's rule and the court's calendar give, unless a clerk has extended it. It comes with that rule, and with either every day that was counted or skipped, or the authority that set it.
+2. I'm never given a guess. If a rule is missing, or a calendar or a hearing's date that my count needs, I see a flag and no date.
 3. I get every deadline of the party that I represent, and no other party's as mine.
 4. When a hearing moves, I'm told each of my dates that changed, all the way down a chain, and none that didn't.
 5. I'm sent nothing about a case that I don't follow.
 6. Once a clerk is told that a notice is published, it reaches my inbox once and stays there, even if I'm offline or the broker crashes.
-7. Only a clerk can change a rule, a calendar, a case, a notice or a hearing.
+7. Only a clerk can change a rule, a calendar, a case, a notice or a hearing, or record an extension or that a deadline was met.
 8. A hearing that has a date loses or changes it only when the clerk names that hearing and that date. A refused request changes nothing and tells nobody.
 9. A calendar is never accepted with a holiday that it doesn't cover.
 10. Once a vacated hearing's revisions are sent, none of my dates is counted from it, even through a chain or after a crash.
+11. Once confirmed, my extension or `met` day changes only when a clerk names that notice, that deadline and my party, whatever else moves or crashes.
+12. Another party's record never changes my date, except through a chain from a deadline that I don't owe.
 
 ## Other rules that a user would notice
 - Names are compared exactly, so "Acme" isn't "acme". An unknown case or party is refused, and a notice's unknown kind or hearing is flagged.
@@ -21,9 +23,14 @@ None. Those that the owner has settled are at the end.
 - A request with an unknown field is refused. A bad first line or a line that's too long also closes the connection.
 - The calendar has to cover every day of a count, even of calendar days, or the deadline is flagged.
 - A calendar that an earlier build saved with a holiday outside its range stays in force, and that holiday closes nothing. Sending it again is refused.
-- A chain continues from the earlier deadline's final date, after any roll. It stays inside one notice.
+- A chain continues from the earlier deadline's extended date, or its counted date after any roll, or with `{"met":…}` from the day that it was met. It stays inside one notice.
 - A period of 0 days gives its starting day, which can still roll.
-- If it can't be told who owes a deadline, every party gets its flag.
+- If it can't be told who owes a deadline, every party gets its flag. Each is then taken to owe it, so a record can replace that flag, and a chain continues from the record.
+- An entry lists its parties in the order of the notice's `against`, or else of the case. A rule's entries are ordered by the first name in each list.
+- An extension or a `met` day may be on a closed day, outside the calendar or in the future. An authority of nothing but spaces, in any script, is blank.
+- A new authority for the same date, or an extension of a deadline that's met, is saved without telling that party.
+- A party's records count toward a notice's 100 even while it doesn't owe those deadlines, and can't be undone until it does. Undoing its last record frees its place.
+- `extend`, `met` and `undo` are judged by all that clerks have supplied, even if a recount has yet to reach the notice. That recount's revision then goes out first, with its own cause.
 - A case can't change its court or lose a party. A notice's id can't be used for a different notice, even after a withdrawal.
 - `against` can't be empty or name the filer. A party that it names twice owes each deadline once.
 - A hearing can be set on any day, even a closed one.
