@@ -3,10 +3,11 @@ import time
 import ./calendars { Day }
 import ./counting { ClosedDay, Count }
 import ./names { Name }
+import ./records { Authority }
 import ./rulebook { Rule }
 import ./schedules { Deadline, Flag }
 
-// It has either `due` and `days`, or else `flag`.
+// It has `due` with either `days` or `authority`, or else just `flag`.
 pub data Explanation {
   name: Name,
   due: time.Date? = none,
@@ -14,6 +15,7 @@ pub data Explanation {
   parties: List<Name>,
   rule: Rule,
   days: Days? = none,
+  authority: Authority? = none,
 }
 
 pub data Days {
@@ -38,6 +40,13 @@ pub fn explain(deadline: Deadline) -> Explanation {
       days: days_of(count),
     }
     :flagged(flag) => Explanation { name: rule.name, flag, parties, rule }
+    :extended(it) => Explanation {
+      name: rule.name,
+      due: date_of(it.due),
+      parties,
+      rule,
+      authority: it.authority,
+    }
   }
 }
 
@@ -62,7 +71,8 @@ fn date_of(day: Day) -> time.Date {
 
 // ## What a right explanation is
 
-// It has the deadline's rule and parties, and either its flag or its date and all of its days.
+// It has the deadline's rule and parties, and either its flag or its date. A date has all of its
+// days, or else its authority.
 pub spec fn explains(it: Explanation, deadline: Deadline) -> Bool {
   it.name == deadline.rule.name
     and it.rule == deadline.rule
@@ -73,7 +83,13 @@ pub spec fn explains(it: Explanation, deadline: Deadline) -> Bool {
         and due.day_number() == count.due
         and it.days is some(days)
         and lists_each_day(days, count)
-      :flagged(flag) => it.flag == flag and it.due is none and it.days is none
+        and it.authority is none
+      :flagged(flag) =>
+        it.flag == flag and it.due is none and it.days is none and it.authority is none
+      :extended(extension) => it.flag is none
+        and it.due?.day_number() == extension.due
+        and it.days is none
+        and it.authority == extension.authority
     }
 }
 

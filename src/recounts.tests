@@ -118,6 +118,7 @@ test "a batch goes through a bounded number of days, however its counts end" (
   days_each = match state.current_schedule("cv-1", "0").deadlines[0].outcome {
     :due(count) => count.due - count.start
     :flagged(_) => span
+    :extended(_) => panic("nothing was extended")
   }
 
   recounted = state.docket.all().values().count(entry => entry.version == 2)

@@ -3,7 +3,8 @@ import ./calendars { Day }
 import ./names { Name }
 import ./schedules { Deadline, Flag, Schedule }
 
-// A deadline without its working. One that's counted anew to the same day hasn't changed.
+// A deadline without its working. One that's counted anew or extended to the same day hasn't
+// changed.
 pub type Verdict = due(Day) | flagged(Flag)
 
 // Returns the party's deadlines that have a new date or flag, or that it gained or lost.
@@ -45,6 +46,7 @@ pub fn verdict(schedule: Schedule, party: Name, name: Name) -> Verdict? {
       it.rule.name == name and it.parties.has(party) and match it.outcome {
         :due(count) => found is :due(day) and day == count.due
         :flagged(flag) => found == :flagged(flag)
+        :extended(extension) => found == :due(extension.due)
       }
     }
   }
@@ -52,6 +54,7 @@ pub fn verdict(schedule: Schedule, party: Name, name: Name) -> Verdict? {
   match (try find_deadline(schedule, party, name)).outcome {
     :due(count) => :due(count.due)
     :flagged(flag) => :flagged(flag)
+    :extended(extension) => :due(extension.due)
   }
 }
 

@@ -2,9 +2,11 @@
 import time
 import ./calendars { Calendar, Day }
 import ./cases { Parties }
+import ./chains { Link, Starts }
 import ./counting { Count }
 import ./names { Name }
 import ./notices { Notice }
+import ./records { Extension, Record, Records }
 import ./rulebook { Anchor, OwedBy, Rule, RuleSet }
 
 // Why a deadline has no date.
@@ -16,7 +18,9 @@ pub type Flag =
   | rolls_past_start    // Rolling off a closed day would put it on the wrong side of its start.
   | depends_on_flagged  // It counts from a deadline that has no date.
 
-pub type Outcome = due(Count) | flagged(Flag)
+pub type Outcome = due(Count) | flagged(Flag) | extended(Extension)
+
+// A rule has one of these for each group of parties with the same outcome.
 pub data Deadline { rule: Rule, parties: List<Name>, outcome: Outcome }
 
 pub type Status = active | missing_rule | withdrawn
@@ -30,7 +34,7 @@ pub fn Schedule.owed_by(self, party: Name) -> List<Deadline> {
 }
 
 pub fn Schedule.is_flagged(self) -> Bool {
-  spec has_every_date = every deadline in @deadlines { deadline.outcome is :due(_) }
+  spec has_every_date = every deadline in @deadlines { deadline.outcome is not :flagged(_) }
   claim result == (@status is :missing_rule or not has_every_date)
 
   @status is :missing_rule or @deadlines.any(deadline => deadline.outcome is :flagged(_))
@@ -41,7 +45,7 @@ pub fn Schedule.size(self) -> Int {
   @deadlines.sum(
     deadline => deadline.parties.size + match deadline.outcome {
       :due(count) => count.counted.size + count.skipped.size + count.rolled_past.size
-      :flagged(_) => 0
+      :flagged(_) | :extended(_) => 0
     }
   )
 }
@@ -64,6 +68,7 @@ pub data Facts {
   rules: RuleSet?,
   calendar: Calendar?,
   hearing_date: time.Date?,
+  records: Records = Map(),
 }
 
 pub fn work_out(facts: Facts) -> Schedule {
@@ -71,42 +76,97 @@ pub fn work_out(facts: Facts) -> Schedule {
   claim result.status is not :withdrawn
 
   rules = facts.rules else return Schedule { status: :missing_rule, deadlines: [] }
-  var deadlines = List<Deadline>()
-  for rule in rules { deadlines.push(apply_rule(facts, rule, deadlines)) }
+  var deadlines = List<Deadline>(), links = List<Link>()
+  for rule in rules {
+    (entries, link) = apply_rule(facts, rule, chains.starts(facts, rule.from, links))
+    deadlines.append(entries)
+    links.push(link)
+  }
 
   Schedule { status: :active, deadlines }
 }
 
-fn apply_rule(facts: Facts, rule: Rule, earlier: [Deadline]) -> Deadline {
-  claim applies_rule(facts, rule, earlier, result)
-
+fn apply_rule(facts: Facts, rule: Rule, starts: Starts) -> (List<Deadline>, Link) {
   // If there's no telling who owes it, everyone gets the flag.
-  parties = parties_owing(facts, rule.owed_by)
-    else return Deadline { rule, parties: facts.parties.keys(), outcome: :flagged(:no_filer) }
-  outcome = Outcome.due(count_rule(facts, rule, earlier)) catch flag { Outcome.flagged(flag) }
-  Deadline { rule, parties, outcome }
+  owing = parties_owing(facts, rule.owed_by)
+  parties = owing else facts.parties.keys()
+  if parties.is_empty() {
+    outcome = count_rule(facts, rule, starts.others)
+    link = Link { name: rule.name, dues: Map(), unowed: outcome.due_day() }
+    return ([Deadline { rule, parties, outcome }], link)
+  }
+
+  // A count can be long, so parties that start on the same day share one.
+  duties = parties.map(party => Duty {
+    party,
+    start: starts.of(party),
+    record: records.find(facts.records, rule.name, party),
+  })
+
+  days = Set.of(duties.filter(it => it.record.extension is none).map(it => it.start)).keys()
+  counts = Map.of(
+    days,
+    start => (
+      start,
+      if owing is none { Outcome.flagged(:no_filer) } else { count_rule(facts, rule, start) },
+    ),
+  )
+
+  groups = duties.group_by(it => it.basis(counts)).values().sorted_by(group => group[0].party[..])
+  entries = groups.map(group => Deadline {
+    rule,
+    parties: group.map(it => it.party),
+    outcome: group[0].outcome(counts),
+  })
+
+  (entries, Link { name: rule.name, dues: Map.of(duties, it => (it.party, it.due_day(counts))) })
 }
 
-fn count_rule(facts: Facts, rule: Rule, earlier: [Deadline]) -> Count fails Flag {
-  start = start_day(facts, rule.from, earlier)
-  calendar = facts.calendar else fail Flag.no_calendar
-  counting.count(calendar, start, rule.period) catch reason {
-    fail match reason {
-      :outside_calendar => Flag.outside_calendar
-      :rolls_past_start => Flag.rolls_past_start
-    }
+// One party's part in one rule.
+data Duty { party: Name, start: Day?, record: Record }
+
+// A rule's outcome from each day that a party with no extension starts on.
+type Counts = Map<Day?, Outcome>
+
+fn Duty.outcome(self, counts: Counts) -> Outcome {
+  if @record.extension is some(extension) { :extended(extension) } else { counts[@start] }
+}
+
+fn Duty.basis(self, counts: Counts) -> Basis {
+  if @record.extension is some(extension) { :extended(extension) } else { counts[@start].basis() }
+}
+
+fn Duty.due_day(self, counts: Counts) -> Day? {
+  if @record.extension is some(extension) { extension.due } else { counts[@start].due_day() }
+}
+
+// An outcome without its days, which is enough to tell it from the same rule's others.
+type Basis = counted_from(Day) | flagged(Flag) | extended(Extension)
+
+fn Outcome.basis(self) -> Basis {
+  match self {
+    :due(count) => :counted_from(count.start)
+    :flagged(flag) => :flagged(flag)
+    :extended(extension) => :extended(extension)
   }
 }
 
-fn start_day(facts: Facts, anchor: Anchor, earlier: [Deadline]) -> Day fails Flag {
-  match anchor {
-    :notice => facts.notice.date.day_number()
-    :hearing => (facts.hearing_date else fail Flag.no_hearing_date).day_number()
-    :deadline(name) => {
-      link = earlier.first_where(it => it.rule.name == name)
-        else panic("a rule set's chains only lead to earlier rules")
-      :due(count) = link.outcome else fail Flag.depends_on_flagged
-      count.due
+fn Outcome.due_day(self) -> Day? {
+  match self {
+    :due(count) => count.due
+    :flagged(_) => none
+    :extended(extension) => extension.due
+  }
+}
+
+fn count_rule(facts: Facts, rule: Rule, start: Day?) -> Outcome {
+  day = start
+    else return :flagged(if rule.from is :hearing { :no_hearing_date } else { :depends_on_flagged })
+  calendar = facts.calendar else return :flagged(:no_calendar)
+  Outcome.due(counting.count(calendar, day, rule.period)) catch reason {
+    match reason {
+      :outside_calendar => Outcome.flagged(:outside_calendar)
+      :rolls_past_start => Outcome.flagged(:rolls_past_start)
     }
   }
 }
@@ -182,6 +242,7 @@ spec fn applies_rule(facts: Facts, rule: Rule, earlier: [Deadline], it: Deadline
         and counting.due_day(calendar, count.start, rule.period) == count.due
         and counting.distance(count.start, count.due, rule.period.direction) >= 0
       :flagged(flag) => is_true_flag(facts, rule, earlier, flag)
+      :extended(_) => false
     }
 }
 

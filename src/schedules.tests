@@ -1,16 +1,21 @@
 import ./samples { date, motion_facts }
 
-// Returns each deadline's date or flag.
-fn outcomes(facts: Facts) -> List<Text> {
-  work_out(facts).deadlines.map(deadline => match deadline.outcome {
+fn date_or_flag(outcome: Outcome) -> Text {
+  match outcome {
     :due(count) => "{time.Date.from_day_number(count.due)}"
     :flagged(flag) => "{flag.name}"
-  })
+    :extended(it) => "{time.Date.from_day_number(it.due)} by {it.authority}"
+  }
+}
+
+fn outcomes(facts: Facts) -> List<Text> {
+  work_out(facts).deadlines.map(deadline => date_or_flag(deadline.outcome))
 }
 
 fn owing(facts: Facts, owed_by: OwedBy) -> Text {
   rule = Rule { ..samples.motion_rules()[0], owed_by }
-  apply_rule(facts, rule, []).parties.join(" ")
+  [deadline] = work_out(Facts { ..facts, rules: [rule] }).deadlines else panic("it has one entry")
+  deadline.parties.join(" ")
 }
 
 test "chains run forward from the notice and backward from the hearing" {
@@ -69,4 +74,79 @@ test "if nobody filed it, a rule for the filer or its opponents is flagged for e
   facts.notice.by = none
   expect outcomes(facts).all(outcome => outcome == "no_filer")
   expect owing(facts, each(OwedBy.filer, OwedBy.opponents)) == "acme bolt cole"
+}
+
+// ## Records
+
+fn extend(edit facts: Facts, deadline: Name, party: Name, due: Str, authority: Text = "order") {
+  facts.records.get_or_insert((deadline, party), Record {}).extension = Extension {
+    due: samples.day(due),
+    authority,
+  }
+}
+
+// Returns one rule's entries.
+fn entries(facts: Facts, name: Name) -> List<Text> {
+  work_out(facts).deadlines
+    .filter(it => it.rule.name == name)
+    .map(it => "{it.parties.join(" ")}: {date_or_flag(it.outcome)}")
+}
+
+// Everyone owes the reply, and only bolt and cole the response that it counts from.
+fn facts_with_a_shared_reply() -> Facts {
+  var rules = samples.motion_rules()
+  rules[1].owed_by = :everyone
+  Facts { ..motion_facts(), rules }
+}
+
+test "a party continues from its own day, and one that doesn't owe it from the earliest" {
+  var facts = facts_with_a_shared_reply()
+  extend(edit facts, "response", "bolt", "2027-02-01")
+  expect entries(facts, "response") == ["bolt: 2027-02-01 by order", "cole: 2027-01-22"]
+  expect entries(facts, "reply") == ["acme cole: 2027-01-29", "bolt: 2027-02-08"]
+
+  extend(edit facts, "response", "cole", "2027-02-02")
+  expect entries(facts, "reply") == ["acme bolt: 2027-02-08", "cole: 2027-02-09"]
+}
+
+test "an extension never rolls, and needs no calendar, hearing or filer" {
+  var facts = Facts { ..motion_facts(), calendar: none, hearing_date: none }
+  facts.notice.by = none
+  extend(edit facts, "exhibits", "bolt", "2027-01-09")
+  expect entries(facts, "exhibits") == ["acme cole: no_filer", "bolt: 2027-01-09 by order"]
+}
+
+test "there's no earliest day while one of those who owe it has none" {
+  var facts = facts_with_a_shared_reply()
+  facts.notice.date = date("2026-12-01")
+  extend(edit facts, "response", "bolt", "2027-02-01")
+  expect entries(facts, "reply") == ["acme cole: depends_on_flagged", "bolt: 2027-02-08"]
+}
+
+test "parties share an entry just if it would read the same for them" {
+  var facts = facts_with_a_shared_reply()
+  extend(edit facts, "response", "bolt", "2028-02-01")
+  extend(edit facts, "response", "cole", "2028-02-01")
+  expect entries(facts, "response") == ["bolt cole: 2028-02-01 by order"]
+
+  extend(edit facts, "response", "cole", each("2028-02-01", "2028-02-02"), "stipulation")
+  expect entries(facts, "response").size == 2
+  expect entries(facts, "reply") == ["acme bolt cole: outside_calendar"]
+}
+
+test "entries are ordered by their first parties, and list them in the notice's order" {
+  var facts = motion_facts()
+  facts.parties["dale"] = :defendant
+  facts.notice.against = ["dale", "cole", "bolt"]
+  extend(edit facts, "response", "cole", "2027-02-01")
+  expect entries(facts, "response") == ["cole: 2027-02-01 by order", "dale bolt: 2027-01-22"]
+}
+
+test "a deadline that nobody owes keeps its entry, and a chain continues from its count" {
+  var facts = motion_facts()
+  facts.parties["bolt"] = :plaintiff
+  facts.parties["cole"] = :plaintiff
+  extend(edit facts, "response", "bolt", "2027-02-01")
+  expect entries(facts, "response") == [": 2027-01-22"]
+  expect entries(facts, "reply") == ["acme: 2027-01-29"]
 }
