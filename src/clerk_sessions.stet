@@ -3,6 +3,8 @@ import server/listener
 import ./cases { Case }
 import ./clerks
 import ./docket
+import ./names { Name }
+import ./records { Amendment, Extension }
 import ./replies { Done, Reply }
 import ./reports
 import ./requests { ClerkRequest }
@@ -47,9 +49,21 @@ fn answer(line: [u8]) -> Reply {
     :publish(notice) =>
       return Reply.of_schedule(change(state => docket.publish(edit state, notice)))
     :withdraw(it) => change(state => docket.withdraw(edit state, it.case, it.id))
+    :extend(it) => {
+      extension = Extension { due: it.due.day_number(), authority: it.authority }
+      amend(it.case, it.id, Amendment {
+        deadline: it.deadline,
+        party: it.party,
+        part: :extension(extension),
+      })
+    }
     :show(it) => return Reply.of_schedule(read(state => state.current_schedule(it.case, it.id)))
     :flagged(it) => return :flagged(read(state => reports.flagged(state, it.after)))
   }
 
   :ok(Done {})
+}
+
+fn amend(case: Name, id: Name, amendment: Amendment) {
+  change(state => docket.amend(edit state, case, id, amendment))
 }

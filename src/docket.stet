@@ -4,6 +4,7 @@ import ./freshness { is_in_order }
 import ./inputs { Cause }
 import ./names { Name }
 import ./notices { Notice }
+import ./records { Amendment }
 import ./refusals { Refusal }
 import ./revisions
 import ./schedules { Facts, Schedule }
@@ -94,6 +95,30 @@ pub fn withdraw(edit state: State, case: Name, id: Name) {
   _ = revise(edit state, case, id, Schedule { status: :withdrawn, deadlines: [] }, :withdrawal)
 }
 
+// Changes one party's record for one deadline, and revises what follows from it.
+pub fn amend(edit state: State, case: Name, id: Name, amendment: Amendment) {
+  is_withdrawn = state.entry(case, id).inputs.is_empty()
+  facts = facts_about(state, state.notice(case, id))
+  Amendment { deadline, party, .. } = amendment
+  if is_withdrawn or not schedules.lists(facts, deadline, party) {
+    fail Refusal { code: :not_found, message: "that notice has no deadline {deadline} for {party}" }
+  }
+
+  if amendment.day() < facts.notice.date.day_number() {
+    fail Refusal {
+      code: :bad_request,
+      message: "that's before the notice's date, {facts.notice.date}",
+    }
+  }
+
+  amended = records.amended(facts.records, amendment)
+  if amended == facts.records { return }
+  records.check_quota(amended)
+
+  state.records.put((case, id), amended)
+  _ = recount(edit state, case, id, amendment.cause())
+}
+
 // Works a notice's schedule out again. Returns a rough measure of the work that it took.
 pub fn recount(edit state: State, case: Name, id: Name, cause: Cause) -> Int {
   claim changes_only(old state, state, (case, id))
@@ -174,6 +199,7 @@ fn facts_about(state: State, notice: Notice) -> Facts {
     } else {
       none
     },
+    records: state.records.get((notice.case, notice.id)) else Map(),
   }
 }
 

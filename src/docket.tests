@@ -1,5 +1,6 @@
 import ./cases { Case }
-import ./samples { motion, supplied_state }
+import ./records { Extension }
+import ./samples { day, motion, supplied_state }
 
 test "a repeated notice is kept once, and its id can't be used for another" {
   var state = supplied_state()
@@ -27,4 +28,41 @@ test "another court's rules are never borrowed" {
   var state = supplied_state()
   state.cases.put("ap-1", Case { ..samples.case(), court: "appeals" })
   expect publish(edit state, Notice { ..motion(), case: "ap-1" }).status == :missing_rule
+}
+
+fn extension(deadline: Name, party: Name, due: Str) -> Amendment {
+  Amendment { deadline, party, part: :extension(Extension { due: day(due), authority: "Order" }) }
+}
+
+// The motion has 101 opponents, and the first 100 have an extension of their response.
+fn state_at_the_quota() -> State {
+  var state = supplied_state(), case = samples.case(), rules = samples.motion_rules()
+  for i in 0..=100 { case.parties["{i}"] = :defendant }
+  rules[1].owed_by = :everyone
+  state.cases.put("cv-1", case)
+  state.rule_sets.put(("district", "motion"), rules)
+  _ = publish(edit state, motion())
+  for i in 0..100 {
+    amend(edit state, "cv-1", "12", extension("response", "{i}", "2027-02-01"))
+  }
+
+  state
+}
+
+test "a notice has records for 100 parties at most, which is the last thing checked" {
+  var state = state_at_the_quota()
+  for (amendment, code) in [
+    (extension("exhibits", "100", "2027-01-07"), "not_found"),
+    (extension("response", "100", "2027-01-07"), "bad_request"),
+    (extension("response", "100", "2027-01-08"), "over_quota"),
+  ] {
+    expect amend(edit state, "cv-1", "12", amendment) fails Refusal(it) and it.code.name == code
+  }
+
+  for name in ["response", "reply"] {
+    amend(edit state, "cv-1", "12", extension(name, "0", "2027-01-08"))
+  }
+
+  _ = publish(edit state, Notice { ..motion(), id: "13" })
+  amend(edit state, "cv-1", "13", extension("response", "100", "2027-02-01"))
 }

@@ -76,6 +76,7 @@ pub spec fn supplied(state: State, notice: Notice, case: Case) -> Facts {
       some(name) => state.hearings.row((notice.case, name))?.date
       none => none
     },
+    records: state.records.row((notice.case, notice.id)) else Map(),
   }
 }
 

@@ -6,6 +6,7 @@ import server/scenarios {
   checkpoint, close, move_clock, power_loss, set_disk_fault, send_sigterm, start, wait, write_bytes,
 }
 import ./messages { Change, Message }
+import ./replies { Reply }
 import ./samples
 import ./schedules { Flag }
 
@@ -29,7 +30,7 @@ fn tokens_of(names: [Str]) -> Text { names.map(name => "{name}:{token_of(name)}"
 // Starts the broker, with a clerk signed in on the connection "clerk".
 fn with_server(scenario: fn()) {
   clerks = "CLERK_TOKENS={tokens_of(["clerk", "deputy"])}"
-  teams = "TEAM_TOKENS={tokens_of(["red", "blue", "green"])}"
+  teams = "TEAM_TOKENS={tokens_of(["red", "blue", "green", "gold"])}"
   scenarios.run(main, settings: ["--listen", "127.0.0.1:8090", clerks, teams], () => {
     sign_in("clerk", "clerk")
     scenario()
@@ -737,6 +738,141 @@ test "every notice of a vacated hearing is flagged, even if the power fails part
         "exhibits 2027-02-12 -> no_hearing_date, confer 2027-02-10 -> depends_on_flagged"
       )
     )
+  })
+}
+
+// ## Extensions, and deadlines that were met
+
+const summary_rules = "["
+  + `{"name":"response","cite":"Local Rule 56(b)","owed_by":"opponents","from":"hearing",`
+  + `"period":{"days":10,"unit":"court_days","direction":"before","if_closed":"earlier"}},`
+  + `{"name":"copies","cite":"Local Rule 56(c)","owed_by":"opponents",`
+  + `"from":{"deadline":"response"},`
+  + `"period":{"days":1,"unit":"court_days","direction":"after","if_closed":"later"}},`
+  + `{"name":"reply","cite":"Local Rule 56(d)","owed_by":"filer","from":{"deadline":"response"},`
+  + `"period":{"days":7,"unit":"calendar_days","direction":"after","if_closed":"later"}}`
+  + "]"
+
+const set_summary_rules =
+  `{"op":"rules","court":"district","kind":"summary","rules":` + summary_rules + "}"
+
+const open_second_case = `{"op":"case","case":"cv-2","court":"district",`
+  + `"parties":{"acme":"plaintiff","bolt":"defendant","cogs":"defendant"}}`
+
+const show_summary = `{"op":"show","case":"cv-2","id":"20"}`
+
+fn about_argument(request: Str) -> Text {
+  request.replace("cv-1", "cv-2").replace("dismissal", "argument")
+}
+
+// Leaves notice 20 with its hearing on March 4. Red follows bolt, blue follows cogs and green
+// follows acme, which filed it. Each has read its two messages.
+fn brief_the_summary() {
+  expect send("clerk", calendar_with(["2027-01-01", "2027-02-15", "2027-12-31"])) == ok_new
+  expect send("clerk", set_summary_rules) == ok_new
+  expect send("clerk", open_second_case) == ok
+  expect send("clerk", about_argument(set_hearing("2027-03-04"))) == ok
+  _ = send("clerk", about_argument(publish_motion).replace("12", "20").replace("motion", "summary"))
+  join("red", "cv-2", "bolt")
+  join("blue", "cv-2", "cogs")
+  join("green", "cv-2", "acme")
+}
+
+fn record_request(op: Str, deadline: Str, party: Str, fields: [(Str, Str)]) -> Text {
+  var request = json.object().put("op", op).put("case", "cv-2").put("id", "20")
+  request = request.put("deadline", deadline).put("party", party)
+  for (name, value) in fields { request = request.put(name, value) }
+  request.finish()
+}
+
+fn extend(deadline: Str, party: Str, due: Str, authority: Str) -> Text {
+  record_request("extend", deadline, party, [("due", due), ("authority", authority)])
+}
+
+const extend_for_bolt = `{"op":"extend","case":"cv-2","id":"20","deadline":"response",`
+  + `"party":"bolt","due":"2027-02-26","authority":"Order, ECF 23"}`
+
+const red_hears_of_the_extension: List<Text> = [
+  "3. extension revised 20, active: response 2027-02-18 -> 2027-02-26, "
+    + "copies 2027-02-19 -> 2027-03-01",
+]
+
+// Returns the entries that `show` gives for notice 20.
+fn entries() -> List<Text> {
+  :schedule(schedule) =
+    json.decode_strict<Reply>(send("clerk", show_summary)) else panic("it wasn't shown")
+  schedule.deadlines.map(it => "{it.name} {it.parties.join("+")} {due_or_flag(it.due, it.flag)}")
+}
+
+fn expect_silence(teams: [Str]) {
+  for team in teams { expect receive(team).is_empty() }
+}
+
+test "an extension moves one party's deadline and its chain, and is told only to its followers" {
+  with_server(() => {
+    brief_the_summary()
+    expect entries()
+      == ["response bolt+cogs 2027-02-18", "copies bolt+cogs 2027-02-19", "reply acme 2027-02-25"]
+
+    for _ in 0..2 { expect send("clerk", extend_for_bolt) == ok }
+    [revision] = receive_lines("red") else panic("there wasn't one message")
+    expect [summary(revision)] == red_hears_of_the_extension
+    expect revision.contains(
+      `"cause":"extension","status":"active","changes":[{"name":"response",`
+        + `"was":{"due":"2027-02-18"},"now":{"name":"response","due":"2027-02-26",`
+        + `"parties":["bolt"],"rule":{"name":"response","cite":"Local Rule 56(b)",`
+        + `"owed_by":"opponents","from":"hearing","period":{"days":10,"unit":"court_days",`
+        + `"direction":"before","if_closed":"earlier"}},"authority":"Order, ECF 23"}}`
+    )
+    expect revision.contains(`"days":{"start":"2027-02-26",`)
+    expect_silence(["blue", "green"])
+    expect entries() == [
+      "response bolt 2027-02-26",
+      "response cogs 2027-02-18",
+      "copies bolt 2027-03-01",
+      "copies cogs 2027-02-19",
+      "reply acme 2027-02-25",
+    ]
+  })
+}
+
+test "a mistaken extension is refused, and changes nothing" {
+  with_server(() => {
+    brief_the_summary()
+    expect send("clerk", extend_for_bolt) == ok
+    expect receive("red") == red_hears_of_the_extension
+    before = send("clerk", show_summary)
+    for (part, mistake, code) in [
+      ("response", "respnse", "not_found"),
+      ("bolt", "acme", "not_found"),
+      ("bolt", "dale", "not_found"),
+      (`"20"`, `"21"`, "not_found"),
+      ("cv-2", "cv-3", "not_found"),
+      ("2027", "2026", "bad_request"),
+      ("Order, ECF 23", " ", "bad_request"),
+      ("Order, ECF 23", "", "bad_request"),
+      ("Order, ECF 23", "\u{a0}\u{3000}", "bad_request"),
+      (`,"authority":"Order, ECF 23"`, "", "bad_request"),
+    ] {
+      expect is_error(send("clerk", extend_for_bolt.replace(part, mistake)), code)
+    }
+
+    too_long = extend("response", "bolt", "2027-02-26", "é".repeat(500) + ".")
+    expect is_error(send("clerk", too_long), "bad_request")
+    expect is_error(send("red", extend_for_bolt), "bad_request")
+    expect send("clerk", show_summary) == before
+    expect_silence(["red", "blue", "green"])
+  })
+}
+
+test "a new authority for the same date is shown, and tells nobody" {
+  with_server(() => {
+    brief_the_summary()
+    authority = "é".repeat(500)
+    expect send("clerk", extend("response", "bolt", "2027-02-18", "Order, ECF 23")) == ok
+    expect send("clerk", extend("response", "bolt", "2027-02-18", authority)) == ok
+    expect send("clerk", show_summary).contains(authority)
+    expect_silence(["red", "blue", "green"])
   })
 }
 

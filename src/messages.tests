@@ -8,6 +8,7 @@ import ./clerks
 import ./counting { Direction, Period, Roll, Unit }
 import ./docket
 import ./explanations { ClosedDate }
+import ./records { Amendment, Extension }
 import ./recounts
 import ./refusals { Refusal }
 import ./replies { ExplainedSchedule, Reply }
@@ -26,7 +27,11 @@ type Model {
   hearings: Map<(Name, Name), time.Date> = Map(),
   notices: List<Notice> = [],
   withdrawn: Set<(Name, Name)> = Set(),
+  extensions: Map<Duty, (time.Date, Text)> = Map(),
 }
+
+// A case, a notice's id, a deadline's name and a party.
+type Duty = (Name, Name, Name, Name)
 
 // By a notice's id and a deadline's name, its date or flag. Under the name "" is its status.
 // Under the id "" are the hearings.
@@ -73,13 +78,56 @@ fn Model.deadlines(self, notice: Notice) -> List<Explanation> {
   var deadlines = List<Explanation>()
   if @status(notice) is not :active { return deadlines }
   for rule in @rules_for(notice) else [] {
-    parties = @parties(notice.case).filter(party => @owes(notice, rule, party) != false)
-    var deadline = Explanation { name: rule.name, parties, rule }
-    @fill_in(edit deadline, notice, deadlines) catch flag { deadline.flag = flag }
-    deadlines.push(deadline)
+    var groups = List<Explanation>()
+    for party in @listed(notice, rule) {
+      entry = @due(notice, rule, party)
+      if not groups.any(group => is_alike(group, entry)) { groups.push(entry) }
+      for edit group in groups {
+        if is_alike(group, entry) { group.parties.push(party) }
+      }
+    }
+
+    if groups.is_empty() { groups.push(@due(notice, rule, nobody)) }
+    deadlines += groups.sorted_by(group => group.parties.first() else nobody)
   }
 
   deadlines
+}
+
+const nobody: Name = "a stranger"
+
+fn is_alike(group: Explanation, entry: Explanation) -> Bool {
+  Explanation { ..group, parties: [] } == entry
+}
+
+fn Model.listed(self, notice: Notice, rule: Rule) -> List<Name> {
+  @parties(notice.case).filter(party => @owes(notice, rule, party) != false)
+}
+
+// Works out one party's due date from scratch, as an entry that lists no parties.
+fn Model.due(self, notice: Notice, rule: Rule, party: Name) -> Explanation {
+  var entry = Explanation { name: rule.name, parties: [], rule }
+  if @extensions.get((notice.case, notice.id, rule.name, party)) is some((due, authority)) {
+    entry.due = due
+    entry.authority = authority
+  } else {
+    @fill_in(edit entry, notice, party) catch flag { entry.flag = flag }
+  }
+
+  entry
+}
+
+fn Model.chained(self, notice: Notice, name: Name, party: Name) -> time.Date {
+  rules = @rules_for(notice) else []
+  earlier = rules.first_where(it => it.name == name) else panic("it's listed")
+  var sources = @listed(notice, earlier), days = List<time.Date>()
+  if sources.has(party) { sources = [party] }
+  if sources.is_empty() { sources = [nobody] }
+  for source in sources {
+    days.push(@due(notice, earlier, source).due else fail Flag.depends_on_flagged)
+  }
+
+  days.sorted()[0]
 }
 
 fn Model.owes(self, notice: Notice, rule: Rule, party: Name) -> Bool? {
@@ -95,14 +143,13 @@ fn Model.owes(self, notice: Notice, rule: Rule, party: Name) -> Bool? {
   }
 }
 
-fn Model.fill_in(self, edit deadline: Explanation, notice: Notice, earlier: [Explanation]) {
+fn Model.fill_in(self, edit deadline: Explanation, notice: Notice, party: Name) {
   if @owes(notice, deadline.rule, "acme") is none { fail Flag.no_filer }
   start = match deadline.rule.from {
     :notice => notice.date
     :hearing => @hearings.get((notice.case, notice.hearing else fail Flag.no_hearing_date))
       else fail Flag.no_hearing_date
-    :deadline(name) =>
-      earlier.first_where(it => it.name == name)?.due else fail Flag.depends_on_flagged
+    :deadline(name) => @chained(notice, name, party)
   }
 
   calendar = @calendars.get(court_of(notice.case)) else fail Flag.no_calendar
@@ -149,6 +196,7 @@ const case_names: List<Name> = ["cv-1", "cv-10", "cv-2"]
 const party_names: List<Name> = ["acme", "acme 2", "bolt", "cole"]
 const team_names: List<Text> = ["red", "reds"]
 const kinds: List<Name> = ["motion", "order"]
+const rule_names: List<Name> = ["a", "b", "c", "d"]
 const hearing_names: List<Name> = ["trial", "dismissal"]
 
 fn court_of(case: Name) -> Name {
@@ -182,7 +230,7 @@ fn some_calendar(edit rng: random.Rng) -> Calendar {
 
 fn some_rules(edit rng: random.Rng) -> RuleSet {
   var rules = List<Rule>(), anchors: List<Anchor> = [:notice, :hearing]
-  var names: List<Name> = ["a", "b", "c", "d"]
+  var names = copy rule_names
   rng.shuffle(edit names)
   for name in names[..rng.below(5)] {
     period = Period {
@@ -242,6 +290,7 @@ type Work =
   | publish
   | repeat
   | withdraw
+  | extend
   | follow
   | unfollow
 
@@ -270,6 +319,7 @@ fn World.work(edit self, work: Work) {
       @model.withdrawn.add((case, notice.id))
       docket.withdraw(edit @state, case, notice.id)
     }
+    :extend => for _ in 0..4 { @amend() }
     :follow => {
       party = pick(edit @rng, @model.parties(case))
       edit reader = @readers[@rng.below(team_names.size)]
@@ -314,6 +364,34 @@ fn World.work_between_batches(edit self) {
 fn World.publish(edit self, notice: Notice) {
   @model.notices.push(notice)
   _ = docket.publish(edit @state, notice)
+}
+
+// It may name a deadline that the party doesn't have, or a day that's too early.
+fn World.amend(edit self) {
+  if @model.notices.is_empty() { return }
+  notice = pick(edit @rng, @model.notices)
+  Notice { case, id, .. } = notice
+  (deadline, party) = (pick(edit @rng, rule_names), pick(edit @rng, @model.parties(case)))
+
+  // There are few days and authorities, so that parties often have the same.
+  date = days_later(notice.date, pick(edit @rng, [-1, 0, 3, 3, 4, 30]))
+  authority = "Order {@rng.below(2)}"
+  amendment = Amendment {
+    deadline,
+    party,
+    part: :extension(Extension { due: date.day_number(), authority }),
+  }
+
+  if not @model.deadlines_of(notice, party).any(it => it.name == deadline) {
+    expect docket.amend(edit @state, case, id, amendment) fails Refusal { code: :not_found, .. }
+  } else if date < notice.date {
+    expect docket.amend(edit @state, case, id, amendment) fails Refusal { code: :bad_request, .. }
+  } else {
+    docket.amend(edit @state, case, id, amendment)
+    @model.extensions[(case, id, deadline, party)] = (date, authority)
+  }
+
+  @let_teams_read()
 }
 
 // To the model, it's as if the hearing had never been set.

@@ -1,7 +1,11 @@
 // What clerks have recorded about one party's deadline, which no count can tell.
 import unicode
 import ./calendars { Day }
+import ./inputs { Cause }
 import ./names { Name }
+import ./refusals { Refusal }
+
+const max_parties_with_records = 100
 
 // It names the order or the stipulation that set a date.
 pub type Authority = Text
@@ -17,4 +21,37 @@ pub type Records = Map<(Name, Name), Record>
 
 pub fn find(records: Records, deadline: Name, party: Name) -> Record {
   records.get((deadline, party)) else Record {}
+}
+
+// A clerk's change to one of them.
+pub data Amendment { deadline: Name, party: Name, part: Part }
+pub type Part = extension(Extension)
+
+pub fn Amendment.cause(self) -> Cause {
+  match @part {
+    :extension(_) => :extension
+  }
+}
+
+pub fn Amendment.day(self) -> Day {
+  match @part {
+    :extension(extension) => extension.due
+  }
+}
+
+pub fn amended(take records: Records, amendment: Amendment) -> Records {
+  Amendment { deadline, party, part } = amendment
+  var record = find(records, deadline, party)
+  match part {
+    :extension(extension) => record.extension = extension
+  }
+
+  records[(deadline, party)] = record
+  records
+}
+
+pub fn check_quota(records: Records) {
+  if Set.of(records.map((key, _) => key.1)).size > max_parties_with_records {
+    fail Refusal { code: :over_quota, message: "a notice can have records for 100 parties at most" }
+  }
 }

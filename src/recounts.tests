@@ -214,13 +214,13 @@ fn start_recount(edit state: State, case: Text, cause: Cause) -> InputKey {
       clerks.set_hearing(edit state, case, "dismissal", none, date("2027-02-18"))
       Input.hearing(case, "dismissal").key()
     }
-    :withdrawal => panic("a withdrawal starts no recount")
+    :withdrawal | :extension => panic("that starts no recount")
   }
 }
 
 test "every recount that can finish does, whichever other one can't" {
   set_time_limit(120s)
-  causes = Cause.all.filter(cause => cause is not :withdrawal)
+  causes = Cause.all.filter(cause => cause is not :withdrawal | :extension)
   (damaged, healthy) = each(("east", "west"), ("west", "east"))
   stuck_on = each(causes)
 

@@ -6,6 +6,7 @@ import ./calendars { Calendar }
 import ./cases { Parties }
 import ./names { Name }
 import ./notices { Notice }
+import ./records { Authority }
 import ./refusals { Refusal }
 import ./rulebook { RuleSet }
 
@@ -23,6 +24,7 @@ pub type ClerkRequest =
   | withdraw(NoticeId)
   | hearing(SetHearing)
   | vacate(VacateHearing)
+  | extend(Extend)
   | show(NoticeId)
   | flagged(ListFlagged)
 
@@ -33,6 +35,16 @@ pub data SetRules { court: Name, kind: Name, rules: RuleSet }
 pub data SetCase { case: Name, court: Name, parties: Parties }
 pub data SetHearing { case: Name, hearing: Name, was: time.Date?, date: time.Date }
 pub data VacateHearing { case: Name, hearing: Name, was: time.Date }
+
+pub data Extend {
+  case: Name,
+  id: Name,
+  deadline: Name,
+  party: Name,
+  due: time.Date,
+  authority: Authority,
+}
+
 pub data NoticeId { case: Name, id: Name }
 pub data ListFlagged { after: (Name, Name)? }
 

@@ -86,6 +86,13 @@ pub fn work_out(facts: Facts) -> Schedule {
   Schedule { status: :active, deadlines }
 }
 
+// Returns whether the schedule that these facts give has that deadline for that party.
+pub fn lists(facts: Facts, deadline: Name, party: Name) -> Bool {
+  rules = facts.rules else return false
+  rule = rules.first_where(it => it.name == deadline) else return false
+  (parties_owing(facts, rule.owed_by) else facts.parties.keys()).has(party)
+}
+
 fn apply_rule(facts: Facts, rule: Rule, starts: Starts) -> (List<Deadline>, Link) {
   // If there's no telling who owes it, everyone gets the flag.
   owing = parties_owing(facts, rule.owed_by)

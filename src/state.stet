@@ -9,6 +9,7 @@ import ./freshness { is_in_order }
 import ./inputs { Cause, Input, InputKey }
 import ./names { Name }
 import ./notices { Notice }
+import ./records { Records }
 import ./recounts
 import ./refusals { Refusal }
 import ./rulebook { RuleSet }
@@ -84,6 +85,9 @@ pub type State {
   pub notices: store.Table<NoticeKey, Notice, store.OnDisk> = store.Table(),
   pub schedules: store.Table<(Name, Name, Int), Schedule, store.OnDisk> = store.Table(),
   pub inboxes: store.Table<(Text, Int), Delivery, store.OnDisk> = store.Table(),  // by team and seq
+
+  // These can be large, and are only read to work a schedule out.
+  pub records: store.Table<NoticeKey, Records, store.OnDisk> = store.Table(),
 }
 
 pub State is store.Tables
