@@ -1,6 +1,7 @@
 // Finds the day that each party counts a rule from, which may be its own day for an earlier one.
 import ./calendars { Day }
 import ./names { Name }
+import ./records
 import ./rulebook { Anchor }
 import ./schedules { Facts }
 
@@ -21,10 +22,14 @@ pub fn starts(facts: Facts, anchor: Anchor, earlier: [Link]) -> Starts {
   match anchor {
     :notice => Starts { others: facts.notice.date.day_number() }
     :hearing => Starts { others: facts.hearing_date?.day_number() }
-    :deadline(name) => {
+    :deadline(name) | :met(name) => {
       link = earlier.first_where(it => it.name == name)
         else panic("a rule set's chains only lead to earlier rules")
-      own = link.dues
+      own = Map.of(link.dues.keys(), party => {
+        met = records.find(facts.records, name, party).met
+        (party, if anchor is :met(_) and met is not none { met } else { link.dues[party] })
+      })
+
       Starts { own, others: if own.is_empty() { link.unowed } else { earliest(own.values()) } }
     }
   }

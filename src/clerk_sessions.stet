@@ -4,7 +4,7 @@ import ./cases { Case }
 import ./clerks
 import ./docket
 import ./names { Name }
-import ./records { Amendment, Extension }
+import ./records { Amendment, Extension, Part }
 import ./replies { Done, Reply }
 import ./reports
 import ./requests { ClerkRequest }
@@ -51,12 +51,9 @@ fn answer(line: [u8]) -> Reply {
     :withdraw(it) => change(state => docket.withdraw(edit state, it.case, it.id))
     :extend(it) => {
       extension = Extension { due: it.due.day_number(), authority: it.authority }
-      amend(it.case, it.id, Amendment {
-        deadline: it.deadline,
-        party: it.party,
-        part: :extension(extension),
-      })
+      amend(it.case, it.id, it.deadline, it.party, :extension(extension))
     }
+    :met(it) => amend(it.case, it.id, it.deadline, it.party, :met(it.date.day_number()))
     :show(it) => return Reply.of_schedule(read(state => state.current_schedule(it.case, it.id)))
     :flagged(it) => return :flagged(read(state => reports.flagged(state, it.after)))
   }
@@ -64,6 +61,7 @@ fn answer(line: [u8]) -> Reply {
   :ok(Done {})
 }
 
-fn amend(case: Name, id: Name, amendment: Amendment) {
+fn amend(case: Name, id: Name, deadline: Name, party: Name, part: Part) {
+  amendment = Amendment { deadline, party, part }
   change(state => docket.amend(edit state, case, id, amendment))
 }

@@ -7,10 +7,11 @@ import ./records { Authority }
 import ./rulebook { Rule }
 import ./schedules { Deadline, Flag }
 
-// It has `due` with either `days` or `authority`, or else just `flag`.
+// It has `due` with either `days` or `authority`, or else just `met` or just `flag`.
 pub data Explanation {
   name: Name,
   due: time.Date? = none,
+  met: time.Date? = none,
   flag: Flag? = none,
   parties: List<Name>,
   rule: Rule,
@@ -47,6 +48,7 @@ pub fn explain(deadline: Deadline) -> Explanation {
       rule,
       authority: it.authority,
     }
+    :met(day) => Explanation { name: rule.name, met: date_of(day), parties, rule }
   }
 }
 
@@ -71,25 +73,24 @@ fn date_of(day: Day) -> time.Date {
 
 // ## What a right explanation is
 
-// It has the deadline's rule and parties, and either its flag or its date. A date has all of its
-// days, or else its authority.
+// It has the deadline's rule and parties, and just one of its flag, its due date and the day that
+// it was met. A due date has all of its days, or else its authority.
 pub spec fn explains(it: Explanation, deadline: Deadline) -> Bool {
-  it.name == deadline.rule.name
-    and it.rule == deadline.rule
-    and it.parties == deadline.parties
-    and match deadline.outcome {
-      :due(count) => it.flag is none
-        and it.due is some(due)
-        and due.day_number() == count.due
+  Deadline { rule, parties, outcome } = deadline
+  it.name == rule.name
+    and it.rule == rule
+    and it.parties == parties
+    and (it.flag == if outcome is :flagged(flag) { some(flag) } else { none })
+    and (it.met?.day_number() == if outcome is :met(day) { some(day) } else { none })
+    and match outcome {
+      :due(count) => it.due?.day_number() == count.due
         and it.days is some(days)
         and lists_each_day(days, count)
         and it.authority is none
-      :flagged(flag) =>
-        it.flag == flag and it.due is none and it.days is none and it.authority is none
-      :extended(extension) => it.flag is none
-        and it.due?.day_number() == extension.due
+      :extended(extension) => it.due?.day_number() == extension.due
         and it.days is none
         and it.authority == extension.authority
+      :flagged(_) | :met(_) => it.due is none and it.days is none and it.authority is none
     }
 }
 

@@ -9,7 +9,7 @@ pub type Input =
   | hearing(case: Name, name: Name)
 
 // What prompted a revision.
-pub type Cause = calendar | rules | parties | hearing | withdrawal | extension
+pub type Cause = calendar | rules | parties | hearing | withdrawal | extension | met
 
 pub type InputKey = (Text, Text, Text)
 

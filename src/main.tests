@@ -3,8 +3,10 @@ import json
 import tasks
 import time
 import server/scenarios {
-  checkpoint, close, move_clock, power_loss, set_disk_fault, send_sigterm, start, wait, write_bytes,
+  checkpoint, close, kill, move_clock, power_loss, set_disk_fault, send_sigterm, start, wait,
+  write_bytes,
 }
+import ./explanations { Explanation }
 import ./messages { Change, Message }
 import ./replies { Reply }
 import ./samples
@@ -184,8 +186,7 @@ fn receive(team: Str) -> List<Text> { receive_lines(team).map(line => summary(li
 fn summary(line: Str) -> Text {
   match json.decode_strict<Message>(line) {
     :notice(it) => {
-      deadlines =
-        it.deadlines.map(deadline => "{deadline.name} {due_or_flag(deadline.due, deadline.flag)}")
+      deadlines = it.deadlines.map(deadline => "{deadline.name} {standing(deadline)}")
       "{it.seq}. notice {it.notice.id}, {it.status.name}: {deadlines.join(", ")}"
     }
     :revision(it) => {
@@ -198,7 +199,17 @@ fn summary(line: Str) -> Text {
 }
 
 fn change_summary(it: Change) -> Text {
-  "{it.name} {due_or_flag(it.was?.due, it.was?.flag)} -> {due_or_flag(it.now?.due, it.now?.flag)}"
+  was = if it.was?.met is some(date) {
+    "met {date}"
+  } else {
+    due_or_flag(it.was?.due, it.was?.flag)
+  }
+
+  "{it.name} {was} -> {it.now.map(now => standing(now)) else "none"}"
+}
+
+fn standing(it: Explanation) -> Text {
+  if it.met is some(date) { "met {date}" } else { due_or_flag(it.due, it.flag) }
 }
 
 fn due_or_flag(due: time.Date?, flag: Flag?) -> Text {
@@ -749,7 +760,7 @@ const summary_rules = "["
   + `{"name":"copies","cite":"Local Rule 56(c)","owed_by":"opponents",`
   + `"from":{"deadline":"response"},`
   + `"period":{"days":1,"unit":"court_days","direction":"after","if_closed":"later"}},`
-  + `{"name":"reply","cite":"Local Rule 56(d)","owed_by":"filer","from":{"deadline":"response"},`
+  + `{"name":"reply","cite":"Local Rule 56(d)","owed_by":"filer","from":{"met":"response"},`
   + `"period":{"days":7,"unit":"calendar_days","direction":"after","if_closed":"later"}}`
   + "]"
 
@@ -789,6 +800,10 @@ fn extend(deadline: Str, party: Str, due: Str, authority: Str) -> Text {
   record_request("extend", deadline, party, [("due", due), ("authority", authority)])
 }
 
+fn met(deadline: Str, party: Str, date: Str) -> Text {
+  record_request("met", deadline, party, [("date", date)])
+}
+
 const extend_for_bolt = `{"op":"extend","case":"cv-2","id":"20","deadline":"response",`
   + `"party":"bolt","due":"2027-02-26","authority":"Order, ECF 23"}`
 
@@ -801,7 +816,7 @@ const red_hears_of_the_extension: List<Text> = [
 fn entries() -> List<Text> {
   :schedule(schedule) =
     json.decode_strict<Reply>(send("clerk", show_summary)) else panic("it wasn't shown")
-  schedule.deadlines.map(it => "{it.name} {it.parties.join("+")} {due_or_flag(it.due, it.flag)}")
+  schedule.deadlines.map(it => "{it.name} {it.parties.join("+")} {standing(it)}")
 }
 
 fn expect_silence(teams: [Str]) {
@@ -836,7 +851,7 @@ test "an extension moves one party's deadline and its chain, and is told only to
   })
 }
 
-test "a mistaken extension is refused, and changes nothing" {
+test "a mistaken record is refused, and changes nothing" {
   with_server(() => {
     brief_the_summary()
     expect send("clerk", extend_for_bolt) == ok
@@ -860,6 +875,13 @@ test "a mistaken extension is refused, and changes nothing" {
     too_long = extend("response", "bolt", "2027-02-26", "é".repeat(500) + ".")
     expect is_error(send("clerk", too_long), "bad_request")
     expect is_error(send("red", extend_for_bolt), "bad_request")
+    expect is_error(send("clerk", met("response", "cogs", "2027-01-07")), "bad_request")
+    expect is_error(send("clerk", met("response", "acme", "2027-01-07")), "not_found")
+    expect is_error(send("blue", met("response", "cogs", "2027-02-08")), "bad_request")
+
+    rules = json.decode<List<json.RawJson>>(summary_rules)
+    reversed = set_summary_rules.replace(summary_rules, json.encode([rules[2], rules[0], rules[1]]))
+    expect is_error(send("clerk", reversed), "bad_request")
     expect send("clerk", show_summary) == before
     expect_silence(["red", "blue", "green"])
   })
@@ -874,6 +896,73 @@ test "a new authority for the same date is shown, and tells nobody" {
     expect send("clerk", show_summary).contains(authority)
     expect_silence(["red", "blue", "green"])
   })
+}
+
+// Each of these goes on from the one before, and leaves no message unread.
+fn extend_one_response_and_meet_the_other() {
+  brief_the_summary()
+  expect send("clerk", extend_for_bolt) == ok
+  expect receive("red") == red_hears_of_the_extension
+
+  for _ in 0..2 {
+    expect send("clerk", met("response", "cogs", "2027-02-08")) == ok
+  }
+
+  [to_blue] = receive_lines("blue") else panic("there wasn't one message")
+  expect summary(to_blue) == "3. met revised 20, active: response 2027-02-18 -> met 2027-02-08"
+  expect to_blue.contains(`"now":{"name":"response","met":"2027-02-08","parties":["cogs"],"rule":`)
+  expect to_blue.ends_with(`"if_closed":"earlier"}}}}]}`)
+
+  [to_green] = receive_lines("green") else panic("there wasn't one message")
+  expect summary(to_green) == "3. met revised 20, active: reply 2027-02-25 -> 2027-02-16"
+  expect to_green.contains(`"days":{"start":"2027-02-08",`)
+  expect to_green.contains(`"rolled_past":[{"date":"2027-02-15",`)
+  expect_silence(["red"])
+}
+
+fn move_and_vacate_the_argument() {
+  extend_one_response_and_meet_the_other()
+  expect send("clerk", about_argument(move_hearing("2027-03-04", "2027-03-11"))) == ok
+  moved: Text = "4. argument 2027-03-04 -> 2027-03-11"
+  for team in ["red", "green"] { expect receive(team) == [moved] }
+  expect receive("blue")
+    == [moved, "5. hearing revised 20, active: copies 2027-02-19 -> 2027-02-26"]
+
+  expect send("clerk", about_argument(vacate("2027-03-11"))) == ok
+  for team in ["red", "green"] { expect receive(team) == ["5. argument 2027-03-11 -> none"] }
+  expect receive("blue") == [
+    "6. argument 2027-03-11 -> none",
+    "7. hearing revised 20, active: copies 2027-02-26 -> depends_on_flagged",
+  ]
+  expect is_listed_as_flagged(`[["cv-2","20"]]`)
+
+  expect send("clerk", met("copies", "cogs", "2027-02-09")) == ok
+  expect receive("blue")
+    == ["8. met revised 20, active: copies depends_on_flagged -> met 2027-02-09"]
+  expect is_listed_as_flagged("[]")
+
+  kill()
+  start([])
+  for name in ["clerk", "red", "blue", "green"] { close(name) }
+  sign_in("clerk", "clerk")
+  for (team, seq) in [("red", 5), ("blue", 8), ("green", 5)] {
+    sign_in("team", team)
+    expect listen(team, seq).is_empty()
+  }
+
+  sign_in("team", "gold")
+  expect send("gold", follow_request("cv-2", "bolt")) == ok
+  [_, notice] = send("gold", `{"op":"listen","after":0}`).lines() else panic("it gets one message")
+  expect summary(notice) == "1. notice 20, active: response 2027-02-26, copies 2027-03-01"
+  expect notice.contains(`"authority":"Order, ECF 23"`)
+}
+
+test "a reply counts from the day that the first response was filed" {
+  with_server(() => extend_one_response_and_meet_the_other())
+}
+
+test "records outlast a hearing that moves or is vacated, and a crash" {
+  with_server(() => move_and_vacate_the_argument())
 }
 
 // ## Looking things up

@@ -36,7 +36,7 @@ pub data RevisionMessage {
 
 // A deadline that's new to the party has no `was`, and one that it no longer owes has no `now`.
 pub data Change { name: Name, was: Superseded?, now: Explanation? }
-pub data Superseded { due: time.Date? = none, flag: Flag? = none }
+pub data Superseded { due: time.Date? = none, met: time.Date? = none, flag: Flag? = none }
 
 // A hearing that had no date has no `was`, and one that's vacated has no `date`.
 pub data HearingMessage {
@@ -77,6 +77,7 @@ fn changes_between(before: Schedule, after: Schedule, party: Name) -> List<Chang
     was: revisions.verdict(before, party, name).map(verdict => match verdict {
       :due(day) => Superseded { due: time.Date.from_day_number(day) }
       :flagged(flag) => Superseded { flag }
+      :met(day) => Superseded { met: time.Date.from_day_number(day) }
     }),
     now: revisions.find_deadline(after, party, name).map(it => explanations.explain(it)),
   })
@@ -149,8 +150,11 @@ spec fn lists_the_changes(
 spec fn describes_change(change: Change, before: Schedule, after: Schedule, party: Name) -> Bool {
   has_old_verdict = match revisions.verdict(before, party, change.name) {
     none => change.was is none
-    some(:due(day)) => change.was is some(was) and was.due?.day_number() == day and was.flag is none
-    some(:flagged(flag)) => change.was is some(was) and was.flag == flag and was.due is none
+    some(verdict) => change.was is some(was) and match verdict {
+      :due(day) => was.due?.day_number() == day and was.met is none and was.flag is none
+      :met(day) => was.met?.day_number() == day and was.due is none and was.flag is none
+      :flagged(flag) => was.flag == flag and was.due is none and was.met is none
+    }
   }
 
   has_old_verdict

@@ -8,7 +8,7 @@ import ./clerks
 import ./counting { Direction, Period, Roll, Unit }
 import ./docket
 import ./explanations { ClosedDate }
-import ./records { Amendment, Extension }
+import ./records { Amendment, Extension, Part }
 import ./recounts
 import ./refusals { Refusal }
 import ./replies { ExplainedSchedule, Reply }
@@ -28,6 +28,7 @@ type Model {
   notices: List<Notice> = [],
   withdrawn: Set<(Name, Name)> = Set(),
   extensions: Map<Duty, (time.Date, Text)> = Map(),
+  met: Map<Duty, time.Date> = Map(),
 }
 
 // A case, a notice's id, a deadline's name and a party.
@@ -46,7 +47,7 @@ fn Model.diary(self, case: Name, party: Name) -> Diary {
   for notice in @notices.filter(notice => notice.case == case) {
     diary[(notice.id, "")] = @status(notice).name
     for deadline in @deadlines_of(notice, party) {
-      diary[(notice.id, deadline.name)] = shown(deadline.due, deadline.flag)
+      diary[(notice.id, deadline.name)] = shown(deadline.due, deadline.met, deadline.flag)
     }
   }
 
@@ -80,7 +81,12 @@ fn Model.deadlines(self, notice: Notice) -> List<Explanation> {
   for rule in @rules_for(notice) else [] {
     var groups = List<Explanation>()
     for party in @listed(notice, rule) {
-      entry = @due(notice, rule, party)
+      entry = if @met.get((notice.case, notice.id, rule.name, party)) is some(met) {
+        Explanation { name: rule.name, met, parties: [], rule }
+      } else {
+        @due(notice, rule, party)
+      }
+
       if not groups.any(group => is_alike(group, entry)) { groups.push(entry) }
       for edit group in groups {
         if is_alike(group, entry) { group.parties.push(party) }
@@ -117,14 +123,18 @@ fn Model.due(self, notice: Notice, rule: Rule, party: Name) -> Explanation {
   entry
 }
 
-fn Model.chained(self, notice: Notice, name: Name, party: Name) -> time.Date {
+fn Model.chained(self, notice: Notice, name: Name, party: Name, is_from_met: Bool) -> time.Date {
   rules = @rules_for(notice) else []
   earlier = rules.first_where(it => it.name == name) else panic("it's listed")
   var sources = @listed(notice, earlier), days = List<time.Date>()
   if sources.has(party) { sources = [party] }
   if sources.is_empty() { sources = [nobody] }
   for source in sources {
-    days.push(@due(notice, earlier, source).due else fail Flag.depends_on_flagged)
+    if is_from_met and @met.get((notice.case, notice.id, name, source)) is some(met) {
+      days.push(met)
+    } else {
+      days.push(@due(notice, earlier, source).due else fail Flag.depends_on_flagged)
+    }
   }
 
   days.sorted()[0]
@@ -149,7 +159,8 @@ fn Model.fill_in(self, edit deadline: Explanation, notice: Notice, party: Name) 
     :notice => notice.date
     :hearing => @hearings.get((notice.case, notice.hearing else fail Flag.no_hearing_date))
       else fail Flag.no_hearing_date
-    :deadline(name) => @chained(notice, name, party)
+    :deadline(name) => @chained(notice, name, party, is_from_met: false)
+    :met(name) => @chained(notice, name, party, is_from_met: true)
   }
 
   calendar = @calendars.get(court_of(notice.case)) else fail Flag.no_calendar
@@ -249,7 +260,7 @@ fn some_rules(edit rng: random.Rng) -> RuleSet {
       period,
     })
 
-    anchors.push(:deadline(name))
+    anchors += [Anchor.deadline(name), Anchor.met(name)]
   }
 
   rules
@@ -291,6 +302,7 @@ type Work =
   | repeat
   | withdraw
   | extend
+  | meet
   | follow
   | unfollow
 
@@ -319,7 +331,7 @@ fn World.work(edit self, work: Work) {
       @model.withdrawn.add((case, notice.id))
       docket.withdraw(edit @state, case, notice.id)
     }
-    :extend => for _ in 0..4 { @amend() }
+    :extend | :meet => for _ in 0..4 { @amend(work) }
     :follow => {
       party = pick(edit @rng, @model.parties(case))
       edit reader = @readers[@rng.below(team_names.size)]
@@ -367,7 +379,7 @@ fn World.publish(edit self, notice: Notice) {
 }
 
 // It may name a deadline that the party doesn't have, or a day that's too early.
-fn World.amend(edit self) {
+fn World.amend(edit self, work: Work) {
   if @model.notices.is_empty() { return }
   notice = pick(edit @rng, @model.notices)
   Notice { case, id, .. } = notice
@@ -376,19 +388,26 @@ fn World.amend(edit self) {
   // There are few days and authorities, so that parties often have the same.
   date = days_later(notice.date, pick(edit @rng, [-1, 0, 3, 3, 4, 30]))
   authority = "Order {@rng.below(2)}"
-  amendment = Amendment {
-    deadline,
-    party,
-    part: :extension(Extension { due: date.day_number(), authority }),
+  day = date.day_number()
+  part: Part = if work is :extend {
+    :extension(Extension { due: day, authority })
+  } else {
+    :met(day)
   }
 
+  amendment = Amendment { deadline, party, part }
   if not @model.deadlines_of(notice, party).any(it => it.name == deadline) {
     expect docket.amend(edit @state, case, id, amendment) fails Refusal { code: :not_found, .. }
   } else if date < notice.date {
     expect docket.amend(edit @state, case, id, amendment) fails Refusal { code: :bad_request, .. }
   } else {
     docket.amend(edit @state, case, id, amendment)
-    @model.extensions[(case, id, deadline, party)] = (date, authority)
+    duty = (case, id, deadline, party)
+    if work is :extend {
+      @model.extensions[duty] = (date, authority)
+    } else {
+      @model.met[duty] = date
+    }
   }
 
   @let_teams_read()
@@ -433,7 +452,7 @@ fn World.check(self) {
     (status, deadlines) = (@model.status(notice), @model.deadlines(notice))
     expect Reply.of_schedule(@state.current_schedule(notice.case, notice.id))
       == :schedule(ExplainedSchedule { status, deadlines })
-    if status is :missing_rule or deadlines.any(it => it.due is none) {
+    if status is :missing_rule or deadlines.any(it => it.flag is not none) {
       flagged.push((notice.case, notice.id))
     }
   }
@@ -481,7 +500,7 @@ fn enter_notice(edit diary: Diary, news: NoticeMessage, model: Model) {
   NoticeMessage { case, notice, status, deadlines, .. } = news
   expect notice == model.notice(case, notice.id) and not diary.has((notice.id, ""))
   diary[(notice.id, "")] = status.name
-  for it in deadlines { diary[(notice.id, it.name)] = shown(it.due, it.flag) }
+  for it in deadlines { diary[(notice.id, it.name)] = shown(it.due, it.met, it.flag) }
 }
 
 fn enter_revision(edit diary: Diary, revision: RevisionMessage, model: Model) {
@@ -491,15 +510,18 @@ fn enter_revision(edit diary: Diary, revision: RevisionMessage, model: Model) {
 
   deadlines = model.deadlines_of(model.notice(case, id), party)
   for change in changes {
-    expect change.was.map(was => shown(was.due, was.flag)) == diary.get((id, change.name))
+    expect change.was.map(was => shown(was.due, was.met, was.flag)) == diary.get((id, change.name))
     expect change.now == deadlines.first_where(it => it.name == change.name)
-    expect (change.was?.due, change.was?.flag) != (change.now?.due, change.now?.flag)
+    expect (change.was?.due, change.was?.met, change.was?.flag)
+      != (change.now?.due, change.now?.met, change.now?.flag)
     _ = diary.swap_remove((id, change.name))
-    if change.now is some(now) { diary[(id, change.name)] = shown(now.due, now.flag) }
+    if change.now is some(now) { diary[(id, change.name)] = shown(now.due, now.met, now.flag) }
   }
 }
 
-fn shown(due: time.Date?, flag: Flag?) -> Text { "{due?.text() else ""}{flag?.name else ""}" }
+fn shown(due: time.Date?, met: time.Date?, flag: Flag?) -> Text {
+  "{due?.text() else ""}{met.map(date => "met {date}") else ""}{flag?.name else ""}"
+}
 
 test "each team's diary agrees with the model after every step" (seed: u64) {
   var world = World.new(seed)

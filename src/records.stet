@@ -14,7 +14,7 @@ pub type Authority = Text
 
 pub data Extension { due: Day, authority: Authority }
 
-pub data Record { extension: Extension? = none }
+pub data Record { extension: Extension? = none, met: Day? = none }
 
 // A notice's records, by a deadline's name and a party. They outlast that party's owing it.
 pub type Records = Map<(Name, Name), Record>
@@ -25,17 +25,19 @@ pub fn find(records: Records, deadline: Name, party: Name) -> Record {
 
 // A clerk's change to one of them.
 pub data Amendment { deadline: Name, party: Name, part: Part }
-pub type Part = extension(Extension)
+pub type Part = extension(Extension) | met(Day)
 
 pub fn Amendment.cause(self) -> Cause {
   match @part {
     :extension(_) => :extension
+    :met(_) => :met
   }
 }
 
 pub fn Amendment.day(self) -> Day {
   match @part {
     :extension(extension) => extension.due
+    :met(day) => day
   }
 }
 
@@ -44,6 +46,7 @@ pub fn amended(take records: Records, amendment: Amendment) -> Records {
   var record = find(records, deadline, party)
   match part {
     :extension(extension) => record.extension = extension
+    :met(day) => record.met = day
   }
 
   records[(deadline, party)] = record

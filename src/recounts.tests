@@ -118,7 +118,7 @@ test "a batch goes through a bounded number of days, however its counts end" (
   days_each = match state.current_schedule("cv-1", "0").deadlines[0].outcome {
     :due(count) => count.due - count.start
     :flagged(_) => span
-    :extended(_) => panic("nothing was extended")
+    :extended(_) | :met(_) => panic("nothing was recorded")
   }
 
   recounted = state.docket.all().values().count(entry => entry.version == 2)
@@ -214,13 +214,13 @@ fn start_recount(edit state: State, case: Text, cause: Cause) -> InputKey {
       clerks.set_hearing(edit state, case, "dismissal", none, date("2027-02-18"))
       Input.hearing(case, "dismissal").key()
     }
-    :withdrawal | :extension => panic("that starts no recount")
+    :withdrawal | :extension | :met => panic("that starts no recount")
   }
 }
 
 test "every recount that can finish does, whichever other one can't" {
   set_time_limit(120s)
-  causes = Cause.all.filter(cause => cause is not :withdrawal | :extension)
+  causes = Cause.all.filter(cause => cause is not :withdrawal | :extension | :met)
   (damaged, healthy) = each(("east", "west"), ("west", "east"))
   stuck_on = each(causes)
 

@@ -25,6 +25,7 @@ pub type ClerkRequest =
   | hearing(SetHearing)
   | vacate(VacateHearing)
   | extend(Extend)
+  | met(Met)
   | show(NoticeId)
   | flagged(ListFlagged)
 
@@ -45,6 +46,7 @@ pub data Extend {
   authority: Authority,
 }
 
+pub data Met { case: Name, id: Name, deadline: Name, party: Name, date: time.Date }
 pub data NoticeId { case: Name, id: Name }
 pub data ListFlagged { after: (Name, Name)? }
 

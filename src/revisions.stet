@@ -5,9 +5,9 @@ import ./schedules { Deadline, Flag, Schedule }
 
 // A deadline without its working. One that's counted anew or extended to the same day hasn't
 // changed.
-pub type Verdict = due(Day) | flagged(Flag)
+pub type Verdict = due(Day) | flagged(Flag) | met(Day)
 
-// Returns the party's deadlines that have a new date or flag, or that it gained or lost.
+// Returns the party's deadlines that have a new date, flag or `met`, or that it gained or lost.
 pub fn changed_deadlines(before: Schedule, after: Schedule, party: Name) -> List<Name> {
   claim every name: Name {
     result.has(name) == (verdict(before, party, name) != verdict(after, party, name))
@@ -47,6 +47,7 @@ pub fn verdict(schedule: Schedule, party: Name, name: Name) -> Verdict? {
         :due(count) => found is :due(day) and day == count.due
         :flagged(flag) => found == :flagged(flag)
         :extended(extension) => found == :due(extension.due)
+        :met(day) => found == :met(day)
       }
     }
   }
@@ -55,6 +56,7 @@ pub fn verdict(schedule: Schedule, party: Name, name: Name) -> Verdict? {
     :due(count) => :due(count.due)
     :flagged(flag) => :flagged(flag)
     :extended(extension) => :due(extension.due)
+    :met(day) => :met(day)
   }
 }
 

@@ -10,8 +10,9 @@ pub type Citation = Text where 1 <= it.size <= 1_000
 // Which parties have to meet a deadline. The first two depend on the notice.
 pub type OwedBy = filer | opponents | plaintiffs | defendants | third_parties | everyone
 
-// What a period runs from: the notice's date, its hearing's date or another rule's deadline.
-pub type Anchor = notice | hearing | deadline(Name)
+// What a period runs from: the notice's date, its hearing's date or another rule's deadline. With
+// `met`, it's the day that deadline was met, and until then its due date.
+pub type Anchor = notice | hearing | deadline(Name) | met(Name)
 
 pub data Rule is Json { name: Name, cite: Citation, owed_by: OwedBy, from: Anchor, period: Period }
 
@@ -31,7 +32,7 @@ fn has_unique_names(rules: [Rule]) -> Bool {
 fn has_ordered_chains(rules: [Rule]) -> Bool {
   every i in 0..rules.size {
     match rules[i].from {
-      :deadline(name) => rules[..i].any(earlier => earlier.name == name)
+      :deadline(name) | :met(name) => rules[..i].any(earlier => earlier.name == name)
       :notice | :hearing => true
     }
   }

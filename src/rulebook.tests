@@ -10,6 +10,8 @@ test "rules are refused if they'd leave anything to guess" {
     (`"name":"reply"`, `"name":"response"`),
     (`{"deadline":"response"}`, `{"deadline":"answer"}`),
     (`{"deadline":"response"}`, `{"deadline":"reply"}`),
+    (`{"deadline":"response"}`, `{"met":"reply"}`),
+    (`"from":"notice"`, `"from":{"met":"reply"}`),
     (`"from":"notice"`, `"from":{"deadline":"reply"}`),
     (`,"if_closed":"later"`, ""),
     (`"cite":"Local Rule 7(b)",`, ""),

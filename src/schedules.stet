@@ -18,7 +18,7 @@ pub type Flag =
   | rolls_past_start    // Rolling off a closed day would put it on the wrong side of its start.
   | depends_on_flagged  // It counts from a deadline that has no date.
 
-pub type Outcome = due(Count) | flagged(Flag) | extended(Extension)
+pub type Outcome = due(Count) | flagged(Flag) | extended(Extension) | met(Day)
 
 // A rule has one of these for each group of parties with the same outcome.
 pub data Deadline { rule: Rule, parties: List<Name>, outcome: Outcome }
@@ -45,7 +45,7 @@ pub fn Schedule.size(self) -> Int {
   @deadlines.sum(
     deadline => deadline.parties.size + match deadline.outcome {
       :due(count) => count.counted.size + count.skipped.size + count.rolled_past.size
-      :flagged(_) | :extended(_) => 0
+      :flagged(_) | :extended(_) | :met(_) => 0
     }
   )
 }
@@ -136,32 +136,36 @@ data Duty { party: Name, start: Day?, record: Record }
 type Counts = Map<Day?, Outcome>
 
 fn Duty.outcome(self, counts: Counts) -> Outcome {
+  if @record.met is some(day) { return :met(day) }
   if @record.extension is some(extension) { :extended(extension) } else { counts[@start] }
 }
 
 fn Duty.basis(self, counts: Counts) -> Basis {
+  if @record.met is some(day) { return :met(day) }
   if @record.extension is some(extension) { :extended(extension) } else { counts[@start].basis() }
 }
 
+// A chain can continue from this even once the deadline is met.
 fn Duty.due_day(self, counts: Counts) -> Day? {
   if @record.extension is some(extension) { extension.due } else { counts[@start].due_day() }
 }
 
 // An outcome without its days, which is enough to tell it from the same rule's others.
-type Basis = counted_from(Day) | flagged(Flag) | extended(Extension)
+type Basis = counted_from(Day) | flagged(Flag) | extended(Extension) | met(Day)
 
 fn Outcome.basis(self) -> Basis {
   match self {
     :due(count) => :counted_from(count.start)
     :flagged(flag) => :flagged(flag)
     :extended(extension) => :extended(extension)
+    :met(day) => :met(day)
   }
 }
 
 fn Outcome.due_day(self) -> Day? {
   match self {
     :due(count) => count.due
-    :flagged(_) => none
+    :flagged(_) | :met(_) => none
     :extended(extension) => extension.due
   }
 }
@@ -223,7 +227,7 @@ pub spec fn rests_on_hearing(deadlines: [Deadline], at: Int) -> Bool {
   0 <= at < deadlines.size and match deadlines[at].rule.from {
     :notice => false
     :hearing => true
-    :deadline(name) => deadlines[..at].find_where(earlier => earlier.rule.name == name)
+    :deadline(name) | :met(name) => deadlines[..at].find_where(earlier => earlier.rule.name == name)
         is some(link)
       and rests_on_hearing(deadlines, link)
   }
@@ -249,7 +253,7 @@ spec fn applies_rule(facts: Facts, rule: Rule, earlier: [Deadline], it: Deadline
         and counting.due_day(calendar, count.start, rule.period) == count.due
         and counting.distance(count.start, count.due, rule.period.direction) >= 0
       :flagged(flag) => is_true_flag(facts, rule, earlier, flag)
-      :extended(_) => false
+      :extended(_) | :met(_) => false
     }
 }
 
@@ -291,7 +295,7 @@ spec fn anchor_day(facts: Facts, anchor: Anchor, earlier: [Deadline]) -> Int? {
   match anchor {
     :notice => facts.notice.date.day_number()
     :hearing => (try facts.hearing_date).day_number()
-    :deadline(name) => {
+    :deadline(name) | :met(name) => {
       link = earlier[try earlier.find_where(it => it.rule.name == name)]
       if link.outcome is :due(count) { count.due } else { none }
     }

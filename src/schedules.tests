@@ -5,6 +5,7 @@ fn date_or_flag(outcome: Outcome) -> Text {
     :due(count) => "{time.Date.from_day_number(count.due)}"
     :flagged(flag) => "{flag.name}"
     :extended(it) => "{time.Date.from_day_number(it.due)} by {it.authority}"
+    :met(day) => "met {time.Date.from_day_number(day)}"
   }
 }
 
@@ -149,4 +150,27 @@ test "a deadline that nobody owes keeps its entry, and a chain continues from it
   extend(edit facts, "response", "bolt", "2027-02-01")
   expect entries(facts, "response") == [": 2027-01-22"]
   expect entries(facts, "reply") == ["acme: 2027-01-29"]
+}
+
+fn meet(edit facts: Facts, deadline: Name, party: Name, day: Str) {
+  facts.records.get_or_insert((deadline, party), Record {}).met = samples.day(day)
+}
+
+test "parties that met a deadline together share an entry, and continue from their own due dates" {
+  var facts = facts_with_a_shared_reply()
+  extend(edit facts, "response", "bolt", "2027-02-01")
+  for party in ["bolt", "cole"] { meet(edit facts, "response", party, "2027-01-11") }
+  expect entries(facts, "response") == ["bolt cole: met 2027-01-11"]
+  expect entries(facts, "reply") == ["acme cole: 2027-01-29", "bolt: 2027-02-08"]
+}
+
+test "a rule can count from the day that a deadline was met, early or late, or else its due date" {
+  var facts = motion_facts(), rules = samples.motion_rules()
+  rules[1] = Rule { ..rules[1], owed_by: :everyone, from: :met("response") }
+  facts.rules = rules
+  meet(edit facts, "response", "bolt", "2027-01-11")
+  expect entries(facts, "reply") == ["acme bolt: 2027-01-19", "cole: 2027-01-29"]
+
+  meet(edit facts, "response", "bolt", "2027-02-01")
+  expect entries(facts, "reply") == ["acme cole: 2027-01-29", "bolt: 2027-02-08"]
 }
