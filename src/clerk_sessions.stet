@@ -54,6 +54,10 @@ fn answer(line: [u8]) -> Reply {
       amend(it.case, it.id, it.deadline, it.party, :extension(extension))
     }
     :met(it) => amend(it.case, it.id, it.deadline, it.party, :met(it.date.day_number()))
+    :undo(it) => amend(it.case, it.id, it.deadline, it.party, match it.what {
+      :extension => :extension(none)
+      :met => :met(none)
+    })
     :show(it) => return Reply.of_schedule(read(state => state.current_schedule(it.case, it.id)))
     :flagged(it) => return :flagged(read(state => reports.flagged(state, it.after)))
   }

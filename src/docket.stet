@@ -104,7 +104,7 @@ pub fn amend(edit state: State, case: Name, id: Name, amendment: Amendment) {
     fail Refusal { code: :not_found, message: "that notice has no deadline {deadline} for {party}" }
   }
 
-  if amendment.day() < facts.notice.date.day_number() {
+  if amendment.day() is some(day) and day < facts.notice.date.day_number() {
     fail Refusal {
       code: :bad_request,
       message: "that's before the notice's date, {facts.notice.date}",

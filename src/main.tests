@@ -804,6 +804,10 @@ fn met(deadline: Str, party: Str, date: Str) -> Text {
   record_request("met", deadline, party, [("date", date)])
 }
 
+fn undo(deadline: Str, party: Str, what: Str) -> Text {
+  record_request("undo", deadline, party, [("what", what)])
+}
+
 const extend_for_bolt = `{"op":"extend","case":"cv-2","id":"20","deadline":"response",`
   + `"party":"bolt","due":"2027-02-26","authority":"Order, ECF 23"}`
 
@@ -882,6 +886,10 @@ test "a mistaken record is refused, and changes nothing" {
     rules = json.decode<List<json.RawJson>>(summary_rules)
     reversed = set_summary_rules.replace(summary_rules, json.encode([rules[2], rules[0], rules[1]]))
     expect is_error(send("clerk", reversed), "bad_request")
+    expect is_error(send("clerk", undo("response", "acme", "extension")), "not_found")
+    expect is_error(send("clerk", undo("response", "bolt", "extend")), "bad_request")
+    expect is_error(send("red", undo("response", "bolt", "extension")), "bad_request")
+    expect send("clerk", undo("response", "bolt", "met")) == ok
     expect send("clerk", show_summary) == before
     expect_silence(["red", "blue", "green"])
   })
@@ -957,12 +965,100 @@ fn move_and_vacate_the_argument() {
   expect notice.contains(`"authority":"Order, ECF 23"`)
 }
 
+fn undo_the_filing_and_extend_it() {
+  move_and_vacate_the_argument()
+  for _ in 0..2 { expect send("clerk", undo("response", "cogs", "met")) == ok }
+  [to_blue] = receive_lines("blue") else panic("there wasn't one message")
+  expect summary(to_blue) == "9. met revised 20, active: response met 2027-02-08 -> no_hearing_date"
+  expect to_blue.contains(`"was":{"met":"2027-02-08"},`)
+  expect receive("green") == ["6. met revised 20, active: reply 2027-02-16 -> depends_on_flagged"]
+
+  expect send("clerk", extend("response", "cogs", "2027-02-27", "Stipulation, ECF 31")) == ok
+  expect receive("blue")
+    == ["10. extension revised 20, active: response no_hearing_date -> 2027-02-27"]
+  [to_green] = receive_lines("green") else panic("there wasn't one message")
+  expect summary(to_green)
+    == "7. extension revised 20, active: reply depends_on_flagged -> 2027-03-05"
+  expect to_green.contains(`"days":{"start":"2027-02-26",`)
+  expect_silence(["red", "gold"])
+}
+
+fn change_sides_and_back() {
+  undo_the_filing_and_extend_it()
+  expect send("clerk", open_second_case.replace(`"bolt":"defendant"`, `"bolt":"plaintiff"`)) == ok
+  lost = "parties revised 20, active: response 2027-02-26 -> none, copies 2027-03-01 -> none"
+  expect receive("red") == ["6. {lost}"] and receive("gold") == ["2. {lost}"]
+  [to_green] = receive_lines("green") else panic("there wasn't one message")
+  expect summary(to_green) == "8. parties revised 20, active: reply 2027-03-05 -> 2027-03-08"
+  expect to_green.contains(`"days":{"start":"2027-02-27",`)
+  expect is_error(send("clerk", undo("response", "bolt", "extension")), "not_found")
+
+  expect send("clerk", open_second_case) == ok
+  gained = "parties revised 20, active: response none -> 2027-02-26, copies none -> 2027-03-01"
+  for (team, seq) in [("red", 7), ("gold", 3)] {
+    [line] = receive_lines(team) else panic("there wasn't one message")
+    expect summary(line) == "{seq}. {gained}" and line.contains(`"authority":"Order, ECF 23"`)
+  }
+
+  expect receive("green") == ["9. parties revised 20, active: reply 2027-03-08 -> 2027-03-05"]
+  expect_silence(["blue"])
+}
+
 test "a reply counts from the day that the first response was filed" {
   with_server(() => extend_one_response_and_meet_the_other())
 }
 
 test "records outlast a hearing that moves or is vacated, and a crash" {
   with_server(() => move_and_vacate_the_argument())
+}
+
+test "undoing a record brings back the flag under it, which an extension can replace" {
+  with_server(() => undo_the_filing_and_extend_it())
+}
+
+test "a party's records apply again when it comes to owe their deadlines again" {
+  with_server(() => change_sides_and_back())
+}
+
+test "parties with the same extension share an entry, and a withdrawal cancels even what's met" {
+  with_server(() => {
+    change_sides_and_back()
+    expect send("clerk", extend("response", "cogs", "2027-02-26", "Order, ECF 23")) == ok
+    expect receive("blue")
+      == ["11. extension revised 20, active: response 2027-02-27 -> 2027-02-26"]
+    expect entries() == [
+      "response bolt+cogs 2027-02-26",
+      "copies bolt 2027-03-01",
+      "copies cogs met 2027-02-09",
+      "reply acme 2027-03-05",
+    ]
+
+    expect send("clerk", `{"op":"withdraw","case":"cv-2","id":"20"}`) == ok
+    canceled = "withdrawal revised 20, withdrawn: response 2027-02-26 -> none, copies"
+    expect receive("red") == ["8. {canceled} 2027-03-01 -> none"]
+    expect receive("gold") == ["4. {canceled} 2027-03-01 -> none"]
+    expect receive("blue") == ["12. {canceled} met 2027-02-09 -> none"]
+    expect receive("green") == ["10. withdrawal revised 20, withdrawn: reply 2027-03-05 -> none"]
+    expect is_error(send("clerk", extend_for_bolt), "not_found")
+  })
+}
+
+test "undoing one of a party's two records leaves the other" {
+  with_server(() => {
+    brief_the_summary()
+    for request in [extend_for_bolt, met("response", "bolt", "2027-02-19")] {
+      expect send("clerk", request) == ok
+    }
+
+    expect receive("red").size == 2
+    (what, news) = each(
+      ("extension", "copies 2027-03-01 -> 2027-02-19"),
+      ("met", "response met 2027-02-19 -> 2027-02-26"),
+    )
+    expect send("clerk", undo("response", "bolt", what)) == ok
+    expect receive("red") == ["5. {what} revised 20, active: {news}"]
+    expect_silence(["blue", "green"])
+  })
 }
 
 // ## Looking things up

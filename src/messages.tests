@@ -10,7 +10,7 @@ import ./docket
 import ./explanations { ClosedDate }
 import ./records { Amendment, Extension, Part }
 import ./recounts
-import ./refusals { Refusal }
+import ./refusals { Code, Refusal }
 import ./replies { ExplainedSchedule, Reply }
 import ./reports
 import ./rulebook { Anchor, OwedBy, Rule, RuleSet }
@@ -303,6 +303,7 @@ type Work =
   | withdraw
   | extend
   | meet
+  | undo
   | follow
   | unfollow
 
@@ -331,7 +332,8 @@ fn World.work(edit self, work: Work) {
       @model.withdrawn.add((case, notice.id))
       docket.withdraw(edit @state, case, notice.id)
     }
-    :extend | :meet => for _ in 0..4 { @amend(work) }
+    :extend | :meet => for _ in 0..8 { @amend(work) }
+    :undo => @undo()
     :follow => {
       party = pick(edit @rng, @model.parties(case))
       edit reader = @readers[@rng.below(team_names.size)]
@@ -382,35 +384,53 @@ fn World.publish(edit self, notice: Notice) {
 fn World.amend(edit self, work: Work) {
   if @model.notices.is_empty() { return }
   notice = pick(edit @rng, @model.notices)
-  Notice { case, id, .. } = notice
-  (deadline, party) = (pick(edit @rng, rule_names), pick(edit @rng, @model.parties(case)))
+  duty = (notice.case, notice.id, pick(edit @rng, rule_names), pick(edit @rng, party_names))
 
   // There are few days and authorities, so that parties often have the same.
   date = days_later(notice.date, pick(edit @rng, [-1, 0, 3, 3, 4, 30]))
-  authority = "Order {@rng.below(2)}"
-  day = date.day_number()
-  part: Part = if work is :extend {
-    :extension(Extension { due: day, authority })
-  } else {
-    :met(day)
-  }
-
-  amendment = Amendment { deadline, party, part }
-  if not @model.deadlines_of(notice, party).any(it => it.name == deadline) {
-    expect docket.amend(edit @state, case, id, amendment) fails Refusal { code: :not_found, .. }
-  } else if date < notice.date {
-    expect docket.amend(edit @state, case, id, amendment) fails Refusal { code: :bad_request, .. }
-  } else {
-    docket.amend(edit @state, case, id, amendment)
-    duty = (case, id, deadline, party)
-    if work is :extend {
+  if work is :extend {
+    authority = "Order {@rng.below(2)}"
+    if @is_accepted(duty, :extension(Extension { due: date.day_number(), authority }), date) {
       @model.extensions[duty] = (date, authority)
-    } else {
-      @model.met[duty] = date
     }
+  } else if @is_accepted(duty, :met(date.day_number()), date) {
+    @model.met[duty] = date
   }
 
   @let_teams_read()
+}
+
+// The party may have no record of that kind, or may no longer owe the deadline.
+fn World.undo(edit self) {
+  duties = @model.extensions.keys() + @model.met.keys()
+  if duties.is_empty() { return }
+  duty = pick(edit @rng, duties)
+  if @rng.below(2) == 0 {
+    if @is_accepted(duty, :extension(none), none) { _ = @model.extensions.swap_remove(duty) }
+  } else if @is_accepted(duty, :met(none), none) {
+    _ = @model.met.swap_remove(duty)
+  }
+}
+
+// Sends the request, and checks its answer.
+fn World.is_accepted(edit self, duty: Duty, part: Part, date: time.Date?) -> Bool {
+  (case, id, deadline, party) = duty
+  notice = @model.notice(case, id)
+  expected: Code? = if not @model.deadlines_of(notice, party).any(it => it.name == deadline) {
+    :not_found
+  } else if date is some(day) and day < notice.date {
+    :bad_request
+  } else {
+    none
+  }
+
+  docket.amend(edit @state, case, id, Amendment { deadline, party, part }) catch refusal {
+    expect refusal.code == expected
+    return false
+  }
+
+  expect expected is none
+  true
 }
 
 // To the model, it's as if the hearing had never been set.

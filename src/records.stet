@@ -25,7 +25,7 @@ pub fn find(records: Records, deadline: Name, party: Name) -> Record {
 
 // A clerk's change to one of them.
 pub data Amendment { deadline: Name, party: Name, part: Part }
-pub type Part = extension(Extension) | met(Day)
+pub type Part = extension(Extension?) | met(Day?)  // With none, it's undone.
 
 pub fn Amendment.cause(self) -> Cause {
   match @part {
@@ -34,9 +34,9 @@ pub fn Amendment.cause(self) -> Cause {
   }
 }
 
-pub fn Amendment.day(self) -> Day {
+pub fn Amendment.day(self) -> Day? {
   match @part {
-    :extension(extension) => extension.due
+    :extension(extension) => extension?.due
     :met(day) => day
   }
 }
@@ -49,7 +49,13 @@ pub fn amended(take records: Records, amendment: Amendment) -> Records {
     :met(day) => record.met = day
   }
 
-  records[(deadline, party)] = record
+  // An empty record would count toward the quota.
+  if record == Record {} {
+    _ = records.swap_remove((deadline, party))
+  } else {
+    records[(deadline, party)] = record
+  }
+
   records
 }
 

@@ -26,6 +26,7 @@ pub type ClerkRequest =
   | vacate(VacateHearing)
   | extend(Extend)
   | met(Met)
+  | undo(Undo)
   | show(NoticeId)
   | flagged(ListFlagged)
 
@@ -47,6 +48,8 @@ pub data Extend {
 }
 
 pub data Met { case: Name, id: Name, deadline: Name, party: Name, date: time.Date }
+pub data Undo { case: Name, id: Name, deadline: Name, party: Name, what: Undone }
+pub type Undone = extension | met
 pub data NoticeId { case: Name, id: Name }
 pub data ListFlagged { after: (Name, Name)? }
 
