@@ -67,5 +67,5 @@ fn answer(line: [u8]) -> Reply {
 
 fn amend(case: Name, id: Name, deadline: Name, party: Name, part: Part) {
   amendment = Amendment { deadline, party, part }
-  change(state => docket.amend(edit state, case, id, amendment))
+  while not change(state => docket.amend(edit state, case, id, amendment)) {}
 }

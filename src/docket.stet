@@ -96,8 +96,12 @@ pub fn withdraw(edit state: State, case: Name, id: Name) {
 }
 
 // Changes one party's record for one deadline, and revises what follows from it.
-pub fn amend(edit state: State, case: Name, id: Name, amendment: Amendment) {
-  is_withdrawn = state.entry(case, id).inputs.is_empty()
+//
+// If a recount still owes the notice a revision, this sends just that and returns false, so call it
+// again in a new change. Otherwise other parties would be told that this record moved their dates.
+pub fn amend(edit state: State, case: Name, id: Name, amendment: Amendment) -> Bool {
+  entry = state.entry(case, id)
+  is_withdrawn = entry.inputs.is_empty()
   facts = facts_about(state, state.notice(case, id))
   Amendment { deadline, party, .. } = amendment
   if is_withdrawn or not schedules.lists(facts, deadline, party) {
@@ -112,11 +116,28 @@ pub fn amend(edit state: State, case: Name, id: Name, amendment: Amendment) {
   }
 
   amended = records.amended(facts.records, amendment)
-  if amended == facts.records { return }
+  if amended == facts.records { return true }
   records.check_quota(amended)
+
+  if pending_cause(state, (case, id), entry) is some(cause) {
+    _ = recount(edit state, case, id, cause)
+    if state.entry(case, id).version != entry.version { return false }
+  }
 
   state.records.put((case, id), amended)
   _ = recount(edit state, case, id, amendment.cause())
+  true
+}
+
+// Returns the cause of a recount that has yet to reach the notice, if there is one.
+fn pending_cause(state: State, key: NoticeKey, entry: Entry) -> Cause? {
+  for input in entry.inputs {
+    pending = state.recounts.get(input.key()) else continue
+    if pending.done_through is some(done) and key <= done { continue }
+    return input.cause()
+  }
+
+  none
 }
 
 // Works a notice's schedule out again. Returns a rough measure of the work that it took.

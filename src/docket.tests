@@ -43,7 +43,7 @@ fn state_at_the_quota() -> State {
   state.rule_sets.put(("district", "motion"), rules)
   _ = publish(edit state, motion())
   for i in 0..100 {
-    amend(edit state, "cv-1", "12", extension("response", "{i}", "2027-02-01"))
+    expect amend(edit state, "cv-1", "12", extension("response", "{i}", "2027-02-01"))
   }
 
   state
@@ -60,23 +60,28 @@ test "a notice has records for 100 parties at most, which is the last thing chec
   }
 
   for name in ["response", "reply"] {
-    amend(edit state, "cv-1", "12", extension(name, "0", "2027-01-08"))
+    expect amend(edit state, "cv-1", "12", extension(name, "0", "2027-01-08"))
   }
 
   _ = publish(edit state, Notice { ..motion(), id: "13" })
-  amend(edit state, "cv-1", "13", extension("response", "100", "2027-02-01"))
+  expect amend(edit state, "cv-1", "13", extension("response", "100", "2027-02-01"))
 }
 
 test "a party keeps its place in the quota until its last record is undone" {
   var state = state_at_the_quota()
   newcomer = extension("response", "100", "2027-02-01")
-  amend(edit state, "cv-1", "12", Amendment { ..newcomer, part: :met(none) })
+  expect amend(edit state, "cv-1", "12", Amendment { ..newcomer, part: :met(none) })
 
   met = Amendment { deadline: "reply", party: "0", part: :met(day("2027-01-08")) }
-  amend(edit state, "cv-1", "12", met)
-  amend(edit state, "cv-1", "12", Amendment { ..met, deadline: "response", part: :extension(none) })
+  expect amend(edit state, "cv-1", "12", met)
+  expect amend(edit state, "cv-1", "12", Amendment {
+    ..met,
+    deadline: "response",
+    part: :extension(none),
+  })
+
   expect amend(edit state, "cv-1", "12", newcomer) fails Refusal { code: :over_quota, .. }
 
-  amend(edit state, "cv-1", "12", Amendment { ..met, part: :met(none) })
-  amend(edit state, "cv-1", "12", newcomer)
+  expect amend(edit state, "cv-1", "12", Amendment { ..met, part: :met(none) })
+  expect amend(edit state, "cv-1", "12", newcomer)
 }

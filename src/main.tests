@@ -1061,6 +1061,26 @@ test "undoing one of a party's two records leaves the other" {
   })
 }
 
+test "an extension that overtakes a long recount is sent after that recount's revision" {
+  with_server(() => {
+    motions = publish_many_motions()
+    set_disk_fault(:slow(1s))
+    extension = extend_for_bolt.replace("cv-2", "cv-1").replace(`"20"`, `"99"`)
+    expect send("clerk", "{close_for_snow}\n{extension}").starts_with(ok_replaced)
+    set_disk_fault(:ok)
+    wait(10s)
+
+    sign_in("team", "blue")
+    expect listen("blue", motions)
+        .filter(it => it.contains("revised 99,"))
+        .map(it => Text(it.cut(' ').1 else ""))
+      == [
+        "calendar revised 99, active: response 2027-01-22 -> 2027-01-25",
+        "extension revised 99, active: response 2027-01-25 -> 2027-02-26",
+      ]
+  })
+}
+
 // ## Looking things up
 
 test "a notice's whole schedule is shown to clerks and to its case's followers only" {
@@ -1331,5 +1351,51 @@ test "whatever fails, a hearing is never vacated without its deadlines" {
     sign_in("clerk", "deputy")
     expect send("deputy", vacate("2027-02-18")) == ok
     expect news + receive("red") == red_hears_that_it_is_vacated
+  })
+}
+
+test "when clerks record things for both opponents as the hearing moves, nothing is lost" {
+  with_server(() => {
+    brief_the_summary()
+    sign_in("clerk", "deputy")
+    expect send("other", greeting("clerk", "deputy")).contains("welcome")
+    replies = simulate(
+      only: [],
+      () => tasks.all(
+        () => send("clerk", extend_for_bolt),
+        () => send("deputy", met("response", "cogs", "2027-02-08")),
+        () => send("other", about_argument(move_hearing("2027-03-04", "2027-03-11"))),
+      ),
+    )
+
+    expect replies == (ok, ok, ok)
+    expect entries() == [
+      "response bolt 2027-02-26",
+      "response cogs met 2027-02-08",
+      "copies bolt 2027-03-01",
+      "copies cogs 2027-02-26",
+      "reply acme 2027-02-16",
+    ]
+    expect not receive("red").any(it => it.contains("met revised"))
+    expect not receive("blue").any(it => it.contains("extension revised"))
+  })
+}
+
+test "whatever fails, a confirmed extension is kept, and its revision is sent once" {
+  with_server(() => {
+    brief_the_summary()
+    reply = simulate(() => send("clerk", extend_for_bolt))
+
+    close("red")
+    sign_in("team", "red")
+    news = listen("red", 2)
+    expect news == red_hears_of_the_extension or (news.is_empty() and reply != ok)
+
+    // A recount would drop an extension that had only reached the schedule.
+    sign_in("clerk", "deputy")
+    expect send("deputy", calendar_with(["2027-02-15"])) == ok_replaced
+    expect receive("red").is_empty()
+    expect send("deputy", extend_for_bolt) == ok
+    expect news + receive("red") == red_hears_of_the_extension
   })
 }

@@ -424,12 +424,18 @@ fn World.is_accepted(edit self, duty: Duty, part: Part, date: time.Date?) -> Boo
     none
   }
 
-  docket.amend(edit @state, case, id, Amendment { deadline, party, part }) catch refusal {
+  amendment = Amendment { deadline, party, part }
+  is_done = docket.amend(edit @state, case, id, amendment) catch refusal {
     expect refusal.code == expected
     return false
   }
 
   expect expected is none
+  if not is_done {
+    @let_teams_read()
+    expect docket.amend(edit @state, case, id, amendment)
+  }
+
   true
 }
 

@@ -8,9 +8,12 @@ import ./clerks
 import ./counting
 import ./inputs { Cause }
 import ./notices { Notice }
+import ./records { Amendment }
+import ./refusals { Refusal }
 import ./samples { date, motion, news_for, supplied_state }
 import ./state { Follower }
 import ./teams
+import ./names { Name }
 
 // The blue team follows an opponent of this many motions.
 fn state_with_motions(count: Int) -> State {
@@ -129,6 +132,35 @@ test "a closure that moves no date is sent to nobody" {
   var state = state_with_motions(1)
   close_court(edit state, ["2027-01-21"])
   expect revised_ids(state).is_empty()
+}
+
+fn met_by(party: Name) -> Amendment {
+  Amendment { deadline: "response", party, part: :met(samples.day("2027-01-11")) }
+}
+
+test "a record for a notice that a recount has yet to reach isn't blamed for that recount's news" {
+  var state = state_with_motions(150)
+  close_court(edit state, ["2027-01-22"])
+  expect not docket.amend(edit state, "cv-1", "149", met_by("cole"))
+  expect docket.amend(edit state, "cv-1", "149", met_by("cole"))
+
+  finish(edit state)
+  expect news_for(state, "blue").filter(news => news is :revision("149", _, _))
+    == [:revision("149", 2, :calendar)]
+}
+
+test "a record is judged by the parties' new sides, even before their recount reaches it" {
+  var state = state_with_motions(150), case = samples.case()
+  case.parties["bolt"] = :plaintiff
+  case.parties["dale"] = :defendant
+  clerks.set_case(edit state, "cv-1", case)
+  expect docket.amend(edit state, "cv-1", "149", met_by("bolt")) fails Refusal {
+    code: :not_found,
+    ..,
+  }
+
+  expect not docket.amend(edit state, "cv-1", "149", met_by("dale"))
+  expect docket.amend(edit state, "cv-1", "149", met_by("dale"))
 }
 
 // The proof that no schedule stays stale assumes this. See `resumes_in_place`.
