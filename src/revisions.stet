@@ -1,7 +1,7 @@
 // Compares two versions of a notice's schedule, as one party sees them.
 import ./calendars { Day }
 import ./names { Name }
-import ./schedules { Deadline, Flag, Schedule }
+import ./schedules { Deadline, Flag, Outcome, Schedule }
 
 // A deadline without its working. One that's counted anew or extended to the same day hasn't
 // changed.
@@ -29,7 +29,21 @@ fn rule_names(schedule: Schedule) -> List<Name> {
 pub fn concerns(before: Schedule, after: Schedule, party: Name) -> Bool {
   claim result == is_news(before, after, party)
 
-  before.status != after.status or not changed_deadlines(before, after, party).is_empty()
+  before.status != after.status or verdicts(before, party) != verdicts(after, party)
+}
+
+// This takes one pass, since it's done for each follower and a schedule can have 3,000 entries.
+fn verdicts(schedule: Schedule, party: Name) -> Map<Name, Verdict> {
+  claim every name: Name { result.get(name) == verdict(schedule, party, name) }
+
+  var found = Map<Name, Verdict>()
+  for it in schedule.deadlines {
+    if it.parties.has(party) {
+      _ = found.get_or_insert(it.rule.name, verdict_of(it.outcome))
+    }
+  }
+
+  found
 }
 
 pub spec fn is_news(before: Schedule, after: Schedule, party: Name) -> Bool {
@@ -52,7 +66,11 @@ pub fn verdict(schedule: Schedule, party: Name, name: Name) -> Verdict? {
     }
   }
 
-  match (try find_deadline(schedule, party, name)).outcome {
+  verdict_of((try find_deadline(schedule, party, name)).outcome)
+}
+
+fn verdict_of(outcome: Outcome) -> Verdict {
+  match outcome {
     :due(count) => :due(count.due)
     :flagged(flag) => :flagged(flag)
     :extended(extension) => :due(extension.due)
