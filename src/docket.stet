@@ -156,12 +156,12 @@ pub fn recount(edit state: State, case: Name, id: Name, cause: Cause) -> Int {
   facts = facts_about(state, state.notice(case, id))
   schedule = schedules.work_out(facts)
   unlisted_days = if facts.calendar is some(calendar) {
-    schedule.unlisted_days(calendar)
+    schedule.unlisted_days(calendar, has_records: not facts.records.is_empty())
   } else {
     0
   }
 
-  revise(edit state, case, id, schedule, cause) + unlisted_days
+  revise(edit state, case, id, schedule, cause) + unlisted_days + facts.records.size
 }
 
 // Replaces a notice's schedule, and tells the followers that this concerns.

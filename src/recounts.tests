@@ -81,6 +81,19 @@ test "long counts that run off the calendar make for short batches too" {
   expect revised_ids(state).size == 100
 }
 
+test "long counts make for short batches even once their deadlines are met" {
+  var state = state_with_motions(100), rules = samples.motion_rules()
+  for i in 0..100 {
+    for party in ["bolt", "cole"] {
+      expect docket.amend(edit state, "cv-1", i.zero_pad(3), met_by(party))
+    }
+  }
+
+  rules[0].period.days = 300
+  _ = clerks.set_rules(edit state, "district", "motion", rules)
+  expect state.recounts.size() == 1
+}
+
 type Span = Int where 0 <= it <= 2_000
 type Weekend = Int where 0 <= it <= 6
 type Holidays = Int where 0 <= it <= 500

@@ -50,13 +50,17 @@ pub fn Schedule.size(self) -> Int {
   )
 }
 
-// A count that ends in a flag lists none of its days. This is the most that those went through.
-pub fn Schedule.unlisted_days(self, calendar: Calendar) -> Int {
+// A count lists none of its days if it ends in a flag, or if the deadline was met. This is the most
+// that those went through. Once a notice has records, each party may need a count of its own.
+pub fn Schedule.unlisted_days(self, calendar: Calendar, has_records: Bool) -> Int {
   span = calendar.through.day_number() - calendar.from.day_number() + 1
   @deadlines.sum(deadline => match deadline.outcome {
-    // Each week has an open day, unless it's a holiday.
-    :flagged(:outside_calendar | :rolls_past_start) =>
-      min(span, 7 * (deadline.rule.period.days + calendar.holidays.size + 1))
+    :flagged(:outside_calendar | :rolls_past_start) | :met(_) => {
+      counts = if has_records { max(deadline.parties.size, 1) } else { 1 }
+
+      // Each week has an open day, unless it's a holiday.
+      counts * min(span, 7 * (deadline.rule.period.days + calendar.holidays.size + 1))
+    }
     else => 0
   })
 }

@@ -113,6 +113,51 @@ def largest_notice(clerk):
     assert [it["now"]["flag"] for it in teams[1].read()["changes"]] == ["no_hearing_date"] * 32
 
 
+def most_records(clerk):
+    """Gives 100 of 500 parties an extension of their own, which 31 more rules count from."""
+    calendar = {"from": "2027-01-01", "through": "2028-12-31", "weekend": [], "holidays": {}}
+    clerk.ask("calendar", court="daily", calendar=calendar)
+    anchors = ["hearing"] + [{"met": long_name(0)}] * 31
+    rules = [rule(long_name(i), anchor, 30, "court_days", "after", "c" * 1000) for i, anchor in enumerate(anchors)]
+    clerk.ask("rules", court="daily", kind="order", rules=rules[:1])
+    parties = {long_name(i): "defendant" for i in range(500)}
+    clerk.ask("case", case="split", court="daily", parties=parties)
+    clerk.ask("hearing", case="split", hearing="trial", date="2027-01-01")
+    clerk.ask("publish", case="split", id="1", kind="order", date="2027-01-01", hearing="trial")
+
+    def duty(party):
+        return {"case": "split", "id": "1", "deadline": long_name(0), "party": long_name(party)}
+
+    def day(number):
+        return str(datetime.date(2027, 3, 1) + datetime.timedelta(days=number))
+
+    for i in range(100):
+        clerk.ask("extend", **duty(i), due=day(i), authority="a" * 1000)
+    assert clerk.is_over_quota("met", **duty(100), date=day(0))
+    clerk.ask("rules", court="daily", kind="order", rules=rules)
+
+    # Each of the two teams that followed the largest notice has 3,000 messages, and gets 1,000 more.
+    teams = [Client("team", name) for name in TEAMS[:2]]
+    for team in teams:
+        for party in parties:
+            team.ask("follow", case="split", party=party)
+    assert teams[0].ask("listen", after=4000)["latest"] == 4000
+
+    for op, fields, last_due in [
+        ("extend", {"due": day(200), "authority": "b" * 1000}, day(230)),
+        ("met", {"date": day(150)}, day(180)),
+        ("undo", {"what": "met"}, day(230)),
+    ]:
+        with timed(f"{op}, among the most records"):
+            clerk.ask(op, **duty(99), **fields)
+        revision = teams[0].read()
+        assert revision["party"] == long_name(99) and len(revision["changes"]) == 32
+        assert revision["changes"][-1]["now"]["due"] == last_due
+
+    with timed("showing them"):
+        assert len(clerk.ask("show", case="split", id="1")["deadlines"]) == 32 * 101
+
+
 def longest_docket(clerk):
     """Fills a case with notices and hearings."""
     calendar = {"from": "2027-01-01", "through": "2028-12-31", "weekend": WEEK[5:], "holidays": {}}
@@ -151,6 +196,7 @@ def many_listeners(clerk):
 with broker():
     clerk = Client("clerk", "clerk")
     largest_notice(clerk)
+    most_records(clerk)
     longest_docket(clerk)
     many_listeners(clerk)
 
