@@ -1,9 +1,9 @@
 // Finds the day that each party counts a rule from, which may be its own day for an earlier one.
 import ./calendars { Day }
 import ./names { Name }
-import ./records
-import ./rulebook { Anchor }
-import ./schedules { Facts }
+import ./records { Records }
+import ./rulebook { Rule }
+import ./schedules { Facts, is_listed }
 
 // A deadline's due dates, for later rules to continue from. One that's flagged is none.
 pub data Link {
@@ -18,25 +18,284 @@ pub fn Starts.of(self, party: Name) -> Day? {
   if @own.get(party) is some(day) { day } else { @others }
 }
 
-pub fn starts(facts: Facts, anchor: Anchor, earlier: [Link]) -> Starts {
+// `earlier` has a link for each rule before this one.
+pub fn starts(facts: Facts, rules: [Rule], at: Int, earlier: [Link]) -> Starts {
+  proved require 0 <= at < rules.size and earlier.size == at and are_links(facts, rules, earlier)
+  claim are_starts(facts, rules, at, result)
+
+  anchor = rules[at].from
   match anchor {
     :notice => Starts { others: facts.notice.date.day_number() }
     :hearing => Starts { others: facts.hearing_date?.day_number() }
     :deadline(name) | :met(name) => {
-      link = earlier.first_where(it => it.name == name)
+      from = rules[..at].find_where(it => it.name == name)
         else panic("a rule set's chains only lead to earlier rules")
-      own = Map.of(link.dues.keys(), party => {
-        met = records.find(facts.records, name, party).met
-        (party, if anchor is :met(_) and met is not none { met } else { link.dues[party] })
-      })
+      link = earlier[from]
+      own = if anchor is :met(_) { link.met_or_due(facts) } else { link.dues }
+      others = if own.is_empty() { link.unowed } else { earliest(own.values()) }
 
-      Starts { own, others: if own.is_empty() { link.unowed } else { earliest(own.values()) } }
+      spec owing = facts.parties.keys().filter(it => is_listed(facts, rules[from], it))
+      prove is_link(facts, rules, from, link)
+      prove every party: Name { own.has(party) == is_listed(facts, rules[from], party) }
+      prove every party: Name { own.has(party) == owing.has(party) }
+      prove every party, day in own { day == day_for(facts, rules, from, party, anchor is :met(_)) }
+      prove own.is_empty() == (owing.size == 0)
+      prove if owing.size > 0 {
+        others == earliest_among(facts, rules, from, owing, anchor is :met(_))
+      } by {
+        is_earliest(facts, rules, from, owing, anchor is :met(_))
+        prove every party in owing {
+          own.values().has(day_for(facts, rules, from, party, anchor is :met(_)))
+        }
+
+        prove every day in own.values() {
+          any party in owing { day == day_for(facts, rules, from, party, anchor is :met(_)) }
+        }
+
+        prove own.values().has(earliest_among(facts, rules, from, owing, anchor is :met(_)))
+      }
+
+      prove others == start_for(facts, rules, at, none)
+      Starts { own, others }
     }
   }
 }
 
+fn Link.met_or_due(self, facts: Facts) -> Map<Name, Day?> {
+  claim every party: Name {
+    result.get(party)
+      == if @dues.get(party) is some(due) {
+        some(facts.records.get((@name, party))?.met else due)
+      } else {
+        none
+      }
+  }
+
+  Map.of(
+    @dues.keys(),
+    party => (party, records.find(facts.records, @name, party).met else @dues[party]),
+  )
+}
+
 // There's no telling which is first if one is missing.
 fn earliest(days: [Day?]) -> Day? {
+  claim (result is none) == (days.size == 0 or days.has(none))
+  claim if result is some(first) {
+    days.has(first) and every day in days { day is some(it) and first <= it }
+  }
+
   if days.any(day => day is none) { return none }
   days.filter_map(day => day).min()
+}
+
+// ## What a right start is
+
+// The day that a party counts a rule from, if it has one. With no party, it's the day for anyone
+// who doesn't owe the earlier deadline.
+pub spec fn start_for(facts: Facts, rules: [Rule], at: Int, party: Name?) -> Int? {
+  opaque
+
+  decreases (at, 0)
+
+  if not 0 <= at < rules.size { return none }
+  anchor = rules[at].from
+  match anchor {
+    :notice => facts.notice.date.day_number()
+    :hearing => (try facts.hearing_date).day_number()
+    :deadline(name) | :met(name) => {
+      link = try rules[..at].find_where(it => it.name == name)
+      if party is some(own) and is_listed(facts, rules[link], own) {
+        return day_for(facts, rules, link, own, anchor is :met(_))
+      }
+
+      owing = facts.parties.keys().filter(it => is_listed(facts, rules[link], it))
+      if owing.size == 0 {
+        return schedules.counted_day(facts, rules[link], start_for(facts, rules, link, none))
+      }
+
+      earliest_among(facts, rules, link, owing, anchor is :met(_))
+    }
+  }
+}
+
+// A party's own day for a deadline that it owes.
+spec fn day_for(facts: Facts, rules: [Rule], at: Int, party: Name, is_from_met: Bool) -> Int? {
+  decreases (at, 1)
+
+  rule = try rules.get(at)
+  if is_from_met and facts.records.get((rule.name, party))?.met is some(day) { return day }
+  schedules.due_day(facts, rule, party, start_for(facts, rules, at, party))
+}
+
+spec fn earliest_among(
+  facts: Facts,
+  rules: [Rule],
+  at: Int,
+  parties: [Name],
+  is_from_met: Bool,
+) -> Int? {
+  decreases (at, 2 + parties.size)
+
+  day = try day_for(facts, rules, at, try parties.last(), is_from_met)
+  if parties.size == 1 { return day }
+  min(day, try earliest_among(facts, rules, at, parties[..parties.size - 1], is_from_met))
+}
+
+// ## What a start depends on
+
+// The party owes each deadline that the rule continues from, all the way up.
+pub spec fn owes_whole_chain(facts: Facts, rules: [Rule], at: Int, party: Name) -> Bool {
+  decreases at
+
+  0 <= at < rules.size and match rules[at].from {
+    :notice | :hearing => true
+    :deadline(name) | :met(name) => rules[..at].find_where(it => it.name == name) is some(link)
+      and is_listed(facts, rules[link], party)
+      and owes_whole_chain(facts, rules, link, party)
+  }
+}
+
+pub proof fn others_records_move_no_start(
+  facts: Facts,
+  others: Records,
+  rules: [Rule],
+  at: Int,
+  party: Name,
+) {
+  require every name: Name {
+    others.get((name, party)) == facts.records.get((name, party))
+  }
+
+  require owes_whole_chain(facts, rules, at, party)
+  decreases at
+  claim start_for(Facts { ..facts, records: others }, rules, at, party)
+    == start_for(facts, rules, at, party)
+
+  if rules[at].from is :deadline(name) | :met(name)
+      and rules[..at].find_where(it => it.name == name) is some(link) {
+    others_records_move_no_start(facts, others, rules, link, party)
+  }
+}
+
+pub proof fn without_records_all_start_together(facts: Facts, rules: [Rule], at: Int) {
+  require facts.records.size == 0, 0 <= at < rules.size
+  decreases at
+  claim every party: Name {
+    start_for(facts, rules, at, party) == start_for(facts, rules, at, none)
+  }
+
+  if rules[at].from is :deadline(name) | :met(name)
+      and rules[..at].find_where(it => it.name == name) is some(link) {
+    without_records_all_start_together(facts, rules, link)
+    owing = facts.parties.keys().filter(it => is_listed(facts, rules[link], it))
+    day = schedules.counted_day(facts, rules[link], start_for(facts, rules, link, none))
+    prove every party: Name {
+      day_for(facts, rules, link, party, rules[at].from is :met(_)) == day
+    }
+
+    if owing.size > 0 {
+      is_earliest(facts, rules, link, owing, rules[at].from is :met(_))
+    }
+
+    prove start_for(facts, rules, at, none) == day
+  }
+}
+
+// The party's count starts from the hearing, or from a day that rests on it and that no record has
+// replaced.
+pub spec fn rests_on_hearing(facts: Facts, rules: [Rule], at: Int, party: Name?) -> Bool {
+  decreases (at, 0)
+
+  if not 0 <= at < rules.size { return false }
+  match rules[at].from {
+    :notice => false
+    :hearing => true
+    :deadline(name) | :met(name) => {
+      link = rules[..at].find_where(it => it.name == name) else return false
+      is_from_met = rules[at].from is :met(_)
+      if party is some(own) and is_listed(facts, rules[link], own) {
+        return day_rests_on_hearing(facts, rules, link, own, is_from_met)
+      }
+
+      owing = facts.parties.keys().filter(it => is_listed(facts, rules[link], it))
+      if owing.size == 0 { return rests_on_hearing(facts, rules, link, none) }
+      any other in owing { day_rests_on_hearing(facts, rules, link, other, is_from_met) }
+    }
+  }
+}
+
+spec fn day_rests_on_hearing(
+  facts: Facts,
+  rules: [Rule],
+  at: Int,
+  party: Name,
+  is_from_met: Bool,
+) -> Bool {
+  decreases (at, 1)
+
+  rule = rules.get(at) else return false
+  record = facts.records.get((rule.name, party))
+  record?.extension is none
+    and not (is_from_met and record?.met is not none)
+    and rests_on_hearing(facts, rules, at, party)
+}
+
+pub proof fn nothing_starts_from_a_missing_hearing(facts: Facts, rules: [Rule], at: Int) {
+  require facts.hearing_date is none, 0 <= at < rules.size
+  decreases at
+  claim every party: Name? {
+    if rests_on_hearing(facts, rules, at, party) { start_for(facts, rules, at, party) is none }
+  }
+
+  if rules[at].from is :deadline(name) | :met(name)
+      and rules[..at].find_where(it => it.name == name) is some(link) {
+    nothing_starts_from_a_missing_hearing(facts, rules, link)
+    is_from_met = rules[at].from is :met(_)
+    owing = facts.parties.keys().filter(it => is_listed(facts, rules[link], it))
+    prove every party: Name {
+      if day_rests_on_hearing(facts, rules, link, party, is_from_met) {
+        day_for(facts, rules, link, party, is_from_met) is none
+      }
+    }
+
+    if owing.size > 0 { is_earliest(facts, rules, link, owing, is_from_met) }
+  }
+}
+
+// ## Steps of the proof
+
+proof fn is_earliest(facts: Facts, rules: [Rule], at: Int, parties: [Name], is_from_met: Bool) {
+  require parties.size > 0
+
+  spec first = earliest_among(facts, rules, at, parties, is_from_met)
+  claim any party in parties { day_for(facts, rules, at, party, is_from_met) == first }
+  claim if first is some(day) {
+    every party in parties {
+      day_for(facts, rules, at, party, is_from_met) is some(it) and day <= it
+    }
+  }
+
+  if parties.size > 1 {
+    is_earliest(facts, rules, at, parties[..parties.size - 1], is_from_met)
+  }
+}
+
+pub spec fn is_link(facts: Facts, rules: [Rule], at: Int, it: Link) -> Bool {
+  opaque
+  0 <= at < rules.size
+    and it.name == rules[at].name
+    and (every party: Name { it.dues.has(party) == is_listed(facts, rules[at], party) })
+    and (every party, due in it.dues { due == day_for(facts, rules, at, party, false) })
+    and if it.dues.size == 0 {
+      it.unowed == schedules.counted_day(facts, rules[at], start_for(facts, rules, at, none))
+    }
+}
+
+pub spec fn are_links(facts: Facts, rules: [Rule], links: [Link]) -> Bool {
+  every at, it in links { is_link(facts, rules, at, it) }
+}
+
+pub spec fn are_starts(facts: Facts, rules: [Rule], at: Int, it: Starts) -> Bool {
+  it.others == start_for(facts, rules, at, none)
+    and every party: Name { it.of(party) == start_for(facts, rules, at, party) }
 }

@@ -23,6 +23,7 @@ pub fn set_calendar(edit state: State, court: Name, calendar: Calendar) -> Bool 
   claim if succeeds and is_in_order(old state) { is_in_order(state) }
   claim identical(state.follows, (old state).follows)
   claim identical(state.hearings, (old state).hearings)
+  claim identical(state.records, (old state).records)
 
   calendar.check_holidays()
   earlier = state.calendars.get(court)
@@ -41,6 +42,7 @@ pub fn set_rules(edit state: State, court: Name, kind: Name, rules: RuleSet) -> 
   claim if succeeds and is_in_order(old state) { is_in_order(state) }
   claim identical(state.follows, (old state).follows)
   claim identical(state.hearings, (old state).hearings)
+  claim identical(state.records, (old state).records)
 
   earlier = state.rule_sets.get((court, kind))
   if earlier == rules { return false }
@@ -66,6 +68,7 @@ pub fn set_case(edit state: State, name: Name, case: Case) {
   claim if succeeds and is_in_order(old state) { is_in_order(state) }
   claim identical(state.follows, (old state).follows)
   claim identical(state.hearings, (old state).hearings)
+  claim identical(state.records, (old state).records)
 
   if state.cases.get(name) is some(earlier) {
     if earlier == case { return }
@@ -110,6 +113,7 @@ pub fn set_hearing(edit state: State, case: Name, name: Name, was: time.Date?, d
   claim if succeeds { sends_what_is_owed(old state, state, :hearing) }
   claim if succeeds and is_in_order(old state) { is_in_order(state) }
   claim identical(state.follows, (old state).follows)
+  claim identical(state.records, (old state).records)
 
   _ = state.case(case)
   if state.hearings.get((case, name)) is some(hearing) {

@@ -4,7 +4,7 @@ import ./freshness { is_in_order }
 import ./inputs { Cause }
 import ./names { Name }
 import ./notices { Notice }
-import ./records { Amendment }
+import ./records { Amendment, Record }
 import ./refusals { Refusal }
 import ./revisions
 import ./schedules { Facts, Schedule }
@@ -23,6 +23,7 @@ pub fn publish(edit state: State, notice: Notice) -> Schedule {
   claim if succeeds and is_in_order(old state) { is_in_order(state) }
   claim identical(state.follows, (old state).follows)
   claim identical(state.hearings, (old state).hearings)
+  claim identical(state.records, (old state).records)
   claim if succeeds {
     state.notices.row((notice.case, notice.id)) == notice
       and state.docket.row((notice.case, notice.id)) is some(entry)
@@ -85,6 +86,7 @@ pub fn withdraw(edit state: State, case: Name, id: Name) {
   claim if succeeds and is_in_order(old state) { is_in_order(state) }
   claim identical(state.follows, (old state).follows)
   claim identical(state.hearings, (old state).hearings)
+  claim identical(state.records, (old state).records)
   claim if succeeds {
     state.docket.row((case, id)) is some(entry)
       and state.schedules.row((case, id, entry.version))?.status == :withdrawn
@@ -100,6 +102,23 @@ pub fn withdraw(edit state: State, case: Name, id: Name) {
 // If a recount still owes the notice a revision, this sends just that and returns false, so call it
 // again in a new change. Otherwise other parties would be told that this record moved their dates.
 pub fn amend(edit state: State, case: Name, id: Name, amendment: Amendment) -> Bool {
+  spec named = (case, id, amendment.deadline, amendment.party)
+  claim keeps_other_records(old state, state, named)
+  claim if succeeds and result {
+    records.is_amended(record_of(old state, named), record_of(state, named), amendment.part)
+      and deliveries.sends_what_is_owed(old state, state, amendment.cause())
+  }
+
+  claim if succeeds and not result {
+    identical(state.records, (old state).records)
+      and any cause: Cause { deliveries.sends_what_is_owed(old state, state, cause) }
+  }
+
+  claim if fails { identical(state, old state) }
+  claim if succeeds and is_in_order(old state) { is_in_order(state) }
+  claim identical(state.follows, (old state).follows)
+  claim identical(state.hearings, (old state).hearings)
+
   entry = state.entry(case, id)
   is_withdrawn = entry.inputs.is_empty()
   facts = facts_about(state, state.notice(case, id))
@@ -115,16 +134,19 @@ pub fn amend(edit state: State, case: Name, id: Name, amendment: Amendment) -> B
     }
   }
 
-  amended = records.amended(facts.records, amendment)
-  if amended == facts.records { return true }
+  earlier = state.records_of(case, id)
+  amended = records.amended(earlier, amendment)
+  if amended == earlier { return true }
   records.check_quota(amended)
 
-  if pending_cause(state, (case, id), entry) is some(cause) {
+  if pending_cause(state, (case, id), entry) is some(cause)
+      and schedules.work_out(facts) != state.schedule(case, id, entry.version) {
     _ = recount(edit state, case, id, cause)
-    if state.entry(case, id).version != entry.version { return false }
+    return false
   }
 
   state.records.put((case, id), amended)
+  prove keeps_other_records(old state, state, named)
   _ = recount(edit state, case, id, amendment.cause())
   true
 }
@@ -220,7 +242,7 @@ fn facts_about(state: State, notice: Notice) -> Facts {
     } else {
       none
     },
-    records: state.records.get((notice.case, notice.id)) else Map(),
+    records: state.records_of(notice.case, notice.id),
   }
 }
 
@@ -235,4 +257,20 @@ spec fn changes_only(before: State, after: State, key: NoticeKey) -> Bool {
         after.schedules.row(version) == schedule
       }
     }
+}
+
+// A record only changes if the clerk named its case, its notice, its deadline and its party.
+pub spec fn keeps_other_records(
+  before: State,
+  after: State,
+  named: (Name, Name, Name, Name),
+) -> Bool {
+  every other: (Name, Name, Name, Name) {
+    other == named or record_of(after, other) == record_of(before, other)
+  }
+}
+
+spec fn record_of(state: State, key: (Name, Name, Name, Name)) -> Record {
+  (case, id, deadline, party) = key
+  state.records.row((case, id))?.get((deadline, party)) else Record {}
 }

@@ -1,8 +1,10 @@
 // Says what it means for the stored schedules to be up to date. Only proofs use this.
 import ./cases { Case }
+import ./chains
 import ./inputs { Input, InputKey }
+import ./names { Name }
 import ./notices { Notice }
-import ./schedules { Facts }
+import ./schedules { Deadline, Facts }
 import ./state { Entry, NoticeKey, State }
 
 // Each notice has the schedule that today's rules, calendar, parties and hearing give, or else a
@@ -29,15 +31,42 @@ pub proof fn nothing_is_stale_once_recounts_are_done(state: State, key: NoticeKe
   claim if state.docket.row(key) is some(entry) { is_fresh(state, key, entry) }
 }
 
-// It's the same for a hearing that was never set.
-pub proof fn no_date_outlasts_a_vacated_hearing(state: State, key: NoticeKey, at: Int) {
+// What's left is a flag, or the party's own record. It's the same for a hearing that was never set.
+// With no party, this is about the entry for a deadline that nobody owes.
+pub proof fn no_date_outlasts_a_vacated_hearing(
+  state: State,
+  key: NoticeKey,
+  at: Int,
+  party: Name?,
+  entry: Deadline,
+) {
   require is_in_order(state), every input: InputKey { state.recounts.row(input) is none }
-  claim if state.notices.row(key)?.hearing is some(name)
+  claim if state.notices.row(key) is some(notice)
+      and notice.hearing is some(name)
       and state.hearings.row((key.0, name))?.date is none
-      and state.docket.row(key) is some(entry)
-      and state.schedules.row((key.0, key.1, entry.version)) is some(schedule)
-      and schedules.rests_on_hearing(schedule.deadlines, at) {
-    schedule.deadlines[at].outcome is :flagged(_)
+      and state.cases.row(key.0) is some(case)
+      and state.rule_sets.row((case.court, notice.kind)) is some(rules)
+      and chains.rests_on_hearing(supplied(state, notice, case), rules, at, party)
+      and state.docket.row(key) is some(filed)
+      and state.schedules.row((key.0, key.1, filed.version)) is some(schedule)
+      and schedule.deadlines.has(entry)
+      and entry.rule == rules[at]
+      and (if party is some(own) { entry.parties.has(own) } else { entry.parties.size == 0 }) {
+    entry.outcome is not :due(_)
+  }
+
+  if state.notices.row(key) is some(notice)
+      and state.cases.row(key.0) is some(case)
+      and state.docket.row(key) is some(filed)
+      and state.schedules.row((key.0, key.1, filed.version)) is some(schedule) {
+    prove is_filed(state, key, filed) and is_fresh(state, key, filed)
+    schedules.nothing_is_counted_from_a_missing_hearing(
+      supplied(state, notice, case),
+      schedule,
+      at,
+      party,
+      entry,
+    )
   }
 }
 

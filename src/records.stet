@@ -42,6 +42,14 @@ pub fn Amendment.day(self) -> Day? {
 }
 
 pub fn amended(take records: Records, amendment: Amendment) -> Records {
+  spec named = (amendment.deadline, amendment.party)
+  claim every key: (Name, Name) { key == named or result.get(key) == (old records).get(key) }
+  claim is_amended(
+    (old records).get(named) else Record {},
+    result.get(named) else Record {},
+    amendment.part,
+  )
+
   Amendment { deadline, party, part } = amendment
   var record = find(records, deadline, party)
   match part {
@@ -62,5 +70,13 @@ pub fn amended(take records: Records, amendment: Amendment) -> Records {
 pub fn check_quota(records: Records) {
   if Set.of(records.map((key, _) => key.1)).size > max_parties_with_records {
     fail Refusal { code: :over_quota, message: "a notice can have records for 100 parties at most" }
+  }
+}
+
+// The record has the new part, and its other part is as it was.
+pub spec fn is_amended(before: Record, after: Record, part: Part) -> Bool {
+  match part {
+    :extension(extension) => after.extension == extension and after.met == before.met
+    :met(day) => after.met == day and after.extension == before.extension
   }
 }

@@ -2,12 +2,12 @@
 import time
 import ./calendars { Calendar, Day }
 import ./cases { Parties }
-import ./chains { Link, Starts }
+import ./chains { Link, start_for, Starts }
 import ./counting { Count }
 import ./names { Name }
 import ./notices { Notice }
 import ./records { Extension, Record, Records }
-import ./rulebook { Anchor, OwedBy, Rule, RuleSet }
+import ./rulebook { OwedBy, Rule, RuleSet }
 
 // Why a deadline has no date.
 pub type Flag =
@@ -81,10 +81,17 @@ pub fn work_out(facts: Facts) -> Schedule {
 
   rules = facts.rules else return Schedule { status: :missing_rule, deadlines: [] }
   var deadlines = List<Deadline>(), links = List<Link>()
-  for rule in rules {
-    (entries, link) = apply_rule(facts, rule, chains.starts(facts, rule.from, links))
+  for at in 0..rules.size {
+    invariant links.size == at and chains.are_links(facts, rules, links)
+    invariant applies_rules(facts, rules, at, deadlines)
+
+    spec before = deadlines
+    (entries, link) = apply_rule(facts, rules, at, chains.starts(facts, rules, at, links))
+    spec added = entries
     deadlines.append(entries)
     links.push(link)
+    prove identical(deadlines[..before.size], before) and identical(deadlines[before.size..], added)
+    proof one_more_rule(facts, rules, at, deadlines, before.size)
   }
 
   Schedule { status: :active, deadlines }
@@ -92,89 +99,61 @@ pub fn work_out(facts: Facts) -> Schedule {
 
 // Returns whether the schedule that these facts give has that deadline for that party.
 pub fn lists(facts: Facts, deadline: Name, party: Name) -> Bool {
+  claim result
+    == (facts.rules is some(all)
+      and any it in all { it.name == deadline and is_listed(facts, it, party) })
+
   rules = facts.rules else return false
-  rule = rules.first_where(it => it.name == deadline) else return false
-  (parties_owing(facts, rule.owed_by) else facts.parties.keys()).has(party)
+  rules.any(rule => rule.name == deadline and listed_parties(facts, rule).has(party))
 }
 
-fn apply_rule(facts: Facts, rule: Rule, starts: Starts) -> (List<Deadline>, Link) {
-  // If there's no telling who owes it, everyone gets the flag.
-  owing = parties_owing(facts, rule.owed_by)
-  parties = owing else facts.parties.keys()
+fn apply_rule(facts: Facts, rules: [Rule], at: Int, starts: Starts) -> (List<Deadline>, Link) {
+  proved require 0 <= at < rules.size and chains.are_starts(facts, rules, at, starts)
+  claim applies_rule(facts, rules, at, result.0)
+  claim chains.is_link(facts, rules, at, result.1)
+
+  rule = rules[at]
+  parties = listed_parties(facts, rule)
   if parties.is_empty() {
     outcome = count_rule(facts, rule, starts.others)
-    link = Link { name: rule.name, dues: Map(), unowed: outcome.due_day() }
+    link = Link { name: rule.name, dues: Map(), unowed: outcome.counted_day() }
     return ([Deadline { rule, parties, outcome }], link)
   }
 
-  // A count can be long, so parties that start on the same day share one.
-  duties = parties.map(party => Duty {
-    party,
-    start: starts.of(party),
-    record: records.find(facts.records, rule.name, party),
-  })
+  counts = count_each(facts, rule, parties, starts)
+  duties = parties.map(party => duty_of(facts, rule, party, starts.of(party), counts))
+  entries = in_groups(duties)
+    .map(group => Deadline { rule, parties: group.parties, outcome: group.basis.outcome(counts) })
 
-  days = Set.of(duties.filter(it => it.record.extension is none).map(it => it.start)).keys()
-  counts = Map.of(
-    days,
-    start => (
-      start,
-      if owing is none { Outcome.flagged(:no_filer) } else { count_rule(facts, rule, start) },
-    ),
-  )
-
-  groups = duties.group_by(it => it.basis(counts)).values().sorted_by(group => group[0].party[..])
-  entries = groups.map(group => Deadline {
-    rule,
-    parties: group.map(it => it.party),
-    outcome: group[0].outcome(counts),
-  })
-
-  (entries, Link { name: rule.name, dues: Map.of(duties, it => (it.party, it.due_day(counts))) })
+  (entries, Link { name: rule.name, dues: Map.of(duties, it => (it.party, it.due)) })
 }
 
-// One party's part in one rule.
-data Duty { party: Name, start: Day?, record: Record }
-
-// A rule's outcome from each day that a party with no extension starts on.
+// A rule's outcome from each day. A count can be long, so parties that start together share one.
 type Counts = Map<Day?, Outcome>
 
-fn Duty.outcome(self, counts: Counts) -> Outcome {
-  if @record.met is some(day) { return :met(day) }
-  if @record.extension is some(extension) { :extended(extension) } else { counts[@start] }
-}
-
-fn Duty.basis(self, counts: Counts) -> Basis {
-  if @record.met is some(day) { return :met(day) }
-  if @record.extension is some(extension) { :extended(extension) } else { counts[@start].basis() }
-}
-
-// A chain can continue from this even once the deadline is met.
-fn Duty.due_day(self, counts: Counts) -> Day? {
-  if @record.extension is some(extension) { extension.due } else { counts[@start].due_day() }
-}
-
-// An outcome without its days, which is enough to tell it from the same rule's others.
-type Basis = counted_from(Day) | flagged(Flag) | extended(Extension) | met(Day)
-
-fn Outcome.basis(self) -> Basis {
-  match self {
-    :due(count) => :counted_from(count.start)
-    :flagged(flag) => :flagged(flag)
-    :extended(extension) => :extended(extension)
-    :met(day) => :met(day)
+fn count_each(facts: Facts, rule: Rule, parties: [Name], starts: Starts) -> Counts {
+  claim are_counts(facts, rule, result)
+  claim every party in parties {
+    records.find(facts.records, rule.name, party).extension is not none
+      or result.has(starts.of(party))
   }
-}
 
-fn Outcome.due_day(self) -> Day? {
-  match self {
-    :due(count) => count.due
-    :flagged(_) | :met(_) => none
-    :extended(extension) => extension.due
+  var counts: Counts = Map()
+  for party in parties {
+    start = starts.of(party)
+    if records.find(facts.records, rule.name, party).extension is none and not counts.has(start) {
+      counts[start] = count_rule(facts, rule, start)
+    }
   }
+
+  counts
 }
 
 fn count_rule(facts: Facts, rule: Rule, start: Day?) -> Outcome {
+  claim is_counted(facts, rule, start, result)
+  claim result.counted_day() == counted_day(facts, rule, start)
+
+  if lacks_filer(facts.notice, rule.owed_by) { return :flagged(:no_filer) }
   day = start
     else return :flagged(if rule.from is :hearing { :no_hearing_date } else { :depends_on_flagged })
   calendar = facts.calendar else return :flagged(:no_calendar)
@@ -186,12 +165,97 @@ fn count_rule(facts: Facts, rule: Rule, start: Day?) -> Outcome {
   }
 }
 
-// Returns none if the notice doesn't say enough to tell.
-fn parties_owing(facts: Facts, owed_by: OwedBy) -> List<Name>? {
+fn Outcome.counted_day(self) -> Day? {
+  if self is :due(count) { count.due } else { none }
+}
+
+// An outcome without its days, which is enough to tell it from the same rule's others.
+type Basis = counted_from(Day) | flagged(Flag) | extended(Extension) | met(Day)
+
+fn Basis.outcome(self, counts: Counts) -> Outcome {
+  claim stands_for(self, counts, result)
+
+  match self {
+    :counted_from(start) => counts[start]
+    :flagged(flag) => :flagged(flag)
+    :extended(extension) => :extended(extension)
+    :met(day) => :met(day)
+  }
+}
+
+// One party's deadline. It keeps its due date even once it's met, since a chain may continue from
+// that.
+data Duty { party: Name, basis: Basis, due: Day? }
+
+fn duty_of(facts: Facts, rule: Rule, party: Name, start: Day?, counts: Counts) -> Duty {
+  claim result.party == party
+  claim if are_counts(facts, rule, counts) {
+    result.due == due_day(facts, rule, party, start)
+      and is_basis_for(facts, rule, party, start, counts, result.basis)
+  }
+
+  record = records.find(facts.records, rule.name, party)
+  (basis, due): (Basis, Day?) = if record.extension is some(extension) {
+    (:extended(extension), extension.due)
+  } else {
+    match counts[start] {
+      :due(count) => (:counted_from(count.start), count.due)
+      :flagged(flag) => (:flagged(flag), none)
+      :extended(_) | :met(_) => panic("a count ends in a date or a flag")
+    }
+  }
+
+  Duty { party, basis: if record.met is some(day) { :met(day) } else { basis }, due }
+}
+
+data Group { basis: Basis, parties: List<Name> }
+
+fn in_groups(duties: [Duty]) -> List<Group> {
+  proved require duties.all_distinct(it => it.party)
+  claim every group in result {
+    group.parties.size > 0
+      and group.parties.all_distinct(party => party)
+      and every party in group.parties {
+        any it in duties { it.party == party and it.basis == group.basis }
+      }
+  }
+
+  claim every it in duties {
+    any group in result { group.parties.has(it.party) }
+  }
+
+  claim every i in 0..result.size {
+    every j in 0..i {
+      result[j].basis != result[i].basis and result[j].parties[0] < result[i].parties[0]
+    }
+  }
+
+  bases = Set.of(duties.map(it => it.basis)).keys()
+  groups = bases.map(basis => Group { basis, parties: parties_with(duties, basis) })
+  groups.sorted_by(group => group.parties[0][..])
+}
+
+fn parties_with(duties: [Duty], basis: Basis) -> List<Name> {
+  proved require duties.all_distinct(it => it.party)
+  claim result.all_distinct(party => party)
+  claim every party in result {
+    any it in duties { it.party == party and it.basis == basis }
+  }
+
+  claim every it in duties { result.has(it.party) == (it.basis == basis) }
+
+  duties.filter(it => it.basis == basis).map(it => it.party)
+}
+
+// If there's no telling who owes it, everyone is listed, to be given the flag.
+fn listed_parties(facts: Facts, rule: Rule) -> List<Name> {
+  claim result.all_distinct(party => party)
+  claim every party: Name { result.has(party) == is_listed(facts, rule, party) }
+
   everyone = facts.parties.keys()
-  match owed_by {
+  match rule.owed_by {
     :filer => {
-      filer = try facts.notice.by
+      filer = facts.notice.by else return everyone
       everyone.filter(party => party == filer)
     }
     :opponents => {
@@ -199,7 +263,7 @@ fn parties_owing(facts: Facts, owed_by: OwedBy) -> List<Name>? {
         return Set.of(named).keys().filter(party => facts.parties.has(party))
       }
 
-      filer_side = facts.parties.get(try facts.notice.by)
+      filer_side = facts.parties.get(facts.notice.by else return everyone)
       everyone.filter(party => facts.parties.get(party) != filer_side)
     }
     :plaintiffs => everyone.filter(party => facts.parties.get(party) == :plaintiff)
@@ -209,66 +273,108 @@ fn parties_owing(facts: Facts, owed_by: OwedBy) -> List<Name>? {
   }
 }
 
+fn lacks_filer(notice: Notice, owed_by: OwedBy) -> Bool {
+  notice.by is none and (owed_by is :filer or (owed_by is :opponents and notice.against is none))
+}
+
 // ## What a right schedule is
 
-// Each supplied rule gives one deadline, and without rules there's only a flag.
+// Each supplied rule gives its entries, in the rules' order, and without rules there's only a flag.
 pub spec fn is_right(facts: Facts, it: Schedule) -> Bool {
   opaque
   match facts.rules {
     none => it.status is :missing_rule and it.deadlines.size == 0
-    some(rules) => it.status is :active
-      and it.deadlines.size == rules.size
-      and every i in 0..rules.size {
-        applies_rule(facts, rules[i], it.deadlines[..i], it.deadlines[i])
-      }
+    some(rules) => it.status is :active and applies_rules(facts, rules, rules.size, it.deadlines)
   }
 }
 
-// Its rule counts from the hearing, or from a deadline that rests on the hearing.
-pub spec fn rests_on_hearing(deadlines: [Deadline], at: Int) -> Bool {
-  decreases at
+// These are the entries of the first `count` rules.
+spec fn applies_rules(facts: Facts, rules: [Rule], count: Int, deadlines: [Deadline]) -> Bool {
+  decreases count
 
-  0 <= at < deadlines.size and match deadlines[at].rule.from {
-    :notice => false
-    :hearing => true
-    :deadline(name) | :met(name) => deadlines[..at].find_where(earlier => earlier.rule.name == name)
-        is some(link)
-      and rests_on_hearing(deadlines, link)
+  if count <= 0 { return deadlines.size == 0 }
+  any split in 0..=deadlines.size {
+    applies_rules(facts, rules, count - 1, deadlines[..split])
+      and applies_rule(facts, rules, count - 1, deadlines[split..])
   }
 }
 
-// It carries its rule and lists the right parties of the case, once each. If it has a date, that
-// was counted by the rule, on the supplied calendar, from the day that the rule names. If it has a
-// flag, what the flag says is true.
-spec fn applies_rule(facts: Facts, rule: Rule, earlier: [Deadline], it: Deadline) -> Bool {
-  it.rule == rule
-    and it.parties.all_distinct(party => party)
-    and (every party in it.parties { facts.parties.has(party) })
+// Each party that owes the deadline is in just one entry. No two entries could have been one, and
+// they're in the order of their first parties.
+pub spec fn applies_rule(facts: Facts, rules: [Rule], at: Int, entries: [Deadline]) -> Bool {
+  opaque
+  0 <= at < rules.size
+    and entries.size > 0
+    and (every it in entries { is_entry(facts, rules, at, it) })
     and (every party, _ in facts.parties {
-      match owes(facts, rule.owed_by, party) {
-        some(is_owed) => it.parties.has(party) == is_owed
-        none => it.parties.has(party) and it.outcome == :flagged(:no_filer)
+      if is_listed(facts, rules[at], party) {
+        any it in entries { it.parties.has(party) }
       }
     })
-    and match it.outcome {
-      :due(count) => facts.calendar is some(calendar)
-        and anchor_day(facts, rule.from, earlier) == count.start
-        and counting.follows_period(calendar, rule.period, count)
-        and counting.due_day(calendar, count.start, rule.period) == count.due
-        and counting.distance(count.start, count.due, rule.period.direction) >= 0
-      :flagged(flag) => is_true_flag(facts, rule, earlier, flag)
-      :extended(_) | :met(_) => false
+    and every i in 0..entries.size {
+      every j in 0..i { comes_before(entries[j], entries[i]) }
     }
 }
 
+spec fn comes_before(first: Deadline, second: Deadline) -> Bool {
+  is_alike = match (first.outcome, second.outcome) {
+    (:due(one), :due(other)) => one.start == other.start
+    else => first.outcome == second.outcome
+  }
+
+  not is_alike
+    and first.parties.size > 0
+    and second.parties.size > 0
+    and first.parties[0] < second.parties[0]
+    and every party in first.parties { not second.parties.has(party) }
+}
+
+// It carries its rule, and lists only parties that owe it, once each. Its outcome is right for each
+// of them. If nobody owes it, it's counted all the same.
+pub spec fn is_entry(facts: Facts, rules: [Rule], at: Int, it: Deadline) -> Bool {
+  0 <= at < rules.size
+    and it.rule == rules[at]
+    and it.parties.all_distinct(party => party)
+    and (every party in it.parties {
+      is_listed(facts, rules[at], party)
+        and is_outcome_for(facts, rules[at], party, start_for(facts, rules, at, party), it.outcome)
+    })
+    and if it.parties.size == 0 {
+      (every party, _ in facts.parties { not is_listed(facts, rules[at], party) })
+        and is_counted(facts, rules[at], start_for(facts, rules, at, none), it.outcome)
+    }
+}
+
+// A party sees the day that it met the deadline, or else its extension, or else the count.
+spec fn is_outcome_for(facts: Facts, rule: Rule, party: Name, start: Int?, it: Outcome) -> Bool {
+  record = facts.records.get((rule.name, party))
+  if record?.met is some(day) { return it == :met(day) }
+  if record?.extension is some(extension) { return it == :extended(extension) }
+  is_counted(facts, rule, start, it)
+}
+
+// If it has a date, that was counted by the rule, on the supplied calendar, from that start. If it
+// has a flag, what the flag says is true.
+spec fn is_counted(facts: Facts, rule: Rule, start: Int?, it: Outcome) -> Bool {
+  if is_unknown(facts, rule) { return it == :flagged(:no_filer) }
+  match it {
+    :due(count) => facts.calendar is some(calendar)
+      and start == count.start
+      and counting.follows_period(calendar, rule.period, count)
+      and counting.due_day(calendar, count.start, rule.period) == count.due
+      and counting.distance(count.start, count.due, rule.period.direction) >= 0
+    :flagged(flag) => is_true_flag(facts, rule, start, flag)
+    :extended(_) | :met(_) => false
+  }
+}
+
 // Each of these rules out a date, so no flag can stand in for one.
-spec fn is_true_flag(facts: Facts, rule: Rule, earlier: [Deadline], flag: Flag) -> Bool {
-  start = anchor_day(facts, rule.from, earlier)
+spec fn is_true_flag(facts: Facts, rule: Rule, start: Int?, flag: Flag) -> Bool {
   match flag {
-    :no_filer => every party, _ in facts.parties { owes(facts, rule.owed_by, party) is none }
-    :no_calendar => facts.calendar is none
+    :no_filer => is_unknown(facts, rule)
+    :no_calendar => facts.calendar is none and start is not none
     :no_hearing_date => rule.from is :hearing and start is none
-    :depends_on_flagged => rule.from is :deadline(_) and start is none
+    :depends_on_flagged => rule.from is not :hearing and start is none
     :outside_calendar => facts.calendar is some(calendar)
       and start is some(day)
       and counting.due_day(calendar, day, rule.period) is none
@@ -277,6 +383,31 @@ spec fn is_true_flag(facts: Facts, rule: Rule, earlier: [Deadline], flag: Flag) 
       and counting.due_day(calendar, day, rule.period) is some(due)
       and counting.distance(day, due, rule.period.direction) < 0
   }
+}
+
+// A party's due date, extended or counted, whether or not it has been met.
+pub spec fn due_day(facts: Facts, rule: Rule, party: Name, start: Int?) -> Int? {
+  if facts.records.get((rule.name, party))?.extension is some(extension) { return extension.due }
+  counted_day(facts, rule, start)
+}
+
+pub spec fn counted_day(facts: Facts, rule: Rule, start: Int?) -> Int? {
+  day = try start
+  due = try counting.due_day(try facts.calendar, day, rule.period)
+  if is_unknown(facts, rule) or counting.distance(day, due, rule.period.direction) < 0 {
+    return none
+  }
+
+  due
+}
+
+// If there's no telling who owes a deadline, each party is taken to.
+pub spec fn is_listed(facts: Facts, rule: Rule, party: Name) -> Bool {
+  facts.parties.has(party) and owes(facts, rule.owed_by, party) != false
+}
+
+spec fn is_unknown(facts: Facts, rule: Rule) -> Bool {
+  any party, _ in facts.parties { owes(facts, rule.owed_by, party) is none }
 }
 
 // This is none if there's no telling.
@@ -294,14 +425,157 @@ spec fn owes(facts: Facts, owed_by: OwedBy, party: Name) -> Bool? {
   }
 }
 
-// This is none if the hearing or the earlier deadline has no date.
-spec fn anchor_day(facts: Facts, anchor: Anchor, earlier: [Deadline]) -> Int? {
-  match anchor {
-    :notice => facts.notice.date.day_number()
-    :hearing => (try facts.hearing_date).day_number()
-    :deadline(name) | :met(name) => {
-      link = earlier[try earlier.find_where(it => it.rule.name == name)]
-      if link.outcome is :due(count) { count.due } else { none }
+// ## What follows from that
+
+// Whatever is recorded for other parties, this one has the same date or flag, unless the chain that
+// leads to it has a deadline that it doesn't owe.
+pub proof fn others_records_move_no_date(
+  facts: Facts,
+  others: Records,
+  rules: [Rule],
+  at: Int,
+  party: Name,
+  one: Deadline,
+  other: Deadline,
+) {
+  require every name: Name {
+    others.get((name, party)) == facts.records.get((name, party))
+  }
+
+  require chains.owes_whole_chain(facts, rules, at, party)
+  require is_entry(facts, rules, at, one) and one.parties.has(party)
+  require is_entry(Facts { ..facts, records: others }, rules, at, other)
+    and other.parties.has(party)
+  claim match (one.outcome, other.outcome) {
+    (:due(first), :due(second)) => first.due == second.due
+    else => one.outcome == other.outcome
+  }
+
+  chains.others_records_move_no_start(facts, others, rules, at, party)
+}
+
+pub proof fn without_records_a_rule_has_one_entry(
+  facts: Facts,
+  rules: [Rule],
+  at: Int,
+  entries: [Deadline],
+) {
+  require facts.records.size == 0, applies_rule(facts, rules, at, entries)
+  claim entries.size == 1
+
+  chains.without_records_all_start_together(facts, rules, at)
+  if entries.size > 1 {
+    prove comes_before(entries[0], entries[1])
+    prove is_entry(facts, rules, at, entries[0]) and is_entry(facts, rules, at, entries[1])
+    prove is_outcome_for(
+      facts,
+      rules[at],
+      entries[0].parties[0],
+      start_for(facts, rules, at, none),
+      entries[0].outcome,
+    )
+    prove is_outcome_for(
+      facts,
+      rules[at],
+      entries[1].parties[0],
+      start_for(facts, rules, at, none),
+      entries[1].outcome,
+    )
+  }
+}
+
+pub proof fn nothing_is_counted_from_a_missing_hearing(
+  facts: Facts,
+  schedule: Schedule,
+  at: Int,
+  party: Name?,
+  entry: Deadline,
+) {
+  claim if is_right(facts, schedule)
+      and facts.hearing_date is none
+      and facts.rules is some(rules)
+      and chains.rests_on_hearing(facts, rules, at, party)
+      and schedule.deadlines.has(entry)
+      and entry.rule == rules[at]
+      and (if party is some(own) { entry.parties.has(own) } else { entry.parties.size == 0 }) {
+    entry.outcome is not :due(_)
+  }
+
+  if is_right(facts, schedule)
+      and facts.hearing_date is none
+      and facts.rules is some(rules)
+      and 0 <= at < rules.size {
+    each_is_an_entry(facts, rules, rules.size, schedule.deadlines)
+    chains.nothing_starts_from_a_missing_hearing(facts, rules, at)
+    prove if schedule.deadlines.has(entry) and entry.rule == rules[at] {
+      is_entry(facts, rules, at, entry)
+    }
+  }
+}
+
+// ## Steps of the proof
+
+spec fn are_counts(facts: Facts, rule: Rule, counts: Counts) -> Bool {
+  every start, it in counts {
+    is_counted(facts, rule, start, it) and it.counted_day() == counted_day(facts, rule, start)
+  }
+}
+
+spec fn stands_for(basis: Basis, counts: Counts, it: Outcome) -> Bool {
+  match basis {
+    :counted_from(start) => identical(counts.get(start), some(it))
+    :flagged(flag) => it == :flagged(flag)
+    :extended(extension) => it == :extended(extension)
+    :met(day) => it == :met(day)
+  }
+}
+
+spec fn is_basis_for(
+  facts: Facts,
+  rule: Rule,
+  party: Name,
+  start: Int?,
+  counts: Counts,
+  basis: Basis,
+) -> Bool {
+  match basis {
+    :counted_from(day) => counts.get(day) is some(:due(count))
+      and count.start == day
+      and is_outcome_for(facts, rule, party, start, :due(count))
+    :flagged(flag) => is_outcome_for(facts, rule, party, start, :flagged(flag))
+    :extended(extension) => is_outcome_for(facts, rule, party, start, :extended(extension))
+    :met(day) => is_outcome_for(facts, rule, party, start, :met(day))
+  }
+}
+
+proof fn one_more_rule(facts: Facts, rules: [Rule], at: Int, deadlines: [Deadline], split: Int) {
+  require at >= 0, 0 <= split <= deadlines.size
+  require applies_rules(facts, rules, at, deadlines[..split])
+  require applies_rule(facts, rules, at, deadlines[split..])
+  claim applies_rules(facts, rules, at + 1, deadlines)
+}
+
+proof fn each_is_an_entry(facts: Facts, rules: [Rule], count: Int, deadlines: [Deadline]) {
+  require applies_rules(facts, rules, count, deadlines)
+  claim every it in deadlines {
+    any at in 0..rules.size { is_entry(facts, rules, at, it) }
+  }
+
+  if count > 0 {
+    prove every split in 0..=deadlines.size {
+      if applies_rules(facts, rules, count - 1, deadlines[..split])
+          and applies_rule(facts, rules, count - 1, deadlines[split..]) {
+        every it in deadlines {
+          any at in 0..rules.size { is_entry(facts, rules, at, it) }
+        }
+      }
+    } by {
+      each_is_an_entry(facts, rules, count - 1, deadlines[..split])
+      prove every it in deadlines[split..] { is_entry(facts, rules, count - 1, it) }
+      prove every i in split..deadlines.size { is_entry(facts, rules, count - 1, deadlines[i]) }
+      prove every i in 0..split {
+        any at in 0..rules.size { is_entry(facts, rules, at, deadlines[i]) }
+      }
     }
   }
 }

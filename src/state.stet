@@ -155,6 +155,10 @@ pub fn State.notice(self, case: Name, id: Name) -> Notice {
   @notices.get((case, id)) else panic("every notice on the docket is kept")
 }
 
+pub fn State.records_of(self, case: Name, id: Name) -> Records {
+  @records.get((case, id)) else Map()
+}
+
 pub fn State.schedule(self, case: Name, id: Name, version: Int) -> Schedule {
   @schedules.get((case, id, version)) else panic("every version of a schedule is kept")
 }
