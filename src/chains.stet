@@ -196,8 +196,6 @@ pub proof fn without_records_all_start_together(facts: Facts, rules: [Rule], at:
     if owing.size > 0 {
       is_earliest(facts, rules, link, owing, rules[at].from is :met(_))
     }
-
-    prove start_for(facts, rules, at, none) == day
   }
 }
 

@@ -146,7 +146,6 @@ pub fn amend(edit state: State, case: Name, id: Name, amendment: Amendment) -> B
   }
 
   state.records.put((case, id), amended)
-  prove keeps_other_records(old state, state, named)
   _ = recount(edit state, case, id, amendment.cause())
   true
 }

@@ -59,7 +59,6 @@ pub proof fn no_date_outlasts_a_vacated_hearing(
       and state.cases.row(key.0) is some(case)
       and state.docket.row(key) is some(filed)
       and state.schedules.row((key.0, key.1, filed.version)) is some(schedule) {
-    prove is_filed(state, key, filed) and is_fresh(state, key, filed)
     schedules.nothing_is_counted_from_a_missing_hearing(
       supplied(state, notice, case),
       schedule,

@@ -82,6 +82,7 @@ pub fn work_out(facts: Facts) -> Schedule {
   rules = facts.rules else return Schedule { status: :missing_rule, deadlines: [] }
   var deadlines = List<Deadline>(), links = List<Link>()
   for at in 0..rules.size {
+    // Each rule so far has given its entries, and a link for later rules to continue from.
     invariant links.size == at and chains.are_links(facts, rules, links)
     invariant applies_rules(facts, rules, at, deadlines)
 
@@ -91,7 +92,6 @@ pub fn work_out(facts: Facts) -> Schedule {
     deadlines.append(entries)
     links.push(link)
     prove identical(deadlines[..before.size], before) and identical(deadlines[before.size..], added)
-    proof one_more_rule(facts, rules, at, deadlines, before.size)
   }
 
   Schedule { status: :active, deadlines }
@@ -467,20 +467,6 @@ pub proof fn without_records_a_rule_has_one_entry(
   if entries.size > 1 {
     prove comes_before(entries[0], entries[1])
     prove is_entry(facts, rules, at, entries[0]) and is_entry(facts, rules, at, entries[1])
-    prove is_outcome_for(
-      facts,
-      rules[at],
-      entries[0].parties[0],
-      start_for(facts, rules, at, none),
-      entries[0].outcome,
-    )
-    prove is_outcome_for(
-      facts,
-      rules[at],
-      entries[1].parties[0],
-      start_for(facts, rules, at, none),
-      entries[1].outcome,
-    )
   }
 }
 
@@ -507,9 +493,6 @@ pub proof fn nothing_is_counted_from_a_missing_hearing(
       and 0 <= at < rules.size {
     each_is_an_entry(facts, rules, rules.size, schedule.deadlines)
     chains.nothing_starts_from_a_missing_hearing(facts, rules, at)
-    prove if schedule.deadlines.has(entry) and entry.rule == rules[at] {
-      is_entry(facts, rules, at, entry)
-    }
   }
 }
 
@@ -548,13 +531,6 @@ spec fn is_basis_for(
   }
 }
 
-proof fn one_more_rule(facts: Facts, rules: [Rule], at: Int, deadlines: [Deadline], split: Int) {
-  require at >= 0, 0 <= split <= deadlines.size
-  require applies_rules(facts, rules, at, deadlines[..split])
-  require applies_rule(facts, rules, at, deadlines[split..])
-  claim applies_rules(facts, rules, at + 1, deadlines)
-}
-
 proof fn each_is_an_entry(facts: Facts, rules: [Rule], count: Int, deadlines: [Deadline]) {
   require applies_rules(facts, rules, count, deadlines)
   claim every it in deadlines {
@@ -571,11 +547,6 @@ proof fn each_is_an_entry(facts: Facts, rules: [Rule], count: Int, deadlines: [D
       }
     } by {
       each_is_an_entry(facts, rules, count - 1, deadlines[..split])
-      prove every it in deadlines[split..] { is_entry(facts, rules, count - 1, it) }
-      prove every i in split..deadlines.size { is_entry(facts, rules, count - 1, deadlines[i]) }
-      prove every i in 0..split {
-        any at in 0..rules.size { is_entry(facts, rules, at, deadlines[i]) }
-      }
     }
   }
 }
