@@ -1,7 +1,7 @@
 // Finds the day that each party counts a rule from, which may be its own day for an earlier one.
 import ./calendars { Day }
 import ./names { Name }
-import ./records { Records }
+import ./records
 import ./rulebook { Rule }
 import ./schedules { Facts, is_listed }
 
@@ -119,7 +119,7 @@ pub spec fn start_for(facts: Facts, rules: [Rule], at: Int, party: Name?) -> Int
 }
 
 // A party's own day for a deadline that it owes.
-spec fn day_for(facts: Facts, rules: [Rule], at: Int, party: Name, is_from_met: Bool) -> Int? {
+pub spec fn day_for(facts: Facts, rules: [Rule], at: Int, party: Name, is_from_met: Bool) -> Int? {
   decreases (at, 1)
 
   rule = try rules.get(at)
@@ -141,128 +141,9 @@ spec fn earliest_among(
   min(day, try earliest_among(facts, rules, at, parties[..parties.size - 1], is_from_met))
 }
 
-// ## What a start depends on
-
-// The party owes each deadline that the rule continues from, all the way up.
-pub spec fn owes_whole_chain(facts: Facts, rules: [Rule], at: Int, party: Name) -> Bool {
-  decreases at
-
-  0 <= at < rules.size and match rules[at].from {
-    :notice | :hearing => true
-    :deadline(name) | :met(name) => rules[..at].find_where(it => it.name == name) is some(link)
-      and is_listed(facts, rules[link], party)
-      and owes_whole_chain(facts, rules, link, party)
-  }
-}
-
-pub proof fn others_records_move_no_start(
-  facts: Facts,
-  others: Records,
-  rules: [Rule],
-  at: Int,
-  party: Name,
-) {
-  require every name: Name {
-    others.get((name, party)) == facts.records.get((name, party))
-  }
-
-  require owes_whole_chain(facts, rules, at, party)
-  decreases at
-  claim start_for(Facts { ..facts, records: others }, rules, at, party)
-    == start_for(facts, rules, at, party)
-
-  if rules[at].from is :deadline(name) | :met(name)
-      and rules[..at].find_where(it => it.name == name) is some(link) {
-    others_records_move_no_start(facts, others, rules, link, party)
-  }
-}
-
-pub proof fn without_records_all_start_together(facts: Facts, rules: [Rule], at: Int) {
-  require facts.records.size == 0, 0 <= at < rules.size
-  decreases at
-  claim every party: Name {
-    start_for(facts, rules, at, party) == start_for(facts, rules, at, none)
-  }
-
-  if rules[at].from is :deadline(name) | :met(name)
-      and rules[..at].find_where(it => it.name == name) is some(link) {
-    without_records_all_start_together(facts, rules, link)
-    owing = facts.parties.keys().filter(it => is_listed(facts, rules[link], it))
-    day = schedules.counted_day(facts, rules[link], start_for(facts, rules, link, none))
-    prove every party: Name {
-      day_for(facts, rules, link, party, rules[at].from is :met(_)) == day
-    }
-
-    if owing.size > 0 {
-      is_earliest(facts, rules, link, owing, rules[at].from is :met(_))
-    }
-  }
-}
-
-// The party's count starts from the hearing, or from a day that rests on it and that no record has
-// replaced.
-pub spec fn rests_on_hearing(facts: Facts, rules: [Rule], at: Int, party: Name?) -> Bool {
-  decreases (at, 0)
-
-  if not 0 <= at < rules.size { return false }
-  match rules[at].from {
-    :notice => false
-    :hearing => true
-    :deadline(name) | :met(name) => {
-      link = rules[..at].find_where(it => it.name == name) else return false
-      is_from_met = rules[at].from is :met(_)
-      if party is some(own) and is_listed(facts, rules[link], own) {
-        return day_rests_on_hearing(facts, rules, link, own, is_from_met)
-      }
-
-      owing = facts.parties.keys().filter(it => is_listed(facts, rules[link], it))
-      if owing.size == 0 { return rests_on_hearing(facts, rules, link, none) }
-      any other in owing { day_rests_on_hearing(facts, rules, link, other, is_from_met) }
-    }
-  }
-}
-
-spec fn day_rests_on_hearing(
-  facts: Facts,
-  rules: [Rule],
-  at: Int,
-  party: Name,
-  is_from_met: Bool,
-) -> Bool {
-  decreases (at, 1)
-
-  rule = rules.get(at) else return false
-  record = facts.records.get((rule.name, party))
-  record?.extension is none
-    and not (is_from_met and record?.met is not none)
-    and rests_on_hearing(facts, rules, at, party)
-}
-
-pub proof fn nothing_starts_from_a_missing_hearing(facts: Facts, rules: [Rule], at: Int) {
-  require facts.hearing_date is none, 0 <= at < rules.size
-  decreases at
-  claim every party: Name? {
-    if rests_on_hearing(facts, rules, at, party) { start_for(facts, rules, at, party) is none }
-  }
-
-  if rules[at].from is :deadline(name) | :met(name)
-      and rules[..at].find_where(it => it.name == name) is some(link) {
-    nothing_starts_from_a_missing_hearing(facts, rules, link)
-    is_from_met = rules[at].from is :met(_)
-    owing = facts.parties.keys().filter(it => is_listed(facts, rules[link], it))
-    prove every party: Name {
-      if day_rests_on_hearing(facts, rules, link, party, is_from_met) {
-        day_for(facts, rules, link, party, is_from_met) is none
-      }
-    }
-
-    if owing.size > 0 { is_earliest(facts, rules, link, owing, is_from_met) }
-  }
-}
-
 // ## Steps of the proof
 
-proof fn is_earliest(facts: Facts, rules: [Rule], at: Int, parties: [Name], is_from_met: Bool) {
+pub proof fn is_earliest(facts: Facts, rules: [Rule], at: Int, parties: [Name], is_from_met: Bool) {
   require parties.size > 0
 
   spec first = earliest_among(facts, rules, at, parties, is_from_met)

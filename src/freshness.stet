@@ -1,14 +1,14 @@
 // Says what it means for the stored schedules to be up to date. Only proofs use this.
+import ./assurances
 import ./cases { Case }
-import ./chains
 import ./inputs { Input, InputKey }
 import ./names { Name }
 import ./notices { Notice }
 import ./schedules { Deadline, Facts }
 import ./state { Entry, NoticeKey, State }
 
-// Each notice has the schedule that today's rules, calendar, parties and hearing give, or else a
-// recount has yet to reach it.
+// Each notice has the schedule that today's rules, calendar, parties, hearing and records give, or
+// else a recount has yet to reach it.
 pub spec fn is_in_order(state: State) -> Bool { is_in_order_but_for(state, none) }
 
 // `changed` is an input whose recount is about to begin.
@@ -46,7 +46,7 @@ pub proof fn no_date_outlasts_a_vacated_hearing(
       and state.hearings.row((key.0, name))?.date is none
       and state.cases.row(key.0) is some(case)
       and state.rule_sets.row((case.court, notice.kind)) is some(rules)
-      and chains.rests_on_hearing(supplied(state, notice, case), rules, at, party)
+      and assurances.rests_on_hearing(supplied(state, notice, case), rules, at, party)
       and state.docket.row(key) is some(filed)
       and state.schedules.row((key.0, key.1, filed.version)) is some(schedule)
       and schedule.deadlines.has(entry)
@@ -59,7 +59,7 @@ pub proof fn no_date_outlasts_a_vacated_hearing(
       and state.cases.row(key.0) is some(case)
       and state.docket.row(key) is some(filed)
       and state.schedules.row((key.0, key.1, filed.version)) is some(schedule) {
-    schedules.nothing_is_counted_from_a_missing_hearing(
+    assurances.nothing_is_counted_from_a_missing_hearing(
       supplied(state, notice, case),
       schedule,
       at,

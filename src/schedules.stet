@@ -289,7 +289,7 @@ pub spec fn is_right(facts: Facts, it: Schedule) -> Bool {
 }
 
 // These are the entries of the first `count` rules.
-spec fn applies_rules(facts: Facts, rules: [Rule], count: Int, deadlines: [Deadline]) -> Bool {
+pub spec fn applies_rules(facts: Facts, rules: [Rule], count: Int, deadlines: [Deadline]) -> Bool {
   decreases count
 
   if count <= 0 { return deadlines.size == 0 }
@@ -316,7 +316,7 @@ pub spec fn applies_rule(facts: Facts, rules: [Rule], at: Int, entries: [Deadlin
     }
 }
 
-spec fn comes_before(first: Deadline, second: Deadline) -> Bool {
+pub spec fn comes_before(first: Deadline, second: Deadline) -> Bool {
   is_alike = match (first.outcome, second.outcome) {
     (:due(one), :due(other)) => one.start == other.start
     else => first.outcome == second.outcome
@@ -425,77 +425,6 @@ spec fn owes(facts: Facts, owed_by: OwedBy, party: Name) -> Bool? {
   }
 }
 
-// ## What follows from that
-
-// Whatever is recorded for other parties, this one has the same date or flag, unless the chain that
-// leads to it has a deadline that it doesn't owe.
-pub proof fn others_records_move_no_date(
-  facts: Facts,
-  others: Records,
-  rules: [Rule],
-  at: Int,
-  party: Name,
-  one: Deadline,
-  other: Deadline,
-) {
-  require every name: Name {
-    others.get((name, party)) == facts.records.get((name, party))
-  }
-
-  require chains.owes_whole_chain(facts, rules, at, party)
-  require is_entry(facts, rules, at, one) and one.parties.has(party)
-  require is_entry(Facts { ..facts, records: others }, rules, at, other)
-    and other.parties.has(party)
-  claim match (one.outcome, other.outcome) {
-    (:due(first), :due(second)) => first.due == second.due
-    else => one.outcome == other.outcome
-  }
-
-  chains.others_records_move_no_start(facts, others, rules, at, party)
-}
-
-pub proof fn without_records_a_rule_has_one_entry(
-  facts: Facts,
-  rules: [Rule],
-  at: Int,
-  entries: [Deadline],
-) {
-  require facts.records.size == 0, applies_rule(facts, rules, at, entries)
-  claim entries.size == 1
-
-  chains.without_records_all_start_together(facts, rules, at)
-  if entries.size > 1 {
-    prove comes_before(entries[0], entries[1])
-    prove is_entry(facts, rules, at, entries[0]) and is_entry(facts, rules, at, entries[1])
-  }
-}
-
-pub proof fn nothing_is_counted_from_a_missing_hearing(
-  facts: Facts,
-  schedule: Schedule,
-  at: Int,
-  party: Name?,
-  entry: Deadline,
-) {
-  claim if is_right(facts, schedule)
-      and facts.hearing_date is none
-      and facts.rules is some(rules)
-      and chains.rests_on_hearing(facts, rules, at, party)
-      and schedule.deadlines.has(entry)
-      and entry.rule == rules[at]
-      and (if party is some(own) { entry.parties.has(own) } else { entry.parties.size == 0 }) {
-    entry.outcome is not :due(_)
-  }
-
-  if is_right(facts, schedule)
-      and facts.hearing_date is none
-      and facts.rules is some(rules)
-      and 0 <= at < rules.size {
-    each_is_an_entry(facts, rules, rules.size, schedule.deadlines)
-    chains.nothing_starts_from_a_missing_hearing(facts, rules, at)
-  }
-}
-
 // ## Steps of the proof
 
 spec fn are_counts(facts: Facts, rule: Rule, counts: Counts) -> Bool {
@@ -528,25 +457,5 @@ spec fn is_basis_for(
     :flagged(flag) => is_outcome_for(facts, rule, party, start, :flagged(flag))
     :extended(extension) => is_outcome_for(facts, rule, party, start, :extended(extension))
     :met(day) => is_outcome_for(facts, rule, party, start, :met(day))
-  }
-}
-
-proof fn each_is_an_entry(facts: Facts, rules: [Rule], count: Int, deadlines: [Deadline]) {
-  require applies_rules(facts, rules, count, deadlines)
-  claim every it in deadlines {
-    any at in 0..rules.size { is_entry(facts, rules, at, it) }
-  }
-
-  if count > 0 {
-    prove every split in 0..=deadlines.size {
-      if applies_rules(facts, rules, count - 1, deadlines[..split])
-          and applies_rule(facts, rules, count - 1, deadlines[split..]) {
-        every it in deadlines {
-          any at in 0..rules.size { is_entry(facts, rules, at, it) }
-        }
-      }
-    } by {
-      each_is_an_entry(facts, rules, count - 1, deadlines[..split])
-    }
   }
 }
