@@ -612,3 +612,20 @@ test "the random work sends the teams every flag and every cause of a revision" 
   expect Flag.all.filter(flag => not flags.has(flag.name)) == []
   expect Cause.all.filter(cause => not causes.has(cause.name)) == []
 }
+
+test "the random work gives parties different counts for one rule, by both kinds of chain" {
+  var has_deadline_chain = false, has_met_chain = false
+  for seed in 0..60 {
+    var world = World.new(u64(seed))
+    for _ in 0..80 { world.work(pick(edit world.rng, Work.all)) }
+    for schedule in world.state.schedules.all().values() {
+      counted = schedule.deadlines.filter(it => it.outcome is :due(_))
+      for it in counted {
+        if counted.count(other => other.rule == it.rule) == 1 { continue }
+        if it.rule.from is :met(_) { has_met_chain = true } else { has_deadline_chain = true }
+      }
+    }
+  }
+
+  expect has_deadline_chain and has_met_chain
+}
