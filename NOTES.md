@@ -1,7 +1,9 @@
 # Notes
 
 ## Open questions
-None. Those that the owner has settled are at the end.
+- **Should a schedule's size have a limit of its own?** The limits allow 101 groups of parties, each with 31 counts of over 10,000 days, which `show` would send as about 1.5 GB. The store takes 64 MB for one schedule, so for now a request that would pass that is `unavailable`, and changes nothing. If a recount's later batch meets such a notice, it keeps failing until a clerk withdraws the notice or shortens its rules.
+
+Those that the owner has settled are at the end.
 
 ## Rules that must always hold
 1. My date is the one that the clerk's rule and the court's calendar give, unless a clerk has extended it. It comes with that rule, and with either every day that was counted or skipped, or the authority that set it.

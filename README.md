@@ -1,6 +1,6 @@
 # Court notices with deadlines
 
-A broker that copies each court notice to the legal teams that follow its case, with the deadlines that it starts for their side. Docket clerks supply the calendars and counting rules. Every date comes with its rule and the days that were counted or skipped, and when a hearing moves, teams are sent just the dates that changed. What hasn't been supplied is flagged, and never guessed.
+A broker that copies each court notice to the legal teams that follow its case, with the deadlines that it starts for their side. Docket clerks supply the calendars and counting rules. Every date comes with its rule, and the days that were counted or skipped or the order that extended it. When a hearing moves, teams are sent just the dates that changed. What hasn't been supplied is flagged, and never guessed.
 
 ## Try it
 
@@ -42,7 +42,7 @@ The team that follows bolt is told of the move, and then gets this, on one line:
          "skipped":[{"date":"2027-02-15","reason":"Presidents Day"},{"date":"2027-02-14","reason":"sunday"},{"date":"2027-02-13","reason":"saturday"}],
          "rolled_past":[]}}}]}
 
-Each of the two token settings lists `name:token` pairs, with commas between them. Make real tokens from 16 random bytes. The broker speaks plain TCP, so put a TLS tunnel in front of it if it listens beyond its own machine. It keeps everything in the folder that DATA names, and never deletes its history. Data that an earlier build saved still opens, but that build can't open it afterward, so take a backup before you upgrade.
+Each of the two token settings lists `name:token` pairs, with commas between them. Make real tokens from 16 random bytes. The broker speaks plain TCP, so put a TLS tunnel in front of it if it listens beyond its own machine. It keeps everything in the folder that DATA names, and never deletes its history. Data that an earlier build saved still opens, but that build may not open it afterward, so take a backup before you upgrade.
 
 ## The protocol
 
@@ -57,6 +57,9 @@ Each request is a line of JSON with an `op`, and gets one line with a `type` in 
 | `vacate` | `case`, `hearing`, `was` | Takes a hearing off the calendar |
 | `publish` | `case`, `id`, `kind`, `date`, `by`?, `against`?, `hearing`?, `text`? | Sends a notice to the case's followers, and returns its whole `schedule` |
 | `withdraw` | `case`, `id` | Cancels a notice's deadlines for good |
+| `extend` | `case`, `id`, `deadline`, `party`, `due`, `authority` | Sets one party's due date, by the order or stipulation that `authority` names |
+| `met` | `case`, `id`, `deadline`, `party`, `date` | Records the day that a party met its deadline |
+| `undo` | `case`, `id`, `deadline`, `party`, `what` | Removes the party's `extension` or its `met`, if it has one |
 | `show` | `case`, `id` | Returns a notice's current `schedule` |
 | `flagged` | `after`? | Lists up to 1,000 flagged notices, each as `[case, id]`. Pass the last one to get more |
 
@@ -74,7 +77,7 @@ A team's messages wait for it while it's offline. To resume, it listens after th
 |-|-|
 | `notice` | The notice, its `status`, and the party's `deadlines`, of which there may be none |
 | `hearing` | A hearing's new `date`, and what it `was`. It has no `was` if it had no date, and no `date` if it's vacated. Every follower of the case gets this |
-| `revision` | A notice's `status`, and the party's `changes` since it last heard, with their `cause`. A new deadline has no `was`, and a canceled one has no `now` |
+| `revision` | A notice's `status`, and the party's `changes` since it last heard, with their `cause`. A new deadline has no `was`, and a canceled one has no `now`. A `was` has `due`, `met` or `flag` |
 
 ### Hearings
 
@@ -97,8 +100,24 @@ A `vacate` is `not_found` if the hearing was never set, `ok` with nobody told if
 A rule has no defaults. It needs a `name`, a `cite` and all of these:
 
 - `owed_by` is `filer`, `opponents`, `plaintiffs`, `defendants`, `third_parties` or `everyone`. The opponents are the notice's `against`, or else the parties on another side than `by`.
-- `from` is `"notice"`, `"hearing"`, or `{"deadline":"response"}` to continue from a rule that's listed earlier.
+- `from` is `"notice"`, `"hearing"`, or names a rule that's listed earlier. `{"deadline":"response"}` continues from its due date, extended or counted, even after it's met. `{"met":"response"}` continues from the day that it was met, and until then from its due date.
 - `period` has `days`, a `unit` of `calendar_days` or `court_days`, a `direction` of `after` or `before`, and `if_closed`. That's `later`, `earlier` or `stay`, for a deadline that lands on a day when the court is closed. The starting day is never counted.
+
+A party that owes the earlier deadline too continues from its own day. Any other continues from the earliest day among the parties that owe it, or has `depends_on_flagged` if one of them has no day. **So a filer gets one reply date, however many respond,** and none for each later response. If nobody owes the earlier deadline, its counted date serves.
+
+### Extensions, and deadlines that were met
+
+An extended deadline has its `due`, with `authority` in place of `days`. It may be earlier than the rule's date or replace a flag, and it never rolls. One that was met has `met` in place of `due`, `days`, `authority` and `flag`. Both stay when a hearing, a calendar or a period changes.
+
+A party can have both records, and a second of either kind replaces the first. A party that stops owing a deadline loses it, but its records apply again if it comes to owe one of that name in that notice. The first of these that fits refuses an `extend`, a `met` or an `undo`:
+
+| If | The answer is |
+|-|-|
+| The notice doesn't now list that party for that deadline, as when it's withdrawn | `not_found` |
+| The `due` or `date` is before the notice's date | `bad_request` |
+| The notice would have records for over 100 parties | `over_quota` |
+
+Otherwise each party whose date, flag or `met` changed gets one revision, whose `cause` is `extension` or `met`, also for an `undo`. In a schedule, a rule has one entry for each group of parties whose entries are otherwise the same, ordered by the name of each group's first party.
 
 ### Flags
 
@@ -106,25 +125,29 @@ If a court has no rules for a notice's kind, its `status` is `missing_rule`. A d
 
 ### Limits
 
-A name has up to 100 bytes, a cite 1,000, a notice's text 16 KB and a clerk's line 128 KB. A calendar has up to 500 holidays, a kind 32 rules and a period 1,000 days. A case has up to 500 parties, 1,000 followers, 1,000 hearings, counting vacated ones, and 10,000 notices. A team can have 100 connections open, and can start following one party of a case 10 times a day, by UTC.
+A name has up to 100 bytes, a cite or an authority 1,000, a notice's text 16 KB and a clerk's line 128 KB. A calendar has up to 500 holidays, a kind 32 rules and a period 1,000 days. A case has up to 500 parties, 1,000 followers, 1,000 hearings, counting vacated ones, and 10,000 notices. A team can have 100 connections open, and can start following one party of a case 10 times a day, by UTC.
 
 A notice at all of those limits makes a message of 16 MB, and each connection that's being sent one takes about 25 MB. If memory runs short, such a connection is dropped, and its team has to listen again.
+
+Parties whose chains start on different days each have their own counts, so records can make a schedule about 100 times as large. It has to fit in 64 MB, and a change that would pass that is `unavailable`. With a two-day weekend, 100 extensions that each start 31 counts of 1,000 court days fit, and one more change to that notice then takes about a second. Where the court sits once a week and has 500 holidays, only 12 fit.
 
 ## What's proved
 
 - **A date is counted as its rule says.** It has exactly the rule's number of days, each day on the way is listed as counted or skipped, and it rolls to the nearest open day on the side that the rule names. It's never on a closed day unless the rule says `stay`, and never on the wrong side of its start. A day is closed exactly when the calendar has it as a holiday or a weekend day.
-- **No date is guessed, and none is withheld.** A deadline has a date only if it was counted on the supplied calendar, from the notice's date, the hearing's date or the earlier deadline that its rule names. It has a flag only if what the flag says is true. With no rules, there's a flag and no deadlines.
-- **Each rule gives one deadline,** which lists the parties of the case that the rule names, once each, and nobody else. If that depends on a filer and there is none, every party gets a flag.
-- **No schedule is left stale.** After every change, a notice that isn't withdrawn has the schedule that today's rules, calendar, parties and hearing give, or else a recount has yet to reach it. This assumes that a recount's later batches start just where the one before ended, which is only tested. So is that the recounts finish, and that one which keeps failing holds up no other.
-- **A hearing only loses or changes its date if the clerk names that hearing and that date.** Supplying a calendar, rules or a case, publishing, withdrawing, following and recounting leave every hearing alone. A request with `was` never makes a new hearing, and a `hearing` or `vacate` that's refused changes nothing. A clerk who gives a hearing's present date isn't refused, unless the store fails. Which `code` and message a refusal has is only tested.
-- **No date outlasts a vacated hearing.** Once the recounts are done, each deadline that counts from it, directly or through a chain, has a flag. This rests on the proof about stale schedules, and assumes the same.
+- **No date is guessed, and none is withheld.** A party sees the day that it met a deadline, or else its extension. With neither, it has a date only if that was counted on the supplied calendar, from the notice's date, the hearing's date or the day that its chain gives, as described under Rules. It has a flag only if what the flag says is true. With no rules, there's a flag and no deadlines.
+- **Each party that a rule names is in just one of its entries,** and nobody else is in any. Parties with the same outcome share an entry, the entries are in order, and with no records a rule has only one. If who owes it depends on a filer and there is none, every party without a record gets a flag.
+- **A record changes only when a clerk names its notice, deadline and party.** That leaves the party's other kind of record alone, and one that's refused changes nothing. No other request or recount touches a record. That a request's fields are passed on rightly, and which ones are refused, is only tested.
+- **Another party's record never changes my date or flag,** unless the chain that leads to it has a deadline that I don't owe.
+- **No schedule is left stale.** After every change, a notice that isn't withdrawn has the schedule that today's rules, calendar, parties, hearing and records give, or else a recount has yet to reach it. This assumes that a recount's later batches start just where the one before ended, which is only tested. So is that the recounts finish, and that one which keeps failing holds up no other.
+- **A hearing only loses or changes its date if the clerk names that hearing and that date.** Supplying a calendar, rules or a case, publishing, withdrawing, changing a record, following and recounting leave every hearing alone. A request with `was` never makes a new hearing, and a `hearing` or `vacate` that's refused changes nothing. A clerk who gives a hearing's present date isn't refused, unless the store fails. Which `code` and message a refusal has is only tested.
+- **No date outlasts a vacated hearing.** Once the recounts are done, no date is counted from it, directly or through a chain. A record stays, and so does what's counted from one. This rests on the proof about stale schedules, and assumes the same.
 - **A calendar is never accepted with a holiday that it doesn't cover.** That the refusal names the earliest is only tested.
-- **Every change puts just what's owed in each inbox, once.** A case's followers get each new notice and each hearing that's set, moved or vacated. They get a revision exactly when the notice's status changes, or their party gains or loses a deadline, or one has a new date or flag. A new follower gets the notices as they stand, and the hearings that have a date. Nobody else gets anything.
-- **A message says what its schedule does.** A notice has all of the party's deadlines and no others, each with its rule, and its flag or its date and every day. A revision has each one that changed, once, with what it was and what it is. A batch of messages is read from one team's inbox, in order, and skips none. Writing them as JSON and sending them is only tested.
+- **Every change puts just what's owed in each inbox, once.** A case's followers get each new notice and each hearing that's set, moved or vacated. They get a revision exactly when the notice's status changes, or their party gains or loses a deadline, or one has a new date, flag or `met`. A new follower gets the notices as they stand, and the hearings that have a date. Nobody else gets anything.
+- **A message says what its schedule does.** A notice has all of the party's deadlines and no others, each with its rule, and its flag, its `met` day or its due date. A due date has either every day that was counted or skipped, or its authority. A revision has each one that changed, once, with what it was and what it is. A batch of messages is read from one team's inbox, in order, and skips none. Writing them as JSON and sending them is only tested.
 - **Only a clerk's token leads to a clerk's changes.** A team's session can save nothing but a `follow` or an `unfollow`, which changes one subscription and nothing that a clerk supplied. A session follows, unfollows and reads only as the team that signed in, and no clerk's change alters a subscription. A team's `show` gives a notice's current schedule only in a case that it follows. Reading the tokens from the settings is only tested.
 
 The proofs take the word of Stet's libraries for the store, dates and checking a token. They're about calls that return, so they don't rule out a panic or a needless refusal. The one about stale schedules starts from an empty store: a schedule that an earlier build saved may list a party twice, until it's next recounted.
 
 These are checked on every change, and nothing is saved if one is broken: no notice, schedule or message is ever altered or removed, a team's messages are numbered with no gaps, and its inbox gains them only for a case and party that it follows.
 
-The rest is only tested. That includes reading requests, accepting the valid ones and refusing the others, the limits, the order of the messages that one change sends, listing the flagged notices, and delivery through races, crashes and disk faults. Three tests do random work in two courts, while teams keep diaries from their messages alone, and compare every date, flag, rule and day with a separate, plain model. test/largest.py runs the built broker at its limits.
+The rest is only tested. That includes reading requests, accepting the valid ones and refusing the others, the limits, the order of the messages that one change sends, that a pending recount's revision goes out before a record's, listing the flagged notices, and delivery through races, crashes and disk faults. Three tests do random work in two courts, while teams keep diaries from their messages alone, and compare every date, flag, record, rule and day with a separate, plain model. test/largest.py runs the built broker at its limits.
