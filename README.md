@@ -129,7 +129,7 @@ A name has up to 100 bytes, a cite or an authority 1,000, a notice's text 16 KB 
 
 A notice at all of those limits makes a message of 16 MB, and each connection that's being sent one takes about 25 MB. If memory runs short, such a connection is dropped, and its team has to listen again.
 
-Parties whose chains start on different days each have their own counts, so records can make a schedule about 100 times as large. It has to fit in 64 MB, and a change that would pass that is `unavailable`. With a two-day weekend, 100 extensions that each start 31 counts of 1,000 court days fit, and one more change to that notice then takes about a second. Where the court sits once a week and has 500 holidays, only 12 fit.
+Parties whose chains start on different days each have their own counts, so records can make a schedule about 100 times as large. It has to fit in 64 MB, and a change that would pass that is `unavailable`. With a two-day weekend, 100 extensions that each start 31 counts of 1,000 court days fit, and one more change to that notice then takes about half a second. Where the court sits once a week and has 500 holidays, only 12 fit.
 
 ## What's proved
 

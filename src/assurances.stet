@@ -86,11 +86,17 @@ pub proof fn without_records_a_rule_has_one_entry(
   }
 }
 
-proof fn without_records_all_start_together(facts: Facts, rules: [Rule], at: Int) {
+pub proof fn without_records_all_start_together(facts: Facts, rules: [Rule], at: Int) {
   require facts.records.size == 0, 0 <= at < rules.size
   decreases at
   claim every party: Name {
     start_for(facts, rules, at, party) == start_for(facts, rules, at, none)
+  }
+
+  claim if rules[at].from is :deadline(earlier) | :met(earlier)
+      and rules[..at].find_where(it => it.name == earlier) is some(from) {
+    start_for(facts, rules, at, none)
+      == schedules.counted_day(facts, rules[from], start_for(facts, rules, from, none))
   }
 
   if rules[at].from is :deadline(name) | :met(name)

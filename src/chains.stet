@@ -1,4 +1,5 @@
 // Finds the day that each party counts a rule from, which may be its own day for an earlier one.
+import ./assurances
 import ./calendars { Day }
 import ./names { Name }
 import ./records
@@ -8,8 +9,8 @@ import ./schedules { Facts, is_listed }
 // A deadline's due dates, for later rules to continue from. One that's flagged is none.
 pub data Link {
   name: Name,
-  dues: Map<Name, Day?>,  // by each party that owes it
-  unowed: Day? = none,    // its counted date, if nobody does
+  dues: Map<Name, Day?> = Map(),  // by each party that owes it, if the notice has records
+  common: Day? = none,            // its counted date, if there are no `dues`
 }
 
 pub data Starts { own: Map<Name, Day?> = Map(), others: Day? }
@@ -31,11 +32,20 @@ pub fn starts(facts: Facts, rules: [Rule], at: Int, earlier: [Link]) -> Starts {
       from = rules[..at].find_where(it => it.name == name)
         else panic("a rule set's chains only lead to earlier rules")
       link = earlier[from]
+      prove is_link(facts, rules, from, link)
+      if link.dues.is_empty() {
+        proof if facts.records.size == 0 {
+          assurances.without_records_all_start_together(facts, rules, at)
+        }
+
+        return Starts { others: link.common }
+      }
+
       own = if anchor is :met(_) { link.met_or_due(facts) } else { link.dues }
-      others = if own.is_empty() { link.unowed } else { earliest(own.values()) }
+      others = earliest(own.values())
 
       spec owing = facts.parties.keys().filter(it => is_listed(facts, rules[from], it))
-      prove is_link(facts, rules, from, link)
+      prove facts.records.size > 0
       prove every party: Name { own.has(party) == is_listed(facts, rules[from], party) }
       prove every party: Name { own.has(party) == owing.has(party) }
       prove every party, day in own { day == day_for(facts, rules, from, party, anchor is :met(_)) }
@@ -163,10 +173,12 @@ pub spec fn is_link(facts: Facts, rules: [Rule], at: Int, it: Link) -> Bool {
   opaque
   0 <= at < rules.size
     and it.name == rules[at].name
-    and (every party: Name { it.dues.has(party) == is_listed(facts, rules[at], party) })
+    and (every party: Name {
+      it.dues.has(party) == (facts.records.size > 0 and is_listed(facts, rules[at], party))
+    })
     and (every party, due in it.dues { due == day_for(facts, rules, at, party, false) })
     and if it.dues.size == 0 {
-      it.unowed == schedules.counted_day(facts, rules[at], start_for(facts, rules, at, none))
+      it.common == schedules.counted_day(facts, rules[at], start_for(facts, rules, at, none))
     }
 }
 

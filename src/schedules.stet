@@ -1,5 +1,6 @@
 // Works out the deadlines that a notice starts, and which parties owe each one.
 import time
+import ./assurances
 import ./calendars { Calendar, Day }
 import ./cases { Parties }
 import ./chains { Link, start_for, Starts }
@@ -114,9 +115,15 @@ fn apply_rule(facts: Facts, rules: [Rule], at: Int, starts: Starts) -> (List<Dea
 
   rule = rules[at]
   parties = listed_parties(facts, rule)
-  if parties.is_empty() {
+
+  // Only records can set one party apart from another.
+  if parties.is_empty() or facts.records.is_empty() {
+    proof if facts.records.size == 0 {
+      assurances.without_records_all_start_together(facts, rules, at)
+    }
+
     outcome = count_rule(facts, rule, starts.others)
-    link = Link { name: rule.name, dues: Map(), unowed: outcome.counted_day() }
+    link = Link { name: rule.name, common: outcome.counted_day() }
     return ([Deadline { rule, parties, outcome }], link)
   }
 
