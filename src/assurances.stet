@@ -80,10 +80,7 @@ pub proof fn without_records_a_rule_has_one_entry(
   claim entries.size == 1
 
   without_records_all_start_together(facts, rules, at)
-  if entries.size > 1 {
-    prove schedules.comes_before(entries[0], entries[1])
-    prove is_entry(facts, rules, at, entries[0]) and is_entry(facts, rules, at, entries[1])
-  }
+  if entries.size > 1 { prove schedules.comes_before(entries[0], entries[1]) }
 }
 
 pub proof fn without_records_all_start_together(facts: Facts, rules: [Rule], at: Int) {

@@ -61,8 +61,6 @@ pub fn starts(facts: Facts, rules: [Rule], at: Int, earlier: [Link]) -> Starts {
         prove every day in own.values() {
           any party in owing { day == day_for(facts, rules, from, party, anchor is :met(_)) }
         }
-
-        prove own.values().has(earliest_among(facts, rules, from, owing, anchor is :met(_)))
       }
 
       prove others == start_for(facts, rules, at, none)
