@@ -1,7 +1,7 @@
 # Notes
 
 ## Open questions
-- **Should a schedule's size have a limit of its own?** The limits allow 101 groups of parties, each with 31 counts of over 10,000 days, which `show` would send as about 1.5 GB. The store takes 64 MB for one schedule, so for now a request that would pass that is `unavailable`, and changes nothing. If a recount's later batch meets such a notice, it keeps failing until a clerk withdraws the notice or shortens its rules.
+- **Should an extension for all replace one that a party already has?** Its ticket gives it to all who owe the deadline, but rule 11 says that my extension only changes when my party is named. For now the rule wins: a party with another `due` or `authority` keeps it, and is left out of the `ok`'s `parties`. That goes for one from an earlier extension for all too, so a second order for the same deadline has to be entered party by party.
 
 Those that the owner has settled are at the end.
 
@@ -18,6 +18,8 @@ Those that the owner has settled are at the end.
 10. Once a vacated hearing's revisions are sent, none of my dates is counted from it, even through a chain or after a crash.
 11. Once confirmed, my extension or `met` day changes only when a clerk names that notice, that deadline and my party, whatever else moves or crashes.
 12. Another party's record never changes my date, except through a chain from a deadline that I don't owe.
+13. Each party that the `ok` to an extension for all lists has that extension, even after a crash.
+14. An extension for all never sends me a date from partway through it.
 
 ## Other rules that a user would notice
 - Names are compared exactly, so "Acme" isn't "acme". An unknown case or party is refused, and a notice's unknown kind or hearing is flagged.
@@ -27,10 +29,12 @@ Those that the owner has settled are at the end.
 - A calendar that an earlier build saved with a holiday outside its range stays in force, and that holiday closes nothing. Sending it again is refused.
 - A chain continues from the earlier deadline's extended date, or its counted date after any roll, or with `{"met":…}` from the day that it was met. It stays inside one notice.
 - A period of 0 days gives its starting day, which can still roll.
-- If it can't be told who owes a deadline, every party gets its flag. Each is then taken to owe it, so a record can replace that flag, and a chain continues from the record.
+- If it can't be told who owes a deadline, every party gets its flag. Each is then taken to owe it, so a record can replace that flag, and a chain continues from the record. But nobody is known to owe it, so it can't be extended for all.
 - An entry lists its parties in the order of the notice's `against`, or else of the case. A rule's entries are ordered by the first name in each list.
-- An extension or a `met` day may be on a closed day, outside the calendar or in the future. An authority of nothing but spaces, in any script, is blank.
+- An extension or a `met` day may be on a closed day or outside the calendar. An authority of nothing but spaces, in any script, is blank.
 - A new authority for the same date, or an extension of a deadline that's met, is saved without telling that party.
+- An extension for all is judged by who owes the deadline now. So if it's repeated after later changes, it reaches a party that has since come to owe the deadline, or whose extension was undone.
+- An `extend` whose `party` or `for_all` is null is a `bad_request`.
 - A party's records count toward a notice's 100 even while it doesn't owe those deadlines, and can't be undone until it does. Undoing its last record frees its place.
 - `extend`, `met` and `undo` are judged by all that clerks have supplied, even if a recount has yet to reach the notice. That recount's revision then goes out first, with its own cause.
 - A case can't change its court or lose a party. A notice's id can't be used for a different notice, even after a withdrawal.
@@ -54,3 +58,5 @@ Those that the owner has settled are at the end.
 - If recounts overlap, the first to reach a notice brings it wholly up to date, and gives its own `cause`. So a hearing's revision can include a date that a new calendar moved.
 - A recount that can't work a notice out, as when its row is damaged, logs the failure and keeps trying that batch. Its later notices keep their old dates until that's mended, and other recounts carry on.
 - The limits of 100 connections a team, and 10 starts of a subscription a day, stay.
+- A schedule's size has no limit of its own. A request that would pass the store's 64 MB is `unavailable`, and changes nothing. If a recount's later batch meets such a notice, it keeps failing until a clerk withdraws the notice or shortens its rules.
+- A `met` day may be in the future.
