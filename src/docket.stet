@@ -1,10 +1,11 @@
 // Keeps each notice with the schedule that it has under the rules and dates supplied so far.
+import ./calendars { Day }
 import ./deliveries { copies, one_if }
 import ./freshness { is_in_order }
 import ./inputs { Cause }
 import ./names { Name }
 import ./notices { Notice }
-import ./records { Amendment, Record }
+import ./records { Amendment, Record, Records }
 import ./refusals { Refusal }
 import ./revisions
 import ./schedules { Facts, Schedule }
@@ -119,34 +120,46 @@ pub fn amend(edit state: State, case: Name, id: Name, amendment: Amendment) -> B
   claim identical(state.follows, (old state).follows)
   claim identical(state.hearings, (old state).hearings)
 
-  entry = state.entry(case, id)
-  is_withdrawn = entry.inputs.is_empty()
+  is_withdrawn = state.entry(case, id).inputs.is_empty()
   facts = facts_about(state, state.notice(case, id))
   Amendment { deadline, party, .. } = amendment
   if is_withdrawn or not schedules.lists(facts, deadline, party) {
     fail Refusal { code: :not_found, message: "that notice has no deadline {deadline} for {party}" }
   }
 
-  if amendment.day() is some(day) and day < facts.notice.date.day_number() {
-    fail Refusal {
-      code: :bad_request,
-      message: "that's before the notice's date, {facts.notice.date}",
-    }
-  }
+  if amendment.day() is some(day) { check_day(facts.notice, day) }
+  amended = records.amended(facts.records, amendment)
+  replace_records(edit state, (case, id), facts, amended, amendment.cause())
+}
 
-  earlier = state.records_of(case, id)
-  amended = records.amended(earlier, amendment)
-  if amended == earlier { return true }
+fn check_day(notice: Notice, day: Day) {
+  if day < notice.date.day_number() {
+    fail Refusal { code: :bad_request, message: "that's before the notice's date, {notice.date}" }
+  }
+}
+
+// Saves a notice's new records, and revises it once. Returns false if a recount's revision had to
+// go out in place of that.
+fn replace_records(
+  edit state: State,
+  key: NoticeKey,
+  facts: Facts,
+  amended: Records,
+  cause: Cause,
+) -> Bool {
+  if amended == facts.records { return true }
   records.check_quota(amended)
 
-  if pending_cause(state, (case, id), entry) is some(cause)
+  (case, id) = key
+  entry = state.entry(case, id)
+  if pending_cause(state, key, entry) is some(earlier_cause)
       and schedules.work_out(facts) != state.schedule(case, id, entry.version) {
-    _ = recount(edit state, case, id, cause)
+    _ = recount(edit state, case, id, earlier_cause)
     return false
   }
 
-  state.records.put((case, id), amended)
-  _ = recount(edit state, case, id, amendment.cause())
+  state.records.put(key, amended)
+  _ = recount(edit state, case, id, cause)
   true
 }
 
