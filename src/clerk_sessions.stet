@@ -5,6 +5,7 @@ import ./clerks
 import ./docket
 import ./names { Name }
 import ./records { Amendment, Extension, Part }
+import ./refusals { Refusal }
 import ./replies { Done, Reply }
 import ./reports
 import ./requests { ClerkRequest }
@@ -51,7 +52,15 @@ fn answer(line: [u8]) -> Reply {
     :withdraw(it) => change(state => docket.withdraw(edit state, it.case, it.id))
     :extend(it) => {
       extension = Extension { due: it.due.day_number(), authority: it.authority }
-      amend(it.case, it.id, it.deadline, it.party, :extension(extension))
+      match (it.party, it.for_all) {
+        (some(party), none) => amend(it.case, it.id, it.deadline, party, :extension(extension))
+        (none, some(true)) =>
+          return :ok(Done { parties: extend_for_all(it.case, it.id, it.deadline, extension) })
+        else => fail Refusal {
+          code: :bad_request,
+          message: "`extend` needs either a `party`, or `for_all` set to true",
+        }
+      }
     }
     :met(it) => amend(it.case, it.id, it.deadline, it.party, :met(it.date.day_number()))
     :undo(it) => amend(it.case, it.id, it.deadline, it.party, match it.what {
@@ -68,4 +77,11 @@ fn answer(line: [u8]) -> Reply {
 fn amend(case: Name, id: Name, deadline: Name, party: Name, part: Part) {
   amendment = Amendment { deadline, party, part }
   while not change(state => docket.amend(edit state, case, id, amendment)) {}
+}
+
+fn extend_for_all(case: Name, id: Name, deadline: Name, extension: Extension) -> List<Name> {
+  loop {
+    answer = change(state => docket.extend_for_all(edit state, case, id, deadline, extension))
+    if answer is some(parties) { return parties }
+  }
 }

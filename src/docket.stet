@@ -5,7 +5,7 @@ import ./freshness { is_in_order }
 import ./inputs { Cause }
 import ./names { Name }
 import ./notices { Notice }
-import ./records { Amendment, Record, Records }
+import ./records { Amendment, Extension, Record, Records }
 import ./refusals { Refusal }
 import ./revisions
 import ./schedules { Facts, Schedule }
@@ -130,6 +130,30 @@ pub fn amend(edit state: State, case: Name, id: Name, amendment: Amendment) -> B
   if amendment.day() is some(day) { check_day(facts.notice, day) }
   amended = records.amended(facts.records, amendment)
   replace_records(edit state, (case, id), facts, amended, amendment.cause())
+}
+
+// Gives the extension to each party that owes the deadline and has none, all in one revision.
+// Returns those that owe it and now have this extension, in order of name.
+//
+// Where `amend` would return false, this returns none, and has to be called again in the same way.
+pub fn extend_for_all(
+  edit state: State,
+  case: Name,
+  id: Name,
+  deadline: Name,
+  extension: Extension,
+) -> List<Name>? {
+  is_withdrawn = state.entry(case, id).inputs.is_empty()
+  facts = facts_about(state, state.notice(case, id))
+  owing = schedules.known_to_owe(facts, deadline)
+  if is_withdrawn or owing.is_empty() {
+    fail Refusal { code: :not_found, message: "nobody is known to owe {deadline} for that notice" }
+  }
+
+  check_day(facts.notice, extension.due)
+  extended = records.extended_for_all(facts.records, deadline, owing, extension)
+  if not replace_records(edit state, (case, id), facts, extended, :extension) { return none }
+  owing.filter(party => records.find(extended, deadline, party).extension == extension).sorted()
 }
 
 fn check_day(notice: Notice, day: Day) {

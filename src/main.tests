@@ -816,10 +816,12 @@ const red_hears_of_the_extension: List<Text> = [
     + "copies 2027-02-19 -> 2027-03-01",
 ]
 
-// Returns the entries that `show` gives for notice 20.
-fn entries() -> List<Text> {
-  :schedule(schedule) =
-    json.decode_strict<Reply>(send("clerk", show_summary)) else panic("it wasn't shown")
+fn shown(case: Str, id: Str) -> Text {
+  send("clerk", json.object().put("op", "show").put("case", case).put("id", id).finish())
+}
+
+fn entries(case: Str = "cv-2", id: Str = "20") -> List<Text> {
+  :schedule(schedule) = json.decode_strict<Reply>(shown(case, id)) else panic("it wasn't shown")
   schedule.deadlines.map(it => "{it.name} {it.parties.join("+")} {standing(it)}")
 }
 
@@ -1078,6 +1080,219 @@ test "an extension that overtakes a long recount is sent after that recount's re
         "calendar revised 99, active: response 2027-01-22 -> 2027-01-25",
         "extension revised 99, active: response 2027-01-25 -> 2027-02-26",
       ]
+  })
+}
+
+// ## Extensions for all
+
+const every_team: [Str] = ["red", "gold", "blue", "green"]
+
+const extend_for_all = `{"op":"extend","case":"cv-2","id":"22","deadline":"response",`
+  + `"for_all":true,"due":"2027-03-30","authority":"Order, ECF 40"}`
+
+const ok_for_both = `{"type":"ok","parties":["bolt","cogs"]}`
+
+const both_dates_move = "response 2027-03-25 -> 2027-03-30, copies 2027-03-26 -> 2027-03-31"
+
+fn about(id: Str, request: Str) -> Text {
+  request.replace(`"20"`, json.quote(id)).replace(`"22"`, json.quote(id))
+}
+
+fn publish_summary(case: Str, id: Str, fields: Str) {
+  request = `{"op":"publish","kind":"summary","date":"2027-03-01",`
+    + "\"case\":\"{case}\",\"id\":\"{id}\",{fields}}"
+  expect send("clerk", request).starts_with(`{"type":"schedule"`)
+}
+
+// Leaves notice 20 withdrawn, and 22, 23 and 24 with a hearing on April 8, though 24 has no filer.
+// Gold follows bolt too. Each team has read its seven messages.
+fn brief_three_more_summaries() {
+  brief_the_summary()
+  join("gold", "cv-2", "bolt")
+  expect send("clerk", `{"op":"withdraw","case":"cv-2","id":"20"}`) == ok
+  expect send("clerk", about_argument(move_hearing("2027-03-04", "2027-04-08"))) == ok
+  for id in ["22", "23"] {
+    publish_summary("cv-2", id, `"by":"acme","hearing":"argument"`)
+  }
+
+  publish_summary("cv-2", "24", `"hearing":"argument"`)
+  for team in every_team { expect receive(team).size == 5 }
+  expect entries(id: "22")
+    == ["response bolt+cogs 2027-03-25", "copies bolt+cogs 2027-03-26", "reply acme 2027-04-01"]
+}
+
+test "a mistaken extension for all is refused, and changes nothing" {
+  with_server(() => {
+    brief_three_more_summaries()
+    before = (shown("cv-2", "22"), shown("cv-2", "24"))
+    for_all = `"for_all":true`
+    for (part, mistake, code) in [
+      (for_all, `"for_all":true,"party":"bolt"`, "bad_request"),
+      (for_all, `"for_all":false,"party":"bolt"`, "bad_request"),
+      (for_all, `"for_all":null,"party":"bolt"`, "bad_request"),
+      (for_all, `"for_all":true,"party":null`, "bad_request"),
+      (for_all, `"for_all":false`, "bad_request"),
+      (`"for_all":true,`, "", "bad_request"),
+      ("03-30", "02-26", "bad_request"),
+      ("Order, ECF 40", " ", "bad_request"),
+      ("response", "respnse", "not_found"),
+      (`"22"`, `"20"`, "not_found"),
+      (`"22"`, `"24"`, "not_found"),
+      (`"22"`, `"25"`, "not_found"),
+    ] {
+      expect is_error(send("clerk", extend_for_all.replace(part, mistake)), code)
+    }
+
+    expect is_error(
+      send("clerk", about("20", extend_for_all.replace("true", "false"))),
+      "bad_request",
+    )
+    expect is_error(
+      send("clerk", about("24", extend_for_all.replace("03-30", "02-26"))),
+      "not_found",
+    )
+    expect is_error(send("red", extend_for_all), "bad_request")
+    for request in [met("response", "bolt", "2027-03-10"), undo("response", "bolt", "extension")] {
+      reply = send("clerk", about("22", request).replace(`"party":"bolt"`, for_all))
+      expect is_error(reply, "bad_request")
+    }
+
+    expect (shown("cv-2", "22"), shown("cv-2", "24")) == before
+    expect_silence(every_team)
+  })
+}
+
+// Each of these goes on from the one before, and leaves no message unread.
+fn extend_both_responses() {
+  brief_three_more_summaries()
+  for _ in 0..2 { expect send("clerk", extend_for_all) == ok_for_both }
+  for team in ["red", "gold", "blue"] {
+    [line] = receive_lines(team) else panic("there wasn't one message")
+    expect summary(line) == "8. extension revised 22, active: {both_dates_move}"
+    expect line.contains(`"if_closed":"earlier"}},"authority":"Order, ECF 40"}}`)
+  }
+
+  [to_green] = receive_lines("green") else panic("there wasn't one message")
+  expect summary(to_green) == "8. extension revised 22, active: reply 2027-04-01 -> 2027-04-06"
+  expect to_green.contains(`"days":{"start":"2027-03-30",`)
+  expect entries(id: "22")
+    == ["response bolt+cogs 2027-03-30", "copies bolt+cogs 2027-03-31", "reply acme 2027-04-06"]
+}
+
+fn undo_one_of_them() {
+  extend_both_responses()
+  expect send("clerk", about("22", undo("response", "cogs", "extension"))) == ok
+  expect receive("blue") == [
+    "9. extension revised 22, active: response 2027-03-30 -> 2027-03-25, "
+      + "copies 2027-03-31 -> 2027-03-26",
+  ]
+  expect receive("green") == ["9. extension revised 22, active: reply 2027-04-06 -> 2027-04-01"]
+  expect_silence(["red", "gold"])
+  expect entries(id: "22").has("response bolt 2027-03-30")
+}
+
+fn extend_past_a_response_that_was_met() {
+  undo_one_of_them()
+  expect send("clerk", about("23", met("response", "cogs", "2027-03-10"))) == ok
+  expect receive("blue") == ["10. met revised 23, active: response 2027-03-25 -> met 2027-03-10"]
+  expect receive("green") == ["10. met revised 23, active: reply 2027-04-01 -> 2027-03-17"]
+
+  expect send("clerk", about("23", extend_for_all)) == ok_for_both
+  for team in ["red", "gold"] {
+    expect receive(team) == ["9. extension revised 23, active: {both_dates_move}"]
+  }
+
+  expect receive("blue") == ["11. extension revised 23, active: copies 2027-03-26 -> 2027-03-31"]
+  expect_silence(["green"])
+}
+
+test "an extension for all sends each party one revision, and a repeat sends none" {
+  with_server(() => extend_both_responses())
+}
+
+test "one party's share of an extension for all can be undone by name" {
+  with_server(() => undo_one_of_them())
+}
+
+test "a party that has met the deadline gets the extension for all, and still shows that it's met" {
+  with_server(() => extend_past_a_response_that_was_met())
+}
+
+test "an extension for all outlasts a crash, and a party that's added later doesn't get it" {
+  with_server(() => {
+    extend_past_a_response_that_was_met()
+    kill()
+    start([])
+    close("clerk")
+    sign_in("clerk", "clerk")
+    expect send("clerk", open_second_case.replace("}}", `,"dyne":"defendant"}}`)) == ok
+    expect entries(id: "23").filter(it => it.starts_with("response"))
+      == ["response bolt 2027-03-30", "response cogs met 2027-03-10", "response dyne 2027-03-25"]
+
+    :schedule(it) = json.decode_strict<Reply>(shown("cv-2", "23")) else panic("it wasn't shown")
+    expect it.deadlines[0].authority == "Order, ECF 40" and it.deadlines[2].days is not none
+    for (team, seq) in [("red", 9), ("gold", 9), ("blue", 11), ("green", 10)] {
+      close(team)
+      sign_in("team", team)
+      expect listen(team, seq).is_empty()
+    }
+  })
+}
+
+test "an extension for all is for 100 parties at most, which it lists in order of name" {
+  with_server(() => {
+    brief_three_more_summaries()
+    defendants = List.filled_by(101, i => "d{(i + 1).zero_pad(3)}")
+    sides = defendants.map(name => "{json.quote(name)}:\"defendant\"").join(",")
+    open = open_second_case.replace(`"bolt":"defendant","cogs":"defendant"`, sides)
+    expect send("clerk", open.replace("cv-2", "cv-3")) == ok
+    named = defendants[..100].reversed()
+    publish_summary("cv-3", "30", `"by":"acme"`)
+    publish_summary("cv-3", "31", `"by":"acme","against":` + json.encode(named))
+
+    request = extend_for_all.replace("cv-2", "cv-3")
+    expect is_error(send("clerk", about("30", request.replace("03-30", "02-26"))), "bad_request")
+    expect is_error(send("clerk", about("30", request)), "over_quota")
+    expect entries("cv-3", "30")[0] == "response {defendants.join("+")} no_hearing_date"
+
+    expect send("clerk", about("31", request))
+      == `{"type":"ok","parties":` + json.encode(named.reversed()) + "}"
+    expect entries("cv-3", "31") == [
+      "response {named.join("+")} 2027-03-30",
+      "copies {named.join("+")} 2027-03-31",
+      "reply acme 2027-04-06",
+    ]
+    expect_silence(every_team)
+  })
+}
+
+test "a party keeps the extension that it already has, and is listed only if it's the same" {
+  (due, authority, answer) = each(
+    ("2027-04-05", "Stipulation, ECF 38", `["cogs"]`),
+    ("2027-03-29", "Order, ECF 40", `["cogs"]`),
+    ("2027-03-30", "Stipulation, ECF 38", `["cogs"]`),
+    ("2027-03-30", "Order, ECF 40", `["bolt","cogs"]`),
+  )
+  with_server(() => {
+    brief_three_more_summaries()
+    expect send("clerk", about("22", extend("response", "bolt", due, authority))) == ok
+    expect receive("red").size == 1
+
+    expect send("clerk", extend_for_all) == `{"type":"ok","parties":` + answer + "}"
+    expect_silence(["red"])
+    expect receive("blue") == ["8. extension revised 22, active: {both_dates_move}"]
+    :schedule(it) = json.decode_strict<Reply>(shown("cv-2", "22")) else panic("it wasn't shown")
+    expect standing(it.deadlines[0]) == due and it.deadlines[0].authority == authority
+  })
+}
+
+test "a second extension for all replaces none of the first, and lists nobody" {
+  with_server(() => {
+    extend_both_responses()
+    before = shown("cv-2", "22")
+    expect send("clerk", extend_for_all.replace("03-30", "04-02")) == `{"type":"ok","parties":[]}`
+    expect shown("cv-2", "22") == before
+    expect_silence(every_team)
   })
 }
 

@@ -67,6 +67,21 @@ pub fn amended(take records: Records, amendment: Amendment) -> Records {
   records
 }
 
+// A party that already has an extension keeps it, since only naming that party can change it.
+pub fn extended_for_all(
+  take records: Records,
+  deadline: Name,
+  parties: [Name],
+  extension: Extension,
+) -> Records {
+  for party in parties {
+    record = find(records, deadline, party)
+    if record.extension is none { records[(deadline, party)] = Record { ..record, extension } }
+  }
+
+  records
+}
+
 pub fn check_quota(records: Records) {
   if Set.of(records.map((key, _) => key.1)).size > max_parties_with_records {
     fail Refusal { code: :over_quota, message: "a notice can have records for 100 parties at most" }

@@ -2,6 +2,7 @@
 import json { Json }
 import server/listener
 import ./explanations { Explanation }
+import ./names { Name }
 import ./refusals { Refusal }
 import ./reports { FlaggedPage }
 import ./schedules { Schedule, Status }
@@ -16,8 +17,11 @@ pub type Reply =
 
 pub Reply is Json { tag = :member("type") }
 
-// Only the answer to a calendar or to rules has `is_new`.
-pub data Done { is_new: Bool? = none }
+pub data Done {
+  is_new: Bool? = none,         // only for a calendar or rules
+  parties: List<Name>? = none,  // only for an extension for all
+}
+
 pub data Welcome { name: Text }
 pub data Listening { latest: Int }
 pub data ExplainedSchedule { status: Status, deadlines: List<Explanation> }

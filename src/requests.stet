@@ -42,10 +42,13 @@ pub data Extend {
   case: Name,
   id: Name,
   deadline: Name,
-  party: Name,
+  party: Name?,
+  for_all: Bool?,
   due: time.Date,
   authority: Authority,
 }
+
+pub Extend is Json { null_is_none = false }
 
 pub data Met { case: Name, id: Name, deadline: Name, party: Name, date: time.Date }
 pub data Undo { case: Name, id: Name, deadline: Name, party: Name, what: Undone }

@@ -108,6 +108,13 @@ pub fn lists(facts: Facts, deadline: Name, party: Name) -> Bool {
   rules.any(rule => rule.name == deadline and listed_parties(facts, rule).has(party))
 }
 
+// Returns the parties that owe that deadline, or none of them if there's no telling who does.
+pub fn known_to_owe(facts: Facts, deadline: Name) -> List<Name> {
+  rules = facts.rules else return []
+  rule = rules.first_where(it => it.name == deadline) else return []
+  if lacks_filer(facts.notice, rule.owed_by) { [] } else { listed_parties(facts, rule) }
+}
+
 fn apply_rule(facts: Facts, rules: [Rule], at: Int, starts: Starts) -> (List<Deadline>, Link) {
   proved require 0 <= at < rules.size and chains.are_starts(facts, rules, at, starts)
   claim applies_rule(facts, rules, at, result.0)
