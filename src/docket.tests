@@ -67,6 +67,34 @@ test "a notice has records for 100 parties at most, which is the last thing chec
   expect amend(edit state, "cv-1", "13", extension("response", "100", "2027-02-01"))
 }
 
+test "an extension for all counts the records that a notice has, even of parties that it leaves out" {
+  var state = state_at_the_quota()
+  order = Extension { due: day("2027-02-01"), authority: "Order" }
+  expect extend_for_all(edit state, "cv-1", "12", "exhibits", order) fails Refusal {
+    code: :over_quota,
+    ..,
+  }
+
+  expect amend(edit state, "cv-1", "12", Amendment {
+    deadline: "response",
+    party: "0",
+    part: :extension(none),
+  })
+
+  expect extend_for_all(edit state, "cv-1", "12", "exhibits", order) == ["acme"]
+}
+
+test "a notice with no filer can be extended for all if `against` says who owes" {
+  var state = supplied_state()
+  _ = publish(edit state, Notice { ..motion(), by: none, against: ["cole", "bolt"] })
+  order = Extension { due: day("2027-01-08"), authority: "Order" }
+  expect extend_for_all(edit state, "cv-1", "12", "response", order) == ["bolt", "cole"]
+  expect extend_for_all(edit state, "cv-1", "12", "reply", order) fails Refusal {
+    code: :not_found,
+    ..,
+  }
+}
+
 test "a party keeps its place in the quota until its last record is undone" {
   var state = state_at_the_quota()
   newcomer = extension("response", "100", "2027-02-01")

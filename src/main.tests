@@ -1064,10 +1064,11 @@ test "undoing one of a party's two records leaves the other" {
 }
 
 test "an extension that overtakes a long recount is sent after that recount's revision" {
+  whom = each(`"party":"bolt"`, `"for_all":true`)
   with_server(() => {
     motions = publish_many_motions()
     set_disk_fault(:slow(1s))
-    extension = extend_for_bolt.replace("cv-2", "cv-1").replace(`"20"`, `"99"`)
+    extension = about("99", extend_for_bolt).replace("cv-2", "cv-1").replace(`"party":"bolt"`, whom)
     expect send("clerk", "{close_for_snow}\n{extension}").starts_with(ok_replaced)
     set_disk_fault(:ok)
     wait(10s)
@@ -1612,5 +1613,55 @@ test "whatever fails, a confirmed extension is kept, and its revision is sent on
     expect receive("red").is_empty()
     expect send("deputy", extend_for_bolt) == ok
     expect news + receive("red") == red_hears_of_the_extension
+  })
+}
+
+test "when one clerk extends for all as another does for one party, that party has its own" {
+  with_server(() => {
+    brief_three_more_summaries()
+    sign_in("clerk", "deputy")
+    (for_all, for_bolt) = simulate(
+      only: [],
+      () => tasks.all(
+        () => send("clerk", extend_for_all),
+        () => send("deputy", about("22", extend("response", "bolt", "2027-04-05", "ECF 41"))),
+      ),
+    )
+
+    expect for_bolt == ok
+    expect entries(id: "22")[..2] == ["response bolt 2027-04-05", "response cogs 2027-03-30"]
+    if receive("red").size == 2 {
+      expect for_all == ok_for_both
+    } else {
+      expect for_all == `{"type":"ok","parties":["cogs"]}`
+    }
+
+    expect receive("green") == ["8. extension revised 22, active: reply 2027-04-01 -> 2027-04-06"]
+  })
+}
+
+test "whatever fails, an extension for all reaches every party or none, and is sent once" {
+  with_server(() => {
+    brief_three_more_summaries()
+    reply = simulate(() => send("clerk", extend_for_all))
+
+    var news = List<Text>()
+    for team in ["red", "blue", "green"] {
+      close(team)
+      sign_in("team", team)
+      news += listen(team, 7)
+    }
+
+    once = [both_dates_move, both_dates_move, "reply 2027-04-01 -> 2027-04-06"].map(
+      changes => "8. extension revised 22, active: {changes}"
+    )
+    expect news == once or (news.is_empty() and reply != ok_for_both)
+
+    // A recount would drop an extension that had only reached the schedule.
+    sign_in("clerk", "deputy")
+    expect send("deputy", calendar_with(["2027-02-15"])) == ok_replaced
+    expect_silence(["red", "blue", "green"])
+    expect send("deputy", extend_for_all) == ok_for_both
+    expect news + receive("red") + receive("blue") + receive("green") == once
   })
 }

@@ -302,6 +302,7 @@ type Work =
   | repeat
   | withdraw
   | extend
+  | extend_for_all
   | meet
   | undo
   | follow
@@ -333,6 +334,7 @@ fn World.work(edit self, work: Work) {
       docket.withdraw(edit @state, case, notice.id)
     }
     :extend | :meet => for _ in 0..8 { @amend(work) }
+    :extend_for_all => for _ in 0..3 { @extend_for_all() }
     :undo => @undo()
     :follow => {
       party = pick(edit @rng, @model.parties(case))
@@ -397,6 +399,49 @@ fn World.amend(edit self, work: Work) {
     @model.met[duty] = date
   }
 
+  @let_teams_read()
+}
+
+// Nobody may owe the deadline, and some who do may have an extension already.
+fn World.extend_for_all(edit self) {
+  if @model.notices.is_empty() { return }
+  (notice, deadline) = (pick(edit @rng, @model.notices), pick(edit @rng, rule_names))
+  (case, id) = (notice.case, notice.id)
+  date = days_later(notice.date, pick(edit @rng, [-1, 0, 3, 3, 4, 30]))
+  authority = "Order {@rng.below(2)}"
+  owing = @model.parties(case).filter(party => {
+    @model.deadlines_of(notice, party)
+      .any(it => it.name == deadline and @model.owes(notice, it.rule, party) == true)
+  })
+
+  expected: Code? = if owing.is_empty() {
+    :not_found
+  } else if date < notice.date {
+    :bad_request
+  } else {
+    none
+  }
+
+  extension = Extension { due: date.day_number(), authority }
+  var listed = docket.extend_for_all(edit @state, case, id, deadline, extension) catch refusal {
+    expect refusal.code == expected
+    return
+  }
+
+  expect expected is none
+  if listed is none {
+    @let_teams_read()
+    listed = docket.extend_for_all(edit @state, case, id, deadline, extension)
+  }
+
+  for party in owing {
+    _ = @model.extensions.get_or_insert((case, id, deadline, party), (date, authority))
+  }
+
+  expect listed
+    == owing.filter(it => @model.extensions[(case, id, deadline, it)] == (date, authority)).sorted()
+
+  // A revision from partway through would differ from the model, which is already at the end.
   @let_teams_read()
 }
 

@@ -8,7 +8,7 @@ import ./clerks
 import ./counting
 import ./inputs { Cause }
 import ./notices { Notice }
-import ./records { Amendment }
+import ./records { Amendment, Extension }
 import ./refusals { Refusal }
 import ./samples { date, motion, news_for, supplied_state }
 import ./state { Follower }
@@ -174,6 +174,16 @@ test "a record is judged by the parties' new sides, even before their recount re
 
   expect not docket.amend(edit state, "cv-1", "149", met_by("dale"))
   expect docket.amend(edit state, "cv-1", "149", met_by("dale"))
+}
+
+test "an extension for all goes to those who now owe it, even before their recount reaches it" {
+  var state = state_with_motions(150), case = samples.case()
+  case.parties["bolt"] = :plaintiff
+  case.parties["dale"] = :defendant
+  clerks.set_case(edit state, "cv-1", case)
+  order = Extension { due: samples.day("2027-02-01"), authority: "Order" }
+  expect docket.extend_for_all(edit state, "cv-1", "149", "response", order) is none
+  expect docket.extend_for_all(edit state, "cv-1", "149", "response", order) == ["cole", "dale"]
 }
 
 // The proof that no schedule stays stale assumes this. See `resumes_in_place`.

@@ -157,6 +157,21 @@ def most_records(clerk):
     with timed("showing them"):
         assert len(clerk.ask("show", case="split", id="1")["deadlines"]) == 32 * 101
 
+    # An order for all 500 is too much, and one for the 100 who have records spares their own.
+    order = {"case": "split", "id": "1", "for_all": True, "due": day(300), "authority": "c" * 1000}
+    assert clerk.is_over_quota("extend", deadline=long_name(1), **order)
+    for i in range(100, 500):
+        parties[long_name(i)] = "plaintiff"
+    clerk.ask("case", case="split", court="daily", parties=parties)
+    clerk.ask("rules", court="daily", kind="order", rules=[it | {"owed_by": "defendants"} for it in rules])
+    assert clerk.ask("extend", deadline=long_name(0), **order)["parties"] == []
+
+    with timed("extending the other 31 deadlines for all"):
+        for i in range(1, 32):
+            reply = clerk.ask("extend", deadline=long_name(i), **order)
+            assert reply["parties"] == sorted(long_name(party) for party in range(100))
+    assert len(clerk.ask("show", case="split", id="1")["deadlines"]) == 100 + 31
+
 
 def longest_docket(clerk):
     """Fills a case with notices and hearings."""
