@@ -128,8 +128,9 @@ pub fn amend(edit state: State, case: Name, id: Name, amendment: Amendment) -> B
   }
 
   if amendment.day() is some(day) { check_day(facts.notice, day) }
-  amended = records.amended(facts.records, amendment)
-  replace_records(edit state, (case, id), facts, amended, amendment.cause())
+  earlier = state.records_of(case, id)
+  amended = records.amended(earlier, amendment)
+  replace_records(edit state, (case, id), earlier, amended, amendment.cause())
 }
 
 // Gives the extension to each party that owes the deadline and has none, all in one revision.
@@ -143,6 +144,40 @@ pub fn extend_for_all(
   deadline: Name,
   extension: Extension,
 ) -> List<Name>? {
+  // Nobody was named, so nobody loses an extension or a `met` day.
+  claim every key: (Name, Name, Name, Name) {
+    (before, after) = (record_of(old state, key), record_of(state, key))
+    after.met == before.met and (before.extension is none or after.extension == before.extension)
+  }
+
+  claim if succeeds and result is some(listed) {
+    (every key: (Name, Name, Name, Name) {
+      before = record_of(old state, key)
+      is_owed = (key.0, key.1, key.2) == (case, id, deadline) and is_known_to_owe(old state, key)
+      record_of(state, key).extension
+        == if is_owed and before.extension is none { some(extension) } else { before.extension }
+    })
+      and (every party: Name {
+        key = (case, id, deadline, party)
+        listed.has(party)
+          == (is_known_to_owe(old state, key) and record_of(state, key).extension == extension)
+      })
+      and listed.is_sorted()
+      and deliveries.sends_what_is_owed(old state, state, :extension)
+  }
+
+  claim if succeeds and result is none {
+    identical(state.records, (old state).records)
+      and any cause: Cause { deliveries.sends_what_is_owed(old state, state, cause) }
+  }
+
+  // There's no version from partway through, for anyone to be sent.
+  claim adds_one_version_at_most(old state, state, (case, id))
+  claim if fails { identical(state, old state) }
+  claim if succeeds and is_in_order(old state) { is_in_order(state) }
+  claim identical(state.follows, (old state).follows)
+  claim identical(state.hearings, (old state).hearings)
+
   is_withdrawn = state.entry(case, id).inputs.is_empty()
   facts = facts_about(state, state.notice(case, id))
   owing = schedules.known_to_owe(facts, deadline)
@@ -151,8 +186,9 @@ pub fn extend_for_all(
   }
 
   check_day(facts.notice, extension.due)
-  extended = records.extended_for_all(facts.records, deadline, owing, extension)
-  if not replace_records(edit state, (case, id), facts, extended, :extension) { return none }
+  earlier = state.records_of(case, id)
+  extended = records.extended_for_all(earlier, deadline, owing, extension)
+  if not replace_records(edit state, (case, id), earlier, extended, :extension) { return none }
   owing.filter(party => records.find(extended, deadline, party).extension == extension).sorted()
 }
 
@@ -167,19 +203,44 @@ fn check_day(notice: Notice, day: Day) {
 fn replace_records(
   edit state: State,
   key: NoticeKey,
-  facts: Facts,
+  earlier: Records,
   amended: Records,
   cause: Cause,
 ) -> Bool {
-  if amended == facts.records { return true }
+  proved require identical(earlier, state.records.row(key) else Map())
+  claim if succeeds and result {
+    (every other: NoticeKey {
+      other == key or identical(state.records.row(other), (old state).records.row(other))
+    })
+      and (every duty: (Name, Name) { state.records.row(key)?.get(duty) == amended.get(duty) })
+      and deliveries.sends_what_is_owed(old state, state, cause)
+  }
+
+  claim if succeeds and not result {
+    identical(state.records, (old state).records)
+      and any pending: Cause { deliveries.sends_what_is_owed(old state, state, pending) }
+  }
+
+  claim adds_one_version_at_most(old state, state, key)
+  claim if fails { identical(state, old state) }
+  claim if succeeds and is_in_order(old state) and (old state).docket.row(key)?.inputs != some([]) {
+    is_in_order(state)
+  }
+
+  claim identical(state.follows, (old state).follows)
+  claim identical(state.hearings, (old state).hearings)
+
+  if amended == earlier { return true }
   records.check_quota(amended)
 
   (case, id) = key
   entry = state.entry(case, id)
-  if pending_cause(state, key, entry) is some(earlier_cause)
-      and schedules.work_out(facts) != state.schedule(case, id, entry.version) {
-    _ = recount(edit state, case, id, earlier_cause)
-    return false
+  if pending_cause(state, key, entry) is some(pending) {
+    schedule = schedules.work_out(facts_about(state, state.notice(case, id)))
+    if schedule != state.schedule(case, id, entry.version) {
+      _ = recount(edit state, case, id, pending)
+      return false
+    }
   }
 
   state.records.put(key, amended)
@@ -209,6 +270,7 @@ pub fn recount(edit state: State, case: Name, id: Name, cause: Cause) -> Int {
       and freshness.is_fresh(state, (case, id), entry)
   }
 
+  claim adds_one_version_at_most(old state, state, (case, id))
   claim deliveries.revises(old state, state, cause)
 
   facts = facts_about(state, state.notice(case, id))
@@ -233,6 +295,7 @@ fn revise(edit state: State, case: Name, id: Name, after: Schedule, cause: Cause
     state.docket.row((case, id))?.is_flagged == after.is_flagged()
   }
 
+  claim adds_one_version_at_most(old state, state, (case, id))
   claim deliveries.revises(old state, state, cause)
 
   var entry = state.docket.get((case, id)) else panic("only a notice on the docket is revised")
@@ -295,6 +358,12 @@ spec fn changes_only(before: State, after: State, key: NoticeKey) -> Bool {
     }
 }
 
+spec fn adds_one_version_at_most(before: State, after: State, key: NoticeKey) -> Bool {
+  if before.docket.row(key) is some(earlier) {
+    after.docket.row(key) is some(entry) and entry.version <= earlier.version + 1
+  }
+}
+
 // A record only changes if the clerk named its case, its notice, its deadline and its party.
 pub spec fn keeps_other_records(
   before: State,
@@ -309,4 +378,11 @@ pub spec fn keeps_other_records(
 spec fn record_of(state: State, key: (Name, Name, Name, Name)) -> Record {
   (case, id, deadline, party) = key
   state.records.row((case, id))?.get((deadline, party)) else Record {}
+}
+
+spec fn is_known_to_owe(state: State, key: (Name, Name, Name, Name)) -> Bool {
+  (case, id, deadline, party) = key
+  state.notices.row((case, id)) is some(notice)
+    and state.cases.row(notice.case) is some(its_case)
+    and schedules.is_known_to_owe(freshness.supplied(state, notice, its_case), deadline, party)
 }

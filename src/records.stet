@@ -74,6 +74,16 @@ pub fn extended_for_all(
   parties: [Name],
   extension: Extension,
 ) -> Records {
+  claim every key: (Name, Name) {
+    before = (old records).get(key) else Record {}
+    after = result.get(key) else Record {}
+    if key.0 == deadline and parties.has(key.1) and before.extension is none {
+      is_amended(before, after, :extension(extension))
+    } else {
+      after == before
+    }
+  }
+
   for party in parties {
     record = find(records, deadline, party)
     if record.extension is none { records[(deadline, party)] = Record { ..record, extension } }

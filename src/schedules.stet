@@ -110,6 +110,9 @@ pub fn lists(facts: Facts, deadline: Name, party: Name) -> Bool {
 
 // Returns the parties that owe that deadline, or none of them if there's no telling who does.
 pub fn known_to_owe(facts: Facts, deadline: Name) -> List<Name> {
+  claim result.all_distinct(party => party)
+  claim every party: Name { result.has(party) == is_known_to_owe(facts, deadline, party) }
+
   rules = facts.rules else return []
   rule = rules.first_where(it => it.name == deadline) else return []
   if lacks_filer(facts.notice, rule.owed_by) { [] } else { listed_parties(facts, rule) }
@@ -418,6 +421,12 @@ pub spec fn counted_day(facts: Facts, rule: Rule, start: Int?) -> Int? {
 // If there's no telling who owes a deadline, each party is taken to.
 pub spec fn is_listed(facts: Facts, rule: Rule, party: Name) -> Bool {
   facts.parties.has(party) and owes(facts, rule.owed_by, party) != false
+}
+
+pub spec fn is_known_to_owe(facts: Facts, deadline: Name, party: Name) -> Bool {
+  facts.parties.has(party) and facts.rules is some(rules) and any rule in rules {
+    rule.name == deadline and owes(facts, rule.owed_by, party) == true
+  }
 }
 
 spec fn is_unknown(facts: Facts, rule: Rule) -> Bool {
