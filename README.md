@@ -57,7 +57,7 @@ Each request is a line of JSON with an `op`, and gets one line with a `type` in 
 | `vacate` | `case`, `hearing`, `was` | Takes a hearing off the calendar |
 | `publish` | `case`, `id`, `kind`, `date`, `by`?, `against`?, `hearing`?, `text`? | Sends a notice to the case's followers, and returns its whole `schedule` |
 | `withdraw` | `case`, `id` | Cancels a notice's deadlines for good |
-| `extend` | `case`, `id`, `deadline`, `party`, `due`, `authority` | Sets one party's due date, by the order or stipulation that `authority` names |
+| `extend` | `case`, `id`, `deadline`, `party` or `for_all`, `due`, `authority` | Sets one party's due date, or that of all who owe it, by the order or stipulation that `authority` names |
 | `met` | `case`, `id`, `deadline`, `party`, `date` | Records the day that a party met its deadline |
 | `undo` | `case`, `id`, `deadline`, `party`, `what` | Removes the party's `extension` or its `met`, if it has one |
 | `show` | `case`, `id` | Returns a notice's current `schedule` |
@@ -119,6 +119,14 @@ A party can have both records, and a second of either kind replaces the first. A
 
 Otherwise each party whose date, flag or `met` changed gets one revision, whose `cause` is `extension` or `met`, also for an `undo`. In a schedule, a rule has one entry for each group of parties whose entries are otherwise the same, ordered by the name of each group's first party.
 
+### Extending a deadline for all
+
+With `"for_all":true` in place of `party`, an `extend` goes to the parties that now owe the deadline, including any that have met it. It's one change, so each party gets one revision at most. Each extension can then be replaced or undone by name, and a party that only comes to owe the deadline later doesn't get one.
+
+**A party that already has an extension of that deadline keeps it,** even if it came from an earlier `for_all`. The `ok` has `parties`, which lists those that owe the deadline and now have this `due` and `authority`, in order of name. So check that list, which may be empty, and name any party that's missing if the order covers it too.
+
+An `extend` with both fields, with neither, or with `"for_all":false` is a `bad_request`. After that it's refused as in the table above, but is `not_found` if nobody is known to owe the deadline. That includes a notice that lacks the filer that would tell.
+
 ### Flags
 
 If a court has no rules for a notice's kind, its `status` is `missing_rule`. A deadline that can't be counted has a `flag` in place of `due`: `no_calendar`, `outside_calendar`, `no_hearing_date`, `no_filer`, `rolls_past_start` or `depends_on_flagged`. src/schedules.stet explains each. Once a clerk supplies what was missing, the teams get a revision.
@@ -136,7 +144,8 @@ Parties whose chains start on different days each have their own counts, so reco
 - **A date is counted as its rule says.** It has exactly the rule's number of days, each day on the way is listed as counted or skipped, and it rolls to the nearest open day on the side that the rule names. It's never on a closed day unless the rule says `stay`, and never on the wrong side of its start. A day is closed exactly when the calendar has it as a holiday or a weekend day.
 - **No date is guessed, and none is withheld.** A party sees the day that it met a deadline, or else its extension. With neither, it has a date only if that was counted on the supplied calendar, from the notice's date, the hearing's date or the day that its chain gives, as described under Rules. It has a flag only if what the flag says is true. With no rules, there's a flag and no deadlines.
 - **Each party that a rule names is in just one of its entries,** and nobody else is in any. Parties with the same outcome share an entry, the entries are in order, and with no records a rule has only one. If who owes it depends on a filer and there is none, every party without a record gets a flag.
-- **A record changes only when a clerk names its notice, deadline and party.** That leaves the party's other kind of record alone, and one that's refused changes nothing. No other request or recount touches a record. That a request's fields are passed on rightly, and which ones are refused, is only tested.
+- **An extension or a `met` day that a party has changes only when a clerk names its notice, deadline and party.** That leaves the party's other kind of record alone, and one that's refused changes nothing. An extension for all only adds extensions, and no other request or recount touches a record. That a request's fields are passed on rightly, and which ones are refused, is only tested.
+- **An extension for all goes to just the parties that are known to owe the deadline and have no extension of it.** It lists just those that owe it and now have this one, in order of name. The change that saves it makes one new schedule at most, so there's none from partway through to be sent. That it outlasts a crash is only tested.
 - **Another party's record never changes my date or flag,** unless the chain that leads to it has a deadline that I don't owe.
 - **No schedule is left stale.** After every change, a notice that isn't withdrawn has the schedule that today's rules, calendar, parties, hearing and records give, or else a recount has yet to reach it. This assumes that a recount's later batches start just where the one before ended, which is only tested. So is that the recounts finish, and that one which keeps failing holds up no other.
 - **A hearing only loses or changes its date if the clerk names that hearing and that date.** Supplying a calendar, rules or a case, publishing, withdrawing, changing a record, following and recounting leave every hearing alone. A request with `was` never makes a new hearing, and a `hearing` or `vacate` that's refused changes nothing. A clerk who gives a hearing's present date isn't refused, unless the store fails. Which `code` and message a refusal has is only tested.
