@@ -141,22 +141,44 @@ Parties whose chains start on different days each have their own counts, so reco
 
 ## What's proved
 
-- **A date is counted as its rule says.** It has exactly the rule's number of days, each day on the way is listed as counted or skipped, and it rolls to the nearest open day on the side that the rule names. It's never on a closed day unless the rule says `stay`, and never on the wrong side of its start. A day is closed exactly when the calendar has it as a holiday or a weekend day.
-- **No date is guessed, and none is withheld.** A party sees the day that it met a deadline, or else its extension. With neither, it has a date only if that was counted on the supplied calendar, from the notice's date, the hearing's date or the day that its chain gives, as described under Rules. It has a flag only if what the flag says is true. With no rules, there's a flag and no deadlines.
-- **Each party that a rule names is in just one of its entries,** and nobody else is in any. Parties with the same outcome share an entry, the entries are in order, and with no records a rule has only one. If who owes it depends on a filer and there is none, every party without a record gets a flag.
-- **An extension or a `met` day that a party has changes only when a clerk names its notice, deadline and party.** That leaves the party's other kind of record alone, and one that's refused changes nothing. An extension for all only adds extensions, and no other request or recount touches a record. That a request's fields are passed on rightly, and which ones are refused, is only tested.
-- **An extension for all goes to just the parties that are known to owe the deadline and have no extension of it.** It lists just those that owe it and now have this one, in order of name. The change that saves it makes one new schedule at most, so there's none from partway through to be sent. That it outlasts a crash is only tested.
-- **Another party's record never changes my date or flag,** unless the chain that leads to it has a deadline that I don't owe.
-- **No schedule is left stale.** After every change, a notice that isn't withdrawn has the schedule that today's rules, calendar, parties, hearing and records give, or else a recount has yet to reach it. This assumes that a recount's later batches start just where the one before ended, which is only tested. So is that the recounts finish, and that one which keeps failing holds up no other.
-- **A hearing only loses or changes its date if the clerk names that hearing and that date.** Supplying a calendar, rules or a case, publishing, withdrawing, changing a record, following and recounting leave every hearing alone. A request with `was` never makes a new hearing, and a `hearing` or `vacate` that's refused changes nothing. A clerk who gives a hearing's present date isn't refused, unless the store fails. Which `code` and message a refusal has is only tested.
-- **No date outlasts a vacated hearing.** Once the recounts are done, no date is counted from it, directly or through a chain. A record stays, and so does what's counted from one. This rests on the proof about stale schedules, and assumes the same.
-- **A calendar is never accepted with a holiday that it doesn't cover.** That the refusal names the earliest is only tested.
-- **Every change puts just what's owed in each inbox, once.** A case's followers get each new notice and each hearing that's set, moved or vacated. They get a revision exactly when the notice's status changes, or their party gains or loses a deadline, or one has a new date, flag or `met`. A new follower gets the notices as they stand, and the hearings that have a date. Nobody else gets anything.
-- **A message says what its schedule does.** A notice has all of the party's deadlines and no others, each with its rule, and its flag, its `met` day or its due date. A due date has either every day that was counted or skipped, or its authority. A revision has each one that changed, once, with what it was and what it is. A batch of messages is read from one team's inbox, in order, and skips none. Writing them as JSON and sending them is only tested.
-- **Only a clerk's token leads to a clerk's changes.** A team's session can save nothing but a `follow` or an `unfollow`, which changes one subscription and nothing that a clerk supplied. A session follows, unfollows and reads only as the team that signed in, and no clerk's change alters a subscription. A team's `show` gives a notice's current schedule only in a case that it follows. Reading the tokens from the settings is only tested.
+### Dates
 
-The proofs take the word of Stet's libraries for the store, dates and checking a token. They're about calls that return, so they don't rule out a panic or a needless refusal. The one about stale schedules starts from an empty store: a schedule that an earlier build saved may list a party twice, until it's next recounted.
+- **A counted date follows its rule.** It has exactly the rule's number of days, and each day on the way is listed as counted or skipped. It rolls to the nearest open day on the side that the rule names, so it's only on a closed day if the rule says `stay`. It's never on the wrong side of its start. A day is closed exactly when the calendar has it as a holiday or a weekend day. An extended date isn't counted, so none of this applies to it.
+- **No date is guessed.** A party sees the day that it met a deadline, or else its extension, or else a date counted on the supplied calendar, from the start that's described under Rules. It sees a flag only if what the flag says is true, so no flag hides a date that could be counted. A notice with no rules is flagged, and has no deadlines.
+- **A deadline lists each party that owes it, once, and nobody else.** Parties with the same outcome share an entry, and the entries are in order. If it takes a filer to tell who owes it, and the notice names none, every party without a record gets a flag.
+- **No date is left stale.** After every change, a notice that isn't withdrawn either has the dates that today's rules, calendar, parties, hearing and records give, or is waiting for a recount. While it waits, teams still see its old dates. A long recount runs in batches, and it's only tested that each starts where the last one ended, that the recount finishes, and that one which keeps failing holds up no other recount.
 
-These are checked on every change, and nothing is saved if one is broken: no notice, schedule or message is ever altered or removed, a team's messages are numbered with no gaps, and its inbox gains them only for a case and party that it follows.
+### Extensions, and deadlines that were met
 
-The rest is only tested. That includes reading requests, accepting the valid ones and refusing the others, the limits, the order of the messages that one change sends, that a pending recount's revision goes out before a record's, listing the flagged notices, and delivery through races, crashes and disk faults. Three tests do random work in two courts, while teams keep diaries from their messages alone, and compare every date, flag, record, rule and day with a separate, plain model. test/largest.py runs the built broker at its limits.
+A record is a party's extension or its `met` day.
+
+- **A saved record changes only when a clerk names its notice, deadline and party.** Changing an extension leaves the `met` day alone, and the other way around. A refused request changes neither. But a record only shows while its party owes a deadline of that name, so renaming the rule or correcting the party's side can take it out of the schedule.
+- **An extension for all goes to just the parties that are known to owe the deadline and have no extension of it yet.** The answer lists just those that owe it and now have this one, in order of name. They all get it in one new schedule, so there's no date from partway through to be sent.
+- **Another party's record never changes my date or flag,** unless mine is counted through a deadline that I don't owe.
+
+### Hearings and calendars
+
+- **A hearing only loses or changes its date if the clerk names that hearing and that date.** A request with `was` never makes a new hearing, and a refused `hearing` or `vacate` changes nothing. A clerk who gives the hearing's present date isn't refused, unless the store fails or a new schedule is too large for it.
+- **No date is still counted from a vacated hearing once the recounts are done,** directly or through a chain. A record stays, and so does what's counted from one. This rests on "No date is left stale", and has the same gaps.
+- **A calendar is never accepted with a holiday that it doesn't cover.**
+
+### Messages and access
+
+- **Every change puts just what's owed in each inbox, once.** A case's followers get each new notice, and each hearing that's set, moved or vacated. They get a revision exactly when the notice's status changes, or their party gains or loses a deadline, or one has a new date, flag or `met`. A new follower gets the notices as they stand, and the hearings that have a date. Nobody else gets anything.
+- **A message says what its schedule does.** A notice has all of the party's deadlines and no others, each with its rule, and its flag, its `met` day or its due date. A due date has either every day that was counted or skipped, or its authority. A revision has each deadline that changed, once, with what it was and what it is.
+- **Only a clerk's token leads to a clerk's changes.** A team can only change its own subscriptions and read its own inbox, and no clerk's change alters a subscription. A team's `show` only works in a case that it follows. That keeps no case private, since any team may follow any party of any case.
+
+### Where the proofs stop
+
+The proofs cover working out dates, changing the saved data and making up messages. These are only tested:
+
+- **Getting from a request to the change that it asks for.** That includes reading it, passing on the right fields, saving the change before answering `ok`, and withdrawing no notice but the one that's named. It also includes the limits, each refusal's `code` and message, and, except as said above, which requests are refused.
+- **Getting from an inbox to its team.** Messages are sent in batches, and it's proved that one batch is in order and skips none. That the next starts where it ended, and that they're written as JSON and sent, isn't proved.
+- **Races, crashes and disk faults,** including that a confirmed notice or extension outlasts a crash.
+- The order of the messages that one change sends, that a waiting recount's revision goes out before a record's, listing the flagged notices, and reading the tokens from the settings.
+
+The proofs trust Stet's libraries for the store, dates and checking a token, and they don't rule out a panic. They start from an empty store, so a schedule that an earlier build saved may list a party twice until it's next recounted.
+
+Three rules are checked on every change, and nothing is saved if one is broken. No notice, schedule or message is ever altered or removed. A team's messages are numbered with no gaps. Its inbox only gains them for a case and party that it follows.
+
+Three tests do random work in two courts, while teams keep diaries from their messages alone, and compare every date, flag, record, rule and day with a separate, plain model. test/largest.py runs the built broker at its limits.
