@@ -1297,6 +1297,97 @@ test "a second extension for all replaces none of the first, and lists nobody" {
   })
 }
 
+// ## What an "ok" mustn't hide
+
+const county_calendar = calendar_with(["2027-01-18", "2027-02-15"]).replace("district", "county")
+
+const county_rules = `{"op":"rules","court":"county","kind":"motion","rules":[`
+  + `{"name":"response","cite":"Local Rule 7(b)","owed_by":"opponents","from":"notice",`
+  + `"period":{"days":14,"unit":"calendar_days","direction":"after","if_closed":"later"}},`
+  + `{"name":"reply","cite":"Local Rule 7(c)","owed_by":"filer","from":{"deadline":"response"},`
+  + `"period":{"days":7,"unit":"calendar_days","direction":"after","if_closed":"later"}}`
+  + "]}"
+
+// Leaves the motions 40 and 41, each with a response on March 15 and a reply on March 22. Red
+// follows bolt, blue follows cogs and green follows acme. Each has read its two messages.
+fn file_in_the_county() {
+  for request in [county_calendar, county_rules] { expect send("clerk", request) == ok_new }
+  expect send("clerk", open_second_case.replace("cv-2", "cv-4").replace("district", "county")) == ok
+  motion =
+    `{"op":"publish","case":"cv-4","id":"40","kind":"motion","date":"2027-03-01","by":"acme"}`
+  for id in ["40", "41"] {
+    _ = send("clerk", motion.replace("40", id))
+    expect entries("cv-4", id) == ["response bolt+cogs 2027-03-15", "reply acme 2027-03-22"]
+  }
+
+  join("red", "cv-4", "bolt")
+  join("blue", "cv-4", "cogs")
+  join("green", "cv-4", "acme")
+}
+
+fn about_40(request: Str) -> Text { about("40", request).replace("cv-2", "cv-4") }
+
+fn order_for(party: Str, due: Str, authority: Str) -> Text {
+  about_40(extend("response", party, due, authority))
+}
+
+fn order_for_all(due: Str, authority: Str) -> Text {
+  order_for("bolt", due, authority).replace(`"party":"bolt"`, `"for_all":true`)
+}
+
+// These are all that the teams have been sent since they last read, without their numbers.
+fn expect_news(red: [Str] = [], blue: [Str] = [], green: [Str] = []) {
+  for (team, news) in [("red", red), ("blue", blue), ("green", green)] {
+    expect receive(team).map(it => Text(it.cut(' ').1 else "")) == news.map(it => Text(it))
+  }
+}
+
+const first_order = order_for_all("2027-04-30", "Order, ECF 50")
+const second_order = order_for_all("2027-03-30", "Order, ECF 51")
+
+// Each of these goes on from the one before, and leaves no message unread.
+fn order_twice_for_all() {
+  file_in_the_county()
+  expect send("clerk", first_order) == ok_for_both
+  extended = "extension revised 40, active: response 2027-03-15 -> 2027-04-30"
+  expect_news(red: [extended], blue: [extended], green: [
+    "extension revised 40, active: reply 2027-03-22 -> 2027-05-07",
+  ])
+
+  for order in [second_order, order_for_all("2027-04-30", "Order, ECF 51")] {
+    expect is_conflict(send("clerk", order), "name each party")
+  }
+
+  expect is_error(send("clerk", order_for_all("2027-02-26", "Order, ECF 51")), "bad_request")
+  expect send("clerk", first_order) == ok_for_both
+  expect_news()
+}
+
+fn enter_the_second_order() {
+  order_twice_for_all()
+  expect send("clerk", about_40(undo("response", "cogs", "extension"))) == ok
+  expect_news(blue: ["extension revised 40, active: response 2027-04-30 -> 2027-03-15"], green: [
+    "extension revised 40, active: reply 2027-05-07 -> 2027-03-22",
+  ])
+
+  expect send("clerk", second_order) == `{"type":"ok","parties":["cogs"],"left_out":["bolt"]}`
+  expect_news(blue: ["extension revised 40, active: response 2027-03-15 -> 2027-03-30"], green: [
+    "extension revised 40, active: reply 2027-03-22 -> 2027-04-06",
+  ])
+
+  expect send("clerk", order_for("bolt", "2027-03-30", "Order, ECF 51")) == ok
+  expect send("clerk", second_order) == ok_for_both
+  expect_news(red: ["extension revised 40, active: response 2027-04-30 -> 2027-03-30"])
+}
+
+test "an order for all that would reach nobody is refused" {
+  with_server(() => order_twice_for_all())
+}
+
+test "an order for all that reaches only some says whom it left out" {
+  with_server(() => enter_the_second_order())
+}
+
 // ## Looking things up
 
 test "a notice's whole schedule is shown to clerks and to its case's followers only" {
