@@ -82,6 +82,6 @@ fn amend(case: Name, id: Name, deadline: Name, party: Name, part: Part) {
 fn extend_for_all(case: Name, id: Name, deadline: Name, extension: Extension) -> List<Name> {
   loop {
     answer = change(state => docket.extend_for_all(edit state, case, id, deadline, extension))
-    if answer is some(parties) { return parties }
+    if answer is some(reach) { return reach.parties }
   }
 }

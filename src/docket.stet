@@ -133,8 +133,11 @@ pub fn amend(edit state: State, case: Name, id: Name, amendment: Amendment) -> B
   replace_records(edit state, (case, id), earlier, amended, amendment.cause())
 }
 
+// Of the parties that owe a deadline, those that have an extension for all, and those that kept
+// another. Each list is in order of name.
+pub data Reach { parties: List<Name>, left_out: List<Name> }
+
 // Gives the extension to each party that owes the deadline and has none, all in one revision.
-// Returns those that owe it and now have this extension, in order of name.
 //
 // Where `amend` would return false, this returns none, and has to be called again in the same way.
 pub fn extend_for_all(
@@ -143,14 +146,25 @@ pub fn extend_for_all(
   id: Name,
   deadline: Name,
   extension: Extension,
-) -> List<Name>? {
+) -> Reach? {
   // Nobody was named, so nobody loses an extension or a `met` day.
   claim every key: (Name, Name, Name, Name) {
     (before, after) = (record_of(old state, key), record_of(state, key))
     after.met == before.met and (before.extension is none or after.extension == before.extension)
   }
 
-  claim if succeeds and result is some(listed) {
+  // The answer names everybody who owes the deadline, once, and lists at least one as extended.
+  claim if succeeds and result is some(reach) {
+    (every party: Name {
+      one_if(reach.parties.has(party)) + one_if(reach.left_out.has(party))
+        == one_if(is_known_to_owe(old state, (case, id, deadline, party)))
+    })
+      and reach.parties.all_distinct(party => party)
+      and reach.left_out.all_distinct(party => party)
+      and reach.parties.size > 0
+  }
+
+  claim if succeeds and result is some(reach) {
     (every key: (Name, Name, Name, Name) {
       before = record_of(old state, key)
       is_owed = (key.0, key.1, key.2) == (case, id, deadline) and is_known_to_owe(old state, key)
@@ -159,10 +173,11 @@ pub fn extend_for_all(
     })
       and (every party: Name {
         key = (case, id, deadline, party)
-        listed.has(party)
+        reach.parties.has(party)
           == (is_known_to_owe(old state, key) and record_of(state, key).extension == extension)
       })
-      and listed.is_sorted()
+      and reach.parties.is_sorted()
+      and reach.left_out.is_sorted()
       and deliveries.sends_what_is_owed(old state, state, :extension)
   }
 
@@ -189,7 +204,8 @@ pub fn extend_for_all(
   earlier = state.records_of(case, id)
   extended = records.extended_for_all(earlier, deadline, owing, extension)
   if not replace_records(edit state, (case, id), earlier, extended, :extension) { return none }
-  owing.filter(party => records.find(extended, deadline, party).extension == extension).sorted()
+  parties = owing.filter(party => records.find(extended, deadline, party).extension == extension)
+  Reach { parties: parties.sorted(), left_out: [] }
 }
 
 fn check_day(notice: Notice, day: Day) {

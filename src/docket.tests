@@ -81,14 +81,14 @@ test "an extension for all counts the records that a notice has, even of parties
     part: :extension(none),
   })
 
-  expect extend_for_all(edit state, "cv-1", "12", "exhibits", order) == ["acme"]
+  expect extend_for_all(edit state, "cv-1", "12", "exhibits", order)?.parties == ["acme"]
 }
 
 test "a notice with no filer can be extended for all if `against` says who owes" {
   var state = supplied_state()
   _ = publish(edit state, Notice { ..motion(), by: none, against: ["cole", "bolt"] })
   order = Extension { due: day("2027-01-08"), authority: "Order" }
-  expect extend_for_all(edit state, "cv-1", "12", "response", order) == ["bolt", "cole"]
+  expect extend_for_all(edit state, "cv-1", "12", "response", order)?.parties == ["bolt", "cole"]
   expect extend_for_all(edit state, "cv-1", "12", "reply", order) fails Refusal {
     code: :not_found,
     ..,

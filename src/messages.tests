@@ -414,32 +414,39 @@ fn World.extend_for_all(edit self) {
       .any(it => it.name == deadline and @model.owes(notice, it.rule, party) == true)
   })
 
+  left_out = owing.filter(party => {
+    @model.extensions.get((case, id, deadline, party)) is some(own) and own != (date, authority)
+  })
+
   expected: Code? = if owing.is_empty() {
     :not_found
   } else if date < notice.date {
     :bad_request
+  } else if left_out == owing {
+    :conflict
   } else {
     none
   }
 
   extension = Extension { due: date.day_number(), authority }
-  var listed = docket.extend_for_all(edit @state, case, id, deadline, extension) catch refusal {
+  var reach = docket.extend_for_all(edit @state, case, id, deadline, extension) catch refusal {
     expect refusal.code == expected
     return
   }
 
   expect expected is none
-  if listed is none {
+  if reach is none {
     @let_teams_read()
-    listed = docket.extend_for_all(edit @state, case, id, deadline, extension)
+    reach = docket.extend_for_all(edit @state, case, id, deadline, extension)
   }
 
   for party in owing {
     _ = @model.extensions.get_or_insert((case, id, deadline, party), (date, authority))
   }
 
-  expect listed
+  expect reach?.parties
     == owing.filter(it => @model.extensions[(case, id, deadline, it)] == (date, authority)).sorted()
+  expect reach?.left_out == left_out.sorted()
 
   // A revision from partway through would differ from the model, which is already at the end.
   @let_teams_read()

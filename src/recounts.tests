@@ -183,7 +183,8 @@ test "an extension for all goes to those who now owe it, even before their recou
   clerks.set_case(edit state, "cv-1", case)
   order = Extension { due: samples.day("2027-02-01"), authority: "Order" }
   expect docket.extend_for_all(edit state, "cv-1", "149", "response", order) is none
-  expect docket.extend_for_all(edit state, "cv-1", "149", "response", order) == ["cole", "dale"]
+  expect docket.extend_for_all(edit state, "cv-1", "149", "response", order)?.parties
+    == ["cole", "dale"]
 }
 
 // The proof that no schedule stays stale assumes this. See `resumes_in_place`.
