@@ -1,9 +1,7 @@
 # Notes
 
 ## Open questions
-- **Should an extension for all replace one that a party already has?** Its ticket gives it to all who owe the deadline, but rule 11 says that my extension only changes when my party is named. For now the rule wins: a party with another `due` or `authority` keeps it, and is left out of the `ok`'s `parties`. That goes for one from an earlier extension for all too, so a second order for the same deadline has to be entered party by party.
-
-Those that the owner has settled are at the end.
+There are none. Those that the owner has settled are at the end.
 
 ## Rules that must always hold
 1. My date is the one that the clerk's rule and the court's calendar give, unless a clerk has extended it. It comes with that rule, and with either every day that was counted or skipped, or the authority that set it.
@@ -18,7 +16,7 @@ Those that the owner has settled are at the end.
 10. Once a vacated hearing's revisions are sent, none of my dates is counted from it, even through a chain or after a crash.
 11. Once confirmed, my extension or `met` day changes only when a clerk names that notice, that deadline and my party, whatever else moves or crashes.
 12. Another party's record never changes my date, except through a chain from a deadline that I don't owe.
-13. Each party that the `ok` to an extension for all lists has that extension, even after a crash.
+13. The `ok` to an extension for all names everybody who owes the deadline, once. At least one is in its `parties`, and each of those has that extension, even after a crash.
 14. An extension for all never sends me a date from partway through it.
 
 ## Other rules that a user would notice
@@ -33,14 +31,12 @@ Those that the owner has settled are at the end.
 - An entry lists its parties in the order of the notice's `against`, or else of the case. A rule's entries are ordered by the first name in each list.
 - An extension or a `met` day may be on a closed day or outside the calendar. An authority of nothing but spaces, in any script, is blank.
 - A new authority for the same date, or an extension of a deadline that's met, is saved without telling that party.
-- An extension for all is judged by who owes the deadline now. So if it's repeated after later changes, it reaches a party that has since come to owe the deadline, or whose extension was undone.
 - An `extend` whose `party` or `for_all` is null is a `bad_request`.
 - A party's records count toward a notice's 100 even while it doesn't owe those deadlines, and can't be undone until it does. Undoing its last record frees its place.
 - `extend`, `met` and `undo` are judged by all that clerks have supplied, even if a recount has yet to reach the notice. That recount's revision then goes out first, with its own cause.
 - A case can't change its court or lose a party. A notice's id can't be used for a different notice, even after a withdrawal.
 - `against` can't be empty or name the filer. A party that it names twice owes each deadline once.
 - A hearing can be set on any day, even a closed one.
-- A `hearing` or `vacate` request is judged by the hearing as it is now. So one that's repeated after later changes can take effect again, as when a hearing that has since been vacated is set once more.
 - A change that affects many notices is confirmed after its first batch of revisions, and the rest follow, even after a crash. Until then `show` gives the dates that teams were last told, and `flagged` says `is_recounting`.
 - A team that follows two parties of a case gets a message for each.
 - A team that stops following keeps what's in its inbox. If it follows again, it's sent the case afresh, including withdrawn notices.
@@ -60,3 +56,4 @@ Those that the owner has settled are at the end.
 - The limits of 100 connections a team, and 10 starts of a subscription a day, stay.
 - A schedule's size has no limit of its own. A request that would pass the store's 64 MB is `unavailable`, and changes nothing. If a recount's later batch meets such a notice, it keeps failing until a clerk withdraws the notice or shortens its rules.
 - A `met` day may be in the future.
+- An extension for all never replaces one that a party has.

@@ -46,7 +46,9 @@ Each of the two token settings lists `name:token` pairs, with commas between the
 
 ## The protocol
 
-Each request is a line of JSON with an `op`, and gets one line with a `type` in reply. The first has to be `sign_in`, with a `role` and a `token`. A change is answered once it's on disk, and is safe to repeat. An `error` has a `message`, and one of the `code`s in src/refusals.stet. A `?` marks an optional field.
+Each request is a line of JSON with an `op`, and gets one line with a `type` in reply. The first has to be `sign_in`, with a `role` and a `token`. An `error` has a `message`, and one of the `code`s in src/refusals.stet. A `?` marks an optional field.
+
+A change is answered once it's on disk, and is safe to repeat if nothing else has changed. **But a repeat after later changes can take effect again,** since each request is judged by how things stand now. A repeated extension for all reaches a party that has since come to owe the deadline, or whose extension was undone. A repeated `hearing` sets one that has since been vacated.
 
 | A clerk's `op` | Fields | What it does |
 |-|-|-|
@@ -123,9 +125,9 @@ Otherwise each party whose date, flag or `met` changed gets one revision, whose 
 
 With `"for_all":true` in place of `party`, an `extend` goes to the parties that now owe the deadline, including any that have met it. It's one change, so each party gets one revision at most. Each extension can then be replaced or undone by name, and a party that only comes to owe the deadline later doesn't get one.
 
-**A party that already has an extension of that deadline keeps it,** even if it came from an earlier `for_all`. The `ok` has `parties`, which lists those that owe the deadline and now have this `due` and `authority`, in order of name. So check that list, which may be empty, and name any party that's missing if the order covers it too.
+**A party that already has an extension of that deadline keeps it,** even if it came from an earlier `for_all`. The `ok` has `parties`, which lists those that owe the deadline and now have this `due` and `authority`, in order of name. If others owe it, the `ok` also has `left_out`, which lists them in the same order. Name each of those if the order covers it too.
 
-An `extend` with both fields, with neither, or with `"for_all":false` is a `bad_request`. After that it's refused as in the table above, but is `not_found` if nobody is known to owe the deadline. That includes a notice that lacks the filer that would tell.
+An `extend` with both fields, with neither, or with `"for_all":false` is a `bad_request`. After that it's refused as in the table above, but is `not_found` if nobody is known to owe the deadline. That includes a notice that lacks the filer that would tell. Last, it's a `conflict` if `parties` would be empty, so a second order for the same deadline has to name each party.
 
 ### Flags
 
@@ -153,7 +155,7 @@ Parties whose chains start on different days each have their own counts, so reco
 A record is a party's extension or its `met` day.
 
 - **A saved record changes only when a clerk names its notice, deadline and party.** Changing an extension leaves the `met` day alone, and the other way around. A refused request changes neither. But a record only shows while its party owes a deadline of that name, so renaming the rule or correcting the party's side can take it out of the schedule.
-- **An extension for all goes to just the parties that are known to owe the deadline and have no extension of it yet.** The answer lists just those that owe it and now have this one, in order of name. They all get it in one new schedule, so there's no date from partway through to be sent.
+- **An extension for all goes to just the parties that are known to owe the deadline and have no extension of it yet.** The answer names everybody who owes it, once. Its `parties` are just those that now have this extension, and there's at least one. The rest are `left_out`, and both lists are in order of name. Those that get it do so in one new schedule, so there's no date from partway through to be sent.
 - **Another party's record never changes my date or flag,** unless mine is counted through a deadline that I don't owe.
 
 ### Hearings and calendars

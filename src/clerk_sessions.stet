@@ -2,7 +2,7 @@
 import server/listener
 import ./cases { Case }
 import ./clerks
-import ./docket
+import ./docket { Reach }
 import ./names { Name }
 import ./records { Amendment, Extension, Part }
 import ./refusals { Refusal }
@@ -54,8 +54,7 @@ fn answer(line: [u8]) -> Reply {
       extension = Extension { due: it.due.day_number(), authority: it.authority }
       match (it.party, it.for_all) {
         (some(party), none) => amend(it.case, it.id, it.deadline, party, :extension(extension))
-        (none, some(true)) =>
-          return :ok(Done { parties: extend_for_all(it.case, it.id, it.deadline, extension) })
+        (none, some(true)) => return :ok(extend_for_all(it.case, it.id, it.deadline, extension))
         else => fail Refusal {
           code: :bad_request,
           message: "`extend` needs either a `party`, or `for_all` set to true",
@@ -79,9 +78,10 @@ fn amend(case: Name, id: Name, deadline: Name, party: Name, part: Part) {
   while not change(state => docket.amend(edit state, case, id, amendment)) {}
 }
 
-fn extend_for_all(case: Name, id: Name, deadline: Name, extension: Extension) -> List<Name> {
+fn extend_for_all(case: Name, id: Name, deadline: Name, extension: Extension) -> Done {
   loop {
     answer = change(state => docket.extend_for_all(edit state, case, id, deadline, extension))
-    if answer is some(reach) { return reach.parties }
+    Reach { parties, left_out } = answer else continue
+    return Done { parties, left_out: if left_out.is_empty() { none } else { left_out } }
   }
 }

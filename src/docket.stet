@@ -203,9 +203,17 @@ pub fn extend_for_all(
   check_day(facts.notice, extension.due)
   earlier = state.records_of(case, id)
   extended = records.extended_for_all(earlier, deadline, owing, extension)
-  if not replace_records(edit state, (case, id), earlier, extended, :extension) { return none }
   parties = owing.filter(party => records.find(extended, deadline, party).extension == extension)
-  Reach { parties: parties.sorted(), left_out: [] }
+  if parties.is_empty() {
+    fail Refusal {
+      code: :conflict,
+      message: "all who owe {deadline} have another extension, so name each party to replace it",
+    }
+  }
+
+  if not replace_records(edit state, (case, id), earlier, extended, :extension) { return none }
+  left_out = owing.filter(party => not parties.has(party))
+  Reach { parties: parties.sorted(), left_out: left_out.sorted() }
 }
 
 fn check_day(notice: Notice, day: Day) {

@@ -1092,6 +1092,7 @@ const extend_for_all = `{"op":"extend","case":"cv-2","id":"22","deadline":"respo
   + `"for_all":true,"due":"2027-03-30","authority":"Order, ECF 40"}`
 
 const ok_for_both = `{"type":"ok","parties":["bolt","cogs"]}`
+const ok_but_for_bolt = `{"type":"ok","parties":["cogs"],"left_out":["bolt"]}`
 
 const both_dates_move = "response 2027-03-25 -> 2027-03-30, copies 2027-03-26 -> 2027-03-31"
 
@@ -1267,19 +1268,19 @@ test "an extension for all is for 100 parties at most, which it lists in order o
   })
 }
 
-test "a party keeps the extension that it already has, and is listed only if it's the same" {
+test "a party keeps the extension that it already has, and is left out unless it's the same" {
   (due, authority, answer) = each(
-    ("2027-04-05", "Stipulation, ECF 38", `["cogs"]`),
-    ("2027-03-29", "Order, ECF 40", `["cogs"]`),
-    ("2027-03-30", "Stipulation, ECF 38", `["cogs"]`),
-    ("2027-03-30", "Order, ECF 40", `["bolt","cogs"]`),
+    ("2027-04-05", "Stipulation, ECF 38", ok_but_for_bolt),
+    ("2027-03-29", "Order, ECF 40", ok_but_for_bolt),
+    ("2027-03-30", "Stipulation, ECF 38", ok_but_for_bolt),
+    ("2027-03-30", "Order, ECF 40", ok_for_both),
   )
   with_server(() => {
     brief_three_more_summaries()
     expect send("clerk", about("22", extend("response", "bolt", due, authority))) == ok
     expect receive("red").size == 1
 
-    expect send("clerk", extend_for_all) == `{"type":"ok","parties":` + answer + "}"
+    expect send("clerk", extend_for_all) == answer
     expect_silence(["red"])
     expect receive("blue") == ["8. extension revised 22, active: {both_dates_move}"]
     :schedule(it) = json.decode_strict<Reply>(shown("cv-2", "22")) else panic("it wasn't shown")
@@ -1287,11 +1288,11 @@ test "a party keeps the extension that it already has, and is listed only if it'
   })
 }
 
-test "a second extension for all replaces none of the first, and lists nobody" {
+test "a second extension for all is refused, and replaces none of the first" {
   with_server(() => {
     extend_both_responses()
     before = shown("cv-2", "22")
-    expect send("clerk", extend_for_all.replace("03-30", "04-02")) == `{"type":"ok","parties":[]}`
+    expect is_error(send("clerk", extend_for_all.replace("03-30", "04-02")), "conflict")
     expect shown("cv-2", "22") == before
     expect_silence(every_team)
   })
@@ -1370,7 +1371,7 @@ fn enter_the_second_order() {
     "extension revised 40, active: reply 2027-05-07 -> 2027-03-22",
   ])
 
-  expect send("clerk", second_order) == `{"type":"ok","parties":["cogs"],"left_out":["bolt"]}`
+  expect send("clerk", second_order) == ok_but_for_bolt
   expect_news(blue: ["extension revised 40, active: response 2027-03-15 -> 2027-03-30"], green: [
     "extension revised 40, active: reply 2027-03-22 -> 2027-04-06",
   ])
@@ -1724,10 +1725,29 @@ test "when one clerk extends for all as another does for one party, that party h
     if receive("red").size == 2 {
       expect for_all == ok_for_both
     } else {
-      expect for_all == `{"type":"ok","parties":["cogs"]}`
+      expect for_all == ok_but_for_bolt
     }
 
     expect receive("green") == ["8. extension revised 22, active: reply 2027-04-01 -> 2027-04-06"]
+  })
+}
+
+test "when two clerks enter different orders for all at once, one is refused" {
+  with_server(() => {
+    file_in_the_county()
+    sign_in("clerk", "deputy")
+    (first, second) = simulate(
+      only: [],
+      () => tasks.all(() => send("clerk", first_order), () => send("deputy", second_order)),
+    )
+
+    if first == ok_for_both {
+      expect is_error(second, "conflict")
+      expect entries("cv-4", "40")[0] == "response bolt+cogs 2027-04-30"
+    } else {
+      expect is_error(first, "conflict") and second == ok_for_both
+      expect entries("cv-4", "40")[0] == "response bolt+cogs 2027-03-30"
+    }
   })
 }
 

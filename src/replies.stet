@@ -18,8 +18,9 @@ pub type Reply =
 pub Reply is Json { tag = :member("type") }
 
 pub data Done {
-  is_new: Bool? = none,         // only for a calendar or rules
-  parties: List<Name>? = none,  // only for an extension for all
+  is_new: Bool? = none,          // only for a calendar or rules
+  parties: List<Name>? = none,   // only for an extension for all
+  left_out: List<Name>? = none,  // only for one that some parties didn't get
 }
 
 pub data Welcome { name: Text }

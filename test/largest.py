@@ -164,7 +164,11 @@ def most_records(clerk):
         parties[long_name(i)] = "plaintiff"
     clerk.ask("case", case="split", court="daily", parties=parties)
     clerk.ask("rules", court="daily", kind="order", rules=[it | {"owed_by": "defendants"} for it in rules])
-    assert clerk.ask("extend", deadline=long_name(0), **order)["parties"] == []
+    assert clerk.try_ask("extend", deadline=long_name(0), **order)["code"] == "conflict"
+    clerk.ask("undo", **duty(0), what="extension")
+    reply = clerk.ask("extend", deadline=long_name(0), **order)
+    assert reply["parties"] == [long_name(0)]
+    assert reply["left_out"] == sorted(long_name(party) for party in range(1, 100))
 
     with timed("extending the other 31 deadlines for all"):
         for i in range(1, 32):
