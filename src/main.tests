@@ -1389,6 +1389,67 @@ test "an order for all that reaches only some says whom it left out" {
   with_server(() => enter_the_second_order())
 }
 
+fn dropping(entries: [Str], request: Str) -> Text {
+  drop = entries.map(entry => json.quote(entry)).join(",")
+  request.replace(`"court":`, `"drop":[` + drop + `],"court":`)
+}
+
+const renamed_rules = county_rules.replace("response", "opposition")
+
+// Each of these goes on from `enter_the_second_order`, and leaves no message unread.
+fn rename_a_rule_without_dropping_it() {
+  enter_the_second_order()
+  before = shown("cv-4", "40")
+  for request in [renamed_rules, dropping(["respnse"], renamed_rules)] {
+    reply = send("clerk", request)
+    expect is_conflict(reply, "response") and not reply.contains("reply")
+    expect reply.contains("extensions and `met` days would stop applying")
+  }
+
+  expect is_error(send("clerk", dropping(["response", "reply"], renamed_rules)), "bad_request")
+  no_rules = `{"op":"rules","court":"county","kind":"motion","rules":[]}`
+  expect is_conflict(send("clerk", no_rules), "response, reply")
+  expect shown("cv-4", "40") == before
+  expect_news()
+}
+
+fn rename_a_rule_and_back() {
+  rename_a_rule_without_dropping_it()
+  for _ in 0..2 {
+    expect send("clerk", dropping(["response"], renamed_rules)) == ok_replaced
+  }
+
+  renamed: [Str] = [
+    "rules revised 40, active: opposition none -> 2027-03-15, response 2027-03-30 -> none",
+    "rules revised 41, active: opposition none -> 2027-03-15, response 2027-03-15 -> none",
+  ]
+  expect_news(red: renamed, blue: renamed, green: [
+    "rules revised 40, active: reply 2027-04-06 -> 2027-03-22",
+  ])
+
+  expect send("clerk", dropping(["opposition"], county_rules)) == ok_replaced
+  for team in ["red", "blue"] {
+    [first, second] = receive_lines(team) else panic("there weren't two messages")
+    expect summary(first).ends_with(
+      "rules revised 40, active: response none -> 2027-03-30, opposition 2027-03-15 -> none"
+    )
+    expect first.contains(`"authority":"Order, ECF 51"`)
+    expect summary(second).ends_with(
+      "rules revised 41, active: response none -> 2027-03-15, opposition 2027-03-15 -> none"
+    )
+  }
+
+  expect_news(green: ["rules revised 40, active: reply 2027-03-22 -> 2027-04-06"])
+}
+
+test "rules that leave out a saved one are refused, and change nothing" {
+  with_server(() => rename_a_rule_without_dropping_it())
+}
+
+test "a rule that's dropped goes, and its records apply again if it comes back" {
+  with_server(() => rename_a_rule_and_back())
+}
+
 // ## Looking things up
 
 test "a notice's whole schedule is shown to clerks and to its case's followers only" {
