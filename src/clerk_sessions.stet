@@ -30,7 +30,12 @@ fn answer(line: [u8]) -> Reply {
       return :ok(Done { is_new })
     }
     :rules(it) => {
-      is_new = change(state => clerks.set_rules(edit state, it.court, it.kind, it.rules))
+      is_new = change(state => {
+        claim clerks.keeps_other_rules(old state, state, (it.court, it.kind), it.drop)
+
+        clerks.set_rules(edit state, it.court, it.kind, it.rules, it.drop)
+      })
+
       return :ok(Done { is_new })
     }
     :case(it) => {

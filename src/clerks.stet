@@ -22,6 +22,7 @@ pub fn set_calendar(edit state: State, court: Name, calendar: Calendar) -> Bool 
   claim if succeeds { sends_what_is_owed(old state, state, :calendar) }
   claim if succeeds and is_in_order(old state) { is_in_order(state) }
   claim identical(state.follows, (old state).follows)
+  claim identical(state.rule_sets, (old state).rule_sets)
   claim identical(state.hearings, (old state).hearings)
   claim identical(state.records, (old state).records)
 
@@ -35,9 +36,16 @@ pub fn set_calendar(edit state: State, court: Name, calendar: Calendar) -> Bool 
 }
 
 // Returns true if the court had no rules for that kind.
-pub fn set_rules(edit state: State, court: Name, kind: Name, rules: RuleSet) -> Bool {
+pub fn set_rules(
+  edit state: State,
+  court: Name,
+  kind: Name,
+  rules: RuleSet,
+  drop: [Name] = [],
+) -> Bool {
   claim if succeeds { result == ((old state).rule_sets.row((court, kind)) is none) }
   claim if succeeds { state.rule_sets.row((court, kind)) == rules }
+  claim keeps_other_rules(old state, state, (court, kind), drop)
   claim if succeeds { sends_what_is_owed(old state, state, :rules) }
   claim if succeeds and is_in_order(old state) { is_in_order(state) }
   claim identical(state.follows, (old state).follows)
@@ -67,6 +75,7 @@ pub fn set_case(edit state: State, name: Name, case: Case) {
   claim if succeeds { sends_what_is_owed(old state, state, :parties) }
   claim if succeeds and is_in_order(old state) { is_in_order(state) }
   claim identical(state.follows, (old state).follows)
+  claim identical(state.rule_sets, (old state).rule_sets)
   claim identical(state.hearings, (old state).hearings)
   claim identical(state.records, (old state).records)
 
@@ -113,6 +122,7 @@ pub fn set_hearing(edit state: State, case: Name, name: Name, was: time.Date?, d
   claim if succeeds { sends_what_is_owed(old state, state, :hearing) }
   claim if succeeds and is_in_order(old state) { is_in_order(state) }
   claim identical(state.follows, (old state).follows)
+  claim identical(state.rule_sets, (old state).rule_sets)
   claim identical(state.records, (old state).records)
 
   _ = state.case(case)
@@ -141,6 +151,26 @@ pub fn set_hearing(edit state: State, case: Name, name: Name, was: time.Date?, d
   state.hearings.put((case, name), Hearing { date })
   teams.tell_followers(edit state, case, :hearing(name, was, date))
   recounts.begin(edit state, :hearing(case, name))
+}
+
+// A saved rule only goes if the clerk named its court and its kind, and dropped it by name.
+pub spec fn keeps_other_rules(
+  before: State,
+  after: State,
+  named: (Name, Name),
+  drop: [Name],
+) -> Bool {
+  every key: (Name, Name) {
+    every name: Name {
+      if has_rule(before, key, name) and not has_rule(after, key, name) {
+        key == named and drop.has(name)
+      }
+    }
+  }
+}
+
+spec fn has_rule(state: State, key: (Name, Name), name: Name) -> Bool {
+  state.rule_sets.row(key) is some(rules) and any rule in rules { rule.name == name }
 }
 
 // A hearing only loses or changes its date if the clerk named that hearing and that date.

@@ -23,6 +23,7 @@ pub fn publish(edit state: State, notice: Notice) -> Schedule {
 
   claim if succeeds and is_in_order(old state) { is_in_order(state) }
   claim identical(state.follows, (old state).follows)
+  claim identical(state.rule_sets, (old state).rule_sets)
   claim identical(state.hearings, (old state).hearings)
   claim identical(state.records, (old state).records)
   claim if succeeds {
@@ -86,6 +87,7 @@ pub fn withdraw(edit state: State, case: Name, id: Name) {
   claim if succeeds { deliveries.sends_what_is_owed(old state, state, :withdrawal) }
   claim if succeeds and is_in_order(old state) { is_in_order(state) }
   claim identical(state.follows, (old state).follows)
+  claim identical(state.rule_sets, (old state).rule_sets)
   claim identical(state.hearings, (old state).hearings)
   claim identical(state.records, (old state).records)
   claim if succeeds {
@@ -118,6 +120,7 @@ pub fn amend(edit state: State, case: Name, id: Name, amendment: Amendment) -> B
   claim if fails { identical(state, old state) }
   claim if succeeds and is_in_order(old state) { is_in_order(state) }
   claim identical(state.follows, (old state).follows)
+  claim identical(state.rule_sets, (old state).rule_sets)
   claim identical(state.hearings, (old state).hearings)
 
   is_withdrawn = state.entry(case, id).inputs.is_empty()
@@ -191,6 +194,7 @@ pub fn extend_for_all(
   claim if fails { identical(state, old state) }
   claim if succeeds and is_in_order(old state) { is_in_order(state) }
   claim identical(state.follows, (old state).follows)
+  claim identical(state.rule_sets, (old state).rule_sets)
   claim identical(state.hearings, (old state).hearings)
 
   is_withdrawn = state.entry(case, id).inputs.is_empty()
@@ -252,6 +256,7 @@ fn replace_records(
   }
 
   claim identical(state.follows, (old state).follows)
+  claim identical(state.rule_sets, (old state).rule_sets)
   claim identical(state.hearings, (old state).hearings)
 
   if amended == earlier { return true }

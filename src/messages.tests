@@ -222,6 +222,11 @@ fn pick_or_none(edit rng: random.Rng, names: [Name]) -> Name? {
   names.get(rng.below(names.size + 1))
 }
 
+// It may have a choice twice.
+fn some_of<T: Copy + Owned>(edit rng: random.Rng, choices: [T]) -> List<T> {
+  List.filled_by(rng.below(choices.size + 1), _ => pick(edit rng, choices))
+}
+
 // These span a new year and a leap day.
 fn some_date(edit rng: random.Rng) -> time.Date {
   days_later(samples.date("2027-12-15"), rng.below(90))
@@ -315,11 +320,7 @@ fn World.work(edit self, work: Work) {
   notices = @model.notices.filter(notice => notice.case == case)
   match work {
     :calendar => @set_calendar(court)
-    :rules => {
-      (kind, rules) = (pick(edit @rng, kinds), some_rules(edit @rng))
-      expect clerks.set_rules(edit @state, court, kind, rules) != @model.rules.has((court, kind))
-      @model.rules[(court, kind)] = rules
-    }
+    :rules => @set_rules(court, pick(edit @rng, kinds))
     :parties => @set_parties(case)
     :hearing => {
       (name, date) = (pick(edit @rng, hearing_names), some_date(edit @rng))
@@ -508,6 +509,28 @@ fn World.set_calendar(edit self, court: Name) {
 
   expect clerks.set_calendar(edit @state, court, calendar) != @model.calendars.has(court)
   @model.calendars[court] = calendar
+}
+
+// The clerk first drops names at random. If that's refused, it drops just the rules that it left
+// out.
+fn World.set_rules(edit self, court: Name, kind: Name) {
+  rules = some_rules(edit @rng)
+  kept = rules.map(rule => rule.name)
+  saved = (@model.rules.get((court, kind)) else []).map(rule => rule.name)
+  var drop = some_of(edit @rng, rule_names)
+  if refusal_of_drop(saved, kept, drop) is some(code) {
+    expect clerks.set_rules(edit @state, court, kind, rules, drop) fails Refusal(it)
+      and it.code == code
+    drop = saved.filter(name => not kept.has(name))
+  }
+
+  expect clerks.set_rules(edit @state, court, kind, rules, drop) != @model.rules.has((court, kind))
+  @model.rules[(court, kind)] = rules
+}
+
+fn refusal_of_drop<T: Equal>(saved: [T], kept: [T], drop: [T]) -> Code? {
+  if kept.any(it => drop.has(it)) { return :bad_request }
+  if saved.all(it => kept.has(it) or drop.has(it)) { none } else { :conflict }
 }
 
 // Gives the case's parties new sides, and may add one.

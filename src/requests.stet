@@ -33,7 +33,7 @@ pub type ClerkRequest =
 pub ClerkRequest is Json { tag = :member("op") }
 
 pub data SetCalendar { court: Name, calendar: Calendar }
-pub data SetRules { court: Name, kind: Name, rules: RuleSet }
+pub data SetRules { court: Name, kind: Name, rules: RuleSet, drop: List<Name> = [] }
 pub data SetCase { case: Name, court: Name, parties: Parties }
 pub data SetHearing { case: Name, hearing: Name, was: time.Date?, date: time.Date }
 pub data VacateHearing { case: Name, hearing: Name, was: time.Date }
