@@ -53,7 +53,7 @@ A change is answered once it's on disk, and is safe to repeat if nothing else ha
 | A clerk's `op` | Fields | What it does |
 |-|-|-|
 | `calendar` | `court`, `calendar` | Replaces a court's whole calendar, so keep the earlier years in it. A holiday before `from` or after `through` is a `bad_request` that names the earliest |
-| `rules` | `court`, `kind`, `rules` | Replaces the rules for a kind of notice. `[]` says that it starts no deadlines |
+| `rules` | `court`, `kind`, `rules`, `drop`? | Replaces the rules for a kind of notice. `[]` says that it starts no deadlines |
 | `case` | `case`, `court`, `parties` | Opens a case, adds parties or corrects their sides: `plaintiff`, `defendant` or `third_party` |
 | `hearing` | `case`, `hearing`, `date`, `was`? | Sets a hearing, or moves it from the date that it `was` on |
 | `vacate` | `case`, `hearing`, `was` | Takes a hearing off the calendar |
@@ -107,6 +107,12 @@ A rule has no defaults. It needs a `name`, a `cite` and all of these:
 
 A party that owes the earlier deadline too continues from its own day. Any other continues from the earliest day among the parties that owe it, or has `depends_on_flagged` if one of them has no day. **So a filer gets one reply date, however many respond,** and none for each later response. If nobody owes the earlier deadline, its counted date serves.
 
+### Dropping a rule
+
+A `rules` request that leaves out the name of a saved rule is a `conflict`, unless its `drop` lists that name. The message gives each one that's missing from both. An entry in `drop` that isn't saved is ignored, so a repeat is `ok`, and one that the request also keeps is a `bad_request`. Any `bad_request` comes before the `conflict`.
+
+**A renamed rule doesn't take its records with it.** To rename one is to drop it and add another, so its extensions and `met` days stop applying, and have to be entered again under the new name. They apply again if a rule of the old name comes back.
+
 ### Extensions, and deadlines that were met
 
 An extended deadline has its `due`, with `authority` in place of `days`. It may be earlier than the rule's date or replace a flag, and it never rolls. One that was met has `met` in place of `due`, `days`, `authority` and `flag`. Both stay when a hearing, a calendar or a period changes.
@@ -154,14 +160,15 @@ Parties whose chains start on different days each have their own counts, so reco
 
 A record is a party's extension or its `met` day.
 
-- **A saved record changes only when a clerk names its notice, deadline and party.** Changing an extension leaves the `met` day alone, and the other way around. A refused request changes neither. But a record only shows while its party owes a deadline of that name, so renaming the rule or correcting the party's side can take it out of the schedule.
+- **A saved record changes only when a clerk names its notice, deadline and party.** Changing an extension leaves the `met` day alone, and the other way around. A refused request changes neither. But a record only shows while its party owes a deadline of that name, so dropping the rule or correcting the party's side can take it out of the schedule.
 - **An extension for all goes to just the parties that are known to owe the deadline and have no extension of it yet.** The answer names everybody who owes it, once. Its `parties` are just those that now have this extension, and there's at least one. The rest are `left_out`, and both lists are in order of name. Those that get it do so in one new schedule, so there's no date from partway through to be sent.
 - **Another party's record never changes my date or flag,** unless mine is counted through a deadline that I don't owe.
 
-### Hearings and calendars
+### Hearings, rules and calendars
 
 - **A hearing only loses or changes its date if the clerk names that hearing and that date.** A request with `was` never makes a new hearing, and a refused `hearing` or `vacate` changes nothing. A clerk who gives the hearing's present date isn't refused, unless the store fails or a new schedule is too large for it.
 - **No date is still counted from a vacated hearing once the recounts are done,** directly or through a chain. A record stays, and so does what's counted from one. This rests on "No date is left stale", and has the same gaps.
+- **A saved rule only goes if the clerk names it in `drop`,** in a request for its court and kind.
 - **A calendar is never accepted with a holiday that it doesn't cover.**
 
 ### Messages and access

@@ -53,12 +53,13 @@ pub fn set_rules(
   claim identical(state.records, (old state).records)
 
   earlier = state.rule_sets.get((court, kind))
-  if earlier == rules { return false }
   if earlier is none {
     check_court(state, court)
     names.check_new(kind)
   }
 
+  rulebook.check_replacement(earlier else [], rules, drop)
+  if earlier == rules { return false }
   state.rule_sets.put((court, kind), rules)
   recounts.begin(edit state, :rules(court, kind))
   earlier is none

@@ -341,7 +341,8 @@ test "each kind of message is written with the very fields that clients expect" 
     rule = `{"name":"response","cite":"Local Rule 7(b)","owed_by":"opponents","from":"hearing",`
       + `"period":{"days":1,"unit":"calendar_days","direction":"before","if_closed":"earlier"}}`
     supply_everything()
-    expect send("clerk", set_rules.replace(samples.motion_rules_json, "[{rule}]")) == ok_replaced
+    one_rule = set_rules.replace(samples.motion_rules_json, "[{rule}]")
+    expect send("clerk", dropping(["reply", "exhibits", "confer"], one_rule)) == ok_replaced
     _ = send("clerk", publish_motion)
     expect send("clerk", set_hearing("2027-02-18")) == ok
     sign_in("team", "blue")
@@ -1394,6 +1395,14 @@ fn dropping(entries: [Str], request: Str) -> Text {
   request.replace(`"court":`, `"drop":[` + drop + `],"court":`)
 }
 
+fn county_rules_with(name: Str) -> Text {
+  rule = `{"name":`
+    + json.quote(name)
+    + `,"cite":"Local Rule 7(d)","owed_by":"filer","from":"notice",`
+    + `"period":{"days":1,"unit":"calendar_days","direction":"after","if_closed":"later"}}`
+  county_rules.replace("]}", ",{rule}]}")
+}
+
 const renamed_rules = county_rules.replace("response", "opposition")
 
 // Each of these goes on from `enter_the_second_order`, and leaves no message unread.
@@ -1809,6 +1818,24 @@ test "when two clerks enter different orders for all at once, one is refused" {
       expect is_error(first, "conflict") and second == ok_for_both
       expect entries("cv-4", "40")[0] == "response bolt+cogs 2027-03-30"
     }
+  })
+}
+
+test "when two clerks each add a rule at once, one is refused, and the other's rule stays" {
+  with_server(() => {
+    file_in_the_county()
+    sign_in("clerk", "deputy")
+    (first, second) = simulate(
+      only: [],
+      () => tasks.all(
+        () => send("clerk", county_rules_with("copies")),
+        () => send("deputy", county_rules_with("exhibits")),
+      ),
+    )
+
+    (refusal, added) = if first == ok_replaced { (second, "copies") } else { (first, "exhibits") }
+    expect [first, second].has(ok_replaced) and is_conflict(refusal, added)
+    expect entries("cv-4", "40")[2..] == ["{added} acme 2027-03-02"]
   })
 }
 

@@ -257,7 +257,8 @@ fn start_recount(edit state: State, case: Text, cause: Cause) -> InputKey {
       Input.calendar(case).key()
     }
     :rules => {
-      _ = clerks.set_rules(edit state, case, "motion", [])
+      names = samples.motion_rules().map(rule => rule.name)
+      _ = clerks.set_rules(edit state, case, "motion", [], drop: names)
       Input.rules(case, "motion").key()
     }
     :parties => {

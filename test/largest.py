@@ -112,6 +112,14 @@ def largest_notice(clerk):
     assert teams[1].ask("listen", after=2999)["latest"] == 3000
     assert [it["now"]["flag"] for it in teams[1].read()["changes"]] == ["no_hearing_date"] * 32
 
+    # Each `drop` is filled out with what isn't saved, until the line is nearly full.
+    names = [it["name"] for it in rules]
+    with timed("leaving out its rules, and dropping them"):
+        refusal = clerk.try_ask("rules", court="slow", kind="order", rules=[])
+        assert refusal["code"] == "conflict" and all(name in refusal["message"] for name in names)
+        clerk.ask("rules", court="slow", kind="order", rules=[], drop=["x"] * 25_000 + names)
+    assert [it.get("now") for it in teams[1].read()["changes"]] == [None] * 32
+
 
 def most_records(clerk):
     """Gives 100 of 500 parties an extension of their own, which 31 more rules count from."""
@@ -136,12 +144,12 @@ def most_records(clerk):
     assert clerk.is_over_quota("met", **duty(100), date=day(0))
     clerk.ask("rules", court="daily", kind="order", rules=rules)
 
-    # Each of the two teams that followed the largest notice has 3,000 messages, and gets 1,000 more.
+    # Each of the two teams that followed the largest notice has 3,500 messages, and gets 1,000 more.
     teams = [Client("team", name) for name in TEAMS[:2]]
     for team in teams:
         for party in parties:
             team.ask("follow", case="split", party=party)
-    assert teams[0].ask("listen", after=4000)["latest"] == 4000
+    assert teams[0].ask("listen", after=4500)["latest"] == 4500
 
     for op, fields, last_due in [
         ("extend", {"due": day(200), "authority": "b" * 1000}, day(230)),
