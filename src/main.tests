@@ -1301,7 +1301,9 @@ test "a second extension for all is refused, and replaces none of the first" {
 
 // ## What an "ok" mustn't hide
 
-const county_calendar = calendar_with(["2027-01-18", "2027-02-15"]).replace("district", "county")
+fn county_calendar_with(closures: [Str]) -> Text {
+  calendar_with(["2027-01-18", "2027-02-15"] + closures).replace("district", "county")
+}
 
 const county_rules = `{"op":"rules","court":"county","kind":"motion","rules":[`
   + `{"name":"response","cite":"Local Rule 7(b)","owed_by":"opponents","from":"notice",`
@@ -1313,7 +1315,10 @@ const county_rules = `{"op":"rules","court":"county","kind":"motion","rules":[`
 // Leaves the motions 40 and 41, each with a response on March 15 and a reply on March 22. Red
 // follows bolt, blue follows cogs and green follows acme. Each has read its two messages.
 fn file_in_the_county() {
-  for request in [county_calendar, county_rules] { expect send("clerk", request) == ok_new }
+  for request in [county_calendar_with([]), county_rules] {
+    expect send("clerk", request) == ok_new
+  }
+
   expect send("clerk", open_second_case.replace("cv-2", "cv-4").replace("district", "county")) == ok
   motion =
     `{"op":"publish","case":"cv-4","id":"40","kind":"motion","date":"2027-03-01","by":"acme"}`
@@ -1457,6 +1462,58 @@ test "rules that leave out a saved one are refused, and change nothing" {
 
 test "a rule that's dropped goes, and its records apply again if it comes back" {
   with_server(() => rename_a_rule_and_back())
+}
+
+const older_copy = county_calendar_with(["2027-07-05"])
+
+// Each of these goes on from `rename_a_rule_and_back`, and leaves no message unread.
+fn close_the_court_and_send_an_older_copy() {
+  rename_a_rule_and_back()
+  expect send("clerk", county_calendar_with(["2027-03-15"])) == ok_replaced
+  moved = "calendar revised 41, active: response 2027-03-15 -> 2027-03-16"
+  expect_news(red: [moved], blue: [moved], green: [
+    "calendar revised 41, active: reply 2027-03-22 -> 2027-03-23",
+  ])
+
+  kill()
+  start([])
+  for name in ["clerk", "red", "blue", "green"] { close(name) }
+  sign_in("clerk", "clerk")
+  for (team, seq) in [("red", 9), ("blue", 10), ("green", 8)] {
+    sign_in("team", team)
+    expect listen(team, seq).is_empty()
+  }
+
+  reply = send("clerk", older_copy)
+  expect is_conflict(reply, "2027-03-15") and not reply.contains("2027-02-15")
+  next_year = calendar_with([]).replace("district", "county").replace("2027", "2028")
+  expect is_conflict(send("clerk", next_year), "2027-01-18, 2027-02-15, 2027-03-15")
+  expect entries("cv-4", "41")[0] == "response bolt+cogs 2027-03-16"
+  expect_news()
+}
+
+fn drop_the_closure() {
+  close_the_court_and_send_an_older_copy()
+  expect is_error(send("clerk", dropping(["2027-03-15", "2027-02-15"], older_copy)), "bad_request")
+  for _ in 0..2 {
+    expect send("clerk", dropping(["2027-03-15"], older_copy)) == ok_replaced
+  }
+
+  renamed = older_copy.replace(`"2027-07-05":"a holiday"`, `"2027-07-05":"Independence Day"`)
+  expect send("clerk", renamed) == ok_replaced
+
+  moved = "calendar revised 41, active: response 2027-03-16 -> 2027-03-15"
+  expect_news(red: [moved], blue: [moved], green: [
+    "calendar revised 41, active: reply 2027-03-23 -> 2027-03-22",
+  ])
+}
+
+test "a calendar that leaves out a saved holiday is refused, even after a crash" {
+  with_server(() => close_the_court_and_send_an_older_copy())
+}
+
+test "a holiday that's dropped goes, and one can be renamed without that" {
+  with_server(() => drop_the_closure())
 }
 
 // ## Looking things up
