@@ -26,7 +26,12 @@ fn answer(line: [u8]) -> Reply {
   // allow(mass-assignment): A clerk supplies every field of what's stored from a request.
   match requests.parse<ClerkRequest>(line) {
     :calendar(it) => {
-      is_new = change(state => clerks.set_calendar(edit state, it.court, it.calendar))
+      is_new = change(state => {
+        claim clerks.keeps_other_holidays(old state, state, it.court, it.drop)
+
+        clerks.set_calendar(edit state, it.court, it.calendar, it.drop)
+      })
+
       return :ok(Done { is_new })
     }
     :rules(it) => {

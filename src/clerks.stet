@@ -14,10 +14,16 @@ import ./teams
 const max_hearings_per_case = 1_000
 
 // Returns true if the court had no calendar, which is the only sign of a misspelled name.
-pub fn set_calendar(edit state: State, court: Name, calendar: Calendar) -> Bool {
+pub fn set_calendar(
+  edit state: State,
+  court: Name,
+  calendar: Calendar,
+  drop: [time.Date] = [],
+) -> Bool {
   claim if succeeds { result == ((old state).calendars.row(court) is none) }
   claim if succeeds { state.calendars.row(court) == calendar }
   claim if succeeds { calendar.covers_its_holidays() }
+  claim keeps_other_holidays(old state, state, court, drop)
   claim if fails { identical(state, old state) }
   claim if succeeds { sends_what_is_owed(old state, state, :calendar) }
   claim if succeeds and is_in_order(old state) { is_in_order(state) }
@@ -49,6 +55,7 @@ pub fn set_rules(
   claim if succeeds { sends_what_is_owed(old state, state, :rules) }
   claim if succeeds and is_in_order(old state) { is_in_order(state) }
   claim identical(state.follows, (old state).follows)
+  claim identical(state.calendars, (old state).calendars)
   claim identical(state.hearings, (old state).hearings)
   claim identical(state.records, (old state).records)
 
@@ -76,6 +83,7 @@ pub fn set_case(edit state: State, name: Name, case: Case) {
   claim if succeeds { sends_what_is_owed(old state, state, :parties) }
   claim if succeeds and is_in_order(old state) { is_in_order(state) }
   claim identical(state.follows, (old state).follows)
+  claim identical(state.calendars, (old state).calendars)
   claim identical(state.rule_sets, (old state).rule_sets)
   claim identical(state.hearings, (old state).hearings)
   claim identical(state.records, (old state).records)
@@ -123,6 +131,7 @@ pub fn set_hearing(edit state: State, case: Name, name: Name, was: time.Date?, d
   claim if succeeds { sends_what_is_owed(old state, state, :hearing) }
   claim if succeeds and is_in_order(old state) { is_in_order(state) }
   claim identical(state.follows, (old state).follows)
+  claim identical(state.calendars, (old state).calendars)
   claim identical(state.rule_sets, (old state).rule_sets)
   claim identical(state.records, (old state).records)
 
@@ -152,6 +161,26 @@ pub fn set_hearing(edit state: State, case: Name, name: Name, was: time.Date?, d
   state.hearings.put((case, name), Hearing { date })
   teams.tell_followers(edit state, case, :hearing(name, was, date))
   recounts.begin(edit state, :hearing(case, name))
+}
+
+// A saved holiday only goes if the clerk named its court, and dropped it by date.
+pub spec fn keeps_other_holidays(
+  before: State,
+  after: State,
+  named: Name,
+  drop: [time.Date],
+) -> Bool {
+  every court: Name {
+    every date: time.Date {
+      if has_holiday(before, court, date) and not has_holiday(after, court, date) {
+        court == named and drop.has(date)
+      }
+    }
+  }
+}
+
+spec fn has_holiday(state: State, court: Name, date: time.Date) -> Bool {
+  state.calendars.row(court) is some(calendar) and calendar.holidays.has(date)
 }
 
 // A saved rule only goes if the clerk named its court and its kind, and dropped it by name.

@@ -49,6 +49,7 @@ pub spec fn revises(before: State, after: State, cause: Cause) -> Bool {
 
 spec fn only_adds_versions(before: State, after: State) -> Bool {
   identical(after.follows, before.follows)
+    and identical(after.calendars, before.calendars)
     and identical(after.rule_sets, before.rule_sets)
     and identical(after.hearings, before.hearings)
     and identical(after.records, before.records)

@@ -23,6 +23,7 @@ pub fn publish(edit state: State, notice: Notice) -> Schedule {
 
   claim if succeeds and is_in_order(old state) { is_in_order(state) }
   claim identical(state.follows, (old state).follows)
+  claim identical(state.calendars, (old state).calendars)
   claim identical(state.rule_sets, (old state).rule_sets)
   claim identical(state.hearings, (old state).hearings)
   claim identical(state.records, (old state).records)
@@ -87,6 +88,7 @@ pub fn withdraw(edit state: State, case: Name, id: Name) {
   claim if succeeds { deliveries.sends_what_is_owed(old state, state, :withdrawal) }
   claim if succeeds and is_in_order(old state) { is_in_order(state) }
   claim identical(state.follows, (old state).follows)
+  claim identical(state.calendars, (old state).calendars)
   claim identical(state.rule_sets, (old state).rule_sets)
   claim identical(state.hearings, (old state).hearings)
   claim identical(state.records, (old state).records)
@@ -120,6 +122,7 @@ pub fn amend(edit state: State, case: Name, id: Name, amendment: Amendment) -> B
   claim if fails { identical(state, old state) }
   claim if succeeds and is_in_order(old state) { is_in_order(state) }
   claim identical(state.follows, (old state).follows)
+  claim identical(state.calendars, (old state).calendars)
   claim identical(state.rule_sets, (old state).rule_sets)
   claim identical(state.hearings, (old state).hearings)
 
@@ -194,6 +197,7 @@ pub fn extend_for_all(
   claim if fails { identical(state, old state) }
   claim if succeeds and is_in_order(old state) { is_in_order(state) }
   claim identical(state.follows, (old state).follows)
+  claim identical(state.calendars, (old state).calendars)
   claim identical(state.rule_sets, (old state).rule_sets)
   claim identical(state.hearings, (old state).hearings)
 
@@ -256,6 +260,7 @@ fn replace_records(
   }
 
   claim identical(state.follows, (old state).follows)
+  claim identical(state.calendars, (old state).calendars)
   claim identical(state.rule_sets, (old state).rule_sets)
   claim identical(state.hearings, (old state).hearings)
 

@@ -499,6 +499,7 @@ fn World.vacate(edit self, case: Name, name: Name) {
 }
 
 // If the calendar has holidays that it doesn't cover, the clerk is refused, and leaves them out.
+// It then drops dates as `set_rules` drops names.
 fn World.set_calendar(edit self, court: Name) {
   drawn = some_calendar(edit @rng)
   var calendar = copy drawn
@@ -507,7 +508,16 @@ fn World.set_calendar(edit self, court: Name) {
     expect clerks.set_calendar(edit @state, court, drawn) fails Refusal { code: :bad_request, .. }
   }
 
-  expect clerks.set_calendar(edit @state, court, calendar) != @model.calendars.has(court)
+  kept = calendar.holidays.keys()
+  saved = @model.calendars.get(court)?.holidays.keys() else []
+  var drop = some_of(edit @rng, saved + [some_date(edit @rng)])
+  if refusal_of_drop(saved, kept, drop) is some(code) {
+    expect clerks.set_calendar(edit @state, court, calendar, drop) fails Refusal(it)
+      and it.code == code
+    drop = saved.filter(date => not kept.has(date))
+  }
+
+  expect clerks.set_calendar(edit @state, court, calendar, drop) != @model.calendars.has(court)
   @model.calendars[court] = calendar
 }
 

@@ -32,7 +32,7 @@ pub type ClerkRequest =
 
 pub ClerkRequest is Json { tag = :member("op") }
 
-pub data SetCalendar { court: Name, calendar: Calendar }
+pub data SetCalendar { court: Name, calendar: Calendar, drop: List<time.Date> = [] }
 pub data SetRules { court: Name, kind: Name, rules: RuleSet, drop: List<Name> = [] }
 pub data SetCase { case: Name, court: Name, parties: Parties }
 pub data SetHearing { case: Name, hearing: Name, was: time.Date?, date: time.Date }
