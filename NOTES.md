@@ -18,14 +18,14 @@ There are none. Those that the owner has settled are at the end.
 12. Another party's record never changes my date, except through a chain from a deadline that I don't owe.
 13. The `ok` to an extension for all names everybody who owes the deadline, once. At least one is in its `parties`, and each of those has that extension, even after a crash.
 14. An extension for all never sends me a date from partway through it.
-15. A saved rule goes only when a clerk names it in `drop`, even if clerks race.
+15. A saved rule or holiday goes only when a clerk names it in `drop`, even if clerks race.
 
 ## Other rules that a user would notice
 - Names are compared exactly, so "Acme" isn't "acme". An unknown case or party is refused, and a notice's unknown kind or hearing is flagged.
 - A name can't have a control character, or a space at either end. Beyond ASCII, that's only checked of a court, kind, case, party, hearing or notice that's new.
 - A request with an unknown field is refused. A bad first line or a line that's too long also closes the connection.
 - The calendar has to cover every day of a count, even of calendar days, or the deadline is flagged.
-- A calendar that an earlier build saved with a holiday outside its range stays in force, and that holiday closes nothing. Sending it again is refused.
+- A calendar that an earlier build saved with a holiday outside its range stays in force, and that holiday closes nothing. Sending it again is refused, and its correction has to drop that holiday.
 - A chain continues from the earlier deadline's extended date, or its counted date after any roll, or with `{"met":…}` from the day that it was met. It stays inside one notice.
 - A period of 0 days gives its starting day, which can still roll.
 - If it can't be told who owes a deadline, every party gets its flag. Each is then taken to owe it, so a record can replace that flag, and a chain continues from the record. But nobody is known to owe it, so it can't be extended for all.
@@ -33,7 +33,7 @@ There are none. Those that the owner has settled are at the end.
 - An extension or a `met` day may be on a closed day or outside the calendar. An authority of nothing but spaces, in any script, is blank.
 - A new authority for the same date, or an extension of a deadline that's met, is saved without telling that party.
 - An `extend` whose `party` or `for_all` is null is a `bad_request`.
-- An entry that's both in `drop` and kept is a `bad_request` even if it isn't saved. So is a `drop` that's null, or that has an entry which couldn't be a name.
+- An entry that's both in `drop` and kept is a `bad_request` even if it isn't saved. So is a `drop` that's null, or that has an entry which couldn't be a name or a date.
 - A party's records count toward a notice's 100 even while it doesn't owe those deadlines, and can't be undone until it does. Undoing its last record frees its place.
 - `extend`, `met` and `undo` are judged by all that clerks have supplied, even if a recount has yet to reach the notice. That recount's revision then goes out first, with its own cause.
 - A case can't change its court or lose a party. A notice's id can't be used for a different notice, even after a withdrawal.

@@ -52,7 +52,7 @@ A change is answered once it's on disk, and is safe to repeat if nothing else ha
 
 | A clerk's `op` | Fields | What it does |
 |-|-|-|
-| `calendar` | `court`, `calendar` | Replaces a court's whole calendar, so keep the earlier years in it. A holiday before `from` or after `through` is a `bad_request` that names the earliest |
+| `calendar` | `court`, `calendar`, `drop`? | Replaces a court's whole calendar, so keep the earlier years in it. A holiday before `from` or after `through` is a `bad_request` that names the earliest |
 | `rules` | `court`, `kind`, `rules`, `drop`? | Replaces the rules for a kind of notice. `[]` says that it starts no deadlines |
 | `case` | `case`, `court`, `parties` | Opens a case, adds parties or corrects their sides: `plaintiff`, `defendant` or `third_party` |
 | `hearing` | `case`, `hearing`, `date`, `was`? | Sets a hearing, or moves it from the date that it `was` on |
@@ -107,11 +107,13 @@ A rule has no defaults. It needs a `name`, a `cite` and all of these:
 
 A party that owes the earlier deadline too continues from its own day. Any other continues from the earliest day among the parties that owe it, or has `depends_on_flagged` if one of them has no day. **So a filer gets one reply date, however many respond,** and none for each later response. If nobody owes the earlier deadline, its counted date serves.
 
-### Dropping a rule
+### Dropping a rule or a holiday
 
-A `rules` request that leaves out the name of a saved rule is a `conflict`, unless its `drop` lists that name. The message gives each one that's missing from both. An entry in `drop` that isn't saved is ignored, so a repeat is `ok`, and one that the request also keeps is a `bad_request`. Any `bad_request` comes before the `conflict`.
+A `rules` request that leaves out a saved rule's name, or a `calendar` request that leaves out a saved holiday's date, is a `conflict` unless its `drop` lists that name or date. The message gives each one that's missing from both, even a date outside the new range. An entry in `drop` that isn't saved is ignored, so a repeat is `ok`, and one that the request also keeps is a `bad_request`. Any `bad_request` comes before the `conflict`.
 
 **A renamed rule doesn't take its records with it.** To rename one is to drop it and add another, so its extensions and `met` days stop applying, and have to be entered again under the new name. They apply again if a rule of the old name comes back.
+
+A holiday can be renamed without `drop`. **Only a lost holiday is caught.** An older copy of a calendar still gets `ok` if it has an old range or an old weekend, or puts back a holiday that was dropped.
 
 ### Extensions, and deadlines that were met
 
@@ -168,7 +170,7 @@ A record is a party's extension or its `met` day.
 
 - **A hearing only loses or changes its date if the clerk names that hearing and that date.** A request with `was` never makes a new hearing, and a refused `hearing` or `vacate` changes nothing. A clerk who gives the hearing's present date isn't refused, unless the store fails or a new schedule is too large for it.
 - **No date is still counted from a vacated hearing once the recounts are done,** directly or through a chain. A record stays, and so does what's counted from one. This rests on "No date is left stale", and has the same gaps.
-- **A saved rule only goes if the clerk names it in `drop`,** in a request for its court and kind.
+- **A saved rule or holiday only goes if the clerk names it in `drop`,** in the request that replaces those rules or that calendar.
 - **A calendar is never accepted with a holiday that it doesn't cover.**
 
 ### Messages and access

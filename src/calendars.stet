@@ -1,6 +1,7 @@
 // A court's calendar, which says on which days it's closed. It knows nothing outside its range.
 import json { Json }
 import time
+import ./drops
 import ./names { Name }
 import ./refusals { Refusal }
 
@@ -61,6 +62,17 @@ pub fn Calendar.check_holidays(self) {
     fail Refusal {
       code: :bad_request,
       message: "the calendar doesn't cover the holiday {earliest}",
+    }
+  }
+}
+
+// Every saved holiday counts, even one that's outside this calendar's range.
+pub fn Calendar.check_replacement(self, saved: [time.Date], drop: [time.Date]) {
+  missing = drops.missing(saved, @holidays.keys(), drop).sorted().map(date => date.text())
+  if not missing.is_empty() {
+    fail Refusal {
+      code: :conflict,
+      message: "this leaves out {missing.join(", ")}. Keep each holiday, or list it in `drop`",
     }
   }
 }

@@ -34,8 +34,9 @@ pub fn set_calendar(
 
   calendar.check_holidays()
   earlier = state.calendars.get(court)
-  if earlier == calendar { return false }
   check_court(state, court)
+  calendar.check_replacement(earlier?.holidays.keys() else [], drop)
+  if earlier == calendar { return false }
   state.calendars.put(court, calendar)
   recounts.begin(edit state, :calendar(court))
   earlier is none

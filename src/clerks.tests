@@ -43,7 +43,7 @@ test "a calendar is accepted just if it covers its holidays, or else the earlies
       and refusal.code == :bad_request
       and refusal.message.contains("{nth_day(earliest)}")
   } else {
-    _ = set_calendar(edit state, "district", calendar)
+    _ = set_calendar(edit state, "district", calendar, drop: samples.calendar().holidays.keys())
     expect state.calendars.get("district") == calendar
   }
 }
@@ -56,6 +56,19 @@ test "a calendar that was saved with a holiday that it doesn't cover counts as b
   var plain = samples.supplied_state()
   expect docket.publish(edit state, samples.motion())
     == docket.publish(edit plain, samples.motion())
+}
+
+test "a holiday that was saved outside its calendar's range has to be dropped too" {
+  var state = samples.supplied_state(), mistyped = samples.calendar()
+  mistake = samples.date("2026-01-22")
+  mistyped.holidays[mistake] = "snow"
+  state.calendars.put("district", mistyped)
+  expect set_calendar(edit state, "district", samples.calendar()) fails Refusal(refusal)
+    and refusal.code == :conflict
+    and refusal.message.contains("2026-01-22")
+
+  _ = set_calendar(edit state, "district", samples.calendar(), drop: [mistake])
+  expect state.calendars.get("district") == samples.calendar()
 }
 
 test "a vacated hearing still counts toward a case's limit, and can be set again at it" {

@@ -1816,6 +1816,8 @@ test "when clerks record things for both opponents as the hearing moves, nothing
   })
 }
 
+const drop_the_new_year = dropping(["2027-01-01", "2027-12-31"], calendar_with(["2027-02-15"]))
+
 test "whatever fails, a confirmed extension is kept, and its revision is sent once" {
   with_server(() => {
     brief_the_summary()
@@ -1828,7 +1830,7 @@ test "whatever fails, a confirmed extension is kept, and its revision is sent on
 
     // A recount would drop an extension that had only reached the schedule.
     sign_in("clerk", "deputy")
-    expect send("deputy", calendar_with(["2027-02-15"])) == ok_replaced
+    expect send("deputy", drop_the_new_year) == ok_replaced
     expect receive("red").is_empty()
     expect send("deputy", extend_for_bolt) == ok
     expect news + receive("red") == red_hears_of_the_extension
@@ -1896,6 +1898,28 @@ test "when two clerks each add a rule at once, one is refused, and the other's r
   })
 }
 
+test "when two clerks each add a closure at once, one is refused, and the other's closure stays" {
+  with_server(() => {
+    file_in_the_county()
+    sign_in("clerk", "deputy")
+    (first, second) = simulate(
+      only: [],
+      () => tasks.all(
+        () => send("clerk", county_calendar_with(["2027-03-15"])),
+        () => send("deputy", county_calendar_with(["2027-03-22"])),
+      ),
+    )
+
+    if first == ok_replaced {
+      expect is_conflict(second, "2027-03-15")
+      expect entries("cv-4", "40") == ["response bolt+cogs 2027-03-16", "reply acme 2027-03-23"]
+    } else {
+      expect is_conflict(first, "2027-03-22") and second == ok_replaced
+      expect entries("cv-4", "40") == ["response bolt+cogs 2027-03-15", "reply acme 2027-03-23"]
+    }
+  })
+}
+
 test "whatever fails, an extension for all reaches every party or none, and is sent once" {
   with_server(() => {
     brief_three_more_summaries()
@@ -1915,7 +1939,7 @@ test "whatever fails, an extension for all reaches every party or none, and is s
 
     // A recount would drop an extension that had only reached the schedule.
     sign_in("clerk", "deputy")
-    expect send("deputy", calendar_with(["2027-02-15"])) == ok_replaced
+    expect send("deputy", drop_the_new_year) == ok_replaced
     expect_silence(["red", "blue", "green"])
     expect send("deputy", extend_for_all) == ok_for_both
     expect news + receive("red") + receive("blue") + receive("green") == once

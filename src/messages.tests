@@ -699,8 +699,11 @@ test "the random work sends the teams every flag and every cause of a revision" 
 }
 
 test "the random work gives parties different counts for one rule, by both kinds of chain" {
+  set_time_limit(120s)
   var has_deadline_chain = false, has_met_chain = false
-  for seed in 0..60 {
+
+  // About one seed in 40 reaches each.
+  for seed in 0..300 {
     var world = World.new(u64(seed))
     for _ in 0..80 { world.work(pick(edit world.rng, Work.all)) }
     for schedule in world.state.schedules.all().values() {

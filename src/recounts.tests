@@ -53,7 +53,7 @@ test "every notice is revised once, wherever the batches end" {
 test "a second change during a recount starts it again" {
   var state = state_with_motions(150)
   close_court(edit state, ["2027-01-22"])
-  close_court(edit state, [])
+  _ = clerks.set_calendar(edit state, "district", samples.calendar(), drop: [date("2027-01-22")])
   finish(edit state)
 
   // Only the first batch heard of the closure, so only it has to be put back.

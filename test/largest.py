@@ -120,6 +120,12 @@ def largest_notice(clerk):
         clerk.ask("rules", court="slow", kind="order", rules=[], drop=["x"] * 25_000 + names)
     assert [it.get("now") for it in teams[1].read()["changes"]] == [None] * 32
 
+    bare = calendar | {"holidays": {}}
+    with timed("leaving out its holidays, and dropping them"):
+        refusal = clerk.try_ask("calendar", court="slow", calendar=bare)
+        assert refusal["code"] == "conflict" and all(date in refusal["message"] for date in holidays)
+        clerk.ask("calendar", court="slow", calendar=bare, drop=["2000-01-01"] * 8_800 + list(holidays))
+
 
 def most_records(clerk):
     """Gives 100 of 500 parties an extension of their own, which 31 more rules count from."""
