@@ -1516,6 +1516,41 @@ test "a holiday that's dropped goes, and one can be renamed without that" {
   with_server(() => drop_the_closure())
 }
 
+fn about_hearing(name: Str, request: Str) -> Text {
+  request.replace("cv-1", "cv-4").replace("dismissal", name)
+}
+
+// This goes on from `drop_the_closure`, and leaves no message unread.
+fn vacate_the_trial_while_red_is_away() {
+  drop_the_closure()
+  expect send("clerk", about_hearing("trial", set_hearing("2027-04-08"))) == ok
+  expect send("clerk", about_hearing("conference", set_hearing("2027-05-03"))) == ok
+  both: [Str] = ["trial none -> 2027-04-08", "conference none -> 2027-05-03"]
+  expect_news(red: both, blue: both, green: both)
+
+  expect send("red", unfollow_request("cv-4", "bolt")) == ok
+  expect send("clerk", about_hearing("trial", vacate("2027-04-08"))) == ok
+  expect_news(blue: ["trial 2027-04-08 -> none"], green: ["trial 2027-04-08 -> none"])
+
+  sign_in("team", "gold")
+  expect listen("gold", 0).is_empty()
+  for (team, seq) in [("red", 12), ("gold", 0)] {
+    lines = send(team, follow_request("cv-4", "bolt")).lines().map(line => Text(line))
+    expect lines[0] == ok
+    expect lines[1..].map(line => summary(line)) == [
+      "{seq + 1}. conference none -> 2027-05-03",
+      "{seq + 2}. trial none -> none",
+      "{seq + 3}. notice 40, active: response 2027-03-30",
+      "{seq + 4}. notice 41, active: response 2027-03-15",
+    ]
+    expect lines[2].ends_with(`"case":"cv-4","party":"bolt","hearing":"trial"}`)
+  }
+}
+
+test "a team that follows a case, or follows it again, hears of its vacated hearings" {
+  with_server(() => vacate_the_trial_while_red_is_away())
+}
+
 // ## Looking things up
 
 test "a notice's whole schedule is shown to clerks and to its case's followers only" {
