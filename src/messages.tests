@@ -555,7 +555,12 @@ fn World.set_parties(edit self, case: Name) {
 // Compares the teams' diaries, and all that a clerk can look up, with the model.
 fn World.check(self) {
   for reader in @readers {
-    for (case, party), diary in reader.diaries { expect diary == @model.diary(case, party) }
+    for (case, party), diary in reader.diaries {
+      expect diary == @model.diary(case, party)
+      for name in hearing_names {
+        expect reader.hearings.get((case, name)) == @model.hearings.get((case, name))
+      }
+    }
   }
 
   var flagged = List<NoticeKey>()
@@ -573,8 +578,14 @@ fn World.check(self) {
 
 // ## A team's side
 
-// It has a diary for each case and party that it follows.
-type Reader { team: Text, seq: Int = 0, diaries: Map<(Name, Name), Diary> = Map() }
+// It has a diary for each case and party that it follows. It also keeps the last date that it heard
+// for each hearing, even in a case that it has left.
+type Reader {
+  team: Text,
+  seq: Int = 0,
+  diaries: Map<(Name, Name), Diary> = Map(),
+  hearings: Map<(Name, Name), time.Date> = Map(),
+}
 
 fn Reader.catch_up(edit self, state: State, model: Model) {
   while @seq < state.latest_seq(@team) {
@@ -601,7 +612,11 @@ fn Reader.catch_up(edit self, state: State, model: Model) {
       :hearing(it) => {
         expect it.was != it.date and it.was?.text() == diary.get(("", it.hearing))
         _ = diary.swap_remove(("", it.hearing))
-        if it.date is some(date) { diary[("", it.hearing)] = date.text() }
+        _ = @hearings.swap_remove((case, it.hearing))
+        if it.date is some(date) {
+          diary[("", it.hearing)] = date.text()
+          @hearings[(case, it.hearing)] = date
+        }
       }
     }
   }
@@ -638,6 +653,16 @@ test "each team's diary agrees with the model after every step" (seed: u64) {
   var world = World.new(seed)
   for _ in 0..80 {
     world.work(pick(edit world.rng, Work.all))
+    world.check()
+  }
+}
+
+test "a team that comes and goes has the true last word on each hearing while it follows" (
+  seed: u64,
+) {
+  var world = World.new(seed)
+  for _ in 0..80 {
+    world.work(pick(edit world.rng, [Work.hearing, :vacate, :follow, :unfollow]))
     world.check()
   }
 }

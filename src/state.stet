@@ -131,6 +131,7 @@ pub State is saved_state.Stored {
     // These never run. They're proved of every change, including any that's added later.
     if not tx.skips_proof {
       proved require any cause: Cause { deliveries.sends_what_is_owed(before, after, cause) }
+      proved require if has_no_gaps { deliveries.only_appends(before, after) }
       proved require identical(after.follows, before.follows)
         or any own: (Name, Follower) { teams.changes_only_subscription(before, after, own) }
       proved require every court: Name {
