@@ -1,7 +1,9 @@
 # Notes
 
 ## Open questions
-There are none. Those that the owner has settled are at the end.
+- **Should a team that came back under an earlier build be told of the hearings that it missed?** Rule 16 says that its last word on them is true, but the ticket also says that saved inboxes open as they were. For now nothing is added, so such a team keeps a vacated hearing's old date until it unfollows and follows again.
+
+Those that the owner has settled are at the end.
 
 ## Rules that must always hold
 1. My date is the one that the clerk's rule and the court's calendar give, unless a clerk has extended it. It comes with that rule, and with either every day that was counted or skipped, or the authority that set it.
@@ -19,6 +21,7 @@ There are none. Those that the owner has settled are at the end.
 13. The `ok` to an extension for all names everybody who owes the deadline, once. At least one is in its `parties`, and each of those has that extension, even after a crash.
 14. An extension for all never sends me a date from partway through it.
 15. A saved rule or holiday goes only when a clerk names it in `drop`, even if clerks race.
+16. While my team follows a case, our inbox's last word on each of its hearings is true.
 
 ## Other rules that a user would notice
 - Names are compared exactly, so "Acme" isn't "acme". An unknown case or party is refused, and a notice's unknown kind or hearing is flagged.

@@ -69,7 +69,7 @@ A misspelled court or kind can't be told from a new one, so it's accepted, and c
 
 | A team's `op` | Fields | What it does |
 |-|-|-|
-| `follow`, `unfollow` | `case`, `party` | Starts or ends a subscription. A new follower is sent the case's hearings and notices so far |
+| `follow`, `unfollow` | `case`, `party` | Starts or ends a subscription. A new follower is sent the case's hearings, even vacated ones, and its notices so far |
 | `listen` | `after` | Sends the team's messages whose `seq` is above that, and then each new one as it comes |
 | `show` | `case`, `id` | Returns every party's deadlines for a notice in a case that the team follows |
 
@@ -95,7 +95,7 @@ In a known case, the first of these that fits answers a `hearing` request:
 
 So always give `was` for a move. Without it, a misspelled name sets a new hearing.
 
-A `vacate` is `not_found` if the hearing was never set, `ok` with nobody told if it's already vacated, and a `conflict` if it's on another date than `was`. Otherwise its notices become as if it had never been set, and teams get revisions from their dates to flags. A new follower isn't sent a vacated hearing. It can be set again, with no `was`.
+A `vacate` is `not_found` if the hearing was never set, `ok` with nobody told if it's already vacated, and a `conflict` if it's on another date than `was`. Otherwise its notices become as if it had never been set, and teams get revisions from their dates to flags. A new follower is sent a vacated hearing with neither `date` nor `was`. The hearing can be set again, with no `was`.
 
 ### Rules
 
@@ -175,7 +175,8 @@ A record is a party's extension or its `met` day.
 
 ### Messages and access
 
-- **Every change puts just what's owed in each inbox, once.** A case's followers get each new notice, and each hearing that's set, moved or vacated. They get a revision exactly when the notice's status changes, or their party gains or loses a deadline, or one has a new date, flag or `met`. A new follower gets the notices as they stand, and the hearings that have a date. Nobody else gets anything.
+- **Every change puts just what's owed in each inbox, once.** A case's followers get each new notice, and each hearing that's set, moved or vacated. They get a revision exactly when the notice's status changes, or their party gains or loses a deadline, or one has a new date, flag or `met`. A new follower gets the notices and the hearings as they stand, including vacated ones. Nobody else gets anything.
+- **While a team follows a case, its inbox's last word on each of the case's hearings is true,** even if it has been away. A team that came back under an earlier build, which sent no vacated hearings, has to unfollow and follow again for this to hold.
 - **A message says what its schedule does.** A notice has all of the party's deadlines and no others, each with its rule, and its flag, its `met` day or its due date. A due date has either every day that was counted or skipped, or its authority. A revision has each deadline that changed, once, with what it was and what it is.
 - **Only a clerk's token leads to a clerk's changes.** A team can only change its own subscriptions and read its own inbox, and no clerk's change alters a subscription. A team's `show` only works in a case that it follows. That keeps no case private, since any team may follow any party of any case.
 

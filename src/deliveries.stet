@@ -15,8 +15,7 @@ pub spec fn sends_what_is_owed(before: State, after: State, cause: Cause) -> Boo
 }
 
 // A follower is owed each new notice, each change to a hearing's date and each new version that's
-// news to its party. A new follower is owed the notices as they stand, and the hearings that have a
-// date.
+// news to its party. A new follower is owed the notices and the hearings as they stand.
 spec fn is_owed(before: State, after: State, cause: Cause, team: Text, it: Delivery) -> Bool {
   subscription = (it.case, Follower { team, party: it.party })
   is_new_follower = before.follows.row(subscription) is none
@@ -29,9 +28,11 @@ spec fn is_owed(before: State, after: State, cause: Cause, team: Text, it: Deliv
       and after.schedules.row((it.case, id, version - 1)) is some(was)
       and after.schedules.row((it.case, id, version)) is some(now)
       and revisions.is_news(was, now, it.party)
-    :hearing(name, was, date) => after.hearings.row((it.case, name))?.date == date
-      and was != date
-      and was == if is_new_follower { none } else { before.hearings.row((it.case, name))?.date }
+    :hearing(name, was, date) => {
+      earlier = if is_new_follower { none } else { before.hearings.row((it.case, name)) }
+      now = after.hearings.row((it.case, name))
+      now != earlier and was == earlier?.date and date == now?.date
+    }
   }
 }
 

@@ -705,13 +705,14 @@ test "a vacated hearing's dates turn into flags, which last until it's set again
     sign_in("team", "blue")
     expect send("blue", follow_request("cv-1", "bolt")) == ok
     expect listen("blue", 0) == [
-      "1. notice 12, active: response no_hearing_date, copies depends_on_flagged, "
+      "1. dismissal none -> none",
+      "2. notice 12, active: response no_hearing_date, copies depends_on_flagged, "
         + "disclosure 2027-01-22",
     ]
 
     expect is_conflict(send("clerk", move_hearing("2027-02-18", "2027-03-04")), "vacated")
     expect send("clerk", set_hearing("2027-03-04")) == ok
-    for (team, seq) in [("red", 5), ("blue", 2)] {
+    for (team, seq) in [("red", 5), ("blue", 3)] {
       expect receive(team) == [
         "{seq}. dismissal none -> 2027-03-04",
         "{seq + 1}. hearing revised 12, active: response no_hearing_date -> 2027-03-01, "
@@ -963,8 +964,10 @@ fn move_and_vacate_the_argument() {
 
   sign_in("team", "gold")
   expect send("gold", follow_request("cv-2", "bolt")) == ok
-  [_, notice] = send("gold", `{"op":"listen","after":0}`).lines() else panic("it gets one message")
-  expect summary(notice) == "1. notice 20, active: response 2027-02-26, copies 2027-03-01"
+  [_, hearing, notice] =
+    send("gold", `{"op":"listen","after":0}`).lines() else panic("it gets two messages")
+  expect summary(hearing) == "1. argument none -> none"
+  expect summary(notice) == "2. notice 20, active: response 2027-02-26, copies 2027-03-01"
   expect notice.contains(`"authority":"Order, ECF 23"`)
 }
 
@@ -990,7 +993,7 @@ fn change_sides_and_back() {
   undo_the_filing_and_extend_it()
   expect send("clerk", open_second_case.replace(`"bolt":"defendant"`, `"bolt":"plaintiff"`)) == ok
   lost = "parties revised 20, active: response 2027-02-26 -> none, copies 2027-03-01 -> none"
-  expect receive("red") == ["6. {lost}"] and receive("gold") == ["2. {lost}"]
+  expect receive("red") == ["6. {lost}"] and receive("gold") == ["3. {lost}"]
   [to_green] = receive_lines("green") else panic("there wasn't one message")
   expect summary(to_green) == "8. parties revised 20, active: reply 2027-03-05 -> 2027-03-08"
   expect to_green.contains(`"days":{"start":"2027-02-27",`)
@@ -998,7 +1001,7 @@ fn change_sides_and_back() {
 
   expect send("clerk", open_second_case) == ok
   gained = "parties revised 20, active: response none -> 2027-02-26, copies none -> 2027-03-01"
-  for (team, seq) in [("red", 7), ("gold", 3)] {
+  for (team, seq) in [("red", 7), ("gold", 4)] {
     [line] = receive_lines(team) else panic("there wasn't one message")
     expect summary(line) == "{seq}. {gained}" and line.contains(`"authority":"Order, ECF 23"`)
   }
@@ -1039,7 +1042,7 @@ test "parties with the same extension share an entry, and a withdrawal cancels e
     expect send("clerk", `{"op":"withdraw","case":"cv-2","id":"20"}`) == ok
     canceled = "withdrawal revised 20, withdrawn: response 2027-02-26 -> none, copies"
     expect receive("red") == ["8. {canceled} 2027-03-01 -> none"]
-    expect receive("gold") == ["4. {canceled} 2027-03-01 -> none"]
+    expect receive("gold") == ["5. {canceled} 2027-03-01 -> none"]
     expect receive("blue") == ["12. {canceled} met 2027-02-09 -> none"]
     expect receive("green") == ["10. withdrawal revised 20, withdrawn: reply 2027-03-05 -> none"]
     expect is_error(send("clerk", extend_for_bolt), "not_found")

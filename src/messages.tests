@@ -25,6 +25,7 @@ type Model {
   rules: Map<(Name, Name), RuleSet> = Map(),
   sides: Map<(Name, Name), Side> = Map(),
   hearings: Map<(Name, Name), time.Date> = Map(),
+  ever_vacated: Set<(Name, Name)> = Set(),
   notices: List<Notice> = [],
   withdrawn: Set<(Name, Name)> = Set(),
   extensions: Map<Duty, (time.Date, Text)> = Map(),
@@ -40,6 +41,10 @@ type Diary = Map<(Text, Text), Text>
 
 fn Model.diary(self, case: Name, party: Name) -> Diary {
   var diary: Diary = Map()
+  for (its_case, hearing) in @ever_vacated {
+    if its_case == case { diary[("", hearing)] = "vacated" }
+  }
+
   for (its_case, hearing), date in @hearings {
     if its_case == case { diary[("", hearing)] = date.text() }
   }
@@ -492,9 +497,10 @@ fn World.is_accepted(edit self, duty: Duty, part: Part, date: time.Date?) -> Boo
   true
 }
 
-// To the model, it's as if the hearing had never been set.
+// To the model's deadlines, it's as if the hearing had never been set.
 fn World.vacate(edit self, case: Name, name: Name) {
   was = @model.hearings.swap_remove((case, name)) else return
+  @model.ever_vacated.add((case, name))
   clerks.set_hearing(edit @state, case, name, was, none)
 }
 
@@ -610,13 +616,11 @@ fn Reader.catch_up(edit self, state: State, model: Model) {
       }
       :revision(it) => enter_revision(edit diary, it, model)
       :hearing(it) => {
-        expect it.was != it.date and it.was?.text() == diary.get(("", it.hearing))
-        _ = diary.swap_remove(("", it.hearing))
+        (earlier, now) = (diary.get(("", it.hearing)), it.date?.text() else "vacated")
+        expect earlier != now and (it.was?.text() else "vacated") == (earlier else "vacated")
+        diary[("", it.hearing)] = now
         _ = @hearings.swap_remove((case, it.hearing))
-        if it.date is some(date) {
-          diary[("", it.hearing)] = date.text()
-          @hearings[(case, it.hearing)] = date
-        }
+        if it.date is some(date) { @hearings[(case, it.hearing)] = date }
       }
     }
   }

@@ -3,7 +3,7 @@ import ./deliveries { copies, one_if }
 import ./inputs { Cause }
 import ./names { Name }
 import ./refusals { Refusal }
-import ./state { Delivery, Follower, Joins, News, State }
+import ./state { Delivery, Follower, Hearing, Joins, News, State }
 
 const max_followers_per_case = 1_000
 const max_joins_per_day = 10
@@ -40,17 +40,17 @@ fn count_join(edit state: State, subscription: (Name, Follower), now: Moment) {
   state.joins.put(subscription, Joins { day, count: earlier + 1 })
 }
 
+// This includes the vacated ones, whose old dates a returning team may still have.
 fn hearings_so_far(state: State, case: Name) -> List<News> {
   claim result.all_distinct(news => news)
   claim every news: News {
     result.has(news)
-      == (news is :hearing(name, none, some(date))
-        and state.hearings.row((case, name))?.date == date)
+      == (news is :hearing(name, none, date)
+        and state.hearings.row((case, name)) == Hearing { date })
   }
 
   rows = state.hearings.all().under(case).to_list()
-  every_hearing = rows.map(((key, hearing)) => News.hearing(key.1, none, hearing.date))
-  every_hearing.filter(news => news is :hearing(_, _, some(_)))
+  rows.map(((key, hearing)) => :hearing(key.1, none, hearing.date))
 }
 
 fn notices_so_far(state: State, case: Name) -> List<News> {

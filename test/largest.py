@@ -255,5 +255,16 @@ with broker() as process, timed("flagging 10,000 notices after a kill"):
     flags = {it["id"]: it["changes"][0]["now"]["flag"] for it in messages}
     assert flags == {str(i): "no_hearing_date" for i in range(10_000)}
 
+    # A new follower is sent every hearing, even if they're all vacated.
+    clerk = Client("clerk", "clerk")
+    for i in range(1, 1000):
+        clerk.ask("vacate", case="long", hearing=str(i), was="2027-06-15")
+    team = Client("team", TEAMS[3])
+    team.ask("follow", case="long", party="acme")
+    assert team.ask("listen", after=50)["latest"] == 50 + 11_000
+    hearings = [team.read() for _ in range(1000)]
+    assert {it["hearing"] for it in hearings} == {str(i) for i in range(1000)}
+    assert not any("date" in it or "was" in it for it in hearings)
+
     process.terminate()
     assert process.wait(30) == 0
