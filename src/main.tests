@@ -1554,6 +1554,23 @@ test "a team that follows a case, or follows it again, hears of its vacated hear
   with_server(() => vacate_the_trial_while_red_is_away())
 }
 
+fn county_rules_citing(cite: Str) -> Text { county_rules.replace("Local Rule 7(b)", cite) }
+
+test "a cite or an authority that says nothing is refused, as is a rule's name that ends in a space" {
+  with_server(() => {
+    vacate_the_trial_while_red_is_away()
+    for cite in [" ", `\u200b`, "§"] {
+      expect is_error(send("clerk", county_rules_citing(cite)), "bad_request")
+    }
+
+    expect is_error(send("clerk", county_rules_with("copies\u{a0}")), "bad_request")
+    expect send("clerk", county_rules_citing("§ 7")) == ok_replaced
+    expect is_error(send("clerk", order_for("bolt", "2027-03-30", "\u{200b}")), "bad_request")
+    expect send("clerk", order_for("bolt", "2027-03-30", "命令")) == ok
+    expect_silence(every_team)
+  })
+}
+
 // ## Looking things up
 
 test "a notice's whole schedule is shown to clerks and to its case's followers only" {
