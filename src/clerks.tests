@@ -1,6 +1,7 @@
 import ./cases { Side }
 import ./docket
 import ./notices { Notice }
+import ./rulebook { Rule }
 import ./samples
 
 test "a case can gain a party, but can't lose one or change its court" {
@@ -92,6 +93,8 @@ type Place =
   | calendar_court
   | rules_court
   | rules_kind
+  | rule
+  | added_rule
   | case
   | case_court
   | party
@@ -101,6 +104,8 @@ type Place =
   | notice_kind
   | notice_hearing
 
+fn rule_named(name: Name) -> Rule { Rule { ..samples.motion_rules()[0], name } }
+
 // Makes a change that's valid, if the name is.
 fn use_name(edit state: State, place: Place, name: Name) {
   var case = samples.case()
@@ -108,6 +113,9 @@ fn use_name(edit state: State, place: Place, name: Name) {
     :calendar_court => _ = set_calendar(edit state, name, samples.calendar())
     :rules_court => _ = set_rules(edit state, name, "motion", [])
     :rules_kind => _ = set_rules(edit state, "district", name, [])
+    :rule => _ = set_rules(edit state, "district", "order", [rule_named(name)])
+    :added_rule =>
+      _ = set_rules(edit state, "district", "motion", samples.motion_rules() + [rule_named(name)])
     :case => set_case(edit state, name, case)
     :case_court => set_case(edit state, "cv-2", Case { ..case, court: name })
     :party | :added_party => {

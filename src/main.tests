@@ -1571,6 +1571,54 @@ test "a cite or an authority that says nothing is refused, as is a rule's name t
   })
 }
 
+table Mark       | text: Str {
+  space          | " "
+  no_break_space | "\u{a0}"
+  control        | "\u{85}"
+  zero_width     | "\u{200b}\u{feff}"
+  direction      | "\u{202e}"
+  accent         | "\u{301}"
+  hangul_filler  | "\u{3164}"
+  blank_braille  | "\u{2800}"
+  punctuation    | "§¶-_.?"
+  symbol         | "$⚖"
+  private_use    | "\u{e000}"
+}
+
+table Writing  | text: Str {
+  latin        | "R"
+  digit        | "7"
+  greek        | "λ"
+  hebrew       | "צ"
+  han          | "命"
+  hangul       | "령"
+  arabic_digit | "٧"
+  adlam        | "\u{1e900}"
+}
+
+test "a cite or an authority is accepted just if there's a letter or a digit somewhere in it" (
+  before: List<Mark>,
+  writing: Writing?,
+  after: List<Mark>,
+) {
+  set_time_limit(120s)
+  (start, end) = (before.first_items(20), after.first_items(20))
+  text =
+    start.map(it => it.text).join("") + (writing?.text else "") + end.map(it => it.text).join("")
+  with_server(() => {
+    file_in_the_county()
+    for (request, answer) in [
+      (county_rules_citing(text), ok_replaced),
+      (county_rules.replace("Local Rule 7(c)", text), ok_replaced),
+      (order_for("bolt", "2027-03-30", text), ok),
+      (order_for_all("2027-03-30", text), ok_for_both),
+    ] {
+      reply = send("clerk", request)
+      expect if writing is none { is_error(reply, "bad_request") } else { reply == answer }
+    }
+  })
+}
+
 // ## Looking things up
 
 test "a notice's whole schedule is shown to clerks and to its case's followers only" {
