@@ -25,7 +25,7 @@ Those that the owner has settled are at the end.
 
 ## Other rules that a user would notice
 - Names are compared exactly, so "Acme" isn't "acme". An unknown case or party is refused, and a notice's unknown kind or hearing is flagged.
-- A name can't have a control character, or a space at either end. Beyond ASCII, that's only checked of a court, kind, case, party, hearing or notice that's new.
+- A name can't have a control character, or a space at either end. Beyond ASCII, that's only checked of a court, kind, case, party, hearing, notice or rule that's new. A rule is new if its name isn't saved for that court and kind.
 - A request with an unknown field is refused. A bad first line or a line that's too long also closes the connection.
 - The calendar has to cover every day of a count, even of calendar days, or the deadline is flagged.
 - A calendar that an earlier build saved with a holiday outside its range stays in force, and that holiday closes nothing. Sending it again is refused, and its correction has to drop that holiday.
@@ -33,7 +33,9 @@ Those that the owner has settled are at the end.
 - A period of 0 days gives its starting day, which can still roll.
 - If it can't be told who owes a deadline, every party gets its flag. Each is then taken to owe it, so a record can replace that flag, and a chain continues from the record. But nobody is known to owe it, so it can't be extended for all.
 - An entry lists its parties in the order of the notice's `against`, or else of the case. A rule's entries are ordered by the first name in each list.
-- An extension or a `met` day may be on a closed day or outside the calendar. An authority of nothing but spaces, in any script, is blank.
+- An extension or a `met` day may be on a closed day or outside the calendar.
+- The letter or digit that a cite or an authority needs is one of Unicode's letters or decimal digits. "½" and the single character "Ⅶ" don't count, and nor does an invisible letter, such as a Hangul filler.
+- A blank cite or authority that an earlier build saved stays in force. Sending it again is refused.
 - A new authority for the same date, or an extension of a deadline that's met, is saved without telling that party.
 - An `extend` whose `party` or `for_all` is null is a `bad_request`.
 - An entry that's both in `drop` and kept is a `bad_request` even if it isn't saved. So is a `drop` that's null, or that has an entry which couldn't be a name or a date.

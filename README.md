@@ -99,7 +99,7 @@ A `vacate` is `not_found` if the hearing was never set, `ok` with nobody told if
 
 ### Rules
 
-A rule has no defaults. It needs a `name`, a `cite` and all of these:
+A rule has no defaults. It needs a `name`, a `cite` that has a letter or a digit in any script, and all of these:
 
 - `owed_by` is `filer`, `opponents`, `plaintiffs`, `defendants`, `third_parties` or `everyone`. The opponents are the notice's `against`, or else the parties on another side than `by`.
 - `from` is `"notice"`, `"hearing"`, or names a rule that's listed earlier. `{"deadline":"response"}` continues from its due date, extended or counted, even after it's met. `{"met":"response"}` continues from the day that it was met, and until then from its due date.
@@ -117,7 +117,7 @@ A holiday can be renamed without `drop`. **Only a lost holiday is caught.** An o
 
 ### Extensions, and deadlines that were met
 
-An extended deadline has its `due`, with `authority` in place of `days`. It may be earlier than the rule's date or replace a flag, and it never rolls. One that was met has `met` in place of `due`, `days`, `authority` and `flag`. Both stay when a hearing, a calendar or a period changes.
+An extended deadline has its `due`, with `authority` in place of `days`. An authority needs a letter or a digit, as a cite does. The date may be earlier than the rule's date or replace a flag, and it never rolls. One that was met has `met` in place of `due`, `days`, `authority` and `flag`. Both stay when a hearing, a calendar or a period changes.
 
 A party can have both records, and a second of either kind replaces the first. A party that stops owing a deadline loses it, but its records apply again if it comes to owe one of that name in that notice. The first of these that fits refuses an `extend`, a `met` or an `undo`:
 

@@ -150,17 +150,32 @@ test "what's already saved under such a name can still be used and changed" {
   var state = State.new()
   var case = Case { court: name, parties: Map.of_pairs([(name, Side.plaintiff)]) }
   state.calendars.put(name, samples.calendar())
-  state.rule_sets.put((name, name), [])
+  state.rule_sets.put((name, name), [rule_named(name)])
   state.cases.put(name, case)
   state.hearings.put((name, name), Hearing { date: samples.date("2027-02-18") })
 
   case.parties["bolt"] = :defendant
   set_case(edit state, name, case)
   _ = set_calendar(edit state, name, Calendar { ..samples.calendar(), weekend: [] })
-  _ = set_rules(edit state, name, name, samples.motion_rules())
+  _ = set_rules(edit state, name, name, samples.motion_rules() + [rule_named(name)])
   set_hearing(edit state, name, name, samples.date("2027-02-18"), samples.date("2027-03-04"))
   set_hearing(edit state, name, name, samples.date("2027-03-04"), none)
   set_hearing(edit state, name, name, none, samples.date("2027-03-11"))
   notice = Notice { ..samples.motion(), case: name, kind: name, by: name, hearing: name }
   expect not docket.publish(edit state, notice).is_flagged()
+}
+
+test "a rule's saved name is new to any other kind, and can be dropped from its own" {
+  name: Name = "x\u{a0}"
+  var state = samples.supplied_state()
+  state.rule_sets.put(("district", "order"), [rule_named(name)])
+
+  // This would be a conflict too, since it leaves out all of a motion's rules.
+  expect set_rules(edit state, "district", "motion", [rule_named(name)]) fails Refusal {
+    code: :bad_request,
+    ..,
+  }
+
+  _ = set_rules(edit state, "district", "order", [rule_named("x")], drop: [name])
+  expect state.rule_sets.get(("district", "order")) == [rule_named("x")]
 }

@@ -1,6 +1,7 @@
 // What clients send. Each request is a line of JSON, whose "op" says which kind it is.
 import json { Json }
 import time
+import unicode
 import ./access { Role }
 import ./calendars { Calendar }
 import ./cases { Parties }
@@ -33,7 +34,10 @@ pub type ClerkRequest =
 pub ClerkRequest is Json { tag = :member("op") }
 
 pub data SetCalendar { court: Name, calendar: Calendar, drop: List<time.Date> = [] }
+
 pub data SetRules { court: Name, kind: Name, rules: RuleSet, drop: List<Name> = [] }
+  where rules.all(rule => has_letter_or_digit(rule.cite)), "each cite needs a letter or a digit"
+
 pub data SetCase { case: Name, court: Name, parties: Parties }
 pub data SetHearing { case: Name, hearing: Name, was: time.Date?, date: time.Date }
 pub data VacateHearing { case: Name, hearing: Name, was: time.Date }
@@ -46,7 +50,7 @@ pub data Extend {
   for_all: Bool?,
   due: time.Date,
   authority: Authority,
-}
+} where has_letter_or_digit(authority), "the authority needs a letter or a digit"
 
 pub Extend is Json { null_is_none = false }
 
@@ -65,4 +69,12 @@ pub data Listen { after: Size }
 // An unknown field is refused, since ignoring a misspelled one could lose a deadline.
 pub fn parse<T: Json + Owned>(line: [u8]) -> T {
   json.decode_strict<T>(line) catch e { fail Refusal { code: :bad_request, message: "{e}" } }
+}
+
+// A Citation or an Authority can't ask for this itself, since any that's saved still has to open.
+// Hangul's fillers are letters to Unicode, but can't be seen.
+fn has_letter_or_digit(text: Str) -> Bool {
+  text.chars.any(
+    c => (unicode.is_letter(c) or unicode.is_digit(c)) and not unicode.is_default_ignorable(c)
+  )
 }

@@ -27,7 +27,16 @@ pub type RuleSet = List<Rule>
 
 // Records are kept by a rule's name, so even renaming a rule has to be asked for in `drop`.
 pub fn check_replacement(saved: [Rule], rules: [Rule], drop: [Name]) {
-  missing = drops.missing(saved.map(rule => rule.name), rules.map(rule => rule.name), drop)
+  claim if succeeds {
+    every it in saved { drop.has(it.name) or rules.any(rule => rule.name == it.name) }
+  }
+
+  (saved_names, kept) = (saved.map(rule => rule.name), rules.map(rule => rule.name))
+  for name in kept {
+    if not saved_names.has(name) { names.check_new(name) }
+  }
+
+  missing = drops.missing(saved_names, kept, drop)
   if not missing.is_empty() {
     fail Refusal {
       code: :conflict,

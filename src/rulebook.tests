@@ -5,6 +5,9 @@ fn decode(text: Str) -> RuleSet { json.decode_strict<RuleSet>(text) }
 expect decode("[]").is_empty()
 expect decode(motion_rules_json)[1].from == :deadline("response")
 
+// A request can't have a blank cite, but what an earlier build saved can.
+expect Citation.of(" ") is not none
+
 test "rules are refused if they'd leave anything to guess" {
   (part, mistake) = each(
     (`"name":"reply"`, `"name":"response"`),
