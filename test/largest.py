@@ -247,7 +247,7 @@ with broker(), timed("finishing 10,000 revisions after a kill, and reading it al
     # It's killed partway through this one too.
     Client("clerk", "clerk").ask("vacate", case="long", hearing="0", was="2027-07-15")
 
-with broker() as process, timed("flagging 10,000 notices after a kill"):
+with broker(), timed("flagging 10,000 notices after a kill"):
     team = Client("team", TEAMS[2])
     team.ask("listen", after=21_001)
     assert "date" not in team.read()
@@ -255,12 +255,14 @@ with broker() as process, timed("flagging 10,000 notices after a kill"):
     flags = {it["id"]: it["changes"][0]["now"]["flag"] for it in messages}
     assert flags == {str(i): "no_hearing_date" for i in range(10_000)}
 
-    # A new follower is sent every hearing, even if they're all vacated.
+# A new follower is sent every hearing, even if they're all vacated.
+with broker() as process:
     clerk = Client("clerk", "clerk")
     for i in range(1, 1000):
         clerk.ask("vacate", case="long", hearing=str(i), was="2027-06-15")
     team = Client("team", TEAMS[3])
-    team.ask("follow", case="long", party="acme")
+    with timed("following 1,000 vacated hearings"):
+        team.ask("follow", case="long", party="acme")
     assert team.ask("listen", after=50)["latest"] == 50 + 11_000
     hearings = [team.read() for _ in range(1000)]
     assert {it["hearing"] for it in hearings} == {str(i) for i in range(1000)}
