@@ -83,8 +83,10 @@ pub fn work_out(facts: Facts) -> Schedule {
   rules = facts.rules else return Schedule { status: :missing_rule, deadlines: [] }
   var deadlines = List<Deadline>(), links = List<Link>()
   for at in 0..rules.size {
-    // Each rule so far has given its entries, and a link for later rules to continue from.
+    // Each rule so far has given a link for later rules to continue from.
     invariant links.size == at and chains.are_links(facts, rules, links)
+
+    // It has also given its entries.
     invariant applies_rules(facts, rules, at, deadlines)
 
     spec before = deadlines
