@@ -48,7 +48,7 @@ Each of the two token settings lists `name:token` pairs, with commas between the
 
 Each request is a line of JSON with an `op`, and gets one line with a `type` in reply. The first has to be `sign_in`, with a `role` and a `token`. An `error` has a `message`, and one of the `code`s in src/refusals.stet. A `?` marks an optional field.
 
-A change is answered once it's on disk, and is safe to repeat if nothing else has changed. **But a repeat after later changes can take effect again,** since each request is judged by how things stand now. A repeated extension for all reaches a party that has since come to owe the deadline, or whose extension was undone. A repeated `hearing` sets one that has since been vacated.
+A change is answered once it's on disk, and is safe to repeat if nothing else has changed. **But a repeat after later changes can take effect again,** since each request is judged by how things stand now. A repeated extension for all reaches a party that has since come to owe the deadline, or whose extension was undone. A repeated `hearing` sets one that has since been vacated, and a repeated `drop` removes what has since been put back.
 
 | A clerk's `op` | Fields | What it does |
 |-|-|-|
@@ -176,7 +176,7 @@ A record is a party's extension or its `met` day.
 ### Messages and access
 
 - **Every change puts just what's owed in each inbox, once.** A case's followers get each new notice, and each hearing that's set, moved or vacated. They get a revision exactly when the notice's status changes, or their party gains or loses a deadline, or one has a new date, flag or `met`. A new follower gets the notices and the hearings as they stand, including vacated ones. Nobody else gets anything.
-- **While a team follows a case, its inbox's last word on each of the case's hearings is true,** even if it has been away. A team that came back under an earlier build, which sent no vacated hearings, has to unfollow and follow again for this to hold.
+- **While a team follows a case, its inbox's last word on each of the case's hearings is true,** even if it has been away. This rests on the checks below, that no message is altered and that they're numbered with no gaps. A team that came back under an earlier build, which sent no vacated hearings, has to unfollow and follow again for this to hold.
 - **A message says what its schedule does.** A notice has all of the party's deadlines and no others, each with its rule, and its flag, its `met` day or its due date. A due date has either every day that was counted or skipped, or its authority. A revision has each deadline that changed, once, with what it was and what it is.
 - **Only a clerk's token leads to a clerk's changes.** A team can only change its own subscriptions and read its own inbox, and no clerk's change alters a subscription. A team's `show` only works in a case that it follows. That keeps no case private, since any team may follow any party of any case.
 
@@ -184,7 +184,7 @@ A record is a party's extension or its `met` day.
 
 The proofs cover working out dates, changing the saved data and making up messages. These are only tested:
 
-- **Getting from a request to the change that it asks for.** That includes reading it, passing on the right fields, saving the change before answering `ok`, and withdrawing no notice but the one that's named. It also includes the limits, each refusal's `code` and message, and, except as said above, which requests are refused.
+- **Getting from a request to the change that it asks for.** That includes reading it, passing on the right fields, saving the change before answering `ok`, and withdrawing no notice but the one that's named. It also includes the limits, the checks on names, cites and authorities, each refusal's `code` and message, and, except as said above, which requests are refused.
 - **Getting from an inbox to its team.** Messages are sent in batches, and it's proved that one batch is in order and skips none. That the next starts where it ended, and that they're written as JSON and sent, isn't proved.
 - **Races, crashes and disk faults,** including that a confirmed notice or extension outlasts a crash.
 - The order of the messages that one change sends, that a waiting recount's revision goes out before a record's, listing the flagged notices, and reading the tokens from the settings.
@@ -193,4 +193,4 @@ The proofs trust Stet's libraries for the store, dates and checking a token, and
 
 Three rules are checked on every change, and nothing is saved if one is broken. No notice, schedule or message is ever altered or removed. A team's messages are numbered with no gaps. Its inbox only gains them for a case and party that it follows.
 
-Three tests do random work in two courts, while teams keep diaries from their messages alone, and compare every date, flag, record, rule and day with a separate, plain model. test/largest.py runs the built broker at its limits.
+Four tests do random work in two courts, while teams keep diaries from their messages alone, and compare every date, flag, record, rule and day with a separate, plain model. test/largest.py runs the built broker at its limits.
