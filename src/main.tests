@@ -7,16 +7,16 @@ import server/scenarios {
   write_bytes,
 }
 import ./explanations { Explanation }
-import ./messages { Change, Message }
 import ./replies { Reply }
 import ./samples
+import ./scenes/clients {
+  is_conflict, is_error, listen, ok, ok_new, ok_replaced, receive, send, sign_in, summary,
+}
+import ./scenes/requests { greeting, token_of }
 import ./schedules { Flag }
 
 with scenarios
 
-const ok = `{"type":"ok"}`
-const ok_new = `{"type":"ok","is_new":true}`
-const ok_replaced = `{"type":"ok","is_new":false}`
 const set_calendar = `{"op":"calendar","court":"district","calendar":` + samples.calendar_json + "}"
 
 const set_rules =
@@ -25,49 +25,15 @@ const set_rules =
 const open_case =
   `{"op":"case","case":"cv-1","court":"district","parties":` + samples.parties_json + "}"
 
-fn token_of(name: Str) -> Text { "the-secret-token-of-{name}" }
-
 fn tokens_of(names: [Str]) -> Text { names.map(name => "{name}:{token_of(name)}").join(",") }
 
 // Starts the broker, with a clerk signed in on the connection "clerk".
-fn with_server(scenario: fn()) {
+pub fn with_server(scenario: fn()) {
   clerks = "CLERK_TOKENS={tokens_of(["clerk", "deputy"])}"
-  teams = "TEAM_TOKENS={tokens_of(["red", "blue", "green", "gold"])}"
+  teams = "TEAM_TOKENS={tokens_of(["red", "blue", "green", "gold", "gray"])}"
   scenarios.run(main, settings: ["--listen", "127.0.0.1:8090", clerks, teams], () => {
     sign_in("clerk", "clerk")
     scenario()
-  })
-}
-
-// Sends a line on the named connection, which stays open, and returns what comes back.
-fn send(connection: Str, request: Str) -> Text {
-  write_bytes(connection, "{request}\n", 10s).bytes().utf8_lossy().trim_end()
-}
-
-fn greeting(role: Str, name: Str) -> Text {
-  json.object().put("op", "sign_in").put("role", role).put("token", token_of(name)).finish()
-}
-
-// Opens a new connection, which is named after its caller.
-fn sign_in(role: Str, name: Str) {
-  expect send(name, greeting(role, name)) == `{"type":"welcome","name":"` + name + `"}`
-}
-
-fn is_error(reply: Str, code: Str) -> Bool {
-  reply.starts_with(`{"type":"error","code":"` + code + `"`)
-}
-
-test "nothing runs for a caller who hasn't signed in with a token for that role" {
-  (first_line, code) = each(
-    (set_calendar, "bad_request"),
-    (greeting("clerk", "stranger"), "unauthorized"),
-    (greeting("clerk", "red"), "unauthorized"),
-    (greeting("team", "clerk"), "unauthorized"),
-  )
-  with_server(() => {
-    reply = write_bytes("stranger", "{first_line}\n{set_calendar}\n", 1s)
-    lines = reply.bytes().utf8_lossy()
-    expect is_error(lines, code) and lines.lines().size == 1 and reply.is_closed()
   })
 }
 
@@ -77,21 +43,6 @@ test "the broker won't start if a team's token is also a clerk's" {
     since = checkpoint()
     start(["TEAM_TOKENS=red:{token_of("clerk")}"])
     expect since.exit_codes() == [2]
-  })
-}
-
-test "a malformed request is refused with its reason, and the connection stays open" {
-  with_server(() => {
-    reply = send("clerk", set_calendar.replace("weekend", "weekends"))
-    expect is_error(reply, "bad_request") and reply.contains("weekends")
-    expect send("clerk", set_calendar) == ok_new
-  })
-}
-
-test "a line that's too long ends the connection" {
-  with_server(() => {
-    reply = write_bytes("clerk", "x".repeat(200_000), 10s)
-    expect is_error(reply.bytes().utf8_lossy(), "bad_request") and reply.is_closed()
   })
 }
 
@@ -164,13 +115,6 @@ fn follow_request(case: Str, party: Str) -> Text {
   json.object().put("op", "follow").put("case", case).put("party", party).finish()
 }
 
-// Returns the messages that were waiting.
-fn listen(team: Str, after: Int) -> List<Text> {
-  lines = send(team, json.object().put("op", "listen").put("after", after).finish()).lines()
-  expect lines[0].starts_with(`{"type":"listening"`)
-  lines[1..].map(line => summary(line))
-}
-
 fn join(team: Str, case: Str, party: Str) {
   sign_in("team", team)
   expect send(team, follow_request(case, party)) == ok
@@ -179,33 +123,6 @@ fn join(team: Str, case: Str, party: Str) {
 
 fn receive_lines(team: Str) -> List<Text> {
   write_bytes(team, "", 1s).bytes().utf8_lossy().lines().map(line => Text(line))
-}
-
-fn receive(team: Str) -> List<Text> { receive_lines(team).map(line => summary(line)) }
-
-fn summary(line: Str) -> Text {
-  match json.decode_strict<Message>(line) {
-    :notice(it) => {
-      deadlines = it.deadlines.map(deadline => "{deadline.name} {standing(deadline)}")
-      "{it.seq}. notice {it.notice.id}, {it.status.name}: {deadlines.join(", ")}"
-    }
-    :revision(it) => {
-      changes = it.changes.map(change => change_summary(change))
-      "{it.seq}. {it.cause.name} revised {it.id}, {it.status.name}: {changes.join(", ")}"
-    }
-    :hearing(it) =>
-      "{it.seq}. {it.hearing} {due_or_flag(it.was, none)} -> {due_or_flag(it.date, none)}"
-  }
-}
-
-fn change_summary(it: Change) -> Text {
-  was = if it.was?.met is some(date) {
-    "met {date}"
-  } else {
-    due_or_flag(it.was?.due, it.was?.flag)
-  }
-
-  "{it.name} {was} -> {it.now.map(now => standing(now)) else "none"}"
 }
 
 fn standing(it: Explanation) -> Text {
@@ -246,23 +163,6 @@ test "a team that was offline resumes where it left off, even after a power fail
     sign_in("team", "blue")
     expect is_error(send("blue", `{"op":"listen","after":3}`), "conflict")
     expect listen("blue", 1) == ["2. notice 13, missing_rule: "]
-  })
-}
-
-test "a team can't do a clerk's work" {
-  request = each(
-    set_calendar,
-    set_rules,
-    open_case,
-    publish_motion,
-    withdraw_motion,
-    set_hearing("2027-03-04"),
-    vacate("2027-02-18"),
-    `{"op":"flagged"}`,
-  )
-  with_server(() => {
-    sign_in("team", "red")
-    expect is_error(send("red", request), "bad_request")
   })
 }
 
@@ -525,10 +425,6 @@ fn await_a_response(hearing_date: Str) {
   expect send("clerk", set_hearing(hearing_date)) == ok
   _ = send("clerk", publish_motion)
   join("red", "cv-1", "bolt")
-}
-
-fn is_conflict(reply: Str, detail: Str) -> Bool {
-  is_error(reply, "conflict") and reply.contains(detail)
 }
 
 test "a move is refused unless it names the hearing and the date that it's on" {
@@ -1722,58 +1618,6 @@ test "whatever teams ask for, each subscription is caught up ten times a day and
     }
 
     for team in ["red", "blue"] { expect listen(team, 0).size == (sent.get(team) else 0) }
-  })
-}
-
-test "a team that keeps opening connections is refused after a hundred" {
-  with_server(() => {
-    for i in 0..100 {
-      expect send("blue {i}", greeting("team", "blue")).contains("welcome")
-    }
-
-    expect is_error(send("one too many", greeting("team", "blue")), "over_quota")
-    sign_in("team", "red")
-    sign_in("clerk", "deputy")
-  })
-}
-
-type Crowd = Int where 1 <= it <= 110
-type Ending = hanging_up | hanging_up_while_listening | a_long_line | silence
-
-test "a team has a hundred connections to itself, however its earlier ones ended" (
-  earlier: Crowd,
-  ended: Crowd,
-  ending: Ending,
-) {
-  set_time_limit(120s)
-  with_server(() => {
-    for i in 0..earlier {
-      reply = send("old {i}", greeting("team", "blue"))
-      expect if i < 100 { reply.contains("welcome") } else { is_error(reply, "over_quota") }
-    }
-
-    open = min(earlier, 100)
-    gone = min(ended, open)
-    for i in gone..open { _ = listen("old {i}", 0) }
-    for i in 0..gone {
-      match ending {
-        :hanging_up => close("old {i}")
-        :hanging_up_while_listening => {
-          _ = listen("old {i}", 0)
-          close("old {i}")
-        }
-        :a_long_line => _ = send("old {i}", "x".repeat(5_000))
-        :silence => {}
-      }
-    }
-
-    wait(if ending is :silence { 6m } else { 1s }, jumps: 2)
-    for i in open - gone..100 {
-      expect send("new {i}", greeting("team", "blue")).contains("welcome")
-    }
-
-    expect is_error(send("one too many", greeting("team", "blue")), "over_quota")
-    sign_in("team", "red")
   })
 }
 

@@ -1,0 +1,35 @@
+// The states that scenes start from. A setup only supplies things, and tells no story of its own.
+import json
+import ../samples
+import ./clients { ask, is_schedule, join, ok, ok_new }
+import ./requests { publish, Rule, set_calendar, set_case, set_hearing, set_rules }
+
+// ## The motion, in cv-1
+
+pub const district_calendar = set_calendar("district", ["2027-01-18", "2027-02-15"])
+
+// The opponents' `response` counts from the notice, and the filer's `reply` from that. The filer's
+// `exhibits` count back from the hearing, and its `confer` from those.
+pub fn motion_rules() -> List<Rule> {
+  json.try_decode<List<Rule>>(samples.motion_rules_json) else panic("no rules")
+}
+
+pub const the_motion =
+  publish("cv-1", "12", "motion", "2027-01-08", by: "acme", hearing: "dismissal")
+
+// The plaintiff is acme, the defendant is bolt, and cole is a third party.
+pub fn open_cv_1() {
+  expect ask(district_calendar) == ok_new
+  expect ask(set_rules("district", "motion", motion_rules())) == ok_new
+  expect ask(set_case("cv-1", "district", ["acme"], ["bolt"], third_parties: ["cole"])) == ok
+}
+
+// Leaves the motion published, and its hearing on February 18. Red follows acme and blue follows
+// bolt, and each has read two messages.
+pub fn brief_the_motion() {
+  open_cv_1()
+  expect ask(set_hearing("cv-1", "dismissal", "2027-02-18")) == ok
+  expect is_schedule(ask(the_motion))
+  _ = join("red", "cv-1", "acme")
+  _ = join("blue", "cv-1", "bolt")
+}
