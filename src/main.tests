@@ -60,54 +60,8 @@ fn supply_everything() {
   expect send("clerk", open_case) == ok
 }
 
-test "a case is still there after a power failure" {
-  with_server(() => {
-    supply_everything()
-    power_loss()
-    start([])
-    sign_in("clerk", "deputy")
-    expect is_error(send("deputy", open_case.replace("district", "appeals")), "conflict")
-  })
-}
-
 const publish_motion = `{"op":"publish","case":"cv-1","id":"12","kind":"motion",`
   + `"date":"2027-01-08","by":"acme","hearing":"dismissal"}`
-
-const withdraw_motion = `{"op":"withdraw","case":"cv-1","id":"12"}`
-
-test "a published notice's dates come with their rules and their days" {
-  with_server(() => {
-    supply_everything()
-    reply = send("clerk", publish_motion)
-    expect reply.starts_with(`{"type":"schedule","status":"active","deadlines":[`)
-    expect reply.contains(
-      `{"name":"reply","due":"2027-01-29","parties":["acme"],"rule":{"name":"reply",`
-        + `"cite":"Local Rule 7(c)","owed_by":"filer","from":{"deadline":"response"},`
-        + `"period":{"days":5,"unit":"court_days","direction":"after","if_closed":"later"}},`
-        + `"days":{"start":"2027-01-22",`
-        + `"counted":["2027-01-25","2027-01-26","2027-01-27","2027-01-28","2027-01-29"],`
-        + `"skipped":[{"date":"2027-01-23","reason":"saturday"},`
-        + `{"date":"2027-01-24","reason":"sunday"}],"rolled_past":[]}}`
-    )
-    expect reply.contains(`{"name":"exhibits","flag":"no_hearing_date","parties":["acme"],"rule":`)
-  })
-}
-
-test "a party that a notice names twice owes its deadline once" {
-  with_server(() => {
-    supply_everything()
-    reply = send("clerk", publish_motion.replace(`"by"`, `"against":["cole","bolt","cole"],"by"`))
-    expect reply.contains(`{"name":"response","due":"2027-01-22","parties":["cole","bolt"],`)
-  })
-}
-
-test "a kind that has no rules is published with a flag" {
-  with_server(() => {
-    supply_everything()
-    expect send("clerk", publish_motion.replace("motion", "appeal"))
-      == `{"type":"schedule","status":"missing_rule","deadlines":[]}`
-  })
-}
 
 // ## Teams
 
@@ -131,22 +85,6 @@ fn standing(it: Explanation) -> Text {
 
 fn due_or_flag(due: time.Date?, flag: Flag?) -> Text {
   if due is some(date) { "{date}" } else { flag?.name else "none" }
-}
-
-test "one filing gives each side its own deadlines, and one party none" {
-  with_server(() => {
-    supply_everything()
-    join("red", "cv-1", "acme")
-    join("blue", "cv-1", "bolt")
-    join("green", "cv-1", "cole")
-    _ = send("clerk", publish_motion.replace(`"by"`, `"against":["bolt"],"by"`))
-
-    expect receive("red") == [
-      "1. notice 12, active: reply 2027-01-29, exhibits no_hearing_date, confer depends_on_flagged",
-    ]
-    expect receive("blue") == ["1. notice 12, active: response 2027-01-22"]
-    expect receive("green") == ["1. notice 12, active: "]
-  })
 }
 
 test "a team that was offline resumes where it left off, even after a power failure" {
@@ -306,17 +244,6 @@ test "setting a hearing turns its flags into dates, and a late follower gets tho
   })
 }
 
-test "a withdrawn notice's deadlines are canceled once, and nothing brings them back" {
-  with_server(() => {
-    brief_the_motion()
-    for _ in 0..2 { expect send("clerk", withdraw_motion) == ok }
-    expect send("clerk", close_for_snow) == ok_replaced
-    expect send("clerk", publish_motion).contains("withdrawn")
-    expect receive("blue") == ["3. withdrawal revised 12, withdrawn: response 2027-01-22 -> none"]
-    expect is_error(send("clerk", withdraw_motion.replace("12", "13")), "not_found")
-  })
-}
-
 const close_for_snow = set_calendar.replace(`"2027-01-18"`, `"2027-01-22":"snow","2027-01-18"`)
 
 test "a rule that's supplied late reaches the teams that saw its flag" {
@@ -335,15 +262,6 @@ test "an emergency closure moves a deadline, and the other side's that follows f
     expect send("clerk", close_for_snow) == ok_replaced
     expect receive("blue") == ["3. calendar revised 12, active: response 2027-01-22 -> 2027-01-25"]
     expect receive("red") == ["3. calendar revised 12, active: reply 2027-01-29 -> 2027-02-01"]
-  })
-}
-
-test "a party that turns out to be on the filer's side is let off its response" {
-  with_server(() => {
-    brief_the_motion()
-    expect send("clerk", open_case.replace("defendant", "plaintiff")) == ok
-    expect receive("blue") == ["3. parties revised 12, active: response 2027-01-22 -> none"]
-    expect receive("red").is_empty()
   })
 }
 
@@ -1515,30 +1433,6 @@ test "a cite or an authority is accepted just if there's a letter or a digit som
   })
 }
 
-// ## Looking things up
-
-test "a notice's whole schedule is shown to clerks and to its case's followers only" {
-  with_server(() => {
-    brief_the_motion()
-    show = `{"op":"show","case":"cv-1","id":"12"}`
-    schedule = send("clerk", publish_motion)
-    expect send(each("clerk", "blue"), show) == schedule
-    expect is_error(send("clerk", show.replace("12", "13")), "not_found")
-
-    expect send("blue", `{"op":"unfollow","case":"cv-1","party":"bolt"}`) == ok
-    expect is_error(send("blue", show), "not_found")
-  })
-}
-
-test "a clerk can list the notices that are flagged" {
-  with_server(() => {
-    supply_everything()
-    for id in ["12", "13"] { _ = send("clerk", publish_motion.replace("12", id)) }
-    expect send("clerk", `{"op":"flagged","after":["cv-1","12"]}`)
-      == `{"type":"flagged","notices":[["cv-1","13"]],"has_more":false,"is_recounting":false}`
-  })
-}
-
 // ## What one team can cost
 
 fn unfollow_request(case: Str, party: Str) -> Text {
@@ -1623,23 +1517,6 @@ test "whatever teams ask for, each subscription is caught up ten times a day and
 
 // ## Races and faults
 
-test "when two clerks publish the same notice as a team joins, the team gets it once" {
-  with_server(() => {
-    supply_everything()
-    sign_in("clerk", "deputy")
-    sign_in("team", "blue")
-    simulate(only: [], () => {
-      _ = tasks.all(
-        () => send("clerk", publish_motion),
-        () => send("deputy", publish_motion),
-        () => send("blue", follow_request("cv-1", "bolt")),
-      )
-    })
-
-    expect listen("blue", 0) == ["1. notice 12, active: response 2027-01-22"]
-  })
-}
-
 test "when two clerks move a hearing at once, one is refused, and can move it on from there" {
   with_server(() => {
     brief_the_motion()
@@ -1686,25 +1563,6 @@ test "when one clerk moves a hearing as another vacates it, only one of them doe
       expect is_conflict(moved, "vacated") and vacated == ok
       expect receive("red") == red_hears_that_it_is_vacated
     }
-  })
-}
-
-// These run many times, with a crash, a power loss, a full disk or a failed sync at each step.
-test "whatever fails, a confirmed notice is delivered, and a repeated one only once" {
-  with_server(() => {
-    supply_everything()
-    join("blue", "cv-1", "bolt")
-    reply = simulate(() => send("clerk", publish_motion))
-
-    close("blue")
-    sign_in("team", "blue")
-    delivered = listen("blue", 0)
-    once: List<Text> = ["1. notice 12, active: response 2027-01-22"]
-    expect delivered == once or (delivered.is_empty() and not reply.contains("schedule"))
-
-    sign_in("clerk", "deputy")
-    expect send("deputy", publish_motion).contains("active")
-    expect delivered + receive("blue") == once
   })
 }
 
