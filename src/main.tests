@@ -151,28 +151,6 @@ const red_hears_of_the_move: List<Text> = [
     + "confer 2027-02-10 -> 2027-02-25",
 ]
 
-test "a moved hearing goes only to the case's followers, with just the dates that changed" {
-  with_server(() => {
-    brief_the_motion()
-    expect send("clerk", open_case.replace("cv-1", "cv-2")) == ok
-    join("green", "cv-2", "acme")
-
-    for _ in 0..2 { expect send("clerk", postpone) == ok }
-    expect receive("red") == red_hears_of_the_move
-    expect receive("blue") == ["3. dismissal 2027-02-18 -> 2027-03-04"]
-    expect receive("green").is_empty()
-  })
-}
-
-test "a move is refused if the hearing's name ends in a no-break space, as with a plain one" {
-  with_server(() => {
-    brief_the_motion()
-    pasted = set_hearing("2027-03-04").replace("dismissal", each("dismissal ", "dismissal\u{a0}"))
-    expect is_error(send("clerk", pasted), "bad_request")
-    expect receive("red").is_empty()
-  })
-}
-
 // The other tests read messages with the broker's own types, so they'd miss a renamed field.
 test "each kind of message is written with the very fields that clients expect" {
   with_server(() => {
@@ -220,27 +198,6 @@ test "a listening team that makes a request is sent nothing twice, unless it ask
     expect send("red", follow_request("cv-1", "acme")) == ok
     expect receive("red").is_empty()
     expect listen("red", 2) == red_hears_of_the_move
-  })
-}
-
-test "setting a hearing turns its flags into dates, and a late follower gets those" {
-  with_server(() => {
-    supply_everything()
-    _ = send("clerk", publish_motion)
-    join("red", "cv-1", "acme")
-    expect send("clerk", set_hearing("2027-02-18")) == ok
-    expect receive("red") == [
-      "2. dismissal none -> 2027-02-18",
-      "3. hearing revised 12, active: exhibits no_hearing_date -> 2027-02-12, "
-        + "confer depends_on_flagged -> 2027-02-10",
-    ]
-
-    sign_in("team", "green")
-    expect send("green", follow_request("cv-1", "acme")) == ok
-    expect listen("green", 0) == [
-      "1. dismissal none -> 2027-02-18",
-      "2. notice 12, active: reply 2027-01-29, exhibits 2027-02-12, confer 2027-02-10",
-    ]
   })
 }
 
@@ -345,27 +302,6 @@ fn await_a_response(hearing_date: Str) {
   join("red", "cv-1", "bolt")
 }
 
-test "a move is refused unless it names the hearing and the date that it's on" {
-  with_server(() => {
-    await_a_response("2027-02-25")
-    move = move_hearing("2027-02-25", "2027-02-18")
-    expect is_conflict(send("clerk", set_hearing("2027-02-18")), "2027-02-25")
-    expect is_error(send("clerk", move.replace("dismissal", "dismisal")), "not_found")
-    expect is_conflict(send("clerk", move_hearing("2027-02-24", "2027-02-18")), "2027-02-25")
-    expect receive("red").is_empty()
-
-    expect send("clerk", move) == ok
-    expect receive("red") == [
-      "3. dismissal 2027-02-25 -> 2027-02-18",
-      "4. hearing revised 12, active: response 2027-02-22 -> 2027-02-12, "
-        + "copies 2027-02-23 -> 2027-02-16",
-    ]
-
-    expect send("clerk", move) == ok
-    expect receive("red").is_empty()
-  })
-}
-
 test "a calendar is refused if a holiday has the wrong year, and the earliest is named" {
   with_server(() => {
     await_a_response("2027-02-18")
@@ -392,153 +328,10 @@ test "a misspelled court or kind is answered as new, and revises nothing" {
   })
 }
 
-type Docketed = dismissal | misspelled | in_another_case
-
-table Sitting | date: Str {
-  early       | "2027-02-18"
-  middle      | "2027-02-25"
-  late        | "2027-03-04"
-}
-
-type HearingRequest = set(Sitting) | move(Sitting, Sitting) | vacate(Sitting)
-
-fn Docketed.case(self) -> Text {
-  if self is :in_another_case { "cv-2" } else { "cv-1" }
-}
-
-fn Docketed.spelling(self) -> Text {
-  if self is :misspelled { "dismisal" } else { "dismissal" }
-}
-
-fn HearingRequest.line(self, hearing: Docketed) -> Text {
-  line = match self {
-    :set(to) => set_hearing(to.date)
-    :move(from, to) => move_hearing(from.date, to.date)
-    :vacate(from) => vacate(from.date)
-  }
-
-  line.replace("cv-1", hearing.case()).replace("dismissal", hearing.spelling())
-}
-
-type Standing = never_set | on(Sitting) | vacated
-
-// Returns what the team should hear, if anything.
-fn expect_answer(request: HearingRequest, reply: Str, edit standing: Standing) -> Text? {
-  (after, news): (Standing, Text?) = match (request, standing) {
-    (:set(to) | :move(_, to), :on(present)) if to == present => (standing, none)
-    (:vacate(_), :vacated) => (standing, none)
-    (:set(to), :never_set | :vacated) => (:on(to), "none -> {to.date}")
-    (:move(from, to), :on(present)) if from == present => (:on(to), "{from.date} -> {to.date}")
-    (:vacate(from), :on(present)) if from == present => (:vacated, "{from.date} -> none")
-    else => {
-      expect match standing {
-        :never_set => is_error(reply, "not_found")
-        :on(present) => is_conflict(reply, present.date)
-        :vacated => is_conflict(reply, "vacated")
-      }
-
-      return none
-    }
-  }
-
-  expect reply == ok
-  standing = after
-  news
-}
-
-test "whatever a clerk sends, a hearing only leaves a date that the clerk named" (
-  requests: List<(Docketed, HearingRequest)>,
-) {
-  set_time_limit(120s)
-  with_server(() => {
-    supply_everything()
-    expect send("clerk", open_case.replace("cv-1", "cv-2")) == ok
-    join("red", "cv-1", "bolt")
-    expect send("red", follow_request("cv-2", "bolt")) == ok
-
-    var standings = Map<Docketed, Standing>(), seq = 0
-    for (hearing, request) in requests.first_items(20) {
-      edit standing = standings.get_or_insert(hearing, :never_set)
-      if expect_answer(request, send("clerk", request.line(hearing)), edit standing) is some(news) {
-        seq += 1
-        expect receive("red") == ["{seq}. {hearing.spelling()} {news}"]
-      } else {
-        expect receive("red").is_empty()
-      }
-    }
-  })
-}
-
 // ## Vacating
-
-const red_hears_that_it_is_vacated: List<Text> = [
-  "3. dismissal 2027-02-18 -> none",
-  "4. hearing revised 12, active: exhibits 2027-02-12 -> no_hearing_date, "
-    + "confer 2027-02-10 -> depends_on_flagged",
-]
-
-test "a hearing isn't vacated unless a clerk names it and the date that it's on" {
-  with_server(() => {
-    await_a_response("2027-02-18")
-    request = vacate("2027-02-18")
-    expect is_conflict(send("clerk", vacate("2027-02-25")), "2027-02-18")
-    expect is_error(send("clerk", request.replace("dismissal", "trial")), "not_found")
-    expect is_error(send("clerk", request.replace("cv-1", "cv-2")), "not_found")
-    expect is_error(send("clerk", request.replace(`,"was":"2027-02-18"`, "")), "bad_request")
-    expect is_error(send("clerk", request.replace(`"2027-02-18"`, "null")), "bad_request")
-    expect is_error(send("clerk", postpone.replace(`,"date":"2027-03-04"`, "")), "bad_request")
-    expect is_error(send("red", request), "bad_request")
-    expect receive("red").is_empty()
-  })
-}
 
 fn is_listed_as_flagged(notices: Str) -> Bool {
   send("clerk", `{"op":"flagged"}`).contains(`"notices":` + notices + ",")
-}
-
-test "a vacated hearing's dates turn into flags, which last until it's set again" {
-  with_server(() => {
-    await_a_response("2027-02-18")
-    expect send("clerk", vacate("2027-02-18")) == ok
-    [hearing, revision] = receive_lines("red") else panic("there weren't two messages")
-    expect hearing
-      == `{"type":"hearing","seq":3,"case":"cv-1","party":"bolt","hearing":"dismissal",`
-        + `"was":"2027-02-18"}`
-    expect summary(revision)
-      == "4. hearing revised 12, active: response 2027-02-12 -> no_hearing_date, "
-        + "copies 2027-02-16 -> depends_on_flagged"
-    expect is_listed_as_flagged(`[["cv-1","12"]]`)
-
-    power_loss()
-    start([])
-    for name in ["clerk", "red"] { close(name) }
-    sign_in("clerk", "clerk")
-    sign_in("team", "red")
-    for was in ["2027-02-18", "2027-02-25"] { expect send("clerk", vacate(was)) == ok }
-    expect listen("red", 4).is_empty()
-    sign_in("team", "blue")
-    expect send("blue", follow_request("cv-1", "bolt")) == ok
-    expect listen("blue", 0) == [
-      "1. dismissal none -> none",
-      "2. notice 12, active: response no_hearing_date, copies depends_on_flagged, "
-        + "disclosure 2027-01-22",
-    ]
-
-    expect is_conflict(send("clerk", move_hearing("2027-02-18", "2027-03-04")), "vacated")
-    expect send("clerk", set_hearing("2027-03-04")) == ok
-    for (team, seq) in [("red", 5), ("blue", 3)] {
-      expect receive(team) == [
-        "{seq}. dismissal none -> 2027-03-04",
-        "{seq + 1}. hearing revised 12, active: response no_hearing_date -> 2027-03-01, "
-          + "copies depends_on_flagged -> 2027-03-02",
-      ]
-    }
-
-    expect is_listed_as_flagged("[]")
-    for stale in [move_hearing("2027-02-25", "2027-02-18"), vacate("2027-02-18")] {
-      expect is_conflict(send("clerk", stale), "2027-03-04")
-    }
-  })
 }
 
 test "every notice of a vacated hearing is flagged, even if the power fails partway" {
@@ -1516,83 +1309,6 @@ test "whatever teams ask for, each subscription is caught up ten times a day and
 }
 
 // ## Races and faults
-
-test "when two clerks move a hearing at once, one is refused, and can move it on from there" {
-  with_server(() => {
-    brief_the_motion()
-    sign_in("clerk", "deputy")
-    (first, second) = simulate(
-      only: [],
-      () => tasks.all(
-        () => send("clerk", move_hearing("2027-02-18", "2027-03-04")),
-        () => send("deputy", move_hearing("2027-02-18", "2027-03-11")),
-      ),
-    )
-
-    if first == ok {
-      expect is_conflict(second, "2027-03-04")
-      expect send("deputy", move_hearing("2027-03-04", "2027-03-11")) == ok
-    } else {
-      expect is_conflict(first, "2027-03-11") and second == ok
-      expect send("clerk", move_hearing("2027-03-11", "2027-03-04")) == ok
-    }
-
-    [_, _, move, revision] = receive("red") else panic("there weren't two moves")
-    if first == ok {
-      expect move == "5. dismissal 2027-03-04 -> 2027-03-11"
-      expect revision.contains("exhibits 2027-03-01 -> 2027-03-08")
-    } else {
-      expect move == "5. dismissal 2027-03-11 -> 2027-03-04"
-      expect revision.contains("exhibits 2027-03-08 -> 2027-03-01")
-    }
-  })
-}
-
-test "when one clerk moves a hearing as another vacates it, only one of them does" {
-  with_server(() => {
-    brief_the_motion()
-    sign_in("clerk", "deputy")
-    (moved, vacated) = simulate(
-      only: [],
-      () => tasks.all(() => send("clerk", postpone), () => send("deputy", vacate("2027-02-18"))),
-    )
-
-    if moved == ok {
-      expect is_conflict(vacated, "2027-03-04") and receive("red") == red_hears_of_the_move
-    } else {
-      expect is_conflict(moved, "vacated") and vacated == ok
-      expect receive("red") == red_hears_that_it_is_vacated
-    }
-  })
-}
-
-test "whatever fails, a hearing never moves without its deadlines" {
-  with_server(() => {
-    brief_the_motion()
-    reply = simulate(() => send("clerk", postpone))
-
-    close("red")
-    sign_in("team", "red")
-    news = listen("red", 2)
-    expect news == red_hears_of_the_move or (news.is_empty() and reply != ok)
-  })
-}
-
-test "whatever fails, a hearing is never vacated without its deadlines" {
-  with_server(() => {
-    brief_the_motion()
-    reply = simulate(() => send("clerk", vacate("2027-02-18")))
-
-    close("red")
-    sign_in("team", "red")
-    news = listen("red", 2)
-    expect news == red_hears_that_it_is_vacated or (news.is_empty() and reply != ok)
-
-    sign_in("clerk", "deputy")
-    expect send("deputy", vacate("2027-02-18")) == ok
-    expect news + receive("red") == red_hears_that_it_is_vacated
-  })
-}
 
 test "when clerks record things for both opponents as the hearing moves, nothing is lost" {
   with_server(() => {

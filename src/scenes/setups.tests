@@ -2,7 +2,10 @@
 import json
 import ../samples
 import ./clients { ask, is_schedule, join, ok, ok_new }
-import ./requests { publish, Rule, set_calendar, set_case, set_hearing, set_rules }
+import ./requests {
+  days_after, days_before, move_hearing, publish, Rule, set_calendar, set_case, set_hearing,
+  set_rules,
+}
 
 // ## The motion, in cv-1
 
@@ -32,4 +35,48 @@ pub fn brief_the_motion() {
   expect is_schedule(ask(the_motion))
   _ = join("red", "cv-1", "acme")
   _ = join("blue", "cv-1", "bolt")
+}
+
+pub const postpone = move_hearing("cv-1", "dismissal", "2027-02-18", "2027-03-04")
+
+pub const red_hears_of_the_postponement: List<Text> = [
+  "3. dismissal 2027-02-18 -> 2027-03-04",
+  "4. hearing revised 12, active: exhibits 2027-02-12 -> 2027-03-01, "
+    + "confer 2027-02-10 -> 2027-02-25",
+]
+
+// ## The same motion, with a response that's due before its hearing
+
+pub const response_rules: List<Rule> = [
+  Rule {
+    name: "response",
+    cite: "Local Rule 7(b)",
+    owed_by: "opponents",
+    from: :hearing,
+    period: days_before(3, "court_days"),
+  },
+  Rule {
+    name: "copies",
+    cite: "Local Rule 7(d)",
+    owed_by: "opponents",
+    from: :deadline("response"),
+    period: days_after(1, "court_days"),
+  },
+  Rule {
+    name: "disclosure",
+    cite: "Local Rule 7.1",
+    owed_by: "opponents",
+    from: :notice,
+    period: days_after(14, "calendar_days"),
+  },
+]
+
+// Red follows bolt, and has read two messages.
+pub fn await_a_response(hearing_date: Str) {
+  expect ask(set_calendar("district", ["2027-02-15"])) == ok_new
+  expect ask(set_rules("district", "motion", response_rules)) == ok_new
+  expect ask(set_case("cv-1", "district", ["acme"], ["bolt"])) == ok
+  expect ask(set_hearing("cv-1", "dismissal", hearing_date)) == ok
+  expect is_schedule(ask(the_motion))
+  _ = join("red", "cv-1", "bolt")
 }
