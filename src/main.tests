@@ -203,16 +203,6 @@ test "a listening team that makes a request is sent nothing twice, unless it ask
 
 const close_for_snow = set_calendar.replace(`"2027-01-18"`, `"2027-01-22":"snow","2027-01-18"`)
 
-test "a rule that's supplied late reaches the teams that saw its flag" {
-  with_server(() => {
-    supply_everything()
-    _ = send("clerk", publish_motion.replace("motion", "appeal"))
-    join("blue", "cv-1", "bolt")
-    expect send("clerk", set_rules.replace("motion", "appeal")) == ok_new
-    expect receive("blue") == ["2. rules revised 12, active: response none -> 2027-01-22"]
-  })
-}
-
 test "an emergency closure moves a deadline, and the other side's that follows from it" {
   with_server(() => {
     brief_the_motion()
@@ -330,10 +320,6 @@ test "a misspelled court or kind is answered as new, and revises nothing" {
 
 // ## Vacating
 
-fn is_listed_as_flagged(notices: Str) -> Bool {
-  send("clerk", `{"op":"flagged"}`).contains(`"notices":` + notices + ",")
-}
-
 test "every notice of a vacated hearing is flagged, even if the power fails partway" {
   with_server(() => {
     motions = publish_many_motions()
@@ -379,8 +365,6 @@ const set_summary_rules =
 const open_second_case = `{"op":"case","case":"cv-2","court":"district",`
   + `"parties":{"acme":"plaintiff","bolt":"defendant","cogs":"defendant"}}`
 
-const show_summary = `{"op":"show","case":"cv-2","id":"20"}`
-
 fn about_argument(request: Str) -> Text {
   request.replace("cv-1", "cv-2").replace("dismissal", "argument")
 }
@@ -420,11 +404,6 @@ fn undo(deadline: Str, party: Str, what: Str) -> Text {
 const extend_for_bolt = `{"op":"extend","case":"cv-2","id":"20","deadline":"response",`
   + `"party":"bolt","due":"2027-02-26","authority":"Order, ECF 23"}`
 
-const red_hears_of_the_extension: List<Text> = [
-  "3. extension revised 20, active: response 2027-02-18 -> 2027-02-26, "
-    + "copies 2027-02-19 -> 2027-03-01",
-]
-
 fn shown(case: Str, id: Str) -> Text {
   send("clerk", json.object().put("op", "show").put("case", case).put("id", id).finish())
 }
@@ -436,242 +415,6 @@ fn entries(case: Str = "cv-2", id: Str = "20") -> List<Text> {
 
 fn expect_silence(teams: [Str]) {
   for team in teams { expect receive(team).is_empty() }
-}
-
-test "an extension moves one party's deadline and its chain, and is told only to its followers" {
-  with_server(() => {
-    brief_the_summary()
-    expect entries()
-      == ["response bolt+cogs 2027-02-18", "copies bolt+cogs 2027-02-19", "reply acme 2027-02-25"]
-
-    for _ in 0..2 { expect send("clerk", extend_for_bolt) == ok }
-    [revision] = receive_lines("red") else panic("there wasn't one message")
-    expect [summary(revision)] == red_hears_of_the_extension
-    expect revision.contains(
-      `"cause":"extension","status":"active","changes":[{"name":"response",`
-        + `"was":{"due":"2027-02-18"},"now":{"name":"response","due":"2027-02-26",`
-        + `"parties":["bolt"],"rule":{"name":"response","cite":"Local Rule 56(b)",`
-        + `"owed_by":"opponents","from":"hearing","period":{"days":10,"unit":"court_days",`
-        + `"direction":"before","if_closed":"earlier"}},"authority":"Order, ECF 23"}}`
-    )
-    expect revision.contains(`"days":{"start":"2027-02-26",`)
-    expect_silence(["blue", "green"])
-    expect entries() == [
-      "response bolt 2027-02-26",
-      "response cogs 2027-02-18",
-      "copies bolt 2027-03-01",
-      "copies cogs 2027-02-19",
-      "reply acme 2027-02-25",
-    ]
-  })
-}
-
-test "a mistaken record is refused, and changes nothing" {
-  with_server(() => {
-    brief_the_summary()
-    expect send("clerk", extend_for_bolt) == ok
-    expect receive("red") == red_hears_of_the_extension
-    before = send("clerk", show_summary)
-    for (part, mistake, code) in [
-      ("response", "respnse", "not_found"),
-      ("bolt", "acme", "not_found"),
-      ("bolt", "dale", "not_found"),
-      (`"20"`, `"21"`, "not_found"),
-      ("cv-2", "cv-3", "not_found"),
-      ("2027", "2026", "bad_request"),
-      ("Order, ECF 23", " ", "bad_request"),
-      ("Order, ECF 23", "", "bad_request"),
-      ("Order, ECF 23", "\u{a0}\u{3000}", "bad_request"),
-      (`,"authority":"Order, ECF 23"`, "", "bad_request"),
-    ] {
-      expect is_error(send("clerk", extend_for_bolt.replace(part, mistake)), code)
-    }
-
-    too_long = extend("response", "bolt", "2027-02-26", "é".repeat(500) + ".")
-    expect is_error(send("clerk", too_long), "bad_request")
-    expect is_error(send("red", extend_for_bolt), "bad_request")
-    expect is_error(send("clerk", met("response", "cogs", "2027-01-07")), "bad_request")
-    expect is_error(send("clerk", met("response", "acme", "2027-01-07")), "not_found")
-    expect is_error(send("blue", met("response", "cogs", "2027-02-08")), "bad_request")
-
-    rules = json.decode<List<json.RawJson>>(summary_rules)
-    reversed = set_summary_rules.replace(summary_rules, json.encode([rules[2], rules[0], rules[1]]))
-    expect is_error(send("clerk", reversed), "bad_request")
-    expect is_error(send("clerk", undo("response", "acme", "extension")), "not_found")
-    expect is_error(send("clerk", undo("response", "bolt", "extend")), "bad_request")
-    expect is_error(send("red", undo("response", "bolt", "extension")), "bad_request")
-    expect send("clerk", undo("response", "bolt", "met")) == ok
-    expect send("clerk", show_summary) == before
-    expect_silence(["red", "blue", "green"])
-  })
-}
-
-test "a new authority for the same date is shown, and tells nobody" {
-  with_server(() => {
-    brief_the_summary()
-    authority = "é".repeat(500)
-    expect send("clerk", extend("response", "bolt", "2027-02-18", "Order, ECF 23")) == ok
-    expect send("clerk", extend("response", "bolt", "2027-02-18", authority)) == ok
-    expect send("clerk", show_summary).contains(authority)
-    expect_silence(["red", "blue", "green"])
-  })
-}
-
-// Each of these goes on from the one before, and leaves no message unread.
-fn extend_one_response_and_meet_the_other() {
-  brief_the_summary()
-  expect send("clerk", extend_for_bolt) == ok
-  expect receive("red") == red_hears_of_the_extension
-
-  for _ in 0..2 {
-    expect send("clerk", met("response", "cogs", "2027-02-08")) == ok
-  }
-
-  [to_blue] = receive_lines("blue") else panic("there wasn't one message")
-  expect summary(to_blue) == "3. met revised 20, active: response 2027-02-18 -> met 2027-02-08"
-  expect to_blue.contains(`"now":{"name":"response","met":"2027-02-08","parties":["cogs"],"rule":`)
-  expect to_blue.ends_with(`"if_closed":"earlier"}}}}]}`)
-
-  [to_green] = receive_lines("green") else panic("there wasn't one message")
-  expect summary(to_green) == "3. met revised 20, active: reply 2027-02-25 -> 2027-02-16"
-  expect to_green.contains(`"days":{"start":"2027-02-08",`)
-  expect to_green.contains(`"rolled_past":[{"date":"2027-02-15",`)
-  expect_silence(["red"])
-}
-
-fn move_and_vacate_the_argument() {
-  extend_one_response_and_meet_the_other()
-  expect send("clerk", about_argument(move_hearing("2027-03-04", "2027-03-11"))) == ok
-  moved: Text = "4. argument 2027-03-04 -> 2027-03-11"
-  for team in ["red", "green"] { expect receive(team) == [moved] }
-  expect receive("blue")
-    == [moved, "5. hearing revised 20, active: copies 2027-02-19 -> 2027-02-26"]
-
-  expect send("clerk", about_argument(vacate("2027-03-11"))) == ok
-  for team in ["red", "green"] { expect receive(team) == ["5. argument 2027-03-11 -> none"] }
-  expect receive("blue") == [
-    "6. argument 2027-03-11 -> none",
-    "7. hearing revised 20, active: copies 2027-02-26 -> depends_on_flagged",
-  ]
-  expect is_listed_as_flagged(`[["cv-2","20"]]`)
-
-  expect send("clerk", met("copies", "cogs", "2027-02-09")) == ok
-  expect receive("blue")
-    == ["8. met revised 20, active: copies depends_on_flagged -> met 2027-02-09"]
-  expect is_listed_as_flagged("[]")
-
-  kill()
-  start([])
-  for name in ["clerk", "red", "blue", "green"] { close(name) }
-  sign_in("clerk", "clerk")
-  for (team, seq) in [("red", 5), ("blue", 8), ("green", 5)] {
-    sign_in("team", team)
-    expect listen(team, seq).is_empty()
-  }
-
-  sign_in("team", "gold")
-  expect send("gold", follow_request("cv-2", "bolt")) == ok
-  [_, hearing, notice] =
-    send("gold", `{"op":"listen","after":0}`).lines() else panic("it gets two messages")
-  expect summary(hearing) == "1. argument none -> none"
-  expect summary(notice) == "2. notice 20, active: response 2027-02-26, copies 2027-03-01"
-  expect notice.contains(`"authority":"Order, ECF 23"`)
-}
-
-fn undo_the_filing_and_extend_it() {
-  move_and_vacate_the_argument()
-  for _ in 0..2 { expect send("clerk", undo("response", "cogs", "met")) == ok }
-  [to_blue] = receive_lines("blue") else panic("there wasn't one message")
-  expect summary(to_blue) == "9. met revised 20, active: response met 2027-02-08 -> no_hearing_date"
-  expect to_blue.contains(`"was":{"met":"2027-02-08"},`)
-  expect receive("green") == ["6. met revised 20, active: reply 2027-02-16 -> depends_on_flagged"]
-
-  expect send("clerk", extend("response", "cogs", "2027-02-27", "Stipulation, ECF 31")) == ok
-  expect receive("blue")
-    == ["10. extension revised 20, active: response no_hearing_date -> 2027-02-27"]
-  [to_green] = receive_lines("green") else panic("there wasn't one message")
-  expect summary(to_green)
-    == "7. extension revised 20, active: reply depends_on_flagged -> 2027-03-05"
-  expect to_green.contains(`"days":{"start":"2027-02-26",`)
-  expect_silence(["red", "gold"])
-}
-
-fn change_sides_and_back() {
-  undo_the_filing_and_extend_it()
-  expect send("clerk", open_second_case.replace(`"bolt":"defendant"`, `"bolt":"plaintiff"`)) == ok
-  lost = "parties revised 20, active: response 2027-02-26 -> none, copies 2027-03-01 -> none"
-  expect receive("red") == ["6. {lost}"] and receive("gold") == ["3. {lost}"]
-  [to_green] = receive_lines("green") else panic("there wasn't one message")
-  expect summary(to_green) == "8. parties revised 20, active: reply 2027-03-05 -> 2027-03-08"
-  expect to_green.contains(`"days":{"start":"2027-02-27",`)
-  expect is_error(send("clerk", undo("response", "bolt", "extension")), "not_found")
-
-  expect send("clerk", open_second_case) == ok
-  gained = "parties revised 20, active: response none -> 2027-02-26, copies none -> 2027-03-01"
-  for (team, seq) in [("red", 7), ("gold", 4)] {
-    [line] = receive_lines(team) else panic("there wasn't one message")
-    expect summary(line) == "{seq}. {gained}" and line.contains(`"authority":"Order, ECF 23"`)
-  }
-
-  expect receive("green") == ["9. parties revised 20, active: reply 2027-03-08 -> 2027-03-05"]
-  expect_silence(["blue"])
-}
-
-test "a reply counts from the day that the first response was filed" {
-  with_server(() => extend_one_response_and_meet_the_other())
-}
-
-test "records outlast a hearing that moves or is vacated, and a crash" {
-  with_server(() => move_and_vacate_the_argument())
-}
-
-test "undoing a record brings back the flag under it, which an extension can replace" {
-  with_server(() => undo_the_filing_and_extend_it())
-}
-
-test "a party's records apply again when it comes to owe their deadlines again" {
-  with_server(() => change_sides_and_back())
-}
-
-test "parties with the same extension share an entry, and a withdrawal cancels even what's met" {
-  with_server(() => {
-    change_sides_and_back()
-    expect send("clerk", extend("response", "cogs", "2027-02-26", "Order, ECF 23")) == ok
-    expect receive("blue")
-      == ["11. extension revised 20, active: response 2027-02-27 -> 2027-02-26"]
-    expect entries() == [
-      "response bolt+cogs 2027-02-26",
-      "copies bolt 2027-03-01",
-      "copies cogs met 2027-02-09",
-      "reply acme 2027-03-05",
-    ]
-
-    expect send("clerk", `{"op":"withdraw","case":"cv-2","id":"20"}`) == ok
-    canceled = "withdrawal revised 20, withdrawn: response 2027-02-26 -> none, copies"
-    expect receive("red") == ["8. {canceled} 2027-03-01 -> none"]
-    expect receive("gold") == ["5. {canceled} 2027-03-01 -> none"]
-    expect receive("blue") == ["12. {canceled} met 2027-02-09 -> none"]
-    expect receive("green") == ["10. withdrawal revised 20, withdrawn: reply 2027-03-05 -> none"]
-    expect is_error(send("clerk", extend_for_bolt), "not_found")
-  })
-}
-
-test "undoing one of a party's two records leaves the other" {
-  with_server(() => {
-    brief_the_summary()
-    for request in [extend_for_bolt, met("response", "bolt", "2027-02-19")] {
-      expect send("clerk", request) == ok
-    }
-
-    expect receive("red").size == 2
-    (what, news) = each(
-      ("extension", "copies 2027-03-01 -> 2027-02-19"),
-      ("met", "response met 2027-02-19 -> 2027-02-26"),
-    )
-    expect send("clerk", undo("response", "bolt", what)) == ok
-    expect receive("red") == ["5. {what} revised 20, active: {news}"]
-    expect_silence(["blue", "green"])
-  })
 }
 
 test "an extension that overtakes a long recount is sent after that recount's revision" {
@@ -1310,53 +1053,7 @@ test "whatever teams ask for, each subscription is caught up ten times a day and
 
 // ## Races and faults
 
-test "when clerks record things for both opponents as the hearing moves, nothing is lost" {
-  with_server(() => {
-    brief_the_summary()
-    sign_in("clerk", "deputy")
-    expect send("other", greeting("clerk", "deputy")).contains("welcome")
-    replies = simulate(
-      only: [],
-      () => tasks.all(
-        () => send("clerk", extend_for_bolt),
-        () => send("deputy", met("response", "cogs", "2027-02-08")),
-        () => send("other", about_argument(move_hearing("2027-03-04", "2027-03-11"))),
-      ),
-    )
-
-    expect replies == (ok, ok, ok)
-    expect entries() == [
-      "response bolt 2027-02-26",
-      "response cogs met 2027-02-08",
-      "copies bolt 2027-03-01",
-      "copies cogs 2027-02-26",
-      "reply acme 2027-02-16",
-    ]
-    expect not receive("red").any(it => it.contains("met revised"))
-    expect not receive("blue").any(it => it.contains("extension revised"))
-  })
-}
-
 const drop_the_new_year = dropping(["2027-01-01", "2027-12-31"], calendar_with(["2027-02-15"]))
-
-test "whatever fails, a confirmed extension is kept, and its revision is sent once" {
-  with_server(() => {
-    brief_the_summary()
-    reply = simulate(() => send("clerk", extend_for_bolt))
-
-    close("red")
-    sign_in("team", "red")
-    news = listen("red", 2)
-    expect news == red_hears_of_the_extension or (news.is_empty() and reply != ok)
-
-    // A recount would drop an extension that had only reached the schedule.
-    sign_in("clerk", "deputy")
-    expect send("deputy", drop_the_new_year) == ok_replaced
-    expect receive("red").is_empty()
-    expect send("deputy", extend_for_bolt) == ok
-    expect news + receive("red") == red_hears_of_the_extension
-  })
-}
 
 test "when one clerk extends for all as another does for one party, that party has its own" {
   with_server(() => {

@@ -136,3 +136,28 @@ fn standing(it: Explanation) -> Text {
 fn due_or_flag(due: time.Date?, flag: Flag?) -> Text {
   if due is some(date) { "{date}" } else { flag?.name else "none" }
 }
+
+// ## Four teams, in a case of acme against bolt and cogs
+
+// Red and gold follow bolt, blue follows cogs and green follows acme.
+pub fn join_every_team(case: Str, expected_messages: Int) {
+  for (team, party) in [("red", "bolt"), ("gold", "bolt"), ("blue", "cogs"), ("green", "acme")] {
+    expect join(team, case, party).size == expected_messages
+  }
+}
+
+// These are all that each party's teams have been sent since they last read.
+pub fn expect_news(bolt: [Str] = [], cogs: [Str] = [], acme: [Str] = []) {
+  for (team, news) in [("red", bolt), ("gold", bolt), ("blue", cogs), ("green", acme)] {
+    expect receive(team) == news.map(it => Text(it))
+  }
+}
+
+pub fn expect_no_news() { expect_news() }
+
+// Each party's teams resume after that `seq`, and expect to have missed nothing.
+pub fn resume_every_team(bolt: Int, cogs: Int, acme: Int) {
+  for (team, seq) in [("red", bolt), ("gold", bolt), ("blue", cogs), ("green", acme)] {
+    expect resume(team, after: seq).is_empty()
+  }
+}

@@ -112,6 +112,27 @@ pub fn show(case: Str, id: Str) -> Text { notice_line("show", case, id).finish()
 
 pub const list_flagged = `{"op":"flagged"}`
 
+// ## Records
+
+pub fn extend(case: Str, id: Str, deadline: Str, party: Str, due: Str, authority: Str) -> Text {
+  record_line("extend", case, id, deadline, party)
+    .put("due", due)
+    .put("authority", authority)
+    .finish()
+}
+
+pub fn met(case: Str, id: Str, deadline: Str, party: Str, date: Str) -> Text {
+  record_line("met", case, id, deadline, party).put("date", date).finish()
+}
+
+pub fn undo(case: Str, id: Str, deadline: Str, party: Str, what: Str) -> Text {
+  record_line("undo", case, id, deadline, party).put("what", what).finish()
+}
+
+fn record_line(op: Str, case: Str, id: Str, deadline: Str, party: Str) -> json.Writer {
+  notice_line(op, case, id).put("deadline", deadline).put("party", party)
+}
+
 // ## Teams
 
 pub fn follow(case: Str, party: Str) -> Text {

@@ -80,3 +80,41 @@ pub fn await_a_response(hearing_date: Str) {
   expect is_schedule(ask(the_motion))
   _ = join("red", "cv-1", "bolt")
 }
+
+// ## Motions for summary judgment, in cv-2
+
+pub const summary_rules: List<Rule> = [
+  Rule {
+    name: "response",
+    cite: "Local Rule 56(b)",
+    owed_by: "opponents",
+    from: :hearing,
+    period: days_before(10, "court_days"),
+  },
+  Rule {
+    name: "copies",
+    cite: "Local Rule 56(c)",
+    owed_by: "opponents",
+    from: :deadline("response"),
+    period: days_after(1, "court_days"),
+  },
+  Rule {
+    name: "reply",
+    cite: "Local Rule 56(d)",
+    owed_by: "filer",
+    from: :met("response"),
+    period: days_after(7, "calendar_days"),
+  },
+]
+
+// The plaintiff is acme, and the defendants are bolt and cogs. The hearing is called "argument".
+pub fn open_cv_2(hearing_date: Str) {
+  expect ask(set_calendar("district", ["2027-01-01", "2027-02-15", "2027-12-31"])) == ok_new
+  expect ask(set_rules("district", "summary", summary_rules)) == ok_new
+  expect ask(set_case("cv-2", "district", ["acme"], ["bolt", "cogs"])) == ok
+  expect ask(set_hearing("cv-2", "argument", hearing_date)) == ok
+}
+
+// This has cv-2 recounted, and moves none of its dates.
+pub const drop_the_new_year =
+  set_calendar("district", ["2027-02-15"], drop: ["2027-01-01", "2027-12-31"])
