@@ -349,38 +349,8 @@ test "every notice of a vacated hearing is flagged, even if the power fails part
 
 // ## Extensions, and deadlines that were met
 
-const summary_rules = "["
-  + `{"name":"response","cite":"Local Rule 56(b)","owed_by":"opponents","from":"hearing",`
-  + `"period":{"days":10,"unit":"court_days","direction":"before","if_closed":"earlier"}},`
-  + `{"name":"copies","cite":"Local Rule 56(c)","owed_by":"opponents",`
-  + `"from":{"deadline":"response"},`
-  + `"period":{"days":1,"unit":"court_days","direction":"after","if_closed":"later"}},`
-  + `{"name":"reply","cite":"Local Rule 56(d)","owed_by":"filer","from":{"met":"response"},`
-  + `"period":{"days":7,"unit":"calendar_days","direction":"after","if_closed":"later"}}`
-  + "]"
-
-const set_summary_rules =
-  `{"op":"rules","court":"district","kind":"summary","rules":` + summary_rules + "}"
-
 const open_second_case = `{"op":"case","case":"cv-2","court":"district",`
   + `"parties":{"acme":"plaintiff","bolt":"defendant","cogs":"defendant"}}`
-
-fn about_argument(request: Str) -> Text {
-  request.replace("cv-1", "cv-2").replace("dismissal", "argument")
-}
-
-// Leaves notice 20 with its hearing on March 4. Red follows bolt, blue follows cogs and green
-// follows acme, which filed it. Each has read its two messages.
-fn brief_the_summary() {
-  expect send("clerk", calendar_with(["2027-01-01", "2027-02-15", "2027-12-31"])) == ok_new
-  expect send("clerk", set_summary_rules) == ok_new
-  expect send("clerk", open_second_case) == ok
-  expect send("clerk", about_argument(set_hearing("2027-03-04"))) == ok
-  _ = send("clerk", about_argument(publish_motion).replace("12", "20").replace("motion", "summary"))
-  join("red", "cv-2", "bolt")
-  join("blue", "cv-2", "cogs")
-  join("green", "cv-2", "acme")
-}
 
 fn record_request(op: Str, deadline: Str, party: Str, fields: [(Str, Str)]) -> Text {
   var request = json.object().put("op", op).put("case", "cv-2").put("id", "20")
@@ -391,10 +361,6 @@ fn record_request(op: Str, deadline: Str, party: Str, fields: [(Str, Str)]) -> T
 
 fn extend(deadline: Str, party: Str, due: Str, authority: Str) -> Text {
   record_request("extend", deadline, party, [("due", due), ("authority", authority)])
-}
-
-fn met(deadline: Str, party: Str, date: Str) -> Text {
-  record_request("met", deadline, party, [("date", date)])
 }
 
 fn undo(deadline: Str, party: Str, what: Str) -> Text {
@@ -442,214 +408,11 @@ test "an extension that overtakes a long recount is sent after that recount's re
 
 const every_team: [Str] = ["red", "gold", "blue", "green"]
 
-const extend_for_all = `{"op":"extend","case":"cv-2","id":"22","deadline":"response",`
-  + `"for_all":true,"due":"2027-03-30","authority":"Order, ECF 40"}`
-
 const ok_for_both = `{"type":"ok","parties":["bolt","cogs"]}`
 const ok_but_for_bolt = `{"type":"ok","parties":["cogs"],"left_out":["bolt"]}`
 
-const both_dates_move = "response 2027-03-25 -> 2027-03-30, copies 2027-03-26 -> 2027-03-31"
-
 fn about(id: Str, request: Str) -> Text {
   request.replace(`"20"`, json.quote(id)).replace(`"22"`, json.quote(id))
-}
-
-fn publish_summary(case: Str, id: Str, fields: Str) {
-  request = `{"op":"publish","kind":"summary","date":"2027-03-01",`
-    + "\"case\":\"{case}\",\"id\":\"{id}\",{fields}}"
-  expect send("clerk", request).starts_with(`{"type":"schedule"`)
-}
-
-// Leaves notice 20 withdrawn, and 22, 23 and 24 with a hearing on April 8, though 24 has no filer.
-// Gold follows bolt too. Each team has read its seven messages.
-fn brief_three_more_summaries() {
-  brief_the_summary()
-  join("gold", "cv-2", "bolt")
-  expect send("clerk", `{"op":"withdraw","case":"cv-2","id":"20"}`) == ok
-  expect send("clerk", about_argument(move_hearing("2027-03-04", "2027-04-08"))) == ok
-  for id in ["22", "23"] {
-    publish_summary("cv-2", id, `"by":"acme","hearing":"argument"`)
-  }
-
-  publish_summary("cv-2", "24", `"hearing":"argument"`)
-  for team in every_team { expect receive(team).size == 5 }
-  expect entries(id: "22")
-    == ["response bolt+cogs 2027-03-25", "copies bolt+cogs 2027-03-26", "reply acme 2027-04-01"]
-}
-
-test "a mistaken extension for all is refused, and changes nothing" {
-  with_server(() => {
-    brief_three_more_summaries()
-    before = (shown("cv-2", "22"), shown("cv-2", "24"))
-    for_all = `"for_all":true`
-    for (part, mistake, code) in [
-      (for_all, `"for_all":true,"party":"bolt"`, "bad_request"),
-      (for_all, `"for_all":false,"party":"bolt"`, "bad_request"),
-      (for_all, `"for_all":null,"party":"bolt"`, "bad_request"),
-      (for_all, `"for_all":true,"party":null`, "bad_request"),
-      (for_all, `"for_all":false`, "bad_request"),
-      (`"for_all":true,`, "", "bad_request"),
-      ("03-30", "02-26", "bad_request"),
-      ("Order, ECF 40", " ", "bad_request"),
-      ("response", "respnse", "not_found"),
-      (`"22"`, `"20"`, "not_found"),
-      (`"22"`, `"24"`, "not_found"),
-      (`"22"`, `"25"`, "not_found"),
-    ] {
-      expect is_error(send("clerk", extend_for_all.replace(part, mistake)), code)
-    }
-
-    expect is_error(
-      send("clerk", about("20", extend_for_all.replace("true", "false"))),
-      "bad_request",
-    )
-    expect is_error(
-      send("clerk", about("24", extend_for_all.replace("03-30", "02-26"))),
-      "not_found",
-    )
-    expect is_error(send("red", extend_for_all), "bad_request")
-    for request in [met("response", "bolt", "2027-03-10"), undo("response", "bolt", "extension")] {
-      reply = send("clerk", about("22", request).replace(`"party":"bolt"`, for_all))
-      expect is_error(reply, "bad_request")
-    }
-
-    expect (shown("cv-2", "22"), shown("cv-2", "24")) == before
-    expect_silence(every_team)
-  })
-}
-
-// Each of these goes on from the one before, and leaves no message unread.
-fn extend_both_responses() {
-  brief_three_more_summaries()
-  for _ in 0..2 { expect send("clerk", extend_for_all) == ok_for_both }
-  for team in ["red", "gold", "blue"] {
-    [line] = receive_lines(team) else panic("there wasn't one message")
-    expect summary(line) == "8. extension revised 22, active: {both_dates_move}"
-    expect line.contains(`"if_closed":"earlier"}},"authority":"Order, ECF 40"}}`)
-  }
-
-  [to_green] = receive_lines("green") else panic("there wasn't one message")
-  expect summary(to_green) == "8. extension revised 22, active: reply 2027-04-01 -> 2027-04-06"
-  expect to_green.contains(`"days":{"start":"2027-03-30",`)
-  expect entries(id: "22")
-    == ["response bolt+cogs 2027-03-30", "copies bolt+cogs 2027-03-31", "reply acme 2027-04-06"]
-}
-
-fn undo_one_of_them() {
-  extend_both_responses()
-  expect send("clerk", about("22", undo("response", "cogs", "extension"))) == ok
-  expect receive("blue") == [
-    "9. extension revised 22, active: response 2027-03-30 -> 2027-03-25, "
-      + "copies 2027-03-31 -> 2027-03-26",
-  ]
-  expect receive("green") == ["9. extension revised 22, active: reply 2027-04-06 -> 2027-04-01"]
-  expect_silence(["red", "gold"])
-  expect entries(id: "22").has("response bolt 2027-03-30")
-}
-
-fn extend_past_a_response_that_was_met() {
-  undo_one_of_them()
-  expect send("clerk", about("23", met("response", "cogs", "2027-03-10"))) == ok
-  expect receive("blue") == ["10. met revised 23, active: response 2027-03-25 -> met 2027-03-10"]
-  expect receive("green") == ["10. met revised 23, active: reply 2027-04-01 -> 2027-03-17"]
-
-  expect send("clerk", about("23", extend_for_all)) == ok_for_both
-  for team in ["red", "gold"] {
-    expect receive(team) == ["9. extension revised 23, active: {both_dates_move}"]
-  }
-
-  expect receive("blue") == ["11. extension revised 23, active: copies 2027-03-26 -> 2027-03-31"]
-  expect_silence(["green"])
-}
-
-test "an extension for all sends each party one revision, and a repeat sends none" {
-  with_server(() => extend_both_responses())
-}
-
-test "one party's share of an extension for all can be undone by name" {
-  with_server(() => undo_one_of_them())
-}
-
-test "a party that has met the deadline gets the extension for all, and still shows that it's met" {
-  with_server(() => extend_past_a_response_that_was_met())
-}
-
-test "an extension for all outlasts a crash, and a party that's added later doesn't get it" {
-  with_server(() => {
-    extend_past_a_response_that_was_met()
-    kill()
-    start([])
-    close("clerk")
-    sign_in("clerk", "clerk")
-    expect send("clerk", open_second_case.replace("}}", `,"dyne":"defendant"}}`)) == ok
-    expect entries(id: "23").filter(it => it.starts_with("response"))
-      == ["response bolt 2027-03-30", "response cogs met 2027-03-10", "response dyne 2027-03-25"]
-
-    :schedule(it) = json.decode_strict<Reply>(shown("cv-2", "23")) else panic("it wasn't shown")
-    expect it.deadlines[0].authority == "Order, ECF 40" and it.deadlines[2].days is not none
-    for (team, seq) in [("red", 9), ("gold", 9), ("blue", 11), ("green", 10)] {
-      close(team)
-      sign_in("team", team)
-      expect listen(team, seq).is_empty()
-    }
-  })
-}
-
-test "an extension for all is for 100 parties at most, which it lists in order of name" {
-  with_server(() => {
-    brief_three_more_summaries()
-    defendants = List.filled_by(101, i => "d{(i + 1).zero_pad(3)}")
-    sides = defendants.map(name => "{json.quote(name)}:\"defendant\"").join(",")
-    open = open_second_case.replace(`"bolt":"defendant","cogs":"defendant"`, sides)
-    expect send("clerk", open.replace("cv-2", "cv-3")) == ok
-    named = defendants[..100].reversed()
-    publish_summary("cv-3", "30", `"by":"acme"`)
-    publish_summary("cv-3", "31", `"by":"acme","against":` + json.encode(named))
-
-    request = extend_for_all.replace("cv-2", "cv-3")
-    expect is_error(send("clerk", about("30", request.replace("03-30", "02-26"))), "bad_request")
-    expect is_error(send("clerk", about("30", request)), "over_quota")
-    expect entries("cv-3", "30")[0] == "response {defendants.join("+")} no_hearing_date"
-
-    expect send("clerk", about("31", request))
-      == `{"type":"ok","parties":` + json.encode(named.reversed()) + "}"
-    expect entries("cv-3", "31") == [
-      "response {named.join("+")} 2027-03-30",
-      "copies {named.join("+")} 2027-03-31",
-      "reply acme 2027-04-06",
-    ]
-    expect_silence(every_team)
-  })
-}
-
-test "a party keeps the extension that it already has, and is left out unless it's the same" {
-  (due, authority, answer) = each(
-    ("2027-04-05", "Stipulation, ECF 38", ok_but_for_bolt),
-    ("2027-03-29", "Order, ECF 40", ok_but_for_bolt),
-    ("2027-03-30", "Stipulation, ECF 38", ok_but_for_bolt),
-    ("2027-03-30", "Order, ECF 40", ok_for_both),
-  )
-  with_server(() => {
-    brief_three_more_summaries()
-    expect send("clerk", about("22", extend("response", "bolt", due, authority))) == ok
-    expect receive("red").size == 1
-
-    expect send("clerk", extend_for_all) == answer
-    expect_silence(["red"])
-    expect receive("blue") == ["8. extension revised 22, active: {both_dates_move}"]
-    :schedule(it) = json.decode_strict<Reply>(shown("cv-2", "22")) else panic("it wasn't shown")
-    expect standing(it.deadlines[0]) == due and it.deadlines[0].authority == authority
-  })
-}
-
-test "a second extension for all is refused, and replaces none of the first" {
-  with_server(() => {
-    extend_both_responses()
-    before = shown("cv-2", "22")
-    expect is_error(send("clerk", extend_for_all.replace("03-30", "04-02")), "conflict")
-    expect shown("cv-2", "22") == before
-    expect_silence(every_team)
-  })
 }
 
 // ## What an "ok" mustn't hide
@@ -738,14 +501,6 @@ fn enter_the_second_order() {
   expect send("clerk", order_for("bolt", "2027-03-30", "Order, ECF 51")) == ok
   expect send("clerk", second_order) == ok_for_both
   expect_news(red: ["extension revised 40, active: response 2027-04-30 -> 2027-03-30"])
-}
-
-test "an order for all that would reach nobody is refused" {
-  with_server(() => order_twice_for_all())
-}
-
-test "an order for all that reaches only some says whom it left out" {
-  with_server(() => enter_the_second_order())
 }
 
 fn dropping(entries: [Str], request: Str) -> Text {
@@ -1053,51 +808,6 @@ test "whatever teams ask for, each subscription is caught up ten times a day and
 
 // ## Races and faults
 
-const drop_the_new_year = dropping(["2027-01-01", "2027-12-31"], calendar_with(["2027-02-15"]))
-
-test "when one clerk extends for all as another does for one party, that party has its own" {
-  with_server(() => {
-    brief_three_more_summaries()
-    sign_in("clerk", "deputy")
-    (for_all, for_bolt) = simulate(
-      only: [],
-      () => tasks.all(
-        () => send("clerk", extend_for_all),
-        () => send("deputy", about("22", extend("response", "bolt", "2027-04-05", "ECF 41"))),
-      ),
-    )
-
-    expect for_bolt == ok
-    expect entries(id: "22")[..2] == ["response bolt 2027-04-05", "response cogs 2027-03-30"]
-    if receive("red").size == 2 {
-      expect for_all == ok_for_both
-    } else {
-      expect for_all == ok_but_for_bolt
-    }
-
-    expect receive("green") == ["8. extension revised 22, active: reply 2027-04-01 -> 2027-04-06"]
-  })
-}
-
-test "when two clerks enter different orders for all at once, one is refused" {
-  with_server(() => {
-    file_in_the_county()
-    sign_in("clerk", "deputy")
-    (first, second) = simulate(
-      only: [],
-      () => tasks.all(() => send("clerk", first_order), () => send("deputy", second_order)),
-    )
-
-    if first == ok_for_both {
-      expect is_error(second, "conflict")
-      expect entries("cv-4", "40")[0] == "response bolt+cogs 2027-04-30"
-    } else {
-      expect is_error(first, "conflict") and second == ok_for_both
-      expect entries("cv-4", "40")[0] == "response bolt+cogs 2027-03-30"
-    }
-  })
-}
-
 test "when two clerks each add a rule at once, one is refused, and the other's rule stays" {
   with_server(() => {
     file_in_the_county()
@@ -1135,31 +845,5 @@ test "when two clerks each add a closure at once, one is refused, and the other'
       expect is_conflict(first, "2027-03-22") and second == ok_replaced
       expect entries("cv-4", "40") == ["response bolt+cogs 2027-03-15", "reply acme 2027-03-23"]
     }
-  })
-}
-
-test "whatever fails, an extension for all reaches every party or none, and is sent once" {
-  with_server(() => {
-    brief_three_more_summaries()
-    reply = simulate(() => send("clerk", extend_for_all))
-
-    var news = List<Text>()
-    for team in ["red", "blue", "green"] {
-      close(team)
-      sign_in("team", team)
-      news += listen(team, 7)
-    }
-
-    once = [both_dates_move, both_dates_move, "reply 2027-04-01 -> 2027-04-06"].map(
-      changes => "8. extension revised 22, active: {changes}"
-    )
-    expect news == once or (news.is_empty() and reply != ok_for_both)
-
-    // A recount would drop an extension that had only reached the schedule.
-    sign_in("clerk", "deputy")
-    expect send("deputy", drop_the_new_year) == ok_replaced
-    expect_silence(["red", "blue", "green"])
-    expect send("deputy", extend_for_all) == ok_for_both
-    expect news + receive("red") + receive("blue") + receive("green") == once
   })
 }

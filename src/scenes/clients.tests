@@ -139,6 +139,8 @@ fn due_or_flag(due: time.Date?, flag: Flag?) -> Text {
 
 // ## Four teams, in a case of acme against bolt and cogs
 
+pub const ok_for_both = `{"type":"ok","parties":["bolt","cogs"]}`
+
 // Red and gold follow bolt, blue follows cogs and green follows acme.
 pub fn join_every_team(case: Str, expected_messages: Int) {
   for (team, party) in [("red", "bolt"), ("gold", "bolt"), ("blue", "cogs"), ("green", "acme")] {

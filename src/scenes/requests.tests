@@ -121,6 +121,11 @@ pub fn extend(case: Str, id: Str, deadline: Str, party: Str, due: Str, authority
     .finish()
 }
 
+pub fn extend_for_all(case: Str, id: Str, deadline: Str, due: Str, authority: Str) -> Text {
+  request = notice_line("extend", case, id).put("deadline", deadline).put("for_all", true)
+  request.put("due", due).put("authority", authority).finish()
+}
+
 pub fn met(case: Str, id: Str, deadline: Str, party: Str, date: Str) -> Text {
   record_line("met", case, id, deadline, party).put("date", date).finish()
 }

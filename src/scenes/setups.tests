@@ -1,7 +1,7 @@
 // The states that scenes start from. A setup only supplies things, and tells no story of its own.
 import json
 import ../samples
-import ./clients { ask, is_schedule, join, ok, ok_new }
+import ./clients { ask, entries, is_schedule, join, ok, ok_new }
 import ./requests {
   days_after, days_before, move_hearing, publish, Rule, set_calendar, set_case, set_hearing,
   set_rules,
@@ -118,3 +118,33 @@ pub fn open_cv_2(hearing_date: Str) {
 // This has cv-2 recounted, and moves none of its dates.
 pub const drop_the_new_year =
   set_calendar("district", ["2027-02-15"], drop: ["2027-01-01", "2027-12-31"])
+
+// ## Two motions in the county's court, in cv-4
+
+pub const county_response = Rule {
+  name: "response",
+  cite: "Local Rule 7(b)",
+  owed_by: "opponents",
+  from: :notice,
+  period: days_after(14, "calendar_days"),
+}
+
+pub const county_reply = Rule {
+  name: "reply",
+  cite: "Local Rule 7(c)",
+  owed_by: "filer",
+  from: :deadline("response"),
+  period: days_after(7, "calendar_days"),
+}
+
+// The plaintiff, acme, files the motions 40 and 41 against bolt and cogs on March 1. Each has its
+// response on March 15, and its reply on March 22.
+pub fn file_in_the_county() {
+  expect ask(set_calendar("county", ["2027-01-18", "2027-02-15"])) == ok_new
+  expect ask(set_rules("county", "motion", [county_response, county_reply])) == ok_new
+  expect ask(set_case("cv-4", "county", ["acme"], ["bolt", "cogs"])) == ok
+  for id in ["40", "41"] {
+    expect is_schedule(ask(publish("cv-4", id, "motion", "2027-03-01", by: "acme")))
+    expect entries("cv-4", id) == ["response bolt+cogs 2027-03-15", "reply acme 2027-03-22"]
+  }
+}
