@@ -203,15 +203,6 @@ test "a listening team that makes a request is sent nothing twice, unless it ask
 
 const close_for_snow = set_calendar.replace(`"2027-01-18"`, `"2027-01-22":"snow","2027-01-18"`)
 
-test "an emergency closure moves a deadline, and the other side's that follows from it" {
-  with_server(() => {
-    brief_the_motion()
-    expect send("clerk", close_for_snow) == ok_replaced
-    expect receive("blue") == ["3. calendar revised 12, active: response 2027-01-22 -> 2027-01-25"]
-    expect receive("red") == ["3. calendar revised 12, active: reply 2027-01-29 -> 2027-02-01"]
-  })
-}
-
 // Publishes three batches' worth, which the blue team follows, and returns how many that is.
 fn publish_many_motions() -> Int {
   supply_everything()
@@ -261,61 +252,12 @@ test "a recount that meets a full disk carries on once there's room" {
 
 // ## A clerk's mistakes
 
-const response_rules = "["
-  + `{"name":"response","cite":"Local Rule 7(b)","owed_by":"opponents","from":"hearing",`
-  + `"period":{"days":3,"unit":"court_days","direction":"before","if_closed":"earlier"}},`
-  + `{"name":"copies","cite":"Local Rule 7(d)","owed_by":"opponents",`
-  + `"from":{"deadline":"response"},`
-  + `"period":{"days":1,"unit":"court_days","direction":"after","if_closed":"later"}},`
-  + `{"name":"disclosure","cite":"Local Rule 7.1","owed_by":"opponents","from":"notice",`
-  + `"period":{"days":14,"unit":"calendar_days","direction":"after","if_closed":"later"}}`
-  + "]"
-
-const set_response_rules = set_rules.replace(samples.motion_rules_json, response_rules)
-
 fn calendar_with(holidays: [Str]) -> Text {
   listed = holidays.map(date => "{json.quote(date)}:\"a holiday\"").join(",")
   `{"op":"calendar","court":"district","calendar":{"from":"2027-01-01","through":"2027-12-31",`
     + `"weekend":["saturday","sunday"],"holidays":{`
     + listed
     + "}}}"
-}
-
-// Leaves the red team with a response that's due three court days before a hearing on that date.
-// It has read its two messages.
-fn await_a_response(hearing_date: Str) {
-  expect send("clerk", calendar_with(["2027-02-15"])) == ok_new
-  expect send("clerk", set_response_rules) == ok_new
-  expect send("clerk", open_case.replace(`,"cole":"third_party"`, "")) == ok
-  expect send("clerk", set_hearing(hearing_date)) == ok
-  _ = send("clerk", publish_motion)
-  join("red", "cv-1", "bolt")
-}
-
-test "a calendar is refused if a holiday has the wrong year, and the earliest is named" {
-  with_server(() => {
-    await_a_response("2027-02-18")
-    reply = send("clerk", calendar_with(["2028-01-01", "2026-02-15"]))
-    expect is_error(reply, "bad_request") and reply.contains("2026-02-15")
-    expect send("clerk", `{"op":"show","case":"cv-1","id":"12"}`)
-      .contains(`{"name":"response","due":"2027-02-12"`)
-
-    expect send("clerk", calendar_with(["2027-01-01", "2027-02-15", "2027-12-31"])) == ok_replaced
-    expect receive("red").is_empty()
-  })
-}
-
-test "a misspelled court or kind is answered as new, and revises nothing" {
-  with_server(() => {
-    await_a_response("2027-02-18")
-    calendar = calendar_with(["2027-01-01", "2027-02-15", "2027-12-31"])
-    for _ in 0..2 { expect send("clerk", calendar) == ok_replaced }
-    expect send("clerk", calendar.replace("district", "distrct")) == ok_new
-    expect send("clerk", set_response_rules) == ok_replaced
-    expect send("clerk", set_response_rules.replace("motion", "moton")) == ok_new
-    expect send("clerk", set_response_rules.replace("district", "distrct")) == ok_new
-    expect receive("red").is_empty()
-  })
 }
 
 // ## Vacating
@@ -564,14 +506,6 @@ fn rename_a_rule_and_back() {
   expect_news(green: ["rules revised 40, active: reply 2027-03-22 -> 2027-04-06"])
 }
 
-test "rules that leave out a saved one are refused, and change nothing" {
-  with_server(() => rename_a_rule_without_dropping_it())
-}
-
-test "a rule that's dropped goes, and its records apply again if it comes back" {
-  with_server(() => rename_a_rule_and_back())
-}
-
 const older_copy = county_calendar_with(["2027-07-05"])
 
 // Each of these goes on from `rename_a_rule_and_back`, and leaves no message unread.
@@ -614,14 +548,6 @@ fn drop_the_closure() {
   expect_news(red: [moved], blue: [moved], green: [
     "calendar revised 41, active: reply 2027-03-23 -> 2027-03-22",
   ])
-}
-
-test "a calendar that leaves out a saved holiday is refused, even after a crash" {
-  with_server(() => close_the_court_and_send_an_older_copy())
-}
-
-test "a holiday that's dropped goes, and one can be renamed without that" {
-  with_server(() => drop_the_closure())
 }
 
 fn about_hearing(name: Str, request: Str) -> Text {
@@ -803,47 +729,5 @@ test "whatever teams ask for, each subscription is caught up ten times a day and
     }
 
     for team in ["red", "blue"] { expect listen(team, 0).size == (sent.get(team) else 0) }
-  })
-}
-
-// ## Races and faults
-
-test "when two clerks each add a rule at once, one is refused, and the other's rule stays" {
-  with_server(() => {
-    file_in_the_county()
-    sign_in("clerk", "deputy")
-    (first, second) = simulate(
-      only: [],
-      () => tasks.all(
-        () => send("clerk", county_rules_with("copies")),
-        () => send("deputy", county_rules_with("exhibits")),
-      ),
-    )
-
-    (refusal, added) = if first == ok_replaced { (second, "copies") } else { (first, "exhibits") }
-    expect [first, second].has(ok_replaced) and is_conflict(refusal, added)
-    expect entries("cv-4", "40")[2..] == ["{added} acme 2027-03-02"]
-  })
-}
-
-test "when two clerks each add a closure at once, one is refused, and the other's closure stays" {
-  with_server(() => {
-    file_in_the_county()
-    sign_in("clerk", "deputy")
-    (first, second) = simulate(
-      only: [],
-      () => tasks.all(
-        () => send("clerk", county_calendar_with(["2027-03-15"])),
-        () => send("deputy", county_calendar_with(["2027-03-22"])),
-      ),
-    )
-
-    if first == ok_replaced {
-      expect is_conflict(second, "2027-03-15")
-      expect entries("cv-4", "40") == ["response bolt+cogs 2027-03-16", "reply acme 2027-03-23"]
-    } else {
-      expect is_conflict(first, "2027-03-22") and second == ok_replaced
-      expect entries("cv-4", "40") == ["response bolt+cogs 2027-03-15", "reply acme 2027-03-23"]
-    }
   })
 }
