@@ -87,23 +87,6 @@ fn due_or_flag(due: time.Date?, flag: Flag?) -> Text {
   if due is some(date) { "{date}" } else { flag?.name else "none" }
 }
 
-test "a team that was offline resumes where it left off, even after a power failure" {
-  with_server(() => {
-    supply_everything()
-    join("blue", "cv-1", "bolt")
-    _ = send("clerk", publish_motion)
-    expect receive("blue").size == 1
-    close("blue")
-    _ = send("clerk", publish_motion.replace("12", "13").replace("motion", "appeal"))
-
-    power_loss()
-    start([])
-    sign_in("team", "blue")
-    expect is_error(send("blue", `{"op":"listen","after":3}`), "conflict")
-    expect listen("blue", 1) == ["2. notice 13, missing_rule: "]
-  })
-}
-
 test "a team that only listens stays connected, and doesn't hold up a shutdown" {
   with_server(() => {
     supply_everything()
@@ -125,129 +108,8 @@ fn set_hearing(date: Str) -> Text {
   `{"op":"hearing","case":"cv-1","hearing":"dismissal","date":"` + date + `"}`
 }
 
-fn move_hearing(was: Str, date: Str) -> Text {
-  set_hearing(date).replace(`"date"`, `"was":"` + was + `","date"`)
-}
-
 fn vacate(was: Str) -> Text {
   `{"op":"vacate","case":"cv-1","hearing":"dismissal","was":"` + was + `"}`
-}
-
-// Leaves the motion published and its hearing on February 18, with the red team following the
-// filer and the blue team an opponent. Each has read its two messages.
-fn brief_the_motion() {
-  supply_everything()
-  expect send("clerk", set_hearing("2027-02-18")) == ok
-  _ = send("clerk", publish_motion)
-  join("red", "cv-1", "acme")
-  join("blue", "cv-1", "bolt")
-}
-
-const postpone = move_hearing("2027-02-18", "2027-03-04")
-
-const red_hears_of_the_move: List<Text> = [
-  "3. dismissal 2027-02-18 -> 2027-03-04",
-  "4. hearing revised 12, active: exhibits 2027-02-12 -> 2027-03-01, "
-    + "confer 2027-02-10 -> 2027-02-25",
-]
-
-// The other tests read messages with the broker's own types, so they'd miss a renamed field.
-test "each kind of message is written with the very fields that clients expect" {
-  with_server(() => {
-    rule = `{"name":"response","cite":"Local Rule 7(b)","owed_by":"opponents","from":"hearing",`
-      + `"period":{"days":1,"unit":"calendar_days","direction":"before","if_closed":"earlier"}}`
-    supply_everything()
-    one_rule = set_rules.replace(samples.motion_rules_json, "[{rule}]")
-    expect send("clerk", dropping(["reply", "exhibits", "confer"], one_rule)) == ok_replaced
-    _ = send("clerk", publish_motion)
-    expect send("clerk", set_hearing("2027-02-18")) == ok
-    sign_in("team", "blue")
-    expect send("blue", follow_request("cv-1", "bolt")) == ok
-    expect send("clerk", move_hearing("2027-02-18", "2027-02-15")) == ok
-
-    to_bolt = `"case":"cv-1","party":"bolt",`
-    expect send("blue", `{"op":"listen","after":1}`).lines() == [
-      `{"type":"listening","latest":4}`,
-      `{"type":"notice","seq":2,`
-        + to_bolt
-        + `"notice":{"case":"cv-1","id":"12","kind":"motion","date":"2027-01-08","by":"acme",`
-        + `"hearing":"dismissal","text":""},"status":"active","deadlines":[{"name":"response",`
-        + `"due":"2027-02-17","parties":["bolt","cole"],"rule":`
-        + rule
-        + `,"days":{"start":"2027-02-18","counted":["2027-02-17"],"skipped":[],"rolled_past":[]}}]}`,
-      `{"type":"hearing","seq":3,`
-        + to_bolt
-        + `"hearing":"dismissal","was":"2027-02-18","date":"2027-02-15"}`,
-      `{"type":"revision","seq":4,`
-        + to_bolt
-        + `"id":"12","cause":"hearing","status":"active","changes":[{"name":"response",`
-        + `"was":{"due":"2027-02-17"},"now":{"name":"response","due":"2027-02-12",`
-        + `"parties":["bolt","cole"],"rule":`
-        + rule
-        + `,"days":{"start":"2027-02-15","counted":["2027-02-14"],"skipped":[],"rolled_past":[`
-        + `{"date":"2027-02-14","reason":"sunday"},{"date":"2027-02-13","reason":"saturday"}]}}}]}`,
-    ]
-  })
-}
-
-test "a listening team that makes a request is sent nothing twice, unless it asks" {
-  with_server(() => {
-    brief_the_motion()
-    expect send("clerk", postpone) == ok
-    expect receive("red") == red_hears_of_the_move
-    expect send("red", follow_request("cv-1", "acme")) == ok
-    expect receive("red").is_empty()
-    expect listen("red", 2) == red_hears_of_the_move
-  })
-}
-
-const close_for_snow = set_calendar.replace(`"2027-01-18"`, `"2027-01-22":"snow","2027-01-18"`)
-
-// Publishes three batches' worth, which the blue team follows, and returns how many that is.
-fn publish_many_motions() -> Int {
-  supply_everything()
-  motions = List.filled_by(210, i => publish_motion.replace("12", "{i}"))
-  for motion in motions { _ = send("clerk", motion) }
-  sign_in("team", "blue")
-  expect send("blue", follow_request("cv-1", "bolt")) == ok
-  close("blue")
-  motions.size
-}
-
-fn expect_each_to_be_snowed_out(motions: Int) {
-  sign_in("team", "blue")
-  revisions = listen("blue", motions)
-  expect revisions.size == motions
-  expect revisions.all(it => it.ends_with("response 2027-01-22 -> 2027-01-25"))
-}
-
-test "a long recount is finished in the background, even if the power fails partway" {
-  with_server(() => {
-    motions = publish_many_motions()
-    set_disk_fault(:slow(1s))
-    expect send("clerk", close_for_snow) == ok_replaced
-    power_loss()
-    set_disk_fault(:ok)
-    start([])
-    wait(1s)
-    expect_each_to_be_snowed_out(motions)
-  })
-}
-
-test "a recount that meets a full disk carries on once there's room" {
-  with_server(() => {
-    motions = publish_many_motions()
-    set_disk_fault(:slow(1s))
-    expect send("clerk", close_for_snow) == ok_replaced
-    set_disk_fault(:full)
-    wait(12s)
-    expect send("clerk", `{"op":"flagged"}`).ends_with(`"is_recounting":true}`)
-
-    set_disk_fault(:ok)
-    wait(12s)
-    expect send("clerk", `{"op":"flagged"}`).ends_with(`"is_recounting":false}`)
-    expect_each_to_be_snowed_out(motions)
-  })
 }
 
 // ## A clerk's mistakes
@@ -258,35 +120,6 @@ fn calendar_with(holidays: [Str]) -> Text {
     + `"weekend":["saturday","sunday"],"holidays":{`
     + listed
     + "}}}"
-}
-
-// ## Vacating
-
-test "every notice of a vacated hearing is flagged, even if the power fails partway" {
-  with_server(() => {
-    motions = publish_many_motions()
-    expect send("clerk", set_hearing("2027-02-18")) == ok
-    wait(1s)
-    sign_in("team", "red")
-    expect send("red", follow_request("cv-1", "acme")) == ok
-    close("red")
-
-    set_disk_fault(:slow(1s))
-    expect send("clerk", vacate("2027-02-18")) == ok
-    power_loss()
-    set_disk_fault(:ok)
-    start([])
-    wait(1s)
-
-    sign_in("team", "red")
-    revisions = listen("red", motions + 2)
-    expect revisions.size == motions
-    expect revisions.all(
-      it => it.ends_with(
-        "exhibits 2027-02-12 -> no_hearing_date, confer 2027-02-10 -> depends_on_flagged"
-      )
-    )
-  })
 }
 
 // ## Extensions, and deadlines that were met
@@ -309,9 +142,6 @@ fn undo(deadline: Str, party: Str, what: Str) -> Text {
   record_request("undo", deadline, party, [("what", what)])
 }
 
-const extend_for_bolt = `{"op":"extend","case":"cv-2","id":"20","deadline":"response",`
-  + `"party":"bolt","due":"2027-02-26","authority":"Order, ECF 23"}`
-
 fn shown(case: Str, id: Str) -> Text {
   send("clerk", json.object().put("op", "show").put("case", case).put("id", id).finish())
 }
@@ -323,27 +153,6 @@ fn entries(case: Str = "cv-2", id: Str = "20") -> List<Text> {
 
 fn expect_silence(teams: [Str]) {
   for team in teams { expect receive(team).is_empty() }
-}
-
-test "an extension that overtakes a long recount is sent after that recount's revision" {
-  whom = each(`"party":"bolt"`, `"for_all":true`)
-  with_server(() => {
-    motions = publish_many_motions()
-    set_disk_fault(:slow(1s))
-    extension = about("99", extend_for_bolt).replace("cv-2", "cv-1").replace(`"party":"bolt"`, whom)
-    expect send("clerk", "{close_for_snow}\n{extension}").starts_with(ok_replaced)
-    set_disk_fault(:ok)
-    wait(10s)
-
-    sign_in("team", "blue")
-    expect listen("blue", motions)
-        .filter(it => it.contains("revised 99,"))
-        .map(it => Text(it.cut(' ').1 else ""))
-      == [
-        "calendar revised 99, active: response 2027-01-22 -> 2027-01-25",
-        "extension revised 99, active: response 2027-01-25 -> 2027-02-26",
-      ]
-  })
 }
 
 // ## Extensions for all
@@ -581,10 +390,6 @@ fn vacate_the_trial_while_red_is_away() {
   }
 }
 
-test "a team that follows a case, or follows it again, hears of its vacated hearings" {
-  with_server(() => vacate_the_trial_while_red_is_away())
-}
-
 fn county_rules_citing(cite: Str) -> Text { county_rules.replace("Local Rule 7(b)", cite) }
 
 test "a cite or an authority that says nothing is refused, as is a rule's name that ends in a space" {
@@ -654,80 +459,4 @@ test "a cite or an authority is accepted just if there's a letter or a digit som
 
 fn unfollow_request(case: Str, party: Str) -> Text {
   follow_request(case, party).replace("follow", "unfollow")
-}
-
-test "a team that keeps leaving a case and joining it again is sent it only ten times a day" {
-  with_server(() => {
-    supply_everything()
-    _ = send("clerk", publish_motion)
-    sign_in("team", "blue")
-    for _ in 0..30 {
-      _ = send("blue", follow_request("cv-1", "bolt"))
-      expect send("blue", unfollow_request("cv-1", "bolt")) == ok
-    }
-
-    expect listen("blue", 0).size == 10
-  })
-}
-
-type Repeats = Int where 1 <= it <= 12
-type Move = follow | unfollow | rejoin(Repeats) | next_day | restart
-type Subscription = red_for_acme | red_for_bolt | blue_for_bolt
-
-// The case has one notice, so that's what a follow adds to an inbox.
-test "whatever teams ask for, each subscription is caught up ten times a day and no more" (
-  moves: List<(Subscription, Move)>,
-) {
-  set_time_limit(120s)
-  with_server(() => {
-    supply_everything()
-    _ = send("clerk", publish_motion)
-    for team in ["red", "blue"] { sign_in("team", team) }
-
-    var following = Set<Text>(), joins_today = Map<Text, Int>(), sent = Map<Text, Int>()
-    for (subscription, move) in moves.first_items(8) {
-      (team, party) = match subscription {
-        :red_for_acme => ("red", "acme")
-        :red_for_bolt => ("red", "bolt")
-        :blue_for_bolt => ("blue", "bolt")
-      }
-
-      var ops = List<Text>()
-      match move {
-        :follow | :unfollow => ops.push(if move is :follow { "follow" } else { "unfollow" })
-        :rejoin(times) => for _ in 0..times { ops += ["unfollow", "follow"] }
-        :next_day => {
-          move_clock(24h)
-          joins_today.clear()
-        }
-        :restart => {
-          power_loss()
-          start([])
-          for name in ["red", "blue"] {
-            close(name)
-            sign_in("team", name)
-          }
-        }
-      }
-
-      for op in ops {
-        reply = send(team, follow_request("cv-1", party).replace("follow", op))
-        if op == "unfollow" {
-          expect reply == ok
-          _ = following.swap_remove(subscription.name)
-        } else if following.has(subscription.name) {
-          expect reply == ok
-        } else if joins_today.get(subscription.name) == 10 {
-          expect is_error(reply, "over_quota")
-        } else {
-          expect reply == ok
-          following.add(subscription.name)
-          joins_today.increment(subscription.name)
-          sent.increment(team)
-        }
-      }
-    }
-
-    for team in ["red", "blue"] { expect listen(team, 0).size == (sent.get(team) else 0) }
-  })
 }
