@@ -3,8 +3,9 @@ import tasks
 import server/scenarios
 import ../main { with_server }
 import ./clients {
-  ask, entries, expect_news, expect_no_news, is_conflict, is_error, join_every_team, ok_for_both,
-  ok_new, ok_replaced, receive, restart, resume_every_team, send, sign_in,
+  ask, entries, expect_news, expect_no_news, flagged_notices, is_conflict, is_error,
+  join_every_team, ok_for_both, ok_new, ok_replaced, receive, restart, resume_every_team, send,
+  sign_in,
 }
 import ./requests { extend_for_all, set_calendar, set_rules }
 import ./setups { await_a_response, brief_the_motion, file_in_the_county, response_rules }
@@ -106,6 +107,37 @@ test "a holiday that's dropped goes, and one can be renamed without that" {
     expect_news(bolt: [moved], cogs: [moved], acme: [
       "3. calendar revised 41, active: reply 2027-03-23 -> 2027-03-22",
     ])
+  })
+}
+
+test "a calendar that's cut short flags the dates beyond it, until the whole year is sent again" {
+  with_server(() => {
+    file_and_extend_motion_40()
+    whole_year = county_closed_on("2027-07-05")
+    expect ask(whole_year) == ok_replaced
+    join_every_team("cv-4", expected_messages: 2)
+
+    holidays: [Str] = ["2027-01-18", "2027-02-15"]
+    short = set_calendar("county", holidays, drop: ["2027-07-05"], through: "2027-03-19")
+    expect ask(short) == ok_replaced
+    expect_news(acme: [
+      "3. calendar revised 40, active: reply 2027-04-06 -> outside_calendar",
+      "4. calendar revised 41, active: reply 2027-03-22 -> outside_calendar",
+    ])
+    expect flagged_notices() == ["cv-4 40", "cv-4 41"]
+
+    expect ask(whole_year) == ok_replaced
+    expect_news(acme: [
+      "5. calendar revised 40, active: reply outside_calendar -> 2027-04-06",
+      "6. calendar revised 41, active: reply outside_calendar -> 2027-03-22",
+    ])
+  })
+}
+
+test "a calendar can't drop a date that doesn't exist" {
+  with_server(() => {
+    file_in_the_county()
+    expect is_error(ask(county_closed_on("2027-07-05", drop: ["2027-02-30"])), "bad_request")
   })
 }
 

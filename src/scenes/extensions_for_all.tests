@@ -260,6 +260,27 @@ test "an order for all that reaches only some says whom it left out" {
   })
 }
 
+test "an order that's sent again reaches a party whose share of it was undone" {
+  with_server(() => {
+    file_in_the_county()
+    join_every_team("cv-4", expected_messages: 2)
+    order = extend_for_all("cv-4", "41", "response", "2027-04-30", "Order, ECF 60")
+    response = "extension revised 41, active: response 2027-03-15 -> 2027-04-30"
+    reply = "extension revised 41, active: reply 2027-03-22 -> 2027-05-07"
+    expect ask(order) == ok_for_both
+    expect_news(bolt: ["3. {response}"], cogs: ["3. {response}"], acme: ["3. {reply}"])
+
+    expect ask(undo("cv-4", "41", "response", "cogs", "extension")) == ok
+    expect_news(
+      cogs: ["4. extension revised 41, active: response 2027-04-30 -> 2027-03-15"],
+      acme: ["4. extension revised 41, active: reply 2027-05-07 -> 2027-03-22"],
+    )
+
+    expect ask(order) == ok_for_both
+    expect_news(cogs: ["5. {response}"], acme: ["5. {reply}"])
+  })
+}
+
 // ## Races and faults
 
 test "when one clerk extends for all as another does for one party, that party has its own" {

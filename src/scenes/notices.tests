@@ -3,10 +3,13 @@ import tasks
 import server/scenarios
 import ../main { with_server }
 import ./clients {
-  ask, is_error, is_schedule, join, listen, ok, ok_replaced, receive, resume, send, sign_in,
+  ask, expect_news, expect_no_news, is_error, is_schedule, join, join_every_team, listen, ok,
+  ok_for_both, ok_replaced, receive, resume, send, sign_in,
 }
-import ./requests { follow, publish, set_calendar, show, unfollow, withdraw }
-import ./setups { brief_the_motion, open_cv_1, the_motion }
+import ./requests {
+  extend, extend_for_all, follow, publish, set_calendar, show, unfollow, withdraw,
+}
+import ./setups { brief_the_motion, file_in_the_county, open_cv_1, the_motion }
 
 with scenarios
 
@@ -107,6 +110,31 @@ test "a withdrawn notice's deadlines are canceled once, and nothing brings them 
     expect ask(the_motion).contains("withdrawn")
     expect receive("blue") == ["3. withdrawal revised 12, withdrawn: response 2027-01-22 -> none"]
     expect is_error(ask(withdraw("cv-1", "13")), "not_found")
+  })
+}
+
+test "a notice that's withdrawn and published under a new id leaves its records behind" {
+  with_server(() => {
+    file_in_the_county()
+    order = extend_for_all("cv-4", "41", "response", "2027-04-30", "Order, ECF 60")
+    expect ask(order) == ok_for_both
+    expect ask(extend("cv-4", "41", "reply", "acme", "2027-03-26", "Order, ECF 61")) == ok
+    join_every_team("cv-4", expected_messages: 2)
+
+    expect ask(withdraw("cv-4", "41")) == ok
+    lost = "3. withdrawal revised 41, withdrawn: response 2027-04-30 -> none"
+    expect_news(bolt: [lost], cogs: [lost], acme: [
+      "3. withdrawal revised 41, withdrawn: reply 2027-03-26 -> none",
+    ])
+
+    schedule = ask(publish("cv-4", "42", "motion", "2027-03-01", by: "acme"))
+    owed = "4. notice 42, active: response 2027-03-15"
+    expect_news(bolt: [owed], cogs: [owed], acme: ["4. notice 42, active: reply 2027-03-22"])
+
+    with_nulls = `{"op":"publish","case":"cv-4","id":"42","kind":"motion","date":"2027-03-01",`
+      + `"by":"acme","hearing":null,"against":null}`
+    expect is_schedule(schedule) and ask(with_nulls) == schedule
+    expect_no_news()
   })
 }
 

@@ -4,13 +4,14 @@ import server/scenarios
 import ../main { with_server }
 import ./clients {
   ask, entries, expect_news, expect_no_news, flagged_notices, is_error, is_schedule, join,
-  join_every_team, message, ok, ok_replaced, receive, restart, resume, resume_every_team, send,
-  sign_in,
+  join_every_team, message, ok, ok_for_both, ok_replaced, receive, restart, resume,
+  resume_every_team, send, sign_in,
 }
 import ./requests {
-  extend, greeting, met, move_hearing, publish, set_case, show, undo, vacate, withdraw,
+  extend, extend_for_all, greeting, met, move_hearing, publish, set_case, show, undo, vacate,
+  withdraw,
 }
-import ./setups { drop_the_new_year, open_cv_2 }
+import ./setups { drop_the_new_year, file_in_the_county, open_cv_2 }
 
 with scenarios
 
@@ -90,6 +91,28 @@ test "a reply counts from the day that the first response was filed" {
     expect to_cogs.ends_with(`"if_closed":"earlier"}}}}]}`)
     expect to_acme.contains(`"days":{"start":"2027-02-08",`)
     expect to_acme.contains(`"rolled_past":[{"date":"2027-02-15",`)
+  })
+}
+
+test "a reply can be extended to a day before its response, and isn't flagged" {
+  with_server(() => {
+    file_in_the_county()
+    order = extend_for_all("cv-4", "41", "response", "2027-04-30", "Order, ECF 60")
+    expect ask(order) == ok_for_both
+    join_every_team("cv-4", expected_messages: 2)
+
+    expect ask(extend("cv-4", "41", "reply", "acme", "2027-03-26", "Order, ECF 61")) == ok
+    expect_news(acme: ["3. extension revised 41, active: reply 2027-05-07 -> 2027-03-26"])
+    expect flagged_notices().is_empty()
+  })
+}
+
+test "a deadline can be met on a Saturday that's outside the calendar" {
+  with_server(() => {
+    file_in_the_county()
+    join_every_team("cv-4", expected_messages: 2)
+    expect ask(met("cv-4", "41", "response", "bolt", "2028-01-01")) == ok
+    expect_news(bolt: ["3. met revised 41, active: response 2027-03-15 -> met 2028-01-01"])
   })
 }
 

@@ -1,4 +1,5 @@
 // Supplying a kind's rules, replacing them and dropping one.
+import json
 import tasks
 import server/scenarios
 import ../main { with_server }
@@ -100,6 +101,17 @@ test "a rule that's dropped goes, and its records apply again if it comes back" 
     for team in ["red", "blue"] {
       expect message(team, 5).contains(`"authority":"Order, ECF 51"`)
     }
+  })
+}
+
+test "a `drop` that's null, or has an empty name, is refused" {
+  drop = each("null", `[""]`)
+  with_server(() => {
+    file_in_the_county()
+    rules = json.encode([county_response, county_reply])
+    request = `{"op":"rules","court":"county","kind":"motion","rules":` + rules + `,"drop":`
+    expect is_error(ask(request + drop + "}"), "bad_request")
+    expect ask(request + "[]}") == ok_replaced
   })
 }
 

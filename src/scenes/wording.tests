@@ -2,10 +2,36 @@
 import server/scenarios
 import ../main { with_server }
 import ./clients { ask, expect_no_news, is_error, join_every_team, ok, ok_for_both, ok_replaced }
-import ./requests { extend, extend_for_all, Rule, set_rules }
+import ./requests {
+  extend, extend_for_all, move_hearing, publish, Rule, set_case, set_hearing, set_rules,
+}
 import ./setups { county_reply, county_response, file_in_the_county }
 
 with scenarios
+
+// ## Names
+
+test "a new name can't end in a no-break space, but a request's other faults come first" {
+  with_server(() => {
+    file_in_the_county()
+    expect ask(set_hearing("cv-4", "conference", "2027-05-03")) == ok
+    join_every_team("cv-4", expected_messages: 3)
+    for (request, code) in [
+      (set_case("cv-4", "county", ["acme"], ["bolt", "dyne\u{a0}"]), "conflict"),
+      (set_case("cv-4", "county", ["acme"], ["bolt", "cogs", "dyne\u{a0}"]), "bad_request"),
+      (publish("cv-4", "43\u{a0}", "motion", "2027-03-01", by: "dyne"), "not_found"),
+      (publish("cv-4", "43\u{a0}", "motion", "2027-03-01", by: "acme"), "bad_request"),
+      (move_hearing("cv-4", "conference\u{a0}", "2027-05-03", "2027-05-10"), "not_found"),
+      (set_hearing("cv-4", "conference\u{a0}", "2027-05-10"), "bad_request"),
+    ] {
+      expect is_error(ask(request), code)
+    }
+
+    expect_no_news()
+  })
+}
+
+// ## Cites and authorities
 
 fn rules_citing(cite: Str) -> Text {
   set_rules("county", "motion", [Rule { ..county_response, cite }, county_reply])
@@ -20,7 +46,9 @@ test "a cite or an authority that says nothing is refused, as is a rule's name t
     file_in_the_county()
     expect ask(extension_by("Order, ECF 51")) == ok
     join_every_team("cv-4", expected_messages: 2)
-    for cite in [" ", "\u{200b}", "§"] { expect is_error(ask(rules_citing(cite)), "bad_request") }
+    for cite in [" ", "\u{200b}", "§", "½", "Ⅶ"] {
+      expect is_error(ask(rules_citing(cite)), "bad_request")
+    }
 
     // JSON can also write a zero-width space as an escape.
     escaped = `{"op":"rules","court":"county","kind":"order","rules":[{"name":"response",`
