@@ -2,7 +2,7 @@
 import server/listener
 import ./cases { Case }
 import ./clerks
-import ./docket { Reach }
+import ./docket
 import ./names { Name }
 import ./records { Amendment, Extension, Part }
 import ./refusals { Refusal }
@@ -10,6 +10,7 @@ import ./replies { Done, Reply }
 import ./reports
 import ./requests { ClerkRequest }
 import ./saving { change, read }
+import ./amendments
 
 const max_line_size = 128 << 10
 
@@ -85,13 +86,13 @@ fn answer(line: [u8]) -> Reply {
 
 fn amend(case: Name, id: Name, deadline: Name, party: Name, part: Part) {
   amendment = Amendment { deadline, party, part }
-  while not change(state => docket.amend(edit state, case, id, amendment)) {}
+  while not change(state => amendments.amend(edit state, case, id, amendment)) {}
 }
 
 fn extend_for_all(case: Name, id: Name, deadline: Name, extension: Extension) -> Done {
   loop {
-    answer = change(state => docket.extend_for_all(edit state, case, id, deadline, extension))
-    Reach { parties, left_out } = answer else continue
+    answer = change(state => amendments.extend_for_all(edit state, case, id, deadline, extension))
+    amendments.Reach { parties, left_out } = answer else continue
     return Done { parties, left_out: if left_out.is_empty() { none } else { left_out } }
   }
 }

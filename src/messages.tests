@@ -17,6 +17,7 @@ import ./rulebook { Anchor, OwedBy, Rule, RuleSet }
 import ./samples
 import ./state { Follower, NoticeKey }
 import ./teams
+import ./amendments
 
 // ## The model
 
@@ -435,7 +436,7 @@ fn World.extend_for_all(edit self) {
   }
 
   extension = Extension { due: date.day_number(), authority }
-  var reach = docket.extend_for_all(edit @state, case, id, deadline, extension) catch refusal {
+  var reach = amendments.extend_for_all(edit @state, case, id, deadline, extension) catch refusal {
     expect refusal.code == expected
     return
   }
@@ -443,7 +444,7 @@ fn World.extend_for_all(edit self) {
   expect expected is none
   if reach is none {
     @let_teams_read()
-    reach = docket.extend_for_all(edit @state, case, id, deadline, extension)
+    reach = amendments.extend_for_all(edit @state, case, id, deadline, extension)
   }
 
   for party in owing {
@@ -483,7 +484,7 @@ fn World.is_accepted(edit self, duty: Duty, part: Part, date: time.Date?) -> Boo
   }
 
   amendment = Amendment { deadline, party, part }
-  is_done = docket.amend(edit @state, case, id, amendment) catch refusal {
+  is_done = amendments.amend(edit @state, case, id, amendment) catch refusal {
     expect refusal.code == expected
     return false
   }
@@ -491,7 +492,7 @@ fn World.is_accepted(edit self, duty: Duty, part: Part, date: time.Date?) -> Boo
   expect expected is none
   if not is_done {
     @let_teams_read()
-    expect docket.amend(edit @state, case, id, amendment)
+    expect amendments.amend(edit @state, case, id, amendment)
   }
 
   true

@@ -7,8 +7,9 @@ import ./freshness { depends_on, is_after, is_in_order }
 import ./inputs { Input, InputKey }
 import ./saving
 import ./state { database, NoticeKey, Recount, State }
+import ./versions
 
-// A batch ends at whichever limit it reaches first. `docket.recount` measures the work.
+// A batch ends at whichever limit it reaches first. `versions.recount` measures the work.
 const max_batch_notices = 100
 const max_batch_work = 20_000
 
@@ -58,7 +59,7 @@ pub fn run_batch(edit state: State, key: InputKey) {
       return state.recounts.put(key, recount)
     }
 
-    work += docket.recount(edit state, case, id, recount.input.cause())
+    work += versions.recount(edit state, case, id, recount.input.cause())
     recount.done_through = (case, id)
   }
 

@@ -14,6 +14,7 @@ import ./samples { date, motion, news_for, supplied_state }
 import ./state { Follower }
 import ./teams
 import ./names { Name }
+import ./amendments
 
 // The blue team follows an opponent of this many motions.
 fn state_with_motions(count: Int) -> State {
@@ -85,7 +86,7 @@ test "long counts make for short batches even once their deadlines are met" {
   var state = state_with_motions(100), rules = samples.motion_rules()
   for i in 0..100 {
     for party in ["bolt", "cole"] {
-      expect docket.amend(edit state, "cv-1", i.zero_pad(3), met_by(party))
+      expect amendments.amend(edit state, "cv-1", i.zero_pad(3), met_by(party))
     }
   }
 
@@ -154,8 +155,8 @@ fn met_by(party: Name) -> Amendment {
 test "a record for a notice that a recount has yet to reach isn't blamed for that recount's news" {
   var state = state_with_motions(150)
   close_court(edit state, ["2027-01-22"])
-  expect not docket.amend(edit state, "cv-1", "149", met_by("cole"))
-  expect docket.amend(edit state, "cv-1", "149", met_by("cole"))
+  expect not amendments.amend(edit state, "cv-1", "149", met_by("cole"))
+  expect amendments.amend(edit state, "cv-1", "149", met_by("cole"))
 
   finish(edit state)
   expect news_for(state, "blue").filter(news => news is :revision("149", _, _))
@@ -167,13 +168,13 @@ test "a record is judged by the parties' new sides, even before their recount re
   case.parties["bolt"] = :plaintiff
   case.parties["dale"] = :defendant
   clerks.set_case(edit state, "cv-1", case)
-  expect docket.amend(edit state, "cv-1", "149", met_by("bolt")) fails Refusal {
+  expect amendments.amend(edit state, "cv-1", "149", met_by("bolt")) fails Refusal {
     code: :not_found,
     ..,
   }
 
-  expect not docket.amend(edit state, "cv-1", "149", met_by("dale"))
-  expect docket.amend(edit state, "cv-1", "149", met_by("dale"))
+  expect not amendments.amend(edit state, "cv-1", "149", met_by("dale"))
+  expect amendments.amend(edit state, "cv-1", "149", met_by("dale"))
 }
 
 test "an extension for all goes to those who now owe it, even before their recount reaches it" {
@@ -182,8 +183,8 @@ test "an extension for all goes to those who now owe it, even before their recou
   case.parties["dale"] = :defendant
   clerks.set_case(edit state, "cv-1", case)
   order = Extension { due: samples.day("2027-02-01"), authority: "Order" }
-  expect docket.extend_for_all(edit state, "cv-1", "149", "response", order) is none
-  expect docket.extend_for_all(edit state, "cv-1", "149", "response", order)?.parties
+  expect amendments.extend_for_all(edit state, "cv-1", "149", "response", order) is none
+  expect amendments.extend_for_all(edit state, "cv-1", "149", "response", order)?.parties
     == ["cole", "dale"]
 }
 
