@@ -7,23 +7,25 @@ import ./names { Name }
 import ./notices { Notice }
 import ./records { Amendment, Extension, Record, Records }
 import ./refusals { Refusal }
-import ./schedules
+import ./schedules { Facts }
 import ./state { Entry, NoticeKey, State }
 import ./versions { adds_one_version_at_most, facts_about }
 
+// If a recount still owes the notice a revision, that has to go out first, or other parties would
+// be told that the record moved their dates. A change's revisions all have one cause, so it then
+// sends just that one, records nothing, and has to be tried again as a new change.
+pub type Attempt<T> = done(T) | try_again
+
 // Changes one party's record for one deadline, and revises what follows from it.
-//
-// If a recount still owes the notice a revision, this sends just that and returns false, so call it
-// again in a new change. Otherwise other parties would be told that this record moved their dates.
-pub fn amend(edit state: State, case: Name, id: Name, amendment: Amendment) -> Bool {
+pub fn amend(edit state: State, case: Name, id: Name, amendment: Amendment) -> Attempt<()> {
   spec named = (case, id, amendment.deadline, amendment.party)
   claim keeps_other_records(old state, state, named)
-  claim if succeeds and result {
+  claim if succeeds and result is :done(_) {
     records.is_amended(record_of(old state, named), record_of(state, named), amendment.part)
       and deliveries.sends_what_is_owed(old state, state, amendment.cause())
   }
 
-  claim if succeeds and not result {
+  claim if succeeds and result is :try_again {
     identical(state.records, (old state).records)
       and any cause: Cause { deliveries.sends_what_is_owed(old state, state, cause) }
   }
@@ -35,12 +37,9 @@ pub fn amend(edit state: State, case: Name, id: Name, amendment: Amendment) -> B
   claim identical(state.rule_sets, (old state).rule_sets)
   claim identical(state.hearings, (old state).hearings)
 
-  is_withdrawn = state.entry(case, id).inputs.is_empty()
-  facts = facts_about(state, state.notice(case, id))
   Amendment { deadline, party, .. } = amendment
-  if is_withdrawn or not schedules.lists(facts, deadline, party) {
-    fail Refusal { code: :not_found, message: "that notice has no deadline {deadline} for {party}" }
-  }
+  facts = facts_unless_withdrawn(state, case, id) else fail not_owed_by(party, deadline)
+  if not schedules.lists(facts, deadline, party) { fail not_owed_by(party, deadline) }
 
   if amendment.day() is some(day) { check_day(facts.notice, day) }
   earlier = state.records_of(case, id)
@@ -53,15 +52,13 @@ pub fn amend(edit state: State, case: Name, id: Name, amendment: Amendment) -> B
 pub data Reach { parties: List<Name>, left_out: List<Name> }
 
 // Gives the extension to each party that owes the deadline and has none, all in one revision.
-//
-// Where `amend` would return false, this returns none, and has to be called again in the same way.
 pub fn extend_for_all(
   edit state: State,
   case: Name,
   id: Name,
   deadline: Name,
   extension: Extension,
-) -> Reach? {
+) -> Attempt<Reach> {
   // Nobody was named, so nobody loses an extension or a `met` day.
   claim every key: (Name, Name, Name, Name) {
     (before, after) = (record_of(old state, key), record_of(state, key))
@@ -69,7 +66,7 @@ pub fn extend_for_all(
   }
 
   // The answer names everybody who owes the deadline, once, and lists at least one as extended.
-  claim if succeeds and result is some(reach) {
+  claim if succeeds and result is :done(reach) {
     (every party: Name {
       one_if(reach.parties.has(party)) + one_if(reach.left_out.has(party))
         == one_if(is_known_to_owe(old state, (case, id, deadline, party)))
@@ -79,7 +76,7 @@ pub fn extend_for_all(
       and reach.parties.size > 0
   }
 
-  claim if succeeds and result is some(reach) {
+  claim if succeeds and result is :done(reach) {
     (every key: (Name, Name, Name, Name) {
       before = record_of(old state, key)
       is_owed = (key.0, key.1, key.2) == (case, id, deadline) and is_known_to_owe(old state, key)
@@ -96,7 +93,7 @@ pub fn extend_for_all(
       and deliveries.sends_what_is_owed(old state, state, :extension)
   }
 
-  claim if succeeds and result is none {
+  claim if succeeds and result is :try_again {
     identical(state.records, (old state).records)
       and any cause: Cause { deliveries.sends_what_is_owed(old state, state, cause) }
   }
@@ -110,12 +107,9 @@ pub fn extend_for_all(
   claim identical(state.rule_sets, (old state).rule_sets)
   claim identical(state.hearings, (old state).hearings)
 
-  is_withdrawn = state.entry(case, id).inputs.is_empty()
-  facts = facts_about(state, state.notice(case, id))
+  facts = facts_unless_withdrawn(state, case, id) else fail owed_by_nobody(deadline)
   owing = schedules.known_to_owe(facts, deadline)
-  if is_withdrawn or owing.is_empty() {
-    fail Refusal { code: :not_found, message: "nobody is known to owe {deadline} for that notice" }
-  }
+  if owing.is_empty() { fail owed_by_nobody(deadline) }
 
   check_day(facts.notice, extension.due)
   earlier = state.records_of(case, id)
@@ -128,9 +122,24 @@ pub fn extend_for_all(
     }
   }
 
-  if not replace_records(edit state, (case, id), earlier, extended, :extension) { return none }
+  :done(_) =
+    replace_records(edit state, (case, id), earlier, extended, :extension) else return :try_again
   left_out = owing.filter(party => not parties.has(party))
-  Reach { parties: parties.sorted(), left_out: left_out.sorted() }
+  :done(Reach { parties: parties.sorted(), left_out: left_out.sorted() })
+}
+
+// These are today's facts, even if a recount has yet to bring the notice's schedule up to date.
+fn facts_unless_withdrawn(state: State, case: Name, id: Name) -> Facts? {
+  if state.entry(case, id).is_withdrawn() { return none }
+  facts_about(state, state.notice(case, id))
+}
+
+fn not_owed_by(party: Name, deadline: Name) -> Refusal {
+  Refusal { code: :not_found, message: "that notice has no deadline {deadline} for {party}" }
+}
+
+fn owed_by_nobody(deadline: Name) -> Refusal {
+  Refusal { code: :not_found, message: "nobody is known to owe {deadline} for that notice" }
 }
 
 fn check_day(notice: Notice, day: Day) {
@@ -139,17 +148,16 @@ fn check_day(notice: Notice, day: Day) {
   }
 }
 
-// Saves a notice's new records, and revises it once. Returns false if a recount's revision had to
-// go out in place of that.
+// Saves a notice's new records, and revises it once.
 fn replace_records(
   edit state: State,
   key: NoticeKey,
   earlier: Records,
   amended: Records,
   cause: Cause,
-) -> Bool {
+) -> Attempt<()> {
   proved require identical(earlier, state.records.row(key) else Map())
-  claim if succeeds and result {
+  claim if succeeds and result is :done(_) {
     (every other: NoticeKey {
       other == key or identical(state.records.row(other), (old state).records.row(other))
     })
@@ -157,7 +165,7 @@ fn replace_records(
       and deliveries.sends_what_is_owed(old state, state, cause)
   }
 
-  claim if succeeds and not result {
+  claim if succeeds and result is :try_again {
     identical(state.records, (old state).records)
       and any pending: Cause { deliveries.sends_what_is_owed(old state, state, pending) }
   }
@@ -173,7 +181,7 @@ fn replace_records(
   claim identical(state.rule_sets, (old state).rule_sets)
   claim identical(state.hearings, (old state).hearings)
 
-  if amended == earlier { return true }
+  if amended == earlier { return :done(()) }
   records.check_quota(amended)
 
   (case, id) = key
@@ -182,13 +190,13 @@ fn replace_records(
     schedule = schedules.work_out(facts_about(state, state.notice(case, id)))
     if schedule != state.schedule(case, id, entry.version) {
       _ = versions.recount(edit state, case, id, pending)
-      return false
+      return :try_again
     }
   }
 
   state.records.put(key, amended)
   _ = versions.recount(edit state, case, id, cause)
-  true
+  :done(())
 }
 
 // Returns the cause of a recount that has yet to reach the notice, if there is one.

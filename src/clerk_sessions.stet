@@ -1,5 +1,7 @@
 // Serves a clerk who has signed in. A write gets its reply only once it's safely on disk.
 import server/listener
+import server/marks
+import ./amendments { Attempt, Reach }
 import ./cases { Case }
 import ./clerks
 import ./docket
@@ -10,7 +12,7 @@ import ./replies { Done, Reply }
 import ./reports
 import ./requests { ClerkRequest }
 import ./saving { change, read }
-import ./amendments
+import ./state { State }
 
 const max_line_size = 128 << 10
 
@@ -86,13 +88,21 @@ fn answer(line: [u8]) -> Reply {
 
 fn amend(case: Name, id: Name, deadline: Name, party: Name, part: Part) {
   amendment = Amendment { deadline, party, part }
-  while not change(state => amendments.amend(edit state, case, id, amendment)) {}
+  change_records(state => amendments.amend(edit state, case, id, amendment))
 }
 
 fn extend_for_all(case: Name, id: Name, deadline: Name, extension: Extension) -> Done {
+  Reach { parties, left_out } =
+    change_records(state => amendments.extend_for_all(edit state, case, id, deadline, extension))
+  Done { parties, left_out: if left_out.is_empty() { none } else { left_out } }
+}
+
+// An attempt may only send a revision that a recount owed the notice. That brings the notice up to
+// date, so the next attempt is the last, unless another clerk starts a recount between the two.
+fn change_records<T: Copy + Owned>(
+  attempt: pure fn(edit State) -> Attempt<T> fails Refusal allowing marks.Rows,
+) -> T {
   loop {
-    answer = change(state => amendments.extend_for_all(edit state, case, id, deadline, extension))
-    amendments.Reach { parties, left_out } = answer else continue
-    return Done { parties, left_out: if left_out.is_empty() { none } else { left_out } }
+    if change(state => attempt(edit state)) is :done(outcome) { return outcome }
   }
 }

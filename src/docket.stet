@@ -95,7 +95,7 @@ pub fn withdraw(edit state: State, case: Name, id: Name) {
       and state.schedules.row((case, id, entry.version))?.status == :withdrawn
   }
 
-  // With no inputs, it's never recounted.
+  // With no inputs, it's never recounted. `Entry.is_withdrawn` relies on this too.
   state.docket.put((case, id), Entry { ..state.entry(case, id), inputs: [] })
   withdrawn = Schedule { status: :withdrawn, deadlines: [] }
   _ = versions.revise(edit state, case, id, withdrawn, :withdrawal)

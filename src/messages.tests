@@ -2,6 +2,7 @@
 // none of the broker's code. Each team keeps a diary from its messages alone, and after every step
 // the diary has to say what the model does. So does each deadline's rule and working as it arrives.
 import random
+import ./amendments
 import ./calendars { Calendar, Weekday }
 import ./cases { Case, Side }
 import ./clerks
@@ -17,7 +18,6 @@ import ./rulebook { Anchor, OwedBy, Rule, RuleSet }
 import ./samples
 import ./state { Follower, NoticeKey }
 import ./teams
-import ./amendments
 
 // ## The model
 
@@ -436,24 +436,31 @@ fn World.extend_for_all(edit self) {
   }
 
   extension = Extension { due: date.day_number(), authority }
-  var reach = amendments.extend_for_all(edit @state, case, id, deadline, extension) catch refusal {
+  var attempt = amendments.extend_for_all(
+    edit @state,
+    case,
+    id,
+    deadline,
+    extension,
+  ) catch refusal {
     expect refusal.code == expected
     return
   }
 
   expect expected is none
-  if reach is none {
+  if attempt is :try_again {
     @let_teams_read()
-    reach = amendments.extend_for_all(edit @state, case, id, deadline, extension)
+    attempt = amendments.extend_for_all(edit @state, case, id, deadline, extension)
   }
 
   for party in owing {
     _ = @model.extensions.get_or_insert((case, id, deadline, party), (date, authority))
   }
 
-  expect reach?.parties
+  :done(reach) = attempt else panic("a second attempt is the last")
+  expect reach.parties
     == owing.filter(it => @model.extensions[(case, id, deadline, it)] == (date, authority)).sorted()
-  expect reach?.left_out == left_out.sorted()
+  expect reach.left_out == left_out.sorted()
 
   // A revision from partway through would differ from the model, which is already at the end.
   @let_teams_read()
@@ -484,15 +491,15 @@ fn World.is_accepted(edit self, duty: Duty, part: Part, date: time.Date?) -> Boo
   }
 
   amendment = Amendment { deadline, party, part }
-  is_done = amendments.amend(edit @state, case, id, amendment) catch refusal {
+  attempt = amendments.amend(edit @state, case, id, amendment) catch refusal {
     expect refusal.code == expected
     return false
   }
 
   expect expected is none
-  if not is_done {
+  if attempt is :try_again {
     @let_teams_read()
-    expect amendments.amend(edit @state, case, id, amendment)
+    expect amendments.amend(edit @state, case, id, amendment) is :done(_)
   }
 
   true

@@ -2,7 +2,6 @@
 // court, so that's done in batches, and the place to resume from is saved with each one.
 import tasks
 import ./deliveries
-import ./docket
 import ./freshness { depends_on, is_after, is_in_order }
 import ./inputs { Input, InputKey }
 import ./saving

@@ -2,10 +2,12 @@ import system { FakeDisk }
 import time
 import server/saved_state
 import server/saved_state_disk
+import ./amendments
 import ./calendars { Calendar, Weekday }
 import ./cases { Case }
 import ./clerks
 import ./counting
+import ./docket
 import ./inputs { Cause }
 import ./notices { Notice }
 import ./records { Amendment, Extension }
@@ -14,7 +16,6 @@ import ./samples { date, motion, news_for, supplied_state }
 import ./state { Follower }
 import ./teams
 import ./names { Name }
-import ./amendments
 
 // The blue team follows an opponent of this many motions.
 fn state_with_motions(count: Int) -> State {
@@ -86,7 +87,7 @@ test "long counts make for short batches even once their deadlines are met" {
   var state = state_with_motions(100), rules = samples.motion_rules()
   for i in 0..100 {
     for party in ["bolt", "cole"] {
-      expect amendments.amend(edit state, "cv-1", i.zero_pad(3), met_by(party))
+      expect amendments.amend(edit state, "cv-1", i.zero_pad(3), met_by(party)) is :done(_)
     }
   }
 
@@ -155,8 +156,8 @@ fn met_by(party: Name) -> Amendment {
 test "a record for a notice that a recount has yet to reach isn't blamed for that recount's news" {
   var state = state_with_motions(150)
   close_court(edit state, ["2027-01-22"])
-  expect not amendments.amend(edit state, "cv-1", "149", met_by("cole"))
-  expect amendments.amend(edit state, "cv-1", "149", met_by("cole"))
+  expect amendments.amend(edit state, "cv-1", "149", met_by("cole")) is :try_again
+  expect amendments.amend(edit state, "cv-1", "149", met_by("cole")) is :done(_)
 
   finish(edit state)
   expect news_for(state, "blue").filter(news => news is :revision("149", _, _))
@@ -173,8 +174,8 @@ test "a record is judged by the parties' new sides, even before their recount re
     ..,
   }
 
-  expect not amendments.amend(edit state, "cv-1", "149", met_by("dale"))
-  expect amendments.amend(edit state, "cv-1", "149", met_by("dale"))
+  expect amendments.amend(edit state, "cv-1", "149", met_by("dale")) is :try_again
+  expect amendments.amend(edit state, "cv-1", "149", met_by("dale")) is :done(_)
 }
 
 test "an extension for all goes to those who now owe it, even before their recount reaches it" {
@@ -183,9 +184,9 @@ test "an extension for all goes to those who now owe it, even before their recou
   case.parties["dale"] = :defendant
   clerks.set_case(edit state, "cv-1", case)
   order = Extension { due: samples.day("2027-02-01"), authority: "Order" }
-  expect amendments.extend_for_all(edit state, "cv-1", "149", "response", order) is none
-  expect amendments.extend_for_all(edit state, "cv-1", "149", "response", order)?.parties
-    == ["cole", "dale"]
+  expect amendments.extend_for_all(edit state, "cv-1", "149", "response", order) is :try_again
+  expect amendments.extend_for_all(edit state, "cv-1", "149", "response", order) is :done(reach)
+    and reach.parties == ["cole", "dale"]
 }
 
 // The proof that no schedule stays stale assumes this. See `resumes_in_place`.

@@ -27,6 +27,10 @@ pub data Entry {
   is_flagged: Bool,
 }
 
+// Withdrawing a notice clears its inputs, so that it's never recounted. Any other notice has some.
+// Its schedule's status says the same, but that's a large row on disk.
+pub fn Entry.is_withdrawn(self) -> Bool { @inputs.is_empty() }
+
 // Work that's left after an input changed. Its notices are recounted in the order of their keys.
 pub data Recount { input: Input, done_through: NoticeKey? }
 
