@@ -18,7 +18,7 @@ pub type Attempt<T> = done(T) | try_again
 
 // Changes one party's record for one deadline, and revises what follows from it.
 pub fn amend(edit state: State, case: Name, id: Name, amendment: Amendment) -> Attempt<()> {
-  spec named = (case, id, amendment.deadline, amendment.party)
+  spec named = RecordKey { case, id, deadline: amendment.deadline, party: amendment.party }
   claim keeps_other_records(old state, state, named)
   claim if succeeds and result is :done(_) {
     records.is_amended(record_of(old state, named), record_of(state, named), amendment.part)
@@ -60,7 +60,7 @@ pub fn extend_for_all(
   extension: Extension,
 ) -> Attempt<Reach> {
   // Nobody was named, so nobody loses an extension or a `met` day.
-  claim every key: (Name, Name, Name, Name) {
+  claim every key: RecordKey {
     (before, after) = (record_of(old state, key), record_of(state, key))
     after.met == before.met and (before.extension is none or after.extension == before.extension)
   }
@@ -69,7 +69,7 @@ pub fn extend_for_all(
   claim if succeeds and result is :done(reach) {
     (every party: Name {
       one_if(reach.parties.has(party)) + one_if(reach.left_out.has(party))
-        == one_if(is_known_to_owe(old state, (case, id, deadline, party)))
+        == one_if(is_known_to_owe(old state, RecordKey { case, id, deadline, party }))
     })
       and reach.parties.all_distinct(party => party)
       and reach.left_out.all_distinct(party => party)
@@ -77,14 +77,15 @@ pub fn extend_for_all(
   }
 
   claim if succeeds and result is :done(reach) {
-    (every key: (Name, Name, Name, Name) {
+    (every key: RecordKey {
       before = record_of(old state, key)
-      is_owed = (key.0, key.1, key.2) == (case, id, deadline) and is_known_to_owe(old state, key)
+      is_owed =
+        (key.case, key.id, key.deadline) == (case, id, deadline) and is_known_to_owe(old state, key)
       record_of(state, key).extension
         == if is_owed and before.extension is none { some(extension) } else { before.extension }
     })
       and (every party: Name {
-        key = (case, id, deadline, party)
+        key = RecordKey { case, id, deadline, party }
         reach.parties.has(party)
           == (is_known_to_owe(old state, key) and record_of(state, key).extension == extension)
       })
@@ -210,24 +211,23 @@ fn pending_cause(state: State, key: NoticeKey, entry: Entry) -> Cause? {
   none
 }
 
+// ## What the claims say of a record
+
+data RecordKey { case: Name, id: Name, deadline: Name, party: Name }
+
 // A record only changes if the clerk named its case, its notice, its deadline and its party.
-pub spec fn keeps_other_records(
-  before: State,
-  after: State,
-  named: (Name, Name, Name, Name),
-) -> Bool {
-  every other: (Name, Name, Name, Name) {
+spec fn keeps_other_records(before: State, after: State, named: RecordKey) -> Bool {
+  every other: RecordKey {
     other == named or record_of(after, other) == record_of(before, other)
   }
 }
 
-spec fn record_of(state: State, key: (Name, Name, Name, Name)) -> Record {
-  (case, id, deadline, party) = key
-  state.records.row((case, id))?.get((deadline, party)) else Record {}
+spec fn record_of(state: State, key: RecordKey) -> Record {
+  state.records.row((key.case, key.id))?.get((key.deadline, key.party)) else Record {}
 }
 
-spec fn is_known_to_owe(state: State, key: (Name, Name, Name, Name)) -> Bool {
-  (case, id, deadline, party) = key
+spec fn is_known_to_owe(state: State, key: RecordKey) -> Bool {
+  RecordKey { case, id, deadline, party } = key
   state.notices.row((case, id)) is some(notice)
     and state.cases.row(notice.case) is some(its_case)
     and schedules.is_known_to_owe(freshness.supplied(state, notice, its_case), deadline, party)

@@ -75,9 +75,10 @@ pub fn extended_for_all(
   extension: Extension,
 ) -> Records {
   claim every key: (Name, Name) {
+    (its_deadline, its_party) = key
     before = (old records).get(key) else Record {}
     after = result.get(key) else Record {}
-    if key.0 == deadline and parties.has(key.1) and before.extension is none {
+    if its_deadline == deadline and parties.has(its_party) and before.extension is none {
       is_amended(before, after, :extension(extension))
     } else {
       after == before
