@@ -8,6 +8,7 @@ import ./notices { Notice }
 import ./records { Amendment, Extension, Record, Records }
 import ./refusals { Refusal }
 import ./schedules { Facts }
+import ./scopes { edits_only }
 import ./state { Entry, NoticeKey, State }
 import ./versions { adds_one_version_at_most, facts_about }
 
@@ -32,10 +33,7 @@ pub fn amend(edit state: State, case: Name, id: Name, amendment: Amendment) -> A
 
   claim if fails { identical(state, old state) }
   claim if succeeds and is_in_order(old state) { is_in_order(state) }
-  claim identical(state.follows, (old state).follows)
-  claim identical(state.calendars, (old state).calendars)
-  claim identical(state.rule_sets, (old state).rule_sets)
-  claim identical(state.hearings, (old state).hearings)
+  claim edits_only(old state, state, :records)
 
   Amendment { deadline, party, .. } = amendment
   facts = facts_unless_withdrawn(state, case, id) else fail not_owed_by(party, deadline)
@@ -103,10 +101,7 @@ pub fn extend_for_all(
   claim adds_one_version_at_most(old state, state, (case, id))
   claim if fails { identical(state, old state) }
   claim if succeeds and is_in_order(old state) { is_in_order(state) }
-  claim identical(state.follows, (old state).follows)
-  claim identical(state.calendars, (old state).calendars)
-  claim identical(state.rule_sets, (old state).rule_sets)
-  claim identical(state.hearings, (old state).hearings)
+  claim edits_only(old state, state, :records)
 
   facts = facts_unless_withdrawn(state, case, id) else fail owed_by_nobody(deadline)
   owing = schedules.known_to_owe(facts, deadline)
@@ -177,10 +172,7 @@ fn replace_records(
     is_in_order(state)
   }
 
-  claim identical(state.follows, (old state).follows)
-  claim identical(state.calendars, (old state).calendars)
-  claim identical(state.rule_sets, (old state).rule_sets)
-  claim identical(state.hearings, (old state).hearings)
+  claim edits_only(old state, state, :records)
 
   if amended == earlier { return :done(()) }
   records.check_quota(amended)

@@ -8,6 +8,7 @@ import ./names { Name }
 import ./recounts
 import ./refusals { Refusal }
 import ./rulebook { RuleSet }
+import ./scopes { edits_only }
 import ./state { Hearing, State }
 import ./teams
 
@@ -27,10 +28,7 @@ pub fn set_calendar(
   claim if fails { identical(state, old state) }
   claim if succeeds { sends_what_is_owed(old state, state, :calendar) }
   claim if succeeds and is_in_order(old state) { is_in_order(state) }
-  claim identical(state.follows, (old state).follows)
-  claim identical(state.rule_sets, (old state).rule_sets)
-  claim identical(state.hearings, (old state).hearings)
-  claim identical(state.records, (old state).records)
+  claim edits_only(old state, state, :calendars)
 
   calendar.check_holidays()
   earlier = state.calendars.get(court)
@@ -55,10 +53,7 @@ pub fn set_rules(
   claim keeps_other_rules(old state, state, (court, kind), drop)
   claim if succeeds { sends_what_is_owed(old state, state, :rules) }
   claim if succeeds and is_in_order(old state) { is_in_order(state) }
-  claim identical(state.follows, (old state).follows)
-  claim identical(state.calendars, (old state).calendars)
-  claim identical(state.hearings, (old state).hearings)
-  claim identical(state.records, (old state).records)
+  claim edits_only(old state, state, :rule_sets)
 
   earlier = state.rule_sets.get((court, kind))
   if earlier is none {
@@ -83,11 +78,7 @@ pub fn set_case(edit state: State, name: Name, case: Case) {
   claim if succeeds { state.cases.row(name) == case }
   claim if succeeds { sends_what_is_owed(old state, state, :parties) }
   claim if succeeds and is_in_order(old state) { is_in_order(state) }
-  claim identical(state.follows, (old state).follows)
-  claim identical(state.calendars, (old state).calendars)
-  claim identical(state.rule_sets, (old state).rule_sets)
-  claim identical(state.hearings, (old state).hearings)
-  claim identical(state.records, (old state).records)
+  claim edits_only(old state, state, :cases)
 
   if state.cases.get(name) is some(earlier) {
     if earlier == case { return }
@@ -131,10 +122,7 @@ pub fn set_hearing(edit state: State, case: Name, name: Name, was: time.Date?, d
 
   claim if succeeds { sends_what_is_owed(old state, state, :hearing) }
   claim if succeeds and is_in_order(old state) { is_in_order(state) }
-  claim identical(state.follows, (old state).follows)
-  claim identical(state.calendars, (old state).calendars)
-  claim identical(state.rule_sets, (old state).rule_sets)
-  claim identical(state.records, (old state).records)
+  claim edits_only(old state, state, :hearings)
 
   _ = state.case(case)
   if state.hearings.get((case, name)) is some(hearing) {

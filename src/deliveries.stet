@@ -2,6 +2,7 @@
 import ./inputs { Cause }
 import ./names { Name }
 import ./revisions
+import ./scopes
 import ./state { Delivery, Follower, News, NoticeKey, State }
 
 // Each inbox gains one copy of each message that it's owed, and nothing else.
@@ -49,11 +50,7 @@ pub spec fn revises(before: State, after: State, cause: Cause) -> Bool {
 }
 
 spec fn only_adds_versions(before: State, after: State) -> Bool {
-  identical(after.follows, before.follows)
-    and identical(after.calendars, before.calendars)
-    and identical(after.rule_sets, before.rule_sets)
-    and identical(after.hearings, before.hearings)
-    and identical(after.records, before.records)
+  scopes.edits_only(before, after, :schedules)
     and (every key: (Name, Name, Int) {
       if before.schedules.row(key) is some(schedule) { after.schedules.row(key) == schedule }
     })

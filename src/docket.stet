@@ -6,6 +6,7 @@ import ./names { Name }
 import ./notices { Notice }
 import ./refusals { Refusal }
 import ./schedules { Schedule }
+import ./scopes { edits_only }
 import ./state { Entry, State }
 import ./teams
 import ./versions
@@ -20,11 +21,7 @@ pub fn publish(edit state: State, notice: Notice) -> Schedule {
   }
 
   claim if succeeds and is_in_order(old state) { is_in_order(state) }
-  claim identical(state.follows, (old state).follows)
-  claim identical(state.calendars, (old state).calendars)
-  claim identical(state.rule_sets, (old state).rule_sets)
-  claim identical(state.hearings, (old state).hearings)
-  claim identical(state.records, (old state).records)
+  claim edits_only(old state, state, :notices)
   claim if succeeds {
     state.notices.row((notice.case, notice.id)) == notice
       and state.docket.row((notice.case, notice.id)) is some(entry)
@@ -85,11 +82,7 @@ fn check_new_names(state: State, notice: Notice) {
 pub fn withdraw(edit state: State, case: Name, id: Name) {
   claim if succeeds { deliveries.sends_what_is_owed(old state, state, :withdrawal) }
   claim if succeeds and is_in_order(old state) { is_in_order(state) }
-  claim identical(state.follows, (old state).follows)
-  claim identical(state.calendars, (old state).calendars)
-  claim identical(state.rule_sets, (old state).rule_sets)
-  claim identical(state.hearings, (old state).hearings)
-  claim identical(state.records, (old state).records)
+  claim edits_only(old state, state, :schedules)
   claim if succeeds {
     state.docket.row((case, id)) is some(entry)
       and state.schedules.row((case, id, entry.version))?.status == :withdrawn

@@ -11,7 +11,7 @@ import ./teams
 
 // Works a notice's schedule out again. Returns a rough measure of the work that it took.
 pub fn recount(edit state: State, case: Name, id: Name, cause: Cause) -> Int {
-  claim changes_only(old state, state, (case, id))
+  claim revises_no_other_notice(old state, state, (case, id))
   claim if (old state).docket.row((case, id)) is some(earlier)
       and earlier.inputs.size > 0
       and freshness.is_filed(old state, (case, id), earlier) {
@@ -36,7 +36,7 @@ pub fn recount(edit state: State, case: Name, id: Name, cause: Cause) -> Int {
 
 // Replaces a notice's schedule, and tells the followers that this concerns.
 pub fn revise(edit state: State, case: Name, id: Name, after: Schedule, cause: Cause) -> Int {
-  claim changes_only(old state, state, (case, id))
+  claim revises_no_other_notice(old state, state, (case, id))
   claim state.docket.row((case, id)) is some(entry)
     and state.schedules.row((case, id, entry.version)) == after
   claim if (old state).docket.row((case, id)) is some(earlier)
@@ -96,7 +96,7 @@ pub fn facts_about(state: State, notice: Notice) -> Facts {
 }
 
 // No other notice's entry or schedules change, and this one keeps its inputs.
-spec fn changes_only(before: State, after: State, key: NoticeKey) -> Bool {
+spec fn revises_no_other_notice(before: State, after: State, key: NoticeKey) -> Bool {
   after.docket.row(key)?.inputs == before.docket.row(key)?.inputs
     and (every other: NoticeKey {
       other == key or after.docket.row(other) == before.docket.row(other)
