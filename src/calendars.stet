@@ -1,9 +1,7 @@
 // A court's calendar, which says on which days it's closed. It knows nothing outside its range.
 import json { Json }
 import time
-import ./drops
 import ./names { Name }
-import ./refusals { Refusal }
 
 const max_holidays = 500
 
@@ -51,30 +49,6 @@ pub fn Calendar.closure(self, day: Day) -> Text? {
   if @holidays.get(date) is some(holiday) { return holiday }
   weekday = Weekday.all[date.weekday() - 1]
   if @weekend.has(weekday) { weekday.name } else { none }
-}
-
-// A holiday outside the range is likely mistyped, and would leave the court open on the day that
-// was meant. This isn't a `where`, since calendars that were saved with one still have to open.
-pub fn Calendar.check_holidays(self) {
-  claim succeeds == @covers_its_holidays()
-
-  if @holidays.keys().filter(date => date < @from or date > @through).min() is some(earliest) {
-    fail Refusal {
-      code: :bad_request,
-      message: "the calendar doesn't cover the holiday {earliest}",
-    }
-  }
-}
-
-// Every saved holiday counts, even one that's outside this calendar's range.
-pub fn Calendar.check_replacement(self, saved: [time.Date], drop: [time.Date]) {
-  missing = drops.missing(saved, @holidays.keys(), drop).sorted().map(date => date.text())
-  if not missing.is_empty() {
-    fail Refusal {
-      code: :conflict,
-      message: "this leaves out {missing.join(", ")}. Keep each holiday, or list it in `drop`",
-    }
-  }
 }
 
 pub spec fn Calendar.covers_its_holidays(self) -> Bool {

@@ -2,17 +2,15 @@
 import time
 import ./calendars { Calendar }
 import ./cases { Case }
+import ./checks
 import ./deliveries { sends_what_is_owed }
 import ./freshness { is_in_order }
 import ./names { Name }
 import ./recounts
-import ./refusals { Refusal }
 import ./rulebook { RuleSet }
 import ./scopes { edits_only }
 import ./state { Hearing, State }
 import ./teams
-
-const max_hearings_per_case = 1_000
 
 // Returns true if the court had no calendar, which is the only sign of a misspelled name.
 pub fn set_calendar(
@@ -30,10 +28,8 @@ pub fn set_calendar(
   claim if succeeds and is_in_order(old state) { is_in_order(state) }
   claim edits_only(old state, state, :calendars)
 
-  calendar.check_holidays()
   earlier = state.calendars.get(court)
-  check_court(state, court)
-  calendar.check_replacement(earlier?.holidays.keys() else [], drop)
+  checks.check_calendar(state, court, calendar, saved: earlier?.holidays.keys() else [], drop: drop)
   if earlier == calendar { return false }
   state.calendars.put(court, calendar)
   recounts.begin(edit state, :calendar(court))
@@ -56,57 +52,28 @@ pub fn set_rules(
   claim edits_only(old state, state, :rule_sets)
 
   earlier = state.rule_sets.get((court, kind))
-  if earlier is none {
-    check_court(state, court)
-    names.check_new(kind)
-  }
-
-  rulebook.check_replacement(earlier else [], rules, drop)
+  checks.check_rules(state, court, kind, rules, saved: earlier else [], drop: drop)
   if earlier == rules { return false }
   state.rule_sets.put((court, kind), rules)
   recounts.begin(edit state, :rules(court, kind))
   earlier is none
 }
 
-fn check_court(state: State, court: Name) {
-  if not state.calendars.has(court) { names.check_new(court) }
-}
-
-// Opens a case, adds parties to it or corrects their sides. Notices and teams refer to its parties,
-// so none can be removed.
+// Opens a case, adds parties to it or corrects their sides.
 pub fn set_case(edit state: State, name: Name, case: Case) {
   claim if succeeds { state.cases.row(name) == case }
   claim if succeeds { sends_what_is_owed(old state, state, :parties) }
   claim if succeeds and is_in_order(old state) { is_in_order(state) }
   claim edits_only(old state, state, :cases)
 
-  if state.cases.get(name) is some(earlier) {
-    if earlier == case { return }
-    if earlier.court != case.court {
-      fail Refusal { code: :conflict, message: "that case is in the court {earlier.court}" }
-    }
-
-    for party, _ in earlier.parties {
-      if not case.parties.has(party) {
-        fail Refusal { code: :conflict, message: "the party {party} can't be removed" }
-      }
-    }
-
-    for party, _ in case.parties {
-      if not earlier.parties.has(party) { names.check_new(party) }
-    }
-  } else {
-    names.check_new(name)
-    check_court(state, case.court)
-    for party, _ in case.parties { names.check_new(party) }
-  }
-
+  earlier = state.cases.get(name)
+  if earlier == case { return }
+  checks.check_case(state, name, case, saved: earlier)
   state.cases.put(name, case)
   recounts.begin(edit state, :parties(name))
 }
 
-// Sets a hearing, moves it or, with no `date`, vacates it. The clerk has to give any date that it
-// `was` on, so that a misspelled name isn't taken for a new hearing.
+// Sets a hearing, moves it or, with no `date`, vacates it.
 pub fn set_hearing(edit state: State, case: Name, name: Name, was: time.Date?, date: time.Date?) {
   claim if succeeds { state.hearings.row((case, name)) == Hearing { date } }
   claim keeps_other_dates(old state, state, (case, name), was)
@@ -125,28 +92,8 @@ pub fn set_hearing(edit state: State, case: Name, name: Name, was: time.Date?, d
   claim edits_only(old state, state, :hearings)
 
   _ = state.case(case)
-  if state.hearings.get((case, name)) is some(hearing) {
-    if hearing.date == date { return }
-    if hearing.date != was {
-      message = if hearing.date is some(day) {
-        "that hearing is on {day}"
-      } else {
-        "that hearing is vacated"
-      }
-
-      fail Refusal { code: :conflict, message }
-    }
-  } else {
-    if was is not none or date is none {
-      fail Refusal { code: :not_found, message: "there's no hearing {name} in the case {case}" }
-    }
-
-    names.check_new(name)
-    if state.hearings.count_under(case) >= max_hearings_per_case {
-      fail Refusal { code: :over_quota, message: "a case can have 1,000 hearings at most" }
-    }
-  }
-
+  if state.hearings.get((case, name)) == Hearing { date } { return }
+  checks.check_hearing(state, case, name, was, date)
   state.hearings.put((case, name), Hearing { date })
   teams.tell_followers(edit state, case, :hearing(name, was, date))
   recounts.begin(edit state, :hearing(case, name))

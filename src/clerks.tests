@@ -1,6 +1,7 @@
 import ./cases { Side }
 import ./docket
 import ./notices { Notice }
+import ./refusals { Refusal }
 import ./rulebook { Rule }
 import ./samples
 
@@ -163,6 +164,24 @@ test "what's already saved under such a name can still be used and changed" {
   set_hearing(edit state, name, name, none, samples.date("2027-03-11"))
   notice = Notice { ..samples.motion(), case: name, kind: name, by: name, hearing: name }
   expect not docket.publish(edit state, notice).is_flagged()
+}
+
+test "a court that has no calendar is only saved for its own rules and its own cases" {
+  court: Name = "x\u{a0}"
+  var state = State.new(), case = Case { ..samples.case(), court }
+  state.rule_sets.put((court, "motion"), [])
+  state.cases.put("cv-1", case)
+
+  case.parties["dale"] = :defendant
+  set_case(edit state, "cv-1", case)
+  _ = set_rules(edit state, court, "motion", samples.motion_rules())
+
+  expect set_case(edit state, "cv-2", case) fails Refusal { code: :bad_request, .. }
+  expect set_rules(edit state, court, "order", []) fails Refusal { code: :bad_request, .. }
+  expect set_calendar(edit state, court, samples.calendar()) fails Refusal {
+    code: :bad_request,
+    ..,
+  }
 }
 
 test "a rule's saved name is new to any other kind, and can be dropped from its own" {

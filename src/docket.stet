@@ -1,4 +1,5 @@
 // Publishes a notice, and withdraws one.
+import ./checks
 import ./deliveries
 import ./freshness { is_in_order }
 import ./inputs { Cause }
@@ -10,8 +11,6 @@ import ./scopes { edits_only }
 import ./state { Entry, State }
 import ./teams
 import ./versions
-
-const max_notices_per_case = 10_000
 
 // Returns the notice's schedule. Publishing the same notice again changes nothing, so a clerk who
 // got no reply can safely repeat it.
@@ -34,18 +33,12 @@ pub fn publish(edit state: State, notice: Notice) -> Schedule {
     fail Refusal { code: :conflict, message: "a different notice already has that id" }
   }
 
-  check_parties(state, notice)
-  check_new_names(state, notice)
-  position = state.docket.count_under(notice.case)
-  if position >= max_notices_per_case {
-    fail Refusal { code: :over_quota, message: "a case can have 10,000 notices at most" }
-  }
-
+  checks.check_notice(state, notice)
   schedule = schedules.work_out(versions.facts_about(state, notice))
   state.notices.insert(key, notice)
   court = state.case(notice.case).court
   state.docket.insert(key, Entry {
-    position,
+    position: state.docket.count_under(notice.case),
     version: 1,
     inputs: inputs.of_notice(notice, court),
     is_flagged: schedule.is_flagged(),
@@ -54,28 +47,6 @@ pub fn publish(edit state: State, notice: Notice) -> Schedule {
   state.schedules.insert((notice.case, notice.id, 1), schedule)
   teams.tell_followers(edit state, notice.case, :notice(notice.id, 1))
   schedule
-}
-
-fn check_parties(state: State, notice: Notice) {
-  case = state.case(notice.case)
-  if notice.by is some(filer) { case.check_has(filer) }
-
-  opponents = notice.against else return
-  for party in opponents { case.check_has(party) }
-
-  // An empty list is more likely a client's default than a filing that nobody has to answer.
-  if opponents.is_empty() or opponents.any(party => party == notice.by) {
-    fail Refusal { code: :bad_request, message: "`against` has to name parties, but not the filer" }
-  }
-}
-
-fn check_new_names(state: State, notice: Notice) {
-  names.check_new(notice.id)
-  court = state.case(notice.case).court
-  if not state.rule_sets.has((court, notice.kind)) { names.check_new(notice.kind) }
-  if notice.hearing is some(name) and not state.hearings.has((notice.case, name)) {
-    names.check_new(name)
-  }
 }
 
 // Cancels a notice's deadlines for good. To correct one, withdraw it and publish under a new id.

@@ -1,9 +1,7 @@
 // The counting rules that a clerk supplies for one kind of notice in one court.
 import json { Json }
 import ./counting { Period }
-import ./drops
 import ./names { Name }
-import ./refusals { Refusal }
 
 const max_rules = 32
 
@@ -24,27 +22,6 @@ pub type RuleSet = List<Rule>
   where it.size <= max_rules, "a kind can have 32 rules at most",
     has_unique_names(it), "two rules have the same name",
     has_ordered_chains(it), "a rule can only count from a deadline that's listed before it"
-
-// Records are kept by a rule's name, so even renaming a rule has to be asked for in `drop`.
-pub fn check_replacement(saved: [Rule], rules: [Rule], drop: [Name]) {
-  claim if succeeds {
-    every it in saved { drop.has(it.name) or rules.any(rule => rule.name == it.name) }
-  }
-
-  (saved_names, kept) = (saved.map(rule => rule.name), rules.map(rule => rule.name))
-  for name in kept {
-    if not saved_names.has(name) { names.check_new(name) }
-  }
-
-  missing = drops.missing(saved_names, kept, drop)
-  if not missing.is_empty() {
-    fail Refusal {
-      code: :conflict,
-      message: "this leaves out {missing.join(", ")}. Keep each, or list it in `drop`, "
-        + "and its extensions and `met` days would stop applying",
-    }
-  }
-}
 
 fn has_unique_names(rules: [Rule]) -> Bool {
   every i in 0..rules.size {
