@@ -3,7 +3,7 @@ import json { Json }
 import time
 import ./names { Name }
 
-const max_holidays = 500
+const max_holidays = 500  // The message below repeats this, since a `where` can't fill one in.
 
 // Days are numbered, so that counting is plain arithmetic.
 pub type Day = time.DayNumber

@@ -3,7 +3,7 @@ import json { Json }
 import ./names { Name }
 import ./refusals { Refusal }
 
-const max_parties = 500
+const max_parties = 500  // The message below repeats this, since a `where` can't fill one in.
 
 pub type Side = plaintiff | defendant | third_party
 

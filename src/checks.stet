@@ -118,7 +118,10 @@ pub fn check_hearing(state: State, case: Name, name: Name, was: time.Date?, date
 
   check_name(state, name, :hearing(case))
   if state.hearings.count_under(case) >= max_hearings_per_case {
-    fail Refusal { code: :over_quota, message: "a case can have 1,000 hearings at most" }
+    fail Refusal {
+      code: :over_quota,
+      message: "a case can have {max_hearings_per_case.with_commas()} hearings at most",
+    }
   }
 }
 
@@ -130,7 +133,10 @@ pub fn check_notice(state: State, notice: Notice) {
   check_name(state, notice.kind, :kind(case.court))
   if notice.hearing is some(name) { check_name(state, name, :hearing(notice.case)) }
   if state.docket.count_under(notice.case) >= max_notices_per_case {
-    fail Refusal { code: :over_quota, message: "a case can have 10,000 notices at most" }
+    fail Refusal {
+      code: :over_quota,
+      message: "a case can have {max_notices_per_case.with_commas()} notices at most",
+    }
   }
 }
 

@@ -95,7 +95,10 @@ pub fn extended_for_all(
 
 pub fn check_quota(records: Records) {
   if Set.of(records.map((key, _) => key.1)).size > max_parties_with_records {
-    fail Refusal { code: :over_quota, message: "a notice can have records for 100 parties at most" }
+    fail Refusal {
+      code: :over_quota,
+      message: "a notice can have records for {max_parties_with_records} parties at most",
+    }
   }
 }
 

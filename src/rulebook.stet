@@ -3,7 +3,7 @@ import json { Json }
 import ./counting { Period }
 import ./names { Name }
 
-const max_rules = 32
+const max_rules = 32  // The message below repeats this, since a `where` can't fill one in.
 
 pub type Citation = Text where 1 <= it.size <= 1_000
 

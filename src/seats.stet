@@ -24,6 +24,8 @@ fn Seating.occupy(edit self, team: Str) -> Seat? {
 fn Seating.release(edit self, team: Str, number: Int) { @taken.swap_remove((team, number)) }
 
 pub fn take_seat(team: Str) -> Seat {
-  Seats.occupy(team)
-    else fail Refusal { code: :over_quota, message: "a team can have 100 connections at most" }
+  Seats.occupy(team) else fail Refusal {
+    code: :over_quota,
+    message: "a team can have {max_seats_per_team} connections at most",
+  }
 }

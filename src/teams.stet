@@ -19,7 +19,10 @@ pub fn follow(edit state: State, case: Name, follower: Follower, now: Moment) {
   state.case(case).check_has(follower.party)
   if state.follows.has((case, follower)) { return }
   if state.follows.count_under(case) >= max_followers_per_case {
-    fail Refusal { code: :over_quota, message: "a case can have 1,000 followers at most" }
+    fail Refusal {
+      code: :over_quota,
+      message: "a case can have {max_followers_per_case.with_commas()} followers at most",
+    }
   }
 
   count_join(edit state, (case, follower), now)
@@ -34,7 +37,10 @@ fn count_join(edit state: State, subscription: (Name, Follower), now: Moment) {
   day = now.seconds().floor_div(24h.seconds())
   earlier = if state.joins.get(subscription) is some(it) and it.day == day { it.count } else { 0 }
   if earlier >= max_joins_per_day {
-    fail Refusal { code: :over_quota, message: "you can follow that party 10 times a day at most" }
+    fail Refusal {
+      code: :over_quota,
+      message: "you can follow that party {max_joins_per_day} times a day at most",
+    }
   }
 
   state.joins.put(subscription, Joins { day, count: earlier + 1 })
