@@ -15,11 +15,12 @@ pub data Explanation {
   flag: Flag? = none,
   parties: List<Name>,
   rule: Rule,
-  days: Days? = none,
+  days: Working? = none,
   authority: Authority? = none,
 }
 
-pub data Days {
+// How a due date was counted.
+pub data Working {
   start: time.Date,
   counted: List<time.Date>,
   skipped: List<ClosedDate>,
@@ -38,7 +39,7 @@ pub fn explain(deadline: Deadline) -> Explanation {
       due: date_of(count.due),
       parties,
       rule,
-      days: days_of(count),
+      days: working_of(count),
     }
     :flagged(flag) => Explanation { name: rule.name, flag, parties, rule }
     :extended(it) => Explanation {
@@ -52,8 +53,8 @@ pub fn explain(deadline: Deadline) -> Explanation {
   }
 }
 
-fn days_of(count: Count) -> Days {
-  Days {
+fn working_of(count: Count) -> Working {
+  Working {
     start: date_of(count.start),
     counted: count.counted.map(day => date_of(day)),
     skipped: closed_dates(count.skipped),
@@ -98,7 +99,7 @@ pub spec fn explains_each(explained: [Explanation], deadlines: [Deadline]) -> Bo
   explained.size == deadlines.size and every i, it in explained { explains(it, deadlines[i]) }
 }
 
-spec fn lists_each_day(days: Days, count: Count) -> Bool {
+spec fn lists_each_day(days: Working, count: Count) -> Bool {
   days.start.day_number() == count.start
     and days.counted.size == count.counted.size
     and (every i, date in days.counted { date.day_number() == count.counted[i] })

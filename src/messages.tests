@@ -173,7 +173,7 @@ fn Model.fill_in(self, edit deadline: Explanation, notice: Notice, party: Name) 
   Period { days, unit, direction, if_closed } = deadline.rule.period
   step = if direction is :after { 1 } else { -1 }
   var date = start
-  var working = explanations.Days { start, counted: [], skipped: [], rolled_past: [] }
+  var working = explanations.Working { start, counted: [], skipped: [], rolled_past: [] }
   while working.counted.size < days {
     date = days_later(date, step)
     if why_closed(calendar, date) is some(reason) and unit is :court_days {

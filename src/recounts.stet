@@ -7,10 +7,11 @@ import ./inputs { Input, InputKey }
 import ./saving
 import ./state { database, NoticeKey, Recount, State }
 import ./versions
+import ./workloads { Work }
 
-// A batch ends at whichever limit it reaches first. `versions.recount` measures the work.
+// A batch ends at whichever limit it reaches first.
 const max_batch_notices = 100
-const max_batch_work = 20_000
+const max_batch_work: Work = 20_000
 
 const retry_delay = 5s
 

@@ -41,31 +41,6 @@ pub fn Schedule.is_flagged(self) -> Bool {
   @status is :missing_rule or @deadlines.any(deadline => deadline.outcome is :flagged(_))
 }
 
-// The number of parties and days that it lists.
-pub fn Schedule.size(self) -> Int {
-  @deadlines.sum(
-    deadline => deadline.parties.size + match deadline.outcome {
-      :due(count) => count.counted.size + count.skipped.size + count.rolled_past.size
-      :flagged(_) | :extended(_) | :met(_) => 0
-    }
-  )
-}
-
-// A count lists none of its days if it ends in a flag, or if the deadline was met. This is the most
-// that those went through. Once a notice has records, each party may need a count of its own.
-pub fn Schedule.unlisted_days(self, calendar: Calendar, has_records: Bool) -> Int {
-  span = calendar.through.day_number() - calendar.from.day_number() + 1
-  @deadlines.sum(deadline => match deadline.outcome {
-    :flagged(:outside_calendar | :rolls_past_start) | :met(_) => {
-      counts = if has_records { max(deadline.parties.size, 1) } else { 1 }
-
-      // Each week has an open day, unless it's a holiday.
-      counts * min(span, 7 * (deadline.rule.period.days + calendar.holidays.size + 1))
-    }
-    else => 0
-  })
-}
-
 // All that a schedule depends on. Clerks may not have supplied the optional parts yet.
 pub data Facts {
   notice: Notice,

@@ -8,9 +8,10 @@ import ./revisions
 import ./schedules { Facts, Schedule }
 import ./state { Delivery, Follower, NoticeKey, State }
 import ./teams
+import ./workloads { Work }
 
-// Works a notice's schedule out again. Returns a rough measure of the work that it took.
-pub fn recount(edit state: State, case: Name, id: Name, cause: Cause) -> Int {
+// Works a notice's schedule out again. Returns the work that this took, for sizing a batch.
+pub fn recount(edit state: State, case: Name, id: Name, cause: Cause) -> Work {
   claim revises_no_other_notice(old state, state, (case, id))
   claim if (old state).docket.row((case, id)) is some(earlier)
       and earlier.inputs.size > 0
@@ -25,17 +26,12 @@ pub fn recount(edit state: State, case: Name, id: Name, cause: Cause) -> Int {
 
   facts = facts_about(state, state.notice(case, id))
   schedule = schedules.work_out(facts)
-  unlisted_days = if facts.calendar is some(calendar) {
-    schedule.unlisted_days(calendar, has_records: not facts.records.is_empty())
-  } else {
-    0
-  }
-
-  revise(edit state, case, id, schedule, cause) + unlisted_days + facts.records.size
+  workloads.of_working_out(facts, schedule) + revise(edit state, case, id, schedule, cause)
 }
 
-// Replaces a notice's schedule, and tells the followers that this concerns.
-pub fn revise(edit state: State, case: Name, id: Name, after: Schedule, cause: Cause) -> Int {
+// Replaces a notice's schedule, and tells the followers that this concerns. Returns the work of
+// comparing the two schedules and, if they differ, of going through the followers.
+pub fn revise(edit state: State, case: Name, id: Name, after: Schedule, cause: Cause) -> Work {
   claim revises_no_other_notice(old state, state, (case, id))
   claim state.docket.row((case, id)) is some(entry)
     and state.schedules.row((case, id, entry.version)) == after
@@ -50,7 +46,7 @@ pub fn revise(edit state: State, case: Name, id: Name, after: Schedule, cause: C
 
   var entry = state.docket.get((case, id)) else panic("only a notice on the docket is revised")
   before = state.schedule(case, id, entry.version)
-  work = before.size() + after.size()
+  work = workloads.of_comparing(before, after)
   if after == before { return work }
 
   entry.version += 1
