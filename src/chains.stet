@@ -7,11 +7,12 @@ import ./rulebook { Rule }
 import ./schedules { Facts, is_listed }
 
 // A deadline's due dates, for later rules to continue from. One that's flagged is none.
-pub data Link {
-  name: Name,
-  dues: Map<Name, Day?> = Map(),  // by each party that owes it, if the notice has records
-  common: Day? = none,            // its counted date, if there are no `dues`
-}
+pub data Link { name: Name, dues: Dues }
+
+// `schedules.apply_rule` says why there are two shapes.
+pub type Dues =
+  | common(Day?)               // its counted date, if the notice has no records or nobody owes it
+  | by_party(Map<Name, Day?>)  // for each party that owes it, of which there's at least one
 
 pub data Starts { own: Map<Name, Day?> = Map(), others: Day? }
 
@@ -33,15 +34,18 @@ pub fn starts(facts: Facts, rules: [Rule], at: Int, earlier: [Link]) -> Starts {
         else panic("a rule set's chains only lead to earlier rules")
       link = earlier[from]
       prove is_link(facts, rules, from, link)
-      if link.dues.is_empty() {
-        proof if facts.records.size == 0 {
-          assurances.without_records_all_start_together(facts, rules, at)
-        }
+      dues = match link.dues {
+        :by_party(each_due) => each_due
+        :common(due) => {
+          proof if facts.records.size == 0 {
+            assurances.without_records_all_start_together(facts, rules, at)
+          }
 
-        return Starts { others: link.common }
+          return Starts { others: due }
+        }
       }
 
-      own = if anchor is :met(_) { link.met_or_due(facts) } else { link.dues }
+      own = if anchor is :met(_) { met_or_due(facts, link.name, dues) } else { dues }
       others = earliest(own.values())
 
       spec owing = facts.parties.keys().filter(it => is_listed(facts, rules[from], it))
@@ -69,19 +73,19 @@ pub fn starts(facts: Facts, rules: [Rule], at: Int, earlier: [Link]) -> Starts {
   }
 }
 
-fn Link.met_or_due(self, facts: Facts) -> Map<Name, Day?> {
+fn met_or_due(facts: Facts, deadline: Name, dues: Map<Name, Day?>) -> Map<Name, Day?> {
   claim every party: Name {
     result.get(party)
-      == if @dues.get(party) is some(due) {
-        some(facts.records.get((@name, party))?.met else due)
+      == if dues.get(party) is some(due) {
+        some(facts.records.get((deadline, party))?.met else due)
       } else {
         none
       }
   }
 
   Map.of(
-    @dues.keys(),
-    party => (party, records.find(facts.records, @name, party).met else @dues[party]),
+    dues.keys(),
+    party => (party, records.find(facts.records, deadline, party).met else dues[party]),
   )
 }
 
@@ -169,15 +173,15 @@ pub proof fn is_earliest(facts: Facts, rules: [Rule], at: Int, parties: [Name], 
 
 pub spec fn is_link(facts: Facts, rules: [Rule], at: Int, it: Link) -> Bool {
   opaque
-  0 <= at < rules.size
-    and it.name == rules[at].name
-    and (every party: Name {
-      it.dues.has(party) == (facts.records.size > 0 and is_listed(facts, rules[at], party))
-    })
-    and (every party, due in it.dues { due == day_for(facts, rules, at, party, false) })
-    and if it.dues.size == 0 {
-      it.common == schedules.counted_day(facts, rules[at], start_for(facts, rules, at, none))
-    }
+  0 <= at < rules.size and it.name == rules[at].name and match it.dues {
+    :common(due) => (facts.records.size == 0
+        or every party: Name { not is_listed(facts, rules[at], party) })
+      and due == schedules.counted_day(facts, rules[at], start_for(facts, rules, at, none))
+    :by_party(dues) => facts.records.size > 0
+      and dues.size > 0
+      and (every party: Name { dues.has(party) == is_listed(facts, rules[at], party) })
+      and every party, due in dues { due == day_for(facts, rules, at, party, false) }
+  }
 }
 
 pub spec fn are_links(facts: Facts, rules: [Rule], links: [Link]) -> Bool {

@@ -103,14 +103,16 @@ fn apply_rule(facts: Facts, rules: [Rule], at: Int, starts: Starts) -> (List<Dea
   rule = rules[at]
   parties = listed_parties(facts, rule)
 
-  // Only records can set one party apart from another.
+  // Only records can set one party apart from another, so without any, one count serves them all.
+  // That's just for speed: going party by party takes twice as long for 500 parties and 32 rules.
+  // A rule that nobody owes has to come this way, since it still gets an entry and a date.
   if parties.is_empty() or facts.records.is_empty() {
     proof if facts.records.size == 0 {
       assurances.without_records_all_start_together(facts, rules, at)
     }
 
     outcome = count_rule(facts, rule, starts.others)
-    link = Link { name: rule.name, common: outcome.counted_day() }
+    link = Link { name: rule.name, dues: :common(outcome.counted_day()) }
     return ([Deadline { rule, parties, outcome }], link)
   }
 
@@ -119,7 +121,7 @@ fn apply_rule(facts: Facts, rules: [Rule], at: Int, starts: Starts) -> (List<Dea
   entries = in_groups(duties)
     .map(group => Deadline { rule, parties: group.parties, outcome: group.basis.outcome(counts) })
 
-  (entries, Link { name: rule.name, dues: Map.of(duties, it => (it.party, it.due)) })
+  (entries, Link { name: rule.name, dues: :by_party(Map.of(duties, it => (it.party, it.due))) })
 }
 
 // A rule's outcome from each day. A count can be long, so parties that start together share one.
