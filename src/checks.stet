@@ -24,6 +24,10 @@ pub fn check_calendar(
   saved: [time.Date],
   drop: [time.Date],
 ) {
+  claim if succeeds {
+    every date in saved { drop.has(date) or calendar.holidays.has(date) }
+  }
+
   check_holidays(calendar)
   check_name(state, court, :court)
   check_drop(
