@@ -24,8 +24,11 @@ pub data Model {
   met: Map<Duty, time.Date> = Map(),
 }
 
-// A case, a notice's id, a deadline's name and a party.
-pub type Duty = (Name, Name, Name, Name)
+pub data Duty { case: Name, id: Name, deadline: Name, party: Name }
+
+pub fn Duty.new(notice: Notice, deadline: Name, party: Name) -> Duty {
+  Duty { case: notice.case, id: notice.id, deadline, party }
+}
 
 // By a notice's id and a deadline's name, its date or flag. Under the name "" is its status.
 // Under the id "" are the hearings.
@@ -82,7 +85,7 @@ pub fn Model.deadlines(self, notice: Notice) -> List<Explanation> {
   for rule in @rules_for(notice) else [] {
     var groups = List<Explanation>()
     for party in @listed(notice, rule) {
-      entry = if @met.get((notice.case, notice.id, rule.name, party)) is some(met) {
+      entry = if @met.get(Duty(notice, rule.name, party)) is some(met) {
         Explanation { name: rule.name, met, parties: [], rule }
       } else {
         @due(notice, rule, party)
@@ -114,7 +117,7 @@ fn Model.listed(self, notice: Notice, rule: Rule) -> List<Name> {
 // Works out one party's due date from scratch, as an entry that lists no parties.
 fn Model.due(self, notice: Notice, rule: Rule, party: Name) -> Explanation {
   var entry = Explanation { name: rule.name, parties: [], rule }
-  if @extensions.get((notice.case, notice.id, rule.name, party)) is some((due, authority)) {
+  if @extensions.get(Duty(notice, rule.name, party)) is some((due, authority)) {
     entry.due = due
     entry.authority = authority
   } else {
@@ -131,7 +134,7 @@ fn Model.chained(self, notice: Notice, name: Name, party: Name, is_from_met: Boo
   if sources.has(party) { sources = [party] }
   if sources.is_empty() { sources = [nobody] }
   for source in sources {
-    if is_from_met and @met.get((notice.case, notice.id, name, source)) is some(met) {
+    if is_from_met and @met.get(Duty(notice, name, source)) is some(met) {
       days.push(met)
     } else {
       days.push(@due(notice, earlier, source).due else fail Flag.depends_on_flagged)

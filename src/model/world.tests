@@ -124,19 +124,17 @@ pub fn World.publish(edit self, notice: Notice) {
 fn World.amend(edit self, work: Work) {
   if @model.notices.is_empty() { return }
   notice = pick(edit @rng, @model.notices)
-  duty = (notice.case, notice.id, pick(edit @rng, rule_names), pick(edit @rng, party_names))
+  (deadline, party) = (pick(edit @rng, rule_names), pick(edit @rng, party_names))
 
   // There are few days and authorities, so that parties often have the same.
   date = days_later(notice.date, pick(edit @rng, [-1, 0, 3, 3, 4, 30]))
-  if work is :extend {
-    authority = "Order {@rng.below(2)}"
-    if @is_accepted(duty, :extension(Extension { due: date.day_number(), authority }), date) {
-      @model.extensions[duty] = (date, authority)
-    }
-  } else if @is_accepted(duty, :met(date.day_number()), date) {
-    @model.met[duty] = date
+  change: RecordChange = if work is :extend {
+    :extend(date, "Order {@rng.below(2)}")
+  } else {
+    :meet(date)
   }
 
+  @change_record(Duty(notice, deadline, party), change)
   @let_teams_read()
 }
 
@@ -153,7 +151,7 @@ fn World.extend_for_all(edit self) {
   })
 
   left_out = owing.filter(party => {
-    @model.extensions.get((case, id, deadline, party)) is some(own) and own != (date, authority)
+    @model.extensions.get(Duty(notice, deadline, party)) is some(own) and own != (date, authority)
   })
 
   expected: Code? = if owing.is_empty() {
@@ -185,12 +183,14 @@ fn World.extend_for_all(edit self) {
   }
 
   for party in owing {
-    _ = @model.extensions.get_or_insert((case, id, deadline, party), (date, authority))
+    _ = @model.extensions.get_or_insert(Duty(notice, deadline, party), (date, authority))
   }
 
   :done(reach) = attempt else panic("a second attempt is the last")
   expect reach.parties
-    == owing.filter(it => @model.extensions[(case, id, deadline, it)] == (date, authority)).sorted()
+    == owing
+      .filter(it => @model.extensions[Duty(notice, deadline, it)] == (date, authority))
+      .sorted()
   expect reach.left_out == left_out.sorted()
 
   // A revision from partway through would differ from the model, which is already at the end.
@@ -202,16 +202,21 @@ fn World.undo(edit self) {
   duties = @model.extensions.keys() + @model.met.keys()
   if duties.is_empty() { return }
   duty = pick(edit @rng, duties)
-  if @rng.below(2) == 0 {
-    if @is_accepted(duty, :extension(none), none) { _ = @model.extensions.swap_remove(duty) }
-  } else if @is_accepted(duty, :met(none), none) {
-    _ = @model.met.swap_remove(duty)
-  }
+  @change_record(duty, if @rng.below(2) == 0 { :undo_extension } else { :undo_met })
 }
 
-// Sends the request, and checks its answer.
-fn World.is_accepted(edit self, duty: Duty, part: Part, date: time.Date?) -> Bool {
-  (case, id, deadline, party) = duty
+type RecordChange = extend(time.Date, Text) | meet(time.Date) | undo_extension | undo_met
+
+// Changes a record in the State, and checks the answer. If it's accepted, the model gets it too.
+fn World.change_record(edit self, duty: Duty, change: RecordChange) {
+  Duty { case, id, deadline, party } = duty
+  (part, date): (Part, time.Date?) = match change {
+    :extend(due, authority) => (:extension(Extension { due: due.day_number(), authority }), due)
+    :meet(day) => (:met(day.day_number()), day)
+    :undo_extension => (:extension(none), none)
+    :undo_met => (:met(none), none)
+  }
+
   notice = @model.notice(case, id)
   expected: Code? = if not @model.deadlines_of(notice, party).any(it => it.name == deadline) {
     :not_found
@@ -224,7 +229,7 @@ fn World.is_accepted(edit self, duty: Duty, part: Part, date: time.Date?) -> Boo
   amendment = Amendment { deadline, party, part }
   attempt = amendments.amend(edit @state, case, id, amendment) catch refusal {
     expect refusal.code == expected
-    return false
+    return
   }
 
   expect expected is none
@@ -233,7 +238,12 @@ fn World.is_accepted(edit self, duty: Duty, part: Part, date: time.Date?) -> Boo
     expect amendments.amend(edit @state, case, id, amendment) is :done(_)
   }
 
-  true
+  match change {
+    :extend(due, authority) => @model.extensions[duty] = (due, authority)
+    :meet(day) => @model.met[duty] = day
+    :undo_extension => _ = @model.extensions.swap_remove(duty)
+    :undo_met => _ = @model.met.swap_remove(duty)
+  }
 }
 
 // To the model's deadlines, it's as if the hearing had never been set.
