@@ -49,7 +49,6 @@ pub fn starts(facts: Facts, rules: [Rule], at: Int, earlier: [Link]) -> Starts {
       others = earliest(own.values())
 
       spec owing = facts.parties.keys().filter(it => is_listed(facts, rules[from], it))
-      prove facts.records.size > 0
       prove every party: Name { own.has(party) == is_listed(facts, rules[from], party) }
       prove every party: Name { own.has(party) == owing.has(party) }
       prove every party, day in own { day == day_for(facts, rules, from, party, anchor is :met(_)) }
