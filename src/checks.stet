@@ -11,7 +11,7 @@ import ./names { Name }
 import ./notices { Notice }
 import ./refusals { Refusal }
 import ./rulebook { Rule }
-import ./state { State }
+import ./state { Hearing, State }
 
 const max_hearings_per_case = 1_000
 const max_notices_per_case = 10_000
@@ -30,12 +30,10 @@ pub fn check_calendar(
 
   check_holidays(calendar)
   check_name(state, court, :court)
-  check_drop(
-    saved.sorted(),
-    calendar.holidays.keys(),
-    drop,
-    "Keep each holiday, or list it in `drop`",
-  )
+  check_drop(saved, calendar.holidays.keys(), drop, missing => {
+    dates = missing.sorted().map(date => date.text())
+    "this leaves out {dates.join(", ")}. Keep each holiday, or list it in `drop`"
+  })
 }
 
 // A holiday outside the range is likely mistyped, and would leave the court open on the day that
@@ -69,23 +67,22 @@ pub fn check_rules(
   check_name(state, kind, :kind(court))
   for rule in rules { check_name(state, rule.name, :rule(court, kind)) }
 
-  advice = "Keep each, or list it in `drop`, and its extensions and `met` days would stop applying"
-  check_drop(saved.map(rule => rule.name), rules.map(rule => rule.name), drop, advice)
+  check_drop(saved.map(rule => rule.name), rules.map(rule => rule.name), drop, missing => {
+    "this leaves out {missing.join(", ")}. Keep each, or list it in `drop`, "
+      + "and its extensions and `met` days would stop applying"
+  })
 }
 
 // A clerk replaces a kind's rules, or a court's calendar, whole. So that an old copy or a slip
 // loses nothing, the request has to list in `drop` whatever it means to leave out. `drop` may also
 // list what isn't saved, so that a request can be repeated.
-fn check_drop<T: Equal + Copy + Shown>(saved: [T], kept: [T], drop: [T], advice: Str) {
+fn check_drop<T: Equal + Copy + Shown>(saved: [T], kept: [T], drop: [T], explain: fn([T]) -> Text) {
   if drop.first_where(it => kept.has(it)) is some(both) {
     fail Refusal { code: :bad_request, message: "{both} can't be both kept and dropped" }
   }
 
   missing = saved.filter(it => not kept.has(it) and not drop.has(it))
-  if not missing.is_empty() {
-    listed = missing.map(it => "{it}").join(", ")
-    fail Refusal { code: :conflict, message: "this leaves out {listed}. {advice}" }
-  }
+  if not missing.is_empty() { fail Refusal { code: :conflict, message: explain(missing) } }
 }
 
 // Notices and teams refer to a case's parties, so none can be removed.
@@ -109,8 +106,15 @@ pub fn check_case(state: State, name: Name, case: Case, saved: Case?) {
 
 // The clerk has to give any date that the hearing `was` on, so that a misspelled name isn't taken
 // for a new hearing.
-pub fn check_hearing(state: State, case: Name, name: Name, was: time.Date?, date: time.Date?) {
-  if state.hearings.get((case, name)) is some(hearing) {
+pub fn check_hearing(
+  state: State,
+  case: Name,
+  name: Name,
+  was: time.Date?,
+  date: time.Date?,
+  saved: Hearing?,
+) {
+  if saved is some(hearing) {
     if hearing.date == was { return }
     day = hearing.date else fail Refusal { code: :conflict, message: "that hearing is vacated" }
     fail Refusal { code: :conflict, message: "that hearing is on {day}" }

@@ -92,8 +92,9 @@ pub fn set_hearing(edit state: State, case: Name, name: Name, was: time.Date?, d
   claim edits_only(old state, state, :hearings)
 
   _ = state.case(case)
-  if state.hearings.get((case, name)) == Hearing { date } { return }
-  checks.check_hearing(state, case, name, was, date)
+  earlier = state.hearings.get((case, name))
+  if earlier == Hearing { date } { return }
+  checks.check_hearing(state, case, name, was, date, saved: earlier)
   state.hearings.put((case, name), Hearing { date })
   teams.tell_followers(edit state, case, :hearing(name, was, date))
   recounts.begin(edit state, :hearing(case, name))
