@@ -13,8 +13,9 @@ import ./state { Entry, NoticeKey, State }
 import ./versions { adds_one_version_at_most, facts_about }
 
 // If a recount still owes the notice a revision, that has to go out first, or other parties would
-// be told that the record moved their dates. A change's revisions all have one cause, so it then
-// sends just that one, records nothing, and has to be tried again as a new change.
+// be told that the record moved their dates. All of a change's revisions have the same cause, so
+// the attempt then sends only the recount's, records nothing, and has to be made again as a new
+// change.
 pub type Attempt<T> = done(T) | try_again
 
 // Changes one party's record for one deadline, and revises what follows from it.
